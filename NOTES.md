@@ -1,0 +1,49 @@
+# Notes
+
+## Open questions
+The brief is silent on these. Each line says what the app does today.
+
+- **May the analyst watch the answers come in?** No. She sees who has answered how many cases, and nothing of what they chose.
+- **Is one person "a whole role"?** Yes. A role is the developers, or the testers, who answered that case. If there was only one, the highlight says so.
+- **Can a misread wording be asked again?** No. Its wrong answers were given under that wording, so it could never count as understood. Changing only spaces or capitals isn't rewording.
+- **A later round often repeats a case whose intended outcome has been shown. Does it still count?** Yes, but the editor warns the analyst, and while a round is open the rule's earlier results are put away from everyone but her.
+- **What if the analyst is away, or has left?** An admin can close her round, which then says who closed it, and can hand the rule to another analyst between rounds.
+
+## Rules that must always hold
+
+### Who may do what
+| Person | May see | May do |
+|-|-|-|
+| A visitor | Nothing | Join, and sign in |
+| Someone who is waiting for a role | Their own name | Change their password |
+| A developer or a tester | Every rule and its cases, who has answered, their own answers, and closed rounds' results | Answer an open round |
+| An analyst | The same, and the intended outcomes of her own open rounds | Post a rule. Close, reword, rename and archive her own |
+| An admin | What an analyst sees, and everyone's email address | What an analyst does. Give roles, invite and disable people, close any round, and hand a rule over |
+
+### Secrets
+1. Until a round closes, nobody sees anyone else's answers, notes or marked words. That includes the analyst and the admins.
+2. Until a round closes, nobody but the analyst who opened it sees its intended outcomes.
+
+### Answers
+3. Only developers and testers answer, each for themselves, and never in a round that they opened.
+4. A reader counts once in a round, in the role that they had when they began it.
+5. No answer is added, changed or removed after its round has closed.
+
+### Rounds
+6. Once a round has opened, its wording, its cases and its intended outcomes never change.
+7. Only a rule's analyst opens its rounds, and only one is open at a time.
+8. Only a rule's analyst or an admin closes a round. It stays closed, and its verdict never changes.
+9. A wording that was misread is never asked again for that rule.
+
+### Understanding
+10. A rule counts as understood only when its latest round has closed, at least one developer and one tester answered every case in it, and every answer matches the analyst's. That includes the answers of people who didn't finish.
+11. A case is highlighted whenever all the developers, or all the testers, who answered it chose the same thing, and it isn't what the analyst intended.
+
+## Other rules that a user would notice
+- Every case also offers "The wording doesn't say". That's an answer, and it never matches the analyst's.
+- A choice is saved as soon as it's made, and can be changed until the round closes.
+- Results show who chose what, by name.
+- A round has 1 to 12 cases, and a case has 2 to 6 outcomes, which have to differ.
+- Opening another round takes away "understood" until that round has closed.
+- Nothing is deleted. A rule with no open round can be archived, and restored.
+- The answers of someone who has been disabled, or given another role, still count.
