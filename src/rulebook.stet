@@ -1,0 +1,15 @@
+// The list of rules.
+import server/backend { User }
+import ./account
+import ./state { State }
+
+pub data ListedRule { key id: Text, title: Text, area: Text, analyst: Text }
+
+export query list(_user: User, db: State) -> List<ListedRule> {
+  db.rulebook.all().reversed().to_list().map(((id, rule)) => ListedRule {
+    id,
+    title: rule.heading.title,
+    area: rule.heading.area,
+    analyst: account.name_of(db, rule.analyst_id),
+  })
+}
