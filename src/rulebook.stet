@@ -1,11 +1,13 @@
 // The list of rules.
 import server/backend { User }
+import ./access
 import ./account
 import ./state { State }
 
 pub data ListedRule { key id: Text, title: Text, area: Text, analyst: Text }
 
-export query list(_user: User, db: State) -> List<ListedRule> {
+export query list(user: User, db: State) -> List<ListedRule> {
+  _ = access.viewer(user)
   db.rulebook.all().reversed().to_list().map(((id, rule)) => ListedRule {
     id,
     title: rule.heading.title,

@@ -1,12 +1,13 @@
 import test_tabs { open_tab }
 import server/scenarios { anonymous }
-import ./account { join_by_form }
+import ./account { sign_in_by_form }
 import ./main { play }
+import ./people { invited }
 
 test "a new server has no rules, and a sign-out clears every tab" with scenarios, test_tabs {
   play(() => {
-    tab = open_tab("/")
-    join_by_form(tab, "ann")
+    (_, tab) = (invited("ann"), open_tab("/"))
+    sign_in_by_form(tab, "ann", "a-password")
     expect tab.is_visible("No rules have been posted yet.")
     open_tab("/").click("Sign out")
     expect tab.is_visible("Sign in") and not tab.is_visible("No rules have been posted yet.")

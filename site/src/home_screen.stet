@@ -1,14 +1,11 @@
 // The first screen, which lists the rules.
 import ../../src/rulebook
-import ./layout { Layout }
+import ./shell { Shell }
 
-view HomeScreen() at "/" in Layout {
+view HomeScreen() at "/" in Shell {
   live rules = await Server.rulebook.list()
 
-  <header>
-    <h1>"Rules"</h1>
-    <button on.click={Server.sign_out("/")}>"Sign out"</button>
-  </header>
+  <h1>"Rules"</h1>
   if @rules.is_empty() { <p class="empty">"No rules have been posted yet."</p> }
   <ul class="list">
     for rule in @rules { <li>{rule.title}</li> }

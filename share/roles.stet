@@ -1,0 +1,22 @@
+// Each account has one role, which an admin gives. It's saved as a rank (`user.role`), so a rank
+// can never change its meaning. Whoever joins starts at rank 0.
+pub table Role | rank: Int | title: Str {
+  waiting      | 0         | "Waiting"
+  tester       | 1         | "Tester"
+  developer    | 2         | "Developer"
+  analyst      | 3         | "Analyst"
+  admin        | 5         | "Admin"
+}
+
+pub table with_rank(rank: Int) -> Role {
+  1    => :tester
+  2    => :developer
+  3    => :analyst
+  5    => :admin
+  else => :waiting
+}
+
+claim every role: Role { with_rank(role.rank) == role }
+
+// An admin is an analyst who also looks after the accounts.
+pub fn Role.writes_rules(self) -> Bool { self is :analyst | :admin }
