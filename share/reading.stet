@@ -1,0 +1,19 @@
+// The words in which both the server and the page talk about how a rule was read.
+
+pub table ReaderRole | title: Str | plural: Str {
+  developer | "Developer" | "Developers"
+  tester    | "Tester"    | "Testers"
+}
+
+// What a reader thinks that the rule requires in one case. An outcome goes by its position.
+pub type Choice = outcome(Int) | cannot_tell
+
+// What a closed round says of its wording.
+pub type Verdict = understood | misread | too_few_answers
+
+// Everyone in `role` who answered a case made this choice, and it isn't the analyst's.
+pub data Misreading { role: ReaderRole, choice: Choice, readers: Int }
+
+// How one case was read. `answered` counts the answers, and `matching` those that were the
+// analyst's.
+pub data Finding { answered: Int, matching: Int, is_split: Bool, misreadings: List<Misreading> }
