@@ -1,8 +1,8 @@
 // The words in which both the server and the page talk about how a rule was read.
 
-pub table ReaderRole | title: Str | plural: Str {
-  developer | "Developer" | "Developers"
-  tester    | "Tester"    | "Testers"
+pub table ReaderRole | title: Str  | plural: Str {
+  developer          | "Developer" | "Developers"
+  tester             | "Tester"    | "Testers"
 }
 
 // What a reader thinks that the rule requires in one case. An outcome goes by its position.

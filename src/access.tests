@@ -4,6 +4,8 @@ import server/two_worlds
 import ./account { joined, signed_in }
 import ./main { play }
 import ./people { invited }
+import ./samples { post_sample, sample_rule }
+import ./rounds
 
 // Everyone works on the same rules, so this tests the roles. It finds each export by itself, and
 // fails if someone can use one that their role may not.
@@ -27,6 +29,23 @@ test "only an admin can tell what someone's email address is" with scenarios {
   })
 }
 
+test "nobody else can tell what the analyst intends while her round is open" with scenarios {
+  set_time_limit(5m)
+  two_worlds.run(play, worlds => {
+    ((ann, _), (amy, _)) = (invited("ann", :analyst), invited("amy", :analyst))
+    (dev, _) = invited("dev", :developer)
+    var other = sample_rule()
+    other.proposal.cases[0].intended = 1
+    other.proposal.cases[0].reason = "Another reason."
+    _ = worlds.secretly_either(
+      owner: ann,
+      outsiders: [dev, amy, anonymous()],
+      () => ann.post_call(Server.rounds.post(sample_rule())),
+      () => ann.post_call(Server.rounds.post(other)),
+    )
+  })
+}
+
 // Each of these lists what a role may use after `except`, so a route that's added later is refused.
 const open_to_all = "/_calls/account/* /_calls/reset/* /_calls/session /_calls/sign_out"
 const not_while_waiting = "/_calls/* except {open_to_all}"
@@ -36,16 +55,18 @@ fn set_up_users(name: Str) -> Customer {
   (admin, waiting, signed_out) = (signed_in("admin"), joined("new-{name}"), joined("old-{name}"))
   expect signed_out.post("/_calls/sign_out", "").status() == 204
   ((analyst, _), (tester, _)) = (invited(name, :analyst), invited("tester-{name}", :tester))
+  _ = post_sample(analyst)
   (leaver, leaver_id) = invited("left-{name}", :admin)
   admin.send(Server.people.set_disabled(leaver_id, true))
   Customer {
-    people: [analyst, tester],
+    people: [analyst, copy tester],
     staff: [admin],
     staff_only: ["/_calls/people/*"],
     refused: [
       (signed_out, "/_calls/account/me"),
+      (tester, "/_calls/rounds/*"),
       (waiting, not_while_waiting),
-      (leaver, "{not_while_waiting}"),
+      (leaver, not_while_waiting),
     ],
   }
 }

@@ -7,8 +7,7 @@ import ./state { State }
 pub data ListedRule { key id: Text, title: Text, area: Text, analyst: Text }
 
 export query list(user: User, db: State) -> List<ListedRule> {
-  _ = access.viewer(user)
-  db.rulebook.all().reversed().to_list().map(((id, rule)) => ListedRule {
+  access.all_rules(db, access.viewer(user)).map(((id, rule)) => ListedRule {
     id,
     title: rule.heading.title,
     area: rule.heading.area,

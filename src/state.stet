@@ -1,28 +1,36 @@
 // What the server saves, and the rules that it follows. Rows are held in memory, and each change is
 // synced to a log on disk before the reply is sent.
 import server/members
+import server/private_rows { Private }
 import server/saved_state
 import server/store
+import ../share/questions { Case, Heading, Intent, Wording, max_cases }
 import ../share/roles { Role }
+import ./safeguards
 
 // A form shows the message that follows each `where`.
 pub type UserName = Text
   where not it.is_blank() and it.char_count() <= 100, "Enter a name of up to 100 characters."
 
-pub type Title = Text
-  where not it.is_blank() and it.char_count() <= 100, "Enter a title of up to 100 characters."
+// `analyst_id` is whoever looks after the rule now. Its rounds are numbered from 1, and its current
+// wording is its latest round's.
+pub data Rule { heading: Heading, analyst_id: Text, latest_round: Int }
 
-pub type Area = Text where it.char_count() <= 40, "Keep the area to 40 characters."
+// A rule's id and a round's number.
+pub type RoundKey = (Text, Int)
 
-// What a rule is filed under. The area may be blank.
-pub data Heading { title: Title, area: Area = "" }
+pub data Round { wording: Wording, cases: List<Case>, analyst_id: Text, opened_at: Moment }
+  where 1 <= cases.size <= max_cases
 
-pub data Rule { heading: Heading, analyst_id: Text }
-
+// Only access.stet and the rules below can look inside the private rows.
 pub type State {
   // By user id. Show these to others, and not email addresses.
   pub names: store.Table<Text, UserName> = store.Table(),
   pub rulebook: store.Table<Text, Rule> = store.Table(),  // by id
+  pub rounds: store.Table<RoundKey, Round> = store.Table(),
+
+  // One Intent for each case. They're owned by the analyst who opened the round.
+  pub intentions: store.Table<RoundKey, Private<List<Intent>>> = store.Table(),
 }
 
 pub State is store.Tables
@@ -48,12 +56,25 @@ pub State is saved_state.Stored {
   // This runs after every change, whichever mutation, job or sign-up made it. If a rule is broken,
   // nothing is saved.
   fn rules(before: State, after: State, edit tx: saved_state.Tx) {
-    State { names, rulebook: _ } = after
+    State { names, rulebook: _, rounds, intentions } = after
 
     only_own_name = names.all_changes(before.names, (member_id, _, _) => member_id == tx.user_id)
     tx.guard_rule(
       "only an admin can set someone else's name",
       only_own_name or tx.role >= Role.admin.rank,
+    )
+
+    is_fixed = rounds.all_old_rows(before.rounds, _ => false)
+      and intentions.all_old_rows(before.intentions, _ => false)
+    tx.guard_rule("a round's wording, cases and intended outcomes never change", is_fixed)
+
+    tx.guard_rule(
+      "a rule is posted by an analyst, and changed only by her",
+      safeguards.rules_are_their_analysts(before, after, tx),
+    )
+    tx.guard_rule(
+      "only a rule's analyst opens its rounds, one at a time",
+      safeguards.rounds_open_in_turn(before, after, tx),
     )
   }
 }

@@ -1,17 +1,64 @@
 // These tests break each rule in `State.rules` on purpose. The mutations never do, so nothing else
 // would notice if a rule were weakened or removed. The same works for a rule that you add.
 
-// Returns whether the rules let `user_id` make this edit.
-fn is_allowed(user_id: Str, role: Int = 0, make_edit: fn(edit State)) -> Bool {
-  before = State {}
-  var after = copy before, tx = saved_state.fake_tx(user_id, Moment.epoch(), role)
+// Ann's rule "r" has one round, which is open.
+fn sample() -> State {
+  var db = State {}
+  open_round(edit db, "r", 1, "ann")
+  db
+}
+
+fn open_round(edit db: State, id: Str, number: Int, analyst_id: Str, wording: Wording = "Pay it.") {
+  db.rulebook.put(id, Rule { heading: Heading { title: "Rule" }, analyst_id, latest_round: number })
+  db.rounds.put((id, number), round_by(analyst_id, wording))
+  db.intentions.put((id, number), intending(analyst_id, 0))
+}
+
+fn round_by(analyst_id: Str, wording: Wording) -> Round {
+  cases: List<Case> = [Case { situation: "A case", outcomes: ["Yes", "No"] }]
+  Round { wording, cases, analyst_id, opened_at: Moment.epoch() }
+}
+
+fn intending(analyst_id: Str, outcome: Int) -> Private<List<Intent>> {
+  intents: List<Intent> = [Intent { outcome, reason: "" }]
+  Private(analyst_id, intents)
+}
+
+// Returns whether the rules let this user make this edit.
+fn is_allowed(user_id: Str, role: Role, make_edit: fn(edit State), from: State = sample()) -> Bool {
+  var after = copy from, tx = saved_state.fake_tx(user_id, Moment.epoch(), role.rank)
   make_edit(edit after)
-  saved_state.run_rules(before, after, edit tx)
-  tx.broken_rule is none  // It's an Error, whose text() is the rule's message, or else its name.
+  saved_state.run_rules(from, after, edit tx)
+  tx.broken_rule is none
 }
 
 test "only an admin can set someone else's name" {
-  expect is_allowed("ann", current => current.names.put("ann", "Ann"))
-  expect not is_allowed("bo", current => current.names.put("ann", "Ann"))
-  expect is_allowed("bo", Role.admin.rank, current => current.names.put("ann", "Ann"))
+  expect is_allowed("ann", :analyst, db => db.names.put("ann", "Ann"))
+  expect not is_allowed("bo", :analyst, db => db.names.put("ann", "Ann"))
+  expect is_allowed("bo", :admin, db => db.names.put("ann", "Ann"))
+}
+
+test "a round's wording, cases and intended outcomes never change" {
+  expect not is_allowed("ann", :admin, db => db.rounds.put(("r", 1), round_by("ann", "Don't.")))
+  expect not is_allowed("ann", :admin, db => db.rounds.remove(("r", 1)))
+  expect not is_allowed("ann", :admin, db => db.intentions.put(("r", 1), intending("ann", 1)))
+}
+
+test "a rule is posted by an analyst, and changed only by her" {
+  expect is_allowed("amy", :analyst, db => open_round(edit db, "s", 1, "amy"))
+  expect not is_allowed("dev", :developer, db => open_round(edit db, "s", 1, "dev"))
+  expect not is_allowed("amy", :analyst, db => open_round(edit db, "s", 1, "ann"))
+  expect not is_allowed("ann", :analyst, db => db.rulebook.remove("r"))
+  expect is_allowed("ann", :analyst, db => retitle(edit db))
+  expect not is_allowed("amy", each(:analyst, :admin), db => retitle(edit db))
+}
+
+fn retitle(edit db: State) {
+  _ = db.rulebook.update("r", rule => { rule.heading.title = "New" })
+}
+
+test "only a rule's analyst opens its rounds, one at a time" {
+  expect not is_allowed("ann", :analyst, db => open_round(edit db, "r", 2, "ann", "Don't."))
+  expect not is_allowed("ann", :analyst, db => open_round(edit db, "s", 2, "ann"))
+  expect not is_allowed("amy", :analyst, db => db.rounds.put(("s", 1), round_by("amy", "Don't.")))
 }

@@ -1,0 +1,65 @@
+// A round as an analyst fills it in, and how that's split into what readers see and what they
+// don't.
+import calls
+import unicode
+import ../share/questions {
+  Case, Heading, Intent, Note, Outcome, Situation, Wording, max_cases, max_outcomes, min_outcomes,
+}
+
+// The ids only tell the form's rows apart, and aren't saved.
+pub data ProposedOutcome { key id: Int, text: Outcome }
+
+// `intended` is the id of one of the outcomes.
+pub data ProposedCase {
+  key id: Int,
+  situation: Situation,
+  outcomes: List<ProposedOutcome>,
+  intended: Int?,
+  reason: Note = "",
+}
+
+pub data Proposal { wording: Wording, cases: List<ProposedCase> }
+pub data NewRule { heading: Heading, proposal: Proposal }
+
+// Fails with what the analyst has to mend, if the round can't be asked as it is.
+pub fn Proposal.split(self) -> (List<Case>, List<Intent>) {
+  claim if succeeds {
+    1 <= result.0.size <= max_cases and result.1.size == result.0.size
+  }
+
+  if not (1 <= @cases.size <= max_cases) {
+    fail calls.invalid("A round needs from 1 to {max_cases} cases.")
+  }
+
+  var cases = List<Case>(), intents = List<Intent>()
+  for position, proposed in @cases {
+    cases.push(proposed.question(position + 1))
+    intents.push(proposed.intent(position + 1))
+  }
+
+  (cases, intents)
+}
+
+fn ProposedCase.question(self, number: Int) -> Case {
+  outcomes = @outcomes.map(outcome => copy outcome.text)
+  if not (min_outcomes <= outcomes.size <= max_outcomes) {
+    fail calls.invalid("Case {number} needs from {min_outcomes} to {max_outcomes} outcomes.")
+  }
+
+  // Readers who agreed could otherwise be counted as split.
+  if Set.of(outcomes.map(text => unicode.name_key(text))).size < outcomes.size {
+    fail calls.invalid("Case {number} has the same outcome twice.")
+  }
+
+  Case { situation: @situation, outcomes }
+}
+
+fn ProposedCase.intent(self, number: Int) -> Intent {
+  claim if succeeds {
+    @outcomes.get(result.outcome)?.id == @intended and @intended is not none
+  }
+
+  outcome = @outcomes.find_where(it => it.id == @intended)
+    else fail calls.invalid("Choose the outcome that you intend in case {number}.")
+  Intent { outcome, reason: @reason }
+}

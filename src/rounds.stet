@@ -1,0 +1,22 @@
+// What an analyst does: she posts a rule, which opens its first round.
+import server/backend { Tx }
+import server/private_rows { Private }
+import ./access
+import ./proposals { NewRule, Proposal }
+import ./state { Round, RoundKey, Rule, State }
+
+// Returns the new rule's id.
+export mutation post(edit db: State, edit tx: Tx, rule: NewRule) -> Text {
+  access.check_may_post(access.actor(tx))
+  id = tx.new_id()
+  db.rulebook.insert(id, Rule { heading: rule.heading, analyst_id: tx.user_id, latest_round: 1 })
+  open_round(edit db, tx, (copy id, 1), rule.proposal)
+  id
+}
+
+fn open_round(edit db: State, tx: Tx, key: RoundKey, proposal: Proposal) {
+  (cases, intents) = proposal.split()
+  round = Round { wording: proposal.wording, cases, analyst_id: tx.user_id, opened_at: tx.now }
+  db.rounds.insert(key, round)
+  db.intentions.insert(key, Private(tx.user_id, intents))
+}

@@ -1,0 +1,67 @@
+import server/scenarios { kill, start }
+import ./account { signed_in }
+import ./main { play }
+import ./people { invited }
+import ./proposals { ProposedOutcome }
+import ./samples { post_sample, sample_rule }
+import ./rulebook
+import ./rule_page
+
+with scenarios
+
+test "a rule is posted once, even if it's sent again after the server is killed" {
+  play(() => {
+    (ann, _) = invited("ann", :analyst)
+    same_call = ann.with_header("idempotency-key", "k1")
+    id = post_sample(same_call)
+    kill()
+    start([])
+    expect post_sample(same_call) == id
+    expect ann.send(Server.rulebook.list()).size == 1
+  })
+}
+
+test "only the analyst is sent her intended outcomes, which go by position and not by id" {
+  play(() => {
+    (ann, _) = invited("ann", :analyst)
+    var rule = sample_rule()
+    rule.proposal.cases[0].outcomes.reverse()
+    id = ann.send(Server.rounds.post(rule))
+    expect ann.send(Server.rule_page.show(id, none)).stage is :watching(some(intents))
+      and intents.map(it => it.outcome) == [1, 1, 2]
+    expect signed_in("admin").send(Server.rule_page.show(id, none)).stage is :watching(none)
+  })
+}
+
+test "a developer or a tester can't post a rule" {
+  play(() => {
+    (reader, _) = invited("bo", each(:developer, :tester))
+    expect post_sample(reader) fails e and e.message == "Only an analyst can post a rule."
+  })
+}
+
+test "a round that can't be answered is refused with the reason, and nothing is saved" {
+  play(() => {
+    (ann, _) = invited("ann", :analyst)
+    expect refusal(ann, it => it.cases.clear()) == "A round needs from 1 to 12 cases."
+    expect refusal(ann, it => { it.cases = List.filled(13, it.cases[0]) })
+      == "A round needs from 1 to 12 cases."
+    expect refusal(ann, it => it.cases[0].outcomes.truncate(1))
+      == "Case 1 needs from 2 to 6 outcomes."
+    expect refusal(ann, it => it.cases[1].outcomes.push(ProposedOutcome { id: 9, text: " accept" }))
+      == "Case 2 has the same outcome twice."
+    for intended in [none, some(7)] {
+      expect refusal(ann, it => { it.cases[2].intended = intended })
+        == "Choose the outcome that you intend in case 3."
+    }
+
+    expect ann.send(Server.rulebook.list()).is_empty()
+  })
+}
+
+fn refusal(analyst: scenarios.TestClient, spoil: fn(edit Proposal)) -> Text {
+  var rule = sample_rule()
+  spoil(edit rule.proposal)
+  _ = analyst.send(Server.rounds.post(rule)) catch e { return e.message }
+  "It was posted."
+}

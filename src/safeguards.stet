@@ -1,0 +1,30 @@
+// The longer tests in `State.rules`. Each compares the State before a change with the one after it.
+import server/saved_state { Tx }
+import ../share/roles
+import ./state { State }
+
+pub fn rules_are_their_analysts(before: State, after: State, tx: Tx) -> Bool {
+  after.rulebook.all_changes(before.rulebook, (_, old_rule, new_rule) => {
+    rule = new_rule else return false
+    roles.with_rank(tx.role).writes_rules()
+      and rule.analyst_id == tx.user_id
+      and (old_rule else rule).analyst_id == tx.user_id
+  })
+}
+
+// A round arrives with its intended outcomes, as its rule's next, and a rule has no other way to
+// move on.
+pub fn rounds_open_in_turn(before: State, after: State, tx: Tx) -> Bool {
+  are_next = after.rounds.all_changes(before.rounds, ((id, number), _, round) => {
+    round?.analyst_id == tx.user_id
+      and after.intentions.get((id, number))?.owner == tx.user_id
+      and after.rulebook.get(id)?.latest_round == number
+      and number == 1
+  })
+
+  are_next and after.rulebook.all_changes(before.rulebook, (id, old_rule, new_rule) => {
+    latest = new_rule?.latest_round else return false
+    old_rule?.latest_round == latest
+      or (after.rounds.has((id, latest)) and not before.rounds.has((id, latest)))
+  })
+}

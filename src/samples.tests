@@ -1,0 +1,28 @@
+// The rule that the scenes use.
+import server/scenarios { TestClient }
+import ../share/questions { Heading, Note, Outcome, Situation, Title }
+import ./proposals { NewRule, Proposal, ProposedCase, ProposedOutcome }
+import ./rounds
+
+// The analyst intends A, B and C, in that order.
+pub fn sample_rule(title: Title = "Late notice") -> NewRule {
+  cases: List<ProposedCase> = [
+    case(0, "A theft is reported on day 30.", ["Accept", "Reject"], "Day 30 counts."),
+    case(1, "A fire is reported on day 31.", ["Accept", "Reject"], ""),
+    case(2, "A leak is found on day 40.", ["Accept", "Reject", "Refer"], "A person decides."),
+  ]
+  NewRule {
+    heading: Heading { title, area: "Claims" },
+    proposal: Proposal { wording: "Report a loss within 30 days.", cases },
+  }
+}
+
+fn case(id: Int, situation: Situation, texts: List<Outcome>, reason: Note) -> ProposedCase {
+  outcomes = List.filled_by(texts.size, i => ProposedOutcome { id: i, text: texts[i] })
+  ProposedCase { id, situation, outcomes, intended: id, reason }
+}
+
+// Returns the rule's id.
+pub fn post_sample(analyst: TestClient, title: Title = "Late notice") -> Text {
+  analyst.send(Server.rounds.post(sample_rule(title)))
+}
