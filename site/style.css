@@ -10,13 +10,14 @@
 }
 
 /* The frame */
+.alert { max-width: none }
 .me { line-height: 1.2; font-weight: 500 }
 .me small { display: block; color: var(--muted-foreground); font-weight: 400 }
 .person { display: inline-flex; align-items: center; gap: .5rem }
 .short-form { max-width: 28rem }
 .eyebrow {
   display: flex; align-items: center; gap: .5rem;
-  color: var(--muted-foreground); font-size: .75rem; font-weight: 600;
+  color: var(--muted-foreground); font: 600 .75rem var(--font-sans);
   letter-spacing: .06em; text-transform: uppercase;
 }
 
@@ -29,6 +30,43 @@
   padding: .1em 0; border-radius: .2em; color: inherit;
   background: color-mix(in srgb, var(--highlighter) var(--strength, 60%), transparent);
 }
+
+.clause { border-top: 3px solid var(--primary) }
+
+/* The wording stays in view beside the cases, as on two facing pages. */
+.spread { display: grid; grid-template-columns: minmax(0, 1fr); gap: 1.5rem 2rem; align-items: start; max-width: none }
+@media screen and (width >= 56rem) {
+  .spread { grid-template-columns: minmax(0, 2fr) minmax(0, 3fr) }
+  .side-pane { position: sticky; top: 4.5rem; max-height: calc(100dvh - 5.5rem); margin: -4px; padding: 4px; overflow-y: auto }
+  .side-pane > * { flex-shrink: 0 }
+}
+
+/* Cases */
+.case { display: grid; gap: .75rem; scroll-margin-top: 5rem; overflow-wrap: anywhere }
+.case > * { margin: 0 }
+.case textarea, .case input:not([type=radio]) { width: 100% }
+.case > header { display: flex; flex-wrap: wrap; align-items: center; gap: .5rem }
+.case > header > :first-child { margin-inline-end: auto }
+.case > .link { justify-self: start }
+.situation { font-size: 1.05rem; line-height: 1.5; white-space: pre-wrap }
+.outcomes { display: grid; gap: .4rem; margin: 0; padding: 0; border: 0; list-style: none }
+.outcome {
+  display: flex; align-items: center; gap: .65rem; margin: 0; padding: .55rem .75rem;
+  border: 1px solid var(--border); border-radius: var(--radius); font-weight: 400;
+}
+.outcome > .letter + * { flex: 1 }
+.outcome.intended { border-color: var(--success-mark); background: var(--success-soft) }
+.letter {
+  display: inline-grid; flex: none; place-items: center; width: 1.6rem; height: 1.6rem;
+  border-radius: .35rem; background: var(--secondary); font-size: .8rem; font-weight: 600;
+}
+
+/* Writing a round */
+textarea.wording { min-height: 11rem; padding: .75rem; border: 1px solid var(--input); font-size: 1.1rem }
+.outcome-field { display: grid; grid-template-columns: auto 1fr auto auto; align-items: center; gap: .6rem }
+.outcome-field label { color: var(--muted-foreground); font-weight: 400 }
+.outcome-field label:has(:checked) { color: var(--success) }
+.add-case { width: 100%; min-height: 3rem; border: 1px dashed var(--input); background: none }
 
 /* Signing in */
 .welcome {

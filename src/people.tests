@@ -7,10 +7,12 @@ import ./people
 import ./reset
 import ./rulebook
 
-// Returns someone whom the admin has invited, and their account's id.
-pub fn invited(name: Str, role: Role = :tester) -> (TestClient, Text) {
+// Returns someone whom the admin has invited, and their account's id. "Ann Lee" gets the address
+// ann@example.com.
+pub fn invited(full_name: UserName, role: Role = :tester) -> (TestClient, Text) {
   (admin, since) = (signed_in("admin"), checkpoint())
-  admin.send(Server.people.invite(name, "{name}@example.com", role))
+  name = full_name.cut(' ').0.lower_ascii()
+  admin.send(Server.people.invite(full_name, "{name}@example.com", role))
   anonymous().send(Server.reset.set_password(mailed_code(name, since), "a-password"))
   (signed_in(name), id_of(admin, name))
 }

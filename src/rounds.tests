@@ -1,4 +1,5 @@
-import server/scenarios { kill, start }
+import test_tabs { css }
+import server/scenarios { kill, start, wait }
 import ./account { signed_in }
 import ./main { play }
 import ./people { invited }
@@ -64,4 +65,56 @@ fn refusal(analyst: scenarios.TestClient, spoil: fn(edit Proposal)) -> Text {
   spoil(edit rule.proposal)
   _ = analyst.send(Server.rounds.post(rule)) catch e { return e.message }
   "It was posted."
+}
+
+// ## Through the page
+
+test "an analyst writes a rule, is told what she left out, and opens its round" with test_tabs {
+  play(() => {
+    tab = invited("ann", :analyst).0.open_tab("/")
+    tab.click("Post a rule")
+    tab.type("Title", "Excess")
+    tab.type("Wording", "We pay what's over 100.")
+    tab.type("Situation in case 1", "A claim for 100.")
+    tab.type("Outcome 1A", "Pay")
+    tab.type("Outcome 1B", "Refuse")
+    tab.click("Intend 1B")
+    tab.click("Add a case")
+    expect tab.value("Outcome 2B") == "Refuse"
+    tab.type("Situation in case 2", "A claim for 101.")
+    tab.click("Add an outcome to case 2")
+    tab.type("Outcome 2C", "Pay 1")
+    tab.click("Open round 1")
+    expect tab.is_visible("Choose the outcome that you intend in case 2.")
+
+    tab.click("Intend 2C")
+    tab.click("Remove outcome 2A")
+    tab.click("Open round 1")
+    expect tab.texts(css(".situation")) == ["A claim for 100.", "A claim for 101."]
+    expect tab.texts(css(".intended .letter + span")) == ["Refuse", "Pay 1"]
+  })
+}
+
+test "a half-written rule is still there after a reload" with test_tabs {
+  play(() => {
+    tab = invited("ann", :analyst).0.open_tab("/new")
+    tab.click("Start from an example")
+    tab.type("Outcome 3C", "Ask Bo")
+    wait(2s)
+    tab.reload()
+    expect tab.value("Outcome 3C") == "Ask Bo" and tab.is_checked("Intend 3C")
+    tab.click("Open round 1")
+    expect tab.count(css(".case")) == 3
+    tab.visit("/new")
+    expect tab.value("Title") == ""
+  })
+}
+
+test "a reader isn't offered the form" with test_tabs {
+  play(() => {
+    tab = invited("bo", :developer).0.open_tab("/")
+    expect not tab.is_visible("Post a rule")
+    tab.visit("/new")
+    expect tab.is_visible("Only an analyst can post a rule.")
+  })
 }

@@ -4,8 +4,10 @@ import site
 import ./layout { Layout }
 import ./account_screen
 import ./home_screen
+import ./new_rule_screen
 import ./people_screen
 import ./reset_screens
+import ./rule_screen
 import ./welcome { Refused, Welcome }
 
 const config = site.Config {}

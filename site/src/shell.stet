@@ -1,5 +1,6 @@
 // The frame around every screen that needs an account.
 import avatar { Avatar }
+import drafts
 import icons { Icon }
 import router
 import ../../src/account
@@ -7,7 +8,7 @@ import ./layout { Layout }
 
 pub view Shell(children: view()) in Layout {
   live me = await Server.account.me()
-  live section = router.segments().first() else "rules"
+  live section = router.segments().first() else ""
 
   task live { await Server.follow_changes() }
 
@@ -15,7 +16,7 @@ pub view Shell(children: view()) in Layout {
     <header>
       <a class="brand" href="/"><Icon name={icons.glasses}/>"Do We Read It Alike"</a>
       <nav>
-        <a href="/" aria-current={if @section == "rules" { "page" }}>
+        <a href="/" aria-current={if @section is "" | "new" | "rules" { "page" }}>
           <Icon name={icons.book_open}/>
           "Rules"
         </a>
@@ -36,6 +37,9 @@ pub view Shell(children: view()) in Layout {
         <button class="ghost small" on.click={Server.sign_out("/")}>"Sign out"</button>
       </div>
     </header>
-    <main class="flow">children()</main>
+    <main class="flow">
+      children()
+      <drafts.UnsavedDrafts/>
+    </main>
   </div>
 }

@@ -1,0 +1,70 @@
+// Where an analyst posts a rule, and so opens its first round.
+import drafts
+import editing { Draft }
+import router
+import widgets/toasts
+import ../../src/account
+import ../../src/proposals { NewRule }
+import ../../src/rounds
+import ./example { example_rule }
+import ./layout { Field }
+import ./proposal_fields { CaseList, WordingField, add_case }
+import ./shell { Shell }
+
+view NewRuleScreen() at "/new" in Shell {
+  live me = await Server.account.me()
+
+  <title>"Post a rule"</title>
+  if @me.role.writes_rules() {
+    <NewRuleForm/>
+  } else {
+    <p class="empty">"Only an analyst can post a rule."</p>
+  }
+}
+
+view NewRuleForm() {
+  var draft = Draft<NewRule>.blank().preset((edit new) => add_case(edit new.proposal, 0))
+
+  <header>
+    <hgroup>
+      <h1>"Post a rule"</h1>
+      <p>"The best cases sit at the rule's edges: the last day, the exact limit, the exception."</p>
+    </hgroup>
+    if @draft.proposal.wording.text().is_empty() and @draft.proposal.cases.size == 1 {
+      <button on.click={@draft.set(example_rule())}>"Start from an example"</button>
+    }
+  </header>
+  <form
+    class="spread"
+    edits={edit @draft}
+    key={1}
+    on.submit={
+      id = await Server.rounds.post(form)
+      toasts.show("Round 1 is open.", kind: :success)
+      router.push("/rules/{id}")
+    }
+  >
+    <div class="stack side-pane">
+      <Field label="Title" value={edit @draft.heading.title} required/>
+      <Field label="Area" value={edit @draft.heading.area} placeholder="Such as Claims or Billing"/>
+      <WordingField proposal={edit @draft.proposal}/>
+      <drafts.Autosave name="new rule"/>
+    </div>
+    <div class="stack">
+      <CaseList proposal={edit @draft.proposal}/>
+      <footer class="row">
+        <button class="primary">"Open round 1"</button>
+        <button
+          type="button"
+          on.click={
+            form.reset()
+            router.push("/")
+          }
+        >
+          "Discard"
+        </button>
+        <small class="muted">"A round can't be edited once it's open."</small>
+      </footer>
+    </div>
+  </form>
+}

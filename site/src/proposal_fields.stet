@@ -1,0 +1,123 @@
+// The fields in which an analyst writes a round.
+import editing { Draft }
+import icons { Icon }
+import ../../share/questions { max_cases, max_outcomes, min_outcomes }
+import ../../src/proposals { Proposal, ProposedCase }
+import ./lettering { Letter, letter }
+
+pub view WordingField(edit proposal: Draft<Proposal>) {
+  <div>
+    <label>
+      "Wording"
+      <textarea class="wording" rows="5" value={edit @proposal.wording} required></textarea>
+    </label>
+  </div>
+}
+
+pub view CaseList(edit proposal: Draft<Proposal>) {
+  for i, case in @proposal.cases {
+    <CaseFields
+      number={i + 1}
+      case={edit @proposal.cases[i]}
+      may_remove={@proposal.cases.size > 1}
+      on.remove={_ = @proposal.cases.remove(i)}
+    />
+  }
+  if @proposal.cases.size < max_cases {
+    <button type="button" class="add-case" on.click={add_case(edit @proposal, new_row_id())}>
+      <Icon name={icons.plus}/>
+      "Add a case"
+    </button>
+  }
+}
+
+fn new_row_id() -> Int { Random.below(1 << 50) }
+
+// A rule's cases usually have the same outcomes, so a new one starts with the last one's. Its rows
+// are numbered on from `id`.
+pub fn add_case(edit proposal: Draft<Proposal>, id: Int) {
+  texts: List<Text> =
+    proposal.cases.last()?.outcomes.map(outcome => copy outcome.text.text()) else ["", ""]
+  edit case = proposal.cases.add()
+  case.id.set(id)
+  for i, text in texts {
+    edit outcome = case.outcomes.add()
+    outcome.id.set(id + i)
+    editing.enter(edit outcome.text, text)
+  }
+}
+
+view CaseFields(number: Int, edit case: Draft<ProposedCase>, may_remove: Bool, on.remove) {
+  <article class="card case" aria-label="Case {number}">
+    <header>
+      <h3 class="eyebrow">"Case {number}"</h3>
+      if may_remove {
+        <button
+          type="button"
+          class="ghost small"
+          aria-label="Remove case {number}"
+          on.click={on.remove()}
+        >
+          "Remove"
+        </button>
+      }
+    </header>
+    <div>
+      <textarea
+        aria-label="Situation in case {number}"
+        placeholder="What happened? Invent the names, dates and amounts."
+        value={edit @case.situation}
+        required
+      ></textarea>
+    </div>
+    <OutcomeFields number={number} case={edit @case}/>
+    <div>
+      <input
+        aria-label="Reason in case {number}"
+        placeholder="Why you intend that (optional, shown when the round closes)"
+        value={edit @case.reason}
+      />
+    </div>
+  </article>
+}
+
+view OutcomeFields(number: Int, edit case: Draft<ProposedCase>) {
+  <p class="muted">"List what could happen, and mark the outcome that you intend."</p>
+  for i, outcome in @case.outcomes {
+    name = "{number}{letter(i)}"
+    <div class="outcome-field">
+      <Letter position={i}/>
+      <div>
+        <input aria-label="Outcome {name}" value={edit @case.outcomes[i].text} required/>
+      </div>
+      <label>
+        <input
+          type="radio"
+          aria-label="Intend {name}"
+          value={outcome.id.value() else 0}
+          checked={edit @case.intended}
+        />
+        "Intended"
+      </label>
+      <button
+        type="button"
+        class="ghost icon small"
+        aria-label="Remove outcome {name}"
+        disabled={@case.outcomes.size <= min_outcomes}
+        on.click={_ = @case.outcomes.remove(i)}
+      >
+        <Icon name={icons.x}/>
+      </button>
+    </div>
+  }
+  if @case.outcomes.size < max_outcomes {
+    <button
+      type="button"
+      class="link"
+      aria-label="Add an outcome to case {number}"
+      on.click={@case.outcomes.add().id.set(new_row_id())}
+    >
+      "Add an outcome"
+    </button>
+  }
+}

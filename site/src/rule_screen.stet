@@ -1,0 +1,34 @@
+// One rule: its wording on one side, and a round's cases on the other.
+import widgets/relative_time { RelativeTime }
+import ../../src/rule_page
+import ./shell { Shell }
+import ./watching { WatchedCases }
+
+view RuleScreen(id: Text, round: Int? = none) at "/rules/{id}" in Shell {
+  live page = await Server.rule_page.show(id, round)
+
+  <title>{@page.heading.title}</title>
+  <header>
+    <hgroup>
+      <h1>{@page.heading.title}</h1>
+      <p>
+        if not @page.heading.area.is_blank() { "{@page.heading.area} · " }
+        "{@page.analyst} · Round {@page.round.number} opened "
+        <RelativeTime at={@page.round.opened_at} is_past={true}/>
+      </p>
+    </hgroup>
+  </header>
+  <div class="spread">
+    <div class="stack side-pane">
+      <article class="card stack clause">
+        <h2 class="eyebrow">"The wording"</h2>
+        <blockquote class="wording">{@page.round.wording}</blockquote>
+      </article>
+    </div>
+    <div class="stack">
+      match @page.stage {
+        :watching(intents) => <WatchedCases cases={@page.round.cases} intents={intents}/>
+      }
+    </div>
+  </div>
+}
