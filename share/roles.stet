@@ -1,5 +1,7 @@
 // Each account has one role, which an admin gives. It's saved as a rank (`user.role`), so a rank
 // can never change its meaning. Whoever joins starts at rank 0.
+import ./reading { ReaderRole }
+
 pub table Role | rank: Int | title: Str {
   waiting      | 0         | "Waiting"
   tester       | 1         | "Tester"
@@ -20,3 +22,9 @@ claim every role: Role { with_rank(role.rank) == role }
 
 // An admin is an analyst who also looks after the accounts.
 pub fn Role.writes_rules(self) -> Bool { self is :analyst | :admin }
+
+pub table Role.as_reader(self) -> ReaderRole? {
+  :developer => :developer
+  :tester    => :tester
+  else       => none
+}

@@ -4,9 +4,11 @@ import calls
 import server/backend { Tx, User }
 import server/private_rows
 import ../share/questions { Intent }
+import ../share/reading { ReaderRole }
 import ../share/roles
 import ../share/roles { Role }
-import ./state { Round, RoundKey, Rule, State }
+import ./judging { Reading }
+import ./state { Round, RoundKey, Rule, Sheet, State }
 
 // A caller who has been given a role. Only this module can make one.
 pub check Viewer { pub readonly id: Text, pub readonly role: Role }
@@ -44,6 +46,21 @@ pub fn check_may_post(actor: Viewer) {
   if not actor.role.writes_rules() { fail calls.forbidden("Only an analyst can post a rule.") }
 }
 
+pub fn may_answer(viewer: Viewer, asked: Round) -> Bool {
+  viewer.role.as_reader() is not none and asked.analyst_id != viewer.id
+}
+
+// Returns the actor's sheet, which is blank at first, or fails with why they can't answer.
+pub fn sheet_to_fill(db: State, actor: Viewer, key: RoundKey) -> Sheet {
+  analyst_id = round(db, actor, key).analyst_id
+  role = actor.role.as_reader() else fail calls.forbidden("Only developers and testers can answer.")
+  if analyst_id == actor.id {
+    fail calls.forbidden("You can't answer a round that you opened.")
+  }
+
+  own_sheet(db, actor, key) else Sheet { reading: Reading { role, choices: Map() } }
+}
+
 // ## Secrets
 
 // Returns none if the viewer may not know what the analyst intends.
@@ -52,4 +69,28 @@ pub fn intentions(db: State, viewer: Viewer, key: RoundKey) -> List<Intent>? {
 
   stored = try db.intentions.get(key)
   stored.read(private_rows.read_as(viewer.id))
+}
+
+pub fn own_sheet(db: State, viewer: Viewer, key: RoundKey) -> Sheet? {
+  claim if result is not none { db.sheets.row((key.0, key.1, viewer.id))?.owner == viewer.id }
+
+  stored = try db.sheets.get((copy key.0, key.1, copy viewer.id))
+  stored.read(private_rows.read_as(viewer.id))
+}
+
+// How many cases someone has answered. That's all that others may know while the round is open.
+pub data Progress { reader_id: Text, role: ReaderRole, answered: Int }
+
+// Leaves out anyone who has answered nothing, or it would show that they'd written a note.
+pub fn progress(db: State, _viewer: Viewer, key: RoundKey) -> List<Progress> {
+  everyone = db.sheets.all().under(key).values().map(stored => {
+    sheet = stored.read(private_rows.read_as(stored.owner)) else panic("its owner can read it")
+    Progress {
+      reader_id: stored.owner,
+      role: sheet.reading.role,
+      answered: sheet.reading.choices.size,
+    }
+  })
+
+  everyone.filter(reader => reader.answered > 0)
 }

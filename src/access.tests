@@ -1,10 +1,12 @@
+import calls { Edit }
 import server/access_test { Customer }
 import server/scenarios { anonymous }
 import server/two_worlds
 import ./account { joined, signed_in }
+import ./answers { CaseRef }
 import ./main { play }
 import ./people { invited }
-import ./samples { post_sample, sample_rule }
+import ./samples { answer, post_sample, sample_rule }
 import ./rounds
 
 // Everyone works on the same rules, so this tests the roles. It finds each export by itself, and
@@ -46,6 +48,25 @@ test "nobody else can tell what the analyst intends while her round is open" wit
   })
 }
 
+test "nobody else can tell what a reader has said while the round is open" with scenarios {
+  set_time_limit(5m)
+  two_worlds.run(play, worlds => {
+    ((ann, _), (dev, _), (tess, _)) =
+      (invited("ann", :analyst), invited("dev", :developer), invited("tess"))
+    at = CaseRef { rule_id: post_sample(ann), round: 1, case: 0 }
+    answer(tess, at.rule_id, "abc")
+    _ = worlds.secretly_either(
+      owner: dev,
+      outsiders: [ann, tess, anonymous()],
+      () => {
+        _ = dev.send(Server.answers.explain(at, Edit.of("", "Is day 30 in?")))
+        dev.post_call(Server.answers.choose(at, :cannot_tell))
+      },
+      () => dev.post_call(Server.answers.choose(at, :outcome(0))),
+    )
+  })
+}
+
 // Each of these lists what a role may use after `except`, so a route that's added later is refused.
 const open_to_all = "/_calls/account/* /_calls/reset/* /_calls/session /_calls/sign_out"
 const not_while_waiting = "/_calls/* except {open_to_all}"
@@ -55,16 +76,19 @@ fn set_up_users(name: Str) -> Customer {
   (admin, waiting, signed_out) = (signed_in("admin"), joined("new-{name}"), joined("old-{name}"))
   expect signed_out.post("/_calls/sign_out", "").status() == 204
   ((analyst, _), (tester, _)) = (invited(name, :analyst), invited("tester-{name}", :tester))
-  _ = post_sample(analyst)
+  at = CaseRef { rule_id: post_sample(analyst), round: 1, case: 0 }
+  answer(tester, at.rule_id, "ab")
+  _ = tester.send(Server.answers.explain(at, Edit.of("", "A note for {name}")))
   (leaver, leaver_id) = invited("left-{name}", :admin)
   admin.send(Server.people.set_disabled(leaver_id, true))
   Customer {
-    people: [analyst, copy tester],
+    people: [copy analyst, copy tester],
     staff: [admin],
     staff_only: ["/_calls/people/*"],
     refused: [
       (signed_out, "/_calls/account/me"),
       (tester, "/_calls/rounds/*"),
+      (analyst, "/_calls/answers/*"),
       (waiting, not_while_waiting),
       (leaver, not_while_waiting),
     ],

@@ -9,7 +9,7 @@ fn reading(role: ReaderRole, letters: Str) -> Reading {
   Reading { role, choices }
 }
 
-fn choice_for(letter: u8) -> Choice {
+pub fn choice_for(letter: u8) -> Choice {
   if letter == '?' { :cannot_tell } else { :outcome(Int(letter - 'a')) }
 }
 

@@ -17,8 +17,13 @@ import ./people
 import ./routes
 import ./state { database }
 
-// These are the only ways to look inside a private row, and each claims whom it reads for.
-claim never uses private_rows.read_as except [access.intentions]
+// These are the only ways to look inside a private row.
+claim never uses private_rows.read_as except [
+  access.intentions,
+  access.own_sheet,
+  access.progress,
+  state.State.rules,
+]
 
 fn main() {
   system.private_file_modes()  // so that this machine's other users can't read what it saves

@@ -1,16 +1,28 @@
 // All that a rule's screen shows. It's one query, so that its parts always agree.
 import server/backend { User }
-import ../share/questions { Case, Heading, Intent }
+import ../share/questions { Case, Heading, Intent, Note }
+import ../share/reading { Choice, ReaderRole }
 import ./access
+import ./access { Viewer }
 import ./account
-import ./state { RoundKey, State }
+import ./state { Round, RoundKey, State }
 
 pub data ShownRound { number: Int, wording: Text, cases: List<Case>, opened_at: Moment }
 
-// What this viewer gets of the round. While it's open, only its analyst has the intentions.
-pub type Stage = watching(List<Intent>?)
+pub data Reader { key id: Text, name: Text, role: ReaderRole, answered: Int }
+pub data OwnAnswer { choice: Choice?, note: Note }
 
-pub data RulePage { id: Text, heading: Heading, analyst: Text, round: ShownRound, stage: Stage }
+// What this viewer gets of the round. While it's open, only its analyst has the intentions.
+pub type Stage = answering(List<OwnAnswer>) | watching(List<Intent>?)
+
+pub data RulePage {
+  id: Text,
+  heading: Heading,
+  analyst: Text,
+  round: ShownRound,
+  readers: List<Reader>,
+  stage: Stage,
+}
 
 // Shows the latest round, unless `number` asks for another.
 export query show(user: User, db: State, id: Text, number: Int?) -> RulePage {
@@ -28,6 +40,28 @@ export query show(user: User, db: State, id: Text, number: Int?) -> RulePage {
       cases: round.cases,
       opened_at: round.opened_at,
     },
-    stage: :watching(access.intentions(db, viewer, key)),
+    readers: readers(db, viewer, key),
+    stage: stage(db, viewer, key, round),
   }
+}
+
+// Lists the developers and then the testers, each by name.
+fn readers(db: State, viewer: Viewer, key: RoundKey) -> List<Reader> {
+  named = access.progress(db, viewer, key).map(it => Reader {
+    id: it.reader_id,
+    name: account.name_of(db, it.reader_id),
+    role: it.role,
+    answered: it.answered,
+  })
+
+  named.sorted_by(reader => (Int(reader.role), reader.name.lower_ascii()))
+}
+
+fn stage(db: State, viewer: Viewer, key: RoundKey, round: Round) -> Stage {
+  if not access.may_answer(viewer, round) { return :watching(access.intentions(db, viewer, key)) }
+  sheet = access.own_sheet(db, viewer, key)
+  :answering(List.filled_by(round.cases.size, case => OwnAnswer {
+    choice: sheet?.reading.choices.get(case),
+    note: sheet?.note(case) else "",
+  }))
 }

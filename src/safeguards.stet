@@ -1,4 +1,5 @@
 // The longer tests in `State.rules`. Each compares the State before a change with the one after it.
+import server/private_rows
 import server/saved_state { Tx }
 import ../share/roles
 import ./state { State }
@@ -26,5 +27,18 @@ pub fn rounds_open_in_turn(before: State, after: State, tx: Tx) -> Bool {
     latest = new_rule?.latest_round else return false
     old_rule?.latest_round == latest
       or (after.rounds.has((id, latest)) and not before.rounds.has((id, latest)))
+  })
+}
+
+pub fn sheets_are_their_readers(before: State, after: State, tx: Tx) -> Bool {
+  after.sheets.all_changes(before.sheets, ((id, number, reader_id), old_row, new_row) => {
+    row = new_row else return false
+    round = before.rounds.get((id, number)) else return false
+    role_now = roles.with_rank(tx.role).as_reader() else return false
+    reader = private_rows.read_as(tx.user_id)
+    first_role = old_row?.read(reader)?.reading.role else role_now
+    reader_id == tx.user_id
+      and round.analyst_id != tx.user_id
+      and row.read(reader)?.reading.role == first_role
   })
 }

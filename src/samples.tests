@@ -1,6 +1,8 @@
-// The rule that the scenes use.
+// The rule that the scenes use, and a short way to answer it.
 import server/scenarios { TestClient }
 import ../share/questions { Heading, Note, Outcome, Situation, Title }
+import ./answers { CaseRef }
+import ./judging { choice_for }
 import ./proposals { NewRule, Proposal, ProposedCase, ProposedOutcome }
 import ./rounds
 
@@ -25,4 +27,13 @@ fn case(id: Int, situation: Situation, texts: List<Outcome>, reason: Note) -> Pr
 // Returns the rule's id.
 pub fn post_sample(analyst: TestClient, title: Title = "Late notice") -> Text {
   analyst.send(Server.rounds.post(sample_rule(title)))
+}
+
+// There's a letter for each case: "a" is the first outcome, "?" is "the wording doesn't say", and
+// "-" is no answer.
+pub fn answer(reader: TestClient, id: Str, letters: Str, round: Int = 1) {
+  for case, letter in letters.bytes {
+    if letter == '-' { continue }
+    reader.send(Server.answers.choose(CaseRef { rule_id: id, round, case }, choice_for(letter)))
+  }
 }

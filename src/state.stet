@@ -4,8 +4,9 @@ import server/members
 import server/private_rows { Private }
 import server/saved_state
 import server/store
-import ../share/questions { Case, Heading, Intent, Wording, max_cases }
+import ../share/questions { Case, Heading, Intent, Note, Wording, max_cases }
 import ../share/roles { Role }
+import ./judging { Reading }
 import ./safeguards
 
 // A form shows the message that follows each `where`.
@@ -22,6 +23,11 @@ pub type RoundKey = (Text, Int)
 pub data Round { wording: Wording, cases: List<Case>, analyst_id: Text, opened_at: Moment }
   where 1 <= cases.size <= max_cases
 
+// All that one reader has said in one round. The notes go by the position of the case.
+pub data Sheet { reading: Reading, notes: Map<Int, Note> = Map() }
+
+pub fn Sheet.note(self, case: Int) -> Note { @notes.get(case) else "" }
+
 // Only access.stet and the rules below can look inside the private rows.
 pub type State {
   // By user id. Show these to others, and not email addresses.
@@ -31,6 +37,9 @@ pub type State {
 
   // One Intent for each case. They're owned by the analyst who opened the round.
   pub intentions: store.Table<RoundKey, Private<List<Intent>>> = store.Table(),
+
+  // By rule, round and reader. Each is owned by its reader.
+  pub sheets: store.Table<(Text, Int, Text), Private<Sheet>> = store.Table(),
 }
 
 pub State is store.Tables
@@ -56,7 +65,7 @@ pub State is saved_state.Stored {
   // This runs after every change, whichever mutation, job or sign-up made it. If a rule is broken,
   // nothing is saved.
   fn rules(before: State, after: State, edit tx: saved_state.Tx) {
-    State { names, rulebook: _, rounds, intentions } = after
+    State { names, rulebook: _, rounds, intentions, sheets: _ } = after
 
     only_own_name = names.all_changes(before.names, (member_id, _, _) => member_id == tx.user_id)
     tx.guard_rule(
@@ -75,6 +84,10 @@ pub State is saved_state.Stored {
     tx.guard_rule(
       "only a rule's analyst opens its rounds, one at a time",
       safeguards.rounds_open_in_turn(before, after, tx),
+    )
+    tx.guard_rule(
+      "developers and testers answer for themselves, in one role, and not in their own round",
+      safeguards.sheets_are_their_readers(before, after, tx),
     )
   }
 }

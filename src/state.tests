@@ -1,11 +1,20 @@
 // These tests break each rule in `State.rules` on purpose. The mutations never do, so nothing else
 // would notice if a rule were weakened or removed. The same works for a rule that you add.
 
-// Ann's rule "r" has one round, which is open.
+import ../share/reading { ReaderRole }
+
+// Ann's rule "r" has one round, which is open. Dev has answered it.
 fn sample() -> State {
   var db = State {}
   open_round(edit db, "r", 1, "ann")
+  answer(edit db, "dev", :developer, 0)
   db
+}
+
+fn answer(edit db: State, reader_id: Str, role: ReaderRole, outcome: Int, round: Int = 1) {
+  var reading = Reading { role, choices: Map() }
+  reading.choices[0] = :outcome(outcome)
+  db.sheets.put(("r", round, reader_id), Private(reader_id, Sheet { reading }))
 }
 
 fn open_round(edit db: State, id: Str, number: Int, analyst_id: Str, wording: Wording = "Pay it.") {
@@ -61,4 +70,16 @@ test "only a rule's analyst opens its rounds, one at a time" {
   expect not is_allowed("ann", :analyst, db => open_round(edit db, "r", 2, "ann", "Don't."))
   expect not is_allowed("ann", :analyst, db => open_round(edit db, "s", 2, "ann"))
   expect not is_allowed("amy", :analyst, db => db.rounds.put(("s", 1), round_by("amy", "Don't.")))
+}
+
+test "developers and testers answer for themselves, in one role, and not in their own round" {
+  expect is_allowed("tess", :tester, db => answer(edit db, "tess", :tester, 0))
+  expect is_allowed("dev", each(:developer, :tester), db => answer(edit db, "dev", :developer, 1))
+  expect not is_allowed("dev", :tester, db => answer(edit db, "dev", :tester, 0))
+  expect not is_allowed("tess", :tester, db => answer(edit db, "tess", :developer, 0))
+  expect not is_allowed("dan", :developer, db => answer(edit db, "dev", :developer, 1))
+  expect not is_allowed("amy", :analyst, db => answer(edit db, "amy", :tester, 0))
+  expect not is_allowed("ann", :tester, db => answer(edit db, "ann", :tester, 0))
+  expect not is_allowed("tess", :tester, db => answer(edit db, "tess", :tester, 0, round: 2))
+  expect not is_allowed("ann", :admin, db => db.sheets.remove(("r", 1, "dev")))
 }

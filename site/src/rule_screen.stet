@@ -27,6 +27,7 @@ view RuleScreen(id: Text, round: Int? = none) at "/rules/{id}" in Shell {
     </div>
     <div class="stack">
       match @page.stage {
+        :answering(_) => <WatchedCases cases={@page.round.cases} intents={none}/>
         :watching(intents) => <WatchedCases cases={@page.round.cases} intents={intents}/>
       }
     </div>

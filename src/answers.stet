@@ -1,0 +1,43 @@
+// What a developer or a tester does in an open round. Each call is saved on their own sheet.
+import calls { Edit }
+import server/backend { Tx }
+import server/private_rows { Private }
+import ../share/questions { Case, Note }
+import ../share/reading { Choice }
+import ./access
+import ./state { RoundKey, Sheet, State }
+
+// A round never changes, so its number says just which wording and cases the reader was shown.
+pub data CaseRef { rule_id: Text, round: Int, case: Int }
+
+fn CaseRef.round_key(self) -> RoundKey { (copy @rule_id, @round) }
+
+export mutation choose(edit db: State, edit tx: Tx, at: CaseRef, choice: Choice) {
+  var sheet = access.sheet_to_fill(db, access.actor(tx), at.round_key())
+  case = case_at(db, tx, at)
+  if choice is :outcome(position) and not (0 <= position < case.outcomes.size) {
+    fail calls.invalid("That isn't one of this case's outcomes.")
+  }
+
+  sheet.reading.choices[at.case] = choice
+  save(edit db, tx, at.round_key(), sheet)
+}
+
+// A blank note removes the one that was there.
+export mutation explain(edit db: State, edit tx: Tx, at: CaseRef, note: Edit<Note>) -> Note {
+  var sheet = access.sheet_to_fill(db, access.actor(tx), at.round_key())
+  _ = case_at(db, tx, at)
+  new_note = note.over(sheet.note(at.case))
+  sheet.notes[at.case] = new_note
+  save(edit db, tx, at.round_key(), sheet)
+  new_note
+}
+
+fn case_at(db: State, tx: Tx, at: CaseRef) -> Case {
+  round = access.round(db, access.actor(tx), at.round_key())
+  round.cases.get(at.case) else fail calls.not_found("There's no such case.")
+}
+
+fn save(edit db: State, tx: Tx, key: RoundKey, take sheet: Sheet) {
+  db.sheets.put((copy key.0, key.1, copy tx.user_id), Private(tx.user_id, sheet))
+}
