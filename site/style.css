@@ -61,6 +61,24 @@
   border-radius: .35rem; background: var(--secondary); font-size: .8rem; font-weight: 600;
 }
 
+.note { padding-inline-start: .75rem; border-inline-start: 2px solid var(--border); white-space: pre-wrap }
+
+/* Answering */
+label.outcome { cursor: pointer }
+label.outcome:hover { background: var(--muted) }
+label.outcome:has(:checked) { border-color: var(--ring); border-style: solid; background: var(--selected); color: inherit }
+label.outcome:has(:checked) .letter { background: var(--primary); color: var(--primary-foreground) }
+.outcome.unsure { border-style: dashed; color: var(--muted-foreground) }
+.tally { align-items: center }
+.tally progress { width: 8rem }
+.turnout { display: grid; grid-template-columns: 1fr 1fr; gap: 1.5rem; padding-inline: .25rem }
+.turnout > div { display: grid; align-content: start; gap: .5rem; min-width: 0 }
+.turnout ul { display: grid; grid-template-columns: minmax(0, 1fr); gap: .4rem; margin: 0; padding: 0 }
+.turnout li { display: flex; align-items: center; gap: .5rem; margin: 0 }
+.turnout .name { flex: 1; overflow: hidden; text-overflow: ellipsis; white-space: nowrap }
+.turnout small { white-space: nowrap }
+.turnout .avatar { width: 1.6rem; height: 1.6rem; font-size: .65rem }
+
 /* Writing a round */
 textarea.wording { min-height: 11rem; padding: .75rem; border: 1px solid var(--input); font-size: 1.1rem }
 .outcome-field { display: grid; grid-template-columns: auto 1fr auto auto; align-items: center; gap: .6rem }

@@ -1,4 +1,5 @@
-import server/scenarios { kill, start }
+import test_tabs { css }
+import server/scenarios { becomes_true, kill, start, wait }
 import ./account { signed_in }
 import ./answers
 import ./main { play }
@@ -65,3 +66,68 @@ test "an answer to a round, a case or an outcome that isn't there is refused" {
 }
 
 fn at(id: Str, case: Int) -> CaseRef { CaseRef { rule_id: id, round: 1, case } }
+
+// ## Through the page
+
+test "a reader answers each case, adds a note, and finds it all again" with test_tabs {
+  play(() => {
+    id = post_sample(invited("ann", :analyst).0)
+    tab = invited("bo", :developer).0.open_tab("/rules/{id}")
+    expect tab.texts(css(".tally")) == ["0 of 3 answered"] and not tab.is_visible("Intended")
+    tab.click("1B: Reject")
+    tab.click("1A: Accept")
+    tab.click("3?: The wording doesn't say")
+    expect tab.texts(css(".tally")) == ["2 of 3 answered"]
+    tab.click("Add a note on case 3")
+    tab.type("Your note on case 3", "When is the loss?")
+    tab.click("Save note")
+    tab.click("2B: Reject")
+    tab.reload()
+    expect tab.has_text(css(".tally"), "All your answers are saved.")
+    expect tab.is_checked("1A: Accept") and not tab.is_checked("1B: Reject")
+    expect tab.is_checked("3?: The wording doesn't say") and tab.is_visible("When is the loss?")
+  })
+}
+
+test "the analyst sees how far each reader has got, as they answer" with test_tabs {
+  play(() => {
+    (ann, _) = invited("ann", :analyst)
+    id = post_sample(ann)
+    tab = ann.open_tab("/rules/{id}")
+    answer(invited("tess").0, id, "bbb")
+    answer(invited("dev", :developer).0, id, "-a-")
+    answer(invited("Dan", :developer).0, id, "a-a")
+    expect becomes_true(
+      5s,
+      () => tab.texts(css(".turnout small")) == ["2 of 3", "1 of 3", "3 of 3"],
+    )
+    expect tab.texts(css(".turnout > div:first-child .name")) == ["Dan", "dev"]
+    expect tab.texts(css(".turnout > div:last-child .name")) == ["tess"]
+  })
+}
+
+test "a reader's last choice is the one that's kept, whatever the network does" with test_tabs {
+  play(() => {
+    id = post_sample(invited("ann", :analyst).0)
+    tab = invited("bo").0.open_tab("/rules/{id}")
+    tab.set_network(each(:lost_request(1), :lost_reply(1), :late_request(5s), :repeat(5s)))
+    tab.click("1A: Accept")
+    tab.click("1B: Reject")
+    wait(45s)
+    tab.reload()
+    expect tab.is_checked("1B: Reject")
+  })
+}
+
+test "a choice that can't be saved goes back, and isn't counted" with test_tabs {
+  play(() => {
+    id = post_sample(invited("ann", :analyst).0)
+    tab = invited("bo").0.open_tab("/rules/{id}")
+    tab.set_network(:offline)
+    tab.click("1A: Accept")
+    expect tab.is_checked("1A: Accept") and tab.texts(css(".tally")) == ["0 of 3 answered"]
+    wait(1m)
+    expect not tab.is_checked("1A: Accept")
+    expect tab.has_text(css("body"), "The server can't be reached")
+  })
+}

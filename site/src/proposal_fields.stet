@@ -84,9 +84,9 @@ view CaseFields(number: Int, edit case: Draft<ProposedCase>, may_remove: Bool, o
 view OutcomeFields(number: Int, edit case: Draft<ProposedCase>) {
   <p class="muted">"List what could happen, and mark the outcome that you intend."</p>
   for i, outcome in @case.outcomes {
-    name = "{number}{letter(i)}"
+    name = "{number}{letter(:outcome(i))}"
     <div class="outcome-field">
-      <Letter position={i}/>
+      <Letter choice={:outcome(i)}/>
       <div>
         <input aria-label="Outcome {name}" value={edit @case.outcomes[i].text} required/>
       </div>

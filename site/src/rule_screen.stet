@@ -1,7 +1,9 @@
 // One rule: its wording on one side, and a round's cases on the other.
 import widgets/relative_time { RelativeTime }
 import ../../src/rule_page
+import ./answering { AnswerSheet }
 import ./shell { Shell }
+import ./turnout { Turnout }
 import ./watching { WatchedCases }
 
 view RuleScreen(id: Text, round: Int? = none) at "/rules/{id}" in Shell {
@@ -24,10 +26,16 @@ view RuleScreen(id: Text, round: Int? = none) at "/rules/{id}" in Shell {
         <h2 class="eyebrow">"The wording"</h2>
         <blockquote class="wording">{@page.round.wording}</blockquote>
       </article>
+      <Turnout readers={@page.readers} case_count={@page.round.cases.size}/>
     </div>
     <div class="stack">
       match @page.stage {
-        :answering(_) => <WatchedCases cases={@page.round.cases} intents={none}/>
+        :answering(own) => <AnswerSheet
+          key={@page.round.number}
+          rule_id={id}
+          round={@page.round}
+          own={own}
+        />
         :watching(intents) => <WatchedCases cases={@page.round.cases} intents={intents}/>
       }
     </div>

@@ -25,7 +25,7 @@ view WatchedCase(number: Int, case: Case, intent: Intent?) {
     <ul class="outcomes">
       for i, outcome in case.outcomes key i {
         <li class="outcome" class.intended={intent?.outcome == i}>
-          <Letter position={i}/>
+          <Letter choice={:outcome(i)}/>
           <span>{outcome}</span>
           if intent?.outcome == i { <span class="badge success">"Intended"</span> }
         </li>
