@@ -3,12 +3,13 @@
 import calls
 import server/backend { Tx, User }
 import server/private_rows
+import server/private_rows { Private }
 import ../share/questions { Intent }
 import ../share/reading { ReaderRole }
 import ../share/roles
 import ../share/roles { Role }
 import ./judging { Reading }
-import ./state { Round, RoundKey, Rule, Sheet, State }
+import ./state { Closing, Round, RoundKey, Rule, Sheet, State }
 
 // A caller who has been given a role. Only this module can make one.
 pub check Viewer { pub readonly id: Text, pub readonly role: Role }
@@ -46,6 +47,26 @@ pub fn check_may_post(actor: Viewer) {
   if not actor.role.writes_rules() { fail calls.forbidden("Only an analyst can post a rule.") }
 }
 
+pub type RuleAction = close
+
+// Returns why the viewer may not do `action` to this rule, or none if they may. The rule's screen
+// asks this too, so it offers only what the server would allow.
+pub fn refusal(viewer: Viewer, saved: Rule, action: RuleAction) -> Str? {
+  who_may(action, viewer.role, is_own: saved.analyst_id == viewer.id)
+}
+
+table who_may(action: RuleAction, role: Role, is_own: Bool) -> Str? {
+  :close | :admin   | _    => none
+  :close | :analyst | true => none
+  :close | _        | _    => "Only this rule's analyst or an admin can close its round."
+}
+
+pub fn rule_to_change(db: State, actor: Viewer, id: Str, action: RuleAction) -> Rule {
+  saved = rule(db, actor, id)
+  if refusal(actor, saved, action) is some(reason) { fail calls.forbidden(reason) }
+  saved
+}
+
 pub fn may_answer(viewer: Viewer, asked: Round) -> Bool {
   viewer.role.as_reader() is not none and asked.analyst_id != viewer.id
 }
@@ -56,6 +77,10 @@ pub fn sheet_to_fill(db: State, actor: Viewer, key: RoundKey) -> Sheet {
   role = actor.role.as_reader() else fail calls.forbidden("Only developers and testers can answer.")
   if analyst_id == actor.id {
     fail calls.forbidden("You can't answer a round that you opened.")
+  }
+
+  if db.closings.has(key) {
+    fail calls.invalid("This round has closed, so that wasn't saved.")
   }
 
   own_sheet(db, actor, key) else Sheet { reading: Reading { role, choices: Map() } }
@@ -84,7 +109,7 @@ pub data Progress { reader_id: Text, role: ReaderRole, answered: Int }
 // Leaves out anyone who has answered nothing, or it would show that they'd written a note.
 pub fn progress(db: State, _viewer: Viewer, key: RoundKey) -> List<Progress> {
   everyone = db.sheets.all().under(key).values().map(stored => {
-    sheet = stored.read(private_rows.read_as(stored.owner)) else panic("its owner can read it")
+    sheet = unlock(stored)
     Progress {
       reader_id: stored.owner,
       role: sheet.reading.role,
@@ -93,4 +118,21 @@ pub fn progress(db: State, _viewer: Viewer, key: RoundKey) -> List<Progress> {
   })
 
   everyone.filter(reader => reader.answered > 0)
+}
+
+// `sheets` has each reader's id too.
+pub data Revealed { closing: Closing, intents: List<Intent>, sheets: List<(Text, Sheet)> }
+
+// This is the only way to someone else's answers.
+pub fn revealed(db: State, _viewer: Viewer, key: RoundKey) -> Revealed? {
+  claim if result is not none { db.closings.row(key) is not none }
+
+  closing = try db.closings.get(key)
+  intents = unlock(db.intentions.get(key) else panic("a round is saved with its intentions"))
+  sheets = db.sheets.all().under(key).values().map(stored => (copy stored.owner, unlock(stored)))
+  Revealed { closing, intents, sheets }
+}
+
+fn unlock<T: Copy + Owned>(stored: Private<T>) -> T {
+  stored.read(private_rows.read_as(stored.owner)) else panic("its owner can read it")
 }

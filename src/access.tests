@@ -8,6 +8,7 @@ import ./main { play }
 import ./people { invited }
 import ./samples { answer, post_sample, sample_rule }
 import ./rounds
+import ./rulebook
 
 // Everyone works on the same rules, so this tests the roles. It finds each export by itself, and
 // fails if someone can use one that their role may not.
@@ -45,26 +46,31 @@ test "nobody else can tell what the analyst intends while her round is open" wit
       () => ann.post_call(Server.rounds.post(sample_rule())),
       () => ann.post_call(Server.rounds.post(other)),
     )
+    answer(dev, dev.send(Server.rulebook.list())[0].id, "abc")
   })
 }
 
 test "nobody else can tell what a reader has said while the round is open" with scenarios {
   set_time_limit(5m)
-  two_worlds.run(play, worlds => {
-    ((ann, _), (dev, _), (tess, _)) =
-      (invited("ann", :analyst), invited("dev", :developer), invited("tess"))
-    at = CaseRef { rule_id: post_sample(ann), round: 1, case: 0 }
-    answer(tess, at.rule_id, "abc")
-    _ = worlds.secretly_either(
-      owner: dev,
-      outsiders: [ann, tess, anonymous()],
-      () => {
-        _ = dev.send(Server.answers.explain(at, Edit.of("", "Is day 30 in?")))
-        dev.post_call(Server.answers.choose(at, :cannot_tell))
-      },
-      () => dev.post_call(Server.answers.choose(at, :outcome(0))),
-    )
-  })
+  two_worlds.run(
+    play,
+    worlds => {
+      ((ann, _), (dev, _), (tess, _)) =
+        (invited("ann", :analyst), invited("dev", :developer), invited("tess"))
+      at = CaseRef { rule_id: post_sample(ann), round: 1, case: 0 }
+      answer(tess, at.rule_id, "abc")
+      _ = worlds.secretly_either(
+        owner: dev,
+        outsiders: [ann, tess, anonymous()],
+        () => {
+          _ = dev.send(Server.answers.explain(at, Edit.of("", "Is day 30 in?")))
+          dev.post_call(Server.answers.choose(at, :cannot_tell))
+        },
+        () => dev.post_call(Server.answers.choose(at, :outcome(0))),
+      )
+    },
+    except: ["POST /_calls/rounds/close"],
+  )
 }
 
 // Each of these lists what a role may use after `except`, so a route that's added later is refused.
@@ -79,6 +85,7 @@ fn set_up_users(name: Str) -> Customer {
   at = CaseRef { rule_id: post_sample(analyst), round: 1, case: 0 }
   answer(tester, at.rule_id, "ab")
   _ = tester.send(Server.answers.explain(at, Edit.of("", "A note for {name}")))
+  analyst.send(Server.rounds.close(post_sample(analyst), 1))
   (leaver, leaver_id) = invited("left-{name}", :admin)
   admin.send(Server.people.set_disabled(leaver_id, true))
   Customer {

@@ -14,6 +14,7 @@ import server/private_rows
 import server/saved_state
 import ./access
 import ./people
+import ./rounds
 import ./routes
 import ./state { database }
 
@@ -22,8 +23,13 @@ claim never uses private_rows.read_as except [
   access.intentions,
   access.own_sheet,
   access.progress,
+  access.revealed,
+  state.State.verdict_on,
   state.State.rules,
 ]
+
+// Nobody learns how a round is going, except by closing it.
+claim never uses state.State.verdict_on except [rounds.close, state.State.rules]
 
 fn main() {
   system.private_file_modes()  // so that this machine's other users can't read what it saves

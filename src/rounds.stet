@@ -1,9 +1,10 @@
-// What an analyst does: she posts a rule, which opens its first round.
+// What an analyst does: she posts a rule, which opens its first round, and she closes that.
+import calls
 import server/backend { Tx }
 import server/private_rows { Private }
 import ./access
 import ./proposals { NewRule, Proposal }
-import ./state { Round, RoundKey, Rule, State }
+import ./state { Closing, Round, RoundKey, Rule, State }
 
 // Returns the new rule's id.
 export mutation post(edit db: State, edit tx: Tx, rule: NewRule) -> Text {
@@ -12,6 +13,17 @@ export mutation post(edit db: State, edit tx: Tx, rule: NewRule) -> Text {
   db.rulebook.insert(id, Rule { heading: rule.heading, analyst_id: tx.user_id, latest_round: 1 })
   open_round(edit db, tx, (copy id, 1), rule.proposal)
   id
+}
+
+// It takes the round's number, so that a screen that's out of date can't close a later one.
+export mutation close(edit db: State, edit tx: Tx, id: Text, number: Int) {
+  actor = access.actor(tx)
+  key: RoundKey = (copy id, number)
+  _ = access.rule_to_change(db, actor, id, :close)
+  _ = access.round(db, actor, key)
+  if db.closings.has(key) { fail calls.invalid("This round has already been closed.") }
+  closing = Closing { verdict: db.verdict_on(key), closed_by: tx.user_id, closed_at: tx.now }
+  db.closings.insert(key, closing)
 }
 
 fn open_round(edit db: State, tx: Tx, key: RoundKey, proposal: Proposal) {

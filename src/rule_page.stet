@@ -5,6 +5,8 @@ import ../share/reading { Choice, ReaderRole }
 import ./access
 import ./access { Viewer }
 import ./account
+import ./results
+import ./results { Results }
 import ./state { Round, RoundKey, State }
 
 pub data ShownRound { number: Int, wording: Text, cases: List<Case>, opened_at: Moment }
@@ -13,7 +15,7 @@ pub data Reader { key id: Text, name: Text, role: ReaderRole, answered: Int }
 pub data OwnAnswer { choice: Choice?, note: Note }
 
 // What this viewer gets of the round. While it's open, only its analyst has the intentions.
-pub type Stage = answering(List<OwnAnswer>) | watching(List<Intent>?)
+pub type Stage = answering(List<OwnAnswer>) | watching(List<Intent>?) | closed(Results)
 
 pub data RulePage {
   id: Text,
@@ -58,6 +60,7 @@ fn readers(db: State, viewer: Viewer, key: RoundKey) -> List<Reader> {
 }
 
 fn stage(db: State, viewer: Viewer, key: RoundKey, round: Round) -> Stage {
+  if results.of_round(db, viewer, key) is some(shown) { return :closed(shown) }
   if not access.may_answer(viewer, round) { return :watching(access.intentions(db, viewer, key)) }
   sheet = access.own_sheet(db, viewer, key)
   :answering(List.filled_by(round.cases.size, case => OwnAnswer {

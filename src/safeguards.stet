@@ -42,3 +42,14 @@ pub fn sheets_are_their_readers(before: State, after: State, tx: Tx) -> Bool {
       and row.read(reader)?.reading.role == first_role
   })
 }
+
+pub fn closings_are_allowed(before: State, after: State, tx: Tx) -> Bool {
+  role = roles.with_rank(tx.role)
+  after.closings.all_changes(before.closings, ((id, number), old_closing, closing) => {
+    is_own = before.rulebook.get(id)?.analyst_id == tx.user_id
+    old_closing is none
+      and closing?.closed_by == tx.user_id
+      and before.rounds.has((id, number))
+      and (role is :admin or (role is :analyst and is_own))
+  })
+}

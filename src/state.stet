@@ -1,11 +1,14 @@
 // What the server saves, and the rules that it follows. Rows are held in memory, and each change is
 // synced to a log on disk before the reply is sent.
 import server/members
+import server/private_rows
 import server/private_rows { Private }
 import server/saved_state
 import server/store
 import ../share/questions { Case, Heading, Intent, Note, Wording, max_cases }
+import ../share/reading { Verdict }
 import ../share/roles { Role }
+import ./judging
 import ./judging { Reading }
 import ./safeguards
 
@@ -23,6 +26,9 @@ pub type RoundKey = (Text, Int)
 pub data Round { wording: Wording, cases: List<Case>, analyst_id: Text, opened_at: Moment }
   where 1 <= cases.size <= max_cases
 
+// A round is open until it has one of these.
+pub data Closing { verdict: Verdict, closed_by: Text, closed_at: Moment }
+
 // All that one reader has said in one round. The notes go by the position of the case.
 pub data Sheet { reading: Reading, notes: Map<Int, Note> = Map() }
 
@@ -34,6 +40,7 @@ pub type State {
   pub names: store.Table<Text, UserName> = store.Table(),
   pub rulebook: store.Table<Text, Rule> = store.Table(),  // by id
   pub rounds: store.Table<RoundKey, Round> = store.Table(),
+  pub closings: store.Table<RoundKey, Closing> = store.Table(),
 
   // One Intent for each case. They're owned by the analyst who opened the round.
   pub intentions: store.Table<RoundKey, Private<List<Intent>>> = store.Table(),
@@ -43,6 +50,18 @@ pub type State {
 }
 
 pub State is store.Tables
+
+// Judges a round by its answers so far. That would give them away, so main.stet lets only the
+// closing of a round ask.
+pub fn State.verdict_on(self, key: RoundKey) -> Verdict {
+  stored = @intentions.get(key) else panic("a round is saved with its intentions")
+  intents = stored.read(private_rows.read_as(stored.owner)) else panic("its owner can read it")
+  readings = @sheets.all().under(key).values().map(row => {
+    copy (row.read(private_rows.read_as(row.owner)) else panic("its owner can read it")).reading
+  })
+
+  judging.verdict(intents.map(intent => intent.outcome), readings)
+}
 
 pub const database = saved_state.Database<State>.new()
 
@@ -65,7 +84,7 @@ pub State is saved_state.Stored {
   // This runs after every change, whichever mutation, job or sign-up made it. If a rule is broken,
   // nothing is saved.
   fn rules(before: State, after: State, edit tx: saved_state.Tx) {
-    State { names, rulebook: _, rounds, intentions, sheets: _ } = after
+    State { names, rulebook: _, rounds, closings, intentions, sheets } = after
 
     only_own_name = names.all_changes(before.names, (member_id, _, _) => member_id == tx.user_id)
     tx.guard_rule(
@@ -89,5 +108,22 @@ pub State is saved_state.Stored {
       "developers and testers answer for themselves, in one role, and not in their own round",
       safeguards.sheets_are_their_readers(before, after, tx),
     )
+
+    is_in_time = sheets.all_changes(before.sheets, ((id, number, _), _, _) => {
+      not before.closings.has((id, number))
+    })
+
+    tx.guard_rule("no answer changes after its round has closed", is_in_time)
+
+    tx.guard_rule(
+      "a round is closed once, and only by its rule's analyst or an admin",
+      safeguards.closings_are_allowed(before, after, tx),
+    )
+
+    is_earned = closings.all_changes(before.closings, (key, _, closing) => {
+      closing?.verdict == after.verdict_on(key)
+    })
+
+    tx.guard_rule("a round gets the verdict that its answers earn", is_earned)
   }
 }

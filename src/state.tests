@@ -83,3 +83,40 @@ test "developers and testers answer for themselves, in one role, and not in thei
   expect not is_allowed("tess", :tester, db => answer(edit db, "tess", :tester, 0, round: 2))
   expect not is_allowed("ann", :admin, db => db.sheets.remove(("r", 1, "dev")))
 }
+
+fn close(edit db: State, closed_by: Str, verdict: Verdict = :too_few_answers) {
+  db.closings.put(("r", 1), Closing { verdict, closed_by, closed_at: Moment.epoch() })
+}
+
+fn closed_sample() -> State {
+  var db = sample()
+  close(edit db, "ann")
+  db
+}
+
+test "no answer changes after its round has closed" {
+  id = each("dev", "dan")
+  expect not is_allowed(
+    id,
+    :developer,
+    db => answer(edit db, id, :developer, 1),
+    from: closed_sample(),
+  )
+}
+
+test "a round is closed once, and only by its rule's analyst or an admin" {
+  expect is_allowed("ann", :analyst, db => close(edit db, "ann"))
+  expect is_allowed("amy", :admin, db => close(edit db, "amy"))
+  expect not is_allowed("amy", :admin, db => close(edit db, "ann"))
+  expect not is_allowed("amy", each(:analyst, :tester), db => close(edit db, "amy"))
+  expect not is_allowed("amy", :admin, db => close(edit db, "amy"), from: closed_sample())
+  expect not is_allowed("ann", :admin, db => db.closings.remove(("r", 1)), from: closed_sample())
+}
+
+test "a round gets the verdict that its answers earn" {
+  expect not is_allowed(
+    "ann",
+    :analyst,
+    db => close(edit db, "ann", verdict: each(:understood, :misread)),
+  )
+}

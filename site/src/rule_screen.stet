@@ -36,6 +36,7 @@ view RuleScreen(id: Text, round: Int? = none) at "/rules/{id}" in Shell {
           round={@page.round}
           own={own}
         />
+        :closed(_) => <p>"This round has closed."</p>
         :watching(intents) => <WatchedCases cases={@page.round.cases} intents={intents}/>
       }
     </div>
