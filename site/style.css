@@ -79,6 +79,29 @@ label.outcome:has(:checked) .letter { background: var(--primary); color: var(--p
 .turnout small { white-space: nowrap }
 .turnout .avatar { width: 1.6rem; height: 1.6rem; font-size: .65rem }
 
+/* Results */
+.verdict { display: grid; gap: .6rem; border-color: transparent; background: var(--secondary) }
+.verdict[data-verdict=understood] { background: var(--success-soft) }
+.verdict[data-verdict=misread] { background: var(--warning-soft) }
+.verdict > * { margin: 0 }
+.verdict h2 { font: 700 1.35rem var(--font-serif) }
+.verdict ul { display: grid; gap: .3rem; padding: 0 }
+.verdict li { display: flex; align-items: center; gap: .5rem; margin: 0 }
+.verdict li svg { flex: none; color: var(--success) }
+.verdict li.unmet { font-weight: 600 }
+.verdict li.unmet svg { color: var(--destructive) }
+.case.misread { border-color: var(--destructive); box-shadow: 0 0 0 1px var(--destructive) }
+.votes, .votes-heading { --voters: clamp(4.2rem, 9vw, 7rem); display: grid; gap: .65rem }
+.votes { grid-template-columns: auto 1fr var(--voters) var(--voters) }
+.votes small { display: block; font-weight: 600 }
+.votes-heading { grid-template-columns: var(--voters) var(--voters); justify-content: end; padding-inline: .8rem }
+.votes-heading .eyebrow { font-weight: 500; letter-spacing: 0; text-transform: none }
+.voters { display: flex; flex-wrap: wrap; gap: .2rem; margin: 0; padding: 0; list-style: none }
+.voters li { position: relative; display: flex; margin: 0 }
+.voters .avatar { width: 1.75rem; height: 1.75rem; font-size: .68rem; box-shadow: 0 0 0 1.5px var(--card) }
+.note b { font-weight: 600 }
+.note.reason { border-color: var(--success-mark) }
+
 /* Writing a round */
 textarea.wording { min-height: 11rem; padding: .75rem; border: 1px solid var(--input); font-size: 1.1rem }
 .outcome-field { display: grid; grid-template-columns: auto 1fr auto auto; align-items: center; gap: .6rem }

@@ -1,6 +1,7 @@
 import calls { Edit }
 import tasks
-import server/scenarios { TestClient, anonymous }
+import test_tabs { css }
+import server/scenarios { TestClient, anonymous, becomes_true, wait }
 import ./account { signed_in }
 import ./answers { CaseRef }
 import ./main { play }
@@ -111,5 +112,91 @@ test "a round is closed once, with its verdict, even if the server crashes or it
     _ = simulate(() => same_call.post_call(Server.rounds.close(id, 1)))
     same_call.send(Server.rounds.close(id, 1))
     expect results(ann, id).verdict is :understood
+  })
+}
+
+// ## Through the page
+
+// The analyst intends "abc". All read case 1 alike, the developers split on case 2, and in case 3
+// they all agree on the wrong outcome. Tom didn't finish.
+pub fn hold_split_round(ann: TestClient) -> Text {
+  id = post_sample(ann)
+  (dev, _) = invited("dev", :developer)
+  answer(dev, id, "abb")
+  answer(invited("dan", :developer).0, id, "aab")
+  answer(invited("di", :developer).0, id, "a?b")
+  answer(invited("tess").0, id, "abc")
+  answer(invited("tom").0, id, "a--")
+  at = CaseRef { rule_id: id, round: 1, case: 2 }
+  _ = dev.send(Server.answers.explain(at, Edit.of("", "Day 40 is late.")))
+  id
+}
+
+test "the results show where readers split, and what a whole role misread" with test_tabs {
+  play(() => {
+    (ann, _) = invited("ann", :analyst)
+    tab = ann.open_tab("/rules/{hold_split_round(ann)}")
+    tab.click("Close the round")
+    tab.click("Close it")
+    expect tab.texts(css(".verdict h2")) == ["This wording wasn't read as intended"]
+    expect tab.texts(css(".verdict li")) == [
+      "3 developers answered every case",
+      "1 tester answered every case",
+      "8 of 13 answers matched the analyst's",
+    ]
+    expect tab.texts(css(".verdict .unmet")) == ["8 of 13 answers matched the analyst's"]
+    expect tab.texts(css("#case-1 .badge")) == ["Read as intended"]
+    expect tab.texts(css("#case-2 .badge")) == ["Readers split"]
+    expect tab.texts(css("#case-3 .badge")) == ["A whole role misread", "Readers split"]
+    expect tab.texts(css(".case.misread h3")) == ["Case 3"]
+    expect tab.texts(css(".case .alert")) == ["All 3 developers who answered chose “Reject”."]
+    expect tab.texts(css(".intended .letter")) == ["A", "B", "C"]
+    expect tab.texts(css("#case-2 [data-role=developer] .sr-only")) == ["dan", "dev", "di"]
+    expect tab.texts(css("#case-2 .intended .sr-only")) == ["dev", "tess"]
+    expect tab.texts(css("#case-2 .unsure .sr-only")) == ["di"]
+    expect tab.texts(css("#case-3 .note"))
+      == ["The analyst's reason: A person decides.", "dev, developer: Day 40 is late."]
+    expect not tab.is_visible("Close the round")
+  })
+}
+
+test "the analyst is warned before she closes a round that lacks a tester" with test_tabs {
+  play(() => {
+    (ann, _) = invited("ann", :analyst)
+    id = post_sample(ann)
+    answer(invited("dev", :developer).0, id, "abc")
+    answer(invited("tess").0, id, "ab-")
+    tab = ann.open_tab("/rules/{id}")
+    tab.click("Close the round")
+    expect tab.has_text(css("dialog"), "No tester has answered every case")
+    tab.click("Close it")
+    expect tab.is_visible("Too few answers to tell")
+    expect tab.texts(css(".verdict .unmet")) == ["No tester answered every case"]
+  })
+}
+
+test "a round that nobody answered can be closed and shown" with test_tabs {
+  play(() => {
+    (ann, _) = invited("ann", :analyst)
+    id = post_sample(ann)
+    ann.send(Server.rounds.close(id, 1))
+    tab = ann.open_tab("/rules/{id}")
+    expect tab.count(css(".verdict .unmet")) == 2
+    expect tab.texts(css(".case .badge")) == ["No answers", "No answers", "No answers"]
+  })
+}
+
+test "a reader whose answer comes too late is told, and gets the results" with test_tabs {
+  play(() => {
+    (ann, _) = invited("ann", :analyst)
+    id = post_sample(ann)
+    tab = invited("bo").0.open_tab("/rules/{id}")
+    expect not tab.is_visible("Close the round")
+    tab.set_network(:late_request(1s))
+    tab.click("1A: Accept")
+    ann.send(Server.rounds.close(id, 1))
+    wait(5s)
+    expect tab.has_text(css("body"), "This round has closed, so that wasn't saved.")
+    expect tab.is_visible("Too few answers to tell")
   })
 }

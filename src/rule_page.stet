@@ -3,7 +3,7 @@ import server/backend { User }
 import ../share/questions { Case, Heading, Intent, Note }
 import ../share/reading { Choice, ReaderRole }
 import ./access
-import ./access { Viewer }
+import ./access { RuleAction, Viewer }
 import ./account
 import ./results
 import ./results { Results }
@@ -24,6 +24,7 @@ pub data RulePage {
   round: ShownRound,
   readers: List<Reader>,
   stage: Stage,
+  actions: List<RuleAction>,
 }
 
 // Shows the latest round, unless `number` asks for another.
@@ -44,6 +45,7 @@ export query show(user: User, db: State, id: Text, number: Int?) -> RulePage {
     },
     readers: readers(db, viewer, key),
     stage: stage(db, viewer, key, round),
+    actions: RuleAction.all.filter(action => access.refusal(viewer, rule, action) is none),
   }
 }
 

@@ -2,8 +2,11 @@
 import widgets/relative_time { RelativeTime }
 import ../../src/rule_page
 import ./answering { AnswerSheet }
+import ./case_results { CaseResults }
+import ./rule_actions { RuleActions }
 import ./shell { Shell }
 import ./turnout { Turnout }
+import ./verdict_banner { VerdictBanner }
 import ./watching { WatchedCases }
 
 view RuleScreen(id: Text, round: Int? = none) at "/rules/{id}" in Shell {
@@ -19,6 +22,7 @@ view RuleScreen(id: Text, round: Int? = none) at "/rules/{id}" in Shell {
         <RelativeTime at={@page.round.opened_at} is_past={true}/>
       </p>
     </hgroup>
+    <RuleActions page={@page}/>
   </header>
   <div class="spread">
     <div class="stack side-pane">
@@ -36,7 +40,10 @@ view RuleScreen(id: Text, round: Int? = none) at "/rules/{id}" in Shell {
           round={@page.round}
           own={own}
         />
-        :closed(_) => <p>"This round has closed."</p>
+        :closed(results) => {
+          <VerdictBanner results={results} readers={@page.readers}/>
+          <CaseResults cases={@page.round.cases} results={results.cases}/>
+        }
         :watching(intents) => <WatchedCases cases={@page.round.cases} intents={intents}/>
       }
     </div>

@@ -1,0 +1,44 @@
+// The buttons at the top of a rule's screen.
+import icons { Icon }
+import widgets/dialog
+import ../../share/reading { ReaderRole }
+import ../../src/rounds
+import ../../src/rule_page { RulePage }
+
+pub view RuleActions(page: RulePage) {
+  <div class="row">
+    if page.actions.has(:close) and page.stage is not :closed(_) { <CloseButton page={page}/> }
+  </div>
+}
+
+view CloseButton(page: RulePage) {
+  <button
+    class="primary"
+    on.click={
+      // Another round may open while the question is showing, and this mustn't close that one.
+      (id, number) = (copy page.id, page.round.number)
+      if await dialog.confirm(
+        "Close round {number}?",
+        detail: consequences(page),
+        accept: "Close it",
+      ) {
+        await Server.rounds.close(id, number)
+      }
+    }
+  >
+    <Icon name={icons.lock_open}/>
+    "Close the round"
+  </button>
+}
+
+fn consequences(page: RulePage) -> Text {
+  reveal_all =
+    "Everyone will see the answers and the intended outcomes, and nobody can answer after that."
+  missing = ReaderRole.all.filter(role => {
+    not page.readers.any(it => it.role == role and it.answered == page.round.cases.size)
+  })
+
+  if missing.is_empty() { return reveal_all }
+  who = missing.map(role => Text(role.name)).join(" or ")
+  "No {who} has answered every case, so the rule can't count as understood. {reveal_all}"
+}
