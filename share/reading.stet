@@ -17,3 +17,11 @@ pub data Misreading { role: ReaderRole, choice: Choice, readers: Int }
 // How one case was read. `answered` counts the answers, and `matching` those that were the
 // analyst's.
 pub data Finding { answered: Int, matching: Int, is_split: Bool, misreadings: List<Misreading> }
+
+// Where a round stands. A rule's status is that of its latest round.
+pub table Status  | label: Str        | tone: Literal {
+  open            | "Open"            | "primary"
+  misread         | "Misread"         | "danger"
+  too_few_answers | "Too few answers" | "warning"
+  understood      | "Understood"      | "success"
+}

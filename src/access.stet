@@ -47,7 +47,7 @@ pub fn check_may_post(actor: Viewer) {
   if not actor.role.writes_rules() { fail calls.forbidden("Only an analyst can post a rule.") }
 }
 
-pub type RuleAction = close
+pub type RuleAction = close | reword
 
 // Returns why the viewer may not do `action` to this rule, or none if they may. The rule's screen
 // asks this too, so it offers only what the server would allow.
@@ -56,9 +56,11 @@ pub fn refusal(viewer: Viewer, saved: Rule, action: RuleAction) -> Str? {
 }
 
 table who_may(action: RuleAction, role: Role, is_own: Bool) -> Str? {
-  :close | :admin   | _    => none
-  :close | :analyst | true => none
-  :close | _        | _    => "Only this rule's analyst or an admin can close its round."
+  :close  | :admin             | _    => none
+  :close  | :analyst           | true => none
+  :close  | _                  | _    => "Only this rule's analyst or an admin can close its round."
+  :reword | :analyst or :admin | true => none
+  :reword | _                  | _    => "Only this rule's analyst can reword it."
 }
 
 pub fn rule_to_change(db: State, actor: Viewer, id: Str, action: RuleAction) -> Rule {
@@ -123,9 +125,19 @@ pub fn progress(db: State, _viewer: Viewer, key: RoundKey) -> List<Progress> {
 // `sheets` has each reader's id too.
 pub data Revealed { closing: Closing, intents: List<Intent>, sheets: List<(Text, Sheet)> }
 
-// This is the only way to someone else's answers.
-pub fn revealed(db: State, _viewer: Viewer, key: RoundKey) -> Revealed? {
-  claim if result is not none { db.closings.row(key) is not none }
+// This is the only way to someone else's answers. A later round often asks the same cases, so while
+// one is open, the earlier rounds are put away from all but the rule's analyst.
+pub fn revealed(db: State, viewer: Viewer, key: RoundKey) -> Revealed? {
+  claim (result is not none)
+    == (db.closings.row(key) is not none
+      and db.rulebook.row(key.0) is some(its_rule)
+      and (its_rule.analyst_id == viewer.id
+        or db.closings.row((key.0, its_rule.latest_round)) is not none))
+
+  saved = try db.rulebook.get(key.0)
+  if saved.analyst_id != viewer.id and not db.closings.has((copy key.0, saved.latest_round)) {
+    return none
+  }
 
   closing = try db.closings.get(key)
   intents = unlock(db.intentions.get(key) else panic("a round is saved with its intentions"))

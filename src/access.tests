@@ -1,12 +1,12 @@
 import calls { Edit }
 import server/access_test { Customer }
-import server/scenarios { anonymous }
+import server/scenarios { Reply, TestClient, anonymous }
 import server/two_worlds
 import ./account { joined, signed_in }
 import ./answers { CaseRef }
 import ./main { play }
 import ./people { invited }
-import ./samples { answer, post_sample, sample_rule }
+import ./samples { answer, post_sample, reword, sample_rule }
 import ./rounds
 import ./rulebook
 
@@ -29,6 +29,7 @@ test "only an admin can tell what someone's email address is" with scenarios {
       () => admin.post_call(Server.people.invite("Ann", "ann@example.com", :tester)),
       () => admin.post_call(Server.people.invite("Ann", "amy@example.com", :tester)),
     )
+    _ = ask_twice(bo)
   })
 }
 
@@ -73,6 +74,28 @@ test "nobody else can tell what a reader has said while the round is open" with 
   )
 }
 
+test "an earlier round doesn't give away what's intended in the one that's open" with scenarios {
+  set_time_limit(5m)
+  two_worlds.run(play, worlds => {
+    ((ann, _), (dev, _)) = (invited("ann", :analyst), invited("dev", :developer))
+    _ = worlds.secretly_either(
+      owner: ann,
+      outsiders: [dev],
+      () => ask_twice(ann, intended: 0),
+      () => ask_twice(ann, intended: 1),
+    )
+    answer(dev, dev.send(Server.rulebook.list())[0].id, "abc", round: 2)
+  })
+}
+
+fn ask_twice(analyst: TestClient, intended: Int = 0) -> Reply {
+  var rule = sample_rule()
+  rule.proposal.cases[0].intended = intended
+  id = analyst.send(Server.rounds.post(rule))
+  analyst.send(Server.rounds.close(id, 1))
+  analyst.post_call(Server.rounds.reword(id, 1, rule.proposal))
+}
+
 // Each of these lists what a role may use after `except`, so a route that's added later is refused.
 const open_to_all = "/_calls/account/* /_calls/reset/* /_calls/session /_calls/sign_out"
 const not_while_waiting = "/_calls/* except {open_to_all}"
@@ -85,7 +108,9 @@ fn set_up_users(name: Str) -> Customer {
   at = CaseRef { rule_id: post_sample(analyst), round: 1, case: 0 }
   answer(tester, at.rule_id, "ab")
   _ = tester.send(Server.answers.explain(at, Edit.of("", "A note for {name}")))
-  analyst.send(Server.rounds.close(post_sample(analyst), 1))
+  closed = post_sample(analyst)
+  analyst.send(Server.rounds.close(closed, 1))
+  reword(analyst, closed, 1, "A wording by {name}")
   (leaver, leaver_id) = invited("left-{name}", :admin)
   admin.send(Server.people.set_disabled(leaver_id, true))
   Customer {

@@ -1,4 +1,5 @@
-// What an analyst does: she posts a rule, which opens its first round, and she closes that.
+// What an analyst does: she posts a rule, which opens its first round. She closes that, and may
+// then reword the rule and open another.
 import calls
 import server/backend { Tx }
 import server/private_rows { Private }
@@ -24,6 +25,26 @@ export mutation close(edit db: State, edit tx: Tx, id: Text, number: Int) {
   if db.closings.has(key) { fail calls.invalid("This round has already been closed.") }
   closing = Closing { verdict: db.verdict_on(key), closed_by: tx.user_id, closed_at: tx.now }
   db.closings.insert(key, closing)
+}
+
+// `after` is the round whose results she was looking at.
+export mutation reword(edit db: State, edit tx: Tx, id: Text, after: Int, proposal: Proposal) {
+  var rule = access.rule_to_change(db, access.actor(tx), id, :reword)
+  if after != rule.latest_round {
+    fail calls.invalid("Another round has been opened meanwhile.")
+  }
+
+  if not db.closings.has((copy id, after)) { fail calls.invalid("Close the open round first.") }
+  if db.round_that_misread(id, proposal.wording) is some(number) {
+    fail calls.invalid(
+      "This wording was misread in round {number}. Reword it before you ask again.",
+      field: "wording",
+    )
+  }
+
+  rule.latest_round += 1
+  open_round(edit db, tx, (copy id, rule.latest_round), proposal)
+  db.rulebook.put(id, rule)
 }
 
 fn open_round(edit db: State, tx: Tx, key: RoundKey, proposal: Proposal) {

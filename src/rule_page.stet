@@ -1,7 +1,7 @@
 // All that a rule's screen shows. It's one query, so that its parts always agree.
 import server/backend { User }
 import ../share/questions { Case, Heading, Intent, Note }
-import ../share/reading { Choice, ReaderRole }
+import ../share/reading { Choice, ReaderRole, Status }
 import ./access
 import ./access { RuleAction, Viewer }
 import ./account
@@ -15,13 +15,16 @@ pub data Reader { key id: Text, name: Text, role: ReaderRole, answered: Int }
 pub data OwnAnswer { choice: Choice?, note: Note }
 
 // What this viewer gets of the round. While it's open, only its analyst has the intentions.
-pub type Stage = answering(List<OwnAnswer>) | watching(List<Intent>?) | closed(Results)
+pub type Stage = answering(List<OwnAnswer>) | watching(List<Intent>?) | closed(Results) | put_away
 
+// `statuses` has one for each of the rule's rounds, in order.
 pub data RulePage {
   id: Text,
   heading: Heading,
   analyst: Text,
+  statuses: List<Status>,
   round: ShownRound,
+  earlier_wording: Text?,
   readers: List<Reader>,
   stage: Stage,
   actions: List<RuleAction>,
@@ -37,12 +40,14 @@ export query show(user: User, db: State, id: Text, number: Int?) -> RulePage {
     id,
     heading: rule.heading,
     analyst: account.name_of(db, rule.analyst_id),
+    statuses: db.rounds.all().under(id).keys().map(each_key => db.status(each_key)),
     round: ShownRound {
       number: key.1,
       wording: round.wording,
       cases: round.cases,
       opened_at: round.opened_at,
     },
+    earlier_wording: db.rounds.get((copy id, key.1 - 1))?.wording,
     readers: readers(db, viewer, key),
     stage: stage(db, viewer, key, round),
     actions: RuleAction.all.filter(action => access.refusal(viewer, rule, action) is none),
@@ -63,6 +68,7 @@ fn readers(db: State, viewer: Viewer, key: RoundKey) -> List<Reader> {
 
 fn stage(db: State, viewer: Viewer, key: RoundKey, round: Round) -> Stage {
   if results.of_round(db, viewer, key) is some(shown) { return :closed(shown) }
+  if db.status(key) is not :open { return :put_away }
   if not access.may_answer(viewer, round) { return :watching(access.intentions(db, viewer, key)) }
   sheet = access.own_sheet(db, viewer, key)
   :answering(List.filled_by(round.cases.size, case => OwnAnswer {

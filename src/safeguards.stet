@@ -20,7 +20,8 @@ pub fn rounds_open_in_turn(before: State, after: State, tx: Tx) -> Bool {
     round?.analyst_id == tx.user_id
       and after.intentions.get((id, number))?.owner == tx.user_id
       and after.rulebook.get(id)?.latest_round == number
-      and number == 1
+      and number - 1 == (before.rulebook.get(id)?.latest_round else 0)
+      and (number == 1 or before.closings.has((id, number - 1)))
   })
 
   are_next and after.rulebook.all_changes(before.rulebook, (id, old_rule, new_rule) => {

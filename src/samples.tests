@@ -1,6 +1,6 @@
 // The rule that the scenes use, and a short way to answer it.
 import server/scenarios { TestClient }
-import ../share/questions { Heading, Note, Outcome, Situation, Title }
+import ../share/questions { Heading, Note, Outcome, Situation, Title, Wording }
 import ./answers { CaseRef }
 import ./judging { choice_for }
 import ./proposals { NewRule, Proposal, ProposedCase, ProposedOutcome }
@@ -27,6 +27,11 @@ fn case(id: Int, situation: Situation, texts: List<Outcome>, reason: Note) -> Pr
 // Returns the rule's id.
 pub fn post_sample(analyst: TestClient, title: Title = "Late notice") -> Text {
   analyst.send(Server.rounds.post(sample_rule(title)))
+}
+
+// Opens the round that follows `after`, with the same cases.
+pub fn reword(analyst: TestClient, id: Str, after: Int, wording: Wording) {
+  analyst.send(Server.rounds.reword(id, after, Proposal { ..sample_rule().proposal, wording }))
 }
 
 // There's a letter for each case: "a" is the first outcome, "?" is "the wording doesn't say", and

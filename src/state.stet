@@ -1,12 +1,13 @@
 // What the server saves, and the rules that it follows. Rows are held in memory, and each change is
 // synced to a log on disk before the reply is sent.
+import unicode
 import server/members
 import server/private_rows
 import server/private_rows { Private }
 import server/saved_state
 import server/store
 import ../share/questions { Case, Heading, Intent, Note, Wording, max_cases }
-import ../share/reading { Verdict }
+import ../share/reading { Status, Verdict }
 import ../share/roles { Role }
 import ./judging
 import ./judging { Reading }
@@ -50,6 +51,31 @@ pub type State {
 }
 
 pub State is store.Tables
+
+pub fn State.status(self, key: RoundKey) -> Status {
+  claim (result is :understood) == (@closings.row(key)?.verdict == some(:understood))
+  claim (result is :open) == (@closings.row(key) is none)
+
+  match @closings.get(key)?.verdict {
+    none => :open
+    some(:understood) => :understood
+    some(:misread) => :misread
+    some(:too_few_answers) => :too_few_answers
+  }
+}
+
+// Returns the number of a round of this rule in which this wording was misread, if there is one.
+pub fn State.round_that_misread(self, id: Str, wording: Str) -> Int? {
+  for row in @rounds.all().under(id) {
+    is_same = wording_key(row.value().wording) == wording_key(wording)
+    if is_same and @status(row.key()) is :misread { return row.key().1 }
+  }
+
+  none
+}
+
+// Changing only spaces or capitals isn't rewording.
+fn wording_key(wording: Str) -> Text { unicode.name_key(wording).words().list().join(" ") }
 
 // Judges a round by its answers so far. That would give them away, so main.stet lets only the
 // closing of a round ask.
@@ -104,6 +130,12 @@ pub State is saved_state.Stored {
       "only a rule's analyst opens its rounds, one at a time",
       safeguards.rounds_open_in_turn(before, after, tx),
     )
+
+    is_reworded = rounds.all_changes(before.rounds, ((id, _), _, new_round) => {
+      new_round is some(round) and before.round_that_misread(id, round.wording) is none
+    })
+
+    tx.guard_rule("a wording that was misread is never asked again", is_reworded)
     tx.guard_rule(
       "developers and testers answer for themselves, in one role, and not in their own round",
       safeguards.sheets_are_their_readers(before, after, tx),

@@ -67,6 +67,10 @@ fn retitle(edit db: State) {
 }
 
 test "only a rule's analyst opens its rounds, one at a time" {
+  closed = closed_sample()
+  expect is_allowed("ann", :analyst, db => open_round(edit db, "r", 2, "ann"), from: closed)
+  expect not is_allowed("ann", :analyst, db => open_round(edit db, "r", 3, "ann"), from: closed)
+  expect not is_allowed("amy", :analyst, db => open_round(edit db, "r", 2, "amy"), from: closed)
   expect not is_allowed("ann", :analyst, db => open_round(edit db, "r", 2, "ann", "Don't."))
   expect not is_allowed("ann", :analyst, db => open_round(edit db, "s", 2, "ann"))
   expect not is_allowed("amy", :analyst, db => db.rounds.put(("s", 1), round_by("amy", "Don't.")))
@@ -119,4 +123,22 @@ test "a round gets the verdict that its answers earn" {
     :analyst,
     db => close(edit db, "ann", verdict: each(:understood, :misread)),
   )
+}
+
+test "a wording that was misread is never asked again" {
+  var misread = sample()
+  close(edit misread, "ann", verdict: :misread)
+  expect not is_allowed("ann", :analyst, db => open_round(edit db, "r", 2, "ann"), from: misread)
+  expect is_allowed(
+    "ann",
+    :analyst,
+    db => open_round(edit db, "r", 2, "ann", wording: "No."),
+    from: misread,
+  )
+}
+
+test "a rule can't go back to an earlier round" {
+  var reworded = closed_sample()
+  open_round(edit reworded, "r", 2, "ann")
+  expect not is_allowed("ann", :analyst, db => open_round(edit db, "r", 1, "ann"), from: reworded)
 }

@@ -44,6 +44,7 @@ view RuleScreen(id: Text, round: Int? = none) at "/rules/{id}" in Shell {
           <VerdictBanner results={results} readers={@page.readers}/>
           <CaseResults cases={@page.round.cases} results={results.cases}/>
         }
+        :put_away => <p class="empty">"These results are put away."</p>
         :watching(intents) => <WatchedCases cases={@page.round.cases} intents={intents}/>
       }
     </div>

@@ -1,0 +1,92 @@
+// A rule's life over several rounds.
+import tasks
+import server/scenarios { TestClient }
+import ./account { signed_in }
+import ./main { play }
+import ./people { invited }
+import ./rounds
+import ./samples { answer, post_sample, reword, sample_rule }
+
+with scenarios
+
+fn statuses(viewer: TestClient, id: Str) -> List<Status> {
+  viewer.send(Server.rule_page.show(id, none)).statuses
+}
+
+test "answers to an earlier wording don't count for the current one" {
+  play(() => {
+    ((ann, _), (dev, _)) = (invited("ann", :analyst), invited("dev", :developer))
+    (tess, _) = invited("tess")
+    id = post_sample(ann)
+    answer(dev, id, "abc")
+    answer(tess, id, "abc")
+    expect statuses(dev, id) == [:open]
+    ann.send(Server.rounds.close(id, 1))
+    expect statuses(dev, id) == [:understood]
+
+    reword(ann, id, 1, "Report it in 30 days.")
+    expect statuses(dev, id) == [:understood, :open]
+    expect answer(tess, id, "abc", round: 1) fails e and e.message.contains("has closed")
+    answer(dev, id, "abc", round: 2)
+    ann.send(Server.rounds.close(id, 2))
+    expect statuses(dev, id) == [:understood, :too_few_answers]
+  })
+}
+
+test "a wording that was misread can't be asked again, even two rounds later" {
+  play(() => {
+    (ann, _) = invited("ann", :analyst)
+    id = post_sample(ann)
+    answer(invited("tess").0, id, "b")
+    ann.send(Server.rounds.close(id, 1))
+    refusal = "This wording was misread in round 1. Reword it before you ask again."
+    expect reword(ann, id, 1, " REPORT a loss\nwithin  30 days.") fails e and e.message == refusal
+    reword(ann, id, 1, "Report it in 30 days.")
+    ann.send(Server.rounds.close(id, 2))
+    expect reword(ann, id, 2, "Report a loss within 30 days.") fails e and e.message == refusal
+
+    // Nobody answered round 2, so its wording can be tried again.
+    reword(ann, id, 2, "Report it in 30 days.")
+    expect statuses(ann, id) == [:misread, :too_few_answers, :open]
+  })
+}
+
+test "only the rule's analyst rewords it, once its round has closed" {
+  play(() => {
+    (ann, _) = invited("ann", :analyst)
+    id = post_sample(ann)
+    expect reword(ann, id, 1, "New.") fails e and e.message == "Close the open round first."
+    ann.send(Server.rounds.close(id, 1))
+    for other in [signed_in("admin"), invited("amy", :analyst).0, invited("tess").0] {
+      expect reword(other, id, 1, "New.") fails e
+        and e.message == "Only this rule's analyst can reword it."
+    }
+  })
+}
+
+test "of two rewordings at once, one opens a round, which a stale Close leaves open" {
+  play(() => {
+    (ann, _) = invited("ann", :analyst)
+    id = post_sample(ann)
+    ann.send(Server.rounds.close(id, 1))
+    rewording = Server.rounds.reword(id, 1, sample_rule().proposal)
+    replies = tasks.map_index(2, _ => ann.post_call(rewording))
+    expect replies.count(reply => reply.contains("Another round has been opened meanwhile.")) == 1
+    expect ann.send(Server.rounds.close(id, 1)) fails e
+      and e.message.contains("already been closed")
+    expect statuses(ann, id) == [:too_few_answers, :open]
+  })
+}
+
+test "earlier results are put away from readers for as long as a later round is open" {
+  play(() => {
+    ((ann, _), (tess, _)) = (invited("ann", :analyst), invited("tess"))
+    id = post_sample(ann)
+    first_round = Server.rule_page.show(id, 1)
+    ann.send(Server.rounds.close(id, 1))
+    reword(ann, id, 1, "New.")
+    expect tess.send(first_round).stage is :put_away and ann.send(first_round).stage is :closed(_)
+    ann.send(Server.rounds.close(id, 2))
+    expect tess.send(first_round).stage is :closed(_)
+  })
+}
