@@ -109,6 +109,10 @@ textarea.wording { min-height: 11rem; padding: .75rem; border: 1px solid var(--i
 .outcome-field label:has(:checked) { color: var(--success) }
 .add-case { width: 100%; min-height: 3rem; border: 1px dashed var(--input); background: none }
 
+.last-time { display: grid; gap: .45rem; padding: .75rem; border-radius: var(--radius); background: var(--muted) }
+.last-time > * { margin: 0 }
+.changes { font: 1.05rem/1.55 var(--font-serif) }
+
 /* Signing in */
 .welcome {
   display: grid; grid-template-columns: 1fr 24rem; align-items: center; gap: 5rem;

@@ -1,6 +1,6 @@
 // All that a rule's screen shows. It's one query, so that its parts always agree.
 import server/backend { User }
-import ../share/questions { Case, Heading, Intent, Note }
+import ../share/questions { Case, Heading, Intent, Note, Wording }
 import ../share/reading { Choice, ReaderRole, Status }
 import ./access
 import ./access { RuleAction, Viewer }
@@ -9,7 +9,7 @@ import ./results
 import ./results { Results }
 import ./state { Round, RoundKey, State }
 
-pub data ShownRound { number: Int, wording: Text, cases: List<Case>, opened_at: Moment }
+pub data ShownRound { number: Int, wording: Wording, cases: List<Case>, opened_at: Moment }
 
 pub data Reader { key id: Text, name: Text, role: ReaderRole, answered: Int }
 pub data OwnAnswer { choice: Choice?, note: Note }

@@ -1,9 +1,11 @@
 // A rule's life over several rounds.
 import tasks
-import server/scenarios { TestClient }
+import test_tabs { css }
+import server/scenarios { TestClient, becomes_true, wait }
 import ./account { signed_in }
 import ./main { play }
 import ./people { invited }
+import ./results { hold_split_round }
 import ./rounds
 import ./samples { answer, post_sample, reword, sample_rule }
 
@@ -88,5 +90,64 @@ test "earlier results are put away from readers for as long as a later round is 
     expect tess.send(first_round).stage is :put_away and ann.send(first_round).stage is :closed(_)
     ann.send(Server.rounds.close(id, 2))
     expect tess.send(first_round).stage is :closed(_)
+  })
+}
+
+// ## Through the page
+
+test "the analyst rewords a misread rule, and it's understood in round 2" with test_tabs {
+  play(() => {
+    (ann, _) = invited("ann", :analyst)
+    id = hold_split_round(ann)
+    ann.send(Server.rounds.close(id, 1))
+    tab = ann.open_tab("/rules/{id}")
+    tab.click("Reword the rule")
+    expect tab.is_checked("Intend 1A")
+      and tab.is_checked("Intend 2B")
+      and tab.is_checked("Intend 3C")
+    expect tab.count(css(".repeated")) == 3
+    tab.click("Open round 2")
+    expect tab.is_visible("This wording was misread in round 1. Reword it before you ask again.")
+
+    tab.type("Wording", "Report a loss within 30 days of finding it.")
+    tab.click("Remove case 1")
+    tab.type("Situation in case 1", "A flood is reported on day 32.")
+    expect tab.count(css(".repeated")) == 1
+    expect tab.texts(css(".last-time .badge"))
+      == ["Readers split", "A whole role misread", "Readers split"]
+    tab.click("Open round 2")
+    expect tab.texts(css(".situation"))
+      == ["A flood is reported on day 32.", "A leak is found on day 40."]
+
+    answer(signed_in("dev"), id, "bc", round: 2)
+    answer(signed_in("tom"), id, "bc", round: 2)
+    wait(2s)
+    tab.click("Close the round")
+    tab.click("Close it")
+    expect tab.is_visible("Everyone read it alike")
+    expect tab.texts(css("[role=tab]")) == ["Round 1 Misread", "Round 2 Understood"]
+    tab.click("Round 1 Misread")
+    expect tab.texts(css(".wording")) == ["Report a loss within 30 days."]
+    expect not tab.is_visible("Reword the rule")
+  })
+}
+
+test "a reader's screen moves on to the next round, with a blank sheet" with test_tabs {
+  play(() => {
+    ((ann, _), (tess, _)) = (invited("ann", :analyst), invited("tess"))
+    id = post_sample(ann)
+    answer(tess, id, "abb")
+    tab = tess.open_tab("/rules/{id}")
+    ann.send(Server.rounds.close(id, 1))
+    expect becomes_true(5s, () => tab.is_visible("This wording wasn't read as intended"))
+    expect not tab.is_visible("Reword the rule")
+    reword(ann, id, 1, "Report a loss within 30 working days.")
+    expect becomes_true(5s, () => tab.is_visible("0 of 3 answered"))
+    tab.click("What changed since round 1")
+    expect tab.has_text(css(".changes ins"), "working")
+    tab.click("Round 1 Misread")
+    expect tab.has_text(css(".empty"), "would give away round 2") and tab.count(css(".case")) == 0
+    tab.visit("/rules/{id}/reword")
+    expect tab.has_text(css(".empty"), "only by its analyst")
   })
 }

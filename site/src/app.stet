@@ -7,6 +7,7 @@ import ./home_screen
 import ./new_rule_screen
 import ./people_screen
 import ./reset_screens
+import ./reword_screen
 import ./rule_screen
 import ./welcome { Refused, Welcome }
 

@@ -40,7 +40,10 @@ view CaseResultCard(number: Int, case: Case, result: CaseResult) {
         <Votes case={case} choice={choice} result={result}/>
       }
     </div>
-    <Notes result={result}/>
+    if not result.intent.reason.is_blank() {
+      <p class="note reason"><b>"The analyst's reason: "</b>{result.intent.reason}</p>
+    }
+    <ReadersNotes responses={result.responses}/>
   </article>
 }
 
@@ -87,11 +90,8 @@ view Votes(case: Case, choice: Choice, result: CaseResult) {
   </div>
 }
 
-pub view Notes(result: CaseResult) {
-  if not result.intent.reason.is_blank() {
-    <p class="note reason"><b>"The analyst's reason: "</b>{result.intent.reason}</p>
-  }
-  for response in result.responses if not response.note.is_blank() {
+pub view ReadersNotes(responses: List<Response>) {
+  for response in responses if not response.note.is_blank() {
     <p class="note"><b>"{response.name}, {response.role.name}: "</b>{response.note}</p>
   }
 }

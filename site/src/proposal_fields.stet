@@ -14,14 +14,17 @@ pub view WordingField(edit proposal: Draft<Proposal>) {
   </div>
 }
 
-pub view CaseList(edit proposal: Draft<Proposal>) {
+// `history` is drawn at the top of each case, and is given its id and its situation.
+pub view CaseList(edit proposal: Draft<Proposal>, history: view(Int, Text)) {
   for i, case in @proposal.cases {
     <CaseFields
       number={i + 1}
       case={edit @proposal.cases[i]}
       may_remove={@proposal.cases.size > 1}
       on.remove={_ = @proposal.cases.remove(i)}
-    />
+    >
+      if case.id.value() is some(id) { history(id, copy case.situation.text()) }
+    </CaseFields>
   }
   if @proposal.cases.size < max_cases {
     <button type="button" class="add-case" on.click={add_case(edit @proposal, new_row_id())}>
@@ -47,7 +50,13 @@ pub fn add_case(edit proposal: Draft<Proposal>, id: Int) {
   }
 }
 
-view CaseFields(number: Int, edit case: Draft<ProposedCase>, may_remove: Bool, on.remove) {
+view CaseFields(
+  number: Int,
+  edit case: Draft<ProposedCase>,
+  may_remove: Bool,
+  on.remove,
+  children: view(),
+) {
   <article class="card case" aria-label="Case {number}">
     <header>
       <h3 class="eyebrow">"Case {number}"</h3>
@@ -62,6 +71,7 @@ view CaseFields(number: Int, edit case: Draft<ProposedCase>, may_remove: Bool, o
         </button>
       }
     </header>
+    children()
     <div>
       <textarea
         aria-label="Situation in case {number}"

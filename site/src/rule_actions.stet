@@ -6,8 +6,23 @@ import ../../src/rounds
 import ../../src/rule_page { RulePage }
 
 pub view RuleActions(page: RulePage) {
+  live is_latest = page.round.number == page.statuses.size
+
   <div class="row">
-    if page.actions.has(:close) and page.stage is not :closed(_) { <CloseButton page={page}/> }
+    if @is_latest and page.stage is :closed(results) {
+      if page.actions.has(:reword) {
+        <a
+          class="button"
+          class.primary={results.verdict is not :understood}
+          href="/rules/{page.id}/reword"
+        >
+          <Icon name={icons.pen_line}/>
+          if results.verdict is :too_few_answers { "Ask again" } else { "Reword the rule" }
+        </a>
+      }
+    } else if @is_latest and page.actions.has(:close) {
+      <CloseButton page={page}/>
+    }
   </div>
 }
 

@@ -1,6 +1,11 @@
 // One rule: its wording on one side, and a round's cases on the other.
+import icons { Icon }
+import router
 import widgets/relative_time { RelativeTime }
+import widgets/tabs
+import ../../share/reading { Status }
 import ../../src/rule_page
+import ../../src/rule_page { RulePage }
 import ./answering { AnswerSheet }
 import ./case_results { CaseResults }
 import ./rule_actions { RuleActions }
@@ -8,7 +13,9 @@ import ./shell { Shell }
 import ./turnout { Turnout }
 import ./verdict_banner { VerdictBanner }
 import ./watching { WatchedCases }
+import ./wording { WordingCard }
 
+// With no `round` it shows the latest, and so moves on when another opens.
 view RuleScreen(id: Text, round: Int? = none) at "/rules/{id}" in Shell {
   live page = await Server.rule_page.show(id, round)
 
@@ -24,29 +31,56 @@ view RuleScreen(id: Text, round: Int? = none) at "/rules/{id}" in Shell {
     </hgroup>
     <RuleActions page={@page}/>
   </header>
-  <div class="spread">
+  <RoundTabs id={id} statuses={@page.statuses} selected={@page.round.number}/>
+  <tabs.Panel id="rounds" class="spread" key={@page.round.number}>
     <div class="stack side-pane">
-      <article class="card stack clause">
-        <h2 class="eyebrow">"The wording"</h2>
-        <blockquote class="wording">{@page.round.wording}</blockquote>
-      </article>
+      <WordingCard page={@page}/>
       <Turnout readers={@page.readers} case_count={@page.round.cases.size}/>
     </div>
-    <div class="stack">
-      match @page.stage {
-        :answering(own) => <AnswerSheet
-          key={@page.round.number}
-          rule_id={id}
-          round={@page.round}
-          own={own}
-        />
-        :closed(results) => {
-          <VerdictBanner results={results} readers={@page.readers}/>
-          <CaseResults cases={@page.round.cases} results={results.cases}/>
-        }
-        :put_away => <p class="empty">"These results are put away."</p>
-        :watching(intents) => <WatchedCases cases={@page.round.cases} intents={intents}/>
-      }
-    </div>
-  </div>
+    <div class="stack"><Cases page={@page}/></div>
+  </tabs.Panel>
+}
+
+view RoundTabs(id: Text, statuses: List<Status>, selected: Int) {
+  fn show(number: Int) {
+    if number == statuses.size {
+      router.push("/rules/{id}")
+    } else {
+      router.push("/rules/{id}?round={number}")
+    }
+  }
+
+  <tabs.Tabs
+    id="rounds"
+    aria-label="Rounds"
+    items={List.filled_by(statuses.size, i => Int(i) + 1)}
+    selected={selected}
+    on.select={show(value)}
+  >
+    view label(number) {
+      "Round {number} "
+      <StatusBadge status={statuses[number - 1]}/>
+    }
+  </tabs.Tabs>
+}
+
+pub view StatusBadge(status: Status) { <span class="badge {status.tone}">{status.label}</span> }
+
+view Cases(page: RulePage) {
+  match page.stage {
+    :answering(own) => <AnswerSheet rule_id={page.id} round={page.round} own={own}/>
+    :watching(intents) => <WatchedCases cases={page.round.cases} intents={intents}/>
+    :closed(results) => {
+      <VerdictBanner results={results} readers={page.readers}/>
+      <CaseResults cases={page.round.cases} results={results.cases}/>
+    }
+    :put_away => {
+      <div class="empty">
+        <Icon name={icons.lock}/>
+        <p>
+          "These results would give away round {page.statuses.size}. They'll be back when it closes."
+        </p>
+      </div>
+    }
+  }
 }

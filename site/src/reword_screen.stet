@@ -1,0 +1,121 @@
+// Where an analyst rewords a rule, with the last round's findings beside each case.
+import drafts
+import editing { Draft }
+import router
+import widgets/toasts
+import ../../share/questions { Case, Intent, max_outcomes }
+import ../../src/proposals { Proposal, ProposedCase, ProposedOutcome }
+import ../../src/results { CaseResult }
+import ../../src/rounds
+import ../../src/rule_page
+import ../../src/rule_page { ShownRound }
+import ./case_results { FindingBadges, ReadersNotes, describe }
+import ./proposal_fields { CaseList, WordingField }
+import ./shell { Shell }
+import ./wording { WordingChanges }
+
+view RewordScreen(id: Text) at "/rules/{id}/reword" in Shell {
+  live page = await Server.rule_page.show(id, none)
+
+  <title>"Reword {@page.heading.title}"</title>
+  <header>
+    <hgroup>
+      <h1>"Reword “{@page.heading.title}”"</h1>
+      <p>"Everyone answers afresh. Earlier answers don't count toward the new round."</p>
+    </hgroup>
+  </header>
+  if @page.actions.has(:reword) and @page.stage is :closed(results) {
+    <RewordForm key={@page.round.number} id={id} last={@page.round} results={results.cases}/>
+  } else {
+    <div class="empty">
+      <p>"A rule can be reworded only by its analyst, and only between rounds."</p>
+      <a class="button" href="/rules/{id}">"Back to the rule"</a>
+    </div>
+  }
+}
+
+view RewordForm(id: Text, last: ShownRound, results: List<CaseResult>) {
+  var draft = Draft.of(as_proposal(last, results))
+  live next = last.number + 1
+  live wording = copy @draft.wording.text()
+
+  <form
+    class="spread"
+    edits={edit @draft}
+    key={last.number}
+    on.submit={
+      await Server.rounds.reword(id, last.number, form)
+      toasts.show("The new round is open.", kind: :success)
+      router.push("/rules/{id}")
+    }
+  >
+    <div class="stack side-pane">
+      <WordingField proposal={edit @draft}/>
+      if @wording != last.wording {
+        <h2 class="eyebrow">"Changes since round {last.number}"</h2>
+        <WordingChanges before={last.wording} after={@wording}/>
+      }
+      <drafts.Autosave name="round {@next}"/>
+    </div>
+    <div class="stack">
+      <CaseList proposal={edit @draft}>
+        view history(case_id, situation) {
+          if last.cases.get(case_id) is some(case) {
+            <LastTime
+              case={case}
+              result={results[case_id]}
+              is_repeated={situation == case.situation}
+            />
+          }
+        }
+      </CaseList>
+      <footer class="row">
+        <button class="primary">"Open round {@next}"</button>
+        <button
+          type="button"
+          on.click={
+            form.reset()
+            router.push("/rules/{id}")
+          }
+        >
+          "Discard"
+        </button>
+      </footer>
+    </div>
+  </form>
+}
+
+view LastTime(case: Case, result: CaseResult, is_repeated: Bool) {
+  <div class="last-time">
+    <p class="row"><b>"Last round"</b><FindingBadges finding={result.finding}/></p>
+    for misreading in result.finding.misreadings key misreading.role {
+      <p>{describe(misreading, case)}</p>
+    }
+    <ReadersNotes responses={result.responses}/>
+    if is_repeated {
+      <p class="muted repeated">
+        "Readers have seen this case's answer. Change its details, so that they read and don't recall."
+      </p>
+    }
+  </div>
+}
+
+// A case that's carried over has its old position as its id, which is how its findings are found.
+fn as_proposal(round: ShownRound, results: [CaseResult]) -> Proposal {
+  cases = List.filled_by(round.cases.size, i => carry_over(i, round.cases[i], results[i].intent))
+  Proposal { wording: round.wording, cases }
+}
+
+fn carry_over(id: Int, case: Case, intent: Intent) -> ProposedCase {
+  first_id = id * max_outcomes
+  ProposedCase {
+    id,
+    situation: case.situation,
+    outcomes: List.filled_by(case.outcomes.size, i => ProposedOutcome {
+      id: first_id + i,
+      text: case.outcomes[i],
+    }),
+    intended: first_id + intent.outcome,
+    reason: intent.reason,
+  }
+}

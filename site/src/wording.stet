@@ -1,0 +1,30 @@
+// A rule's wording, and what has changed in it.
+import extra/diff_view
+import extra/prose_diff
+import ../../src/rule_page { RulePage }
+
+pub view WordingCard(page: RulePage) {
+  live is_current = page.round.number == page.statuses.size
+
+  <article class="card stack clause">
+    <h2 class="eyebrow">
+      if @is_current { "Current wording" } else { "Earlier wording" }
+    </h2>
+    <blockquote class="wording">{page.round.wording}</blockquote>
+    if page.earlier_wording is some(earlier) and earlier != page.round.wording {
+      <details>
+        <summary>"What changed since round {page.round.number - 1}"</summary>
+        <WordingChanges before={earlier} after={page.round.wording}/>
+      </details>
+    }
+  </article>
+}
+
+pub view WordingChanges(before: Str, after: Str) {
+  <diff_view.Prose
+    class="changes"
+    before={prose_diff.from_text(before)}
+    after={prose_diff.from_text(after)}
+    whole_text={true}
+  />
+}
