@@ -31,7 +31,16 @@
   background: color-mix(in srgb, var(--highlighter) var(--strength, 60%), transparent);
 }
 
-.clause { border-top: 3px solid var(--primary) }
+.wording .word {
+  display: inline; width: auto; min-height: 0; padding: 0; border-radius: .2em; font: inherit;
+  text-decoration: underline dotted var(--input); text-underline-offset: .25em;
+}
+.wording .word:hover { background: color-mix(in srgb, var(--highlighter) 30%, transparent) }
+.wording .word[aria-pressed=true] { background: color-mix(in srgb, var(--highlighter) 75%, transparent) }
+.clause { --gap: .9rem; border-top: 3px solid var(--primary) }
+.doubts { display: grid; gap: .3rem; margin: 0; padding: 0; list-style: none }
+.doubts li { margin: 0 }
+.doubts q { font: 1.05rem var(--font-serif) }
 
 /* The wording stays in view beside the cases, as on two facing pages. */
 .spread { display: grid; grid-template-columns: minmax(0, 1fr); gap: 1.5rem 2rem; align-items: start; max-width: none }

@@ -3,7 +3,7 @@ import server/access_test { Customer }
 import server/scenarios { Reply, TestClient, anonymous }
 import server/two_worlds
 import ./account { joined, signed_in }
-import ./answers { CaseRef }
+import ./answers { CaseRef, WordRef }
 import ./main { play }
 import ./people { invited }
 import ./samples { answer, post_sample, reword, sample_rule }
@@ -65,6 +65,7 @@ test "nobody else can tell what a reader has said while the round is open" with 
         outsiders: [ann, tess, anonymous()],
         () => {
           _ = dev.send(Server.answers.explain(at, Edit.of("", "Is day 30 in?")))
+          dev.send(Server.answers.mark(WordRef { rule_id: at.rule_id, round: 1, word: 3 }, true))
           dev.post_call(Server.answers.choose(at, :cannot_tell))
         },
         () => dev.post_call(Server.answers.choose(at, :outcome(0))),
@@ -108,6 +109,7 @@ fn set_up_users(name: Str) -> Customer {
   at = CaseRef { rule_id: post_sample(analyst), round: 1, case: 0 }
   answer(tester, at.rule_id, "ab")
   _ = tester.send(Server.answers.explain(at, Edit.of("", "A note for {name}")))
+  tester.send(Server.answers.mark(WordRef { rule_id: at.rule_id, round: 1, word: 0 }, true))
   closed = post_sample(analyst)
   analyst.send(Server.rounds.close(closed, 1))
   reword(analyst, closed, 1, "A wording by {name}")

@@ -4,6 +4,7 @@ import server/backend { Tx }
 import server/private_rows { Private }
 import ../share/questions { Case, Note }
 import ../share/reading { Choice }
+import ../share/words
 import ./access
 import ./state { RoundKey, Sheet, State }
 
@@ -31,6 +32,21 @@ export mutation explain(edit db: State, edit tx: Tx, at: CaseRef, note: Edit<Not
   sheet.notes[at.case] = new_note
   save(edit db, tx, at.round_key(), sheet)
   new_note
+}
+
+pub data WordRef { rule_id: Text, round: Int, word: Int }
+
+// Marks a word of the wording as unclear, or takes the mark away.
+export mutation mark(edit db: State, edit tx: Tx, at: WordRef, is_marked: Bool) {
+  actor = access.actor(tx)
+  key: RoundKey = (copy at.rule_id, at.round)
+  var sheet = access.sheet_to_fill(db, actor, key)
+  if not (0 <= at.word < words.split(access.round(db, actor, key).wording).size) {
+    fail calls.not_found("There's no such word.")
+  }
+
+  if is_marked { sheet.marked_words.add(at.word) } else { sheet.marked_words.swap_remove(at.word) }
+  save(edit db, tx, key, sheet)
 }
 
 fn case_at(db: State, tx: Tx, at: CaseRef) -> Case {

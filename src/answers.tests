@@ -7,6 +7,7 @@ import ./people
 import ./people { invited }
 import ./rule_page
 import ./samples { answer, post_sample }
+import ./rounds
 
 with scenarios
 
@@ -20,8 +21,8 @@ test "a reader's choices and notes can be changed, and outlast a crash" {
     kill()
     start([])
     expect bo.send(Server.rule_page.show(id, none)).stage is :answering(own)
-      and own.map(it => it.choice) == [some(:cannot_tell), some(:outcome(1)), none]
-      and own.map(it => copy it.note) == ["", "", "Which loss?"]
+      and own.answers.map(it => it.choice) == [some(:cannot_tell), some(:outcome(1)), none]
+      and own.answers.map(it => copy it.note) == ["", "", "Which loss?"]
   })
 }
 
@@ -47,7 +48,7 @@ test "a reader whose role changes still counts once, in the role that they began
   })
 }
 
-test "an answer to a round, a case or an outcome that isn't there is refused" {
+test "an answer to a round, a case, an outcome or a word that isn't there is refused" {
   play(() => {
     ((ann, _), (bo, _)) = (invited("ann", :analyst), invited("bo"))
     id = post_sample(ann)
@@ -59,6 +60,11 @@ test "an answer to a round, a case or an outcome that isn't there is refused" {
         and e.message == "There's no such case."
       expect bo.send(Server.answers.choose(at(id, 2), :outcome(number))) fails e
         and e.message == "That isn't one of this case's outcomes."
+    }
+
+    for word in [-1, 6] {
+      expect bo.send(Server.answers.mark(WordRef { rule_id: id, round: 1, word }, true)) fails e
+        and e.message == "There's no such word."
     }
 
     expect ann.send(Server.rule_page.show(id, none)).readers.is_empty()
@@ -129,5 +135,29 @@ test "a choice that can't be saved goes back, and isn't counted" with test_tabs 
     wait(1m)
     expect not tab.is_checked("1A: Accept")
     expect tab.has_text(css("body"), "The server can't be reached")
+  })
+}
+
+test "readers mark unclear words, and the results say who marked which" with test_tabs {
+  play(() => {
+    ((ann, _), (tess, _)) = (invited("ann", :analyst), invited("tess"))
+    id = post_sample(ann)
+    tab = invited("bo", :developer).0.open_tab("/rules/{id}")
+    for word in [4, 5] {
+      tess.send(Server.answers.mark(WordRef { rule_id: id, round: 1, word }, true))
+    }
+
+    tab.click("Mark unclear words")
+    for word in ["Report", "loss", "30", "days.", "Report"] { tab.click(word) }
+    tab.click("Done marking")
+    expect tab.texts(css("mark")) == ["loss", "30", "days."]
+
+    // Marking isn't answering, so it mustn't show as taking part.
+    expect ann.send(Server.rule_page.show(id, none)).readers.is_empty()
+    ann.send(Server.rounds.close(id, 1))
+    expect becomes_true(5s, () => tab.texts(css(".doubts li")) == ["30 days bo, tess", "loss bo"])
+    expect tab.texts(css("mark")) == ["loss", "30", "days."]
+    expect tess.send(Server.answers.mark(WordRef { rule_id: id, round: 1, word: 0 }, true)) fails e
+      and e.message.contains("has closed")
   })
 }

@@ -7,15 +7,16 @@ import ./access { RuleAction, Viewer }
 import ./account
 import ./results
 import ./results { Results }
-import ./state { Round, RoundKey, State }
+import ./state { Round, RoundKey, Sheet, State }
 
 pub data ShownRound { number: Int, wording: Wording, cases: List<Case>, opened_at: Moment }
 
 pub data Reader { key id: Text, name: Text, role: ReaderRole, answered: Int }
 pub data OwnAnswer { choice: Choice?, note: Note }
+pub data OwnSheet { answers: List<OwnAnswer>, marked_words: List<Int> }
 
 // What this viewer gets of the round. While it's open, only its analyst has the intentions.
-pub type Stage = answering(List<OwnAnswer>) | watching(List<Intent>?) | closed(Results) | put_away
+pub type Stage = answering(OwnSheet) | watching(List<Intent>?) | closed(Results) | put_away
 
 // `statuses` has one for each of the rule's rounds, in order.
 pub data RulePage {
@@ -70,9 +71,15 @@ fn stage(db: State, viewer: Viewer, key: RoundKey, round: Round) -> Stage {
   if results.of_round(db, viewer, key) is some(shown) { return :closed(shown) }
   if db.status(key) is not :open { return :put_away }
   if not access.may_answer(viewer, round) { return :watching(access.intentions(db, viewer, key)) }
-  sheet = access.own_sheet(db, viewer, key)
-  :answering(List.filled_by(round.cases.size, case => OwnAnswer {
-    choice: sheet?.reading.choices.get(case),
-    note: sheet?.note(case) else "",
-  }))
+  :answering(own_sheet(access.own_sheet(db, viewer, key), round.cases.size))
+}
+
+fn own_sheet(saved: Sheet?, case_count: Size) -> OwnSheet {
+  OwnSheet {
+    answers: List.filled_by(case_count, case => OwnAnswer {
+      choice: saved?.reading.choices.get(case),
+      note: saved?.note(case) else "",
+    }),
+    marked_words: saved?.marked_words.keys() else [],
+  }
 }

@@ -30,8 +30,9 @@ pub data Round { wording: Wording, cases: List<Case>, analyst_id: Text, opened_a
 // A round is open until it has one of these.
 pub data Closing { verdict: Verdict, closed_by: Text, closed_at: Moment }
 
-// All that one reader has said in one round. The notes go by the position of the case.
-pub data Sheet { reading: Reading, notes: Map<Int, Note> = Map() }
+// All that one reader has said in one round. The notes go by the position of the case, and the
+// marked words by their positions in the wording.
+pub data Sheet { reading: Reading, notes: Map<Int, Note> = Map(), marked_words: Set<Int> = Set() }
 
 pub fn Sheet.note(self, case: Int) -> Note { @notes.get(case) else "" }
 

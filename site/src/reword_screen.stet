@@ -5,11 +5,12 @@ import router
 import widgets/toasts
 import ../../share/questions { Case, Intent, max_outcomes }
 import ../../src/proposals { Proposal, ProposedCase, ProposedOutcome }
-import ../../src/results { CaseResult }
+import ../../src/results { CaseResult, Results }
 import ../../src/rounds
 import ../../src/rule_page
 import ../../src/rule_page { ShownRound }
 import ./case_results { FindingBadges, ReadersNotes, describe }
+import ./marking { DoubtList }
 import ./proposal_fields { CaseList, WordingField }
 import ./shell { Shell }
 import ./wording { WordingChanges }
@@ -25,7 +26,7 @@ view RewordScreen(id: Text) at "/rules/{id}/reword" in Shell {
     </hgroup>
   </header>
   if @page.actions.has(:reword) and @page.stage is :closed(results) {
-    <RewordForm key={@page.round.number} id={id} last={@page.round} results={results.cases}/>
+    <RewordForm key={@page.round.number} id={id} last={@page.round} results={results}/>
   } else {
     <div class="empty">
       <p>"A rule can be reworded only by its analyst, and only between rounds."</p>
@@ -34,8 +35,8 @@ view RewordScreen(id: Text) at "/rules/{id}/reword" in Shell {
   }
 }
 
-view RewordForm(id: Text, last: ShownRound, results: List<CaseResult>) {
-  var draft = Draft.of(as_proposal(last, results))
+view RewordForm(id: Text, last: ShownRound, results: Results) {
+  var draft = Draft.of(as_proposal(last, results.cases))
   live next = last.number + 1
   live wording = copy @draft.wording.text()
 
@@ -51,6 +52,7 @@ view RewordForm(id: Text, last: ShownRound, results: List<CaseResult>) {
   >
     <div class="stack side-pane">
       <WordingField proposal={edit @draft}/>
+      <DoubtList doubts={results.doubts}/>
       if @wording != last.wording {
         <h2 class="eyebrow">"Changes since round {last.number}"</h2>
         <WordingChanges before={last.wording} after={@wording}/>
@@ -63,7 +65,7 @@ view RewordForm(id: Text, last: ShownRound, results: List<CaseResult>) {
           if last.cases.get(case_id) is some(case) {
             <LastTime
               case={case}
-              result={results[case_id]}
+              result={results.cases[case_id]}
               is_repeated={situation == case.situation}
             />
           }

@@ -68,7 +68,7 @@ pub view StatusBadge(status: Status) { <span class="badge {status.tone}">{status
 
 view Cases(page: RulePage) {
   match page.stage {
-    :answering(own) => <AnswerSheet rule_id={page.id} round={page.round} own={own}/>
+    :answering(own) => <AnswerSheet rule_id={page.id} round={page.round} own={own.answers}/>
     :watching(intents) => <WatchedCases cases={page.round.cases} intents={intents}/>
     :closed(results) => {
       <VerdictBanner results={results} readers={page.readers}/>

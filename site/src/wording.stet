@@ -2,6 +2,7 @@
 import extra/diff_view
 import extra/prose_diff
 import ../../src/rule_page { RulePage }
+import ./marking { DoubtedWording, MarkableWording }
 
 pub view WordingCard(page: RulePage) {
   live is_current = page.round.number == page.statuses.size
@@ -10,7 +11,15 @@ pub view WordingCard(page: RulePage) {
     <h2 class="eyebrow">
       if @is_current { "Current wording" } else { "Earlier wording" }
     </h2>
-    <blockquote class="wording">{page.round.wording}</blockquote>
+    match page.stage {
+      :answering(own) => <MarkableWording
+        rule_id={page.id}
+        round={page.round}
+        marked={own.marked_words}
+      />
+      :closed(results) => <DoubtedWording wording={page.round.wording} doubts={results.doubts}/>
+      else => <blockquote class="wording">{page.round.wording}</blockquote>
+    }
     if page.earlier_wording is some(earlier) and earlier != page.round.wording {
       <details>
         <summary>"What changed since round {page.round.number - 1}"</summary>
