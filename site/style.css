@@ -99,6 +99,12 @@ label.outcome:has(:checked) .letter { background: var(--primary); color: var(--p
 .verdict li svg { flex: none; color: var(--success) }
 .verdict li.unmet { font-weight: 600 }
 .verdict li.unmet svg { color: var(--destructive) }
+.answer-grid { max-height: 30rem }
+.answer-grid :is(th, td):not(:first-child) { text-align: center }
+.answer-grid .letter { background: var(--success-soft); color: var(--success); text-decoration: none }
+.answer-grid .letter.model { background: var(--success); color: var(--background) }
+.answer-grid .letter.differs { background: var(--destructive-fill); color: var(--destructive-foreground); border-radius: 50% }
+.answer-grid .letter.blank { background: none; color: var(--muted-foreground) }
 .case.misread { border-color: var(--destructive); box-shadow: 0 0 0 1px var(--destructive) }
 .votes, .votes-heading { --voters: clamp(4.2rem, 9vw, 7rem); display: grid; gap: .65rem }
 .votes { grid-template-columns: auto 1fr var(--voters) var(--voters) }

@@ -200,3 +200,17 @@ test "a reader whose answer comes too late is told, and gets the results" with t
     expect tab.is_visible("Too few answers to tell")
   })
 }
+
+test "the grid has each reader's letter in each case, and marks those that differ" with test_tabs {
+  play(() => {
+    (ann, _) = invited("ann", :analyst)
+    id = hold_split_round(ann)
+    ann.send(Server.rounds.close(id, 1))
+    tab = ann.open_tab("/rules/{id}")
+    expect tab.texts(css(".answer-grid td:first-child"))
+      == ["Intended", "dan Developer", "dev Developer", "di Developer", "tess Tester", "tom Tester"]
+    expect tab.texts(css(".answer-grid .letter")).chunks(3).map(row => row.join(""))
+      == ["ABC", "AAB", "ABB", "A?B", "ABC", "A––"]
+    expect tab.texts(css(".answer-grid .differs")).join("") == "ABB?B"
+  })
+}

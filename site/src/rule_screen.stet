@@ -6,6 +6,7 @@ import widgets/tabs
 import ../../share/reading { Status }
 import ../../src/rule_page
 import ../../src/rule_page { RulePage }
+import ./answer_grid { AnswerGrid }
 import ./answering { AnswerSheet }
 import ./case_results { CaseResults }
 import ./rule_actions { RuleActions }
@@ -72,6 +73,9 @@ view Cases(page: RulePage) {
     :watching(intents) => <WatchedCases cases={page.round.cases} intents={intents}/>
     :closed(results) => {
       <VerdictBanner results={results} readers={page.readers}/>
+      if not page.readers.is_empty() {
+        <AnswerGrid cases={page.round.cases} results={results.cases} readers={page.readers}/>
+      }
       <CaseResults cases={page.round.cases} results={results.cases}/>
     }
     :put_away => {
