@@ -42,6 +42,19 @@
 .doubts li { margin: 0 }
 .doubts q { font: 1.05rem var(--font-serif) }
 
+/* What's waiting for someone */
+.tasks { display: grid; grid-template-columns: repeat(auto-fill, minmax(min(19rem, 100%), 1fr)); gap: 1rem; max-width: none; padding: 0; list-style: none }
+.tasks:empty { display: none }
+.tasks li { display: grid; margin: 0 }
+.task { display: grid; grid-template-rows: auto 1fr auto; gap: .5rem; color: inherit; text-decoration: none; overflow-wrap: anywhere }
+.task:hover { border-color: var(--ring) }
+.task > * { margin: 0 }
+.task .excerpt {
+  display: -webkit-box; align-self: start; overflow: hidden; -webkit-box-orient: vertical; -webkit-line-clamp: 3;
+  color: var(--muted-foreground); font: 1.02rem/1.45 var(--font-serif);
+}
+.task .step { display: flex; align-items: center; gap: .35rem; color: var(--primary-text); font-weight: 600 }
+
 /* The wording stays in view beside the cases, as on two facing pages. */
 .spread { display: grid; grid-template-columns: minmax(0, 1fr); gap: 1.5rem 2rem; align-items: start; max-width: none }
 @media screen and (width >= 56rem) {

@@ -47,7 +47,7 @@ test "nobody else can tell what the analyst intends while her round is open" wit
       () => ann.post_call(Server.rounds.post(sample_rule())),
       () => ann.post_call(Server.rounds.post(other)),
     )
-    answer(dev, dev.send(Server.rulebook.list())[0].id, "abc")
+    answer(dev, dev.send(Server.rulebook.overview()).rules[0].id, "abc")
   })
 }
 
@@ -85,7 +85,7 @@ test "an earlier round doesn't give away what's intended in the one that's open"
       () => ask_twice(ann, intended: 0),
       () => ask_twice(ann, intended: 1),
     )
-    answer(dev, dev.send(Server.rulebook.list())[0].id, "abc", round: 2)
+    answer(dev, dev.send(Server.rulebook.overview()).rules[0].id, "abc", round: 2)
   })
 }
 

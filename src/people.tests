@@ -48,7 +48,7 @@ test "someone who joins sees no rules until an admin gives them a role" with sce
     (admin, bo) = (signed_in("admin"), joined("bo"))
     tab = bo.open_tab("/")
     expect tab.is_visible("You're nearly in, bo")
-    expect bo.send(Server.rulebook.list()) fails e and e.kind is :forbidden
+    expect bo.send(Server.rulebook.overview()) fails e and e.kind is :forbidden
     admin.send(Server.people.set_role(id_of(admin, "bo"), :tester))
     expect becomes_true(10s, () => tab.is_visible("No rules have been posted yet."))
   })

@@ -18,7 +18,7 @@ test "a rule is posted once, even if it's sent again after the server is killed"
     kill()
     start([])
     expect post_sample(same_call) == id
-    expect ann.send(Server.rulebook.list()).size == 1
+    expect ann.send(Server.rulebook.overview()).rules.size == 1
   })
 }
 
@@ -56,7 +56,7 @@ test "a round that can't be answered is refused with the reason, and nothing is 
         == "Choose the outcome that you intend in case 3."
     }
 
-    expect ann.send(Server.rulebook.list()).is_empty()
+    expect ann.send(Server.rulebook.overview()).rules.is_empty()
   })
 }
 

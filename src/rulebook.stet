@@ -1,16 +1,79 @@
-// The list of rules.
+// The list of rules, and what each is waiting for from the person who's looking.
+import fields
 import server/backend { User }
+import ../share/reading { ReaderRole, Status }
 import ./access
+import ./access { Viewer }
 import ./account
-import ./state { State }
+import ./state { Round, RoundKey, Rule, State }
 
-pub data ListedRule { key id: Text, title: Text, area: Text, analyst: Text }
+pub data ListedRule {
+  key id: Text,
+  title: Text,
+  area: Text,
+  wording: Text,
+  analyst: Text,
+  round: Int,
+  status: Status,
+  changed_at: Moment,
+}
 
-export query list(user: User, db: State) -> List<ListedRule> {
-  access.all_rules(db, access.viewer(user)).map(((id, rule)) => ListedRule {
-    id,
+pub ListedRule is fields.Fields
+
+pub data Tally { answered: Int, cases: Int }
+pub type Step = answer(Tally) | close | reword | ask_again
+pub data Task { key id: Text, rule: ListedRule, step: Step }
+
+pub data Overview { rules: List<ListedRule> = [], tasks: List<Task> = [] }
+
+export query overview(user: User, db: State) -> Overview {
+  viewer = access.viewer(user)
+  var found = Overview {}
+  for (id, rule) in access.all_rules(db, viewer) {
+    key: RoundKey = (copy id, rule.latest_round)
+    round = access.round(db, viewer, key)
+    entry = listed(db, key, rule, round)
+    if next_step(db, viewer, key, rule, round) is some(step) {
+      found.tasks.push(Task { id, rule: entry, step })
+    }
+
+    found.rules.push(entry)
+  }
+
+  found
+}
+
+fn listed(db: State, key: RoundKey, rule: Rule, round: Round) -> ListedRule {
+  ListedRule {
+    id: key.0,
     title: rule.heading.title,
-    area: rule.heading.area,
+    area: rule.heading.area.trim(),
+    wording: round.wording,
     analyst: account.name_of(db, rule.analyst_id),
-  })
+    round: key.1,
+    status: db.status(key),
+    changed_at: db.closings.get(key)?.closed_at else round.opened_at,
+  }
+}
+
+fn next_step(db: State, viewer: Viewer, key: RoundKey, rule: Rule, round: Round) -> Step? {
+  status = db.status(key)
+  if status is :open and access.may_answer(viewer, round) {
+    answered = access.own_sheet(db, viewer, key)?.reading.choices.size else 0
+    if answered == round.cases.size { return none }
+    return :answer(Tally { answered, cases: round.cases.size })
+  }
+
+  if access.refusal(viewer, rule, :reword) is not none { return none }
+  match status {
+    :open => if both_roles_finished(db, viewer, key, round) { :close } else { none }
+    :misread => :reword
+    :too_few_answers => :ask_again
+    :understood => none
+  }
+}
+
+fn both_roles_finished(db: State, viewer: Viewer, key: RoundKey, round: Round) -> Bool {
+  readers = access.progress(db, viewer, key)
+  ReaderRole.all.all(role => readers.any(it => it.role == role and it.answered == round.cases.size))
 }

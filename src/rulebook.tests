@@ -1,8 +1,11 @@
-import test_tabs { open_tab }
-import server/scenarios { anonymous }
+import test_tabs { css, open_tab }
+import server/scenarios { TestClient, anonymous, wait }
+import ../share/questions { Title }
 import ./account { sign_in_by_form }
 import ./main { play }
 import ./people { invited }
+import ./rounds
+import ./samples { answer, post_sample, reword }
 
 test "a new server has no rules, and a sign-out clears every tab" with scenarios, test_tabs {
   play(() => {
@@ -11,6 +14,74 @@ test "a new server has no rules, and a sign-out clears every tab" with scenarios
     expect tab.is_visible("No rules have been posted yet.")
     open_tab("/").click("Sign out")
     expect tab.is_visible("Sign in") and not tab.is_visible("No rules have been posted yet.")
-    expect anonymous().send(Server.rulebook.list()) fails e and e.kind is :signed_out
+    expect anonymous().send(Server.rulebook.overview()) fails e and e.kind is :signed_out
   })
+}
+
+// Posts a rule that Dev and Tess answer like this, a minute after the one before.
+fn ask(
+  team: [TestClient],
+  title: Title,
+  by_dev: Str,
+  by_tess: Str,
+  is_closed: Bool = false,
+) -> Text {
+  wait(1m)
+  id = post_sample(team[0], title: title)
+  answer(team[1], id, by_dev)
+  answer(team[2], id, by_tess)
+  if is_closed { team[0].send(Server.rounds.close(id, 1)) }
+  id
+}
+
+// Returns Ann, Dev and Tess.
+fn busy_team() -> List<TestClient> {
+  team: List<TestClient> = [
+    invited("ann", :analyst).0,
+    invited("dev", :developer).0,
+    invited("tess").0,
+  ]
+  _ = ask(team, "Agreed", "abc", "abc", is_closed: true)
+  _ = ask(team, "Wrong", "abc", "abb", is_closed: true)
+  _ = ask(team, "Thin", "abc", "", is_closed: true)
+  _ = ask(team, "Ready", "abc", "bbb")
+  _ = ask(team, "Begun", "a-c", "abc")
+  reword(team[0], ask(team, "Reworded", "abc", "abc", is_closed: true), 1, "Use working days.")
+  team
+}
+
+test "the first screen counts and lists the rules by their latest round" with scenarios, test_tabs {
+  play(() => {
+    tab = busy_team()[2].open_tab("/")
+    expect tab.texts(css(".stats dt")) == ["Open", "Misread", "Too few answers", "Understood"]
+    expect tab.texts(css(".stats dd")) == ["3", "1", "1", "1"]
+    expect tab.texts(css("td .row-link"))
+      == ["Reworded", "Begun", "Ready", "Thin", "Wrong", "Agreed"]
+    expect tab.texts(css("td .badge"))
+      == ["Open", "Open", "Open", "Too few answers", "Misread", "Understood"]
+    tab.type("Search", "working")
+    wait(1s)
+    expect tab.texts(css("td .row-link")) == ["Reworded"]
+  })
+}
+
+test "each person is shown just what's waiting for them" with scenarios, test_tabs {
+  play(() => {
+    team = busy_team()
+    expect tasks_of(team[0]) == [
+      "Ready",
+      "Both roles have answered. Ready to close",
+      "Thin",
+      "Too few answered round 1. Ask again",
+      "Wrong",
+      "Misread in round 1. See where",
+    ]
+    expect tasks_of(team[1]) == ["Reworded", "Answer 3 cases", "Begun", "Finish: 2 of 3 answered"]
+    expect tasks_of(team[2]) == ["Reworded", "Answer 3 cases"]
+    expect tasks_of(invited("amy", :admin).0).is_empty()
+  })
+}
+
+fn tasks_of(person: TestClient) -> List<Text> {
+  person.open_tab("/").texts(css(".task h3, .task .step"))
 }

@@ -1,18 +1,71 @@
-// The first screen, which lists the rules.
+// The first screen: what's waiting for this person, and where every rule stands.
+import icons { Icon }
+import ../../share/reading { Status }
 import ../../src/account
 import ../../src/rulebook
+import ../../src/rulebook { ListedRule, Task }
+import ./rule_table { RuleTable }
 import ./shell { Shell }
 
 view HomeScreen() at "/" in Shell {
   live me = await Server.account.me()
-  live rules = await Server.rulebook.list()
+  live overview = await Server.rulebook.overview()
 
   <header>
     <h1>"Rules"</h1>
-    if @me.role.writes_rules() { <a class="button primary" href="/new">"Post a rule"</a> }
+    if @me.role.writes_rules() {
+      <a class="button primary" href="/new"><Icon name={icons.plus}/>"Post a rule"</a>
+    }
   </header>
-  if @rules.is_empty() { <p class="empty">"No rules have been posted yet."</p> }
-  <ul class="list">
-    for rule in @rules { <li><a href="/rules/{rule.id}">{rule.title}</a></li> }
-  </ul>
+  if @overview.rules.is_empty() {
+    <div class="empty">
+      <Icon name={icons.book_open}/>
+      <h2>"No rules have been posted yet."</h2>
+      if @me.role.writes_rules() {
+        <p>"Post one with a few invented cases, and find out whether it reads as you mean it."</p>
+      } else {
+        <p>"When an analyst opens a round, it'll be waiting for you here."</p>
+      }
+    </div>
+  } else {
+    <Standing rules={@overview.rules}/>
+    <h2>"Waiting for you"</h2>
+    if @overview.tasks.is_empty() { <p class="muted">"Nothing, for now."</p> }
+    <ul class="tasks">
+      for task in @overview.tasks { <TaskCard task={task}/> }
+    </ul>
+    <h2>"All rules"</h2>
+    <RuleTable rules={@overview.rules}/>
+  }
+}
+
+view Standing(rules: List<ListedRule>) {
+  <dl class="stats">
+    for status in Status.all key status {
+      <div>
+        <dt class="status {status.tone}">{status.label}</dt>
+        <dd>"{rules.count(rule => rule.status == status)}"</dd>
+      </div>
+    }
+  </dl>
+}
+
+view TaskCard(task: Task) {
+  <li>
+    <a class="card task" href="/rules/{task.id}">
+      <h3>{task.rule.title}</h3>
+      <p class="excerpt">{task.rule.wording}</p>
+      <p class="step">{prompt(task)}<Icon name={icons.arrow_right}/></p>
+    </a>
+  </li>
+}
+
+fn prompt(task: Task) -> Text {
+  match task.step {
+    :answer(tally) if tally.answered == 0 => "Answer {tally.cases.with_noun("case", "cases")}"
+    :answer(tally) => "Finish: {tally.answered} of {tally.cases} answered"
+    :close => "Both roles have answered. Ready to close"
+    :reword => "Misread in round {task.rule.round}. See where"
+    :ask_again => "Too few answered round {task.rule.round}. Ask again"
+  }
 }
