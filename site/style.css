@@ -65,7 +65,7 @@
 
 /* Cases */
 .case { display: grid; gap: .75rem; scroll-margin-top: 5rem; overflow-wrap: anywhere }
-.case > * { margin: 0 }
+.case > *, .case .outcome, .case form > * { max-width: none; margin: 0 }
 .case textarea, .case input:not([type=radio]) { width: 100% }
 .case > header { display: flex; flex-wrap: wrap; align-items: center; gap: .5rem }
 .case > header > :first-child { margin-inline-end: auto }
@@ -109,10 +109,13 @@ label.outcome:has(:checked) .letter { background: var(--primary); color: var(--p
 .verdict h2 { font: 700 1.35rem var(--font-serif) }
 .verdict ul { display: grid; gap: .3rem; padding: 0 }
 .verdict li { display: flex; align-items: center; gap: .5rem; margin: 0 }
+.verdict .highlights { display: grid; gap: .3rem; padding-top: .6rem; border-top: 1px solid color-mix(in srgb, currentColor 15%, transparent) }
+.verdict .highlights p { margin: 0 }
 .verdict li svg { flex: none; color: var(--success) }
 .verdict li.unmet { font-weight: 600 }
 .verdict li.unmet svg { color: var(--destructive) }
 .answer-grid { max-height: 30rem }
+@media (width >= 40rem) { .answer-grid small { display: inline } }
 .answer-grid :is(th, td):not(:first-child) { text-align: center }
 .answer-grid .letter { background: var(--success-soft); color: var(--success); text-decoration: none }
 .answer-grid .letter.model { background: var(--success); color: var(--background) }

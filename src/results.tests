@@ -145,6 +145,8 @@ test "the results show where readers split, and what a whole role misread" with 
       "8 of 13 answers matched the analyst's",
     ]
     expect tab.texts(css(".verdict .unmet")) == ["8 of 13 answers matched the analyst's"]
+    expect tab.texts(css(".highlights p"))
+      == ["Case 3: All 3 developers who answered chose “Reject”."]
     expect tab.texts(css("#case-1 .badge")) == ["Read as intended"]
     expect tab.texts(css("#case-2 .badge")) == ["Readers split"]
     expect tab.texts(css("#case-3 .badge")) == ["A whole role misread", "Readers split"]

@@ -110,6 +110,20 @@ test "a half-written rule is still there after a reload" with test_tabs {
   })
 }
 
+test "a draft is discarded only once the analyst has confirmed that" with test_tabs {
+  play(() => {
+    tab = invited("ann", :analyst).0.open_tab("/new")
+    tab.type("Title", "Excess")
+    tab.click("Discard")
+    tab.click("Cancel")
+    expect tab.value("Title") == "Excess"
+    tab.click("Discard")
+    tab.click("Discard it")
+    tab.click("Post a rule")
+    expect tab.value("Title") == ""
+  })
+}
+
 test "a reader isn't offered the form" with test_tabs {
   play(() => {
     tab = invited("bo", :developer).0.open_tab("/")

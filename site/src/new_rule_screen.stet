@@ -8,7 +8,7 @@ import ../../src/proposals { NewRule }
 import ../../src/rounds
 import ./example { example_rule }
 import ./layout { Field }
-import ./proposal_fields { CaseList, WordingField, add_case }
+import ./proposal_fields { CaseList, WordingField, add_case, confirm_discard }
 import ./shell { Shell }
 
 view NewRuleScreen() at "/new" in Shell {
@@ -57,8 +57,10 @@ view NewRuleForm() {
         <button
           type="button"
           on.click={
-            form.reset()
-            router.push("/")
+            if await confirm_discard() {
+              form.reset()
+              router.push("/")
+            }
           }
         >
           "Discard"

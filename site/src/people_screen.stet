@@ -18,7 +18,7 @@ view PeopleScreen() at "/people" in Shell {
     data_table.column("role", "Role"),
     data_table.actions_column("Actions", width: 190),
   ]
-  live table = data_table.table(@everyone, person => person.id, @columns, default_sort: "role,name")
+  live table = data_table.table(@everyone, person => person.id, @columns, default_sort: "role")
   live waiting = @everyone.count(person => person.role is :waiting and not person.is_disabled)
   var is_inviting = false
 

@@ -1,8 +1,10 @@
 // The fields in which an analyst writes a round.
 import editing { Draft }
 import icons { Icon }
+import widgets/dialog
 import ../../share/questions { max_cases, max_outcomes, min_outcomes }
 import ../../src/proposals { Proposal, ProposedCase }
+import ./layout { Field }
 import ./lettering { Letter, letter }
 
 pub view WordingField(edit proposal: Draft<Proposal>) {
@@ -32,6 +34,10 @@ pub view CaseList(edit proposal: Draft<Proposal>, history: view(Int, Text)) {
       "Add a case"
     </button>
   }
+}
+
+pub fn confirm_discard() -> Bool {
+  await dialog.confirm("Discard what you've written?", accept: "Discard it", is_destructive: true)
 }
 
 fn new_row_id() -> Int { Random.below(1 << 50) }
@@ -81,13 +87,11 @@ view CaseFields(
       ></textarea>
     </div>
     <OutcomeFields number={number} case={edit @case}/>
-    <div>
-      <input
-        aria-label="Reason in case {number}"
-        placeholder="Why you intend that (optional, shown when the round closes)"
-        value={edit @case.reason}
-      />
-    </div>
+    <Field
+      label="Your reason, if you'd like it shown with the results"
+      aria-label="Reason in case {number}"
+      value={edit @case.reason}
+    />
   </article>
 }
 

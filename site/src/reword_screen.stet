@@ -11,7 +11,7 @@ import ../../src/rule_page
 import ../../src/rule_page { ShownRound }
 import ./case_results { FindingBadges, ReadersNotes, describe }
 import ./marking { DoubtList }
-import ./proposal_fields { CaseList, WordingField }
+import ./proposal_fields { CaseList, WordingField, confirm_discard }
 import ./shell { Shell }
 import ./wording { WordingChanges }
 
@@ -76,8 +76,10 @@ view RewordForm(id: Text, last: ShownRound, results: Results) {
         <button
           type="button"
           on.click={
-            form.reset()
-            router.push("/rules/{id}")
+            if await confirm_discard() {
+              form.reset()
+              router.push("/rules/{id}")
+            }
           }
         >
           "Discard"

@@ -36,7 +36,9 @@ view RuleScreen(id: Text, round: Int? = none) at "/rules/{id}" in Shell {
   <tabs.Panel id="rounds" class="spread" key={@page.round.number}>
     <div class="stack side-pane">
       <WordingCard page={@page}/>
-      <Turnout readers={@page.readers} case_count={@page.round.cases.size}/>
+      if @page.stage is not :closed(_) {
+        <Turnout readers={@page.readers} case_count={@page.round.cases.size}/>
+      }
     </div>
     <div class="stack"><Cases page={@page}/></div>
   </tabs.Panel>
@@ -72,7 +74,7 @@ view Cases(page: RulePage) {
     :answering(own) => <AnswerSheet rule_id={page.id} round={page.round} own={own.answers}/>
     :watching(intents) => <WatchedCases cases={page.round.cases} intents={intents}/>
     :closed(results) => {
-      <VerdictBanner results={results} readers={page.readers}/>
+      <VerdictBanner cases={page.round.cases} results={results} readers={page.readers}/>
       if not page.readers.is_empty() {
         <AnswerGrid cases={page.round.cases} results={results.cases} readers={page.readers}/>
       }

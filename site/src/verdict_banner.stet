@@ -1,9 +1,11 @@
 // A closed round's verdict, and which of the conditions for "understood" it met.
 import icons { Icon }
 import widgets/relative_time { RelativeTime }
+import ../../share/questions { Case }
 import ../../share/reading { ReaderRole, Verdict }
 import ../../src/results { Results }
 import ../../src/rule_page { Reader }
+import ./case_results { describe }
 
 table headline(verdict: Verdict) -> Str {
   :understood      => "Everyone read it alike"
@@ -11,7 +13,7 @@ table headline(verdict: Verdict) -> Str {
   :too_few_answers => "Too few answers to tell"
 }
 
-pub view VerdictBanner(results: Results, readers: List<Reader>) {
+pub view VerdictBanner(cases: List<Case>, results: Results, readers: List<Reader>) {
   live answered = results.cases.sum(case => case.finding.answered)
   live matching = results.cases.sum(case => case.finding.matching)
 
@@ -35,11 +37,25 @@ pub view VerdictBanner(results: Results, readers: List<Reader>) {
         </Condition>
       }
     </ul>
+    <Highlights cases={cases} results={results}/>
     <small class="muted">
-      "Closed by {results.closed_by} "
+      "Closed by {results.closed_by} · "
       <RelativeTime at={results.closed_at} is_past={true}/>
     </small>
   </div>
+}
+
+// What a whole role misread is the most urgent finding, so it's repeated at the top.
+view Highlights(cases: List<Case>, results: Results) {
+  if results.cases.any(result => not result.finding.misreadings.is_empty()) {
+    <div class="highlights">
+      for i, result in results.cases key i {
+        for misreading in result.finding.misreadings key misreading.role {
+          <p><a href="#case-{i + 1}">"Case {i + 1}"</a>": {describe(misreading, cases[i])}"</p>
+        }
+      }
+    </div>
+  }
 }
 
 view Condition(is_met: Bool, children: view()) {
