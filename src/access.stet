@@ -47,7 +47,7 @@ pub fn check_may_post(actor: Viewer) {
   if not actor.role.writes_rules() { fail calls.forbidden("Only an analyst can post a rule.") }
 }
 
-pub type RuleAction = close | reword
+pub type RuleAction = close | reword | rename | archive | hand_over
 
 // Returns why the viewer may not do `action` to this rule, or none if they may. The rule's screen
 // asks this too, so it offers only what the server would allow.
@@ -56,11 +56,12 @@ pub fn refusal(viewer: Viewer, saved: Rule, action: RuleAction) -> Str? {
 }
 
 table who_may(action: RuleAction, role: Role, is_own: Bool) -> Str? {
-  :close  | :admin             | _    => none
-  :close  | :analyst           | true => none
-  :close  | _                  | _    => "Only this rule's analyst or an admin can close its round."
-  :reword | :analyst or :admin | true => none
-  :reword | _                  | _    => "Only this rule's analyst can reword it."
+  :close or :hand_over | :admin             | _    => none
+  :hand_over           | _                  | _    => "Only an admin can hand a rule over."
+  _                    | :analyst or :admin | true => none
+  :close               | _                  | _    => "Only this rule's analyst or an admin can close its round."
+  :reword              | _                  | _    => "Only this rule's analyst can reword it."
+  :rename or :archive  | _                  | _    => "Only this rule's analyst can change it."
 }
 
 pub fn rule_to_change(db: State, actor: Viewer, id: Str, action: RuleAction) -> Rule {

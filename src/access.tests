@@ -9,6 +9,7 @@ import ./people { invited }
 import ./samples { answer, post_sample, reword, sample_rule }
 import ./rounds
 import ./rulebook
+import ./upkeep
 
 // Everyone works on the same rules, so this tests the roles. It finds each export by itself, and
 // fails if someone can use one that their role may not.
@@ -30,25 +31,32 @@ test "only an admin can tell what someone's email address is" with scenarios {
       () => admin.post_call(Server.people.invite("Ann", "amy@example.com", :tester)),
     )
     _ = ask_twice(bo)
+    id = post_sample(bo)
+    bo.send(Server.rounds.close(id, 1))
+    bo.send(Server.upkeep.set_archived(id, true))
   })
 }
 
 test "nobody else can tell what the analyst intends while her round is open" with scenarios {
   set_time_limit(5m)
-  two_worlds.run(play, worlds => {
-    ((ann, _), (amy, _)) = (invited("ann", :analyst), invited("amy", :analyst))
-    (dev, _) = invited("dev", :developer)
-    var other = sample_rule()
-    other.proposal.cases[0].intended = 1
-    other.proposal.cases[0].reason = "Another reason."
-    _ = worlds.secretly_either(
-      owner: ann,
-      outsiders: [dev, amy, anonymous()],
-      () => ann.post_call(Server.rounds.post(sample_rule())),
-      () => ann.post_call(Server.rounds.post(other)),
-    )
-    answer(dev, dev.send(Server.rulebook.overview()).rules[0].id, "abc")
-  })
+  two_worlds.run(
+    play,
+    worlds => {
+      ((ann, _), (amy, _)) = (invited("ann", :analyst), invited("amy", :analyst))
+      (dev, _) = invited("dev", :developer)
+      var other = sample_rule()
+      other.proposal.cases[0].intended = 1
+      other.proposal.cases[0].reason = "Another reason."
+      _ = worlds.secretly_either(
+        owner: ann,
+        outsiders: [dev, amy, signed_in("admin"), anonymous()],
+        () => ann.post_call(Server.rounds.post(sample_rule())),
+        () => ann.post_call(Server.rounds.post(other)),
+      )
+      answer(dev, dev.send(Server.rulebook.overview()).rules[0].id, "abc")
+    },
+    except: ["POST /_calls/rounds/close"],
+  )
 }
 
 test "nobody else can tell what a reader has said while the round is open" with scenarios {
@@ -62,7 +70,7 @@ test "nobody else can tell what a reader has said while the round is open" with 
       answer(tess, at.rule_id, "abc")
       _ = worlds.secretly_either(
         owner: dev,
-        outsiders: [ann, tess, anonymous()],
+        outsiders: [ann, tess, signed_in("admin"), anonymous()],
         () => {
           _ = dev.send(Server.answers.explain(at, Edit.of("", "Is day 30 in?")))
           dev.send(Server.answers.mark(WordRef { rule_id: at.rule_id, round: 1, word: 3 }, true))
@@ -118,10 +126,10 @@ fn set_up_users(name: Str) -> Customer {
   Customer {
     people: [copy analyst, copy tester],
     staff: [admin],
-    staff_only: ["/_calls/people/*"],
+    staff_only: ["/_calls/people/*", "/_calls/upkeep/hand_over"],
     refused: [
       (signed_out, "/_calls/account/me"),
-      (tester, "/_calls/rounds/*"),
+      (tester, "/_calls/rounds/* /_calls/upkeep/*"),
       (analyst, "/_calls/answers/*"),
       (waiting, not_while_waiting),
       (leaver, not_while_waiting),

@@ -34,7 +34,11 @@ export mutation reword(edit db: State, edit tx: Tx, id: Text, after: Int, propos
     fail calls.invalid("Another round has been opened meanwhile.")
   }
 
-  if not db.closings.has((copy id, after)) { fail calls.invalid("Close the open round first.") }
+  db.check_between_rounds(id, rule)
+  if rule.is_archived {
+    fail calls.invalid("Restore this rule from the archive first.")
+  }
+
   if db.round_that_misread(id, proposal.wording) is some(number) {
     fail calls.invalid(
       "This wording was misread in round {number}. Reword it before you ask again.",

@@ -10,6 +10,7 @@ import ./rounds
 import ./rule_page
 import ./rulebook
 import ./state { database }
+import ./upkeep
 
 // To keep one user from filling the server, add `calls_per_tenant` (`stet doc OVERLOAD`).
 pub fn config() -> http.Config {
@@ -27,6 +28,7 @@ pub fn add(edit router: backend.Router) {
   rounds.add_routes(edit router)
   rule_page.add_routes(edit router)
   rulebook.add_routes(edit router)
+  upkeep.add_routes(edit router)
   backend.add_sign_out(edit router, database)
   router.background(() => account_mail.send_codes(database))
   router.background(() => account_mail.send_links(database))

@@ -23,6 +23,7 @@ pub data RulePage {
   id: Text,
   heading: Heading,
   analyst: Text,
+  is_archived: Bool,
   statuses: List<Status>,
   round: ShownRound,
   earlier_wording: Text?,
@@ -41,6 +42,7 @@ export query show(user: User, db: State, id: Text, number: Int?) -> RulePage {
     id,
     heading: rule.heading,
     analyst: account.name_of(db, rule.analyst_id),
+    is_archived: rule.is_archived,
     statuses: db.rounds.all().under(id).keys().map(each_key => db.status(each_key)),
     round: ShownRound {
       number: key.1,

@@ -16,6 +16,7 @@ pub data ListedRule {
   round: Int,
   status: Status,
   changed_at: Moment,
+  is_archived: Bool,
 }
 
 pub ListedRule is fields.Fields
@@ -53,6 +54,7 @@ fn listed(db: State, key: RoundKey, rule: Rule, round: Round) -> ListedRule {
     round: key.1,
     status: db.status(key),
     changed_at: db.closings.get(key)?.closed_at else round.opened_at,
+    is_archived: rule.is_archived,
   }
 }
 
@@ -64,7 +66,7 @@ fn next_step(db: State, viewer: Viewer, key: RoundKey, rule: Rule, round: Round)
     return :answer(Tally { answered, cases: round.cases.size })
   }
 
-  if access.refusal(viewer, rule, :reword) is not none { return none }
+  if rule.is_archived or access.refusal(viewer, rule, :reword) is not none { return none }
   match status {
     :open => if both_roles_finished(db, viewer, key, round) { :close } else { none }
     :misread => :reword

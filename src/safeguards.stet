@@ -2,14 +2,17 @@
 import server/private_rows
 import server/saved_state { Tx }
 import ../share/roles
-import ./state { State }
+import ./state { Rule, State }
 
 pub fn rules_are_their_analysts(before: State, after: State, tx: Tx) -> Bool {
-  after.rulebook.all_changes(before.rulebook, (_, old_rule, new_rule) => {
+  role = roles.with_rank(tx.role)
+  after.rulebook.all_changes(before.rulebook, (id, old_rule, new_rule) => {
     rule = new_rule else return false
-    roles.with_rank(tx.role).writes_rules()
-      and rule.analyst_id == tx.user_id
-      and (old_rule else rule).analyst_id == tx.user_id
+    previous = old_rule else rule
+    is_own = rule.analyst_id == tx.user_id and previous.analyst_id == tx.user_id
+    is_handed_over = rule == Rule { ..previous, analyst_id: rule.analyst_id }
+      and before.closings.has((id, previous.latest_round))
+    (is_own and role.writes_rules()) or (is_handed_over and role is :admin)
   })
 }
 

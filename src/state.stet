@@ -1,5 +1,6 @@
 // What the server saves, and the rules that it follows. Rows are held in memory, and each change is
 // synced to a log on disk before the reply is sent.
+import calls
 import unicode
 import server/members
 import server/private_rows
@@ -19,7 +20,7 @@ pub type UserName = Text
 
 // `analyst_id` is whoever looks after the rule now. Its rounds are numbered from 1, and its current
 // wording is its latest round's.
-pub data Rule { heading: Heading, analyst_id: Text, latest_round: Int }
+pub data Rule { heading: Heading, analyst_id: Text, latest_round: Int, is_archived: Bool = false }
 
 // A rule's id and a round's number.
 pub type RoundKey = (Text, Int)
@@ -62,6 +63,12 @@ pub fn State.status(self, key: RoundKey) -> Status {
     some(:understood) => :understood
     some(:misread) => :misread
     some(:too_few_answers) => :too_few_answers
+  }
+}
+
+pub fn State.check_between_rounds(self, id: Str, rule: Rule) {
+  if not @closings.has((id, rule.latest_round)) {
+    fail calls.invalid("Close the open round first.")
   }
 }
 
@@ -124,7 +131,7 @@ pub State is saved_state.Stored {
     tx.guard_rule("a round's wording, cases and intended outcomes never change", is_fixed)
 
     tx.guard_rule(
-      "a rule is posted by an analyst, and changed only by her",
+      "only its analyst changes a rule, though an admin can hand it over between rounds",
       safeguards.rules_are_their_analysts(before, after, tx),
     )
     tx.guard_rule(

@@ -53,13 +53,24 @@ test "a round's wording, cases and intended outcomes never change" {
   expect not is_allowed("ann", :admin, db => db.intentions.put(("r", 1), intending("ann", 1)))
 }
 
-test "a rule is posted by an analyst, and changed only by her" {
+test "only its analyst changes a rule, though an admin can hand it over between rounds" {
   expect is_allowed("amy", :analyst, db => open_round(edit db, "s", 1, "amy"))
   expect not is_allowed("dev", :developer, db => open_round(edit db, "s", 1, "dev"))
   expect not is_allowed("amy", :analyst, db => open_round(edit db, "s", 1, "ann"))
   expect not is_allowed("ann", :analyst, db => db.rulebook.remove("r"))
   expect is_allowed("ann", :analyst, db => retitle(edit db))
   expect not is_allowed("amy", each(:analyst, :admin), db => retitle(edit db))
+
+  closed = closed_sample()
+  expect is_allowed("amy", :admin, db => hand_over(edit db), from: closed)
+  expect not is_allowed("amy", :admin, db => hand_over(edit db))
+  for id in ["ann", "amy"] {
+    expect not is_allowed(id, :analyst, db => hand_over(edit db), from: closed)
+  }
+}
+
+fn hand_over(edit db: State) {
+  _ = db.rulebook.update("r", rule => { rule.analyst_id = "amy" })
 }
 
 fn retitle(edit db: State) {

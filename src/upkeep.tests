@@ -1,0 +1,68 @@
+import server/scenarios
+import ./account { signed_in }
+import ./main { play }
+import ./people
+import ./people { invited }
+import ./rounds
+import ./rule_page
+import ./rulebook
+import ./samples { answer, post_sample, reword }
+
+with scenarios
+
+test "only its analyst renames a rule, and not over a change that she hasn't seen" {
+  play(() => {
+    (ann, _) = invited("ann", :analyst)
+    id = post_sample(ann)
+    was = ann.send(Server.rule_page.show(id, none)).heading
+    renaming = Server.upkeep.rename(id, Edit.of(was, Heading { title: "Notice" }))
+    expect signed_in("admin").send(renaming) fails e and e.kind is :forbidden
+    _ = ann.send(renaming)
+    expect ann.send(Server.upkeep.rename(id, Edit.of(was, Heading { title: "Delay" }))) fails e
+      and e.code == "changed_elsewhere"
+    expect ann.send(Server.rulebook.overview()).rules[0].title == "Notice"
+  })
+}
+
+test "a rule is archived between rounds, and then waits for nobody until it's restored" {
+  play(() => {
+    (ann, _) = invited("ann", :analyst)
+    id = post_sample(ann)
+    archiving = Server.upkeep.set_archived(id, true)
+    expect ann.send(archiving) fails e and e.message == "Close the open round first."
+    ann.send(Server.rounds.close(id, 1))
+    expect invited("amy", :analyst).0.send(archiving) fails e and e.kind is :forbidden
+    ann.send(archiving)
+    expect ann.send(Server.rulebook.overview()).tasks.is_empty()
+    expect reword(ann, id, 1, "New.") fails e
+      and e.message == "Restore this rule from the archive first."
+    ann.send(Server.upkeep.set_archived(id, false))
+    reword(ann, id, 1, "New.")
+  })
+}
+
+test "an admin hands a rule to another analyst, between rounds" {
+  play(() => {
+    ((ann, ann_id), (amy, amy_id)) = (invited("ann", :analyst), invited("amy", :analyst))
+    (admin, id) = (signed_in("admin"), post_sample(ann))
+    handing_over = Server.upkeep.hand_over(id, amy_id)
+    expect admin.send(handing_over) fails e and e.message == "Close the open round first."
+    admin.send(Server.rounds.close(id, 1))
+    for analyst in [copy ann, copy amy] {
+      expect analyst.send(handing_over) fails e and e.kind is :forbidden
+    }
+
+    admin.send(handing_over)
+    expect reword(ann, id, 1, "New.") fails e and e.kind is :forbidden
+    reword(amy, id, 1, "New.")
+    expect ann.send(Server.rule_page.show(id, none)).stage is :watching(none)
+    expect ann.send(Server.rule_page.show(id, 1)).stage is :put_away
+
+    amy.send(Server.rounds.close(id, 2))
+    admin.send(Server.people.set_disabled(ann_id, true))
+    for unfit in [copy ann_id, invited("tess").1, "nobody"] {
+      expect admin.send(Server.upkeep.hand_over(id, unfit)) fails e
+        and e.message == "A rule can only be handed to an analyst."
+    }
+  })
+}
