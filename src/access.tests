@@ -23,17 +23,20 @@ test "each role is refused the routes that aren't for it" with scenarios {
 test "only an admin can tell what someone's email address is" with scenarios {
   set_time_limit(5m)
   two_worlds.run(play, worlds => {
-    (admin, (bo, _)) = (signed_in("admin"), invited("bo", :analyst))
+    (admin, (bo, bo_id)) = (signed_in("admin"), invited("bo", :analyst))
     _ = worlds.secretly_either(
       owner: admin,
       outsiders: [bo, anonymous()],
       () => admin.post_call(Server.people.invite("Ann", "ann@example.com", :tester)),
       () => admin.post_call(Server.people.invite("Ann", "amy@example.com", :tester)),
     )
+
+    // The test can't make up these calls by itself.
     _ = ask_twice(bo)
     id = post_sample(bo)
     bo.send(Server.rounds.close(id, 1))
     bo.send(Server.upkeep.set_archived(id, true))
+    expect bo.send(Server.upkeep.hand_over(id, bo_id)) fails e and e.kind is :forbidden
   })
 }
 

@@ -1,3 +1,4 @@
+import test_tabs { css }
 import server/scenarios
 import ./account { signed_in }
 import ./main { play }
@@ -64,5 +65,49 @@ test "an admin hands a rule to another analyst, between rounds" {
       expect admin.send(Server.upkeep.hand_over(id, unfit)) fails e
         and e.message == "A rule can only be handed to an analyst."
     }
+  })
+}
+
+// ## Through the page
+
+test "an analyst renames a rule and archives it, which takes it off the count" with test_tabs {
+  play(() => {
+    (ann, _) = invited("ann", :analyst)
+    (id, _) = (post_sample(ann), post_sample(ann, title: "Another"))
+    tab = ann.open_tab("/rules/{id}")
+    tab.click("More")
+    expect tab.texts(css("[role=menuitem]")) == ["Rename"]
+    tab.click("Rename")
+    tab.type("Title", "Notice")
+    tab.click("Save")
+    expect tab.texts(css("h1")) == ["Notice"]
+
+    tab.click("Close the round")
+    tab.click("Close it")
+    tab.click("More")
+    tab.click("Archive")
+    expect tab.is_visible("This rule has been archived.") and not tab.is_visible("Ask again")
+    tab.visit("/")
+    expect tab.texts(css(".stats dd")) == ["1", "0", "0", "0"]
+    expect tab.texts(css("td .row-link")) == ["Another"]
+    tab.click("Archived (1)")
+    expect tab.texts(css("td .row-link")) == ["Notice"]
+  })
+}
+
+test "an admin picks a rule's new analyst, and a reader has no menu" with test_tabs {
+  play(() => {
+    ((ann, _), (tess, _)) = (invited("ann", :analyst), invited("tess"))
+    _ = invited("amy", :analyst)
+    id = post_sample(ann)
+    ann.send(Server.rounds.close(id, 1))
+    expect not tess.open_tab("/rules/{id}").is_visible("More")
+    tab = signed_in("admin").open_tab("/rules/{id}")
+    tab.click("More")
+    tab.click("Hand over")
+    expect tab.texts(css("dialog option")).sorted() == ["Admin", "Choose someone", "amy", "ann"]
+    tab.type("Its new analyst", "amy")
+    tab.click("Hand it over")
+    expect tab.has_text(css("hgroup"), "Claims · amy")
   })
 }

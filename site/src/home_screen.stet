@@ -7,9 +7,11 @@ import ../../src/rulebook { ListedRule, Task }
 import ./rule_table { RuleTable }
 import ./shell { Shell }
 
-view HomeScreen() at "/" in Shell {
+view HomeScreen(edit archived: Bool = false) at "/" in Shell {
   live me = await Server.account.me()
   live overview = await Server.rulebook.overview()
+  live current = @overview.rules.filter(rule => not rule.is_archived)
+  live archive = @overview.rules.filter(rule => rule.is_archived)
 
   <header>
     <h1>"Rules"</h1>
@@ -28,14 +30,24 @@ view HomeScreen() at "/" in Shell {
       }
     </div>
   } else {
-    <Standing rules={@overview.rules}/>
+    <Standing rules={@current}/>
     <h2>"Waiting for you"</h2>
     if @overview.tasks.is_empty() { <p class="muted">"Nothing, for now."</p> }
     <ul class="tasks">
       for task in @overview.tasks { <TaskCard task={task}/> }
     </ul>
-    <h2>"All rules"</h2>
-    <RuleTable rules={@overview.rules}/>
+    <header>
+      <h2>
+        if @archived { "Archived rules" } else { "All rules" }
+      </h2>
+      if @archived or not @archive.is_empty() {
+        <label>
+          <input type="checkbox" role="switch" checked={edit @archived}/>
+          "Archived ({@archive.size})"
+        </label>
+      }
+    </header>
+    <RuleTable rules={if @archived { @archive } else { @current }}/>
   }
 }
 

@@ -4,13 +4,14 @@ import widgets/dialog
 import ../../share/reading { ReaderRole }
 import ../../src/rounds
 import ../../src/rule_page { RulePage }
+import ./rule_menu { RuleMenu }
 
 pub view RuleActions(page: RulePage) {
   live is_latest = page.round.number == page.statuses.size
 
   <div class="row">
     if @is_latest and page.stage is :closed(results) {
-      if page.actions.has(:reword) {
+      if page.actions.has(:reword) and not page.is_archived {
         <a
           class="button"
           class.primary={results.verdict is not :understood}
@@ -23,6 +24,7 @@ pub view RuleActions(page: RulePage) {
     } else if @is_latest and page.actions.has(:close) {
       <CloseButton page={page}/>
     }
+    <RuleMenu page={page}/>
   </div>
 }
 

@@ -32,6 +32,9 @@ view RuleScreen(id: Text, round: Int? = none) at "/rules/{id}" in Shell {
     </hgroup>
     <RuleActions page={@page}/>
   </header>
+  if @page.is_archived {
+    <p class="alert"><Icon name={icons.archive}/>"This rule has been archived."</p>
+  }
   <RoundTabs id={id} statuses={@page.statuses} selected={@page.round.number}/>
   <tabs.Panel id="rounds" class="spread" key={@page.round.number}>
     <div class="stack side-pane">
