@@ -158,7 +158,7 @@ test "the results show where readers split, and what a whole role misread" with 
     expect tab.texts(css("#case-2 .unsure .sr-only")) == ["di"]
     expect tab.texts(css("#case-3 .note"))
       == ["The analyst's reason: A person decides.", "dev, developer: Day 40 is late."]
-    expect not tab.is_visible("Close the round")
+    expect not tab.is_visible("Close the round") and not tab.is_visible("Copy as tests")
   })
 }
 
@@ -214,5 +214,34 @@ test "the grid has each reader's letter in each case, and marks those that diffe
     expect tab.texts(css(".answer-grid .letter")).chunks(3).map(row => row.join(""))
       == ["ABC", "AAB", "ABB", "A?B", "ABC", "A––"]
     expect tab.texts(css(".answer-grid .differs")).join("") == "ABB?B"
+  })
+}
+
+test "the cases of a rule that's understood can be copied as tests" with test_tabs {
+  play(() => {
+    ((ann, _), (tess, _)) = (invited("ann", :analyst), invited("tess"))
+    id = post_sample(ann)
+    answer(invited("dev", :developer).0, id, "abc")
+    answer(tess, id, "abc")
+    ann.send(Server.rounds.close(id, 1))
+    tab = tess.open_tab("/rules/{id}")
+    tab.click("Copy as tests")
+    expect tab.copied() == """
+      Feature: Late notice
+        Wording: Report a loss within 30 days.
+
+        Scenario: Case 1
+          Given A theft is reported on day 30.
+          Then Accept
+
+        Scenario: Case 2
+          Given A fire is reported on day 31.
+          Then Reject
+
+        Scenario: Case 3
+          Given A leak is found on day 40.
+          Then Refer
+
+      """
   })
 }

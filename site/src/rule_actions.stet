@@ -4,6 +4,7 @@ import widgets/dialog
 import ../../share/reading { ReaderRole }
 import ../../src/rounds
 import ../../src/rule_page { RulePage }
+import ./gherkin { CopyScenarios }
 import ./rule_menu { RuleMenu }
 
 pub view RuleActions(page: RulePage) {
@@ -11,6 +12,9 @@ pub view RuleActions(page: RulePage) {
 
   <div class="row">
     if @is_latest and page.stage is :closed(results) {
+      if results.verdict is :understood {
+        <CopyScenarios title={page.heading.title} round={page.round} results={results.cases}/>
+      }
       if page.actions.has(:reword) and not page.is_archived {
         <a
           class="button"
