@@ -15,7 +15,7 @@ The brief is silent on these. Each line says what the app does today.
 | Person | May see | May do |
 |-|-|-|
 | A visitor | Nothing | Join, and sign in |
-| Someone who is waiting for a role | Their own name | Change their password |
+| Someone who is waiting for a role | Their own name | Change their name and password |
 | A developer or a tester | Every rule and its cases, who has answered, their own answers, and closed rounds' results | Answer an open round |
 | An analyst | The same, and the intended outcomes of her own open rounds | Post a rule. Close, reword, rename and archive her own |
 | An admin | What an analyst sees, and everyone's email address | What an analyst does. Give roles, invite and disable people, close any round, and hand a rule over |

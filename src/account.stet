@@ -1,5 +1,6 @@
 // Joining, signing in, and a user's own account.
 import calls
+import calls { Edit }
 import server/backend { Password, Session, User }
 import ../share/joining { anyone_may_join }
 import ../share/roles
@@ -10,10 +11,17 @@ pub type UserName = state.UserName
 
 pub fn name_of(db: State, user_id: Str) -> Text { db.names.get(user_id) else "" }
 
-pub data Me { name: Text, role: roles.Role }
+pub data Me { name: UserName, role: roles.Role }
 
 export query me(user: User, db: State) -> Me {
-  Me { name: name_of(db, user.id), role: roles.with_rank(user.role) }
+  name = db.names.get(user.id) else panic("every account is saved with a name")
+  Me { name, role: roles.with_rank(user.role) }
+}
+
+export mutation rename(user: User, edit db: State, name: Edit<UserName>) -> UserName {
+  new_name = name.over(me(user, db).name)
+  db.names.put(user.id, new_name)
+  new_name
 }
 
 // The page calls this twice: the first call mails a code, and the second brings it. Without that, a

@@ -1,5 +1,5 @@
 // Scenes get their users from `joined`, `signed_in` and `join_by_form`, and from people.tests.
-import test_tabs { BrowserTab, open_tab }
+import test_tabs { BrowserTab, css, open_tab }
 import server/scenarios {
   Checkpoint, Reply, TestClient, anonymous, as_user, becomes_true, checkpoint, last_as_reply,
 }
@@ -86,5 +86,14 @@ test "someone who joins by the form waits for a role" with scenarios, test_tabs 
     tab = open_tab("/")
     join_by_form(tab, "ann")
     expect tab.is_visible("You're nearly in, ann")
+  })
+}
+
+test "the first admin can give themselves a name" with scenarios, test_tabs {
+  play(() => {
+    tab = signed_in("admin").open_tab("/account")
+    tab.type("Your name", "Ada Moss")
+    tab.click("Change name")
+    expect tab.has_text(css(".me"), "Ada Moss")
   })
 }
