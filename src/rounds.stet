@@ -39,19 +39,19 @@ export mutation reword(edit db: State, edit tx: Tx, id: Text, after: Int, propos
     fail calls.invalid("Restore this rule from the archive first.")
   }
 
-  if db.round_that_misread(id, proposal.wording) is some(number) {
-    fail calls.invalid(
-      "This wording was misread in round {number}. Reword it before you ask again.",
-      field: "wording",
-    )
-  }
-
   rule.latest_round += 1
   open_round(edit db, tx, (copy id, rule.latest_round), proposal)
   db.rulebook.put(id, rule)
 }
 
 fn open_round(edit db: State, tx: Tx, key: RoundKey, proposal: Proposal) {
+  if db.round_that_misread(key.0, proposal.wording) is some(number) {
+    fail calls.invalid(
+      "This wording was misread in round {number}. Reword it before you ask again.",
+      field: "wording",
+    )
+  }
+
   (cases, intents) = proposal.split()
   round = Round { wording: proposal.wording, cases, analyst_id: tx.user_id, opened_at: tx.now }
   db.rounds.insert(key, round)

@@ -74,6 +74,12 @@ pub fn State.check_between_rounds(self, id: Str, rule: Rule) {
 
 // Returns the number of a round of this rule in which this wording was misread, if there is one.
 pub fn State.round_that_misread(self, id: Str, wording: Str) -> Int? {
+  claim (result is none) == every number: Int {
+    if @rounds.row((id, number)) is some(round) and @closings.row((id, number)) is some(closing) {
+      closing.verdict is not :misread or wording_key(round.wording) != wording_key(wording)
+    }
+  }
+
   for row in @rounds.all().under(id) {
     is_same = wording_key(row.value().wording) == wording_key(wording)
     if is_same and @status(row.key()) is :misread { return row.key().1 }
@@ -116,54 +122,66 @@ pub State is saved_state.Stored {
   staff_role = Role.admin.rank  // The lowest rank for an export that takes `Staff`.
 
   // This runs after every change, whichever mutation, job or sign-up made it. If a rule is broken,
-  // nothing is saved.
+  // nothing is saved. Each `proved require` shows that no route can get that far.
   fn rules(before: State, after: State, edit tx: saved_state.Tx) {
     State { names, rulebook: _, rounds, closings, intentions, sheets } = after
 
     only_own_name = names.all_changes(before.names, (member_id, _, _) => member_id == tx.user_id)
-    tx.guard_rule(
+    kept_names = tx.keeps_rule(
       "only an admin can set someone else's name",
       only_own_name or tx.role >= Role.admin.rank,
     )
+    proved require kept_names
 
-    is_fixed = rounds.all_old_rows(before.rounds, _ => false)
-      and intentions.all_old_rows(before.intentions, _ => false)
-    tx.guard_rule("a round's wording, cases and intended outcomes never change", is_fixed)
-
-    tx.guard_rule(
+    kept_analysts = tx.keeps_rule(
       "only its analyst changes a rule, though an admin can hand it over between rounds",
       safeguards.rules_are_their_analysts(before, after, tx),
     )
-    tx.guard_rule(
+    proved require kept_analysts
+
+    kept_turns = tx.keeps_rule(
       "only a rule's analyst opens its rounds, one at a time",
       safeguards.rounds_open_in_turn(before, after, tx),
     )
+    proved require kept_turns
+
+    is_fixed = rounds.all_old_rows(before.rounds, _ => false)
+      and intentions.all_old_rows(before.intentions, _ => false)
+    kept_questions =
+      tx.keeps_rule("a round's wording, cases and intended outcomes never change", is_fixed)
+    proved require kept_questions
 
     is_reworded = rounds.all_changes(before.rounds, ((id, _), _, new_round) => {
       new_round is some(round) and before.round_that_misread(id, round.wording) is none
     })
 
-    tx.guard_rule("a wording that was misread is never asked again", is_reworded)
-    tx.guard_rule(
+    kept_rewording = tx.keeps_rule("a wording that was misread is never asked again", is_reworded)
+    proved require kept_rewording
+
+    kept_readers = tx.keeps_rule(
       "developers and testers answer for themselves, in one role, and not in their own round",
       safeguards.sheets_are_their_readers(before, after, tx),
     )
+    proved require kept_readers
 
     is_in_time = sheets.all_changes(before.sheets, ((id, number, _), _, _) => {
       not before.closings.has((id, number))
     })
 
-    tx.guard_rule("no answer changes after its round has closed", is_in_time)
+    kept_answers = tx.keeps_rule("no answer changes after its round has closed", is_in_time)
+    proved require kept_answers
 
-    tx.guard_rule(
+    kept_closings = tx.keeps_rule(
       "a round is closed once, and only by its rule's analyst or an admin",
       safeguards.closings_are_allowed(before, after, tx),
     )
+    proved require kept_closings
 
     is_earned = closings.all_changes(before.closings, (key, _, closing) => {
       closing?.verdict == after.verdict_on(key)
     })
 
-    tx.guard_rule("a round gets the verdict that its answers earn", is_earned)
+    kept_verdicts = tx.keeps_rule("a round gets the verdict that its answers earn", is_earned)
+    proved require kept_verdicts
   }
 }

@@ -36,7 +36,8 @@ view RewordScreen(id: Text) at "/rules/{id}/reword" in Shell {
 }
 
 view RewordForm(id: Text, last: ShownRound, results: Results) {
-  var draft = Draft.of(as_proposal(last, results.cases))
+  var draft =
+    Draft<Proposal>.blank().preset((edit new) => new.set(as_proposal(last, results.cases)))
   live next = last.number + 1
   live wording = copy @draft.wording.text()
 
