@@ -3,13 +3,12 @@
 import calls
 import server/backend { Tx, User }
 import server/private_rows
-import server/private_rows { Private }
 import ../share/questions { Intent }
 import ../share/reading { ReaderRole }
 import ../share/roles
 import ../share/roles { Role }
 import ./judging { Reading }
-import ./state { Closing, Round, RoundKey, Rule, Sheet, State }
+import ./state { Closing, Round, RoundKey, Rule, Sheet, State, unlock }
 
 // A caller who has been given a role. Only this module can make one.
 pub check Viewer { pub readonly id: Text, pub readonly role: Role }
@@ -144,8 +143,4 @@ pub fn revealed(db: State, viewer: Viewer, key: RoundKey) -> Revealed? {
   intents = unlock(db.intentions.get(key) else panic("a round is saved with its intentions"))
   sheets = db.sheets.all().under(key).values().map(stored => (copy stored.owner, unlock(stored)))
   Revealed { closing, intents, sheets }
-}
-
-fn unlock<T: Copy + Owned>(stored: Private<T>) -> T {
-  stored.read(private_rows.read_as(stored.owner)) else panic("its owner can read it")
 }

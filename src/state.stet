@@ -1,5 +1,7 @@
 // What the server saves, and the rules that it follows. Rows are held in memory, and each change is
 // synced to a log on disk before the reply is sent.
+part standing
+
 import calls
 import unicode
 import server/members
@@ -37,7 +39,7 @@ pub data Sheet { reading: Reading, notes: Map<Int, Note> = Map(), marked_words: 
 
 pub fn Sheet.note(self, case: Int) -> Note { @notes.get(case) else "" }
 
-// Only access.stet and the rules below can look inside the private rows.
+// main.stet lists the only functions that can look inside the private rows.
 pub type State {
   // By user id. Show these to others, and not email addresses.
   pub names: store.Table<Text, UserName> = store.Table(),
@@ -54,53 +56,9 @@ pub type State {
 
 pub State is store.Tables
 
-pub fn State.status(self, key: RoundKey) -> Status {
-  claim (result is :understood) == (@closings.row(key)?.verdict == some(:understood))
-  claim (result is :open) == (@closings.row(key) is none)
-
-  match @closings.get(key)?.verdict {
-    none => :open
-    some(:understood) => :understood
-    some(:misread) => :misread
-    some(:too_few_answers) => :too_few_answers
-  }
-}
-
-pub fn State.check_between_rounds(self, id: Str, rule: Rule) {
-  if not @closings.has((id, rule.latest_round)) {
-    fail calls.invalid("Close the open round first.")
-  }
-}
-
-// Returns the number of a round of this rule in which this wording was misread, if there is one.
-pub fn State.round_that_misread(self, id: Str, wording: Str) -> Int? {
-  claim (result is none) == every number: Int {
-    if @rounds.row((id, number)) is some(round) and @closings.row((id, number)) is some(closing) {
-      closing.verdict is not :misread or wording_key(round.wording) != wording_key(wording)
-    }
-  }
-
-  for row in @rounds.all().under(id) {
-    is_same = wording_key(row.value().wording) == wording_key(wording)
-    if is_same and @status(row.key()) is :misread { return row.key().1 }
-  }
-
-  none
-}
-
-// Changing only spaces or capitals isn't rewording.
-fn wording_key(wording: Str) -> Text { unicode.name_key(wording).words().list().join(" ") }
-
-// Judges a round by its answers so far. That would give them away, so main.stet lets only the
-// closing of a round ask.
-pub fn State.verdict_on(self, key: RoundKey) -> Verdict {
-  stored = @intentions.get(key) else panic("a round is saved with its intentions")
-  intents = stored.read(private_rows.read_as(stored.owner)) else panic("its owner can read it")
-  readings = @sheets.all().under(key).values().map(row => {
-    copy (row.read(private_rows.read_as(row.owner)) else panic("its owner can read it")).reading
-  })
-
-  judging.verdict(intents.map(intent => intent.outcome), readings)
+// Reads a row, whoever owns it. main.stet lists the functions that may call this.
+pub fn unlock<T: Copy + Owned>(stored: Private<T>) -> T {
+  stored.read(private_rows.read_as(stored.owner)) else panic("its owner can read it")
 }
 
 pub const database = saved_state.Database<State>.new()

@@ -1,0 +1,77 @@
+// Where a round stands, worked out from the saved rows.
+part of state
+
+pub fn State.status(self, key: RoundKey) -> Status {
+  claim (result is :understood) == (@closings.row(key)?.verdict == some(:understood))
+  claim (result is :open) == (@closings.row(key) is none)
+
+  match @closings.get(key)?.verdict {
+    none => :open
+    some(:understood) => :understood
+    some(:misread) => :misread
+    some(:too_few_answers) => :too_few_answers
+  }
+}
+
+pub fn State.check_between_rounds(self, id: Str, rule: Rule) {
+  if not @closings.has((id, rule.latest_round)) {
+    fail calls.invalid("Close the open round first.")
+  }
+}
+
+// Returns the number of a round of this rule in which this wording was misread, if there is one.
+pub fn State.round_that_misread(self, id: Str, wording: Str) -> Int? {
+  claim (result is none) == every number: Int {
+    if @rounds.row((id, number)) is some(round) and @closings.row((id, number)) is some(closing) {
+      closing.verdict is not :misread or wording_key(round.wording) != wording_key(wording)
+    }
+  }
+
+  for row in @rounds.all().under(id) {
+    is_same = wording_key(row.value().wording) == wording_key(wording)
+    if is_same and @status(row.key()) is :misread { return row.key().1 }
+  }
+
+  none
+}
+
+// Changing only spaces or capitals isn't rewording.
+fn wording_key(wording: Str) -> Text { unicode.name_key(wording).words().list().join(" ") }
+
+// Judges a round by its answers so far. That would give them away, so main.stet lets only the
+// closing of a round ask.
+pub fn State.verdict_on(self, key: RoundKey) -> Verdict {
+  claim @intentions.row(key) is some(stored)
+    and contents(stored) is some(intents)
+    and result == judging.verdict(intents.map(intent => intent.outcome), @readings_in(key))
+
+  intents = unlock(@intentions.get(key) else panic("a round is saved with its intentions"))
+  judging.verdict(intents.map(intent => intent.outcome), @readings_in(key))
+}
+
+fn State.readings_in(self, key: RoundKey) -> List<Reading> {
+  // No reader is left out, and nothing comes from another round.
+  claim every row in @sheets.entries() {
+    if is_in(key, row.0) {
+      any found in result { holds(row.1, found) }
+    }
+  }
+
+  claim every found in result {
+    any row in @sheets.entries() { is_in(key, row.0) and holds(row.1, found) }
+  }
+
+  @sheets.all().under(key).values().map(row => unlock(row).reading)
+}
+
+spec fn contents<T: Copy + Owned>(stored: Private<T>) -> T? {
+  stored.read(private_rows.read_as(stored.owner))
+}
+
+spec fn is_in(round: RoundKey, sheet: (Text, Int, Text)) -> Bool {
+  sheet.0 == round.0 and sheet.1 == round.1
+}
+
+spec fn holds(stored: Private<Sheet>, reading: Reading) -> Bool {
+  contents(stored) is some(sheet) and identical(sheet.reading, reading)
+}
