@@ -11,6 +11,7 @@
 
 /* The frame */
 .alert { max-width: none }
+.empty { gap: .75rem }
 .me { line-height: 1.2; font-weight: 500 }
 .me small { display: block; color: var(--muted-foreground); font-weight: 400 }
 .person { display: inline-flex; align-items: center; gap: .5rem }
@@ -38,6 +39,7 @@
 .wording .word:hover { background: color-mix(in srgb, var(--highlighter) 30%, transparent) }
 .wording .word[aria-pressed=true] { background: color-mix(in srgb, var(--highlighter) 75%, transparent) }
 .clause { --gap: .9rem; border-top: 3px solid var(--primary) }
+.clause details { border-block-end: 0 }
 .doubts { display: grid; gap: .3rem; margin: 0; padding: 0; list-style: none }
 .doubts li { margin: 0 }
 .doubts q { font: 1.05rem var(--font-serif) }
@@ -45,6 +47,7 @@
 /* What's waiting for someone */
 .tasks { display: grid; grid-template-columns: repeat(auto-fill, minmax(min(19rem, 100%), 1fr)); gap: 1rem; max-width: none; padding: 0; list-style: none }
 .tasks:empty { display: none }
+.tasks + header { margin-block: 2rem .5rem }
 .tasks li { display: grid; margin: 0 }
 .task { display: grid; grid-template-rows: auto 1fr auto; gap: .5rem; color: inherit; text-decoration: none; overflow-wrap: anywhere }
 .task:hover { border-color: var(--ring) }
@@ -116,7 +119,7 @@ label.outcome:has(:checked) .letter { background: var(--primary); color: var(--p
 .verdict li.unmet svg { color: var(--destructive) }
 .answer-grid { max-height: 30rem }
 @media (width >= 40rem) { .answer-grid small { display: inline } }
-.answer-grid :is(th, td):not(:first-child) { text-align: center }
+.answer-grid :is(th, td):not(:first-child) { padding-inline: .25rem; text-align: center }
 .answer-grid .letter { background: var(--success-soft); color: var(--success); text-decoration: none }
 .answer-grid .letter.model { background: var(--success); color: var(--background) }
 .answer-grid .letter.differs { background: var(--destructive-fill); color: var(--destructive-foreground); border-radius: 50% }

@@ -4,7 +4,7 @@ import ./account { signed_in }
 import ./main { play }
 import ./people { invited }
 import ./proposals { ProposedOutcome }
-import ./samples { post_sample, sample_rule }
+import ./samples { answer, post_sample, sample_rule }
 import ./rulebook
 import ./rule_page
 
@@ -57,6 +57,22 @@ test "a round that can't be answered is refused with the reason, and nothing is 
     }
 
     expect ann.send(Server.rulebook.overview()).rules.is_empty()
+  })
+}
+
+test "the largest round that the form allows can be posted, answered and closed" {
+  play(() => {
+    var rule = sample_rule()
+    edit case = rule.proposal.cases[0]
+    (case.situation, case.reason) = ("🚗".repeat(1_000), "🚗".repeat(500))
+    case.outcomes = List.filled_by(6, id => ProposedOutcome { id, text: "{id}{"🚗".repeat(199)}" })
+    rule.proposal = Proposal { wording: "🚗".repeat(3_000), cases: List.filled(12, case) }
+    (ann, _) = invited("ann", :analyst)
+    id = ann.send(Server.rounds.post(rule))
+    answer(invited("dev", :developer).0, id, "aaaaaaaaaaaa")
+    answer(invited("tess").0, id, "aaaaaaaaaaaf")
+    ann.send(Server.rounds.close(id, 1))
+    expect ann.send(Server.rule_page.show(id, none)).statuses == [:misread]
   })
 }
 

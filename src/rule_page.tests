@@ -151,3 +151,13 @@ test "a reader's screen moves on to the next round, with a blank sheet" with tes
     expect tab.has_text(css(".empty"), "only by its analyst")
   })
 }
+
+test "a link to a rule or a round that isn't there says so" with test_tabs {
+  play(() => {
+    (ann, _) = invited("ann", :analyst)
+    tab = ann.open_tab("/rules/{post_sample(ann)}?round={each(0, 2)}")
+    expect tab.is_visible("There's no such round.")
+    tab.visit("/rules/nothing")
+    expect tab.is_visible("There's no such rule.")
+  })
+}

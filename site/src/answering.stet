@@ -20,6 +20,7 @@ pub view AnswerSheet(rule_id: Text, round: ShownRound, own: List<OwnAnswer>) {
     if @answered == own.size {
       <Icon name={icons.check}/>
       "All your answers are saved. You can change them until the round closes."
+      <a class="button small end" href="/">"Done"</a>
     } else {
       <progress value={@answered} max={own.size} aria-hidden="true"></progress>
       "{@answered} of {own.size} answered"

@@ -20,6 +20,6 @@ view ErrorPage(error: CallError) at else in Layout {
   if error.kind is :signed_out and not Server.session_ended {
     <Welcome/>
   } else {
-    <Refused message={error.message}/>
+    <Refused error={error}/>
   }
 }

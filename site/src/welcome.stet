@@ -1,4 +1,5 @@
 // What people see before they're let in.
+import calls { CallError }
 import icons { Icon }
 import ../../src/account
 import ./sign_in { SignInForm }
@@ -27,25 +28,17 @@ pub view Welcome() {
 
 // Says why a screen can't be shown. For someone who has just joined, that's because they have no
 // role yet, and the screen appears once they're given one.
-pub view Refused(message: Str) {
+pub view Refused(error: CallError) {
   live me = Server.account.me()
 
-  task live { await Server.follow_changes() }
-
-  <main class="flow narrow">
-    <div class="empty">
-      if @me is some(me) and me.role is :waiting {
-        <Icon name={icons.hourglass}/>
-        <h1>"You're nearly in, {me.name}"</h1>
-        <p>"Ask an admin to make you an analyst, a developer or a tester."</p>
-        <div class="row">
-          <a class="button" href="/account">"Your account"</a>
-          <button on.click={Server.sign_out("/")}>"Sign out"</button>
-        </div>
-      } else {
-        <h1>{message}</h1>
-        <a class="button" href="/">"Go to the rules"</a>
-      }
-    </div>
-  </main>
+  <div class="empty">
+    if error.kind is :forbidden and @me is some(me) and me.role is :waiting {
+      <Icon name={icons.hourglass}/>
+      <h1>"You're nearly in, {me.name}"</h1>
+      <p>"Ask an admin to make you an analyst, a developer or a tester."</p>
+    } else {
+      <h1>{error.message}</h1>
+      <a class="button" href="/">"Go to the rules"</a>
+    }
+  </div>
 }
