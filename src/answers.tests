@@ -107,6 +107,7 @@ test "the analyst sees how far each reader has got, as they answer" with test_ta
       5s,
       () => tab.texts(css(".turnout small")) == ["2 of 3", "1 of 3", "3 of 3"],
     )
+    expect tab.texts(css(".intended .letter")) == ["A", "B", "C"]
     expect tab.texts(css(".turnout > div:first-child .name")) == ["Dan", "dev"]
     expect tab.texts(css(".turnout > div:last-child .name")) == ["tess"]
   })
@@ -157,6 +158,8 @@ test "readers mark unclear words, and the results say who marked which" with tes
     ann.send(Server.rounds.close(id, 1))
     expect becomes_true(5s, () => tab.texts(css(".doubts li")) == ["30 days bo, tess", "loss bo"])
     expect tab.texts(css("mark")) == ["loss", "30", "days."]
+    expect tab.attribute(css("mark", text: "loss"), "style")?.contains("47%") == true
+    expect tab.attribute(css("mark", text: "30"), "style")?.contains("75%") == true
     expect tess.send(Server.answers.mark(WordRef { rule_id: id, round: 1, word: 0 }, true)) fails e
       and e.message.contains("has closed")
   })

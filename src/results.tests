@@ -177,6 +177,21 @@ test "the analyst is warned before she closes a round that lacks a tester" with 
   })
 }
 
+test "a highlight says how many people the whole role was" with test_tabs {
+  play(() => {
+    (ann, _) = invited("ann", :analyst)
+    id = post_sample(ann)
+    answer(invited("dev", :developer).0, id, "?bc")
+    answer(invited("tess").0, id, "aac")
+    answer(invited("tom").0, id, "aa-")
+    ann.send(Server.rounds.close(id, 1))
+    expect ann.open_tab("/rules/{id}").texts(css(".highlights p")) == [
+      "Case 1: The only developer who answered chose “The wording doesn't say”.",
+      "Case 2: Both testers who answered chose “Accept”.",
+    ]
+  })
+}
+
 test "a round that nobody answered can be closed and shown" with test_tabs {
   play(() => {
     (ann, _) = invited("ann", :analyst)
@@ -214,6 +229,18 @@ test "the grid has each reader's letter in each case, and marks those that diffe
     expect tab.texts(css(".answer-grid .letter")).chunks(3).map(row => row.join(""))
       == ["ABC", "AAB", "ABB", "A?B", "ABC", "A––"]
     expect tab.texts(css(".answer-grid .differs")).join("") == "ABB?B"
+  })
+}
+
+test "the grid has a row for everyone in a large team" with test_tabs {
+  set_time_limit(2m)
+  play(() => {
+    (ann, _) = invited("ann", :analyst)
+    id = post_sample(ann)
+    for number in 1..=30 { answer(invited("reader{number}").0, id, "a") }
+
+    ann.send(Server.rounds.close(id, 1))
+    expect ann.open_tab("/rules/{id}").count(css(".answer-grid td:first-child small")) == 30
   })
 }
 

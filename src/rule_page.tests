@@ -50,6 +50,7 @@ test "a wording that was misread can't be asked again, even two rounds later" {
     // Nobody answered round 2, so its wording can be tried again.
     reword(ann, id, 2, "Report it in 30 days.")
     expect statuses(ann, id) == [:misread, :too_few_answers, :open]
+    expect ann.send(Server.rule_page.show(id, 3)).earlier_wording == "Report it in 30 days."
   })
 }
 
@@ -105,6 +106,7 @@ test "the analyst rewords a misread rule, and it's understood in round 2" with t
     expect tab.is_checked("Intend 1A")
       and tab.is_checked("Intend 2B")
       and tab.is_checked("Intend 3C")
+    expect tab.value("Reason in case 3") == "A person decides."
     expect tab.count(css(".repeated")) == 3
     tab.click("Open round 2")
     expect tab.is_visible("This wording was misread in round 1. Reword it before you ask again.")

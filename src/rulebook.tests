@@ -65,6 +65,18 @@ test "the first screen counts and lists the rules by their latest round" with sc
   })
 }
 
+test "a rule moves to the top of the list when its round closes" with scenarios, test_tabs {
+  play(() => {
+    (ann, _) = invited("ann", :analyst)
+    first = post_sample(ann, title: "First")
+    wait(1m)
+    _ = post_sample(ann, title: "Second")
+    wait(1m)
+    ann.send(Server.rounds.close(first, 1))
+    expect ann.open_tab("/").texts(css("td .row-link")) == ["First", "Second"]
+  })
+}
+
 test "each person is shown just what's waiting for them" with scenarios, test_tabs {
   play(() => {
     team = busy_team()
