@@ -126,6 +126,23 @@ test "a half-written rule is still there after a reload" with test_tabs {
   })
 }
 
+test "an area that's in use is suggested, and one that's too long is refused" with test_tabs {
+  play(() => {
+    (ann, _) = invited("ann", :analyst)
+    _ = (post_sample(ann), post_sample(ann))
+    tab = ann.open_tab("/new")
+    tab.click("Start from an example")
+    tab.type("Area", "x".repeat(41))
+    tab.click("Open round 1")
+    expect tab.is_visible("Keep the area to 40 characters.")
+    tab.type("Area", "cla")
+    expect tab.texts(css("[role=option]")) == ["Claims"]
+    tab.click(css("[role=option]"))
+    tab.click("Open round 1")
+    expect tab.has_text(css("hgroup"), "Claims · ann")
+  })
+}
+
 test "a draft is discarded only once the analyst has confirmed that" with test_tabs {
   play(() => {
     tab = invited("ann", :analyst).0.open_tab("/new")

@@ -44,6 +44,12 @@ export query overview(user: User, db: State) -> Overview {
   found
 }
 
+export query areas(user: User, db: State) -> List<Text> {
+  rules = access.all_rules(db, access.viewer(user))
+  in_use = Set.of(rules.map(((_, rule)) => Text(rule.heading.area.trim())))
+  in_use.keys().filter(area => not area.is_empty()).sorted()
+}
+
 fn listed(db: State, key: RoundKey, rule: Rule, round: Round) -> ListedRule {
   ListedRule {
     id: key.0,

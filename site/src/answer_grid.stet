@@ -54,11 +54,11 @@ view GridCell(row_id: Text, number: Int, case: Case, result: CaseResult) {
       class.model={row_id == intended_id}
       class.differs={choice != @intended}
       href="#case-{number}"
-      title={choice_text(case, choice)}
+      data-tip={choice_text(case, choice)}
     >
       {letter(choice)}
     </a>
   } else {
-    <span class="letter blank" title="No answer">"–"</span>
+    <span class="letter blank" data-tip="No answer">"–"</span>
   }
 }

@@ -80,7 +80,7 @@ view Votes(case: Case, choice: Choice, result: CaseResult) {
     for role in ReaderRole.all key role {
       <ul class="voters" data-role={role.name} aria-label={role.plural}>
         for response in result.responses if response.role == role and response.choice == choice {
-          <li title={response.name}>
+          <li data-tip={response.name}>
             <Avatar name={response.name} aria-hidden="true"/>
             <span class="sr-only">{response.name}</span>
           </li>

@@ -7,7 +7,7 @@ import ../../src/account
 import ../../src/proposals { NewRule }
 import ../../src/rounds
 import ./example { example_rule }
-import ./layout { Field }
+import ./heading_fields { HeadingFields }
 import ./proposal_fields { CaseList, WordingField, add_case, confirm_discard }
 import ./shell { Shell }
 
@@ -45,8 +45,7 @@ view NewRuleForm() {
     }
   >
     <div class="stack side-pane">
-      <Field label="Title" value={edit @draft.heading.title} required/>
-      <Field label="Area" value={edit @draft.heading.area} placeholder="Such as Claims or Billing"/>
+      <HeadingFields heading={edit @draft.heading}/>
       <WordingField proposal={edit @draft.proposal}/>
       <drafts.Autosave name="new rule"/>
     </div>

@@ -7,7 +7,7 @@ import ../../share/questions { Heading }
 import ../../src/people
 import ../../src/rule_page { RulePage }
 import ../../src/upkeep
-import ./layout { Field }
+import ./heading_fields { HeadingFields }
 
 pub view RuleMenu(page: RulePage) {
   live is_between_rounds = page.statuses.last() is not some(:open)
@@ -54,8 +54,7 @@ view RenameDialog(id: Text, heading: Heading, on.close) {
         await on.close()
       }
     >
-      <Field label="Title" value={edit @draft.title} required/>
-      <Field label="Area" value={edit @draft.area}/>
+      <HeadingFields heading={edit @draft}/>
       <footer>
         <button class="primary">"Save"</button>
         <button type="button" on.click={on.close()}>"Cancel"</button>
