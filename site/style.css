@@ -63,6 +63,7 @@
 @media screen and (width >= 56rem) {
   .spread { grid-template-columns: minmax(0, 2fr) minmax(0, 3fr) }
   .side-pane { position: sticky; top: 4.5rem; max-height: calc(100dvh - 5.5rem); margin: -4px; padding: 4px; overflow-y: auto }
+  .spread > :not(.side-pane) { grid-column: 2 }  /* This puts a form's refusal under its button. */
   .side-pane > * { flex-shrink: 0 }
 }
 

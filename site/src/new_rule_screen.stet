@@ -25,12 +25,17 @@ view NewRuleScreen() at "/new" in Shell {
 view NewRuleForm() {
   var draft = Draft<NewRule>.blank().preset((edit new) => add_case(edit new.proposal, 0))
 
+  // The example replaces the whole form, so it's only offered while there's nothing to lose.
+  live is_untouched = @draft.heading.title.text().is_empty()
+    and @draft.proposal.wording.text().is_empty()
+    and @draft.proposal.cases.all(case => case.situation.text().is_empty())
+
   <header>
     <hgroup>
       <h1>"Post a rule"</h1>
       <p>"The best cases sit at the rule's edges: the last day, the exact limit, the exception."</p>
     </hgroup>
-    if @draft.proposal.wording.text().is_empty() and @draft.proposal.cases.size == 1 {
+    if @is_untouched {
       <button on.click={@draft.set(example_rule())}>"Start from an example"</button>
     }
   </header>
