@@ -44,6 +44,8 @@ The brief is silent on these. Each line says what the app does today.
 - A choice is saved as soon as it's made, and can be changed until the round closes.
 - Results show who chose what, by name.
 - A round has 1 to 12 cases, and a case has 2 to 6 outcomes, which have to differ.
-- Opening another round takes away "understood" until that round has closed.
-- Nothing is deleted. A rule with no open round can be archived, and restored.
+- Opening another round takes away "understood", which that round then has to earn.
+- No rule is ever deleted. One with no open round can be archived, which takes it out of the counts, and it has to be restored before it's reworded.
+- A half-written round is kept on the analyst's device, and not on the server.
+- Nobody is mailed when a round opens or closes. The first screen lists what's waiting for each person.
 - The answers of someone who has been disabled, or given another role, still count.
