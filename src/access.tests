@@ -8,6 +8,7 @@ import ./main { play }
 import ./people { invited }
 import ./samples { answer, post_sample, reword, sample_rule }
 import ./rounds
+import ./rule_page
 import ./rulebook
 import ./upkeep
 
@@ -74,13 +75,65 @@ test "nobody else can tell what a reader has said while the round is open" with 
       _ = worlds.secretly_either(
         owner: dev,
         outsiders: [ann, tess, signed_in("admin"), anonymous()],
-        () => {
-          _ = dev.send(Server.answers.explain(at, Edit.of("", "Is day 30 in?")))
-          dev.send(Server.answers.mark(WordRef { rule_id: at.rule_id, round: 1, word: 3 }, true))
-          dev.post_call(Server.answers.choose(at, :cannot_tell))
-        },
+        () => voice_doubts(dev, at),
         () => dev.post_call(Server.answers.choose(at, :outcome(0))),
       )
+    },
+    except: ["POST /_calls/rounds/close"],
+  )
+}
+
+// The analyst may see round 1's results meanwhile, and so may anyone those of another rule.
+test "no closed round gives away what a reader has said in a later one" with scenarios {
+  set_time_limit(5m)
+  two_worlds.run(
+    play,
+    worlds => {
+      ((ann, _), (dev, _), (tess, _)) =
+        (invited("ann", :analyst), invited("dev", :developer), invited("tess"))
+      (id, other_id) = (post_sample(ann), post_sample(ann))
+      answer(dev, id, "b")
+      for each_id in [copy id, copy other_id] { ann.send(Server.rounds.close(each_id, 1)) }
+      reword(ann, id, 1, "New.")
+      at = CaseRef { rule_id: id, round: 2, case: 0 }
+      _ = worlds.secretly_either(
+        owner: dev,
+        outsiders: [ann, tess, signed_in("admin")],
+        () => voice_doubts(dev, at),
+        () => dev.post_call(Server.answers.choose(at, :outcome(0))),
+      )
+      expect ann.send(Server.rule_page.show(id, 1)).stage is :closed(_)
+      expect tess.send(Server.rule_page.show(other_id, 1)).stage is :closed(_)
+    },
+    except: ["POST /_calls/rounds/close"],
+  )
+}
+
+// Says all three of the things that a reader can.
+fn voice_doubts(reader: TestClient, at: CaseRef) -> Reply {
+  _ = reader.send(Server.answers.explain(at, Edit.of("", "Is day 30 in?")))
+  reader.send(Server.answers.mark(WordRef { rule_id: at.rule_id, round: at.round, word: 0 }, true))
+  reader.post_call(Server.answers.choose(at, :cannot_tell))
+}
+
+test "a rule's former analyst can't tell what her successor intends" with scenarios {
+  set_time_limit(5m)
+  two_worlds.run(
+    play,
+    worlds => {
+      ((ann, _), (amy, amy_id)) = (invited("ann", :analyst), invited("amy", :analyst))
+      (admin, id) = (signed_in("admin"), post_sample(ann))
+      ann.send(Server.rounds.close(id, 1))
+      admin.send(Server.upkeep.hand_over(id, amy_id))
+      var other = sample_rule().proposal
+      other.cases[0].intended = 1
+      _ = worlds.secretly_either(
+        owner: amy,
+        outsiders: [ann, admin],
+        () => amy.post_call(Server.rounds.reword(id, 1, sample_rule().proposal)),
+        () => amy.post_call(Server.rounds.reword(id, 1, other)),
+      )
+      for number in 1..=2 { _ = ann.send(Server.rule_page.show(id, number)) }
     },
     except: ["POST /_calls/rounds/close"],
   )
