@@ -3,6 +3,7 @@
 import calls
 import server/backend { Tx, User }
 import server/private_rows
+import server/private_rows { Private }
 import ../share/questions { Intent }
 import ../share/reading { ReaderRole }
 import ../share/roles
@@ -92,14 +93,18 @@ pub fn sheet_to_fill(db: State, actor: Viewer, key: RoundKey) -> Sheet {
 
 // Returns none if the viewer may not know what the analyst intends.
 pub fn intentions(db: State, viewer: Viewer, key: RoundKey) -> List<Intent>? {
-  claim if result is not none { db.intentions.row(key)?.owner == viewer.id }
+  claim result == if db.intentions.row(key)?.owner == viewer.id { db.intents_in(key) } else { none }
 
   stored = try db.intentions.get(key)
   stored.read(private_rows.read_as(viewer.id))
 }
 
 pub fn own_sheet(db: State, viewer: Viewer, key: RoundKey) -> Sheet? {
-  claim if result is not none { db.sheets.row((key.0, key.1, viewer.id))?.owner == viewer.id }
+  claim if db.sheets.row((key.0, key.1, viewer.id)) is some(row) and row.owner == viewer.id {
+    identical(result, some(unlock(row)))
+  } else {
+    result is none
+  }
 
   stored = try db.sheets.get((copy key.0, key.1, copy viewer.id))
   stored.read(private_rows.read_as(viewer.id))
@@ -109,8 +114,19 @@ pub fn own_sheet(db: State, viewer: Viewer, key: RoundKey) -> Sheet? {
 pub data Progress { reader_id: Text, role: ReaderRole, answered: Int }
 
 // Leaves out anyone who has answered nothing, or it would show that they'd written a note.
+pub spec fn turnout(db: State, key: RoundKey) -> [Progress] {
+  db.sheets_in(key).map(progress_on).filter(reader => reader.answered > 0)
+}
+
+spec fn progress_on(stored: Private<Sheet>) -> Progress {
+  reading = unlock(stored).reading
+  Progress { reader_id: stored.owner, role: reading.role, answered: reading.choices.size }
+}
+
 pub fn progress(db: State, _viewer: Viewer, key: RoundKey) -> List<Progress> {
-  everyone = db.sheets.all().under(key).values().map(stored => {
+  claim result == turnout(db, key)
+
+  everyone = db.locked_sheets(key).map(stored => {
     sheet = unlock(stored)
     Progress {
       reader_id: stored.owner,
@@ -119,6 +135,7 @@ pub fn progress(db: State, _viewer: Viewer, key: RoundKey) -> List<Progress> {
     }
   })
 
+  prove everyone == db.sheets_in(key).map(progress_on)
   everyone.filter(reader => reader.answered > 0)
 }
 
@@ -134,6 +151,13 @@ pub fn revealed(db: State, viewer: Viewer, key: RoundKey) -> Revealed? {
       and (its_rule.analyst_id == viewer.id
         or db.closings.row((key.0, its_rule.latest_round)) is not none))
 
+  // All of it comes from the round that was asked for, and no reader is left out.
+  claim if result is some(shown) {
+    db.closings.row(key) == shown.closing
+      and db.intents_in(key) == shown.intents
+      and identical(shown.sheets, db.sheets_in(key).map(it => (copy it.owner, unlock(it))))
+  }
+
   saved = try db.rulebook.get(key.0)
   if saved.analyst_id != viewer.id and not db.closings.has((copy key.0, saved.latest_round)) {
     return none
@@ -141,6 +165,6 @@ pub fn revealed(db: State, viewer: Viewer, key: RoundKey) -> Revealed? {
 
   closing = try db.closings.get(key)
   intents = unlock(db.intentions.get(key) else panic("a round is saved with its intentions"))
-  sheets = db.sheets.all().under(key).values().map(stored => (copy stored.owner, unlock(stored)))
+  sheets = db.locked_sheets(key).map(stored => (copy stored.owner, unlock(stored)))
   Revealed { closing, intents, sheets }
 }

@@ -41,37 +41,13 @@ fn wording_key(wording: Str) -> Text { unicode.name_key(wording).words().list().
 // Judges a round by its answers so far. That would give them away, so main.stet lets only the
 // closing of a round ask.
 pub fn State.verdict_on(self, key: RoundKey) -> Verdict {
-  claim @intentions.row(key) is some(stored)
-    and contents(stored) is some(intents)
-    and result == judging.verdict(intents.map(intent => intent.outcome), @readings_in(key))
+  claim @intents_in(key) is some(intents)
+    and result == judging.verdict(
+      intents.map(intent => intent.outcome),
+      @sheets_in(key).map(stored => unlock(stored).reading),
+    )
 
   intents = unlock(@intentions.get(key) else panic("a round is saved with its intentions"))
-  judging.verdict(intents.map(intent => intent.outcome), @readings_in(key))
-}
-
-fn State.readings_in(self, key: RoundKey) -> List<Reading> {
-  // No reader is left out, and nothing comes from another round.
-  claim every row in @sheets.entries() {
-    if is_in(key, row.0) {
-      any found in result { holds(row.1, found) }
-    }
-  }
-
-  claim every found in result {
-    any row in @sheets.entries() { is_in(key, row.0) and holds(row.1, found) }
-  }
-
-  @sheets.all().under(key).values().map(row => unlock(row).reading)
-}
-
-spec fn contents<T: Copy + Owned>(stored: Private<T>) -> T? {
-  stored.read(private_rows.read_as(stored.owner))
-}
-
-spec fn is_in(round: RoundKey, sheet: (Text, Int, Text)) -> Bool {
-  sheet.0 == round.0 and sheet.1 == round.1
-}
-
-spec fn holds(stored: Private<Sheet>, reading: Reading) -> Bool {
-  contents(stored) is some(sheet) and identical(sheet.reading, reading)
+  readings = @locked_sheets(key).map(stored => unlock(stored).reading)
+  judging.verdict(intents.map(intent => intent.outcome), readings)
 }

@@ -1,5 +1,6 @@
 // What the server saves, and the rules that it follows. Rows are held in memory, and each change is
 // synced to a log on disk before the reply is sent.
+part on_record
 part standing
 
 import calls
@@ -58,7 +59,24 @@ pub State is store.Tables
 
 // Reads a row, whoever owns it. main.stet lists the functions that may call this.
 pub fn unlock<T: Copy + Owned>(stored: Private<T>) -> T {
+  claim never panics
+  claim identical(some(result), stored.read(private_rows.read_as(stored.owner)))
+
   stored.read(private_rows.read_as(stored.owner)) else panic("its owner can read it")
+}
+
+// Returns a round's sheets, still locked.
+pub fn State.locked_sheets(self, key: RoundKey) -> List<Private<Sheet>> {
+  claim identical(result, @sheets_in(key))
+
+  rows = @sheets.all().under(key).to_list()
+
+  // The walk and the claim have the same keys, and both are in order.
+  spec wanted = @sheets.entries().filter(row => is_in(key, row.0))
+  proof same_members_sorted(rows.map(it => copy it.0), wanted.map(it => copy it.0), (a, b) => a < b)
+  prove rows.size == wanted.size
+  prove every i in 0..rows.size { identical(rows[i], wanted[i]) }
+  rows.map(row => copy row.1)
 }
 
 pub const database = saved_state.Database<State>.new()

@@ -1,0 +1,16 @@
+// What the saved rows say, in the words that claims use. None of this is ever run, so a slip in the
+// code can't change it too.
+part of state
+
+pub spec fn is_in(round: RoundKey, sheet: (Text, Int, Text)) -> Bool {
+  sheet.0 == round.0 and sheet.1 == round.1
+}
+
+// All of this round's sheets and no others, each once.
+pub spec fn State.sheets_in(self, key: RoundKey) -> [Private<Sheet>] {
+  @sheets.entries().filter(row => is_in(key, row.0)).map(row => copy row.1)
+}
+
+pub spec fn State.intents_in(self, key: RoundKey) -> List<Intent>? {
+  unlock(try @intentions.row(key))
+}
