@@ -81,6 +81,13 @@ pub fn finding(intended: Int, votes: [Vote]) -> Finding {
     }
   }
 
+  // "All 3 developers" counts those who answered, and no role is highlighted twice.
+  claim every found in result.misreadings {
+    found.readers == votes.count(vote => vote.role == found.role)
+  }
+
+  claim result.misreadings.all_distinct(found => found.role)
+
   // The harm to avoid is a wrong answer in a case that draws nobody's attention.
   claim if (any vote in votes { vote.choice != :outcome(intended) }) {
     result.is_split or not result.misreadings.is_empty()

@@ -14,3 +14,13 @@ pub spec fn State.sheets_in(self, key: RoundKey) -> [Private<Sheet>] {
 pub spec fn State.intents_in(self, key: RoundKey) -> List<Intent>? {
   unlock(try @intentions.row(key))
 }
+
+// Every answer that was given to one of a round's cases.
+pub spec fn State.votes_in(self, key: RoundKey, case: Int) -> [Vote] {
+  @sheets_in(key).filter_map(stored => vote_on(stored, case))
+}
+
+pub spec fn vote_on(stored: Private<Sheet>, case: Int) -> Vote? {
+  reading = unlock(stored).reading
+  Vote { role: reading.role, choice: try reading.choices.get(case) }
+}

@@ -8,13 +8,18 @@ import ./main { play }
 import ./people { invited }
 import ./rounds
 import ./rule_page
-import ./samples { answer, post_sample }
+import ./samples { answer, post_sample, sample_rule }
 
 with scenarios
 
-fn results(viewer: TestClient, id: Str) -> Results {
-  :closed(shown) = viewer.send(Server.rule_page.show(id, none)).stage else panic("it's open")
+fn results(viewer: TestClient, id: Str, round: Int? = none) -> Results {
+  :closed(shown) = viewer.send(Server.rule_page.show(id, round)).stage else panic("it's open")
   shown
+}
+
+// For each case: the intended outcome, how many answered, and how many of those matched.
+fn tallies(shown: Results) -> List<(Int, Int, Int)> {
+  shown.cases.map(it => (it.intent.outcome, it.finding.answered, it.finding.matching))
 }
 
 test "closing a round shows everyone the answers and the intended outcomes" {
@@ -26,8 +31,7 @@ test "closing a round shows everyone the answers and the intended outcomes" {
     ann.send(Server.rounds.close(id, 1))
     shown = results(invited("bystander").0, id)
     expect shown.verdict is :misread and shown.closed_by == "ann"
-    expect shown.cases.map(it => (it.intent.outcome, it.finding.answered, it.finding.matching))
-      == [(0, 2, 2), (1, 1, 1), (2, 2, 1)]
+    expect tallies(shown) == [(0, 2, 2), (1, 1, 1), (2, 2, 1)]
     expect shown.cases[2].responses.map(it => it.choice) == [some(:cannot_tell), some(:outcome(2))]
     expect anonymous().send(Server.rule_page.show(id, none)) fails e and e.kind is :signed_out
   })
@@ -45,6 +49,26 @@ test "a round is judged by its own answers, and not by another rule's" {
 
     for id in ids { ann.send(Server.rounds.close(id, 1)) }
     expect ids.map(id => results(ann, id).verdict) == [:understood, :too_few_answers, :misread]
+  })
+}
+
+test "each of a rule's rounds shows its own answers and intended outcomes" {
+  play(() => {
+    ((ann, _), (dev, _)) = (invited("ann", :analyst), invited("dev", :developer))
+    id = post_sample(ann)
+    answer(dev, id, "b-c")
+    ann.send(Server.rounds.close(id, 1))
+    first = results(ann, id)
+
+    var proposal = sample_rule().proposal
+    (proposal.wording, proposal.cases[0].intended) = ("New.", 1)
+    ann.send(Server.rounds.reword(id, 1, proposal))
+    answer(dev, id, "bb-", round: 2)
+    expect results(ann, id, round: 1) == first
+    ann.send(Server.rounds.close(id, 2))
+    expect results(dev, id, round: 1) == first
+    expect tallies(first) == [(0, 1, 0), (1, 0, 0), (2, 1, 1)]
+    expect tallies(results(dev, id)) == [(1, 1, 1), (1, 1, 1), (2, 0, 0)]
   })
 }
 

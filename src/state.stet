@@ -14,7 +14,7 @@ import ../share/questions { Case, Heading, Intent, Note, Wording, max_cases }
 import ../share/reading { Status, Verdict }
 import ../share/roles { Role }
 import ./judging
-import ./judging { Reading }
+import ./judging { Reading, Vote }
 import ./safeguards
 
 // A form shows the message that follows each `where`.
