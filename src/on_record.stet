@@ -24,3 +24,13 @@ pub spec fn vote_on(stored: Private<Sheet>, case: Int) -> Vote? {
   reading = unlock(stored).reading
   Vote { role: reading.role, choice: try reading.choices.get(case) }
 }
+
+// Whether this is where the round stands.
+pub spec fn State.stands_at(self, key: RoundKey, status: Status) -> Bool {
+  match status {
+    :open => @closings.row(key) is none
+    :understood => @closings.row(key)?.verdict == some(:understood)
+    :misread => @closings.row(key)?.verdict == some(:misread)
+    :too_few_answers => @closings.row(key)?.verdict == some(:too_few_answers)
+  }
+}

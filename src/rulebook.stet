@@ -27,7 +27,32 @@ pub data Task { key id: Text, rule: ListedRule, step: Step }
 
 pub data Overview { rules: List<ListedRule> = [], tasks: List<Task> = [] }
 
+// Whether the entry has the number, the wording and the status of its rule's latest round.
+spec fn ListedRule.is_current(self, db: State) -> Bool {
+  db.rulebook.row(@id)?.latest_round == @round
+    and db.rounds.row((@id, @round))?.wording == @wording
+    and db.stands_at((@id, @round), @status)
+}
+
 export query overview(user: User, db: State) -> Overview {
+  claim if succeeds {
+    every entry in result.rules { entry.is_current(db) }
+  }
+
+  claim if succeeds {
+    every task in result.tasks { task.rule.is_current(db) }
+  }
+
+  // Every rule is listed, once.
+  claim if succeeds { result.rules.all_distinct(entry => copy entry.id) }
+  claim if succeeds {
+    every id: Text {
+      if db.rulebook.row(id) is not none {
+        any entry in result.rules { entry.id == id }
+      }
+    }
+  }
+
   viewer = access.viewer(user)
   var found = Overview {}
   for (id, rule) in access.all_rules(db, viewer) {

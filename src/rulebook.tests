@@ -65,6 +65,26 @@ test "the first screen counts and lists the rules by their latest round" with sc
   })
 }
 
+test "a rule is listed as understood only while its latest round is" with scenarios {
+  play(() => {
+    ((ann, _), (dev, _)) = (invited("ann", :analyst), invited("dev", :developer))
+    (tess, _) = invited("tess")
+    id = post_sample(ann)
+    var seen = List<Status>()
+    for earlier, testers_answers in ["abc", "abb", "abc", "ab-"] {
+      round = earlier + 1
+      if round > 1 { reword(ann, id, earlier, "Wording {round}.") }
+      answer(dev, id, "abc", round: round)
+      answer(tess, id, testers_answers, round: round)
+      expect dev.send(Server.rulebook.overview()).rules[0].status is :open
+      ann.send(Server.rounds.close(id, round))
+      seen.push(dev.send(Server.rulebook.overview()).rules[0].status)
+    }
+
+    expect seen == [:understood, :misread, :understood, :too_few_answers]
+  })
+}
+
 test "a rule moves to the top of the list when its round closes" with scenarios, test_tabs {
   play(() => {
     (ann, _) = invited("ann", :analyst)
