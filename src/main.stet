@@ -26,6 +26,7 @@ claim never uses private_rows.read_as except [
   access.revealed,
   state.State.verdict_on,
   state.State.rules,
+  state.State.invariants,
 ]
 
 // Nobody learns how a round is going, except by closing it.

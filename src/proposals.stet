@@ -27,6 +27,12 @@ pub fn Proposal.split(self) -> (List<Case>, List<Intent>) {
     1 <= result.0.size <= max_cases and result.1.size == result.0.size
   }
 
+  // Each case is saved as she wrote it, with the outcome that she picked for that case.
+  claim if succeeds {
+    result.0.size == @cases.size
+      and every i, proposed in @cases { proposed.is_saved_as(result.0[i], result.1[i]) }
+  }
+
   if not (1 <= @cases.size <= max_cases) {
     fail calls.invalid("A round needs from 1 to {max_cases} cases.")
   }
@@ -38,6 +44,14 @@ pub fn Proposal.split(self) -> (List<Case>, List<Intent>) {
   }
 
   (cases, intents)
+}
+
+pub spec fn ProposedCase.is_saved_as(self, case: Case, intent: Intent) -> Bool {
+  case.situation == @situation
+    and case.outcomes == @outcomes.map(outcome => copy outcome.text)
+    and @outcomes.get(intent.outcome) is some(picked)
+    and picked.id == @intended
+    and intent.reason == @reason
 }
 
 fn ProposedCase.question(self, number: Int) -> Case {

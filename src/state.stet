@@ -1,6 +1,7 @@
 // What the server saves, and the rules that it follows. Rows are held in memory, and each change is
 // synced to a log on disk before the reply is sent.
 part on_record
+part soundness
 part standing
 
 import calls
@@ -11,7 +12,7 @@ import server/private_rows { Private }
 import server/saved_state
 import server/store
 import ../share/questions { Case, Heading, Intent, Note, Wording, max_cases }
-import ../share/reading { Status, Verdict }
+import ../share/reading { Choice, Status, Verdict }
 import ../share/roles { Role }
 import ./judging
 import ./judging { Reading, Vote }
@@ -60,6 +61,7 @@ pub State is store.Tables
 // Reads a row, whoever owns it. main.stet lists the functions that may call this.
 pub fn unlock<T: Copy + Owned>(stored: Private<T>) -> T {
   claim never panics
+  claim terminates
   claim identical(some(result), stored.read(private_rows.read_as(stored.owner)))
 
   stored.read(private_rows.read_as(stored.owner)) else panic("its owner can read it")
@@ -159,5 +161,12 @@ pub State is saved_state.Stored {
 
     kept_verdicts = tx.keeps_rule("a round gets the verdict that its answers earn", is_earned)
     proved require kept_verdicts
+  }
+
+  // A new build's first start runs this with an empty `before`, and so tests all the rows. Later
+  // changes need no test, since the last line proves that they keep the rows sound.
+  fn invariants(before: State, after: State, edit checks: saved_state.Checks) {
+    checks.guard_rule("the rows fit together", before.rulebook.size() > 0 or after.passes_audit())
+    proved require if before.is_sound() and checks.have_passed() { after.is_sound() }
   }
 }

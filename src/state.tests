@@ -153,3 +153,40 @@ test "a rule can't go back to an earlier round" {
   open_round(edit reworded, "r", 2, "ann")
   expect not is_allowed("ann", :analyst, db => open_round(edit db, "r", 1, "ann"), from: reworded)
 }
+
+// ## The audit at a start
+
+// Round 1 has closed, and round 2 is open.
+fn passes_after(spoil: fn(edit State)) -> Bool {
+  var db = closed_sample()
+  open_round(edit db, "r", 2, "ann")
+  spoil(edit db)
+  db.passes_audit()
+}
+
+test "the audit finds rounds that are missing or out of turn" {
+  expect passes_after(_ => {})
+  expect not passes_after(db => db.rulebook.remove("r"))
+  expect not passes_after(db => db.rounds.remove(("r", each(1, 2))))
+  expect not passes_after(db => db.closings.remove(("r", 1)))
+  expect not passes_after(db => open_round(edit db, "r", 1, "ann"))
+}
+
+test "the audit finds intended outcomes and answers that don't fit their round" {
+  expect not passes_after(db => db.intentions.remove(("r", 2)))
+  expect not passes_after(db => db.intentions.put(("r", 2), intending("amy", 0)))
+  expect not passes_after(db => db.intentions.put(("r", 2), intending("ann", 2)))
+  expect not passes_after(db => db.intentions.put(("r", 2), Private("ann", List<Intent>())))
+  expect not passes_after(db => answer(edit db, "tess", :tester, 2, round: 2))
+  expect not passes_after(db => answer(edit db, "tess", :tester, 0, round: 3))
+  expect not passes_after(db => db.sheets.put(("r", 2, "tess"), db.locked_sheets(("r", 1))[0]))
+}
+
+test "rows that were saved before this build are audited" {
+  var saved = State {}
+  var tx = saved_state.fake_tx("ann", Moment.epoch(), Role.analyst.rank)
+  open_round(edit saved, "r", 1, "ann")
+  saved.intentions.put(("r", 1), intending("ann", 2))
+  saved_state.run_rules(State {}, saved, edit tx)
+  expect tx.broken_rule is some(broken) and broken.text() == "the rows fit together"
+}
