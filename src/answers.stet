@@ -55,5 +55,7 @@ fn case_at(db: State, tx: Tx, at: CaseRef) -> Case {
 }
 
 fn save(edit db: State, tx: Tx, key: RoundKey, take sheet: Sheet) {
+  spec was = db
   db.sheets.put((copy key.0, key.1, copy tx.user_id), Private(tx.user_id, sheet))
+  proof db.verdicts_outlast(was, (key.0, key.1, tx.user_id))
 }

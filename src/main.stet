@@ -30,7 +30,11 @@ claim never uses private_rows.read_as except [
 ]
 
 // Nobody learns how a round is going, except by closing it.
-claim never uses state.State.verdict_on except [rounds.close, state.State.rules]
+claim never uses state.State.verdict_on except [
+  rounds.close,
+  state.State.rules,
+  state.State.invariants,
+]
 
 fn main() {
   system.private_file_modes()  // so that this machine's other users can't read what it saves

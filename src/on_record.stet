@@ -11,6 +11,10 @@ pub spec fn State.sheets_in(self, key: RoundKey) -> [Private<Sheet>] {
   @sheets.entries().filter(row => is_in(key, row.0)).map(row => copy row.1)
 }
 
+spec fn State.readings_in(self, key: RoundKey) -> [Reading] {
+  @sheets_in(key).map(stored => unlock(stored).reading)
+}
+
 pub spec fn State.intents_in(self, key: RoundKey) -> List<Intent>? {
   unlock(try @intentions.row(key))
 }
@@ -32,5 +36,29 @@ pub spec fn State.stands_at(self, key: RoundKey, status: Status) -> Bool {
     :understood => @closings.row(key)?.verdict == some(:understood)
     :misread => @closings.row(key)?.verdict == some(:misread)
     :too_few_answers => @closings.row(key)?.verdict == some(:too_few_answers)
+  }
+}
+
+// The brief's test of understanding, word for word: at least one developer and one tester answered
+// every case, and all answers match the analyst's.
+pub spec fn State.is_read_alike(self, key: RoundKey) -> Bool {
+  @has_finisher(key, :developer) and @has_finisher(key, :tester) and @has_only_matches(key)
+}
+
+spec fn State.has_finisher(self, key: RoundKey, role: ReaderRole) -> Bool {
+  @rounds.row(key) is some(round) and any reader_id: Text {
+    @sheets.row((key.0, key.1, reader_id)) is some(stored)
+      and unlock(stored).reading.role == role
+      and every case in 0..round.cases.size { unlock(stored).reading.choices.has(case) }
+  }
+}
+
+spec fn State.has_only_matches(self, key: RoundKey) -> Bool {
+  @intents_in(key) is some(intents) and every reader_id: Text {
+    if @sheets.row((key.0, key.1, reader_id)) is some(stored) {
+      every case, choice in unlock(stored).reading.choices {
+        intents.get(case) is some(intent) and choice == :outcome(intent.outcome)
+      }
+    }
   }
 }

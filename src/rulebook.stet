@@ -2,6 +2,7 @@
 import fields
 import server/backend { User }
 import ../share/reading { ReaderRole, Status }
+import ../share/roles
 import ./access
 import ./access { Viewer }
 import ./account
@@ -43,7 +44,21 @@ export query overview(user: User, db: State) -> Overview {
     every task in result.tasks { task.rule.is_current(db) }
   }
 
-  // Every rule is listed, once.
+  // The harm to avoid is a rule that's built from its present wording because it looked understood,
+  // when only an earlier wording was, or when someone's answer says otherwise.
+  claim if succeeds and db.is_sound() {
+    every entry in result.rules {
+      (every number: Int {
+        if db.rounds.row((entry.id, number)) is not none { number <= entry.round }
+      })
+        and (entry.status is :understood)
+          == (db.closings.row((entry.id, entry.round)) is not none
+            and db.is_read_alike((entry.id, entry.round)))
+    }
+  }
+
+  // Everyone who has a role is given every rule, once.
+  claim if db.is_sound() { succeeds == (roles.with_rank(user.role) is not :waiting) }
   claim if succeeds { result.rules.all_distinct(entry => copy entry.id) }
   claim if succeeds {
     every id: Text {

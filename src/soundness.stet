@@ -26,9 +26,12 @@ spec fn State.has_sound_sheets(self) -> Bool {
   }
 }
 
+// A closed round's verdict is true of its rows for ever after, and not just when it's given.
 spec fn State.has_sound_closings(self) -> Bool {
   every key: RoundKey {
-    if @closings.row(key) is not none { @rounds.row(key) is not none }
+    if @closings.row(key) is some(closing) {
+      @rounds.row(key) is not none and (closing.verdict is :understood) == @is_read_alike(key)
+    }
   }
 }
 
@@ -128,10 +131,13 @@ fn State.audit_sheet(self, key: (Text, Int, Text), stored: Private<Sheet>) -> Bo
 }
 
 fn State.audit_closings(self) -> Bool {
+  proved require @has_sound_rounds() and @has_sound_sheets()
   claim result == @has_sound_closings()
 
   for row in @closings.all() {
     if not @rounds.has(row.key()) { return false }
+    is_understood = row.value().verdict is :understood
+    if is_understood != (@verdict_on(row.key()) is :understood) { return false }
   }
 
   true

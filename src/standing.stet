@@ -43,12 +43,22 @@ fn wording_key(wording: Str) -> Text { unicode.name_key(wording).words().list().
 // closing of a round ask.
 pub fn State.verdict_on(self, key: RoundKey) -> Verdict {
   claim @intents_in(key) is some(intents)
-    and result == judging.verdict(
-      intents.map(intent => intent.outcome),
-      @sheets_in(key).map(stored => unlock(stored).reading),
-    )
+    and result == judging.verdict(intents.map(intent => intent.outcome), @readings_in(key))
+  claim if @rounds.row(key) is not none and @has_sound_rounds() and @has_sound_sheets() {
+    (result is :understood) == @is_read_alike(key)
+  }
 
   intents = unlock(@intentions.get(key) else panic("a round is saved with its intentions"))
+  intended = intents.map(intent => intent.outcome)
   readings = @locked_sheets(key).map(stored => unlock(stored).reading)
-  judging.verdict(intents.map(intent => intent.outcome), readings)
+  prove identical(readings, @readings_in(key))
+  prove if @rounds.row(key) is not none and @has_sound_rounds() and @has_sound_sheets() {
+    (judging.verdict(intended, readings) is :understood) == @is_read_alike(key)
+  } by {
+    @finishers_agree(key, :developer, intended.size)
+    @finishers_agree(key, :tester, intended.size)
+    @matches_agree(key, intended)
+  }
+
+  judging.verdict(intended, readings)
 }

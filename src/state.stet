@@ -1,6 +1,7 @@
 // What the server saves, and the rules that it follows. Rows are held in memory, and each change is
 // synced to a log on disk before the reply is sent.
 part on_record
+part proofs/state
 part soundness
 part standing
 
@@ -12,7 +13,7 @@ import server/private_rows { Private }
 import server/saved_state
 import server/store
 import ../share/questions { Case, Heading, Intent, Note, Wording, max_cases }
-import ../share/reading { Choice, Status, Verdict }
+import ../share/reading { Choice, ReaderRole, Status, Verdict }
 import ../share/roles { Role }
 import ./judging
 import ./judging { Reading, Vote }

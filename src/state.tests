@@ -182,6 +182,15 @@ test "the audit finds intended outcomes and answers that don't fit their round" 
   expect not passes_after(db => db.sheets.put(("r", 2, "tess"), db.locked_sheets(("r", 1))[0]))
 }
 
+test "the audit finds a verdict of understood that doesn't agree with the answers" {
+  expect not passes_after(db => close(edit db, "ann", verdict: :understood))
+  expect not passes_after(db => answer(edit db, "tess", :tester, 0))
+  expect passes_after(db => {
+    answer(edit db, "tess", :tester, 0)
+    close(edit db, "ann", verdict: :understood)
+  })
+}
+
 test "rows that were saved before this build are audited" {
   var saved = State {}
   var tx = saved_state.fake_tx("ann", Moment.epoch(), Role.analyst.rank)
