@@ -15,6 +15,10 @@ spec fn State.readings_in(self, key: RoundKey) -> [Reading] {
   @sheets_in(key).map(stored => unlock(stored).reading)
 }
 
+pub spec fn State.sheet_of(self, key: RoundKey, reader_id: Str) -> Sheet? {
+  unlock(try @sheets.row((key.0, key.1, reader_id)))
+}
+
 pub spec fn State.intents_in(self, key: RoundKey) -> List<Intent>? {
   unlock(try @intentions.row(key))
 }

@@ -2,8 +2,9 @@
 import server/backend { User }
 import ../share/questions { Case, Heading, Intent, Note, Wording }
 import ../share/reading { Choice, ReaderRole, Status }
+import ../share/roles
 import ./access
-import ./access { RuleAction, Viewer }
+import ./access { Progress, RuleAction, Viewer }
 import ./account
 import ./results
 import ./results { Results }
@@ -32,8 +33,62 @@ pub data RulePage {
   actions: List<RuleAction>,
 }
 
+spec fn ShownRound.is_saved_at(self, db: State, key: RoundKey) -> Bool {
+  db.rounds.row(key) is some(round)
+    and @number == key.1
+    and @wording == round.wording
+    and @cases == round.cases
+}
+
+// Whether this is all that the user may have of the round, and nothing else.
+spec fn Stage.is_for(self, user: User, db: State, key: RoundKey) -> Bool {
+  rule = db.rulebook.row(key.0) else return false
+  round = db.rounds.row(key) else return false
+  is_open = db.closings.row(key) is none
+  is_put_away = db.closings.row((key.0, rule.latest_round)) is none and rule.analyst_id != user.id
+  is_reader = roles.with_rank(user.role) is :developer | :tester and round.analyst_id != user.id
+  match self {
+    :answering(own) =>
+      is_open and is_reader and own.is_copy_of(db.sheet_of(key, user.id), round.cases.size)
+    :watching(intents) => is_open
+      and not is_reader
+      and intents == if round.analyst_id == user.id { db.intents_in(key) } else { none }
+    :closed(shown) => not is_open and not is_put_away and shown.are_of(db, key)
+    :put_away => not is_open and is_put_away
+  }
+}
+
+spec fn OwnSheet.is_copy_of(self, sheet: Sheet?, case_count: Int) -> Bool {
+  @answers.size == case_count
+    and (every case, answer in @answers {
+      answer.choice == sheet?.reading.choices.get(case)
+        and answer.note == (sheet?.notes.get(case) else "")
+    })
+    and every word: Int {
+      @marked_words.has(word) == (sheet?.marked_words.has(word) else false)
+    }
+}
+
+spec fn as_progress(reader: Reader) -> Progress {
+  Progress { reader_id: reader.id, role: reader.role, answered: reader.answered }
+}
+
 // Shows the latest round, unless `number` asks for another.
 export query show(user: User, db: State, id: Text, number: Int?) -> RulePage {
+  spec asked = (copy id, number else db.rulebook.row(id)?.latest_round else 0)
+  spec has_role = roles.with_rank(user.role) is not :waiting
+  claim if db.is_sound() { succeeds == (has_role and db.rounds.row(asked) is not none) }
+  claim if succeeds { result.round.is_saved_at(db, asked) }
+  claim if succeeds and db.is_sound() { result.stage.is_for(user, db, asked) }
+  claim if succeeds {
+    is_permutation(result.readers.map(as_progress), access.turnout(db, asked))
+  }
+
+  claim if succeeds and db.is_sound() {
+    result.statuses.size == db.rulebook.row(id)?.latest_round
+      and every i, status in result.statuses { db.stands_at((id, i + 1), status) }
+  }
+
   viewer = access.viewer(user)
   rule = access.rule(db, viewer, id)
   key: RoundKey = (copy id, number else rule.latest_round)
@@ -43,7 +98,7 @@ export query show(user: User, db: State, id: Text, number: Int?) -> RulePage {
     heading: rule.heading,
     analyst: account.name_of(db, rule.analyst_id),
     is_archived: rule.is_archived,
-    statuses: db.rounds.all().under(id).keys().map(each_key => db.status(each_key)),
+    statuses: db.statuses(id),
     round: ShownRound {
       number: key.1,
       wording: round.wording,
@@ -59,6 +114,8 @@ export query show(user: User, db: State, id: Text, number: Int?) -> RulePage {
 
 // Lists the developers and then the testers, each by name.
 fn readers(db: State, viewer: Viewer, key: RoundKey) -> List<Reader> {
+  claim is_permutation(result.map(as_progress), access.turnout(db, key))
+
   named = access.progress(db, viewer, key).map(it => Reader {
     id: it.reader_id,
     name: account.name_of(db, it.reader_id),
@@ -66,7 +123,11 @@ fn readers(db: State, viewer: Viewer, key: RoundKey) -> List<Reader> {
     answered: it.answered,
   })
 
-  named.sorted_by(reader => (Int(reader.role), reader.name.lower_ascii()))
+  spec unsorted = named
+  prove unsorted.map(as_progress) == access.turnout(db, key)
+  in_order = named.sorted_by(reader => (Int(reader.role), reader.name.lower_ascii()))
+  proof permutation_map(in_order, unsorted, as_progress)
+  in_order
 }
 
 fn stage(db: State, viewer: Viewer, key: RoundKey, round: Round) -> Stage {
@@ -77,6 +138,8 @@ fn stage(db: State, viewer: Viewer, key: RoundKey, round: Round) -> Stage {
 }
 
 fn own_sheet(saved: Sheet?, case_count: Size) -> OwnSheet {
+  claim result.is_copy_of(saved, case_count)
+
   OwnSheet {
     answers: List.filled_by(case_count, case => OwnAnswer {
       choice: saved?.reading.choices.get(case),

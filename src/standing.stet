@@ -14,6 +14,23 @@ pub fn State.status(self, key: RoundKey) -> Status {
   }
 }
 
+// Returns the status of each of a rule's rounds, in order.
+pub fn State.statuses(self, id: Str) -> List<Status> {
+  claim if @is_sound() and @rulebook.row(id) is some(rule) {
+    result.size == rule.latest_round
+      and every i, status in result { @stands_at((id, i + 1), status) }
+  }
+
+  keys = @rounds.all().under(id).keys()
+  prove if @is_sound() and @rulebook.row(id) is some(rule) {
+    keys.size == rule.latest_round and every i, key in keys { key.0 == id and key.1 == i + 1 }
+  } by {
+    @rounds_count_up(id, keys)
+  }
+
+  keys.map(key => @status(key))
+}
+
 pub fn State.check_between_rounds(self, id: Str, rule: Rule) {
   if not @closings.has((id, rule.latest_round)) {
     fail calls.invalid("Close the open round first.")

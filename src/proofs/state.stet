@@ -69,3 +69,38 @@ pub proof fn State.verdicts_outlast(self, was: State, answered: (Text, Int, Text
     prove @has_only_matches(key) == was.has_only_matches(key)
   }
 }
+
+// A rule has every round up to one that it has.
+proof fn State.has_earlier_rounds(self, id: Str, last: Int) {
+  require @has_sound_rounds(), @has_sound_closings(), @rounds.row((id, last)) is not none
+  claim every number in 1..=last { @rounds.row((id, number)) is not none }
+  decreases last
+
+  if last > 1 { @has_earlier_rounds(id, last - 1) }
+}
+
+proof fn State.rounds_count_up(self, id: Str, keys: [RoundKey]) {
+  require @is_sound(), @rulebook.row(id) is not none
+  require every key in keys { key.0 == id and @rounds.row(key) is not none }
+  require every number: Int {
+    if @rounds.row((id, number)) is not none { keys.has((id, number)) }
+  }
+
+  require keys.strictly_sorted((a, b) => a < b)
+  claim keys.size == @rulebook.row(id)?.latest_round and every i, key in keys { key.1 == i + 1 }
+
+  spec latest = @rulebook.row(id)?.latest_round else 0
+  @has_earlier_rounds(id, latest)
+  spec numbers = keys.map(key => key.1)
+  spec wanted = range_list(1, latest + 1)
+  prove every number in numbers { 1 <= number <= latest and wanted[number - 1] == number }
+  prove every number in numbers { wanted.has(number) }
+  prove every number in 1..=latest { numbers.has(number) } by {
+    prove @rounds.row((id, number)) is not none
+    prove keys.has((id, number))
+    prove keys.find((id, number)) is some(at) and numbers[at] == number
+  }
+
+  prove every number in wanted { numbers.has(number) }
+  same_members_sorted(numbers, wanted, (a, b) => a < b)
+}
