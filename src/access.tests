@@ -102,6 +102,10 @@ test "no closed round gives away what a reader has said in a later one" with sce
         () => voice_doubts(dev, at),
         () => dev.post_call(Server.answers.choose(at, :outcome(0))),
       )
+
+      // The test leaves out closing, which does tell. Being refused it mustn't.
+      expect tess.send(Server.rounds.close(id, 2)) fails e and e.kind is :forbidden
+      expect ann.send(Server.rounds.close(id, 1)) fails e and e.kind is :invalid
       expect ann.send(Server.rule_page.show(id, 1)).stage is :closed(_)
       expect tess.send(Server.rule_page.show(other_id, 1)).stage is :closed(_)
     },

@@ -4,8 +4,10 @@ import server/backend { Tx }
 import server/private_rows { Private }
 import ../share/questions { Case, Note }
 import ../share/reading { Choice }
+import ../share/roles
 import ../share/words
 import ./access
+import ./judging { Reading }
 import ./state { RoundKey, Sheet, State }
 
 // A round never changes, so its number says just which wording and cases the reader was shown.
@@ -13,7 +15,39 @@ pub data CaseRef { rule_id: Text, round: Int, case: Int }
 
 fn CaseRef.round_key(self) -> RoundKey { (copy @rule_id, @round) }
 
+// The caller's sheet as it stands, if they may answer this round.
+spec fn open_sheet(db: State, tx: Tx, key: RoundKey) -> Sheet? {
+  role = try roles.with_rank(tx.role).as_reader()
+  round = try db.rounds.row(key)
+  if round.analyst_id == tx.user_id or db.closings.row(key) is not none { return none }
+  db.sheet_of(key, tx.user_id) else Sheet { reading: Reading { role, choices: Map() } }
+}
+
 export mutation choose(edit db: State, edit tx: Tx, at: CaseRef, choice: Choice) {
+  spec key = at.round_key()
+
+  // Whether it's accepted has nothing to do with what's intended, or with what others have said.
+  claim if (old db).is_sound() {
+    succeeds
+      == (open_sheet(old db, old tx, key) is not none
+        and (old db).rounds.row(key) is some(round)
+        and round.offers(at.case, choice))
+  }
+
+  // It's saved as it was made, and the rest of the sheet stays as it was.
+  claim if succeeds and (old db).is_sound() {
+    open_sheet(old db, old tx, key) is some(was)
+      and db.sheet_of(key, tx.user_id) is some(now)
+      and now.notes == was.notes
+      and now.marked_words == was.marked_words
+      and every case: Int {
+        now.reading.choices.get(case)
+          == if case == at.case { some(choice) } else { was.reading.choices.get(case) }
+      }
+  }
+
+  claim db.sheets.differs_only_at((old db).sheets, (key.0, key.1, tx.user_id))
+
   var sheet = access.sheet_to_fill(db, access.actor(tx), at.round_key())
   case = case_at(db, tx, at)
   if choice is :outcome(position) and not (0 <= position < case.outcomes.size) {
@@ -26,6 +60,14 @@ export mutation choose(edit db: State, edit tx: Tx, at: CaseRef, choice: Choice)
 
 // A blank note removes the one that was there.
 export mutation explain(edit db: State, edit tx: Tx, at: CaseRef, note: Edit<Note>) -> Note {
+  spec key = at.round_key()
+  claim if succeeds and (old db).is_sound() {
+    open_sheet(old db, old tx, key) is some(was)
+      and db.sheet_of(key, tx.user_id) is some(now)
+      and now.reading == was.reading
+      and now.notes.get(at.case) == result
+  }
+
   var sheet = access.sheet_to_fill(db, access.actor(tx), at.round_key())
   _ = case_at(db, tx, at)
   new_note = note.over(sheet.note(at.case))
@@ -38,6 +80,14 @@ pub data WordRef { rule_id: Text, round: Int, word: Int }
 
 // Marks a word of the wording as unclear, or takes the mark away.
 export mutation mark(edit db: State, edit tx: Tx, at: WordRef, is_marked: Bool) {
+  spec round = (copy at.rule_id, at.round)
+  claim if succeeds and (old db).is_sound() {
+    open_sheet(old db, old tx, round) is some(was)
+      and db.sheet_of(round, tx.user_id) is some(now)
+      and now.reading == was.reading
+      and now.marked_words.has(at.word) == is_marked
+  }
+
   actor = access.actor(tx)
   key: RoundKey = (copy at.rule_id, at.round)
   var sheet = access.sheet_to_fill(db, actor, key)

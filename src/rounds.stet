@@ -3,12 +3,15 @@
 import calls
 import server/backend { Tx }
 import server/private_rows { Private }
+import ../share/roles
 import ./access
 import ./proposals { NewRule, Proposal }
 import ./state { Closing, Round, RoundKey, Rule, State }
 
 // Returns the new rule's id.
 export mutation post(edit db: State, edit tx: Tx, rule: NewRule) -> Text {
+  claim if succeeds { asks(db, (copy result, 1), rule.proposal) }
+
   access.check_may_post(access.actor(tx))
   id = tx.new_id()
   db.rulebook.insert(id, Rule { heading: rule.heading, analyst_id: tx.user_id, latest_round: 1 })
@@ -18,6 +21,23 @@ export mutation post(edit db: State, edit tx: Tx, rule: NewRule) -> Text {
 
 // It takes the round's number, so that a screen that's out of date can't close a later one.
 export mutation close(edit db: State, edit tx: Tx, id: Text, number: Int) {
+  spec role = roles.with_rank(old tx.role)
+  spec is_own = (old db).rulebook.row(id)?.analyst_id == old tx.user_id
+
+  // No refusal depends on the answers, so nobody can learn how a round is going and leave it open.
+  claim if (old db).is_sound() {
+    succeeds
+      == ((role is :admin or (role is :analyst and is_own))
+        and (old db).rounds.row((id, number)) is not none
+        and (old db).closings.row((id, number)) is none)
+  }
+
+  claim if fails {
+    State.verdict_on never called
+  } else {
+    db.closings.row((id, number)) is not none
+  }
+
   actor = access.actor(tx)
   key: RoundKey = (copy id, number)
   _ = access.rule_to_change(db, actor, id, :close)
@@ -29,6 +49,8 @@ export mutation close(edit db: State, edit tx: Tx, id: Text, number: Int) {
 
 // `after` is the round whose results she was looking at.
 export mutation reword(edit db: State, edit tx: Tx, id: Text, after: Int, proposal: Proposal) {
+  claim if succeeds { asks(db, (copy id, after + 1), proposal) }
+
   var rule = access.rule_to_change(db, access.actor(tx), id, :reword)
   if after != rule.latest_round {
     fail calls.invalid("Another round has been opened meanwhile.")
@@ -42,6 +64,16 @@ export mutation reword(edit db: State, edit tx: Tx, id: Text, after: Int, propos
   rule.latest_round += 1
   open_round(edit db, tx, (copy id, rule.latest_round), proposal)
   db.rulebook.put(id, rule)
+}
+
+// Whether the round is saved as she proposed it.
+spec fn asks(db: State, key: RoundKey, proposal: Proposal) -> Bool {
+  round = db.rounds.row(key) else return false
+  intents = db.intents_in(key) else return false
+  round.wording == proposal.wording
+    and round.cases.size == proposal.cases.size
+    and intents.size == proposal.cases.size
+    and every i, proposed in proposal.cases { proposed.is_saved_as(round.cases[i], intents[i]) }
 }
 
 fn open_round(edit db: State, tx: Tx, key: RoundKey, proposal: Proposal) {
