@@ -1,4 +1,6 @@
 // All that a rule's screen shows. It's one query, so that its parts always agree.
+part proofs/rule_page
+
 import server/backend { User }
 import ../share/questions { Case, Heading, Intent, Note, Wording }
 import ../share/reading { Choice, ReaderRole, Status }
@@ -6,6 +8,7 @@ import ../share/roles
 import ./access
 import ./access { Progress, RuleAction, Viewer }
 import ./account
+import ./privacy
 import ./results
 import ./results { Results }
 import ./state { Round, RoundKey, Sheet, State }

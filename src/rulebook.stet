@@ -69,16 +69,28 @@ export query overview(user: User, db: State) -> Overview {
   }
 
   viewer = access.viewer(user)
+
+  // privacy.stet's proof can follow a `map` that reads private rows, but not a loop.
+  entries = access.all_rules(db, viewer).map(((id, rule)) => entry_for(db, viewer, id, rule))
+  overview_of(entries)
+}
+
+data Entry { rule: ListedRule, step: Step? }
+
+fn entry_for(db: State, viewer: Viewer, id: Str, rule: Rule) -> Entry {
+  key: RoundKey = (id, rule.latest_round)
+  round = db.rounds.get(key) else panic("a rule is saved with its latest round")
+  Entry { rule: listed(db, key, rule, round), step: next_step(db, viewer, key, rule, round) }
+}
+
+fn overview_of(entries: [Entry]) -> Overview {
   var found = Overview {}
-  for (id, rule) in access.all_rules(db, viewer) {
-    key: RoundKey = (copy id, rule.latest_round)
-    round = access.round(db, viewer, key)
-    entry = listed(db, key, rule, round)
-    if next_step(db, viewer, key, rule, round) is some(step) {
-      found.tasks.push(Task { id, rule: entry, step })
+  for it in entries {
+    if it.step is some(step) {
+      found.tasks.push(Task { id: it.rule.id, rule: it.rule, step })
     }
 
-    found.rules.push(entry)
+    found.rules.push(it.rule)
   }
 
   found
