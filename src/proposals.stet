@@ -5,6 +5,7 @@ import unicode
 import ../share/questions {
   Case, Heading, Intent, Note, Outcome, Situation, Wording, max_cases, max_outcomes, min_outcomes,
 }
+import ../share/words
 
 // The ids only tell the form's rows apart, and aren't saved.
 pub data ProposedOutcome { key id: Int, text: Outcome }
@@ -61,11 +62,16 @@ fn ProposedCase.question(self, number: Int) -> Case {
   }
 
   // Readers who agreed could otherwise be counted as split.
-  if Set.of(outcomes.map(text => unicode.name_key(text))).size < outcomes.size {
+  if Set.of(outcomes.map(text => outcome_key(text))).size < outcomes.size {
     fail calls.invalid("Case {number} has the same outcome twice.")
   }
 
   Case { situation: @situation, outcomes }
+}
+
+// A browser draws any run of spaces as one.
+fn outcome_key(outcome: Str) -> Text {
+  unicode.name_key(words.split(outcome).map(word => copy word.text).join(" "))
 }
 
 fn ProposedCase.intent(self, number: Int) -> Intent {

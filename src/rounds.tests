@@ -51,6 +51,12 @@ test "a round that can't be answered is refused with the reason, and nothing is 
       == "Case 1 needs from 2 to 6 outcomes."
     expect refusal(ann, it => it.cases[1].outcomes.push(ProposedOutcome { id: 9, text: " accept" }))
       == "Case 2 has the same outcome twice."
+    for gap in ["  ", "\u{a0}"] {
+      expect refusal(ann, it => {
+        (it.cases[1].outcomes[0].text, it.cases[1].outcomes[1].text) = ("Pay half", "Pay{gap}half")
+      }) == "Case 2 has the same outcome twice."
+    }
+
     for intended in [none, some(7)] {
       expect refusal(ann, it => { it.cases[2].intended = intended })
         == "Choose the outcome that you intend in case 3."

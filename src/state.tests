@@ -199,3 +199,34 @@ test "rows that were saved before this build are audited" {
   saved_state.run_rules(State {}, saved, edit tx)
   expect tx.broken_rule is some(broken) and broken.text() == "the rows fit together"
 }
+
+// ## Which wordings count as the same
+// The proof that a misread wording is never asked again trusts `wording_key`, so this is its check.
+
+const gaps: List<Text> = ["", " ", "  ", "\n", "\t", "\u{a0}", "\u{202f}", "\u{3000}", "\u{200b}"]
+
+test "no change of spaces or capitals is a rewording" (changes: List<(u8, Bool)>) {
+  var retyped = ""
+  for position, letter in ["p", "a", "y", "é", "1", "0", "%", "."] {
+    (gap, is_capital) = changes.get(position) else (0, false)
+    retyped.add(gaps[gap % gaps.size])
+    retyped.add(if is_capital { unicode.upper(letter) } else { letter })
+  }
+
+  expect wording_key(retyped) == wording_key("Pay é 10%.")
+}
+
+test "a pasted no-break space isn't a rewording, and nor is a space that's added or dropped" {
+  retyped = each("Pay in 30\u{a0}days.", "Pay in 30days.", "Pay in 30 days .")
+  expect wording_key(retyped) == wording_key("Pay in 30 days.")
+}
+
+test "a comma, a digit, a sign or the order of the words is a rewording" {
+  reworded = each(
+    "Pay A, or B if > 10.",
+    "Pay A or B if > 1.0.",
+    "Pay A or B if ≥ 10.",
+    "Pay B or A if > 10.",
+  )
+  expect wording_key(reworded) != wording_key("Pay A or B if > 10.")
+}
