@@ -1,0 +1,286 @@
+// Plays generated steps on the server and on a plain model of one rule, which is written from
+// NOTES.md and shares no code with the server.
+import server/scenarios { TestClient, kill, start }
+import ../share/reading { Choice, ReaderRole, Status }
+import ../share/roles { Role }
+import ./account { signed_in }
+import ./main { play }
+import ./people
+import ./people { invited }
+import ./proposals { Proposal }
+import ./rounds
+import ./rule_page
+import ./rule_page { RulePage }
+import ./rulebook
+import ./samples { answer, post_sample, sample_rule }
+import ./upkeep
+
+table Person | first_role: Role {
+  ann        | :analyst
+  amy        | :admin
+  dev        | :developer
+  tess       | :tester
+}
+
+// As in samples.tests, there's a letter for each case.
+table Letters | text: Str {
+  abc         | "abc"
+  bbc         | "bbc"
+  begun       | "a--"
+  unsure      | "-?-"
+}
+
+// The first two are the same wording.
+table Draft | wording: Str                         | meaning: Int | intended: Str {
+  original  | "Report a loss within 30 days."      | 0            | "abc"
+  retyped   | "report a loss  within 30 DAYS."     | 0            | "bbc"
+  reworded  | "Report a loss within 30 work days." | 1            | "bbc"
+}
+
+// Steps by one person are often refused, so `hold_round` is there to get to later rounds.
+type Step =
+  | answer(Person, Letters)
+  | close(Person)
+  | reword(Person, Draft)
+  | set_archived(Person, Bool)
+  | hand_over(Person)
+  | set_role(Person, Role)
+  | hold_round(Letters, Letters, Draft)
+  | crash
+
+type Steps = List<Step> where it.size <= 10
+
+data ModelSheet { role: ReaderRole, letters: List<u8> }
+
+data ModelRound {
+  draft: Draft,
+  opened_by: Person,
+  sheets: Map<Person, ModelSheet> = Map(),
+  is_open: Bool = true,
+}
+
+fn ModelRound.status(self) -> Status {
+  if @is_open { return :open }
+  for _, sheet in @sheets {
+    for case, letter in sheet.letters {
+      if letter != '-' and letter != @draft.intended[case] { return :misread }
+    }
+  }
+
+  finishers = @sheets.values().filter(it => not it.letters.has('-')).map(it => it.role)
+  if finishers.has(:developer) and finishers.has(:tester) { :understood } else { :too_few_answers }
+}
+
+data Model {
+  roles: List<Role> = Person.all.map(it => it.first_role),
+  analyst: Person = :ann,
+  is_archived: Bool = false,
+  rounds: List<ModelRound> = [ModelRound { draft: :original, opened_by: :ann }],
+}
+
+fn Model.is_open(self) -> Bool { @rounds[@rounds.size - 1].is_open }
+
+fn Model.is_in_charge(self, person: Person) -> Bool {
+  person == @analyst and @roles[Int(person)] is :analyst | :admin
+}
+
+// Returns whether the step is allowed.
+fn Model.take_step(edit self, step: Step) -> Bool {
+  last = @rounds.size - 1
+  match step {
+    :answer(person, letters) => {
+      role: ReaderRole = match @roles[Int(person)] {
+        :developer => :developer
+        :tester => :tester
+        else => return false
+      }
+
+      if not @is_open() or @rounds[last].opened_by == person { return false }
+      edit sheet = @rounds[last].sheets.get_or_insert(person, ModelSheet {
+        role,
+        letters: List.filled(3, u8('-')),
+      })
+
+      for case, letter in letters.text.bytes {
+        if letter != '-' { sheet.letters[case] = letter }
+      }
+    }
+    :close(person) => {
+      if not @is_open() or not (@is_in_charge(person) or @roles[Int(person)] is :admin) {
+        return false
+      }
+
+      @rounds[last].is_open = false
+    }
+    :reword(person, draft) => {
+      if @is_open() or @is_archived or not @is_in_charge(person) { return false }
+      if @rounds.any(it => it.draft.meaning == draft.meaning and it.status() is :misread) {
+        return false
+      }
+
+      @rounds.push(ModelRound { draft, opened_by: person })
+    }
+    :set_archived(person, is_archived) => {
+      if @is_open() or not @is_in_charge(person) { return false }
+      @is_archived = is_archived
+    }
+    :hand_over(person) => {
+      if @is_open() or @roles[Int(person)] is not :analyst | :admin { return false }
+      @analyst = person
+    }
+    :set_role(person, role) => @roles[Int(person)] = role
+    :hold_round(_, _, _) | :crash => {}
+  }
+
+  true
+}
+
+// What the person should be sent of a round, as `describe` writes it.
+fn Model.view(self, person: Person, round: ModelRound) -> Text {
+  if round.is_open {
+    if round.opened_by == person { return "intending {round.draft.intended}" }
+    if @roles[Int(person)] is :analyst | :admin { return "watching" }
+    return "answering {round.sheets.get(person)?.letters.utf8_lossy() else "---"}"
+  }
+
+  if @is_open() and person != @analyst { return "put away" }
+  var text = "closed"
+  for case, intended in round.draft.intended.bytes {
+    given = round.sheets.values().map(it => it.letters[case]).filter(letter => letter != '-')
+    text.add(" {Char(intended)}:{given.sorted().utf8_lossy()}")
+    if given.any(letter => letter != given[0]) { text.add("/split") }
+    for role in ReaderRole.all {
+      by_role = Set.of(
+        round.sheets.values()
+          .filter(it => it.role == role and it.letters[case] != '-')
+          .map(it => it.letters[case])
+      )
+      if by_role.size == 1 and not by_role.has(intended) { text.add("/{role.name}") }
+    }
+  }
+
+  text
+}
+
+fn describe(page: RulePage) -> Text {
+  match page.stage {
+    :watching(none) => "watching"
+    :watching(some(intents)) =>
+      "intending {intents.map(it => letter_for(:outcome(it.outcome))).utf8_lossy()}"
+    :answering(own) => "answering {own.answers.map(it => letter_for(it.choice)).utf8_lossy()}"
+    :put_away => "put away"
+    :closed(shown) => {
+      var text = "closed"
+      for case in shown.cases {
+        given = case.responses.map(it => letter_for(it.choice)).sorted()
+        text.add(" {Char(letter_for(:outcome(case.intent.outcome)))}:{given.utf8_lossy()}")
+        if case.finding.is_split { text.add("/split") }
+        for found in case.finding.misreadings { text.add("/{found.role.name}") }
+      }
+
+      text
+    }
+  }
+}
+
+fn letter_for(choice: Choice?) -> u8 {
+  match choice {
+    none => '-'
+    some(:cannot_tell) => '?'
+    some(:outcome(position)) => 'a' + u8(position)
+  }
+}
+
+data Team { admin: TestClient, people: List<(TestClient, Text)>, rule_id: Text }
+
+fn Team.take_step(self, step: Step, latest: Int) {
+  match step {
+    :answer(person, letters) => answer(@client(person), @rule_id, letters.text, round: latest)
+    :close(person) => @client(person).send(Server.rounds.close(@rule_id, latest))
+    :reword(person, draft) => {
+      var proposal = Proposal { ..sample_rule().proposal, wording: draft.wording }
+      proposal.cases[0].intended = Int(draft.intended[0] - 'a')
+      @client(person).send(Server.rounds.reword(@rule_id, latest, proposal))
+    }
+    :set_archived(person, is_archived) =>
+      @client(person).send(Server.upkeep.set_archived(@rule_id, is_archived))
+    :hand_over(person) => @admin.send(Server.upkeep.hand_over(@rule_id, @people[Int(person)].1))
+    :set_role(person, role) => @admin.send(Server.people.set_role(@people[Int(person)].1, role))
+    :hold_round(_, _, _) => {}
+    :crash => {
+      kill()
+      start([])
+    }
+  }
+}
+
+fn Team.client(self, person: Person) -> TestClient { copy @people[Int(person)].0 }
+
+fn Team.expect_to_see(self, model: Model) {
+  statuses = model.rounds.map(round => round.status())
+  for person in Person.all {
+    client = @client(person)
+    if model.roles[Int(person)] is :waiting {
+      expect client.send(Server.rule_page.show(@rule_id, none)) fails e and e.kind is :forbidden
+      continue
+    }
+
+    expect client.send(Server.rulebook.overview()).rules[0].status == statuses.last()
+    for i, round in model.rounds {
+      page = client.send(Server.rule_page.show(@rule_id, i + 1))
+      expect page.statuses == statuses and page.is_archived == model.is_archived
+      expect describe(page) == model.view(person, round)
+    }
+  }
+}
+
+fn spelled_out(step: Step, analyst: Person) -> List<Step> {
+  :hold_round(by_dev, by_tess, next) = step else return [step]
+  [:answer(:dev, by_dev), :answer(:tess, by_tess), :close(analyst), :reword(analyst, next)]
+}
+
+fn compare(steps: [Step]) {
+  play(() => {
+    people = Person.all.map(person => invited(person.name, person.first_role))
+    team = Team { admin: signed_in("admin"), rule_id: post_sample(people[0].0), people }
+    var model = Model {}
+    for whole_step in steps {
+      for step in spelled_out(whole_step, model.analyst) {
+        latest = model.rounds.size
+        if model.take_step(step) {
+          team.take_step(step, latest)
+        } else {
+          expect team.take_step(step, latest) fails e and e.kind is :forbidden | :invalid
+        }
+      }
+
+      team.expect_to_see(model)
+    }
+  })
+}
+
+test "the server allows, refuses and shows just what a plain model does" (steps: Steps)
+    with scenarios {
+  set_time_limit(3m)
+  compare(steps)
+}
+
+test "the model agrees through a handover, changes of role and a crash" with scenarios {
+  compare([
+    :hold_round(:abc, :abc, :retyped),
+    :answer(:dev, :begun),
+    :set_role(:dev, :tester),
+    :set_role(:ann, :developer),
+    :answer(:ann, :bbc),
+    :answer(:dev, :abc),
+    :crash,
+    :close(:ann),
+    :close(:amy),
+    :hand_over(:amy),
+    :reword(:amy, :original),
+    :reword(:amy, :reworded),
+    :answer(:ann, :bbc),
+    :answer(:dev, :bbc),
+    :close(:amy),
+  ])
+}
