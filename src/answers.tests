@@ -1,3 +1,4 @@
+import tasks
 import test_tabs { css }
 import server/scenarios { becomes_true, kill, start, wait }
 import ./account { signed_in }
@@ -23,6 +24,25 @@ test "a reader's choices and notes can be changed, and outlast a crash" {
     expect bo.send(Server.rule_page.show(id, none)).stage is :answering(own)
       and own.answers.map(it => it.choice) == [some(:cannot_tell), some(:outcome(1)), none]
       and own.answers.map(it => copy it.note) == ["", "", "Which loss?"]
+  })
+}
+
+test "a choice, a note and a mark that are sent at once are all kept" {
+  set_time_limit(2m)
+  play(() => {
+    (id, (bo, _)) = (post_sample(signed_in("admin")), invited("bo"))
+    simulate(only: [], () => {
+      _ = tasks.map_index(4, i => match i {
+        0 => _ = bo.send(Server.answers.explain(at(id, 0), Edit.of("", "Hm")))
+        1 => bo.send(Server.answers.mark(WordRef { rule_id: id, round: 1, word: 2 }, true))
+        else => bo.send(Server.answers.choose(at(id, i - 2), :outcome(1)))
+      })
+
+      expect bo.send(Server.rule_page.show(id, none)).stage is :answering(own)
+        and own.answers.map(it => it.choice) == [some(:outcome(1)), some(:outcome(1)), none]
+        and own.answers[0].note == "Hm"
+        and own.marked_words == [2]
+    })
   })
 }
 

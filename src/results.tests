@@ -125,6 +125,31 @@ test "answers that race the closing are either counted or refused" {
   })
 }
 
+test "of two closings and a changed answer at once, the verdict goes by what was saved" {
+  set_time_limit(2m)
+  play(() => {
+    (admin, (tess, _)) = (signed_in("admin"), invited("tess"))
+    at = CaseRef { rule_id: post_sample(admin), round: 1, case: 0 }
+    answer(tess, at.rule_id, "a")
+    simulate(only: [], () => {
+      is_saved = tasks.map_index(3, i => {
+        reply = if i == 0 {
+          tess.post_call(Server.answers.choose(at, :outcome(1)))
+        } else {
+          admin.post_call(Server.rounds.close(at.rule_id, 1))
+        }
+
+        reply.status() == 200
+      })
+
+      shown = results(admin, at.rule_id)
+      expect is_saved[1] != is_saved[2]
+      expect shown.verdict == if is_saved[0] { :misread } else { :too_few_answers }
+      expect tallies(shown)[0] == (0, 1, Int(not is_saved[0]))
+    })
+  })
+}
+
 test "a round is closed once, with its verdict, even if the server crashes or its disk fails" {
   set_time_limit(2m)
   play(() => {
