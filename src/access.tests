@@ -113,6 +113,26 @@ test "no closed round gives away what a reader has said in a later one" with sce
   )
 }
 
+// A sheet's key isn't private, so a query could count the sheets without unlocking any.
+test "nobody else can tell that a reader who has answered nothing has doubts" with scenarios {
+  set_time_limit(5m)
+  two_worlds.run(
+    play,
+    worlds => {
+      ((ann, _), (dev, _), (tess, _)) =
+        (invited("ann", :analyst), invited("dev", :developer), invited("tess"))
+      at = CaseRef { rule_id: post_sample(ann), round: 1, case: 0 }
+      answer(tess, at.rule_id, "a")
+      _ = worlds.secretly(
+        owner: dev,
+        outsiders: [ann, tess],
+        () => dev.post_call(Server.answers.explain(at, Edit.of("", "Is day 30 in?"))),
+      )
+    },
+    except: ["POST /_calls/rounds/close"],
+  )
+}
+
 // Says all three of the things that a reader can.
 fn voice_doubts(reader: TestClient, at: CaseRef) -> Reply {
   _ = reader.send(Server.answers.explain(at, Edit.of("", "Is day 30 in?")))

@@ -69,6 +69,13 @@ test "only its analyst changes a rule, though an admin can hand it over between 
   }
 }
 
+test "an admin who hands a rule over changes nothing else about it" {
+  expect not is_allowed("amy", :admin, db => {
+    hand_over(edit db)
+    retitle(edit db)
+  }, from: closed_sample())
+}
+
 fn hand_over(edit db: State) {
   _ = db.rulebook.update("r", rule => { rule.analyst_id = "amy" })
 }
@@ -87,6 +94,25 @@ test "only a rule's analyst opens its rounds, one at a time" {
   expect not is_allowed("amy", :analyst, db => db.rounds.put(("s", 1), round_by("amy", "Don't.")))
 }
 
+// Returns whether Ann may open round 2, and make this edit in the same change.
+fn may_reword_and(make_edit: fn(edit State)) -> Bool {
+  is_allowed("ann", :analyst, db => {
+    open_round(edit db, "r", 2, "ann")
+    make_edit(edit db)
+  }, from: closed_sample())
+}
+
+test "a new round, its intended outcomes and its rule's latest number go together" {
+  expect may_reword_and(_ => {})
+  expect not may_reword_and(db => db.rounds.put(("r", 2), round_by("amy", "Pay it.")))
+  expect not may_reword_and(db => db.intentions.put(("r", 2), intending("amy", 0)))
+  expect not may_reword_and(db => db.intentions.remove(("r", 2)))
+  expect not may_reword_and(db => db.rounds.remove(("r", 2)))
+  expect not may_reword_and(db => {
+    _ = db.rulebook.update("r", rule => { rule.latest_round = 1 })
+  })
+}
+
 test "developers and testers answer for themselves, in one role, and not in their own round" {
   expect is_allowed("tess", :tester, db => answer(edit db, "tess", :tester, 0))
   expect is_allowed("dev", each(:developer, :tester), db => answer(edit db, "dev", :developer, 1))
@@ -97,6 +123,11 @@ test "developers and testers answer for themselves, in one role, and not in thei
   expect not is_allowed("ann", :tester, db => answer(edit db, "ann", :tester, 0))
   expect not is_allowed("tess", :tester, db => answer(edit db, "tess", :tester, 0, round: 2))
   expect not is_allowed("ann", :admin, db => db.sheets.remove(("r", 1, "dev")))
+
+  // A second sheet of their own, under another id, would count them twice.
+  expect not is_allowed("dev", :developer, db => {
+    db.sheets.put(("r", 1, "dan"), db.locked_sheets(("r", 1))[0])
+  })
 }
 
 fn close(edit db: State, closed_by: Str, verdict: Verdict = :too_few_answers) {
@@ -124,8 +155,15 @@ test "a round is closed once, and only by its rule's analyst or an admin" {
   expect is_allowed("amy", :admin, db => close(edit db, "amy"))
   expect not is_allowed("amy", :admin, db => close(edit db, "ann"))
   expect not is_allowed("amy", each(:analyst, :tester), db => close(edit db, "amy"))
+  expect not is_allowed("ann", :developer, db => close(edit db, "ann"))
   expect not is_allowed("amy", :admin, db => close(edit db, "amy"), from: closed_sample())
   expect not is_allowed("ann", :admin, db => db.closings.remove(("r", 1)), from: closed_sample())
+}
+
+test "a round isn't closed before it has opened" {
+  var unopened = sample()
+  unopened.rounds.remove(("r", 1))
+  expect not is_allowed("ann", :analyst, db => close(edit db, "ann"), from: unopened)
 }
 
 test "a round gets the verdict that its answers earn" {
