@@ -28,3 +28,11 @@ pub table Role.as_reader(self) -> ReaderRole? {
   :tester    => :tester
   else       => none
 }
+
+// The rules about saved data call these two, as the code that they judge does, so a slip here
+// would get past them.
+claim every role: Role {
+  role.writes_rules() == (role is not :waiting | :tester | :developer)
+    and (role.as_reader() == some(:developer)) == (role is :developer)
+    and (role.as_reader() == some(:tester)) == (role is :tester)
+}

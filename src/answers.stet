@@ -24,7 +24,7 @@ spec fn open_sheet(db: State, tx: Tx, key: RoundKey) -> Sheet? {
 }
 
 export mutation choose(edit db: State, edit tx: Tx, at: CaseRef, choice: Choice) {
-  spec key = at.round_key()
+  spec key = (copy at.rule_id, at.round)
 
   // Whether it's accepted has nothing to do with what's intended, or with what others have said.
   claim if (old db).is_sound() {
@@ -60,7 +60,7 @@ export mutation choose(edit db: State, edit tx: Tx, at: CaseRef, choice: Choice)
 
 // A blank note removes the one that was there.
 export mutation explain(edit db: State, edit tx: Tx, at: CaseRef, note: Edit<Note>) -> Note {
-  spec key = at.round_key()
+  spec key = (copy at.rule_id, at.round)
   claim if succeeds and (old db).is_sound() {
     open_sheet(old db, old tx, key) is some(was)
       and db.sheet_of(key, tx.user_id) is some(now)

@@ -83,9 +83,9 @@ fn entry_for(db: State, viewer: Viewer, id: Str, rule: Rule) -> Entry {
   Entry { rule: listed(db, key, rule, round), step: next_step(db, viewer, key, rule, round) }
 }
 
-fn overview_of(entries: [Entry]) -> Overview {
+fn overview_of(take entries: List<Entry>) -> Overview {
   var found = Overview {}
-  for it in entries {
+  for it in take entries {
     if it.step is some(step) {
       found.tasks.push(Task { id: it.rule.id, rule: it.rule, step })
     }
