@@ -5,7 +5,7 @@ The brief is silent on these. Each line says what the app does today.
 
 - **May the analyst watch the answers come in?** No. She sees who has answered how many cases, and nothing of what they chose.
 - **Is one person "a whole role"?** Yes. A role is the developers, or the testers, who answered that case. If there was only one, the highlight says so.
-- **Can a misread wording be asked again?** No. Its wrong answers were given under that wording, so it could never count as understood. Changing only spaces or capitals isn't rewording.
+- **Can a misread wording be asked again?** No. Its wrong answers were given under that wording, so it could never count as understood. Changing only spaces, invisible characters or capitals isn't rewording, even from "30days" to "30 days".
 - **A later round often repeats a case whose intended outcome has been shown. Does it still count?** Yes, but the editor warns the analyst, and while a round is open the rule's earlier results are put away from everyone but her.
 - **What if the analyst is away, or has left?** An admin can close her round, which then says who closed it, and can hand the rule to another analyst between rounds.
 
@@ -43,9 +43,10 @@ The brief is silent on these. Each line says what the app does today.
 - Every case also offers "The wording doesn't say". That's an answer, and it never matches the analyst's.
 - A choice is saved as soon as it's made, and can be changed until the round closes.
 - Results show who chose what, by name.
-- A round has 1 to 12 cases, and a case has 2 to 6 outcomes, which have to differ.
+- A round has 1 to 12 cases, and a case has 2 to 6 outcomes, which have to differ by more than capitals or the width of a gap.
 - Opening another round takes away "understood", which that round then has to earn.
 - No rule is ever deleted. One with no open round can be archived, which takes it out of the counts, and it has to be restored before it's reworded.
 - A half-written round is kept on the analyst's device, and not on the server.
 - Nobody is mailed when a round opens or closes. The first screen lists what's waiting for each person.
 - The answers of someone who has been disabled, or given another role, still count.
+- A new build doesn't start if the saved rows contradict one another, as when a round is "understood" and its answers say otherwise. Its log says "the rows fit together" was broken.

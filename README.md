@@ -8,19 +8,24 @@ A specification check for an insurer's software team. An analyst posts a rule wi
 
 Sign in as the admin, and invite a developer and a tester on the People screen. `stet run` prints the mail. Anyone can also join by themselves, and then sees nothing until an admin gives them a role. Admins post rules as analysts do, and can demote or disable each other. "Post a rule" has an example to start from. It needs Node 22.15 or later.
 
-NOTES.md has the rules. In src/, start with state.stet (the data), access.stet (who may see and do what) and judging.stet (what the answers add up to). The page is in site/src/, and share/ has what both use.
+NOTES.md has the rules. In src/, start with state.stet (the data), access.stet (who may see and do what) and judging.stet (what the answers add up to). on_record.stet has the words that the claims use, and src/proofs/ has their lemmas. The page is in site/src/, and share/ has what both use.
 
 ## What's proved
-- **The verdict.** A round closes as understood exactly when a developer and a tester answered every case in it, and every answer in it matches the analyst's. It's judged from all of that round's saved answers, and no others.
-- **The findings.** Given a case's answers, it's called split exactly when two differ, and highlighted exactly when all of a role's agree on something that wasn't intended. Gathering those answers for the screen is only tested.
-- **No route can** change an opened round or its intended outcomes, change an answer after its round has closed, answer for someone else or in one's own round, open a round of someone else's rule or a second one at once, close a round twice or as anyone but the rule's analyst or an admin, or ask a misread wording again. Which wordings count as the same is only tested. These are also checked on every change.
-- **Secrets.** Answers and intended outcomes are private rows, which only the functions that src/main.stet lists can read. Those that return them give a person's own, or a closed round's. The rest give a count of answers, or a verdict as its round closes. That they let nothing more slip is only tested.
+The proofs are about the server. They trust Stet's store and its sign-in, and say nothing of a call that panics.
+
+- **Understanding.** The first screen is sent every rule once, with the wording and status of its last round. That status is "understood" exactly when the round has closed, a developer and a tester answered every case in it, and every answer in it matches the analyst's. A round closes as misread exactly when one of its answers doesn't match.
+- **The findings.** A closed round's results have its own verdict and intended outcomes, and each case has all of that round's choices and notes for it, and no others. A case is called split exactly when two of its answers differ, and highlighted exactly when all of a role's agree on something that wasn't intended. The order of the names, and adding up the marked words, are only tested.
+- **Secrets.** Of an open round's secrets, a person is sent who has answered how many cases, their own sheet, and the intended outcomes if they opened it. Whatever else those secrets are, the list of rules and a rule's screen get the same reply or refusal (src/privacy.stet). So too for earlier results, while they're put away. No route can look inside a private row, except through the functions that src/main.stet lists. Whether a choice or a Close is accepted doesn't depend on a secret, and a Close that's refused hasn't looked at the verdict. That the other routes give nothing away is only tested, and how long a reply takes isn't checked at all.
+- **What's sent is what's saved.** A round is saved with the wording, cases and intended outcomes that were posted. A choice is saved as it was made, and a note or a mark changes no choice. A choice, a Close and those two screens are refused only for a missing right, something that isn't there, or a round that has closed.
+- **No route can** change an opened round or its intended outcomes, change an answer after its round has closed, answer for someone else, in a second role or in one's own round, open a round of someone else's rule or a second one at once, close a round twice or as anyone but the rule's analyst or an admin, or ask a misread wording again. Which wordings count as the same is only tested. These are also checked on every change.
+- **The rows fit together** (src/soundness.stet). A rule's rounds run from 1 to its latest, every intended outcome and answer is one that its case offers, and a closed round is "understood" just if its answers say so. Most of the proofs above rest on this. It's proved of every route, and rows that another build saved are checked when the server starts.
 
 ## What's only tested
-- That nobody's replies differ when a secret does, on every route, and that each role is refused what isn't for it.
-- That a choice is saved as it was made, that allowed calls succeed, and that a rule's status is taken from its latest round.
-- Answers that race a closing, lost replies, stale screens, crashes and failing disks.
-- Everything on the page.
+- That nobody's replies differ when a secret does, on every route but Close, in a first round, a later one and after a handover.
+- That each role is refused what isn't for it, that the other allowed calls succeed, and the rules about archiving and whom a rule can be handed to. src/model.tests compares a rule's whole life with a plain model.
+- What's waiting for each person, accounts and mail.
+- Calls that race one another, lost replies, stale screens, crashes and failing disks. The gate tries about a dozen orders of each race, and `stet test FILE --for 1m` tries thousands.
+- Everything on the page, including that it draws what it's sent.
 
 Nothing stops readers from comparing notes outside the app, or an admin from giving themselves a second account.
 
