@@ -46,6 +46,13 @@ pub fn State.round_that_misread(self, id: Str, wording: Str) -> Int? {
   }
 
   for row in @rounds.all().under(id) {
+    invariant every number: Int {
+      if @rounds.row((id, number)) is some(round) and not _rest.rows_left().has((id, number)) {
+        @closings.row((id, number))?.verdict != some(:misread)
+          or wording_key(round.wording) != wording_key(wording)
+      }
+    }
+
     is_same = wording_key(row.value().wording) == wording_key(wording)
     if is_same and @status(row.key()) is :misread { return row.key().1 }
   }
