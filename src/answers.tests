@@ -68,6 +68,22 @@ test "a reader whose role changes still counts once, in the role that they began
   })
 }
 
+test "two developers can't pass a rule because one of them marked a word as a tester" {
+  play(() => {
+    ((ann, _), (bo, bo_id)) = (invited("ann", :analyst), invited("bo", :tester))
+    id = post_sample(ann)
+    bo.send(Server.answers.mark(WordRef { rule_id: id, round: 1, word: 0 }, true))
+    signed_in("admin").send(Server.people.set_role(bo_id, :developer))
+    answer(bo, id, "abc")
+    answer(invited("dev", :developer).0, id, "abc")
+    ann.send(Server.rounds.close(id, 1))
+    page = ann.send(Server.rule_page.show(id, none))
+    expect page.statuses == [:too_few_answers]
+    expect page.readers.map(it => it.role) == [:developer, :developer]
+    expect page.stage is :closed(shown) and shown.doubts.marks_by_word[0] == 1
+  })
+}
+
 test "an answer to a round, a case, an outcome or a word that isn't there is refused" {
   play(() => {
     ((ann, _), (bo, _)) = (invited("ann", :analyst), invited("bo"))
