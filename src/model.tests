@@ -1,9 +1,11 @@
 // Plays generated steps on the server and on a plain model of one rule, which is written from
 // NOTES.md and shares no code with the server.
+import calls { Edit }
 import server/scenarios { TestClient, kill, start }
 import ../share/reading { Choice, ReaderRole, Status }
 import ../share/roles { Role }
 import ./account { signed_in }
+import ./answers { CaseRef, WordRef }
 import ./main { play }
 import ./people
 import ./people { invited }
@@ -40,6 +42,8 @@ table Draft | wording: Str                         | meaning: Int | intended: St
 // Steps by one person are often refused, so `hold_round` is there to get to later rounds.
 type Step =
   | answer(Person, Letters)
+  | mark(Person)
+  | explain(Person)
   | close(Person)
   | reword(Person, Draft)
   | set_archived(Person, Bool)
@@ -84,18 +88,22 @@ fn Model.is_in_charge(self, person: Person) -> Bool {
   person == @analyst and @roles[Int(person)] is :analyst | :admin
 }
 
+// Returns none if they can't take part in the latest round.
+fn Model.reader_role(self, person: Person) -> ReaderRole? {
+  if not @is_open() or @rounds[@rounds.size - 1].opened_by == person { return none }
+  match @roles[Int(person)] {
+    :developer => :developer
+    :tester => :tester
+    else => none
+  }
+}
+
 // Returns whether the step is allowed.
 fn Model.take_step(edit self, step: Step) -> Bool {
   last = @rounds.size - 1
   match step {
     :answer(person, letters) => {
-      role: ReaderRole = match @roles[Int(person)] {
-        :developer => :developer
-        :tester => :tester
-        else => return false
-      }
-
-      if not @is_open() or @rounds[last].opened_by == person { return false }
+      role = @reader_role(person) else return false
       edit sheet = @rounds[last].sheets.get_or_insert(person, ModelSheet {
         role,
         letters: List.filled(3, u8('-')),
@@ -105,6 +113,7 @@ fn Model.take_step(edit self, step: Step) -> Bool {
         if letter != '-' { sheet.letters[case] = letter }
       }
     }
+    :mark(person) | :explain(person) => return @reader_role(person) is not none
     :close(person) => {
       if not @is_open() or not (@is_in_charge(person) or @roles[Int(person)] is :admin) {
         return false
@@ -196,6 +205,14 @@ data Team { admin: TestClient, people: List<(TestClient, Text)>, rule_id: Text }
 fn Team.take_step(self, step: Step, latest: Int) {
   match step {
     :answer(person, letters) => answer(@client(person), @rule_id, letters.text, round: latest)
+    :mark(person) => {
+      at = WordRef { rule_id: @rule_id, round: latest, word: 0 }
+      @client(person).send(Server.answers.mark(at, true))
+    }
+    :explain(person) => {
+      at = CaseRef { rule_id: @rule_id, round: latest, case: 0 }
+      _ = @client(person).send(Server.answers.explain(at, Edit.of("", "")))
+    }
     :close(person) => @client(person).send(Server.rounds.close(@rule_id, latest))
     :reword(person, draft) => {
       var proposal = Proposal { ..sample_rule().proposal, wording: draft.wording }
@@ -230,6 +247,10 @@ fn Team.expect_to_see(self, model: Model) {
       page = client.send(Server.rule_page.show(@rule_id, i + 1))
       expect page.statuses == statuses and page.is_archived == model.is_archived
       expect describe(page) == model.view(person, round)
+      expect page.readers.size == round.sheets.size
+      for reader, sheet in round.sheets {
+        expect page.readers.any(it => it.name == reader.name and it.role == sheet.role)
+      }
     }
   }
 }
@@ -283,4 +304,9 @@ test "the model agrees through a handover, changes of role and a crash" with sce
     :answer(:dev, :bbc),
     :close(:amy),
   ])
+}
+
+test "the model agrees when a role changes between a doubt and an answer" with scenarios {
+  doubt: Step = each(:mark(:tess), :explain(:tess))
+  compare([doubt, :set_role(:tess, :developer), :answer(:tess, :abc), doubt, :close(:ann)])
 }

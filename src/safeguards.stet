@@ -34,16 +34,23 @@ pub fn rounds_open_in_turn(before: State, after: State, tx: Tx) -> Bool {
   })
 }
 
+// The verdict goes by a sheet's role, so that has to be one in which its reader gave an answer.
 pub fn sheets_are_their_readers(before: State, after: State, tx: Tx) -> Bool {
   after.sheets.all_changes(before.sheets, ((id, number, reader_id), old_row, new_row) => {
     row = new_row else return false
     round = before.rounds.get((id, number)) else return false
     role_now = roles.with_rank(tx.role).as_reader() else return false
     reader = private_rows.read_as(tx.user_id)
-    first_role = old_row?.read(reader)?.reading.role else role_now
+    earlier = old_row?.read(reader)?.reading
+    answered_as = if earlier is some(was) and not was.choices.is_empty() {
+      was.role
+    } else {
+      role_now
+    }
+
     reader_id == tx.user_id
       and round.analyst_id != tx.user_id
-      and row.read(reader)?.reading.role == first_role
+      and row.read(reader)?.reading.role == answered_as
   })
 }
 

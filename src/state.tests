@@ -130,6 +130,14 @@ test "developers and testers answer for themselves, in one role, and not in thei
   })
 }
 
+test "a reader's first answer is in the role that they have then, whatever they did before" {
+  var doubted = sample()
+  doubts = Sheet { reading: Reading { role: :tester, choices: Map() }, marked_words: Set.of([0]) }
+  doubted.sheets.put(("r", 1, "bo"), Private("bo", doubts))
+  expect is_allowed("bo", :developer, db => answer(edit db, "bo", :developer, 0), from: doubted)
+  expect not is_allowed("bo", :developer, db => answer(edit db, "bo", :tester, 0), from: doubted)
+}
+
 fn close(edit db: State, closed_by: Str, verdict: Verdict = :too_few_answers) {
   db.closings.put(("r", 1), Closing { verdict, closed_by, closed_at: Moment.epoch() })
 }
