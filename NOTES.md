@@ -26,7 +26,7 @@ The brief is silent on these. Each line says what the app does today.
 
 ### Answers
 3. Only developers and testers answer, each for themselves, and never in a round that they opened.
-4. A reader counts once in a round, in the role that they had when they began it.
+4. A reader counts once in a round, in the role that they had when they gave their first answer in it. A note or a mark isn't an answer.
 5. No answer is added, changed or removed after its round has closed.
 
 ### Rounds

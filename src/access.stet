@@ -86,7 +86,11 @@ pub fn sheet_to_fill(db: State, actor: Viewer, key: RoundKey) -> Sheet {
     fail calls.invalid("This round has closed, so that wasn't saved.")
   }
 
-  own_sheet(db, actor, key) else Sheet { reading: Reading { role, choices: Map() } }
+  var sheet = own_sheet(db, actor, key) else Sheet { reading: Reading { role, choices: Map() } }
+
+  // A note or a mark isn't an answer, so it doesn't settle which role they count in.
+  if sheet.reading.choices.is_empty() { sheet.reading.role = role }
+  sheet
 }
 
 // ## Secrets

@@ -20,7 +20,9 @@ spec fn open_sheet(db: State, tx: Tx, key: RoundKey) -> Sheet? {
   role = try roles.with_rank(tx.role).as_reader()
   round = try db.rounds.row(key)
   if round.analyst_id == tx.user_id or db.closings.row(key) is not none { return none }
-  db.sheet_of(key, tx.user_id) else Sheet { reading: Reading { role, choices: Map() } }
+  unanswered = Reading { role, choices: Map() }
+  sheet = db.sheet_of(key, tx.user_id) else return Sheet { reading: unanswered }
+  if sheet.reading.choices.is_empty() { Sheet { ..sheet, reading: unanswered } } else { sheet }
 }
 
 export mutation choose(edit db: State, edit tx: Tx, at: CaseRef, choice: Choice) {

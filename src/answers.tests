@@ -56,7 +56,7 @@ test "an analyst can't answer, and can't answer her own round even as a develope
   })
 }
 
-test "a reader whose role changes still counts once, in the role that they began with" {
+test "a reader whose role changes still counts once, in the role of their first answer" {
   play(() => {
     ((ann, _), (bo, bo_id)) = (invited("ann", :analyst), invited("bo", :developer))
     id = post_sample(ann)
