@@ -67,8 +67,13 @@ export mutation explain(edit db: State, edit tx: Tx, at: CaseRef, note: Edit<Not
     open_sheet(old db, old tx, key) is some(was)
       and db.sheet_of(key, tx.user_id) is some(now)
       and now.reading == was.reading
-      and now.notes.get(at.case) == result
+      and now.marked_words == was.marked_words
+      and every case: Int {
+        now.notes.get(case) == if case == at.case { some(result) } else { was.notes.get(case) }
+      }
   }
+
+  claim db.sheets.differs_only_at((old db).sheets, (key.0, key.1, tx.user_id))
 
   var sheet = access.sheet_to_fill(db, access.actor(tx), at.round_key())
   _ = case_at(db, tx, at)
@@ -87,8 +92,14 @@ export mutation mark(edit db: State, edit tx: Tx, at: WordRef, is_marked: Bool) 
     open_sheet(old db, old tx, round) is some(was)
       and db.sheet_of(round, tx.user_id) is some(now)
       and now.reading == was.reading
-      and now.marked_words.has(at.word) == is_marked
+      and now.notes == was.notes
+      and every word: Int {
+        now.marked_words.has(word)
+          == if word == at.word { is_marked } else { was.marked_words.has(word) }
+      }
   }
+
+  claim db.sheets.differs_only_at((old db).sheets, (round.0, round.1, tx.user_id))
 
   actor = access.actor(tx)
   key: RoundKey = (copy at.rule_id, at.round)
