@@ -66,6 +66,16 @@ test "a round that can't be answered is refused with the reason, and nothing is 
   })
 }
 
+test "a case can't offer two choices that a reader couldn't tell apart" {
+  play(() => {
+    (ann, _) = invited("ann", :analyst)
+    expect refusal(ann, it => { it.cases[0].outcomes[1].text = "The wording doesn’t say." })
+      == "Every case already offers “The wording doesn't say”, so take it out of case 1."
+    expect refusal(ann, it => { it.cases[0].outcomes[1].text = "Ac\u{ad}cept" })
+      == "Case 1 has the same outcome twice."
+  })
+}
+
 test "the largest round that the form allows can be posted, answered and closed" {
   play(() => {
     var rule = sample_rule()
