@@ -1,4 +1,5 @@
 // The rule that the scenes use, and a short way to answer it.
+import unicode
 import server/scenarios { TestClient }
 import ../share/questions { Heading, Note, Outcome, Situation, Title, Wording }
 import ./answers { CaseRef }
@@ -41,4 +42,25 @@ pub fn answer(reader: TestClient, id: Str, letters: Str, round: Int = 1) {
     if letter == '-' { continue }
     reader.send(Server.answers.choose(CaseRef { rule_id: id, round, case }, choice_for(letter)))
   }
+}
+
+const gaps: List<Text> = [" ", "  ", "\n", "\u{a0}", " \u{200b} ", "\u{202f}"]
+const unseen: List<Text> = ["", "\u{ad}", "\u{200b}", "\u{200e}", "\u{feff}", "\u{1f}", "\u{fe0f}"]
+
+// Returns text that reads the same, as it might be pasted from a document. Each number changes one
+// character.
+pub fn retyped(text: Str, changes: [u8]) -> Text {
+  var result = "", position = 0
+  for char in text.chars {
+    change = Int(changes.get(position) else 0)
+    position += 1
+    result.add(unseen[change % unseen.size])
+    if char == ' ' {
+      result.add(gaps[change % gaps.size])
+    } else {
+      result.push_char(if change % 2 == 1 { unicode.upper_char(char) } else { char })
+    }
+  }
+
+  result
 }

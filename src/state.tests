@@ -2,6 +2,7 @@
 // would notice if a rule were weakened or removed. The same works for a rule that you add.
 
 import ../share/reading { ReaderRole }
+import ./samples { retyped }
 
 // Ann's rule "r" has one round, which is open. Dev has answered it.
 fn sample() -> State {
@@ -252,19 +253,23 @@ test "rows that were saved before this build are audited" {
 const gaps: List<Text> = ["", " ", "  ", "\n", "\t", "\u{a0}", "\u{202f}", "\u{3000}", "\u{200b}"]
 
 test "no change of spaces or capitals is a rewording" (changes: List<(u8, Bool)>) {
-  var retyped = ""
+  var typed = ""
   for position, letter in ["p", "a", "y", "é", "1", "0", "%", "."] {
     (gap, is_capital) = changes.get(position) else (0, false)
-    retyped.add(gaps[gap % gaps.size])
-    retyped.add(if is_capital { unicode.upper(letter) } else { letter })
+    typed.add(gaps[gap % gaps.size])
+    typed.add(if is_capital { unicode.upper(letter) } else { letter })
   }
 
-  expect wording_key(retyped) == wording_key("Pay é 10%.")
+  expect wording_key(typed) == wording_key("Pay é 10%.")
+}
+
+test "nothing that can't be seen is a rewording" (changes: List<u8>) {
+  expect wording_key(retyped("Pay é 10%.", changes)) == wording_key("Pay é 10%.")
 }
 
 test "a pasted no-break space isn't a rewording, and nor is a space that's added or dropped" {
-  retyped = each("Pay in 30\u{a0}days.", "Pay in 30days.", "Pay in 30 days .")
-  expect wording_key(retyped) == wording_key("Pay in 30 days.")
+  typed = each("Pay in 30\u{a0}days.", "Pay in 30days.", "Pay in 30 days .")
+  expect wording_key(typed) == wording_key("Pay in 30 days.")
 }
 
 test "a comma, a digit, a sign or the order of the words is a rewording" {
