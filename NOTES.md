@@ -40,10 +40,10 @@ The brief is silent on these. Each line says what the app does today.
 11. A case is highlighted whenever all the developers, or all the testers, who answered it chose the same thing, and it isn't what the analyst intended.
 
 ## Other rules that a user would notice
-- Every case also offers "The wording doesn't say". That's an answer, and it never matches the analyst's.
+- Every case also offers "The wording doesn't say". That's an answer, and it never matches the analyst's. She can't list it as an outcome of her own.
 - A choice is saved as soon as it's made, and can be changed until the round closes.
 - Results show who chose what, by name.
-- A round has 1 to 12 cases, and a case has 2 to 6 outcomes, which have to differ by more than capitals or the width of a gap.
+- A round has 1 to 12 cases, and a case has 2 to 6 outcomes, which have to differ by more than capitals, invisible characters or the width of a gap.
 - Opening another round takes away "understood", which that round then has to earn.
 - No rule is ever deleted. One with no open round can be archived, which takes it out of the counts, and it has to be restored before it's reworded.
 - A half-written round is kept on the analyst's device, and not on the server.

@@ -8,6 +8,8 @@ pub table ReaderRole | title: Str  | plural: Str {
 // What a reader thinks that the rule requires in one case. An outcome goes by its position.
 pub type Choice = outcome(Int) | cannot_tell
 
+pub const cannot_tell_text = "The wording doesn't say"
+
 // What a closed round says of its wording.
 pub type Verdict = understood | misread | too_few_answers
 

@@ -2,10 +2,11 @@
 // don't.
 import calls
 import unicode
+import ../share/likeness
 import ../share/questions {
   Case, Heading, Intent, Note, Outcome, Situation, Wording, max_cases, max_outcomes, min_outcomes,
 }
-import ../share/words
+import ../share/reading { cannot_tell_text }
 
 // The ids only tell the form's rows apart, and aren't saved.
 pub data ProposedOutcome { key id: Int, text: Outcome }
@@ -62,16 +63,22 @@ fn ProposedCase.question(self, number: Int) -> Case {
   }
 
   // Readers who agreed could otherwise be counted as split.
-  if Set.of(outcomes.map(text => outcome_key(text))).size < outcomes.size {
+  if Set.of(outcomes.map(text => likeness.key(text))).size < outcomes.size {
     fail calls.invalid("Case {number} has the same outcome twice.")
+  }
+
+  if outcomes.any(text => without_punctuation(text) == without_punctuation(cannot_tell_text)) {
+    fail calls.invalid(
+      "Every case already offers “{cannot_tell_text}”, so take it out of case {number}."
+    )
   }
 
   Case { situation: @situation, outcomes }
 }
 
-// A browser draws any run of spaces as one.
-fn outcome_key(outcome: Str) -> Text {
-  unicode.name_key(words.split(outcome).map(word => copy word.text).join(" "))
+// Someone who types the built-in choice may curl its apostrophe, or end it with a full stop.
+fn without_punctuation(outcome: Str) -> Text {
+  unicode.split_where(likeness.key(outcome), char => not unicode.is_word_char(char)).join("")
 }
 
 fn ProposedCase.intent(self, number: Int) -> Intent {

@@ -60,16 +60,8 @@ pub fn State.round_that_misread(self, id: Str, wording: Str) -> Int? {
   none
 }
 
-// Changing only spaces or capitals isn't rewording. Text that's pasted from a document may have
-// no-break spaces, and characters that can't be seen at all.
-fn wording_key(wording: Str) -> Text {
-  var visible = ""
-  for char in wording.chars {
-    if not char.is_space() and not unicode.is_default_ignorable(char) { visible.push_char(char) }
-  }
-
-  unicode.name_key(visible)
-}
+// Adding or dropping a space isn't rewording either.
+fn wording_key(wording: Str) -> Text { likeness.key(unicode.words(wording).join("")) }
 
 // Judges a round by its answers so far. That would give them away, so main.stet lets only the
 // closing of a round ask.

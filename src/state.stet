@@ -12,6 +12,7 @@ import server/private_rows
 import server/private_rows { Private }
 import server/saved_state
 import server/store
+import ../share/likeness
 import ../share/questions { Case, Heading, Intent, Note, Wording, max_cases }
 import ../share/reading { Choice, ReaderRole, Status, Verdict }
 import ../share/roles { Role }

@@ -1,6 +1,6 @@
 // Outcomes are lettered, so that people can talk about them.
 import ../../share/questions { Case }
-import ../../share/reading { Choice }
+import ../../share/reading { Choice, cannot_tell_text }
 
 pub fn letter(choice: Choice) -> Text {
   match choice {
@@ -12,7 +12,7 @@ pub fn letter(choice: Choice) -> Text {
 pub fn choice_text(case: Case, choice: Choice) -> Text {
   match choice {
     :outcome(position) => case.outcomes[position]
-    :cannot_tell => "The wording doesn't say"
+    :cannot_tell => cannot_tell_text
   }
 }
 
