@@ -175,6 +175,20 @@ test "a choice that can't be saved goes back, and isn't counted" with test_tabs 
   })
 }
 
+test "a reader who changes an answer isn't told that it's saved until it is" with test_tabs {
+  play(() => {
+    (id, (bo, _)) = (post_sample(signed_in("admin")), invited("bo"))
+    answer(bo, id, "abc")
+    tab = bo.open_tab("/rules/{id}")
+    tab.set_network(:offline)
+    tab.click("1B: Reject")
+    expect tab.is_checked("1B: Reject") and tab.texts(css(".tally")) == ["Saving your answers…"]
+    tab.set_network(:ok)
+    expect becomes_true(20s, () => tab.has_text(css(".tally"), "All your answers are saved."))
+    expect tab.is_checked("1B: Reject")
+  })
+}
+
 test "readers mark unclear words, and the results say who marked which" with test_tabs {
   play(() => {
     ((ann, _), (tess, _)) = (invited("ann", :analyst), invited("tess"))
