@@ -189,6 +189,39 @@ test "a reader who changes an answer isn't told that it's saved until it is" wit
   })
 }
 
+type Mishap = none_at_all | offline | lost_request | lost_reply | late_request
+type Attempt { case: Int where 0 <= it < 3, is_reject: Bool, mishap: Mishap, pause: u8 }
+type Attempts = List<Attempt> where 1 <= it.size <= 4
+
+test "whenever the page says that all is saved, the server has what's ticked" (attempts: Attempts)
+    with test_tabs {
+  set_time_limit(2m)
+  play(() => {
+    (id, (bo, _)) = (post_sample(signed_in("admin")), invited("bo"))
+    answer(bo, id, "aba")
+    tab = bo.open_tab("/rules/{id}")
+    for attempt in attempts {
+      tab.set_network(match attempt.mishap {
+        :none_at_all => :ok
+        :offline => :offline
+        :lost_request => :lost_request(1)
+        :lost_reply => :lost_reply(1)
+        :late_request => :late_request(5s)
+      })
+
+      tab.click(label(attempt.case, Int(attempt.is_reject)))
+      wait(200ms * Int(attempt.pause))
+      if not tab.has_text(css(".tally"), "are saved") { continue }
+      :answering(own) = bo.send(Server.rule_page.show(id, none)).stage else panic("it's open")
+      for case, saved in own.answers {
+        expect saved.choice is some(:outcome(position)) and tab.is_checked(label(case, position))
+      }
+    }
+  })
+}
+
+fn label(case: Int, position: Int) -> Text { "{case + 1}{["A: Accept", "B: Reject"][position]}" }
+
 test "readers mark unclear words, and the results say who marked which" with test_tabs {
   play(() => {
     ((ann, _), (tess, _)) = (invited("ann", :analyst), invited("tess"))
