@@ -1,6 +1,6 @@
 import tasks
-import test_tabs { css }
-import server/scenarios { becomes_true, kill, start, wait }
+import test_tabs { BrowserTab, css }
+import server/scenarios { TestClient, becomes_true, kill, start, wait }
 import ./account { signed_in }
 import ./answers
 import ./main { play }
@@ -190,7 +190,7 @@ test "a reader who changes an answer isn't told that it's saved until it is" wit
 }
 
 type Mishap = none_at_all | offline | lost_request | lost_reply | late_request
-type Attempt { case: Int where 0 <= it < 3, is_reject: Bool, mishap: Mishap, pause: u8 }
+type Attempt { case: Int where 0 <= it < 3, mishap: Mishap, pause: u8 }
 type Attempts = List<Attempt> where 1 <= it.size <= 4
 
 test "whenever the page says that all is saved, the server has what's ticked" (attempts: Attempts)
@@ -209,15 +209,24 @@ test "whenever the page says that all is saved, the server has what's ticked" (a
         :late_request => :late_request(5s)
       })
 
-      tab.click(label(attempt.case, Int(attempt.is_reject)))
+      other = if tab.is_checked(label(attempt.case, 0)) { 1 } else { 0 }
+      tab.click(label(attempt.case, other))
       wait(200ms * Int(attempt.pause))
-      if not tab.has_text(css(".tally"), "are saved") { continue }
-      :answering(own) = bo.send(Server.rule_page.show(id, none)).stage else panic("it's open")
-      for case, saved in own.answers {
-        expect saved.choice is some(:outcome(position)) and tab.is_checked(label(case, position))
-      }
+      if tab.has_text(css(".tally"), "are saved") { expect_saved_as_ticked(bo, id, tab) }
     }
+
+    tab.set_network(:ok)
+    wait(1m)
+    expect tab.has_text(css(".tally"), "are saved")
+    expect_saved_as_ticked(bo, id, tab)
   })
+}
+
+fn expect_saved_as_ticked(reader: TestClient, id: Str, tab: BrowserTab) {
+  :answering(own) = reader.send(Server.rule_page.show(id, none)).stage else panic("it's open")
+  for case, saved in own.answers {
+    expect saved.choice is some(:outcome(position)) and tab.is_checked(label(case, position))
+  }
 }
 
 fn label(case: Int, position: Int) -> Text { "{case + 1}{["A: Accept", "B: Reject"][position]}" }

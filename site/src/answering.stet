@@ -8,6 +8,7 @@ import ./lettering { Letter, choice_text, choices_in, letter }
 
 pub view AnswerSheet(rule_id: Text, round: ShownRound, own: List<OwnAnswer>) {
   live answered = own.count(answer => answer.choice is not none)
+  live is_saved = @answered == own.size and Server.answers.choose.pending.is_empty()
 
   <p class="alert">
     <Icon name={icons.lock}/>
@@ -16,11 +17,13 @@ pub view AnswerSheet(rule_id: Text, round: ShownRound, own: List<OwnAnswer>) {
   for i, case in round.cases key i {
     <CaseQuestion at={CaseRef { rule_id, round: round.number, case: i }} case={case} own={own[i]}/>
   }
-  <p class="alert tally" class.success={@answered == own.size} role="status">
-    if @answered == own.size {
+  <p class="alert tally" class.success={@is_saved} role="status">
+    if @is_saved {
       <Icon name={icons.check}/>
       "All your answers are saved. You can change them until the round closes."
       <a class="button small end" href="/">"Done"</a>
+    } else if @answered == own.size {
+      "Saving your answers…"
     } else {
       <progress value={@answered} max={own.size} aria-hidden="true"></progress>
       "{@answered} of {own.size} answered"
