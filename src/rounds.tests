@@ -142,6 +142,20 @@ test "a half-written rule is still there after a reload" with test_tabs {
   })
 }
 
+test "the example isn't offered once it would replace something" with test_tabs {
+  play(() => {
+    tab = invited("ann", :analyst).0.open_tab("/new")
+    expect tab.is_visible("Start from an example")
+    field =
+      each("Title", "Area", "Wording", "Situation in case 1", "Outcome 1B", "Reason in case 1")
+    tab.type(field, "Mine")
+    expect not tab.is_visible("Start from an example")
+    wait(2s)
+    tab.reload()
+    expect tab.value(field) == "Mine" and not tab.is_visible("Start from an example")
+  })
+}
+
 test "an area that's in use is suggested, and one that's too long is refused" with test_tabs {
   play(() => {
     (ann, _) = invited("ann", :analyst)
