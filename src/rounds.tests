@@ -183,7 +183,7 @@ test "a draft is discarded only once the analyst has confirmed that" with test_t
     tab.click("Discard")
     tab.click("Discard it")
     tab.click("Post a rule")
-    expect tab.value("Title") == ""
+    expect tab.value("Title") == "" and tab.is_visible("Start from an example")
   })
 }
 

@@ -1,6 +1,7 @@
 // Where an analyst posts a rule, and so opens its first round.
 import drafts
 import editing { Draft }
+import form_state
 import router
 import widgets/toasts
 import ../../src/account
@@ -25,21 +26,18 @@ view NewRuleScreen() at "/new" in Shell {
 view NewRuleForm() {
   var draft = Draft<NewRule>.blank().preset((edit new) => add_case(edit new.proposal, 0))
 
-  // The example replaces the whole form, so it's only offered while there's nothing to lose.
-  live is_untouched = @draft.heading.title.text().is_empty()
-    and @draft.proposal.wording.text().is_empty()
-    and @draft.proposal.cases.all(case => case.situation.text().is_empty())
-
   <header>
     <hgroup>
       <h1>"Post a rule"</h1>
       <p>"The best cases sit at the rule's edges: the last day, the exact limit, the exception."</p>
     </hgroup>
-    if @is_untouched {
+    // The example replaces the whole form, so it's only offered while there's nothing to lose.
+    if not form_state.is_dirty("new-rule") {
       <button on.click={@draft.set(example_rule())}>"Start from an example"</button>
     }
   </header>
   <form
+    id="new-rule"
     class="spread"
     edits={edit @draft}
     key={1}
