@@ -134,6 +134,17 @@ test "the analyst rewords a misread rule, and it's understood in round 2" with t
   })
 }
 
+test "the warning about a repeated case stays if she only adds a space to it" with test_tabs {
+  play(() => {
+    (ann, _) = invited("ann", :analyst)
+    id = post_sample(ann)
+    ann.send(Server.rounds.close(id, 1))
+    tab = ann.open_tab("/rules/{id}/reword")
+    tab.type("Situation in case 1", "A theft is reported on day 30. ")
+    expect tab.count(css(".repeated")) == 3
+  })
+}
+
 test "a reader's screen moves on to the next round, with a blank sheet" with test_tabs {
   play(() => {
     ((ann, _), (tess, _)) = (invited("ann", :analyst), invited("tess"))
