@@ -2,12 +2,13 @@
 import tasks
 import test_tabs { css }
 import server/scenarios { TestClient, becomes_true, wait }
+import ../share/questions { Situation }
 import ./account { signed_in }
 import ./main { play }
 import ./people { invited }
 import ./results { hold_split_round }
 import ./rounds
-import ./samples { answer, post_sample, reword, sample_rule }
+import ./samples { answer, post_sample, retyped, reword, sample_rule }
 
 with scenarios
 
@@ -142,6 +143,33 @@ test "the warning about a repeated case stays if she only adds a space to it" wi
     tab = ann.open_tab("/rules/{id}/reword")
     tab.type("Situation in case 1", "A theft is reported on day 30. ")
     expect tab.count(css(".repeated")) == 3
+  })
+}
+
+const situations: List<Situation> = ["From round 1.", "From round 2.", "Never asked."]
+
+type Retyping { situation: Int where 0 <= it < 3, changes: List<u8> }
+
+test "just the cases that any earlier round asked get a warning" (typed: [Retyping; 4])
+    with test_tabs {
+  set_time_limit(2m)
+  play(() => {
+    ann = signed_in("admin")
+    var rule = sample_rule()
+    rule.proposal.cases[0].situation = situations[0]
+    id = ann.send(Server.rounds.post(rule))
+    ann.send(Server.rounds.close(id, 1))
+    rule.proposal.cases[0].situation = situations[1]
+    ann.send(Server.rounds.reword(id, 1, rule.proposal))
+    ann.send(Server.rounds.close(id, 2))
+
+    tab = ann.open_tab("/rules/{id}/reword")
+    tab.click("Add a case")
+    for i, it in typed {
+      tab.type("Situation in case {i + 1}", retyped(situations[it.situation], it.changes))
+      warnings = tab.count(css("[aria-label='Case {i + 1}'] .repeated"))
+      expect warnings == Int(it.situation < 2)
+    }
   })
 }
 
