@@ -1,6 +1,7 @@
 // The list of rules, and what each is waiting for from the person who's looking.
 import fields
 import server/backend { User }
+import ../share/likeness
 import ../share/reading { ReaderRole, Status }
 import ../share/roles
 import ./access
@@ -100,6 +101,12 @@ export query areas(user: User, db: State) -> List<Text> {
   rules = access.all_rules(db, access.viewer(user))
   in_use = Set.of(rules.map(((_, rule)) => Text(rule.heading.area.trim())))
   in_use.keys().filter(area => not area.is_empty()).sorted()
+}
+
+// The `likeness.key` of every situation that any of a rule's rounds has asked about.
+export query asked_situations(user: User, db: State, id: Text) -> List<Text> {
+  rounds = access.rounds_of(db, access.viewer(user), id)
+  Set.of(rounds.flat_map(round => round.cases.map(case => likeness.key(case.situation)))).keys()
 }
 
 fn listed(db: State, key: RoundKey, rule: Rule, round: Round) -> ListedRule {

@@ -3,12 +3,14 @@ import drafts
 import editing { Draft }
 import router
 import widgets/toasts
+import ../../share/likeness
 import ../../share/questions { Case, Intent, max_outcomes }
 import ../../src/proposals { Proposal, ProposedCase, ProposedOutcome }
 import ../../src/results { CaseResult, Results }
 import ../../src/rounds
 import ../../src/rule_page
 import ../../src/rule_page { ShownRound }
+import ../../src/rulebook
 import ./case_results { FindingBadges, ReadersNotes, describe }
 import ./marking { DoubtList }
 import ./proposal_fields { CaseList, WordingField, confirm_discard }
@@ -17,6 +19,7 @@ import ./wording { WordingChanges }
 
 view RewordScreen(id: Text) at "/rules/{id}/reword" in Shell {
   live page = await Server.rule_page.show(id, none)
+  live asked = await Server.rulebook.asked_situations(id)
 
   <title>"Reword {@page.heading.title}"</title>
   <header>
@@ -26,7 +29,13 @@ view RewordScreen(id: Text) at "/rules/{id}/reword" in Shell {
     </hgroup>
   </header>
   if @page.actions.has(:reword) and @page.stage is :closed(results) {
-    <RewordForm key={@page.round.number} id={id} last={@page.round} results={results}/>
+    <RewordForm
+      key={@page.round.number}
+      id={id}
+      last={@page.round}
+      results={results}
+      asked={@asked}
+    />
   } else {
     <div class="empty">
       <p>"A rule can be reworded only by its analyst, and only between rounds."</p>
@@ -35,7 +44,7 @@ view RewordScreen(id: Text) at "/rules/{id}/reword" in Shell {
   }
 }
 
-view RewordForm(id: Text, last: ShownRound, results: Results) {
+view RewordForm(id: Text, last: ShownRound, results: Results, asked: List<Text>) {
   var draft =
     Draft<Proposal>.blank().preset((edit new) => new.set(as_proposal(last, results.cases)))
   live next = last.number + 1
@@ -64,11 +73,12 @@ view RewordForm(id: Text, last: ShownRound, results: Results) {
       <CaseList proposal={edit @draft}>
         view history(case_id, situation) {
           if last.cases.get(case_id) is some(case) {
-            <LastTime
-              case={case}
-              result={results.cases[case_id]}
-              is_repeated={situation == case.situation}
-            />
+            <LastTime case={case} result={results.cases[case_id]}/>
+          }
+          if asked.has(likeness.key(situation)) {
+            <p class="muted repeated">
+              "Readers have seen this case's answer. Change its details, so that they read and don't recall."
+            </p>
           }
         }
       </CaseList>
@@ -90,18 +100,13 @@ view RewordForm(id: Text, last: ShownRound, results: Results) {
   </form>
 }
 
-view LastTime(case: Case, result: CaseResult, is_repeated: Bool) {
+view LastTime(case: Case, result: CaseResult) {
   <div class="last-time">
     <p class="row"><b>"Last round"</b><FindingBadges finding={result.finding}/></p>
     for misreading in result.finding.misreadings key misreading.role {
       <p>{describe(misreading, case)}</p>
     }
     <ReadersNotes responses={result.responses}/>
-    if is_repeated {
-      <p class="muted repeated">
-        "Readers have seen this case's answer. Change its details, so that they read and don't recall."
-      </p>
-    }
   </div>
 }
 
