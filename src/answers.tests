@@ -7,7 +7,7 @@ import ./main { play }
 import ./people
 import ./people { invited }
 import ./rule_page
-import ./samples { answer, post_sample }
+import ./samples { answer, post_sample, sample_rule }
 import ./rounds
 
 with scenarios
@@ -254,5 +254,19 @@ test "readers mark unclear words, and the results say who marked which" with tes
     expect tab.attribute(css("mark", text: "30"), "style")?.contains("75%") == true
     expect tess.send(Server.answers.mark(WordRef { rule_id: id, round: 1, word: 0 }, true)) fails e
       and e.message.contains("has closed")
+  })
+}
+
+test "only words that can be seen are offered for marking" with test_tabs {
+  play(() => {
+    var rule = sample_rule()
+    rule.proposal.wording = "\u{a0}Report \u{200b} it."
+    id = signed_in("admin").send(Server.rounds.post(rule))
+    tab = invited("bo").0.open_tab("/rules/{id}")
+    tab.click("Mark unclear words")
+    expect tab.texts(css(".word")) == ["Report", "it."]
+    tab.click("it.")
+    tab.click("Done marking")
+    expect tab.texts(css("mark")) == ["it."]
   })
 }
