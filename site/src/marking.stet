@@ -12,11 +12,13 @@ pub view MarkableWording(rule_id: Text, round: ShownRound, marked: List<Int>) {
   if @is_marking {
     <blockquote class="wording">
       for i, word in words.split(round.wording) key i {
-        <WordButton
-          at={WordRef { rule_id, round: round.number, word: i }}
-          text={word.text}
-          is_saved_marked={marked.has(i)}
-        />
+        if not word.text.is_blank() {
+          <WordButton
+            at={WordRef { rule_id, round: round.number, word: i }}
+            text={word.text}
+            is_saved_marked={marked.has(i)}
+          />
+        }
         {word.gap}
       }
     </blockquote>
