@@ -3,11 +3,16 @@
 ## Open questions
 The brief is silent on these. Each line says what the app does today.
 
+- **May an analyst change what she intends, and keep the wording?** Yes, unless it was misread. So a rule can be understood as meaning B, though in an earlier round someone read the same wording and case as A, which she then intended. The alternative is to make her reword it.
+- **Which role does a reader count in if it changes after they've answered?** The one that they had at their first answer. So a tester who answers one case, becomes a developer and finishes, still supplies the round's tester. The alternative is to have them start the round again.
 - **May the analyst watch the answers come in?** No. She sees who has answered how many cases, and nothing of what they chose.
 - **Is one person "a whole role"?** Yes. A role is the developers, or the testers, who answered that case. If there was only one, the highlight says so.
-- **Can a misread wording be asked again?** No. Its wrong answers were given under that wording, so it could never count as understood. Changing only spaces, invisible characters or capitals isn't rewording, even from "30days" to "30 days".
-- **A later round often repeats a case whose intended outcome has been shown. Does it still count?** Yes, but the editor warns the analyst, and while a round is open the rule's earlier results are put away from everyone but her.
-- **What if the analyst is away, or has left?** An admin can close her round, which then says who closed it, and can hand the rule to another analyst between rounds.
+- **Can a misread wording be asked again?** No. Its wrong answers were given under that wording, so it could never count as understood. Changing only spaces, invisible characters or capitals isn't rewording, even from "30days" to "30 days". That also refuses a fix that only indents a clause, or capitalizes a defined term. Any other change is enough, even a full stop or a curled apostrophe, and the same wording can be posted as a new rule.
+- **A later round often repeats a case whose intended outcome has been shown. Does it still count?** Yes, so readers can pass it from memory. The editor warns the analyst of each case that any of the rule's rounds has asked, and while a round is open the rule's earlier results are put away from everyone but her. The alternative is to require new cases.
+- **What if the analyst is away, or has left?** An admin can close her round, which then says who closed it, and can hand the rule to another analyst between rounds. Nothing reminds the admin to.
+- **Is an admin trusted?** Yes. One who posts a rule can invite two addresses of her own, as a developer and a tester, and pass it by herself.
+- **May two people have the same name?** Yes, and anyone can change theirs. Results show only names, so one reader can pass for another.
+- **Do analysts share browsers?** It's assumed that they don't. A half-written round, with its intended outcomes, stays in the browser's storage after she signs out, though no other account's page shows it. The alternative is to erase it then.
 
 ## Rules that must always hold
 

@@ -14,10 +14,10 @@ NOTES.md has the rules. In src/, start with state.stet (the data), access.stet (
 The proofs are about the server. They trust Stet's store and its sign-in, and say nothing of a call that panics.
 
 - **Understanding.** The first screen is sent every rule once, with the wording and status of its last round. That status is "understood" exactly when the round has closed, a developer and a tester answered every case in it, and every answer in it matches the analyst's. A round closes as misread exactly when one of its answers doesn't match.
-- **The findings.** A closed round's results have its own verdict and intended outcomes, and each case has all of that round's choices and notes for it, and no others. A case is called split exactly when two of its answers differ, and highlighted exactly when all of a role's agree on something that wasn't intended. The order of the names, and adding up the marked words, are only tested.
+- **The findings.** A closed round's results have its own verdict and intended outcomes, and each case has all of that round's choices and notes for it, and no others. A case is called split exactly when two of its answers differ, and highlighted exactly when all of a role's agree on something that wasn't intended. Answers are compared by their position in the case. That no two of a case's choices look alike is only tested, as are the order of the names and adding up the marked words.
 - **Secrets.** Of an open round's secrets, a person is sent who has answered how many cases, their own sheet, and the intended outcomes if they opened it. Whatever else those secrets are, the list of rules and a rule's screen get the same reply or refusal (src/privacy.stet). So too for earlier results, while they're put away. No route can look inside a private row, except through the functions that src/main.stet lists. Whether a choice or a Close is accepted doesn't depend on a secret, and a Close that's refused hasn't looked at the verdict. That the other routes give nothing away is only tested, and how long a reply takes isn't checked at all.
-- **What's sent is what's saved.** A round is saved with the wording, cases and intended outcomes that were posted. A choice, a note or a mark is saved as it was made, and changes no other choice, note or mark. A choice, a Close and those two screens are refused only for a missing right, something that isn't there, or a round that has closed.
-- **No route can** change an opened round or its intended outcomes, change an answer after its round has closed, answer for someone else, in a second role or in one's own round, open a round of someone else's rule or a second one at once, close a round twice or as anyone but the rule's analyst or an admin, or ask a misread wording again. Which wordings count as the same is only tested. These are also checked on every change.
+- **What's sent is what's saved.** A round is saved with the wording, cases and intended outcomes that were posted. A choice or a mark is saved as it was made. No choice, note or mark changes any other. That a note has the text that was typed is only tested. A choice, a Close and those two screens are refused only for a missing right, something that isn't there, or a round that has closed.
+- **No route can** change an opened round or its intended outcomes, change an answer after its round has closed, answer for someone else or in one's own round, count a reader in any role but the one that they had at their first answer, open a round of someone else's rule or a second one at once, close a round twice or as anyone but the rule's analyst or an admin, or ask a misread wording again. Which wordings count as the same is only tested. These are also checked on every change.
 - **The rows fit together** (src/soundness.stet). A rule's rounds run from 1 to its latest, every intended outcome and answer is one that its case offers, and a closed round is "understood" just if its answers say so. Most of the proofs above rest on this. It's proved of every route, and rows that another build saved are checked when the server starts.
 
 ## What's only tested
@@ -27,7 +27,7 @@ The proofs are about the server. They trust Stet's store and its sign-in, and sa
 - Calls that race one another, lost replies, stale screens, crashes and failing disks. The gate tries about a dozen orders of each race, and `stet test FILE --for 1m` tries thousands.
 - Everything on the page, including that it draws what it's sent.
 
-Nothing stops readers from comparing notes outside the app, or an admin from giving themselves a second account.
+"Understood" is proved of the last round's answers alone. NOTES.md's open questions list the ways in which a rule can still pass without being read alike, and nothing stops readers from comparing notes outside the app.
 
 ## Stet's parts that aren't used
 - extra/sortable, since the order of a few cases has no bearing on the result.
