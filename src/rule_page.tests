@@ -1,4 +1,5 @@
 // A rule's life over several rounds.
+import random
 import tasks
 import test_tabs { css }
 import server/scenarios { TestClient, becomes_true, wait }
@@ -148,10 +149,8 @@ test "the warning about a repeated case stays if she only adds a space to it" wi
 
 const situations: List<Situation> = ["From round 1.", "From round 2.", "Never asked."]
 
-type Retyping { situation: Int where 0 <= it < 3, changes: List<u8> }
-
-test "just the cases that any earlier round asked get a warning" (typed: [Retyping; 4])
-    with test_tabs {
+// Setting the scene takes most of the time, so one scene tries each situation in each row.
+test "just the cases that any earlier round asked get a warning" with test_tabs {
   set_time_limit(2m)
   play(() => {
     ann = signed_in("admin")
@@ -165,10 +164,15 @@ test "just the cases that any earlier round asked get a warning" (typed: [Retypi
 
     tab = ann.open_tab("/rules/{id}/reword")
     tab.click("Add a case")
-    for i, it in typed {
-      tab.type("Situation in case {i + 1}", retyped(situations[it.situation], it.changes))
-      warnings = tab.count(css("[aria-label='Case {i + 1}'] .repeated"))
-      expect warnings == Int(it.situation < 2)
+    var rng = random.new(1)
+    for row in 1..=4 {
+      for i, situation in situations {
+        for changed in [0, 3, 20] {
+          changes = List.filled_by(changed, _ => u8(rng.below(256)))
+          tab.type("Situation in case {row}", retyped(situation, changes))
+          expect tab.count(css("[aria-label='Case {row}'] .repeated")) == Int(i < 2)
+        }
+      }
     }
   })
 }
