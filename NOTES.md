@@ -4,15 +4,9 @@
 The brief is silent on these. Each line says what the app does today.
 
 - **May an analyst change what she intends, and keep the wording?** Yes, unless it was misread. So a rule can be understood as meaning B, though in an earlier round someone read the same wording and case as A, which she then intended. The alternative is to make her reword it.
-- **Which role does a reader count in if it changes after they've answered?** The one that they had at their first answer. So a tester who answers one case, becomes a developer and finishes, still supplies the round's tester. The alternative is to have them start the round again.
-- **May the analyst watch the answers come in?** No. She sees who has answered how many cases, and nothing of what they chose.
-- **Is one person "a whole role"?** Yes. A role is the developers, or the testers, who answered that case. If there was only one, the highlight says so.
 - **Can a misread wording be asked again?** No. Its wrong answers were given under that wording, so it could never count as understood. Changing only spaces, invisible characters or capitals isn't rewording, even from "30days" to "30 days". That also refuses a fix that only indents a clause, or capitalizes a defined term. Any other change is enough, even a full stop or a curled apostrophe, and the same wording can be posted as a new rule.
 - **A later round often repeats a case whose intended outcome has been shown. Does it still count?** Yes, so readers can pass it from memory. The editor warns the analyst of each case that any of the rule's rounds has asked, and while a round is open the rule's earlier results are put away from everyone but her. The alternative is to require new cases.
 - **What if the analyst is away, or has left?** An admin can close her round, which then says who closed it, and can hand the rule to another analyst between rounds. Nothing reminds the admin to.
-- **Is an admin trusted?** Yes. One who posts a rule can invite two addresses of her own, as a developer and a tester, and pass it by herself.
-- **May two people have the same name?** Yes, and anyone can change theirs. Results show only names, so one reader can pass for another.
-- **Do analysts share browsers?** It's assumed that they don't. A half-written round, with its intended outcomes, stays in the browser's storage after she signs out, though no other account's page shows it. The alternative is to erase it then.
 
 ## Rules that must always hold
 
@@ -47,11 +41,15 @@ The brief is silent on these. Each line says what the app does today.
 ## Other rules that a user would notice
 - Every case also offers "The wording doesn't say". That's an answer, and it never matches the analyst's. She can't list it as an outcome of her own.
 - A choice is saved as soon as it's made, and can be changed until the round closes.
-- Results show who chose what, by name.
+- A reader whose role changes after their first answer still counts in the role that they had then. So a tester who answers one case, becomes a developer and finishes, is the round's tester.
+- While a round is open, the analyst sees who has answered how many cases, and nothing of what they chose.
+- Results show who chose what, by name. Two people may have the same name, and anyone can change theirs.
+- One person can be "a whole role". A role is the developers, or the testers, who answered that case, and if there was only one, the highlight says so.
 - A round has 1 to 12 cases, and a case has 2 to 6 outcomes, which have to differ by more than capitals, invisible characters or the width of a gap.
 - Opening another round takes away "understood", which that round then has to earn.
 - No rule is ever deleted. One with no open round can be archived, which takes it out of the counts, and it has to be restored before it's reworded.
-- A half-written round is kept on the analyst's device, and not on the server.
+- A half-written round is kept on the analyst's device, and not on the server. It stays in the browser's storage after she signs out, with its intended outcomes, though no other account's page shows it. So analysts shouldn't share browsers.
+- Admins are trusted. Nothing stops one from inviting two addresses of her own, as a developer and a tester, and passing her own rule.
 - Nobody is mailed when a round opens or closes. The first screen lists what's waiting for each person.
 - The answers of someone who has been disabled, or given another role, still count.
 - A new build doesn't start if the saved rows contradict one another, as when a round is "understood" and its answers say otherwise. Its log says "the rows fit together" was broken.
