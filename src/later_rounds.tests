@@ -1,0 +1,114 @@
+// What a rule's earlier rounds let its analyst ask next.
+import test_tabs { css }
+import server/scenarios { TestClient }
+import ../share/questions { Heading, Outcome, Situation, Wording }
+import ../share/reading { Status }
+import ./main { play }
+import ./people { invited }
+import ./proposals { NewRule, Proposal, ProposedCase, ProposedOutcome }
+import ./rounds
+import ./rule_page
+import ./samples { answer }
+
+with scenarios
+
+const within_30_days: Wording = "The insured's claim must be reported within 30 days."
+const by_day_30: Wording = "The insured's claim must be reported by the 30th day after the loss."
+
+const march: Situation = "Lost on 1 March, reported on 31 March."
+const may: Situation = "Lost on 1 May, reported on 2 June."
+const july: Situation = "Lost on 1 July, reported on 9 July."
+
+const no_new_case =
+  "Readers have seen the answer to every case. Add a new case, or change the details of one."
+
+fn case(situation: Situation, texts: List<Outcome>, intended: Int) -> ProposedCase {
+  outcomes = List.filled_by(texts.size, id => ProposedOutcome { id, text: texts[id] })
+  ProposedCase { id: 0, situation, outcomes, intended }
+}
+
+fn accept(situation: Situation) -> ProposedCase { case(situation, ["Accept it", "Reject it"], 0) }
+fn reject(situation: Situation) -> ProposedCase { case(situation, ["Accept it", "Reject it"], 1) }
+
+// Ann's rule, and its two readers.
+data Team { ann: TestClient, dev: TestClient, tess: TestClient, id: Text }
+
+fn post(wording: Wording, cases: List<ProposedCase>) -> Team {
+  (ann, _) = invited("ann", :analyst)
+  rule = NewRule { heading: Heading { title: "Notice" }, proposal: Proposal { wording, cases } }
+  id = ann.send(Server.rounds.post(rule))
+  Team { ann, dev: invited("dev", :developer).0, tess: invited("tess").0, id }
+}
+
+fn Team.statuses(self) -> List<Status> { @ann.send(Server.rule_page.show(@id, none)).statuses }
+
+// Closes the open round, once the readers have answered it like this.
+fn Team.close(self, by_dev: Str = "", by_tess: Str = "") {
+  round = @statuses().size
+  answer(@dev, @id, by_dev, round: round)
+  answer(@tess, @id, by_tess, round: round)
+  @ann.send(Server.rounds.close(@id, round))
+}
+
+// Returns why the next round was refused, or none if it opened.
+fn Team.ask(self, wording: Wording, cases: List<ProposedCase>) -> Text? {
+  rewording = Server.rounds.reword(@id, @statuses().size, Proposal { wording, cases })
+  @ann.send(rewording) catch e { return e.message }
+  none
+}
+
+// ## A new case
+
+test "a rule can't pass on cases whose answers have all been shown" {
+  play(() => {
+    team = post(within_30_days, [accept(march)])
+    team.close(by_dev: "b")
+    expect team.ask(by_day_30, [accept(march)]) == no_new_case
+    expect team.ask(by_day_30, [accept("LOST ON 1 MARCH,  REPORTED ON 31 MARCH.")]) == no_new_case
+    expect team.statuses() == [:misread]
+    expect team.ask(by_day_30, [accept(march), reject(may)]) is none
+    team.close(by_dev: "ab", by_tess: "ab")
+    expect team.statuses() == [:misread, :understood]
+  })
+}
+
+test "a case isn't new if any round asked it, even one that nobody answered" {
+  play(() => {
+    team = post(within_30_days, [accept(march)])
+    team.close()
+    expect team.ask(within_30_days, [reject(may)]) is none
+    team.close()
+    expect team.ask(within_30_days, [reject(may), accept(march)]) == no_new_case
+    expect team.ask(within_30_days, [reject(march), accept(july)]) is none
+  })
+}
+
+test "a repeated case still counts beside a new one" {
+  play(() => {
+    team = post(within_30_days, [accept(march)])
+    team.close()
+    expect team.ask(within_30_days, [accept(march), reject(may)]) is none
+    team.close(by_dev: "bb", by_tess: "ab")
+    expect team.statuses() == [:too_few_answers, :misread]
+  })
+}
+
+test "the editor says that a new case is needed, for as long as there's none" with test_tabs {
+  play(() => {
+    team = post(within_30_days, [accept(march), reject(may)])
+    team.close()
+    tab = team.ann.open_tab("/rules/{team.id}/reword")
+    expect tab.is_visible(no_new_case)
+    tab.click("Add a case")
+    expect tab.is_visible(no_new_case)
+    tab.type("Situation in case 3", july)
+    expect not tab.is_visible(no_new_case) and tab.count(css(".repeated")) == 2
+    tab.click("Remove case 3")
+    tab.click("Open round 2")
+    expect tab.is_visible(no_new_case) and team.statuses() == [:too_few_answers]
+
+    tab.type("Situation in case 1", july)
+    tab.click("Open round 2")
+    expect tab.texts(css(".situation")) == [july, may]
+  })
+}
