@@ -6,7 +6,7 @@ import ./account { joined, signed_in }
 import ./answers { CaseRef, WordRef }
 import ./main { play }
 import ./people { invited }
-import ./samples { answer, post_sample, reword, sample_rule }
+import ./samples { answer, later_round, post_sample, reword, sample_rule }
 import ./rounds
 import ./rule_page
 import ./rulebook
@@ -149,12 +149,12 @@ test "a rule's former analyst can't tell what her successor intends" with scenar
       (admin, id) = (signed_in("admin"), post_sample(ann))
       ann.send(Server.rounds.close(id, 1))
       admin.send(Server.upkeep.hand_over(id, amy_id))
-      var other = sample_rule().proposal
+      var other = later_round(2)
       other.cases[0].intended = 1
       _ = worlds.secretly_either(
         owner: amy,
         outsiders: [ann, admin],
-        () => amy.post_call(Server.rounds.reword(id, 1, sample_rule().proposal)),
+        () => amy.post_call(Server.rounds.reword(id, 1, later_round(2))),
         () => amy.post_call(Server.rounds.reword(id, 1, other)),
       )
       for number in 1..=2 { _ = ann.send(Server.rule_page.show(id, number)) }
@@ -182,7 +182,9 @@ fn ask_twice(analyst: TestClient, intended: Int = 0) -> Reply {
   rule.proposal.cases[0].intended = intended
   id = analyst.send(Server.rounds.post(rule))
   analyst.send(Server.rounds.close(id, 1))
-  analyst.post_call(Server.rounds.reword(id, 1, rule.proposal))
+  var again = later_round(2)
+  again.cases[0].intended = intended
+  analyst.post_call(Server.rounds.reword(id, 1, again))
 }
 
 // Each of these lists what a role may use after `except`, so a route that's added later is refused.

@@ -9,12 +9,12 @@ import ./answers { CaseRef, WordRef }
 import ./main { play }
 import ./people
 import ./people { invited }
-import ./proposals { Proposal }
+import ./proposals { NewRule, Proposal }
 import ./rounds
 import ./rule_page
 import ./rule_page { RulePage }
 import ./rulebook
-import ./samples { answer, post_sample, sample_rule }
+import ./samples { answer, sample_rule }
 import ./upkeep
 
 table Person | first_role: Role {
@@ -39,17 +39,39 @@ table Draft | wording: Str                         | meaning: Int | intended: St
   reworded  | "Report a loss within 30 work days." | 1            | "bbc"
 }
 
+// There's a letter for each case's situation, and a capital is the same one, retyped.
+table Cases | situations: Str {
+  first     | "pqr"
+  shuffled  | "QPR"
+  last_new  | "pqs"
+  first_new | "tqr"
+  mixed     | "spr"
+  all_new   | "uvw"
+}
+
+fn Cases.situation(self, case: Int) -> u8 { @situations.lower_ascii()[case] }
+
+fn proposal(draft: Draft, cases: Cases) -> Proposal {
+  var written = Proposal { ..sample_rule().proposal, wording: draft.wording }
+  for case, letter in cases.situations.bytes {
+    written.cases[case].situation = "Loss {Char(letter)}."
+    written.cases[case].intended = Int(draft.intended[case] - 'a')
+  }
+
+  written
+}
+
 // Steps by one person are often refused, so `hold_round` is there to get to later rounds.
 type Step =
   | answer(Person, Letters)
   | mark(Person)
   | explain(Person)
   | close(Person)
-  | reword(Person, Draft)
+  | reword(Person, Draft, Cases)
   | set_archived(Person, Bool)
   | hand_over(Person)
   | set_role(Person, Role)
-  | hold_round(Letters, Letters, Draft)
+  | hold_round(Letters, Letters, Draft, Cases)
   | crash
 
 type Steps = List<Step> where it.size <= 10
@@ -58,6 +80,7 @@ data ModelSheet { role: ReaderRole, letters: List<u8> }
 
 data ModelRound {
   draft: Draft,
+  cases: Cases,
   opened_by: Person,
   sheets: Map<Person, ModelSheet> = Map(),
   is_open: Bool = true,
@@ -79,7 +102,7 @@ data Model {
   roles: List<Role> = Person.all.map(it => it.first_role),
   analyst: Person = :ann,
   is_archived: Bool = false,
-  rounds: List<ModelRound> = [ModelRound { draft: :original, opened_by: :ann }],
+  rounds: List<ModelRound> = [ModelRound { draft: :original, cases: :first, opened_by: :ann }],
 }
 
 fn Model.is_open(self) -> Bool { @rounds[@rounds.size - 1].is_open }
@@ -96,6 +119,27 @@ fn Model.reader_role(self, person: Person) -> ReaderRole? {
     :tester => :tester
     else => none
   }
+}
+
+// Returns what the analyst is told, if the earlier rounds rule this one out.
+fn Model.objection(self, draft: Draft, cases: Cases) -> Text? {
+  for i, round in @rounds {
+    if round.draft.meaning == draft.meaning and round.status() is :misread {
+      return "This wording was misread in round {i + 1}. Reword it before you ask again."
+    }
+  }
+
+  for case in 0..3 {
+    if not @rounds.any(it => it.cases.situations.lower_ascii().has(cases.situation(case))) {
+      return none
+    }
+  }
+
+  "Readers have seen the answer to every case. Add a new case, or change the details of one."
+}
+
+fn Model.may_reword(self, person: Person) -> Bool {
+  not @is_open() and not @is_archived and @is_in_charge(person)
 }
 
 // Returns whether the step is allowed.
@@ -121,13 +165,9 @@ fn Model.take_step(edit self, step: Step) -> Bool {
 
       @rounds[last].is_open = false
     }
-    :reword(person, draft) => {
-      if @is_open() or @is_archived or not @is_in_charge(person) { return false }
-      if @rounds.any(it => it.draft.meaning == draft.meaning and it.status() is :misread) {
-        return false
-      }
-
-      @rounds.push(ModelRound { draft, opened_by: person })
+    :reword(person, draft, cases) => {
+      if not @may_reword(person) or @objection(draft, cases) is not none { return false }
+      @rounds.push(ModelRound { draft, cases, opened_by: person })
     }
     :set_archived(person, is_archived) => {
       if @is_open() or not @is_in_charge(person) { return false }
@@ -138,7 +178,7 @@ fn Model.take_step(edit self, step: Step) -> Bool {
       @analyst = person
     }
     :set_role(person, role) => @roles[Int(person)] = role
-    :hold_round(_, _, _) | :crash => {}
+    :hold_round(_, _, _, _) | :crash => {}
   }
 
   true
@@ -214,16 +254,13 @@ fn Team.take_step(self, step: Step, latest: Int) {
       _ = @client(person).send(Server.answers.explain(at, Edit.of("", "")))
     }
     :close(person) => @client(person).send(Server.rounds.close(@rule_id, latest))
-    :reword(person, draft) => {
-      var proposal = Proposal { ..sample_rule().proposal, wording: draft.wording }
-      proposal.cases[0].intended = Int(draft.intended[0] - 'a')
-      @client(person).send(Server.rounds.reword(@rule_id, latest, proposal))
-    }
+    :reword(person, draft, cases) =>
+      @client(person).send(Server.rounds.reword(@rule_id, latest, proposal(draft, cases)))
     :set_archived(person, is_archived) =>
       @client(person).send(Server.upkeep.set_archived(@rule_id, is_archived))
     :hand_over(person) => @admin.send(Server.upkeep.hand_over(@rule_id, @people[Int(person)].1))
     :set_role(person, role) => @admin.send(Server.people.set_role(@people[Int(person)].1, role))
-    :hold_round(_, _, _) => {}
+    :hold_round(_, _, _, _) => {}
     :crash => {
       kill()
       start([])
@@ -256,20 +293,26 @@ fn Team.expect_to_see(self, model: Model) {
 }
 
 fn spelled_out(step: Step, analyst: Person) -> List<Step> {
-  :hold_round(by_dev, by_tess, next) = step else return [step]
-  [:answer(:dev, by_dev), :answer(:tess, by_tess), :close(analyst), :reword(analyst, next)]
+  :hold_round(by_dev, by_tess, draft, cases) = step else return [step]
+  [:answer(:dev, by_dev), :answer(:tess, by_tess), :close(analyst), :reword(analyst, draft, cases)]
 }
 
 fn compare(steps: [Step]) {
   play(() => {
     people = Person.all.map(person => invited(person.name, person.first_role))
-    team = Team { admin: signed_in("admin"), rule_id: post_sample(people[0].0), people }
+    rule = NewRule { ..sample_rule(), proposal: proposal(:original, :first) }
+    rule_id = people[0].0.send(Server.rounds.post(rule))
+    team = Team { admin: signed_in("admin"), rule_id, people }
     var model = Model {}
     for whole_step in steps {
       for step in spelled_out(whole_step, model.analyst) {
         latest = model.rounds.size
         if model.take_step(step) {
           team.take_step(step, latest)
+        } else if step is :reword(person, draft, cases) and model.may_reword(person) {
+          expect team.take_step(step, latest) fails e
+            and e.kind is :invalid
+            and e.message == model.objection(draft, cases)
         } else {
           expect team.take_step(step, latest) fails e and e.kind is :forbidden | :invalid
         }
@@ -288,7 +331,7 @@ test "the server allows, refuses and shows just what a plain model does" (steps:
 
 test "the model agrees through a handover, changes of role and a crash" with scenarios {
   compare([
-    :hold_round(:abc, :abc, :retyped),
+    :hold_round(:abc, :abc, :retyped, :first_new),
     :answer(:dev, :begun),
     :set_role(:dev, :tester),
     :set_role(:ann, :developer),
@@ -298,8 +341,9 @@ test "the model agrees through a handover, changes of role and a crash" with sce
     :close(:ann),
     :close(:amy),
     :hand_over(:amy),
-    :reword(:amy, :original),
-    :reword(:amy, :reworded),
+    :reword(:amy, :original, :all_new),
+    :reword(:amy, :reworded, :shuffled),
+    :reword(:amy, :reworded, :last_new),
     :answer(:ann, :bbc),
     :answer(:dev, :bbc),
     :close(:amy),

@@ -66,3 +66,14 @@ spec fn State.has_only_matches(self, key: RoundKey) -> Bool {
     }
   }
 }
+
+// Whether any of the rule's rounds, answered or not, has a case whose situation has this key.
+pub spec fn State.has_asked(self, id: Str, situation: Str) -> Bool {
+  any number: Int {
+    @rounds.row((id, number)) is some(round) and round.asks(situation)
+  }
+}
+
+spec fn Round.asks(self, situation: Str) -> Bool {
+  any case in @cases { likeness.key(case.situation) == situation }
+}

@@ -8,7 +8,7 @@ import ./main { play }
 import ./people { invited }
 import ./rounds
 import ./rule_page
-import ./samples { answer, post_sample, sample_rule }
+import ./samples { answer, later_round, post_sample }
 
 with scenarios
 
@@ -60,7 +60,7 @@ test "each of a rule's rounds shows its own answers and intended outcomes" {
     ann.send(Server.rounds.close(id, 1))
     first = results(ann, id)
 
-    var proposal = sample_rule().proposal
+    var proposal = later_round(2)
     (proposal.wording, proposal.cases[0].intended) = ("New.", 1)
     ann.send(Server.rounds.reword(id, 1, proposal))
     answer(dev, id, "bb-", round: 2)

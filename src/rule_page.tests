@@ -9,7 +9,7 @@ import ./main { play }
 import ./people { invited }
 import ./results { hold_split_round }
 import ./rounds
-import ./samples { answer, post_sample, retyped, reword, sample_rule }
+import ./samples { answer, later_round, post_sample, retyped, reword, sample_rule }
 
 with scenarios
 
@@ -74,7 +74,7 @@ test "of two rewordings at once, one opens a round, which a stale Close leaves o
     (ann, _) = invited("ann", :analyst)
     id = post_sample(ann)
     ann.send(Server.rounds.close(id, 1))
-    rewording = Server.rounds.reword(id, 1, sample_rule().proposal)
+    rewording = Server.rounds.reword(id, 1, later_round(2))
     replies = tasks.map_index(2, _ => ann.post_call(rewording))
     expect replies.count(reply => reply.contains("Another round has been opened meanwhile.")) == 1
     expect ann.send(Server.rounds.close(id, 1)) fails e

@@ -30,9 +30,17 @@ pub fn post_sample(analyst: TestClient, title: Title = "Late notice") -> Text {
   analyst.send(Server.rounds.post(sample_rule(title)))
 }
 
-// Opens the round that follows `after`, with the same cases.
+// The sample's cases for a later round. The last has new details, since every round needs a new
+// case.
+pub fn later_round(number: Int) -> Proposal {
+  var proposal = sample_rule().proposal
+  proposal.cases[2].situation = "A leak is found on day {40 + number}."
+  proposal
+}
+
+// Opens the round that follows `after`.
 pub fn reword(analyst: TestClient, id: Str, after: Int, wording: Wording) {
-  analyst.send(Server.rounds.reword(id, after, Proposal { ..sample_rule().proposal, wording }))
+  analyst.send(Server.rounds.reword(id, after, Proposal { ..later_round(after + 1), wording }))
 }
 
 // There's a letter for each case: "a" is the first outcome, "?" is "the wording doesn't say", and

@@ -1,6 +1,7 @@
 // What the server saves, and the rules that it follows. Rows are held in memory, and each change is
 // synced to a log on disk before the reply is sent.
 part on_record
+part precedents
 part proofs/state
 part soundness
 part standing
@@ -137,6 +138,14 @@ pub State is saved_state.Stored {
 
     kept_rewording = tx.keeps_rule("a wording that was misread is never asked again", is_reworded)
     proved require kept_rewording
+
+    // This isn't an invariant, since older builds saved rounds that break it.
+    asks_anew = rounds.all_changes(before.rounds, ((id, _), _, new_round) => {
+      new_round is some(round) and before.has_new_case(id, round.cases)
+    })
+
+    kept_new_cases = tx.keeps_rule("a round asks a situation that its rule hasn't", asks_anew)
+    proved require kept_new_cases
 
     kept_readers = tx.keeps_rule(
       "developers and testers answer for themselves, in one role, and not in their own round",

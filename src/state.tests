@@ -1,6 +1,7 @@
 // These tests break each rule in `State.rules` on purpose. The mutations never do, so nothing else
 // would notice if a rule were weakened or removed. The same works for a rule that you add.
 
+import ../share/questions { Situation }
 import ../share/reading { ReaderRole }
 import ./samples { retyped }
 
@@ -20,12 +21,12 @@ fn answer(edit db: State, reader_id: Str, role: ReaderRole, outcome: Int, round:
 
 fn open_round(edit db: State, id: Str, number: Int, analyst_id: Str, wording: Wording = "Pay it.") {
   db.rulebook.put(id, Rule { heading: Heading { title: "Rule" }, analyst_id, latest_round: number })
-  db.rounds.put((id, number), round_by(analyst_id, wording))
+  db.rounds.put((id, number), round_by(analyst_id, wording, situations: ["Case {number}"]))
   db.intentions.put((id, number), intending(analyst_id, 0))
 }
 
-fn round_by(analyst_id: Str, wording: Wording) -> Round {
-  cases: List<Case> = [Case { situation: "A case", outcomes: ["Yes", "No"] }]
+fn round_by(analyst_id: Str, wording: Wording, situations: List<Situation> = ["New"]) -> Round {
+  cases = situations.map(situation => Case { situation, outcomes: ["Yes", "No"] })
   Round { wording, cases, analyst_id, opened_at: Moment.epoch() }
 }
 
@@ -193,6 +194,16 @@ test "a wording that was misread is never asked again" {
     db => open_round(edit db, "r", 2, "ann", wording: "No."),
     from: misread,
   )
+}
+
+test "a round asks a situation that its rule hasn't" {
+  expect may_reword_and(db => db.rounds.put(("r", 2), round_by("ann", "No.", situations: ["New"])))
+  expect not may_reword_and(db => {
+    db.rounds.put(("r", 2), round_by("ann", "No.", situations: [each("Case 1", "CASE  1")]))
+  })
+
+  // Another rule may ask what this one has.
+  expect is_allowed("ann", :analyst, db => open_round(edit db, "s", 1, "ann"))
 }
 
 test "a rule can't go back to an earlier round" {
