@@ -5,6 +5,10 @@ pub const max_cases = 12
 pub const min_outcomes = 2
 pub const max_outcomes = 6
 
+// The editor says this of a round that the server would refuse with it.
+pub const no_new_case_text =
+  "Readers have seen the answer to every case. Add a new case, or change the details of one."
+
 pub type Title = Text
   where not it.is_blank() and it.char_count() <= 100, "Enter a title of up to 100 characters."
 

@@ -43,11 +43,6 @@ pub fn round(db: State, _viewer: Viewer, key: RoundKey) -> Round {
   db.rounds.get(key) else fail calls.not_found("There's no such round.")
 }
 
-pub fn rounds_of(db: State, viewer: Viewer, id: Str) -> List<Round> {
-  _ = rule(db, viewer, id)
-  db.rounds.all().under(id).values()
-}
-
 pub fn check_may_post(actor: Viewer) {
   if not actor.role.writes_rules() { fail calls.forbidden("Only an analyst can post a rule.") }
 }

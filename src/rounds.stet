@@ -3,6 +3,7 @@
 import calls
 import server/backend { Tx }
 import server/private_rows { Private }
+import ../share/questions { no_new_case_text }
 import ../share/roles
 import ./access
 import ./proposals { NewRule, Proposal }
@@ -85,6 +86,7 @@ fn open_round(edit db: State, tx: Tx, key: RoundKey, proposal: Proposal) {
   }
 
   (cases, intents) = proposal.split()
+  if not db.has_new_case(key.0, cases) { fail calls.invalid(no_new_case_text) }
   round = Round { wording: proposal.wording, cases, analyst_id: tx.user_id, opened_at: tx.now }
   db.rounds.insert(key, round)
   db.intentions.insert(key, Private(tx.user_id, intents))

@@ -1,7 +1,6 @@
 // The list of rules, and what each is waiting for from the person who's looking.
 import fields
 import server/backend { User }
-import ../share/likeness
 import ../share/reading { ReaderRole, Status }
 import ../share/roles
 import ./access
@@ -105,8 +104,8 @@ export query areas(user: User, db: State) -> List<Text> {
 
 // The `likeness.key` of every situation that any of a rule's rounds has asked about.
 export query asked_situations(user: User, db: State, id: Text) -> List<Text> {
-  rounds = access.rounds_of(db, access.viewer(user), id)
-  Set.of(rounds.flat_map(round => round.cases.map(case => likeness.key(case.situation)))).keys()
+  _ = access.rule(db, access.viewer(user), id)
+  db.asked_situations(id).keys()
 }
 
 fn listed(db: State, key: RoundKey, rule: Rule, round: Round) -> ListedRule {

@@ -4,7 +4,7 @@ import editing { Draft }
 import router
 import widgets/toasts
 import ../../share/likeness
-import ../../share/questions { Case, Intent, max_outcomes }
+import ../../share/questions { Case, Intent, max_outcomes, no_new_case_text }
 import ../../src/proposals { Proposal, ProposedCase, ProposedOutcome }
 import ../../src/results { CaseResult, Results }
 import ../../src/rounds
@@ -49,6 +49,10 @@ view RewordForm(id: Text, last: ShownRound, results: Results, asked: List<Text>)
     Draft<Proposal>.blank().preset((edit new) => new.set(as_proposal(last, results.cases)))
   live next = last.number + 1
   live wording = copy @draft.wording.text()
+  live has_new_case = @draft.cases.any(case => {
+    situation = case.situation.text()
+    not situation.is_blank() and not asked.has(likeness.key(situation))
+  })
 
   <form
     class="spread"
@@ -70,6 +74,9 @@ view RewordForm(id: Text, last: ShownRound, results: Results, asked: List<Text>)
       <drafts.Autosave name="round {@next}"/>
     </div>
     <div class="stack">
+      if not @has_new_case {
+        <p class="alert warning" role="status">{no_new_case_text}</p>
+      }
       <CaseList proposal={edit @draft}>
         view history(case_id, situation) {
           if last.cases.get(case_id) is some(case) {
