@@ -112,3 +112,67 @@ test "the editor says that a new case is needed, for as long as there's none" wi
     expect tab.texts(css(".situation")) == [july, may]
   })
 }
+
+// ## One meaning for a wording
+
+fn answered_differently(case: Int, round: Int) -> Text {
+  "Case {case} was answered differently under this wording in round {round}. Reword the rule if you now mean something else."
+}
+
+test "a wording can't come back meaning the opposite of what a reader chose" {
+  play(() => {
+    team = post(within_30_days, [accept(march)])
+    team.close(by_dev: "a")
+    expect team.ask(by_day_30, [reject(may)]) is none
+    team.close()
+    cases: List<ProposedCase> = [accept(july), reject(march)]
+    expect team.ask(within_30_days, cases) == answered_differently(2, 1)
+    expect team.ask(by_day_30, cases) is none
+  })
+}
+
+test "an understood rule keeps its meaning, whatever order its outcomes come in" {
+  play(() => {
+    team = post(within_30_days, [accept(march)])
+    team.close(by_dev: "a", by_tess: "a")
+    expect team.ask(within_30_days, [reject(march)]) == answered_differently(1, 1)
+    expect team.statuses() == [:understood]
+    swapped: List<Outcome> = ["Reject it", "Accept it"]
+    expect team.ask(within_30_days, [case(march, swapped, 0), reject(may)])
+      == answered_differently(1, 1)
+    expect team.ask(within_30_days, [case(march, swapped, 1), reject(may)]) is none
+  })
+}
+
+test "the refusal names the first such case, and the earliest round for that case" {
+  play(() => {
+    team = post(within_30_days, [accept(march), reject(may)])
+    team.close(by_dev: "a-")
+    for other in [july, "Lost at sea."] {
+      expect team.ask(within_30_days, [reject(may), accept(other)]) is none
+      team.close(by_tess: "b-")
+    }
+
+    // Nobody answered the July case.
+    expect team.ask(within_30_days, [reject(july), accept(may), reject(march)])
+      == answered_differently(2, 2)
+  })
+}
+
+test "an analyst may intend something else if what was chosen is no longer offered" {
+  play(() => {
+    team = post(within_30_days, [accept(march)])
+    team.close(by_dev: "a")
+    expect team.ask(within_30_days, [case(march, ["Pay half", "Reject it"], 1), reject(may)])
+      is none
+  })
+}
+
+test "a misread wording is the first thing that the analyst is told of" {
+  play(() => {
+    team = post(within_30_days, [accept(march)])
+    team.close(by_dev: "a", by_tess: "b")
+    expect team.ask(within_30_days, [reject(march)])
+      == "This wording was misread in round 1. Reword it before you ask again."
+  })
+}
