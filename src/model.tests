@@ -9,7 +9,7 @@ import ./answers { CaseRef, WordRef }
 import ./main { play }
 import ./people
 import ./people { invited }
-import ./proposals { NewRule, Proposal }
+import ./proposals { NewRule, Proposal, ProposedOutcome }
 import ./rounds
 import ./rule_page
 import ./rule_page { RulePage }
@@ -39,22 +39,27 @@ table Draft | wording: Str                         | meaning: Int | intended: St
   reworded  | "Report a loss within 30 work days." | 1            | "bbc"
 }
 
-// There's a letter for each case's situation, and a capital is the same one, retyped.
-table Cases | situations: Str {
-  first     | "pqr"
-  shuffled  | "QPR"
-  last_new  | "pqs"
-  first_new | "tqr"
-  mixed     | "spr"
-  all_new   | "uvw"
+// There's a letter for each case's situation, and for each outcome that they all offer. A capital
+// is the same one, retyped.
+table Cases | situations: Str | outcomes: Str {
+  first     | "pqr"           | "xyz"
+  shuffled  | "QPR"           | "XYZ"
+  last_new  | "pqs"           | "xyz"
+  first_new | "tqr"           | "xyz"
+  mixed     | "spr"           | "yxz"
+  replaced  | "pqu"           | "oyz"
+  all_new   | "uvw"           | "xyz"
 }
 
 fn Cases.situation(self, case: Int) -> u8 { @situations.lower_ascii()[case] }
+fn Cases.outcome(self, choice: u8) -> u8 { @outcomes.lower_ascii()[choice - 'a'] }
 
 fn proposal(draft: Draft, cases: Cases) -> Proposal {
   var written = Proposal { ..sample_rule().proposal, wording: draft.wording }
   for case, letter in cases.situations.bytes {
     written.cases[case].situation = "Loss {Char(letter)}."
+    written.cases[case].outcomes =
+      List.filled_by(3, id => ProposedOutcome { id, text: "Pay {Char(cases.outcomes[id])}" })
     written.cases[case].intended = Int(draft.intended[case] - 'a')
   }
 
@@ -98,6 +103,13 @@ fn ModelRound.status(self) -> Status {
   if finishers.has(:developer) and finishers.has(:tester) { :understood } else { :too_few_answers }
 }
 
+// Returns every outcome that a reader chose for this situation.
+fn ModelRound.chosen_for(self, situation: u8) -> List<u8> {
+  case = @cases.situations.lower_ascii().find(situation) else return []
+  given = @sheets.values().map(sheet => sheet.letters[case])
+  given.filter(letter => letter is 'a'..='c').map(letter => @cases.outcome(letter))
+}
+
 data Model {
   roles: List<Role> = Person.all.map(it => it.first_role),
   analyst: Person = :ann,
@@ -126,6 +138,17 @@ fn Model.objection(self, draft: Draft, cases: Cases) -> Text? {
   for i, round in @rounds {
     if round.draft.meaning == draft.meaning and round.status() is :misread {
       return "This wording was misread in round {i + 1}. Reword it before you ask again."
+    }
+  }
+
+  for case in 0..3 {
+    (offered, intended) = (cases.outcomes.lower_ascii(), cases.outcome(draft.intended[case]))
+    for i, round in @rounds {
+      chosen = round.chosen_for(cases.situation(case))
+      if round.draft.meaning == draft.meaning
+          and chosen.any(it => offered.has(it) and it != intended) {
+        return "Case {case + 1} was answered differently under this wording in round {i + 1}. Reword the rule if you now mean something else."
+      }
     }
   }
 
@@ -348,6 +371,11 @@ test "the model agrees through a handover, changes of role and a crash" with sce
     :answer(:dev, :bbc),
     :close(:amy),
   ])
+}
+
+test "the model agrees on what may follow a round that was read as intended" with scenarios {
+  set_time_limit(2m)
+  compare([:hold_round(:abc, :begun, each(Draft.all), each(Cases.all))])
 }
 
 test "the model agrees when a role changes between a doubt and an answer" with scenarios {

@@ -77,3 +77,43 @@ pub spec fn State.has_asked(self, id: Str, situation: Str) -> Bool {
 spec fn Round.asks(self, situation: Str) -> Bool {
   any case in @cases { likeness.key(case.situation) == situation }
 }
+
+// Whether a reader chose this outcome for the round's case at this position. `outcome` is a
+// `likeness.key`.
+spec fn State.was_chosen(self, key: RoundKey, position: Int, case: Case, outcome: Str) -> Bool {
+  any choice, text in case.outcomes {
+    likeness.key(text) == outcome and any reader_id: Text {
+      @sheets.row((key.0, key.1, reader_id)) is some(stored)
+        and unlock(stored).reading.choices.get(position) == some(:outcome(choice))
+    }
+  }
+}
+
+// Whether a reader of this round chose this outcome for this situation. Both are `likeness.key`s.
+spec fn State.has_answer(self, key: RoundKey, situation: Str, outcome: Str) -> Bool {
+  @rounds.row(key) is some(round) and any position, case in round.cases {
+    likeness.key(case.situation) == situation and @was_chosen(key, position, case, outcome)
+  }
+}
+
+spec fn State.has_closed_under(self, key: RoundKey, wording: Str) -> Bool {
+  @closings.row(key) is not none
+    and @rounds.row(key) is some(round)
+    and wording_key(round.wording) == wording_key(wording)
+}
+
+// Whether the case offers what a reader chose for its situation in this earlier round, under the
+// same wording, while something else is intended.
+pub spec fn State.goes_against(
+  self,
+  earlier: RoundKey,
+  wording: Str,
+  case: Case,
+  intent: Intent,
+) -> Bool {
+  intended = case.outcomes.get(intent.outcome) else return false
+  @has_closed_under(earlier, wording) and any offered in case.outcomes {
+    @has_answer(earlier, likeness.key(case.situation), likeness.key(offered))
+      and likeness.key(offered) != likeness.key(intended)
+  }
+}

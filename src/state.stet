@@ -139,13 +139,24 @@ pub State is saved_state.Stored {
     kept_rewording = tx.keeps_rule("a wording that was misread is never asked again", is_reworded)
     proved require kept_rewording
 
-    // This isn't an invariant, since older builds saved rounds that break it.
+    // These two aren't invariants, since older builds saved rounds that break them.
     asks_anew = rounds.all_changes(before.rounds, ((id, _), _, new_round) => {
       new_round is some(round) and before.has_new_case(id, round.cases)
     })
 
     kept_new_cases = tx.keeps_rule("a round asks a situation that its rule hasn't", asks_anew)
     proved require kept_new_cases
+
+    means_the_same = rounds.all_changes(before.rounds, (key, _, new_round) => {
+      round = new_round else return false
+      intents = unlock(intentions.get(key) else return false)
+      intents.size == round.cases.size
+        and before.first_reversal(key.0, round.wording, round.cases, intents) is none
+    })
+
+    kept_meaning =
+      tx.keeps_rule("no round goes against what a reader chose under its wording", means_the_same)
+    proved require kept_meaning
 
     kept_readers = tx.keeps_rule(
       "developers and testers answer for themselves, in one role, and not in their own round",

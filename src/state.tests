@@ -206,6 +206,21 @@ test "a round asks a situation that its rule hasn't" {
   expect is_allowed("ann", :analyst, db => open_round(edit db, "s", 1, "ann"))
 }
 
+test "no round goes against what a reader chose under its wording" {
+  // Dev chose "Yes" for Case 1.
+  (wording, intended) = (each("Pay it.", "PAY it.", "Pay it now."), each(0, 1))
+  is_allowed_now = may_reword_and(db => {
+    db.rounds.put(("r", 2), round_by("ann", wording, situations: ["New", "case 1"]))
+    intents: List<Intent> = [
+      Intent { outcome: 0, reason: "" },
+      Intent { outcome: intended, reason: "" },
+    ]
+    db.intentions.put(("r", 2), Private("ann", intents))
+  })
+
+  expect is_allowed_now == (intended == 0 or wording == "Pay it now.")
+}
+
 test "a rule can't go back to an earlier round" {
   var reworded = closed_sample()
   open_round(edit reworded, "r", 2, "ann")
