@@ -3,7 +3,6 @@
 ## Open questions
 The brief is silent on these. Each line says what the app does today.
 
-- **May an analyst change what she intends, and keep the wording?** Yes, unless it was misread. So a rule can be understood as meaning B, though in an earlier round someone read the same wording and case as A, which she then intended. The alternative is to make her reword it.
 - **Can a misread wording be asked again?** No. Its wrong answers were given under that wording, so it could never count as understood. Changing only spaces, invisible characters or capitals isn't rewording, even from "30days" to "30 days". That also refuses a fix that only indents a clause, or capitalizes a defined term. Any other change is enough, even a full stop or a curled apostrophe, and the same wording can be posted as a new rule.
 - **What if the analyst is away, or has left?** An admin can close her round, which then says who closed it, and can hand the rule to another analyst between rounds. Nothing reminds the admin to.
 
@@ -33,10 +32,11 @@ The brief is silent on these. Each line says what the app does today.
 8. Only a rule's analyst or an admin closes a round. It stays closed, and its verdict never changes.
 9. A wording that was misread is never asked again for that rule.
 10. Every round after the first asks at least one situation that none of its rule's rounds has asked, whether or not anyone answered it.
+11. No round opens with a case that offers what a reader chose for its situation, in any earlier round of the rule with the same wording, while the analyst intends another outcome. An outcome goes by its text, and not its position.
 
 ### Understanding
-11. A rule counts as understood only when its latest round has closed, at least one developer and one tester answered every case in it, and every answer matches the analyst's. That includes the answers of people who didn't finish.
-12. A case is highlighted whenever all the developers, or all the testers, who answered it chose the same thing, and it isn't what the analyst intended.
+12. A rule counts as understood only when its latest round has closed, at least one developer and one tester answered every case in it, and every answer matches the analyst's. That includes the answers of people who didn't finish.
+13. A case is highlighted whenever all the developers, or all the testers, who answered it chose the same thing, and it isn't what the analyst intended.
 
 ## Other rules that a user would notice
 - Every case also offers "The wording doesn't say". That's an answer, and it never matches the analyst's. She can't list it as an outcome of her own.
@@ -47,6 +47,8 @@ The brief is silent on these. Each line says what the app does today.
 - One person can be "a whole role". A role is the developers, or the testers, who answered that case, and if there was only one, the highlight says so.
 - A round has 1 to 12 cases, and a case has 2 to 6 outcomes, which have to differ by more than capitals, invisible characters or the width of a gap.
 - A case may be repeated beside a new one, and it still counts. The editor warns the analyst of each, and tells her when none is new. While a round is open, the rule's earlier results are put away from everyone but her.
+- The analyst may keep the wording and change what she intends for a case that nobody answered under it, or that no longer offers what they chose.
+- A round that breaks several rules is refused for a misread wording first, then for a case that's badly filled in, then for one that was answered differently, and last for having no new case. The refusal names the first case that was answered differently, and the earliest such round for it.
 - Opening another round takes away "understood", which that round then has to earn.
 - No rule is ever deleted. One with no open round can be archived, which takes it out of the counts, and it has to be restored before it's reworded.
 - A half-written round is kept on the analyst's device, and not on the server. It stays in the browser's storage after she signs out, with its intended outcomes, though no other account's page shows it. So analysts shouldn't share browsers.

@@ -146,8 +146,8 @@ pub fn progress(db: State, _viewer: Viewer, key: RoundKey) -> List<Progress> {
 // `sheets` has each reader's id too.
 pub data Revealed { closing: Closing, intents: List<Intent>, sheets: List<(Text, Sheet)> }
 
-// This is the only way to someone else's answers. A later round often asks the same cases, so while
-// one is open, the earlier rounds are put away from all but the rule's analyst.
+// This is the only way to show someone else's answers. A later round often repeats some cases, so
+// while one is open, the earlier rounds are put away from all but the rule's analyst.
 pub fn revealed(db: State, viewer: Viewer, key: RoundKey) -> Revealed? {
   claim (result is not none)
     == (db.closings.row(key) is not none

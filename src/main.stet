@@ -25,6 +25,7 @@ claim never uses private_rows.read_as except [
   access.own_sheet,
   access.progress,
   access.revealed,
+  state.State.first_reversal,
   state.State.verdict_on,
   state.State.rules,
   state.State.invariants,
@@ -36,6 +37,9 @@ claim never uses state.State.verdict_on except [
   state.State.rules,
   state.State.invariants,
 ]
+
+// Earlier answers are only looked up for the analyst who opens the next round, who may see them.
+claim never uses state.State.first_reversal except [rounds.post, rounds.reword, state.State.rules]
 
 fn main() {
   system.private_file_modes()  // so that this machine's other users can't read what it saves

@@ -86,6 +86,12 @@ fn open_round(edit db: State, tx: Tx, key: RoundKey, proposal: Proposal) {
   }
 
   (cases, intents) = proposal.split()
+  if db.first_reversal(key.0, proposal.wording, cases, intents) is some(found) {
+    fail calls.invalid(
+      "Case {found.case + 1} was answered differently under this wording in round {found.round}. Reword the rule if you now mean something else."
+    )
+  }
+
   if not db.has_new_case(key.0, cases) { fail calls.invalid(no_new_case_text) }
   round = Round { wording: proposal.wording, cases, analyst_id: tx.user_id, opened_at: tx.now }
   db.rounds.insert(key, round)
