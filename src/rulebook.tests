@@ -1,11 +1,13 @@
 import test_tabs { css, open_tab }
-import server/scenarios { TestClient, anonymous, wait }
+import server/scenarios { TestClient, anonymous, becomes_true, wait }
 import ../share/questions { Title }
-import ./account { sign_in_by_form }
+import ./account { sign_in_by_form, signed_in }
 import ./main { play }
+import ./people
 import ./people { invited }
 import ./rounds
 import ./samples { answer, post_sample, reword }
+import ./upkeep
 
 test "a new server has no rules, and a sign-out clears every tab" with scenarios, test_tabs {
   play(() => {
@@ -116,4 +118,66 @@ test "each person is shown just what's waiting for them" with scenarios, test_ta
 
 fn tasks_of(person: TestClient) -> List<Text> {
   person.open_tab("/").texts(css(".task h3, .task .step"))
+}
+
+// ## When an analyst leaves
+
+const close_it = "Its analyst has left. Close the round"
+const hand_it_over = "Its analyst has left. Hand it over"
+
+test "an analyst's unfinished rules wait for the admins while she's gone"
+    with scenarios, test_tabs {
+  play(() => {
+    (admin, (ann, ann_id)) = (signed_in("admin"), invited("ann", :analyst))
+    team: List<TestClient> = [ann, invited("dev", :developer).0, invited("tess").0]
+    _ = ask(team, "Open", "", "")
+    _ = ask(team, "Wrong", "b", "", is_closed: true)
+    _ = ask(team, "Agreed", "abc", "abc", is_closed: true)
+    team[0].send(Server.upkeep.set_archived(ask(team, "Shelved", "b", "", is_closed: true), true))
+
+    both: List<Text> = ["Wrong", hand_it_over, "Open", close_it]
+    admin.send(Server.people.set_disabled(ann_id, true))
+    expect tasks_of(admin) == both and tasks_of(invited("bo", :admin).0) == both
+    expect tasks_of(invited("amy", :analyst).0).is_empty()
+    admin.send(Server.people.set_disabled(ann_id, false))
+    expect tasks_of(admin).is_empty()
+    admin.send(Server.people.set_role(ann_id, :tester))
+    expect tasks_of(admin) == both
+  })
+}
+
+test "a rule whose analyst was deleted says so, and waits for an admin" with scenarios, test_tabs {
+  play(() => {
+    (admin, (ann, ann_id)) = (signed_in("admin"), invited("ann", :analyst))
+    id = post_sample(ann)
+    answer(invited("dev", :developer).0, id, "b")
+    ann.send(Server.rounds.close(id, 1))
+    admin.send(Server.people.invite("Ivy", "ivy@example.com", :analyst))
+    ivy = admin.send(Server.people.list()).first_where(it => it.is_invited) else panic("not listed")
+    admin.send(Server.upkeep.hand_over(id, ivy.id))
+    expect tasks_of(admin).is_empty()
+
+    admin.send(Server.people.withdraw(ivy.id))
+    expect admin.open_tab("/").is_visible(css("td", text: "No analyst"))
+    expect admin.open_tab("/rules/{id}").has_text(css("hgroup"), "Claims · No analyst · Round 1")
+    expect tasks_of(admin) == ["Late notice", hand_it_over]
+
+    admin.send(Server.upkeep.hand_over(id, ann_id))
+    expect tasks_of(admin).is_empty()
+    expect tasks_of(ann) == ["Late notice", "Misread in round 1. See where"]
+  })
+}
+
+test "an admin's open screen follows a rule that's left behind" with scenarios, test_tabs {
+  play(() => {
+    (admin, (ann, ann_id)) = (signed_in("admin"), invited("ann", :analyst))
+    id = post_sample(ann)
+    tab = invited("bo", :admin).0.open_tab("/")
+    expect tab.is_visible("Nothing, for now.")
+    admin.send(Server.people.set_disabled(ann_id, true))
+    expect becomes_true(5s, () => tab.texts(css(".task .step")) == [close_it])
+    expect not tab.is_visible("Nothing, for now.")
+    admin.send(Server.rounds.close(id, 1))
+    expect becomes_true(5s, () => tab.texts(css(".task .step")) == [hand_it_over])
+  })
 }
