@@ -1,6 +1,7 @@
 import test_tabs { css, open_tab }
 import server/scenarios { TestClient, anonymous, becomes_true, wait }
 import ../share/questions { Title }
+import ../share/roles { Role }
 import ./account { sign_in_by_form, signed_in }
 import ./main { play }
 import ./people
@@ -179,5 +180,39 @@ test "an admin's open screen follows a rule that's left behind" with scenarios, 
     expect not tab.is_visible("Nothing, for now.")
     admin.send(Server.rounds.close(id, 1))
     expect becomes_true(5s, () => tab.texts(css(".task .step")) == [hand_it_over])
+  })
+}
+
+// Setting the scene takes most of the time, so one scene tries every state of her account.
+test "a rule in any status waits for an admin just when its analyst can't see to it"
+    with scenarios, test_tabs {
+  set_time_limit(2m)
+  play(() => {
+    (team, admin) = (busy_team(), signed_in("admin"))
+    team[0].send(Server.upkeep.set_archived(ask(team, "Shelved", "", "", is_closed: true), true))
+    ann = admin.send(Server.people.list()).first_where(it => it.name == "ann")
+      else panic("not listed")
+    unfinished: List<Text> = [
+      "Reworded",
+      close_it,
+      "Begun",
+      close_it,
+      "Ready",
+      close_it,
+      "Thin",
+      hand_it_over,
+      "Wrong",
+      hand_it_over,
+    ]
+    tab = admin.open_tab("/")
+    for role in Role.all {
+      admin.send(Server.people.set_role(ann.id, role))
+      for is_disabled in [true, false] {
+        admin.send(Server.people.set_disabled(ann.id, is_disabled))
+        tab.reload()
+        has_left = is_disabled or role is not :analyst | :admin
+        expect tab.texts(css(".task h3, .task .step")) == if has_left { unfinished } else { [] }
+      }
+    }
   })
 }
