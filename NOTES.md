@@ -4,7 +4,6 @@
 The brief is silent on these. Each line says what the app does today.
 
 - **Can a misread wording be asked again?** No. Its wrong answers were given under that wording, so it could never count as understood. Changing only spaces, invisible characters or capitals isn't rewording, even from "30days" to "30 days". That also refuses a fix that only indents a clause, or capitalizes a defined term. Any other change is enough, even a full stop or a curled apostrophe, and the same wording can be posted as a new rule.
-- **What if the analyst is away, or has left?** An admin can close her round, which then says who closed it, and can hand the rule to another analyst between rounds. Nothing reminds the admin to.
 
 ## Rules that must always hold
 
@@ -38,6 +37,9 @@ The brief is silent on these. Each line says what the app does today.
 12. A rule counts as understood only when its latest round has closed, at least one developer and one tester answered every case in it, and every answer matches the analyst's. That includes the answers of people who didn't finish.
 13. A case is highlighted whenever all the developers, or all the testers, who answered it chose the same thing, and it isn't what the analyst intended.
 
+### When an analyst leaves
+14. A rule that's neither archived nor understood is waiting for every admin whenever its analyst is disabled, deleted, or neither an analyst nor an admin.
+
 ## Other rules that a user would notice
 - Every case also offers "The wording doesn't say". That's an answer, and it never matches the analyst's. She can't list it as an outcome of her own.
 - A choice is saved as soon as it's made, and can be changed until the round closes.
@@ -54,5 +56,7 @@ The brief is silent on these. Each line says what the app does today.
 - A half-written round is kept on the analyst's device, and not on the server. It stays in the browser's storage after she signs out, with its intended outcomes, though no other account's page shows it. So analysts shouldn't share browsers.
 - Admins are trusted. Nothing stops one from inviting two addresses of her own, as a developer and a tester, and passing her own rule.
 - Nobody is mailed when a round opens or closes. The first screen lists what's waiting for each person.
+- An admin can close any round, which then says who closed it, and can hand a rule to another analyst between rounds. If its analyst has left, the admins are told to close its round while that's open, and after that to hand it over.
+- An invitee can be handed a rule, and hasn't left. If the invitation is deleted, the rule shows "No analyst".
 - The answers of someone who has been disabled, or given another role, still count.
 - A new build doesn't start if the saved rows contradict one another, as when a round is "understood" and its answers say otherwise. Its log says "the rows fit together" was broken.

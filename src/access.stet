@@ -2,6 +2,7 @@
 // test the caller themselves.
 import calls
 import server/backend { Tx, User }
+import server/members { Members }
 import server/private_rows
 import server/private_rows { Private }
 import ../share/questions { Intent }
@@ -45,6 +46,13 @@ pub fn round(db: State, _viewer: Viewer, key: RoundKey) -> Round {
 
 pub fn check_may_post(actor: Viewer) {
   if not actor.role.writes_rules() { fail calls.forbidden("Only an analyst can post a rule.") }
+}
+
+// Whether this account can look after a rule. An invitee's can, though they haven't accepted yet.
+pub fn is_analyst(accounts: Members, id: Str) -> Bool {
+  accounts.get(id) is some(member)
+    and roles.with_rank(member.role).writes_rules()
+    and not member.disabled
 }
 
 pub type RuleAction = close | reword | rename | archive | hand_over

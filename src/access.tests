@@ -208,7 +208,7 @@ fn set_up_users(name: Str) -> Customer {
   Customer {
     people: [copy analyst, copy tester],
     staff: [admin],
-    staff_only: ["/_calls/people/*", "/_calls/upkeep/hand_over"],
+    staff_only: ["/_calls/people/*", "/_calls/left_behind/*", "/_calls/upkeep/hand_over"],
     refused: [
       (signed_out, "/_calls/account/me"),
       (tester, "/_calls/rounds/* /_calls/upkeep/*"),

@@ -5,11 +5,14 @@ import server/backend { Password, Session, User }
 import ../share/joining { anyone_may_join }
 import ../share/roles
 import ./account_mail
-import ./state { database, State }
+import ./state { database, Rule, State }
 
 pub type UserName = state.UserName
 
 pub fn name_of(db: State, user_id: Str) -> Text { db.names.get(user_id) else "" }
+
+// A rule can be handed to an invitee, whose name goes if the invitation is deleted.
+pub fn analyst_of(db: State, rule: Rule) -> Text { db.names.get(rule.analyst_id) else "No analyst" }
 
 pub data Me { name: UserName, role: roles.Role }
 

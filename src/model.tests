@@ -6,6 +6,7 @@ import ../share/reading { Choice, ReaderRole, Status }
 import ../share/roles { Role }
 import ./account { signed_in }
 import ./answers { CaseRef, WordRef }
+import ./left_behind
 import ./main { play }
 import ./people
 import ./people { invited }
@@ -295,6 +296,14 @@ fn Team.client(self, person: Person) -> TestClient { copy @people[Int(person)].0
 
 fn Team.expect_to_see(self, model: Model) {
   statuses = model.rounds.map(round => round.status())
+  is_left_behind = not model.is_archived
+    and statuses.last() != some(:understood)
+    and not model.is_in_charge(model.analyst)
+  inherited = @admin.send(Server.left_behind.tasks())
+  expect inherited.size == Int(is_left_behind)
+  expect inherited.all(
+    task => task.step == if model.is_open() { :close_for_leaver } else { :hand_over }
+  )
   for person in Person.all {
     client = @client(person)
     if model.roles[Int(person)] is :waiting {

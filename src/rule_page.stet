@@ -99,7 +99,7 @@ export query show(user: User, db: State, id: Text, number: Int?) -> RulePage {
   RulePage {
     id,
     heading: rule.heading,
-    analyst: account.name_of(db, rule.analyst_id),
+    analyst: account.analyst_of(db, rule),
     is_archived: rule.is_archived,
     statuses: db.statuses(id),
     round: ShownRound {

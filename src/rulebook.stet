@@ -23,13 +23,13 @@ pub data ListedRule {
 pub ListedRule is fields.Fields
 
 pub data Tally { answered: Int, cases: Int }
-pub type Step = answer(Tally) | close | reword | ask_again
+pub type Step = answer(Tally) | close | reword | ask_again | close_for_leaver | hand_over
 pub data Task { key id: Text, rule: ListedRule, step: Step }
 
 pub data Overview { rules: List<ListedRule> = [], tasks: List<Task> = [] }
 
 // Whether the entry has the number, the wording and the status of its rule's latest round.
-spec fn ListedRule.is_current(self, db: State) -> Bool {
+pub spec fn ListedRule.is_current(self, db: State) -> Bool {
   db.rulebook.row(@id)?.latest_round == @round
     and db.rounds.row((@id, @round))?.wording == @wording
     and db.stands_at((@id, @round), @status)
@@ -108,13 +108,13 @@ export query asked_situations(user: User, db: State, id: Text) -> List<Text> {
   db.asked_situations(id).keys()
 }
 
-fn listed(db: State, key: RoundKey, rule: Rule, round: Round) -> ListedRule {
+pub fn listed(db: State, key: RoundKey, rule: Rule, round: Round) -> ListedRule {
   ListedRule {
     id: key.0,
     title: rule.heading.title,
     area: rule.heading.area.trim(),
     wording: round.wording,
-    analyst: account.name_of(db, rule.analyst_id),
+    analyst: account.analyst_of(db, rule),
     round: key.1,
     status: db.status(key),
     changed_at: db.closings.get(key)?.closed_at else round.opened_at,

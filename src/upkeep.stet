@@ -2,7 +2,6 @@
 import calls { Edit }
 import server/backend { Tx }
 import ../share/questions { Heading }
-import ../share/roles
 import ./access
 import ./state { State }
 
@@ -24,10 +23,7 @@ export mutation set_archived(edit db: State, edit tx: Tx, id: Text, is_archived:
 export mutation hand_over(edit db: State, edit tx: Tx, id: Text, analyst_id: Text) {
   var rule = access.rule_to_change(db, access.actor(tx), id, :hand_over)
   db.check_between_rounds(id, rule)
-  is_analyst = tx.members.get(analyst_id) is some(member)
-    and roles.with_rank(member.role).writes_rules()
-    and not member.disabled
-  if not is_analyst {
+  if not access.is_analyst(tx.members, analyst_id) {
     fail calls.invalid("A rule can only be handed to an analyst.")
   }
 

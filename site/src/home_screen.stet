@@ -2,6 +2,7 @@
 import icons { Icon }
 import ../../share/reading { Status }
 import ../../src/account
+import ../../src/left_behind
 import ../../src/rulebook
 import ../../src/rulebook { ListedRule, Task }
 import ./rule_table { RuleTable }
@@ -32,10 +33,11 @@ view HomeScreen(edit archived: Bool = false) at "/" in Shell {
   } else {
     <Standing rules={@current}/>
     <h2>"Waiting for you"</h2>
-    if @overview.tasks.is_empty() { <p class="muted">"Nothing, for now."</p> }
-    <ul class="tasks">
-      for task in @overview.tasks { <TaskCard task={task}/> }
-    </ul>
+    if @me.role is :admin {
+      <AdminTasks own={@overview.tasks}/>
+    } else {
+      <Tasks own={@overview.tasks} inherited={some([])}/>
+    }
     <header>
       <h2>
         if @archived { "Archived rules" } else { "All rules" }
@@ -62,6 +64,21 @@ view Standing(rules: List<ListedRule>) {
   </dl>
 }
 
+view AdminTasks(own: List<Task>) {
+  live inherited = Server.left_behind.tasks()
+
+  <Tasks own={own} inherited={@inherited}/>
+}
+
+// `inherited` is none until it has come.
+view Tasks(own: List<Task>, inherited: List<Task>?) {
+  if own.is_empty() and inherited?.size == 0 { <p class="muted">"Nothing, for now."</p> }
+  <ul class="tasks">
+    for task in own { <TaskCard task={task}/> }
+    for task in inherited else [] { <TaskCard task={task}/> }
+  </ul>
+}
+
 view TaskCard(task: Task) {
   <li>
     <a class="card task" href="/rules/{task.id}">
@@ -79,5 +96,7 @@ fn prompt(task: Task) -> Text {
     :close => "Both roles have answered. Ready to close"
     :reword => "Misread in round {task.rule.round}. See where"
     :ask_again => "Too few answered round {task.rule.round}. Ask again"
+    :close_for_leaver => "Its analyst has left. Close the round"
+    :hand_over => "Its analyst has left. Hand it over"
   }
 }
