@@ -176,3 +176,51 @@ test "a misread wording is the first thing that the analyst is told of" {
       == "This wording was misread in round 1. Reword it before you ask again."
   })
 }
+
+// ## Curled quotation marks
+
+const curled: Wording = "The insured’s claim must be reported within 30 days."
+
+test "a misread wording is the same one once its apostrophe is curled" {
+  play(() => {
+    team = post(within_30_days, [accept(march)])
+    team.close(by_dev: "b")
+    expect team.ask(curled, [reject(may)])
+      == "This wording was misread in round 1. Reword it before you ask again."
+  })
+}
+
+test "a case can't offer one outcome with a straight apostrophe and a curled one" {
+  play(() => {
+    expect post(within_30_days, [case(march, ["Don't pay", "Don’t pay"], 0)]) fails e
+      and e.message == "Case 1 has the same outcome twice."
+  })
+}
+
+test "curling makes neither a new case nor another outcome" {
+  play(() => {
+    team = post(within_30_days, [case(`It's marked "late".`, ["Don't pay", "Pay"], 0)])
+    team.close(by_dev: "a")
+    again = case("It’s marked “late”.", ["Don’t pay", "Pay"], 0)
+    expect team.ask(by_day_30, [copy again]) == no_new_case
+    expect team.ask(curled, [ProposedCase { ..again, intended: 1 }, reject(may)])
+      == answered_differently(1, 1)
+    expect team.ask(curled, [again, reject(may)]) is none
+  })
+}
+
+test "a curled apostrophe isn't shown as a change of wording" with test_tabs {
+  play(() => {
+    team = post(within_30_days, [accept(march)])
+    team.close()
+    tab = team.ann.open_tab("/rules/{team.id}/reword")
+    tab.type("Wording", "The insured’s claim must be reported within 31 days.")
+    expect tab.texts(css(".changes ins")) == ["31"]
+    tab.type("Wording", curled)
+    expect not tab.is_visible("Changes since round 1")
+    tab.type("Situation in case 1", may)
+    tab.click("Open round 2")
+    expect tab.texts(css(".wording")) == [curled]
+    expect not tab.is_visible("What changed since round 1")
+  })
+}
