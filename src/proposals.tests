@@ -11,8 +11,13 @@ fn may_offer(texts: [Str]) -> Bool {
 }
 
 test "no choice can be offered twice, however it's typed" (one: List<u8>, other: List<u8>) {
-  twin = retyped(each("Pay half", "Refer to André", "The wording doesn't say"), one)
-  expect not may_offer([retyped("Pay half", other), "Refer to André", twin])
+  twin = retyped(each("Pay half", "Refer to André", `"Don't" pay`, "The wording doesn't say"), one)
+  expect not may_offer([
+    retyped("Pay half", other),
+    "Refer to André",
+    retyped(`"Don't" pay`, other),
+    twin,
+  ])
 }
 
 test "outcomes that read differently can be offered together" (one: List<u8>, other: List<u8>) {

@@ -147,7 +147,7 @@ test "the warning about a repeated case stays if she only adds a space to it" wi
   })
 }
 
-const situations: List<Situation> = ["From round 1.", "From round 2.", "Never asked."]
+const situations: List<Situation> = ["It's from round 1.", `From "round 2".`, "Never asked."]
 
 // Setting the scene takes most of the time, so one scene tries each situation in each row.
 test "just the cases that any earlier round asked get a warning" with test_tabs {

@@ -54,6 +54,8 @@ pub fn answer(reader: TestClient, id: Str, letters: Str, round: Int = 1) {
 
 const gaps: List<Text> = [" ", "  ", "\n", "\u{a0}", " \u{200b} ", "\u{202f}"]
 const unseen: List<Text> = ["", "\u{ad}", "\u{200b}", "\u{200e}", "\u{feff}", "\u{1f}", "\u{fe0f}"]
+const single_quotes: List<Text> = ["'", "‘", "’"]
+const double_quotes: List<Text> = [`"`, "“", "”"]
 
 // Returns text that reads the same, as it might be pasted from a document. Each number changes one
 // character.
@@ -65,6 +67,10 @@ pub fn retyped(text: Str, changes: [u8]) -> Text {
     result.add(unseen[change % unseen.size])
     if char == ' ' {
       result.add(gaps[change % gaps.size])
+    } else if single_quotes.has("{char}") {
+      result.add(single_quotes[change % single_quotes.size])
+    } else if double_quotes.has("{char}") {
+      result.add(double_quotes[change % double_quotes.size])
     } else {
       result.push_char(if change % 2 == 1 { unicode.upper_char(char) } else { char })
     }

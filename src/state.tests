@@ -293,6 +293,15 @@ test "nothing that can't be seen is a rewording" (changes: List<u8>) {
   expect wording_key(retyped("Pay é 10%.", changes)) == wording_key("Pay é 10%.")
 }
 
+test "no curling of quotation marks is a rewording" (changes: List<u8>) {
+  expect wording_key(retyped(`"It's" 'due'.`, changes)) == wording_key(`"It's" 'due'.`)
+}
+
+test "a quotation mark that's dropped, or is of another kind, is a rewording" {
+  expect wording_key(each("Pay the insureds.", "Pay the insured”s.", "Pay the insured`s."))
+    != wording_key("Pay the insured's.")
+}
+
 test "a pasted no-break space isn't a rewording, and nor is a space that's added or dropped" {
   typed = each("Pay in 30\u{a0}days.", "Pay in 30days.", "Pay in 30 days .")
   expect wording_key(typed) == wording_key("Pay in 30 days.")
