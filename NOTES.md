@@ -1,9 +1,7 @@
 # Notes
 
 ## Open questions
-The brief is silent on these. Each line says what the app does today.
-
-- **Can a misread wording be asked again?** No. Its wrong answers were given under that wording, so it could never count as understood. Changing only spaces, invisible characters or capitals isn't rewording, even from "30days" to "30 days". That also refuses a fix that only indents a clause, or capitalizes a defined term. Any other change is enough, even a full stop or a curled apostrophe, and the same wording can be posted as a new rule.
+There are none.
 
 ## Rules that must always hold
 
@@ -47,7 +45,10 @@ The brief is silent on these. Each line says what the app does today.
 - While a round is open, the analyst sees who has answered how many cases, and nothing of what they chose.
 - Results show who chose what, by name. Two people may have the same name, and anyone can change theirs.
 - One person can be "a whole role". A role is the developers, or the testers, who answered that case, and if there was only one, the highlight says so.
-- A round has 1 to 12 cases, and a case has 2 to 6 outcomes, which have to differ by more than capitals, invisible characters or the width of a gap.
+- A round has 1 to 12 cases, and a case has 2 to 6 outcomes, no two of which are the same.
+- Two wordings, situations or outcomes are the same if they differ only in capitals, invisible characters, the width of a gap, or the curl of a quotation mark: ‘ and ’ count as ', and “ and ” as ". Any other visible change makes a text different, even a full stop.
+- Adding or dropping a space isn't rewording either, even from "30days" to "30 days". So a misread wording is still refused if a fix only indents a clause, or capitalizes a defined term. It can be posted as a new rule.
+- The page's comparison of two wordings shows every edit but the curl of a quotation mark, and draws those marks straight.
 - A case may be repeated beside a new one, and it still counts. The editor warns the analyst of each, and tells her when none is new. While a round is open, the rule's earlier results are put away from everyone but her.
 - The analyst may keep the wording and change what she intends for a case that nobody answered under it, or that no longer offers what they chose.
 - A round that breaks several rules is refused for a misread wording first, then for a case that's badly filled in, then for one that was answered differently, and last for having no new case. The refusal names the first case that was answered differently, and the earliest such round for it.

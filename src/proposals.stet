@@ -76,7 +76,7 @@ fn ProposedCase.question(self, number: Int) -> Case {
   Case { situation: @situation, outcomes }
 }
 
-// Someone who types the built-in choice may curl its apostrophe, or end it with a full stop.
+// Someone who types the built-in choice may drop its apostrophe, or end it with a full stop.
 fn without_punctuation(outcome: Str) -> Text {
   unicode.split_where(likeness.key(outcome), char => not unicode.is_word_char(char)).join("")
 }

@@ -15,7 +15,7 @@ import ./case_results { FindingBadges, ReadersNotes, describe }
 import ./marking { DoubtList }
 import ./proposal_fields { CaseList, WordingField, confirm_discard }
 import ./shell { Shell }
-import ./wording { WordingChanges }
+import ./wording { WordingChanges, has_changes }
 
 view RewordScreen(id: Text) at "/rules/{id}/reword" in Shell {
   live page = await Server.rule_page.show(id, none)
@@ -67,7 +67,7 @@ view RewordForm(id: Text, last: ShownRound, results: Results, asked: List<Text>)
     <div class="stack side-pane">
       <WordingField proposal={edit @draft}/>
       <DoubtList doubts={results.doubts}/>
-      if @wording != last.wording {
+      if has_changes(last.wording, @wording) {
         <h2 class="eyebrow">"Changes since round {last.number}"</h2>
         <WordingChanges before={last.wording} after={@wording}/>
       }

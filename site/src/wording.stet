@@ -1,6 +1,7 @@
 // A rule's wording, and what has changed in it.
 import extra/diff_view
 import extra/prose_diff
+import ../../share/likeness
 import ../../src/rule_page { RulePage }
 import ./marking { DoubtedWording, MarkableWording }
 
@@ -20,7 +21,7 @@ pub view WordingCard(page: RulePage) {
       :closed(results) => <DoubtedWording wording={page.round.wording} doubts={results.doubts}/>
       else => <blockquote class="wording">{page.round.wording}</blockquote>
     }
-    if page.earlier_wording is some(earlier) and earlier != page.round.wording {
+    if page.earlier_wording is some(earlier) and has_changes(earlier, page.round.wording) {
       <details>
         <summary>"What changed since round {page.round.number - 1}"</summary>
         <WordingChanges before={earlier} after={page.round.wording}/>
@@ -29,11 +30,16 @@ pub view WordingCard(page: RulePage) {
   </article>
 }
 
+// A word processor may curl every quotation mark, and those aren't changes to show.
+pub fn has_changes(before: Str, after: Str) -> Bool {
+  likeness.straightened(before) != likeness.straightened(after)
+}
+
 pub view WordingChanges(before: Str, after: Str) {
   <diff_view.Prose
     class="changes"
-    before={prose_diff.from_text(before)}
-    after={prose_diff.from_text(after)}
+    before={prose_diff.from_text(likeness.straightened(before))}
+    after={prose_diff.from_text(likeness.straightened(after))}
     whole_text={true}
   />
 }
