@@ -3,6 +3,9 @@
 
 import ../share/questions { Situation }
 import ../share/reading { ReaderRole }
+import ./answers
+import ./answers { CaseRef }
+import ./rounds
 import ./samples { retyped }
 
 // Ann's rule "r" has one round, which is open. Dev has answered it.
@@ -271,6 +274,31 @@ test "rows that were saved before this build are audited" {
   saved.intentions.put(("r", 1), intending("ann", 2))
   saved_state.run_rules(State {}, saved, edit tx)
   expect tx.broken_rule is some(broken) and broken.text() == "the rows fit together"
+}
+
+test "rounds that an older build opened are kept, and are judged as before" {
+  // Round 2 only repeats round 1's case, and offers one outcome twice.
+  var db = closed_sample()
+  open_round(edit db, "r", 2, "ann")
+  repeated: List<Case> = [Case { situation: "Case 1", outcomes: ["Don't pay", "Don’t pay"] }]
+  db.rounds.put(("r", 2), Round { ..round_by("ann", "Pay it."), cases: repeated })
+  expect db.passes_audit()
+
+  at = CaseRef { rule_id: "r", round: 2, case: 0 }
+  for (id, role) in [("dev", Role.developer), ("tess", Role.tester), ("ann", Role.analyst)] {
+    before = copy db
+    var tx = saved_state.fake_tx(id, Moment.epoch(), role.rank)
+    if role is :analyst {
+      rounds.close(edit db, edit tx, "r", 2)
+    } else {
+      answers.choose(edit db, edit tx, at, :outcome(0))
+    }
+
+    saved_state.run_rules(before, db, edit tx)
+    expect tx.broken_rule is none
+  }
+
+  expect db.status(("r", 2)) is :understood and db.passes_audit()
 }
 
 // ## Which wordings count as the same
