@@ -1,6 +1,8 @@
 # Do We Read It Alike
 
-A specification check for an insurer's software team. An analyst posts a rule with a few invented cases. Developers and testers each choose what the rule requires, and can add notes and mark the words that they found unclear. When she closes the round, everyone sees where readers split, and where a whole role agreed on something that she didn't intend. She rewords the rule and asks again until it's understood, and its cases can then be copied as acceptance tests.
+A specification check for an insurer's software team. An analyst posts a rule with a few invented cases. Developers and testers each choose what the rule requires, and can add notes and mark the words that they found unclear. When she closes the round, everyone sees where readers split, and where a whole role agreed on something that she didn't intend. She rewords the rule and asks again, with at least one new case each time, until it's understood, and its cases can then be copied as acceptance tests.
+
+The app can't tell whether a rewording or a new case is a real one. It overlooks capitals, spacing, invisible characters and curled quotation marks, but any other visible change makes a text different, even a full stop.
 
     ADMIN_EMAIL=you@example.com ADMIN_PASSWORD=… stet run --watch    # http://127.0.0.1:8081
     stet prove --thorough
@@ -18,16 +20,18 @@ The proofs are about the server. They trust Stet's store and its sign-in, and sa
 - **Secrets.** Of an open round's secrets, a person is sent who has answered how many cases, their own sheet, and the intended outcomes if they opened it. Whatever else those secrets are, the list of rules and a rule's screen get the same reply or refusal (src/privacy.stet). So too for earlier results, while they're put away. No route can look inside a private row, except through the functions that src/main.stet lists. Whether a choice or a Close is accepted doesn't depend on a secret, and a Close that's refused hasn't looked at the verdict. That the other routes give nothing away is only tested, and how long a reply takes isn't checked at all.
 - **What's sent is what's saved.** A round is saved with the wording, cases and intended outcomes that were posted. A choice or a mark is saved as it was made. No choice, note or mark changes any other. That a note has the text that was typed is only tested. A choice, a Close and those two screens are refused only for a missing right, something that isn't there, or a round that has closed.
 - **No route can** change an opened round or its intended outcomes, change an answer after its round has closed, answer for someone else or in one's own round, count a reader in any role but the one that they had at their first answer, open a round of someone else's rule or a second one at once, close a round twice or as anyone but the rule's analyst or an admin, or ask a misread wording again. Which wordings count as the same is only tested. These are also checked on every change.
+- **Later rounds.** No route can open a round unless it has a situation that none of its rule's rounds has asked. Nor can one open a round with a case that offers what a reader chose for that situation, in a closed round of the rule with the same wording, while another outcome is intended. The search for such a case finds the first, and its earliest round. Both rules are also checked on every change, and neither applies to rounds that an older build opened. Which texts count as the same is only tested, as are the refusals' words and order, and that a round which keeps these rules does open.
+- **When an analyst leaves.** Given the accounts, the admins' list of such rules has exactly those that are neither archived nor understood, and whose analyst is deleted, disabled or no longer an analyst or an admin. Each is to be closed if its round is open, and otherwise handed over. That it's given the current accounts, and that only admins get it, is only tested.
 - **The rows fit together** (src/soundness.stet). A rule's rounds run from 1 to its latest, every intended outcome and answer is one that its case offers, and a closed round is "understood" just if its answers say so. Most of the proofs above rest on this. It's proved of every route, and rows that another build saved are checked when the server starts.
 
 ## What's only tested
 - That nobody's replies differ when a secret does, on every route but Close, in a first round, a later one and after a handover.
 - That each role is refused what isn't for it, that the other allowed calls succeed, and the rules about archiving and whom a rule can be handed to. src/model.tests compares a rule's whole life with a plain model.
-- What's waiting for each person, accounts and mail.
+- What else is waiting for each person, "No analyst", accounts and mail.
 - Calls that race one another, lost replies, stale screens, crashes and failing disks. The gate tries about a dozen orders of each race, and `stet test FILE --for 1m` tries thousands.
 - Everything on the page, including that it draws what it's sent.
 
-"Understood" is proved of the last round's answers alone. NOTES.md's open questions list the ways in which a rule can still pass without being read alike, and nothing stops readers from comparing notes outside the app.
+"Understood" is proved of the last round's answers alone. A rule can still pass without being read alike, if a rewording, a new case or a changed outcome is only a token one, or an admin answers from accounts of her own. And nothing stops readers from comparing notes outside the app.
 
 ## Stet's parts that aren't used
 - extra/sortable, since the order of a few cases has no bearing on the result.
