@@ -1,7 +1,8 @@
 # Notes
 
 ## Open questions
-There are none.
+- Should the editor for a later round start with the last round's excused readers too? The ticket has someone "named until they're excused", so for now it leaves them out.
+- An overdue round with nobody named tells its analyst to "Remind its readers", but "Remind" only mails named ones. Should it mail every developer and tester there? For now that round has no such button, and she reminds them by hand.
 
 ## Rules that must always hold
 
@@ -10,8 +11,8 @@ There are none.
 |-|-|-|
 | A visitor | Nothing | Join, and sign in |
 | Someone who is waiting for a role | Their own name | Change their name and password |
-| A developer or a tester | Every rule and its cases, who has answered, their own answers, and closed rounds' results | Answer an open round |
-| An analyst | The same, and the intended outcomes of her own open rounds | Post a rule. Close, reword, rename and archive her own |
+| A developer or a tester | Every rule and its cases, who is named and who has answered, their own answers, and closed rounds' results | Answer an open round |
+| An analyst | The same, the intended outcomes of her own open rounds, and the names and roles of those who can be named | Post a rule. Close, reword, rename and archive her own. Name, excuse and remind their readers, and set their due dates |
 | An admin | What an analyst sees, and everyone's email address | What an analyst does. Give roles, invite and disable people, close any round, and hand a rule over |
 
 ### Secrets
@@ -32,11 +33,23 @@ There are none.
 11. No round opens with a case that offers what a reader chose for its situation, in any earlier round of the rule with the same wording, while the analyst intends another outcome. An outcome goes by its text, and not its position.
 
 ### Understanding
-12. A rule counts as understood only when its latest round has closed, at least one developer and one tester answered every case in it, and every answer matches the analyst's. That includes the answers of people who didn't finish.
+12. A rule counts as understood only when its latest round has closed, at least one developer and one tester answered every case in it, so did every named reader who wasn't excused, and every answer matches the analyst's. That includes the answers of people who didn't finish, weren't named or were excused.
 13. A case is highlighted whenever all the developers, or all the testers, who answered it chose the same thing, and it isn't what the analyst intended.
 
 ### When an analyst leaves
 14. A rule that's neither archived nor understood is waiting for every admin whenever its analyst is disabled, deleted, or neither an analyst nor an admin.
+
+### Named readers and due dates
+15. Only a developer or a tester who can sign in is named. A round opens with nobody named, and stays so, or with at least one of each role.
+16. Only a rule's analyst names, excuses or reminds its readers, or sets, moves or removes a due date, and only while the round is open.
+17. A reader stays named until they're excused, whatever becomes of their account. Excusing someone never removes an answer.
+18. No due date is set to a day before today, by UTC, and nothing closes by itself.
+19. A round's reminders are at least 24 hours apart.
+
+### Mail about a round
+20. Each mail goes to one named reader, who isn't excused and can sign in as a developer or a tester when it's sent.
+21. No mail gives away an answer, an intended outcome, the verdict or someone else's address.
+22. No request to answer is sent once its round has closed.
 
 ## Other rules that a user would notice
 - Every case also offers "The wording doesn't say". That's an answer, and it never matches the analyst's. She can't list it as an outcome of her own.
@@ -51,12 +64,19 @@ There are none.
 - The page's comparison of two wordings shows every edit but the curl of a quotation mark, and draws those marks straight.
 - A case may be repeated beside a new one, and it still counts. The editor warns the analyst of each, and tells her when none is new. While a round is open, the rule's earlier results are put away from everyone but her.
 - The analyst may keep the wording and change what she intends for a case that nobody answered under it, or that no longer offers what they chose.
-- A round that breaks several rules is refused for a misread wording first, then for a case that's badly filled in, then for one that was answered differently, and last for having no new case. The refusal names the first case that was answered differently, and the earliest such round for it.
+- A round that breaks several rules is refused for a misread wording first, then for a case that's badly filled in, then for one that was answered differently, and then for having no new case. After those come someone who can't be named, a role that isn't named, and a due date that has passed. The refusal names the first case that was answered differently, and the earliest such round for it.
 - Opening another round takes away "understood", which that round then has to earn.
 - No rule is ever deleted. One with no open round can be archived, which takes it out of the counts, and it has to be restored before it's reworded.
 - A half-written round is kept on the analyst's device, and not on the server. It stays in the browser's storage after she signs out, with its intended outcomes, though no other account's page shows it. So analysts shouldn't share browsers.
 - Admins are trusted. Nothing stops one from inviting two addresses of her own, as a developer and a tester, and passing her own rule.
-- Nobody is mailed when a round opens or closes. The first screen lists what's waiting for each person.
+- A round with named readers is waiting for those of them who haven't finished and aren't excused. One with nobody named is waiting for every developer and tester, and mails nobody.
+- The analyst is told "Ready to close" once someone of each role has finished, and so has every named reader who isn't excused. Before she closes a round, she's shown which of those haven't. The results list them, and separately the excused.
+- She may excuse anyone who's named, even the last of a role. Naming someone twice changes nothing, and naming an excused reader again mails them again.
+- Until a named reader's first answer, the rule's screen lists them in the role that they had when they were named.
+- The editor for a later round starts with the last round's named readers who weren't excused and can still be named, and with no due date.
+- A reader's list has the earliest due date first, and undated rounds last. Once its day has ended, an open round says "Overdue" and is waiting for its analyst too. Late answers count.
+- Named readers are mailed on being named and at the close, and "Remind" mails those who haven't finished. A "Remind" that finds nobody to mail says so, and doesn't start the 24 hours. Moving a due date mails nobody.
+- A mail has the rule's title, the round's number, any due date and a link, as they are when it's sent. While mail is down or isn't set up, it's kept and tried again, for as long as it's still wanted. One can arrive twice if the server stops just as the relay takes it.
 - An admin can close any round, which then says who closed it, and can hand a rule to another analyst between rounds. If its analyst has left, the admins are told to close its round while that's open, and after that to hand it over.
 - An invitee can be handed a rule, and hasn't left. If the invitation is deleted, the rule shows "No analyst".
 - The answers of someone who has been disabled, or given another role, still count.
