@@ -55,6 +55,17 @@ pub fn is_analyst(accounts: Members, id: Str) -> Bool {
     and not member.disabled
 }
 
+pub fn check_may_name(viewer: Viewer) {
+  if not viewer.role.writes_rules() { fail calls.forbidden("Only an analyst can name readers.") }
+}
+
+// Returns none unless this account can sign in as a developer or a tester.
+pub fn reader_role(accounts: Members, id: Str) -> ReaderRole? {
+  member = try accounts.get(id)
+  if member.invited or member.disabled { return none }
+  roles.with_rank(member.role).as_reader()
+}
+
 pub type RuleAction = close | reword | rename | archive | hand_over
 
 // Returns why the viewer may not do `action` to this rule, or none if they may. The rule's screen

@@ -33,6 +33,13 @@ pub spec fn vote_on(stored: Private<Sheet>, case: Int) -> Vote? {
   Vote { role: reading.role, choice: try reading.choices.get(case) }
 }
 
+// Whether this reader is named in the round, and hasn't been excused.
+pub spec fn State.waits_for(self, key: RoundKey, reader_id: Str) -> Bool {
+  @rosters.row(key) is some(roster)
+    and roster.readers.get(reader_id) is some(naming)
+    and not naming.is_excused
+}
+
 // Whether this is where the round stands.
 pub spec fn State.stands_at(self, key: RoundKey, status: Status) -> Bool {
   match status {

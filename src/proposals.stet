@@ -20,7 +20,9 @@ pub data ProposedCase {
   reason: Note = "",
 }
 
-pub data Proposal { wording: Wording, cases: List<ProposedCase> }
+// `readers` has the ids of those whom she names. If there are none, everyone is asked.
+pub data Proposal { wording: Wording, cases: List<ProposedCase>, readers: List<Text> = [] }
+
 pub data NewRule { heading: Heading, proposal: Proposal }
 
 // Fails with what the analyst has to mend, if the round can't be asked as it is.

@@ -7,11 +7,13 @@ import ../share/questions { no_new_case_text }
 import ../share/roles
 import ./access
 import ./proposals { NewRule, Proposal }
+import ./roster
 import ./state { Closing, Round, RoundKey, Rule, State }
 
 // Returns the new rule's id.
 export mutation post(edit db: State, edit tx: Tx, rule: NewRule) -> Text {
   claim if succeeds { asks(db, (copy result, 1), rule.proposal) }
+  claim if succeeds and (old db).is_sound() { names(db, (copy result, 1), rule.proposal) }
 
   access.check_may_post(access.actor(tx))
   id = tx.new_id()
@@ -51,6 +53,7 @@ export mutation close(edit db: State, edit tx: Tx, id: Text, number: Int) {
 // `after` is the round whose results she was looking at.
 export mutation reword(edit db: State, edit tx: Tx, id: Text, after: Int, proposal: Proposal) {
   claim if succeeds { asks(db, (copy id, after + 1), proposal) }
+  claim if succeeds and (old db).is_sound() { names(db, (copy id, after + 1), proposal) }
 
   var rule = access.rule_to_change(db, access.actor(tx), id, :reword)
   if after != rule.latest_round {
@@ -77,6 +80,11 @@ spec fn asks(db: State, key: RoundKey, proposal: Proposal) -> Bool {
     and every i, proposed in proposal.cases { proposed.is_saved_as(round.cases[i], intents[i]) }
 }
 
+// Whether the round waits for just the readers whom she named.
+spec fn names(db: State, key: RoundKey, proposal: Proposal) -> Bool {
+  every id: Text { db.waits_for(key, id) == proposal.readers.has(id) }
+}
+
 fn open_round(edit db: State, tx: Tx, key: RoundKey, proposal: Proposal) {
   if db.round_that_misread(key.0, proposal.wording) is some(number) {
     fail calls.invalid(
@@ -93,6 +101,10 @@ fn open_round(edit db: State, tx: Tx, key: RoundKey, proposal: Proposal) {
   }
 
   if not db.has_new_case(key.0, cases) { fail calls.invalid(no_new_case_text) }
+  if not proposal.readers.is_empty() {
+    db.rosters.insert(key, roster.first_roster(tx.members, proposal.readers))
+  }
+
   round = Round { wording: proposal.wording, cases, analyst_id: tx.user_id, opened_at: tx.now }
   db.rounds.insert(key, round)
   db.intentions.insert(key, Private(tx.user_id, intents))

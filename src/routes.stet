@@ -7,6 +7,7 @@ import ./answers
 import ./left_behind
 import ./people
 import ./reset
+import ./roster
 import ./rounds
 import ./rule_page
 import ./rulebook
@@ -27,6 +28,7 @@ pub fn add(edit router: backend.Router) {
   left_behind.add_routes(edit router)
   people.add_routes(edit router)
   reset.add_routes(edit router)
+  roster.add_routes(edit router)
   rounds.add_routes(edit router)
   rule_page.add_routes(edit router)
   rulebook.add_routes(edit router)

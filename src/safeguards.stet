@@ -2,7 +2,7 @@
 import server/private_rows
 import server/saved_state { Tx }
 import ../share/roles
-import ./state { Rule, State }
+import ./state { RoundKey, Rule, State }
 
 pub fn rules_are_their_analysts(before: State, after: State, tx: Tx) -> Bool {
   role = roles.with_rank(tx.role)
@@ -32,6 +32,25 @@ pub fn rounds_open_in_turn(before: State, after: State, tx: Tx) -> Bool {
     old_rule?.latest_round == latest
       or (after.rounds.has((id, latest)) and not before.rounds.has((id, latest)))
   })
+}
+
+// A roster arrives with its round or not at all, and nobody is ever taken off it.
+pub fn rosters_are_their_analysts(before: State, after: State, tx: Tx) -> Bool {
+  after.rosters.all_changes(before.rosters, (key, old_roster, new_roster) => {
+    roster = new_roster else return false
+    is_in_charge(before, after, tx, key) and match old_roster {
+      none => not before.rounds.has(key)
+      some(was) => was.readers.all((id, _) => roster.readers.has(id))
+    }
+  })
+}
+
+// Whether the caller is the rule's analyst, and the round is open or is just opening.
+fn is_in_charge(before: State, after: State, tx: Tx, key: RoundKey) -> Bool {
+  roles.with_rank(tx.role).writes_rules()
+    and after.rulebook.get(key.0)?.analyst_id == tx.user_id
+    and after.rounds.has(key)
+    and not (before.rounds.has(key) and before.closings.has(key))
 }
 
 // The verdict goes by a sheet's role, so that has to be one in which its reader gave an answer.

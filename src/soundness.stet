@@ -3,7 +3,11 @@
 part of state
 
 pub spec fn State.is_sound(self) -> Bool {
-  @has_sound_rules() and @has_sound_rounds() and @has_sound_sheets() and @has_sound_closings()
+  @has_sound_rules()
+    and @has_sound_rounds()
+    and @has_sound_sheets()
+    and @has_sound_closings()
+    and @has_sound_rosters()
 }
 
 pub proof fn new_state_is_sound() { claim State {}.is_sound() }
@@ -32,6 +36,12 @@ spec fn State.has_sound_closings(self) -> Bool {
     if @closings.row(key) is some(closing) {
       @rounds.row(key) is not none and (closing.verdict is :understood) == @is_read_alike(key)
     }
+  }
+}
+
+spec fn State.has_sound_rosters(self) -> Bool {
+  every key: RoundKey {
+    if @rosters.row(key) is not none { @rounds.row(key) is not none }
   }
 }
 
@@ -70,7 +80,7 @@ pub spec fn Round.offers(self, case: Int, choice: Choice) -> Bool {
 fn State.passes_audit(self) -> Bool {
   claim result == @is_sound()
 
-  @audit_rules() and @audit_rounds() and @audit_sheets() and @audit_closings()
+  @audit_rules() and @audit_rounds() and @audit_sheets() and @audit_closings() and @audit_rosters()
 }
 
 fn State.audit_rules(self) -> Bool {
@@ -138,6 +148,16 @@ fn State.audit_closings(self) -> Bool {
     if not @rounds.has(row.key()) { return false }
     is_understood = row.value().verdict is :understood
     if is_understood != (@verdict_on(row.key()) is :understood) { return false }
+  }
+
+  true
+}
+
+fn State.audit_rosters(self) -> Bool {
+  claim result == @has_sound_rosters()
+
+  for row in @rosters.all() {
+    if not @rounds.has(row.key()) { return false }
   }
 
   true

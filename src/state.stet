@@ -35,6 +35,12 @@ pub type RoundKey = (Text, Int)
 pub data Round { wording: Wording, cases: List<Case>, analyst_id: Text, opened_at: Moment }
   where 1 <= cases.size <= max_cases
 
+// `role` is the one that the reader had when they were named.
+pub data Naming { role: ReaderRole, is_excused: Bool = false }
+
+// A round's named readers, by id. A round that opens with nobody named never has one of these.
+pub data Roster { readers: Map<Text, Naming> }
+
 // A round is open until it has one of these.
 pub data Closing { verdict: Verdict, closed_by: Text, closed_at: Moment }
 
@@ -51,6 +57,7 @@ pub type State {
   pub rulebook: store.Table<Text, Rule> = store.Table(),  // by id
   pub rounds: store.Table<RoundKey, Round> = store.Table(),
   pub closings: store.Table<RoundKey, Closing> = store.Table(),
+  pub rosters: store.Table<RoundKey, Roster> = store.Table(),
 
   // One Intent for each case. They're owned by the analyst who opened the round.
   pub intentions: store.Table<RoundKey, Private<List<Intent>>> = store.Table(),
@@ -105,7 +112,7 @@ pub State is saved_state.Stored {
   // This runs after every change, whichever mutation, job or sign-up made it. If a rule is broken,
   // nothing is saved. Each `proved require` shows that no route can get that far.
   fn rules(before: State, after: State, edit tx: saved_state.Tx) {
-    State { names, rulebook: _, rounds, closings, intentions, sheets } = after
+    State { names, rulebook: _, rounds, closings, rosters: _, intentions, sheets } = after
 
     only_own_name = names.all_changes(before.names, (member_id, _, _) => member_id == tx.user_id)
     kept_names = tx.keeps_rule(
@@ -157,6 +164,12 @@ pub State is saved_state.Stored {
     kept_meaning =
       tx.keeps_rule("no round goes against what a reader chose under its wording", means_the_same)
     proved require kept_meaning
+
+    kept_rosters = tx.keeps_rule(
+      "only a rule's analyst names and excuses its readers, until the round closes",
+      safeguards.rosters_are_their_analysts(before, after, tx),
+    )
+    proved require kept_rosters
 
     kept_readers = tx.keeps_rule(
       "developers and testers answer for themselves, in one role, and not in their own round",

@@ -118,6 +118,37 @@ test "a new round, its intended outcomes and its rule's latest number go togethe
   })
 }
 
+fn name(edit db: State, ids: [Str], round: Int = 1, is_excused: Bool = false) {
+  readers = Map.of(ids, id => (Text(id), Naming { role: :developer, is_excused }))
+  db.rosters.put(("r", round), Roster { readers })
+}
+
+test "only a rule's analyst names and excuses its readers, until the round closes" {
+  var named = sample()
+  name(edit named, ["dev"])
+  expect is_allowed("ann", :analyst, db => name(edit db, ["dev", "dan"]), from: named)
+  expect is_allowed("ann", :analyst, db => name(edit db, ["dev"], is_excused: true), from: named)
+  for (id, role) in [("amy", Role.analyst), ("amy", Role.admin), ("ann", Role.developer)] {
+    expect not is_allowed(id, role, db => name(edit db, ["dev", "dan"]), from: named)
+  }
+
+  expect not is_allowed("ann", :analyst, db => name(edit db, ["dan"]), from: named)
+  expect not is_allowed("ann", :analyst, db => db.rosters.remove(("r", 1)), from: named)
+  close(edit named, "ann")
+  expect not is_allowed("ann", :analyst, db => name(edit db, ["dev", "dan"]), from: named)
+  expect not is_allowed(
+    "ann",
+    :analyst,
+    db => name(edit db, ["dev"], is_excused: true),
+    from: named,
+  )
+}
+
+test "a round that opens with nobody named stays so" {
+  expect may_reword_and(db => name(edit db, ["dev"], round: 2))
+  expect not is_allowed("ann", :analyst, db => name(edit db, ["dev"], round: each(1, 2)))
+}
+
 test "developers and testers answer for themselves, in one role, and not in their own round" {
   expect is_allowed("tess", :tester, db => answer(edit db, "tess", :tester, 0))
   expect is_allowed("dev", each(:developer, :tester), db => answer(edit db, "dev", :developer, 1))
@@ -246,6 +277,7 @@ test "the audit finds rounds that are missing or out of turn" {
   expect not passes_after(db => db.rounds.remove(("r", each(1, 2))))
   expect not passes_after(db => db.closings.remove(("r", 1)))
   expect not passes_after(db => open_round(edit db, "r", 1, "ann"))
+  expect not passes_after(db => name(edit db, ["dev"], round: 3))
 }
 
 test "the audit finds intended outcomes and answers that don't fit their round" {

@@ -1,0 +1,66 @@
+// Whom an analyst asks to read a round.
+import calls
+import server/backend { Request, User }
+import server/members { Members }
+import server/saved_state
+import ../share/reading { ReaderRole }
+import ../share/roles
+import ./access
+import ./account
+import ./state { database, Naming, Roster, State }
+
+pub data Candidate { key id: Text, name: Text, role: ReaderRole }
+
+// Lists those who can be named: the developers and then the testers, each by name.
+export query candidates(user: User, request: Request) -> List<Candidate> {
+  access.check_may_name(access.viewer(user))
+
+  // The rows are read last, so that they have a name for every account.
+  (accounts, rows) = (database.members(), database.state())
+  saved_state.read(request, rows, db => candidates_in(db, accounts))
+}
+
+fn candidates_in(db: State, accounts: Members) -> List<Candidate> {
+  found = accounts.list().items.filter_map(member => Candidate {
+    id: member.id,
+    name: account.name_of(db, member.id),
+    role: try access.reader_role(accounts, member.id),
+  })
+
+  found.sorted_by(it => (Int(it.role), it.name.lower_ascii()))
+}
+
+// Whether this account is a developer's or a tester's, as `role` says, and can be signed in to.
+pub spec fn can_read_as(accounts: Members, id: Str, role: ReaderRole) -> Bool {
+  accounts.get(id) is some(member)
+    and not member.invited
+    and not member.disabled
+    and roles.with_rank(member.role) == if role is :developer { :developer } else { :tester }
+}
+
+// Returns the roster that a round opens with, or fails with why these readers can't be named.
+pub fn first_roster(accounts: Members, ids: [Text]) -> Roster {
+  claim if succeeds {
+    (every id: Text { result.readers.has(id) == ids.has(id) })
+      and (every id, naming in result.readers {
+        not naming.is_excused and can_read_as(accounts, id, naming.role)
+      })
+      and every role: ReaderRole {
+        any id in ids { can_read_as(accounts, id, role) }
+      }
+  }
+
+  var readers = Map<Text, Naming>()
+  for id in ids { readers[id] = naming_of(accounts, id) }
+  if not ReaderRole.all.all(role => readers.any((_, naming) => naming.role == role)) {
+    fail calls.invalid("Name at least one developer and one tester.")
+  }
+
+  Roster { readers }
+}
+
+fn naming_of(accounts: Members, id: Str) -> Naming {
+  role = access.reader_role(accounts, id)
+    else fail calls.invalid("Only a developer or a tester who can sign in can be named.")
+  Naming { role }
+}
