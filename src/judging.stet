@@ -4,7 +4,8 @@ import ../share/reading { Choice, Finding, Misreading, ReaderRole, Verdict }
 // One reader's choices in a round, by the position of the case.
 pub data Reading { role: ReaderRole, choices: Map<Int, Choice> }
 
-pub fn verdict(intended: [Int], readings: [Reading]) -> Verdict {
+// `is_anyone_missing` says whether a named reader who isn't excused has yet to finish.
+pub fn verdict(intended: [Int], readings: [Reading], is_anyone_missing: Bool) -> Verdict {
   spec all_match = every reading in readings {
     every case in 0..intended.size {
       if reading.choices.get(case) is some(choice) { choice == :outcome(intended[case]) }
@@ -17,7 +18,7 @@ pub fn verdict(intended: [Int], readings: [Reading]) -> Verdict {
     }
   }
 
-  claim (result is :understood) == (all_match and both_finished)
+  claim (result is :understood) == (all_match and both_finished and not is_anyone_missing)
   claim (result is :misread) == not all_match
 
   // The harm to avoid is a rule that's passed though someone couldn't tell what it means, or though
@@ -37,7 +38,7 @@ pub fn verdict(intended: [Int], readings: [Reading]) -> Verdict {
   if not readings.all(reading => reading.matches(intended)) { return :misread }
   is_enough = has_finished(:developer, readings, intended.size)
     and has_finished(:tester, readings, intended.size)
-  if is_enough { :understood } else { :too_few_answers }
+  if is_enough and not is_anyone_missing { :understood } else { :too_few_answers }
 }
 
 fn Reading.matches(self, intended: [Int]) -> Bool {

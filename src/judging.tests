@@ -14,9 +14,9 @@ pub fn choice_for(letter: u8) -> Choice {
 }
 
 // The analyst intends "ba".
-fn verdict_on(developers: [Str], testers: [Str]) -> Verdict {
+fn verdict_on(developers: [Str], testers: [Str], is_anyone_missing: Bool = false) -> Verdict {
   readings = developers.map(it => reading(:developer, it)) + testers.map(it => reading(:tester, it))
-  verdict([1, 0], readings)
+  verdict([1, 0], readings, is_anyone_missing)
 }
 
 test "a developer and a tester who match the analyst throughout understand the rule" {
@@ -29,6 +29,11 @@ test "each role needs one person who answered every case" {
   expect verdict_on(["ba", "ba"], []) is :too_few_answers
   expect verdict_on([], ["ba", "ba"]) is :too_few_answers
   expect verdict_on(["ba"], ["b-", "-a"]) is :too_few_answers
+}
+
+test "a named reader who's missing makes the answers too few, unless one of them is wrong" {
+  expect verdict_on(["ba"], ["ba"], is_anyone_missing: true) is :too_few_answers
+  expect verdict_on(["ba"], ["bb"], is_anyone_missing: true) is :misread
 }
 
 test "one different answer is a misreading, even from someone who didn't finish" {

@@ -50,10 +50,23 @@ pub spec fn State.stands_at(self, key: RoundKey, status: Status) -> Bool {
   }
 }
 
-// The brief's test of understanding, word for word: at least one developer and one tester answered
-// every case, and all answers match the analyst's.
+// The test of understanding, word for word: at least one developer and one tester answered every
+// case, so did every named reader who isn't excused, and all answers match the analyst's.
 pub spec fn State.is_read_alike(self, key: RoundKey) -> Bool {
-  @has_finisher(key, :developer) and @has_finisher(key, :tester) and @has_only_matches(key)
+  @has_finisher(key, :developer)
+    and @has_finisher(key, :tester)
+    and @rounds.row(key) is some(round)
+    and @named_have_answered(key, round.cases.size)
+    and @has_only_matches(key)
+}
+
+pub spec fn State.named_have_answered(self, key: RoundKey, case_count: Int) -> Bool {
+  every reader_id: Text {
+    if @waits_for(key, reader_id) {
+      @sheets.row((key.0, key.1, reader_id)) is some(stored)
+        and every case in 0..case_count { unlock(stored).reading.choices.has(case) }
+    }
+  }
 }
 
 spec fn State.has_finisher(self, key: RoundKey, role: ReaderRole) -> Bool {

@@ -6,8 +6,9 @@ import server/saved_state
 import ../share/reading { ReaderRole }
 import ../share/roles
 import ./access
+import ./access { Progress }
 import ./account
-import ./state { database, Naming, Roster, State }
+import ./state { database, Naming, Roster, RoundKey, State }
 
 pub data Candidate { key id: Text, name: Text, role: ReaderRole }
 
@@ -63,4 +64,24 @@ fn naming_of(accounts: Members, id: Str) -> Naming {
   role = access.reader_role(accounts, id)
     else fail calls.invalid("Only a developer or a tester who can sign in can be named.")
   Naming { role }
+}
+
+// Whether the round is meant for this reader, as it is for everyone if nobody was named.
+pub fn is_asked(db: State, key: RoundKey, reader_id: Str) -> Bool {
+  claim result == (db.rosters.row(key) is none or db.waits_for(key, reader_id))
+
+  roster = db.rosters.get(key) else return true
+  roster.readers.get(reader_id)?.is_excused == false
+}
+
+// Returns the ids of the named readers who aren't excused, and haven't answered every case.
+pub fn unfinished(db: State, key: RoundKey, progress: [Progress], case_count: Int) -> List<Text> {
+  claim every id: Text {
+    result.has(id)
+      == (db.waits_for(key, id)
+        and not any it in progress { it.reader_id == id and it.answered == case_count })
+  }
+
+  finished = Set.of(progress.filter(it => it.answered == case_count).map(it => copy it.reader_id))
+  db.awaited_readers(key).filter(id => not finished.has(id))
 }

@@ -1,3 +1,4 @@
+import test_tabs
 import server/scenarios
 import ./main { play }
 import ./people
@@ -5,7 +6,7 @@ import ./roster
 import ./rounds
 import ./rulebook
 import ./samples { later_round }
-import ./team { Person, gather, person, rule_for }
+import ./team { Person, finish, gather, person, ready, rule_for }
 
 with scenarios
 
@@ -58,5 +59,46 @@ test "the readers are looked at once nothing else is wrong with a round" {
     expect team.ann.client.send(Server.rounds.reword(id, 1, next)) fails e and e.message == unfit
     next.readers = [team.dev.id]
     expect team.ann.client.send(Server.rounds.reword(id, 1, next)) fails e and e.message == one_role
+  })
+}
+
+// ## Who is waited for
+
+test "a round waits for its named readers alone, and needs them all" with test_tabs {
+  play(() => {
+    team = gather()
+    id = team.post([team.dev, team.dan, team.tess])
+    for reader in [team.dev, team.dan, team.tess] { expect reader.prompts() == ["Answer 2 cases"] }
+    expect team.tom.prompts().is_empty()
+
+    finish(id, [team.dev, team.tess])
+    team.tom.answer(id, "a-")
+    for idle in [team.ann, team.dev, team.tess, team.tom] { expect idle.prompts().is_empty() }
+    expect team.close(id) is :too_few_answers
+  })
+}
+
+test "another reader can't stand in for a named one, but a wrong answer of theirs counts"
+    with test_tabs {
+  play(() => {
+    (team, by_tom) = (gather(), each("--", "b-"))
+    id = team.post([team.dev, team.tess])
+    finish(id, [team.dan, team.tess])
+    team.dev.answer(id, "a-")
+    team.tom.answer(id, by_tom)
+    expect team.ann.prompts().is_empty() and team.dev.prompts() == ["Finish: 1 of 2 answered"]
+    finish(id, [team.dev])
+    expect team.ann.prompts() == [ready]
+    expect team.close(id) == if by_tom == "--" { :understood } else { :misread }
+  })
+}
+
+test "named readers who have all become testers still need a developer" with test_tabs {
+  play(() => {
+    team = gather()
+    id = team.post([team.dev, team.tess])
+    team.admin.send(Server.people.set_role(team.dev.id, :tester))
+    finish(id, [team.dev, team.tess])
+    expect team.ann.prompts().is_empty() and team.close(id) is :too_few_answers
   })
 }

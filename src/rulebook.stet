@@ -6,6 +6,7 @@ import ../share/roles
 import ./access
 import ./access { Viewer }
 import ./account
+import ./roster
 import ./state { Round, RoundKey, Rule, State }
 
 pub data ListedRule {
@@ -125,6 +126,7 @@ pub fn listed(db: State, key: RoundKey, rule: Rule, round: Round) -> ListedRule 
 fn next_step(db: State, viewer: Viewer, key: RoundKey, rule: Rule, round: Round) -> Step? {
   status = db.status(key)
   if status is :open and access.may_answer(viewer, round) {
+    if not roster.is_asked(db, key, viewer.id) { return none }
     answered = access.own_sheet(db, viewer, key)?.reading.choices.size else 0
     if answered == round.cases.size { return none }
     return :answer(Tally { answered, cases: round.cases.size })
@@ -132,14 +134,15 @@ fn next_step(db: State, viewer: Viewer, key: RoundKey, rule: Rule, round: Round)
 
   if rule.is_archived or access.refusal(viewer, rule, :reword) is not none { return none }
   match status {
-    :open => if both_roles_finished(db, viewer, key, round) { :close } else { none }
+    :open => if is_ready_to_close(db, viewer, key, round) { :close } else { none }
     :misread => :reword
     :too_few_answers => :ask_again
     :understood => none
   }
 }
 
-fn both_roles_finished(db: State, viewer: Viewer, key: RoundKey, round: Round) -> Bool {
+fn is_ready_to_close(db: State, viewer: Viewer, key: RoundKey, round: Round) -> Bool {
   readers = access.progress(db, viewer, key)
   ReaderRole.all.all(role => readers.any(it => it.role == role and it.answered == round.cases.size))
+    and roster.unfinished(db, key, readers, round.cases.size).is_empty()
 }

@@ -63,11 +63,31 @@ pub fn State.round_that_misread(self, id: Str, wording: Str) -> Int? {
 // Adding or dropping a space isn't rewording either.
 fn wording_key(wording: Str) -> Text { likeness.key(unicode.words(wording).join("")) }
 
+pub fn State.awaited_readers(self, key: RoundKey) -> List<Text> {
+  claim every id: Text { result.has(id) == @waits_for(key, id) }
+
+  roster = @rosters.get(key) else return []
+  roster.readers.keys().filter(id => roster.readers.get(id)?.is_excused == false)
+}
+
+fn State.is_anyone_missing(self, key: RoundKey, case_count: Size) -> Bool {
+  claim result == not @named_have_answered(key, case_count)
+
+  @awaited_readers(key).any(id => {
+    stored = @sheets.get((copy key.0, key.1, copy id)) else return true
+    not unlock(stored).reading.is_complete(case_count)
+  })
+}
+
 // Judges a round by its answers so far. That would give them away, so main.stet lets only the
 // closing of a round ask.
 pub fn State.verdict_on(self, key: RoundKey) -> Verdict {
   claim @intents_in(key) is some(intents)
-    and result == judging.verdict(intents.map(intent => intent.outcome), @readings_in(key))
+    and result == judging.verdict(
+      intents.map(intent => intent.outcome),
+      @readings_in(key),
+      not @named_have_answered(key, intents.size),
+    )
   claim if @rounds.row(key) is not none and @has_sound_rounds() and @has_sound_sheets() {
     (result is :understood) == @is_read_alike(key)
   }
@@ -75,14 +95,15 @@ pub fn State.verdict_on(self, key: RoundKey) -> Verdict {
   intents = unlock(@intentions.get(key) else panic("a round is saved with its intentions"))
   intended = intents.map(intent => intent.outcome)
   readings = @locked_sheets(key).map(stored => unlock(stored).reading)
+  is_anyone_missing = @is_anyone_missing(key, intended.size)
   prove identical(readings, @readings_in(key))
   prove if @rounds.row(key) is not none and @has_sound_rounds() and @has_sound_sheets() {
-    (judging.verdict(intended, readings) is :understood) == @is_read_alike(key)
+    (judging.verdict(intended, readings, is_anyone_missing) is :understood) == @is_read_alike(key)
   } by {
     @finishers_agree(key, :developer, intended.size)
     @finishers_agree(key, :tester, intended.size)
     @matches_agree(key, intended)
   }
 
-  judging.verdict(intended, readings)
+  judging.verdict(intended, readings, is_anyone_missing)
 }

@@ -299,6 +299,15 @@ test "the audit finds a verdict of understood that doesn't agree with the answer
   })
 }
 
+test "the audit finds a round that's understood without one of its named readers" {
+  is_excused = each(false, true)
+  expect is_excused == passes_after(db => {
+    answer(edit db, "tess", :tester, 0)
+    name(edit db, ["dev", "dan"], is_excused: is_excused)
+    close(edit db, "ann", verdict: :understood)
+  })
+}
+
 test "rows that were saved before this build are audited" {
   var saved = State {}
   var tx = saved_state.fake_tx("ann", Moment.epoch(), Role.analyst.rank)

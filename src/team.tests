@@ -1,13 +1,16 @@
 // The people and the rule that the scenes about named readers use.
+import test_tabs { css }
 import server/scenarios { TestClient }
 import ../share/questions { Title }
+import ../share/reading { Status }
 import ../share/roles { Role }
 import ./account { signed_in }
 import ./people
 import ./people { invited }
 import ./proposals { NewRule }
 import ./rounds
-import ./samples { sample_rule }
+import ./rule_page
+import ./samples { answer, sample_rule }
 
 pub data Person { client: TestClient, id: Text }
 
@@ -48,3 +51,20 @@ pub fn rule_for(readers: [Person], title: Title = "Late notice") -> NewRule {
 pub fn Team.post(self, readers: [Person], title: Title = "Late notice") -> Text {
   @ann.client.send(Server.rounds.post(rule_for(readers, title: title)))
 }
+
+// Closes Ann's first round, and returns its verdict.
+pub fn Team.close(self, id: Str) -> Status {
+  @ann.client.send(Server.rounds.close(id, 1))
+  @ann.client.send(Server.rule_page.show(id, none)).statuses[0]
+}
+
+pub fn Person.answer(self, id: Str, letters: Str) { answer(@client, id, letters) }
+
+pub fn finish(id: Str, readers: [Person]) {
+  for reader in readers { reader.answer(id, "ab") }
+}
+
+// Returns what each card under "Waiting for you" asks of them.
+pub fn Person.prompts(self) -> List<Text> { @client.open_tab("/").texts(css(".task .step")) }
+
+pub const ready = "Both roles have answered. Ready to close"
