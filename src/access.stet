@@ -66,7 +66,8 @@ pub fn reader_role(accounts: Members, id: Str) -> ReaderRole? {
   roles.with_rank(member.role).as_reader()
 }
 
-pub type RuleAction = close | reword | rename | archive | hand_over
+// To chase is to name, excuse or remind readers, or to set the due date.
+pub type RuleAction = close | chase | reword | rename | archive | hand_over
 
 // Returns why the viewer may not do `action` to this rule, or none if they may. The rule's screen
 // asks this too, so it offers only what the server would allow.
@@ -79,6 +80,7 @@ table who_may(action: RuleAction, role: Role, is_own: Bool) -> Str? {
   :hand_over           | _                  | _    => "Only an admin can hand a rule over."
   _                    | :analyst or :admin | true => none
   :close               | _                  | _    => "Only this rule's analyst or an admin can close its round."
+  :chase               | _                  | _    => "Only this rule's analyst can say who reads it, and by when."
   :reword              | _                  | _    => "Only this rule's analyst can reword it."
   :rename or :archive  | _                  | _    => "Only this rule's analyst can change it."
 }
@@ -87,6 +89,12 @@ pub fn rule_to_change(db: State, actor: Viewer, id: Str, action: RuleAction) -> 
   saved = rule(db, actor, id)
   if refusal(actor, saved, action) is some(reason) { fail calls.forbidden(reason) }
   saved
+}
+
+pub fn round_to_chase(db: State, actor: Viewer, key: RoundKey) -> Round {
+  _ = rule_to_change(db, actor, key.0, :chase)
+  if db.closings.has(key) { fail calls.invalid("This round has already been closed.") }
+  round(db, actor, key)
 }
 
 pub fn may_answer(viewer: Viewer, asked: Round) -> Bool {

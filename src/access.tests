@@ -7,6 +7,7 @@ import ./answers { CaseRef, WordRef }
 import ./main { play }
 import ./people { invited }
 import ./samples { answer, later_round, post_sample, reword, sample_rule }
+import ./roster
 import ./rounds
 import ./rule_page
 import ./rulebook
@@ -195,7 +196,7 @@ const not_while_waiting = "/_calls/* except {open_to_all}"
 fn set_up_users(name: Str) -> Customer {
   (admin, waiting, signed_out) = (signed_in("admin"), joined("new-{name}"), joined("old-{name}"))
   expect signed_out.post("/_calls/sign_out", "").status() == 204
-  ((analyst, _), (tester, _)) = (invited(name, :analyst), invited("tester-{name}", :tester))
+  ((analyst, _), (tester, tester_id)) = (invited(name, :analyst), invited("tester-{name}", :tester))
   at = CaseRef { rule_id: post_sample(analyst), round: 1, case: 0 }
   answer(tester, at.rule_id, "ab")
   _ = tester.send(Server.answers.explain(at, Edit.of("", "A note for {name}")))
@@ -203,6 +204,11 @@ fn set_up_users(name: Str) -> Customer {
   closed = post_sample(analyst)
   analyst.send(Server.rounds.close(closed, 1))
   reword(analyst, closed, 1, "A wording by {name}")
+  var named = sample_rule()
+  named.proposal.readers = [invited("dev-{name}", :developer).1, copy tester_id]
+  named_id = analyst.send(Server.rounds.post(named))
+  analyst.send(Server.roster.excuse(named_id, 1, tester_id))
+  analyst.send(Server.roster.name(named_id, 1, tester_id))
   (leaver, leaver_id) = invited("left-{name}", :admin)
   admin.send(Server.people.set_disabled(leaver_id, true))
   Customer {

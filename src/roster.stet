@@ -1,6 +1,6 @@
 // Whom an analyst asks to read a round.
 import calls
-import server/backend { Request, User }
+import server/backend { Request, Tx, User }
 import server/members { Members }
 import server/saved_state
 import ../share/reading { ReaderRole }
@@ -59,6 +59,53 @@ pub fn first_roster(accounts: Members, ids: [Text]) -> Roster {
 
   Roster { readers }
 }
+
+// Names another reader, or an excused one again.
+export mutation name(edit db: State, edit tx: Tx, id: Text, number: Int, reader_id: Text) {
+  spec round = (copy id, number)
+  claim if succeeds {
+    (any role: ReaderRole { can_read_as(old tx.members, reader_id, role) }) and every other: Text {
+      db.waits_for(round, other) == (other == reader_id or (old db).waits_for(round, other))
+    }
+  }
+
+  claim if (old db).waits_for(round, reader_id) { identical(db, old db) }
+  claim db.rosters.differs_only_at((old db).rosters, round)
+
+  key: RoundKey = (copy id, number)
+  _ = access.round_to_chase(db, access.actor(tx), key)
+  var roster = saved_roster(db, key)
+  naming = naming_of(tx.members, reader_id)
+  if roster.readers.get(reader_id)?.is_excused == false { return }
+  roster.readers[reader_id] = naming
+  save(edit db, key, roster)
+}
+
+export mutation excuse(edit db: State, edit tx: Tx, id: Text, number: Int, reader_id: Text) {
+  spec round = (copy id, number)
+  claim if succeeds {
+    every other: Text {
+      db.waits_for(round, other) == (other != reader_id and (old db).waits_for(round, other))
+    }
+  }
+
+  // The harm to avoid is an analyst who passes her rule by dropping the reader who misread it.
+  claim identical(db, State { ..old db, rosters: db.rosters })
+  claim db.rosters.differs_only_at((old db).rosters, round)
+
+  key: RoundKey = (copy id, number)
+  _ = access.round_to_chase(db, access.actor(tx), key)
+  var roster = saved_roster(db, key)
+  naming = roster.readers.get(reader_id) else fail calls.invalid("That reader hasn't been named.")
+  roster.readers[reader_id] = Naming { role: naming.role, is_excused: true }
+  save(edit db, key, roster)
+}
+
+fn saved_roster(db: State, key: RoundKey) -> Roster {
+  db.rosters.get(key) else fail calls.invalid("This round opened with nobody named, and stays so.")
+}
+
+fn save(edit db: State, key: RoundKey, take roster: Roster) { db.rosters.put(key, roster) }
 
 fn naming_of(accounts: Members, id: Str) -> Naming {
   role = access.reader_role(accounts, id)

@@ -1,3 +1,4 @@
+import tasks
 import test_tabs
 import server/scenarios
 import ./main { play }
@@ -100,5 +101,96 @@ test "named readers who have all become testers still need a developer" with tes
     team.admin.send(Server.people.set_role(team.dev.id, :tester))
     finish(id, [team.dev, team.tess])
     expect team.ann.prompts().is_empty() and team.close(id) is :too_few_answers
+  })
+}
+
+// ## Changes
+
+test "a reader who has left is waited for until he's excused, and his answer still counts"
+    with test_tabs {
+  play(() => {
+    (team, by_dan) = (gather(), each("a-", "b-"))
+    id = team.post([team.dev, team.dan, team.tess])
+    finish(id, [team.dev, team.tess])
+    team.dan.answer(id, by_dan)
+    team.admin.send(Server.people.set_disabled(team.dan.id, true))
+    expect team.ann.prompts().is_empty()
+    team.excuse(id, team.dan)
+    expect team.ann.prompts() == [ready]
+    expect team.name(id, team.dan) fails e and e.message == unfit
+    expect team.close(id) == if by_dan == "a-" { :understood } else { :misread }
+
+    too_late = "This round has already been closed."
+    expect team.name(id, team.tom) fails e and e.message == too_late
+    expect team.excuse(id, team.dev) fails e and e.message == too_late
+  })
+}
+
+test "an excused reader isn't waited for, but her role is, and she may still answer"
+    with test_tabs {
+  play(() => {
+    (team, by_tess) = (gather(), each("--", "ab"))
+    id = team.post([team.dev, team.tess])
+    finish(id, [team.dev])
+    team.excuse(id, team.tess)
+    expect team.tess.prompts().is_empty() and team.ann.prompts().is_empty()
+    team.tess.answer(id, by_tess)
+    expect team.close(id) == if by_tess == "ab" { :understood } else { :too_few_answers }
+  })
+}
+
+test "another reader can take an excused one's place, until she's named again" with test_tabs {
+  play(() => {
+    (team, (is_named_again, by_tess)) = (gather(), each((false, "--"), (true, "--"), (true, "ab")))
+    id = team.post([team.dev, team.tess])
+    team.excuse(id, team.tess)
+    for _ in 0..2 { team.name(id, team.tom) }
+    expect team.tom.prompts() == ["Answer 2 cases"]
+    finish(id, [team.dev, team.tom])
+    if is_named_again { team.name(id, team.tess) }
+    team.tess.answer(id, by_tess)
+    is_missing = is_named_again and by_tess == "--"
+    expect team.tess.prompts().size == Int(is_missing)
+    expect team.close(id) == if is_missing { :too_few_answers } else { :understood }
+  })
+}
+
+test "only the rule's analyst names or excuses, and only in a round that opened with names" {
+  play(() => {
+    team = gather()
+    id = team.post([team.dev, team.tess])
+    for other in [person("Amy", :analyst).client, copy team.dev.client, copy team.admin] {
+      expect other.send(Server.roster.name(id, 1, team.tom.id)) fails e and e.kind is :forbidden
+      expect other.send(Server.roster.excuse(id, 1, team.dev.id)) fails e and e.kind is :forbidden
+    }
+
+    expect team.excuse(id, team.tom) fails e and e.message == "That reader hasn't been named."
+    expect team.ann.client.send(Server.roster.name(id, 2, team.tom.id)) fails e
+      and e.message == "There's no such round."
+    expect team.name(team.post([]), team.dev) fails e
+      and e.message == "This round opened with nobody named, and stays so."
+  })
+}
+
+test "a naming and an excusal that race the closing are either counted or refused" {
+  set_time_limit(2m)
+  play(() => {
+    team = gather()
+    id = team.post([team.dev, team.dan, team.tess])
+    finish(id, [team.dev, team.tess])
+    simulate(only: [], () => {
+      is_saved = tasks.map_index(3, i => {
+        reply = match i {
+          0 => team.ann.client.post_call(Server.roster.excuse(id, 1, team.dan.id))
+          1 => team.admin.post_call(Server.rounds.close(id, 1))
+          else => team.ann.client.post_call(Server.roster.name(id, 1, team.tom.id))
+        }
+
+        reply.status() == 200
+      })
+
+      expect team.admin.send(Server.rulebook.overview()).rules[0].status
+        == if is_saved[0] and not is_saved[2] { :understood } else { :too_few_answers }
+    })
   })
 }

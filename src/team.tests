@@ -8,6 +8,7 @@ import ./account { signed_in }
 import ./people
 import ./people { invited }
 import ./proposals { NewRule }
+import ./roster
 import ./rounds
 import ./rule_page
 import ./samples { answer, sample_rule }
@@ -50,6 +51,14 @@ pub fn rule_for(readers: [Person], title: Title = "Late notice") -> NewRule {
 // Returns the id of the rule, which is Ann's.
 pub fn Team.post(self, readers: [Person], title: Title = "Late notice") -> Text {
   @ann.client.send(Server.rounds.post(rule_for(readers, title: title)))
+}
+
+pub fn Team.name(self, id: Str, reader: Person) {
+  @ann.client.send(Server.roster.name(id, 1, reader.id))
+}
+
+pub fn Team.excuse(self, id: Str, reader: Person) {
+  @ann.client.send(Server.roster.excuse(id, 1, reader.id))
 }
 
 // Closes Ann's first round, and returns its verdict.
