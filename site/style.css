@@ -98,12 +98,14 @@ label.outcome:has(:checked) .letter { background: var(--primary); color: var(--p
 .tally { align-items: center }
 .tally progress { width: 8rem }
 .turnout { display: grid; grid-template-columns: 1fr 1fr; gap: 1.5rem; padding-inline: .25rem }
-.turnout > div { display: grid; align-content: start; gap: .5rem; min-width: 0 }
-.turnout ul { display: grid; grid-template-columns: minmax(0, 1fr); gap: .4rem; margin: 0; padding: 0 }
-.turnout li { display: flex; align-items: center; gap: .5rem; margin: 0 }
-.turnout .name { flex: 1; overflow: hidden; text-overflow: ellipsis; white-space: nowrap }
-.turnout small { white-space: nowrap }
-.turnout .avatar { width: 1.6rem; height: 1.6rem; font-size: .65rem }
+.roster { padding-inline: .25rem }
+.roster ul ~ h2 { margin-top: .75rem }
+.turnout > div, .roster { display: grid; align-content: start; gap: .5rem; min-width: 0 }
+:is(.turnout, .roster) ul { display: grid; grid-template-columns: minmax(0, 1fr); gap: .4rem; margin: 0; padding: 0 }
+:is(.turnout, .roster) li { display: flex; align-items: center; gap: .5rem; margin: 0 }
+:is(.turnout, .roster) .name { flex: 1; overflow: hidden; text-overflow: ellipsis; white-space: nowrap }
+:is(.turnout, .roster) small { white-space: nowrap }
+:is(.turnout, .roster) .avatar { width: 1.6rem; height: 1.6rem; font-size: .65rem }
 
 /* Results */
 .verdict { display: grid; gap: .6rem; border-color: transparent; background: var(--secondary) }

@@ -16,6 +16,10 @@ import ./state { Round, RoundKey, Sheet, State }
 pub data ShownRound { number: Int, wording: Wording, cases: List<Case>, opened_at: Moment }
 
 pub data Reader { key id: Text, name: Text, role: ReaderRole, answered: Int }
+
+// `role` is the one that they were named in, until they've answered.
+pub data NamedReader { key id: Text, name: Text, role: ReaderRole, answered: Int, is_excused: Bool }
+
 pub data OwnAnswer { choice: Choice?, note: Note }
 pub data OwnSheet { answers: List<OwnAnswer>, marked_words: List<Int> }
 
@@ -32,6 +36,7 @@ pub data RulePage {
   round: ShownRound,
   earlier_wording: Text?,
   readers: List<Reader>,
+  named: List<NamedReader>,
   stage: Stage,
   actions: List<RuleAction>,
 }
@@ -96,6 +101,7 @@ export query show(user: User, db: State, id: Text, number: Int?) -> RulePage {
   rule = access.rule(db, viewer, id)
   key: RoundKey = (copy id, number else rule.latest_round)
   round = access.round(db, viewer, key)
+  turnout = readers(db, viewer, key)
   RulePage {
     id,
     heading: rule.heading,
@@ -109,7 +115,8 @@ export query show(user: User, db: State, id: Text, number: Int?) -> RulePage {
       opened_at: round.opened_at,
     },
     earlier_wording: db.rounds.get((copy id, key.1 - 1))?.wording,
-    readers: readers(db, viewer, key),
+    named: named_readers(db, key, turnout),
+    readers: turnout,
     stage: stage(db, viewer, key, round),
     actions: RuleAction.all.filter(action => access.refusal(viewer, rule, action) is none),
   }
@@ -131,6 +138,17 @@ fn readers(db: State, viewer: Viewer, key: RoundKey) -> List<Reader> {
   in_order = named.sorted_by(reader => (Int(reader.role), reader.name.lower_ascii()))
   proof permutation_map(in_order, unsorted, as_progress)
   in_order
+}
+
+fn named_readers(db: State, key: RoundKey, turnout: [Reader]) -> List<NamedReader> {
+  roster = db.rosters.get(key) else return []
+  begun = Map.of(turnout, reader => (copy reader.id, (reader.role, reader.answered)))
+  named = roster.readers.map((id, naming) => {
+    (role, answered) = begun.get(id) else (naming.role, 0)
+    NamedReader { id, name: account.name_of(db, id), role, answered, is_excused: naming.is_excused }
+  })
+
+  named.sorted_by(reader => (Int(reader.role), reader.name.lower_ascii()))
 }
 
 fn stage(db: State, viewer: Viewer, key: RoundKey, round: Round) -> Stage {

@@ -5,6 +5,7 @@ import ../../share/reading { ReaderRole }
 import ../../src/rounds
 import ../../src/rule_page { RulePage }
 import ./gherkin { CopyScenarios }
+import ./named_readers { in_words, unfinished }
 import ./rule_menu { RuleMenu }
 
 pub view RuleActions(page: RulePage) {
@@ -59,7 +60,16 @@ fn consequences(page: RulePage) -> Text {
     not page.readers.any(it => it.role == role and it.answered == page.round.cases.size)
   })
 
-  if missing.is_empty() { return reveal_all }
-  who = missing.map(role => Text(role.name)).join(" or ")
-  "No {who} has answered every case, so the rule can't count as understood. {reveal_all}"
+  var gaps = List<Text>()
+  late = unfinished(page.named, page.round.cases.size)
+  if not late.is_empty() {
+    gaps.push("{in_words(late)} {if late.size == 1 { "hasn't" } else { "haven't" }} finished")
+  }
+
+  if not missing.is_empty() {
+    gaps.push("No {missing.map(role => Text(role.name)).join(" or ")} has answered every case")
+  }
+
+  if gaps.is_empty() { return reveal_all }
+  "{gaps.join(". ")}, so the rule can't count as understood. {reveal_all}"
 }

@@ -9,6 +9,7 @@ import ../../src/rule_page { RulePage }
 import ./answer_grid { AnswerGrid }
 import ./answering { AnswerSheet }
 import ./case_results { CaseResults }
+import ./named_readers { NamedReaders }
 import ./rule_actions { RuleActions }
 import ./shell { Shell }
 import ./turnout { Turnout }
@@ -40,7 +41,11 @@ view RuleScreen(id: Text, round: Int? = none) at "/rules/{id}" in Shell {
     <div class="stack side-pane">
       <WordingCard page={@page}/>
       if @page.stage is not :closed(_) {
-        <Turnout readers={@page.readers} case_count={@page.round.cases.size}/>
+        if @page.named.is_empty() {
+          <Turnout readers={@page.readers} case_count={@page.round.cases.size}/>
+        } else {
+          <NamedReaders page={@page}/>
+        }
       }
     </div>
     <div class="stack"><Cases page={@page}/></div>
@@ -77,7 +82,12 @@ view Cases(page: RulePage) {
     :answering(own) => <AnswerSheet rule_id={page.id} round={page.round} own={own.answers}/>
     :watching(intents) => <WatchedCases cases={page.round.cases} intents={intents}/>
     :closed(results) => {
-      <VerdictBanner cases={page.round.cases} results={results} readers={page.readers}/>
+      <VerdictBanner
+        cases={page.round.cases}
+        results={results}
+        readers={page.readers}
+        named={page.named}
+      />
       if not page.readers.is_empty() {
         <AnswerGrid cases={page.round.cases} results={results.cases} readers={page.readers}/>
       }

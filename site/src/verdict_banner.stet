@@ -4,8 +4,9 @@ import widgets/relative_time { RelativeTime }
 import ../../share/questions { Case }
 import ../../share/reading { ReaderRole, Verdict }
 import ../../src/results { Results }
-import ../../src/rule_page { Reader }
+import ../../src/rule_page { NamedReader, Reader }
 import ./case_results { describe }
+import ./named_readers { in_words, unfinished }
 
 table headline(verdict: Verdict) -> Str {
   :understood      => "Everyone read it alike"
@@ -13,9 +14,16 @@ table headline(verdict: Verdict) -> Str {
   :too_few_answers => "Too few answers to tell"
 }
 
-pub view VerdictBanner(cases: List<Case>, results: Results, readers: List<Reader>) {
+pub view VerdictBanner(
+  cases: List<Case>,
+  results: Results,
+  readers: List<Reader>,
+  named: List<NamedReader>,
+) {
   live answered = results.cases.sum(case => case.finding.answered)
   live matching = results.cases.sum(case => case.finding.matching)
+  live late = unfinished(named, results.cases.size)
+  live excused = named.filter(it => it.is_excused).map(it => copy it.name)
 
   <div class="card verdict" data-verdict={results.verdict.name}>
     <h2>{headline(results.verdict)}</h2>
@@ -31,12 +39,24 @@ pub view VerdictBanner(cases: List<Case>, results: Results, readers: List<Reader
           " answered every case"
         </Condition>
       }
+      if not named.is_empty() {
+        <Condition is_met={@late.is_empty()}>
+          if not @late.is_empty() {
+            "{in_words(@late)} didn't finish"
+          } else if @excused.is_empty() {
+            "Every named reader finished"
+          } else {
+            "Every named reader who wasn't excused finished"
+          }
+        </Condition>
+      }
       if @answered > 0 {
         <Condition is_met={@matching == @answered}>
           "{@matching} of {@answered.with_noun("answer", "answers")} matched the analyst's"
         </Condition>
       }
     </ul>
+    if not @excused.is_empty() { <p class="excused">"Excused: {in_words(@excused)}"</p> }
     <Highlights cases={cases} results={results}/>
     <small class="muted">
       "Closed by {results.closed_by} · "
