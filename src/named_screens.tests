@@ -95,3 +95,81 @@ test "a named reader is listed in the role that they count in, once they've answ
     })
   })
 }
+
+// ## The editor
+
+fn pick(tab: BrowserTab, typed: Str) {
+  tab.type("Readers", typed)
+  tab.click(css("[role=option]"))
+}
+
+test "an analyst picks readers by name, is told that she needs both roles, and keeps her draft" {
+  play(() => {
+    tab = gather().ann.client.open_tab("/new")
+    tab.click("Start from an example")
+    tab.type("Readers", "tester")
+    expect tab.texts(css("[role=option]")) == ["Tess (tester)", "Tom (tester)"]
+    pick(tab, "dan")
+    tab.click("Open round 1")
+    expect tab.is_visible("Name at least one developer and one tester.")
+    pick(tab, "tom")
+    wait(2s)
+    tab.reload()
+    expect tab.texts(css(".chip")) == ["Dan (developer) ×", "Tom (tester) ×"]
+    tab.click("Open round 1")
+    expect tab.texts(css(".named .name")) == ["Dan Developer", "Tom Tester"]
+  })
+}
+
+test "a reader who's disabled while she writes is refused, and can be taken out" {
+  play(() => {
+    team = gather()
+    tab = team.ann.client.open_tab("/new")
+    tab.click("Start from an example")
+    for typed in ["dan", "tess", "tom"] { pick(tab, typed) }
+    team.admin.send(Server.people.set_disabled(team.tom.id, true))
+    wait(5s)
+    tab.click("Open round 1")
+    expect tab.is_visible("Only a developer or a tester who can sign in can be named.")
+    tab.click("Remove: Someone who can't be named")
+    tab.click("Open round 1")
+    expect tab.texts(css(".named .name")) == ["Dan Developer", "Tess Tester"]
+  })
+}
+
+test "the example isn't offered once it would replace her readers" {
+  play(() => {
+    tab = gather().ann.client.open_tab("/new")
+    pick(tab, "dan")
+    expect not tab.is_visible("Start from an example")
+  })
+}
+
+test "a later round starts with the last one's named readers who can still be named" {
+  play(() => {
+    team = gather()
+    id = team.post([team.dev, team.dan, team.tess])
+    team.tom.answer(id, "a-")
+    _ = team.close(id)
+    tab = team.ann.client.open_tab("/rules/{id}/reword")
+    expect tab.texts(css(".chip")) == ["Dan (developer) ×", "Dev (developer) ×", "Tess (tester) ×"]
+
+    team.admin.send(Server.people.set_role(team.dan.id, :analyst))
+    tab.reload()
+    expect tab.texts(css(".chip")) == ["Dev (developer) ×", "Tess (tester) ×"]
+    tab.type("Situation in case 1", "A flood is reported on day 32.")
+    tab.click("Open round 2")
+    expect rows(tab, "named") == ["Dev Developer", "0 of 2", "Tess Tester", "0 of 2"]
+  })
+}
+
+test "a later round doesn't start with a reader who was excused" {
+  play(() => {
+    team = gather()
+    id = team.post([team.dev, team.dan, team.tess])
+    team.excuse(id, team.dan)
+    _ = team.close(id)
+    expect team.ann.client.open_tab("/rules/{id}/reword").texts(css(".chip"))
+      == ["Dev (developer) ×", "Tess (tester) ×"]
+  })
+}

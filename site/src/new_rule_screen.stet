@@ -6,10 +6,12 @@ import router
 import widgets/toasts
 import ../../src/account
 import ../../src/proposals { NewRule }
+import ../../src/roster
 import ../../src/rounds
 import ./example { example_rule }
 import ./heading_fields { HeadingFields }
 import ./proposal_fields { CaseList, WordingField, add_case, confirm_discard }
+import ./reader_fields { ReaderFields }
 import ./shell { Shell }
 
 view NewRuleScreen() at "/new" in Shell {
@@ -25,6 +27,7 @@ view NewRuleScreen() at "/new" in Shell {
 
 view NewRuleForm() {
   var draft = Draft<NewRule>.blank().preset((edit new) => add_case(edit new.proposal, 0))
+  live candidates = Server.roster.candidates()
 
   <header>
     <hgroup>
@@ -54,6 +57,7 @@ view NewRuleForm() {
     </div>
     <div class="stack">
       <CaseList proposal={edit @draft.proposal}/>
+      <ReaderFields proposal={edit @draft.proposal} candidates={@candidates}/>
       <footer class="row">
         <button class="primary">"Open round 1"</button>
         <button

@@ -7,13 +7,16 @@ import ../../share/likeness
 import ../../share/questions { Case, Intent, max_outcomes, no_new_case_text }
 import ../../src/proposals { Proposal, ProposedCase, ProposedOutcome }
 import ../../src/results { CaseResult, Results }
+import ../../src/roster
+import ../../src/roster { Candidate }
 import ../../src/rounds
 import ../../src/rule_page
-import ../../src/rule_page { ShownRound }
+import ../../src/rule_page { NamedReader, RulePage, ShownRound }
 import ../../src/rulebook
 import ./case_results { FindingBadges, ReadersNotes, describe }
 import ./marking { DoubtList }
 import ./proposal_fields { CaseList, WordingField, confirm_discard }
+import ./reader_fields { ReaderFields }
 import ./shell { Shell }
 import ./wording { WordingChanges, has_changes }
 
@@ -29,13 +32,7 @@ view RewordScreen(id: Text) at "/rules/{id}/reword" in Shell {
     </hgroup>
   </header>
   if @page.actions.has(:reword) and @page.stage is :closed(results) {
-    <RewordForm
-      key={@page.round.number}
-      id={id}
-      last={@page.round}
-      results={results}
-      asked={@asked}
-    />
+    <Editor page={@page} results={results} asked={@asked}/>
   } else {
     <div class="empty">
       <p>"A rule can be reworded only by its analyst, and only between rounds."</p>
@@ -44,9 +41,38 @@ view RewordScreen(id: Text) at "/rules/{id}/reword" in Shell {
   }
 }
 
-view RewordForm(id: Text, last: ShownRound, results: Results, asked: List<Text>) {
+// Only an analyst may ask who can be named, and the form's first readers depend on that.
+view Editor(page: RulePage, results: Results, asked: List<Text>) {
+  live candidates = Server.roster.candidates()
+
+  if @candidates is some(candidates) {
+    <RewordForm
+      key={page.round.number}
+      id={page.id}
+      last={page.round}
+      results={results}
+      asked={asked}
+      readers={still_named(page.named, candidates)}
+      candidates={candidates}
+    />
+  }
+}
+
+fn still_named(named: [NamedReader], candidates: [Candidate]) -> List<Text> {
+  kept = Set.of(named.filter(it => not it.is_excused).map(it => copy it.id))
+  candidates.map(it => copy it.id).filter(id => kept.has(id))
+}
+
+view RewordForm(
+  id: Text,
+  last: ShownRound,
+  results: Results,
+  asked: List<Text>,
+  readers: List<Text>,
+  candidates: List<Candidate>,
+) {
   var draft =
-    Draft<Proposal>.blank().preset((edit new) => new.set(as_proposal(last, results.cases)))
+    Draft<Proposal>.blank().preset((edit new) => new.set(as_proposal(last, results.cases, readers)))
   live next = last.number + 1
   live wording = copy @draft.wording.text()
   live has_new_case = @draft.cases.any(case => {
@@ -89,6 +115,7 @@ view RewordForm(id: Text, last: ShownRound, results: Results, asked: List<Text>)
           }
         }
       </CaseList>
+      <ReaderFields proposal={edit @draft} candidates={candidates}/>
       <footer class="row">
         <button class="primary">"Open round {@next}"</button>
         <button
@@ -118,9 +145,9 @@ view LastTime(case: Case, result: CaseResult) {
 }
 
 // A case that's carried over has its old position as its id, which is how its findings are found.
-fn as_proposal(round: ShownRound, results: [CaseResult]) -> Proposal {
+fn as_proposal(round: ShownRound, results: [CaseResult], readers: [Text]) -> Proposal {
   cases = List.filled_by(round.cases.size, i => carry_over(i, round.cases[i], results[i].intent))
-  Proposal { wording: round.wording, cases }
+  Proposal { wording: round.wording, cases, readers }
 }
 
 fn carry_over(id: Int, case: Case, intent: Intent) -> ProposedCase {
