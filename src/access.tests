@@ -1,4 +1,5 @@
 import calls { Edit }
+import time
 import server/access_test { Customer }
 import server/scenarios { Reply, TestClient, anonymous }
 import server/two_worlds
@@ -206,6 +207,7 @@ fn set_up_users(name: Str) -> Customer {
   reword(analyst, closed, 1, "A wording by {name}")
   var named = sample_rule()
   named.proposal.readers = [invited("dev-{name}", :developer).1, copy tester_id]
+  named.proposal.due = time.Date.of(2030, 1, 1)
   named_id = analyst.send(Server.rounds.post(named))
   analyst.send(Server.roster.excuse(named_id, 1, tester_id))
   analyst.send(Server.roster.name(named_id, 1, tester_id))
@@ -217,7 +219,7 @@ fn set_up_users(name: Str) -> Customer {
     staff_only: ["/_calls/people/*", "/_calls/left_behind/*", "/_calls/upkeep/hand_over"],
     refused: [
       (signed_out, "/_calls/account/me"),
-      (tester, "/_calls/roster/* /_calls/rounds/* /_calls/upkeep/*"),
+      (tester, "/_calls/due_dates/set /_calls/roster/* /_calls/rounds/* /_calls/upkeep/*"),
       (analyst, "/_calls/answers/*"),
       (waiting, not_while_waiting),
       (leaver, not_while_waiting),

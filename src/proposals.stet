@@ -1,6 +1,7 @@
 // A round as an analyst fills it in, and how that's split into what readers see and what they
 // don't.
 import calls
+import time
 import unicode
 import ../share/likeness
 import ../share/questions {
@@ -21,7 +22,12 @@ pub data ProposedCase {
 }
 
 // `readers` has the ids of those whom she names. If there are none, everyone is asked.
-pub data Proposal { wording: Wording, cases: List<ProposedCase>, readers: List<Text> = [] }
+pub data Proposal {
+  wording: Wording,
+  cases: List<ProposedCase>,
+  readers: List<Text> = [],
+  due: time.Date? = none,
+}
 
 pub data NewRule { heading: Heading, proposal: Proposal }
 

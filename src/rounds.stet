@@ -6,6 +6,7 @@ import server/private_rows { Private }
 import ../share/questions { no_new_case_text }
 import ../share/roles
 import ./access
+import ./due_dates
 import ./proposals { NewRule, Proposal }
 import ./roster
 import ./state { Closing, Round, RoundKey, Rule, State }
@@ -75,6 +76,7 @@ spec fn asks(db: State, key: RoundKey, proposal: Proposal) -> Bool {
   round = db.rounds.row(key) else return false
   intents = db.intents_in(key) else return false
   round.wording == proposal.wording
+    and db.due_dates.row(key) == proposal.due
     and round.cases.size == proposal.cases.size
     and intents.size == proposal.cases.size
     and every i, proposed in proposal.cases { proposed.is_saved_as(round.cases[i], intents[i]) }
@@ -105,6 +107,7 @@ fn open_round(edit db: State, tx: Tx, key: RoundKey, proposal: Proposal) {
     db.rosters.insert(key, roster.first_roster(tx.members, proposal.readers))
   }
 
+  due_dates.save(edit db, tx, key, proposal.due)
   round = Round { wording: proposal.wording, cases, analyst_id: tx.user_id, opened_at: tx.now }
   db.rounds.insert(key, round)
   db.intentions.insert(key, Private(tx.user_id, intents))

@@ -4,6 +4,7 @@ import server/http
 import ./account
 import ./account_mail
 import ./answers
+import ./due_dates
 import ./left_behind
 import ./people
 import ./reset
@@ -25,6 +26,7 @@ pub fn config() -> http.Config {
 pub fn add(edit router: backend.Router) {
   account.add_routes(edit router)
   answers.add_routes(edit router)
+  due_dates.add_routes(edit router)
   left_behind.add_routes(edit router)
   people.add_routes(edit router)
   reset.add_routes(edit router)

@@ -1,6 +1,7 @@
 // All that a rule's screen shows. It's one query, so that its parts always agree.
 part proofs/rule_page
 
+import time
 import server/backend { User }
 import ../share/questions { Case, Heading, Intent, Note, Wording }
 import ../share/reading { Choice, ReaderRole, Status }
@@ -13,7 +14,13 @@ import ./results
 import ./results { Results }
 import ./state { Round, RoundKey, Sheet, State }
 
-pub data ShownRound { number: Int, wording: Wording, cases: List<Case>, opened_at: Moment }
+pub data ShownRound {
+  number: Int,
+  wording: Wording,
+  cases: List<Case>,
+  opened_at: Moment,
+  due: time.Date?,
+}
 
 pub data Reader { key id: Text, name: Text, role: ReaderRole, answered: Int }
 
@@ -46,6 +53,7 @@ spec fn ShownRound.is_saved_at(self, db: State, key: RoundKey) -> Bool {
     and @number == key.1
     and @wording == round.wording
     and @cases == round.cases
+    and @due == db.due_dates.row(key)
 }
 
 // Whether this is all that the user may have of the round, and nothing else.
@@ -113,6 +121,7 @@ export query show(user: User, db: State, id: Text, number: Int?) -> RulePage {
       wording: round.wording,
       cases: round.cases,
       opened_at: round.opened_at,
+      due: db.due_dates.get(key),
     },
     earlier_wording: db.rounds.get((copy id, key.1 - 1))?.wording,
     named: named_readers(db, key, turnout),

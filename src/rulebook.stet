@@ -1,5 +1,6 @@
 // The list of rules, and what each is waiting for from the person who's looking.
 import fields
+import time
 import server/backend { User }
 import ../share/reading { ReaderRole, Status }
 import ../share/roles
@@ -17,6 +18,7 @@ pub data ListedRule {
   analyst: Text,
   round: Int,
   status: Status,
+  due: time.Date?,
   changed_at: Moment,
   is_archived: Bool,
 }
@@ -94,7 +96,17 @@ fn overview_of(take entries: List<Entry>) -> Overview {
     found.rules.push(it.rule)
   }
 
+  found.tasks.sort_by(urgency)
   found
+}
+
+// The rounds to answer go by their due dates, and those that have none come last.
+fn urgency(task: Task) -> Int {
+  if task.step is :answer(_) and task.rule.due is some(day) {
+    day.day_number()
+  } else {
+    Int.max_value()
+  }
 }
 
 export query areas(user: User, db: State) -> List<Text> {
@@ -118,6 +130,7 @@ pub fn listed(db: State, key: RoundKey, rule: Rule, round: Round) -> ListedRule 
     analyst: account.analyst_of(db, rule),
     round: key.1,
     status: db.status(key),
+    due: db.due_dates.get(key),
     changed_at: db.closings.get(key)?.closed_at else round.opened_at,
     is_archived: rule.is_archived,
   }

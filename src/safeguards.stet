@@ -1,4 +1,5 @@
 // The longer tests in `State.rules`. Each compares the State before a change with the one after it.
+import time
 import server/private_rows
 import server/saved_state { Tx }
 import ../share/roles
@@ -42,6 +43,13 @@ pub fn rosters_are_their_analysts(before: State, after: State, tx: Tx) -> Bool {
       none => not before.rounds.has(key)
       some(was) => was.readers.all((id, _) => roster.readers.has(id))
     }
+  })
+}
+
+pub fn due_dates_are_their_analysts(before: State, after: State, tx: Tx) -> Bool {
+  after.due_dates.all_changes(before.due_dates, (key, _, new_due) => {
+    if new_due is some(day) and day < time.date(tx.now) { return false }
+    is_in_charge(before, after, tx, key)
   })
 }
 

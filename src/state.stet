@@ -7,6 +7,7 @@ part soundness
 part standing
 
 import calls
+import time
 import unicode
 import server/members
 import server/private_rows
@@ -58,6 +59,7 @@ pub type State {
   pub rounds: store.Table<RoundKey, Round> = store.Table(),
   pub closings: store.Table<RoundKey, Closing> = store.Table(),
   pub rosters: store.Table<RoundKey, Roster> = store.Table(),
+  pub due_dates: store.Table<RoundKey, time.Date> = store.Table(),  // Each is a day by UTC.
 
   // One Intent for each case. They're owned by the analyst who opened the round.
   pub intentions: store.Table<RoundKey, Private<List<Intent>>> = store.Table(),
@@ -112,7 +114,8 @@ pub State is saved_state.Stored {
   // This runs after every change, whichever mutation, job or sign-up made it. If a rule is broken,
   // nothing is saved. Each `proved require` shows that no route can get that far.
   fn rules(before: State, after: State, edit tx: saved_state.Tx) {
-    State { names, rulebook: _, rounds, closings, rosters: _, intentions, sheets } = after
+    State { names, rulebook: _, rounds, closings, rosters: _, due_dates: _, intentions, sheets } =
+      after
 
     only_own_name = names.all_changes(before.names, (member_id, _, _) => member_id == tx.user_id)
     kept_names = tx.keeps_rule(
@@ -170,6 +173,12 @@ pub State is saved_state.Stored {
       safeguards.rosters_are_their_analysts(before, after, tx),
     )
     proved require kept_rosters
+
+    kept_dates = tx.keeps_rule(
+      "only a rule's analyst sets an open round's due date, and never to a day that has passed",
+      safeguards.due_dates_are_their_analysts(before, after, tx),
+    )
+    proved require kept_dates
 
     kept_readers = tx.keeps_rule(
       "developers and testers answer for themselves, in one role, and not in their own round",

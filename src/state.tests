@@ -149,6 +149,27 @@ test "a round that opens with nobody named stays so" {
   expect not is_allowed("ann", :analyst, db => name(edit db, ["dev"], round: each(1, 2)))
 }
 
+// It's day 0 in these tests.
+fn set_due(edit db: State, day: time.DayNumber, round: Int = 1) {
+  db.due_dates.put(("r", round), time.Date.from_day_number(day))
+}
+
+test "only a rule's analyst sets an open round's due date, and never to a day that has passed" {
+  expect is_allowed("ann", :analyst, db => set_due(edit db, 0))
+  expect may_reword_and(db => set_due(edit db, 0, round: 2))
+  expect not is_allowed("ann", :analyst, db => set_due(edit db, -1))
+  expect not is_allowed("ann", :analyst, db => set_due(edit db, 0, round: 2))
+  expect not is_allowed("amy", :admin, db => set_due(edit db, 0))
+
+  var dated = sample()
+  set_due(edit dated, -5)
+  expect is_allowed("ann", :analyst, db => db.due_dates.remove(("r", 1)), from: dated)
+  expect not is_allowed("amy", :analyst, db => db.due_dates.remove(("r", 1)), from: dated)
+  close(edit dated, "ann")
+  expect not is_allowed("ann", :analyst, db => set_due(edit db, 1), from: dated)
+  expect not is_allowed("ann", :analyst, db => db.due_dates.remove(("r", 1)), from: dated)
+}
+
 test "developers and testers answer for themselves, in one role, and not in their own round" {
   expect is_allowed("tess", :tester, db => answer(edit db, "tess", :tester, 0))
   expect is_allowed("dev", each(:developer, :tester), db => answer(edit db, "dev", :developer, 1))

@@ -1,10 +1,13 @@
 // The people and the rule that the scenes about named readers use.
+import calls { Edit }
 import test_tabs { css }
+import time
 import server/scenarios { TestClient }
 import ../share/questions { Title }
 import ../share/reading { Status }
 import ../share/roles { Role }
 import ./account { signed_in }
+import ./due_dates
 import ./people
 import ./people { invited }
 import ./proposals { NewRule }
@@ -49,8 +52,22 @@ pub fn rule_for(readers: [Person], title: Title = "Late notice") -> NewRule {
 }
 
 // Returns the id of the rule, which is Ann's.
-pub fn Team.post(self, readers: [Person], title: Title = "Late notice") -> Text {
-  @ann.client.send(Server.rounds.post(rule_for(readers, title: title)))
+pub fn Team.post(
+  self,
+  readers: [Person],
+  title: Title = "Late notice",
+  due: time.Date? = none,
+) -> Text {
+  var rule = rule_for(readers, title: title)
+  rule.proposal.due = due
+  @ann.client.send(Server.rounds.post(rule))
+}
+
+pub fn march(day: Int) -> time.Date? { time.Date.of(2027, 3, day) }
+
+pub fn Team.set_due(self, id: Str, due: time.Date?) {
+  was = @ann.client.send(Server.rule_page.show(id, 1)).round.due
+  _ = @ann.client.send(Server.due_dates.set(id, 1, Edit.of(was, due)))
 }
 
 pub fn Team.name(self, id: Str, reader: Person) {
