@@ -58,6 +58,9 @@
 }
 .task .step { display: flex; align-items: center; gap: .35rem; color: var(--primary-text); font-weight: 600 }
 
+.due { display: flex; align-items: center; gap: .4rem; margin: 0; color: var(--muted-foreground) }
+.deadline:empty { display: none }
+
 /* The wording stays in view beside the cases, as on two facing pages. */
 .spread { display: grid; grid-template-columns: minmax(0, 1fr); gap: 1.5rem 2rem; align-items: start; max-width: none }
 @media screen and (width >= 56rem) {

@@ -1,9 +1,11 @@
-import server/scenarios { kill, start }
+import test_tabs { BrowserTab, css }
+import server/scenarios { becomes_true, checkpoint, kill, move_clock, start, wait }
 import ./due_dates
 import ./main { play }
+import ./people
 import ./rule_page
 import ./rulebook
-import ./team { gather, march, person }
+import ./team { finish, gather, march, person, ready }
 
 with scenarios
 
@@ -61,5 +63,98 @@ test "a reader's list has the earliest due date first, and undated rounds last" 
     _ = team.post([], title: "New")
     expect team.tess.client.send(Server.rulebook.overview()).tasks.map(it => copy it.rule.title)
       == ["Soon", "Later", "Next year", "New", "Old"]
+  })
+}
+
+// ## Through the page
+
+fn move_clock_to(moment: Str) {
+  move_clock(Duration.from_ms((time.parse(moment) else panic("not a time")).ms() - checkpoint().at))
+}
+
+fn cards(tab: BrowserTab) -> List<Text> { tab.texts(css(".task h3, .task .due span")) }
+
+test "a round is overdue once its day has ended, until it's moved or closed" with test_tabs {
+  play(() => {
+    team = gather()
+    _ = team.post([team.dev, team.tess], title: "X")
+    _ = team.post([team.dev, team.tess], title: "Y", due: march(5))
+    id = team.post([team.dev, team.tess], title: "Z", due: march(3))
+    move_clock_to("2027-03-03T23:59:00Z")
+    (tess, ann) = (team.tess.client.open_tab("/"), team.ann.client.open_tab("/"))
+    expect cards(tess) == ["Z", "Due Mar 3, 2027", "Y", "Due Mar 5, 2027", "X"]
+    expect ann.is_visible("Nothing, for now.")
+
+    // Nothing is saved at midnight, and the screens that are open still follow.
+    move_clock_to("2027-03-04T00:01:00Z")
+    expect becomes_true(5s, () => cards(ann) == ["Z", "Due Mar 3, 2027", "Overdue"])
+    expect ann.texts(css(".task .step")) == ["Overdue. Remind its readers, or close it"]
+    expect becomes_true(5s, () => {
+      cards(tess) == ["Z", "Due Mar 3, 2027", "Overdue", "Y", "Due Mar 5, 2027", "X"]
+    })
+
+    page = team.tom.client.open_tab("/rules/{id}")
+    expect page.texts(css(".deadline :is(span, button)")) == ["Due Mar 3, 2027", "Overdue"]
+    if each(true, false) {
+      team.set_due(id, march(6))
+      wait(3s)
+      expect cards(tess) == ["Y", "Due Mar 5, 2027", "Z", "Due Mar 6, 2027", "X"]
+      expect ann.is_visible("Nothing, for now.")
+    } else {
+      finish(id, [team.dev, team.tess])
+      expect team.ann.prompts() == [ready] and team.close(id) is :understood
+      wait(3s)
+    }
+
+    expect not page.is_visible("Overdue")
+  })
+}
+
+test "an overdue round waits for its own analyst, or for the admins if she has left"
+    with test_tabs {
+  play(() => {
+    team = gather()
+    (_, closed) = (team.post([], due: march(1)), team.post([], title: "Thin", due: march(1)))
+    _ = team.close(closed)
+    move_clock(24h)
+    overdue: List<Text> = ["Late notice", "Due Mar 1, 2027", "Overdue"]
+    expect cards(team.ann.client.open_tab("/")) == ["Thin"] + overdue
+    expect cards(team.admin.open_tab("/")).is_empty()
+    team.admin.send(Server.people.set_disabled(team.ann.id, true))
+    expect cards(team.admin.open_tab("/")) == ["Thin"] + overdue
+  })
+}
+
+test "the analyst sets, moves and removes a date, and the next round starts with none"
+    with test_tabs {
+  play(() => {
+    tab = person("Ann", :analyst).client.open_tab("/new")
+    tab.click("Start from an example")
+    tab.type("Due date", "2027-02-28")
+    tab.click("Open round 1")
+    expect tab.is_visible(has_passed)
+    tab.type("Due date", "2027-03-01")
+    tab.click("Open round 1")
+    expect tab.texts(css(".due")) == ["Due Mar 1, 2027"]
+
+    tab.click("Change the date")
+    tab.click("Remove the date")
+    expect tab.count(css(".due")) == 0
+    tab.click("Set a due date")
+    tab.type("Due date", "2027-02-28")
+    tab.click("Save")
+    expect tab.is_visible(has_passed)
+    tab.type("Due date", "2027-03-09")
+    tab.click("Save")
+    expect tab.texts(css(".due")) == ["Due Mar 9, 2027"]
+    tab.click("Change the date")
+    tab.type("Due date", "2027-03-10")
+    tab.click("Save")
+
+    tab.click("Close the round")
+    tab.click("Close it")
+    expect tab.texts(css(".deadline")) == ["Due Mar 10, 2027"]
+    tab.click("Ask again")
+    expect tab.value("Due date") == ""
   })
 }

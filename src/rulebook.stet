@@ -26,7 +26,10 @@ pub data ListedRule {
 pub ListedRule is fields.Fields
 
 pub data Tally { answered: Int, cases: Int }
-pub type Step = answer(Tally) | close | reword | ask_again | close_for_leaver | hand_over
+
+// `chase` is only waiting for her once the round is overdue, which the page tells by the date.
+pub type Step = answer(Tally) | close | chase | reword | ask_again | close_for_leaver | hand_over
+
 pub data Task { key id: Text, rule: ListedRule, step: Step }
 
 pub data Overview { rules: List<ListedRule> = [], tasks: List<Task> = [] }
@@ -147,7 +150,8 @@ fn next_step(db: State, viewer: Viewer, key: RoundKey, rule: Rule, round: Round)
 
   if rule.is_archived or access.refusal(viewer, rule, :reword) is not none { return none }
   match status {
-    :open => if is_ready_to_close(db, viewer, key, round) { :close } else { none }
+    :open if is_ready_to_close(db, viewer, key, round) => :close
+    :open => if db.due_dates.has(key) { :chase } else { none }
     :misread => :reword
     :too_few_answers => :ask_again
     :understood => none

@@ -1,16 +1,22 @@
 // The first screen: what's waiting for this person, and where every rule stands.
 import icons { Icon }
+import time
 import ../../share/reading { Status }
 import ../../src/account
+import ../../src/due_dates
 import ../../src/left_behind
 import ../../src/rulebook
 import ../../src/rulebook { ListedRule, Task }
+import ./due_date { DueDate, is_overdue }
 import ./rule_table { RuleTable }
 import ./shell { Shell }
 
 view HomeScreen(edit archived: Bool = false) at "/" in Shell {
   live me = await Server.account.me()
   live overview = await Server.rulebook.overview()
+  live today = await Server.due_dates.today()
+  live waiting =
+    @overview.tasks.filter(it => it.step is not :chase or is_overdue(it.rule.due, @today))
   live current = @overview.rules.filter(rule => not rule.is_archived)
   live archive = @overview.rules.filter(rule => rule.is_archived)
 
@@ -34,9 +40,9 @@ view HomeScreen(edit archived: Bool = false) at "/" in Shell {
     <Standing rules={@current}/>
     <h2>"Waiting for you"</h2>
     if @me.role is :admin {
-      <AdminTasks own={@overview.tasks}/>
+      <AdminTasks own={@waiting} today={@today}/>
     } else {
-      <Tasks own={@overview.tasks} inherited={some([])}/>
+      <Tasks own={@waiting} inherited={some([])} today={@today}/>
     }
     <header>
       <h2>
@@ -64,26 +70,29 @@ view Standing(rules: List<ListedRule>) {
   </dl>
 }
 
-view AdminTasks(own: List<Task>) {
+view AdminTasks(own: List<Task>, today: time.Date) {
   live inherited = Server.left_behind.tasks()
 
-  <Tasks own={own} inherited={@inherited}/>
+  <Tasks own={own} inherited={@inherited} today={today}/>
 }
 
 // `inherited` is none until it has come.
-view Tasks(own: List<Task>, inherited: List<Task>?) {
+view Tasks(own: List<Task>, inherited: List<Task>?, today: time.Date) {
   if own.is_empty() and inherited?.size == 0 { <p class="muted">"Nothing, for now."</p> }
   <ul class="tasks">
-    for task in own { <TaskCard task={task}/> }
-    for task in inherited else [] { <TaskCard task={task}/> }
+    for task in own { <TaskCard task={task} today={today}/> }
+    for task in inherited else [] { <TaskCard task={task} today={today}/> }
   </ul>
 }
 
-view TaskCard(task: Task) {
+view TaskCard(task: Task, today: time.Date) {
   <li>
     <a class="card task" href="/rules/{task.id}">
       <h3>{task.rule.title}</h3>
       <p class="excerpt">{task.rule.wording}</p>
+      if task.rule.status is :open and task.rule.due is some(due) {
+        <DueDate due={due} is_late={is_overdue(due, today)}/>
+      }
       <p class="step">{prompt(task)}<Icon name={icons.arrow_right}/></p>
     </a>
   </li>
@@ -94,6 +103,7 @@ fn prompt(task: Task) -> Text {
     :answer(tally) if tally.answered == 0 => "Answer {tally.cases.with_noun("case", "cases")}"
     :answer(tally) => "Finish: {tally.answered} of {tally.cases} answered"
     :close => "Both roles have answered. Ready to close"
+    :chase => "Overdue. Remind its readers, or close it"
     :reword => "Misread in round {task.rule.round}. See where"
     :ask_again => "Too few answered round {task.rule.round}. Ask again"
     :close_for_leaver => "Its analyst has left. Close the round"

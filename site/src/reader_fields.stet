@@ -1,9 +1,10 @@
-// The fields in which an analyst says who is to read a round.
+// The fields in which an analyst says who is to read a round, and by when.
 import editing { Draft }
 import text_search
 import widgets/combobox
 import ../../src/proposals { Proposal }
 import ../../src/roster { Candidate }
+import ./due_date { DueDateField }
 import ./named_readers { label_for }
 
 // `candidates` is none until it has come.
@@ -27,6 +28,7 @@ pub view ReaderFields(edit proposal: Draft<Proposal>, candidates: List<Candidate
         "If you name anyone, name a developer and a tester. The round then needs everyone you name."
       </small>
     </div>
+    <DueDateField due={edit @proposal.due}/>
   </div>
 }
 

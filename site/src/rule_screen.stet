@@ -1,15 +1,18 @@
 // One rule: its wording on one side, and a round's cases on the other.
 import icons { Icon }
 import router
+import time
 import widgets/relative_time { RelativeTime }
 import widgets/tabs
 import ../../share/reading { Status }
+import ../../src/due_dates
 import ../../src/rule_page
 import ../../src/rule_page { RulePage }
 import ./answer_grid { AnswerGrid }
 import ./answering { AnswerSheet }
 import ./case_results { CaseResults }
-import ./named_readers { NamedReaders }
+import ./due_date { DueDate, DueDateButton, is_overdue }
+import ./named_readers { NamedReaders, may_chase }
 import ./rule_actions { RuleActions }
 import ./shell { Shell }
 import ./turnout { Turnout }
@@ -20,6 +23,7 @@ import ./wording { WordingCard }
 // With no `round` it shows the latest, and so moves on when another opens.
 view RuleScreen(id: Text, round: Int? = none) at "/rules/{id}" in Shell {
   live page = await Server.rule_page.show(id, round)
+  live today = await Server.due_dates.today()
 
   <title>{@page.heading.title}</title>
   <header>
@@ -39,6 +43,7 @@ view RuleScreen(id: Text, round: Int? = none) at "/rules/{id}" in Shell {
   <RoundTabs id={id} statuses={@page.statuses} selected={@page.round.number}/>
   <tabs.Panel id="rounds" class="spread" key={@page.round.number}>
     <div class="stack side-pane">
+      <Deadline page={@page} today={@today}/>
       <WordingCard page={@page}/>
       if @page.stage is not :closed(_) {
         if @page.named.is_empty() {
@@ -50,6 +55,19 @@ view RuleScreen(id: Text, round: Int? = none) at "/rules/{id}" in Shell {
     </div>
     <div class="stack"><Cases page={@page}/></div>
   </tabs.Panel>
+}
+
+view Deadline(page: RulePage, today: time.Date) {
+  live is_open = page.stage is :answering(_) | :watching(_)
+
+  <div class="row deadline">
+    if page.round.due is some(due) {
+      <DueDate due={due} is_late={@is_open and is_overdue(due, today)}/>
+    }
+    if may_chase(page) {
+      <DueDateButton id={page.id} number={page.round.number} due={page.round.due}/>
+    }
+  </div>
 }
 
 view RoundTabs(id: Text, statuses: List<Status>, selected: Int) {
