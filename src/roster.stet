@@ -8,6 +8,7 @@ import ../share/roles
 import ./access
 import ./access { Progress }
 import ./account
+import ./round_mail
 import ./state { database, Naming, Roster, RoundKey, State }
 
 pub data Candidate { key id: Text, name: Text, role: ReaderRole }
@@ -79,6 +80,7 @@ export mutation name(edit db: State, edit tx: Tx, id: Text, number: Int, reader_
   if roster.readers.get(reader_id)?.is_excused == false { return }
   roster.readers[reader_id] = naming
   save(edit db, key, roster)
+  round_mail.tell(edit tx, key, [reader_id], :named)
 }
 
 export mutation excuse(edit db: State, edit tx: Tx, id: Text, number: Int, reader_id: Text) {

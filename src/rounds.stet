@@ -9,6 +9,7 @@ import ./access
 import ./due_dates
 import ./proposals { NewRule, Proposal }
 import ./roster
+import ./round_mail
 import ./state { Closing, Round, RoundKey, Rule, State }
 
 // Returns the new rule's id.
@@ -19,7 +20,7 @@ export mutation post(edit db: State, edit tx: Tx, rule: NewRule) -> Text {
   access.check_may_post(access.actor(tx))
   id = tx.new_id()
   db.rulebook.insert(id, Rule { heading: rule.heading, analyst_id: tx.user_id, latest_round: 1 })
-  open_round(edit db, tx, (copy id, 1), rule.proposal)
+  open_round(edit db, edit tx, (copy id, 1), rule.proposal)
   id
 }
 
@@ -49,6 +50,7 @@ export mutation close(edit db: State, edit tx: Tx, id: Text, number: Int) {
   if db.closings.has(key) { fail calls.invalid("This round has already been closed.") }
   closing = Closing { verdict: db.verdict_on(key), closed_by: tx.user_id, closed_at: tx.now }
   db.closings.insert(key, closing)
+  round_mail.tell(edit tx, key, db.awaited_readers(key), :closed)
 }
 
 // `after` is the round whose results she was looking at.
@@ -67,7 +69,7 @@ export mutation reword(edit db: State, edit tx: Tx, id: Text, after: Int, propos
   }
 
   rule.latest_round += 1
-  open_round(edit db, tx, (copy id, rule.latest_round), proposal)
+  open_round(edit db, edit tx, (copy id, rule.latest_round), proposal)
   db.rulebook.put(id, rule)
 }
 
@@ -87,7 +89,7 @@ spec fn names(db: State, key: RoundKey, proposal: Proposal) -> Bool {
   every id: Text { db.waits_for(key, id) == proposal.readers.has(id) }
 }
 
-fn open_round(edit db: State, tx: Tx, key: RoundKey, proposal: Proposal) {
+fn open_round(edit db: State, edit tx: Tx, key: RoundKey, proposal: Proposal) {
   if db.round_that_misread(key.0, proposal.wording) is some(number) {
     fail calls.invalid(
       "This wording was misread in round {number}. Reword it before you ask again.",
@@ -111,4 +113,5 @@ fn open_round(edit db: State, tx: Tx, key: RoundKey, proposal: Proposal) {
   round = Round { wording: proposal.wording, cases, analyst_id: tx.user_id, opened_at: tx.now }
   db.rounds.insert(key, round)
   db.intentions.insert(key, Private(tx.user_id, intents))
+  round_mail.tell(edit tx, key, db.awaited_readers(key), :named)
 }

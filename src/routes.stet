@@ -9,6 +9,7 @@ import ./left_behind
 import ./people
 import ./reset
 import ./roster
+import ./round_mail
 import ./rounds
 import ./rule_page
 import ./rulebook
@@ -38,6 +39,7 @@ pub fn add(edit router: backend.Router) {
   backend.add_sign_out(edit router, database)
   router.background(() => account_mail.send_codes(database))
   router.background(() => account_mail.send_links(database))
+  router.background(() => round_mail.send_saved())
 }
 
 // Says who sent each request.
