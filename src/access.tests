@@ -219,7 +219,10 @@ fn set_up_users(name: Str) -> Customer {
     staff_only: ["/_calls/people/*", "/_calls/left_behind/*", "/_calls/upkeep/hand_over"],
     refused: [
       (signed_out, "/_calls/account/me"),
-      (tester, "/_calls/due_dates/set /_calls/roster/* /_calls/rounds/* /_calls/upkeep/*"),
+      (
+        tester,
+        "/_calls/due_dates/set /_calls/reminders/* /_calls/roster/* /_calls/rounds/* /_calls/upkeep/*",
+      ),
       (analyst, "/_calls/answers/*"),
       (waiting, not_while_waiting),
       (leaver, not_while_waiting),

@@ -75,7 +75,7 @@ export mutation name(edit db: State, edit tx: Tx, id: Text, number: Int, reader_
 
   key: RoundKey = (copy id, number)
   _ = access.round_to_chase(db, access.actor(tx), key)
-  var roster = saved_roster(db, key)
+  var roster = saved(db, key)
   naming = naming_of(tx.members, reader_id)
   if roster.readers.get(reader_id)?.is_excused == false { return }
   roster.readers[reader_id] = naming
@@ -97,17 +97,17 @@ export mutation excuse(edit db: State, edit tx: Tx, id: Text, number: Int, reade
 
   key: RoundKey = (copy id, number)
   _ = access.round_to_chase(db, access.actor(tx), key)
-  var roster = saved_roster(db, key)
+  var roster = saved(db, key)
   naming = roster.readers.get(reader_id) else fail calls.invalid("That reader hasn't been named.")
   roster.readers[reader_id] = Naming { role: naming.role, is_excused: true }
   save(edit db, key, roster)
 }
 
-fn saved_roster(db: State, key: RoundKey) -> Roster {
+pub fn saved(db: State, key: RoundKey) -> Roster {
   db.rosters.get(key) else fail calls.invalid("This round opened with nobody named, and stays so.")
 }
 
-fn save(edit db: State, key: RoundKey, take roster: Roster) { db.rosters.put(key, roster) }
+pub fn save(edit db: State, key: RoundKey, take roster: Roster) { db.rosters.put(key, roster) }
 
 fn naming_of(accounts: Members, id: Str) -> Naming {
   role = access.reader_role(accounts, id)

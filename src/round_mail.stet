@@ -16,7 +16,7 @@ import ./mail_settings { Mailer }
 import ./roster
 import ./state { database, RoundKey, State }
 
-pub type Occasion = named | closed
+pub type Occasion = named | reminded | closed
 
 // A mail that's still to be sent. All the rest is looked up at each try, since that may be days
 // later.
@@ -112,6 +112,7 @@ fn compose(
   round = "round {notice.round} of “{one_line(details.title)}”"
   (subject, news, verb): (Text, Text, Str) = match notice.occasion {
     :named => ("Please answer {round}", "You've been named as a reader in {round}.", "is")
+    :reminded => ("Reminder: please answer {round}", "This is a reminder to answer {round}.", "is")
     :closed => ("Closed: {round}", "You were a named reader in {round}, which has closed.", "was")
   }
 

@@ -7,6 +7,7 @@ import ./answers
 import ./due_dates
 import ./left_behind
 import ./people
+import ./reminders
 import ./reset
 import ./roster
 import ./round_mail
@@ -30,6 +31,7 @@ pub fn add(edit router: backend.Router) {
   due_dates.add_routes(edit router)
   left_behind.add_routes(edit router)
   people.add_routes(edit router)
+  reminders.add_routes(edit router)
   reset.add_routes(edit router)
   roster.add_routes(edit router)
   rounds.add_routes(edit router)

@@ -40,7 +40,7 @@ pub data Round { wording: Wording, cases: List<Case>, analyst_id: Text, opened_a
 pub data Naming { role: ReaderRole, is_excused: Bool = false }
 
 // A round's named readers, by id. A round that opens with nobody named never has one of these.
-pub data Roster { readers: Map<Text, Naming> }
+pub data Roster { readers: Map<Text, Naming>, reminded_at: Moment? = none }
 
 // A round is open until it has one of these.
 pub data Closing { verdict: Verdict, closed_by: Text, closed_at: Moment }
@@ -169,7 +169,7 @@ pub State is saved_state.Stored {
     proved require kept_meaning
 
     kept_rosters = tx.keeps_rule(
-      "only a rule's analyst names and excuses its readers, until the round closes",
+      "only a rule's analyst names, excuses and reminds its readers, until the round closes",
       safeguards.rosters_are_their_analysts(before, after, tx),
     )
     proved require kept_rosters

@@ -123,7 +123,7 @@ fn name(edit db: State, ids: [Str], round: Int = 1, is_excused: Bool = false) {
   db.rosters.put(("r", round), Roster { readers })
 }
 
-test "only a rule's analyst names and excuses its readers, until the round closes" {
+test "only a rule's analyst names, excuses and reminds its readers, until the round closes" {
   var named = sample()
   name(edit named, ["dev"])
   expect is_allowed("ann", :analyst, db => name(edit db, ["dev", "dan"]), from: named)

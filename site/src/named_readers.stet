@@ -2,7 +2,9 @@
 import avatar { Avatar }
 import icons { Icon }
 import widgets/dialog
+import widgets/toasts
 import ../../share/reading { ReaderRole }
+import ../../src/reminders
 import ../../src/roster
 import ../../src/roster { Candidate }
 import ../../src/rule_page { NamedReader, RulePage }
@@ -35,6 +37,7 @@ pub view NamedReaders(page: RulePage) {
           <Icon name={icons.user_plus}/>
           "Name another"
         </button>
+        <RemindButton id={page.id} number={page.round.number}/>
       </div>
       if @is_naming { <NameDialog page={page} on.close={@is_naming = false}/> }
     }
@@ -85,6 +88,23 @@ view ExcuseButton(id: Text, number: Int, reader: NamedReader) {
       "Excuse"
     </button>
   }
+}
+
+view RemindButton(id: Text, number: Int) {
+  <button
+    class="small"
+    on.click={
+      count = await Server.reminders.send(id, number)
+      if count == 0 {
+        toasts.show("There's nobody to remind.")
+      } else {
+        toasts.show("{count.with_noun("reader", "readers")} will be reminded.", kind: :success)
+      }
+    }
+  >
+    <Icon name={icons.bell}/>
+    "Remind"
+  </button>
 }
 
 view NameDialog(page: RulePage, on.close) {
