@@ -147,6 +147,7 @@ textarea.wording { min-height: 11rem; padding: .75rem; border: 1px solid var(--i
 .outcome-field { display: grid; grid-template-columns: auto 1fr auto auto; align-items: center; gap: .6rem }
 .outcome-field label { color: var(--muted-foreground); font-weight: 400 }
 .outcome-field label:has(:checked) { color: var(--success) }
+.readers > div { display: grid; gap: .35rem }
 .add-case { width: 100%; min-height: 3rem; border: 1px dashed var(--input); background: none }
 
 .last-time { display: grid; gap: .45rem; padding: .75rem; border-radius: var(--radius); background: var(--muted) }

@@ -32,7 +32,7 @@ pub view DueDateField(edit due: Draft<time.Date?>) {
 pub view DueDateButton(id: Text, number: Int, due: time.Date?) {
   var is_editing = false
 
-  <button class="ghost small" on.click={@is_editing = true}>
+  <button class="link small" on.click={@is_editing = true}>
     if due is none { "Set a due date" } else { "Change the date" }
   </button>
   if @is_editing {

@@ -73,7 +73,7 @@ view ReaderRow(name: Text, role: ReaderRole, answered: Int, case_count: Int, chi
 view ExcuseButton(id: Text, number: Int, reader: NamedReader) {
   if reader.is_excused {
     <button
-      class="ghost small"
+      class="link small"
       aria-label="Name again: {reader.name}"
       on.click={await Server.roster.name(id, number, reader.id)}
     >
@@ -81,7 +81,7 @@ view ExcuseButton(id: Text, number: Int, reader: NamedReader) {
     </button>
   } else {
     <button
-      class="ghost small"
+      class="link small"
       aria-label="Excuse {reader.name}"
       on.click={await Server.roster.excuse(id, number, reader.id)}
     >
