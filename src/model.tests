@@ -1,16 +1,20 @@
 // Plays generated steps on the server and on a plain model of one rule, which is written from
 // NOTES.md and shares no code with the server.
 import calls { Edit }
-import server/scenarios { TestClient, kill, start }
+import time
+import server/scenarios { Checkpoint, TestClient, checkpoint, kill, move_clock, start, wait }
 import ../share/reading { Choice, ReaderRole, Status }
 import ../share/roles { Role }
 import ./account { signed_in }
 import ./answers { CaseRef, WordRef }
+import ./due_dates
 import ./left_behind
 import ./main { play }
 import ./people
 import ./people { invited }
 import ./proposals { NewRule, Proposal, ProposedOutcome }
+import ./reminders
+import ./roster
 import ./rounds
 import ./rule_page
 import ./rule_page { RulePage }
@@ -23,7 +27,29 @@ table Person | first_role: Role {
   amy        | :admin
   dev        | :developer
   tess       | :tester
+  dan        | :developer
 }
+
+// Whom the analyst names whenever she opens a round.
+type Readers = nobody | pair | all_three
+
+table Readers.people(self) -> List<Person> {
+  :nobody    => []
+  :pair      => [:dev, :tess]
+  :all_three => [:dev, :tess, :dan]
+}
+
+table Due   | days_ahead: Int? {
+  removed   | none
+  yesterday | -1
+  today     | 0
+  tomorrow  | 1
+}
+
+type Chase = name(Person) | excuse(Person) | remind | set_due(Due)
+
+// Day 0 is the one on which a scene starts.
+fn date_of(day: Int?) -> time.Date? { time.Date.of(2027, 3, 1)?.plus_days(try day) }
 
 // As in samples.tests, there's a letter for each case.
 table Letters | text: Str {
@@ -78,6 +104,8 @@ type Step =
   | hand_over(Person)
   | set_role(Person, Role)
   | hold_round(Letters, Letters, Draft, Cases)
+  | chase(Person, Chase)
+  | next_day
   | crash
 
 type Steps = List<Step> where it.size <= 10
@@ -90,6 +118,23 @@ data ModelRound {
   opened_by: Person,
   sheets: Map<Person, ModelSheet> = Map(),
   is_open: Bool = true,
+  named: Set<Person> = Set(),
+  excused: Set<Person> = Set(),
+  due_on: Int? = none,
+  reminded_on: Int? = none,
+}
+
+fn ModelRound.is_for_everyone(self) -> Bool { @named.size + @excused.size == 0 }
+
+fn ModelRound.answered(self, person: Person) -> Int {
+  @sheets.get(person)?.letters.count(letter => letter != '-') else 0
+}
+
+fn ModelRound.has_enough(self) -> Bool {
+  finishers = @sheets.values().filter(it => not it.letters.has('-')).map(it => it.role)
+  finishers.has(:developer)
+    and finishers.has(:tester)
+    and @named.keys().all(person => @answered(person) == 3)
 }
 
 fn ModelRound.status(self) -> Status {
@@ -100,8 +145,7 @@ fn ModelRound.status(self) -> Status {
     }
   }
 
-  finishers = @sheets.values().filter(it => not it.letters.has('-')).map(it => it.role)
-  if finishers.has(:developer) and finishers.has(:tester) { :understood } else { :too_few_answers }
+  if @has_enough() { :understood } else { :too_few_answers }
 }
 
 // Returns every outcome that a reader chose for this situation.
@@ -115,7 +159,24 @@ data Model {
   roles: List<Role> = Person.all.map(it => it.first_role),
   analyst: Person = :ann,
   is_archived: Bool = false,
-  rounds: List<ModelRound> = [ModelRound { draft: :original, cases: :first, opened_by: :ann }],
+  rounds: List<ModelRound> = [],
+  readers: Readers,
+  day: Int = 0,
+  mailed: List<Person> = [],
+}
+
+fn Model.can_read(self, person: Person) -> Bool { @roles[Int(person)] is :developer | :tester }
+
+// Returns whether anyone was mailed.
+fn Model.mail(edit self, people: [Person]) -> ignorable Bool {
+  reached = people.filter(person => @can_read(person))
+  @mailed.extend(reached)
+  not reached.is_empty()
+}
+
+fn Model.open(edit self, draft: Draft, cases: Cases, opened_by: Person) {
+  @rounds.push(ModelRound { draft, cases, opened_by, named: Set.of(@readers.people()) })
+  @mail(@readers.people())
 }
 
 fn Model.is_open(self) -> Bool { @rounds[@rounds.size - 1].is_open }
@@ -155,11 +216,69 @@ fn Model.objection(self, draft: Draft, cases: Cases) -> Text? {
 
   for case in 0..3 {
     if not @rounds.any(it => it.cases.situations.lower_ascii().has(cases.situation(case))) {
-      return none
+      return @objection_to_readers()
     }
   }
 
   "Readers have seen the answer to every case. Add a new case, or change the details of one."
+}
+
+fn Model.objection_to_readers(self) -> Text? {
+  if not @readers.people().all(person => @can_read(person)) {
+    return "Only a developer or a tester who can sign in can be named."
+  }
+
+  if Set.of(@readers.people().map(person => @roles[Int(person)])).size != 1 { return none }
+  "Name at least one developer and one tester."
+}
+
+// Returns whether the rule's analyst may do this to its open round.
+fn Model.chase(edit self, chase: Chase) -> Bool {
+  var round = copy @rounds[@rounds.size - 1]
+  if round.is_for_everyone() and chase is not :set_due(_) { return false }
+  match chase {
+    :name(reader) => {
+      if not @can_read(reader) { return false }
+      if not round.named.has(reader) { @mail([reader]) }
+      round.named.add(reader)
+      round.excused.swap_remove(reader)
+    }
+    :excuse(reader) => {
+      if not round.named.has(reader) and not round.excused.has(reader) { return false }
+      round.named.swap_remove(reader)
+      round.excused.add(reader)
+    }
+    :remind => {
+      if round.reminded_on == @day { return false }
+      if @mail(round.named.keys().filter(it => round.answered(it) < 3)) { round.reminded_on = @day }
+    }
+    :set_due(due) => {
+      if due is :yesterday { return false }
+      round.due_on = due.days_ahead.map(days => @day + days)
+    }
+  }
+
+  @rounds[@rounds.size - 1] = round
+  true
+}
+
+// What the person should be sent to do about the rule.
+fn Model.task(self, person: Person) -> rulebook.Step? {
+  round = @rounds[@rounds.size - 1]
+  if @reader_role(person) is not none {
+    answered = round.answered(person)
+    if answered == 3 or not (round.is_for_everyone() or round.named.has(person)) { return none }
+    return :answer(rulebook.Tally { answered, cases: 3 })
+  }
+
+  if @is_archived or not @is_in_charge(person) { return none }
+  match round.status() {
+    :open if round.has_enough() => :close
+    :open if round.due_on is not none => :chase
+    :misread => :reword
+    :too_few_answers => :ask_again
+    else => none
+  }
 }
 
 fn Model.may_reword(self, person: Person) -> Bool {
@@ -188,10 +307,11 @@ fn Model.take_step(edit self, step: Step) -> Bool {
       }
 
       @rounds[last].is_open = false
+      @mail(@rounds[last].named.keys())
     }
     :reword(person, draft, cases) => {
       if not @may_reword(person) or @objection(draft, cases) is not none { return false }
-      @rounds.push(ModelRound { draft, cases, opened_by: person })
+      @open(draft, cases, person)
     }
     :set_archived(person, is_archived) => {
       if @is_open() or not @is_in_charge(person) { return false }
@@ -202,6 +322,8 @@ fn Model.take_step(edit self, step: Step) -> Bool {
       @analyst = person
     }
     :set_role(person, role) => @roles[Int(person)] = role
+    :chase(person, chase) => return @is_open() and @is_in_charge(person) and @chase(chase)
+    :next_day => @day += 1
     :hold_round(_, _, _, _) | :crash => {}
   }
 
@@ -264,9 +386,29 @@ fn letter_for(choice: Choice?) -> u8 {
   }
 }
 
-data Team { admin: TestClient, people: List<(TestClient, Text)>, rule_id: Text }
+data Team { admin: TestClient, people: List<(TestClient, Text)>, rule_id: Text, since: Checkpoint }
 
-fn Team.take_step(self, step: Step, latest: Int) {
+fn Team.proposal(self, draft: Draft, cases: Cases, readers: Readers) -> Proposal {
+  Proposal { ..proposal(draft, cases), readers: readers.people().map(person => @id(person)) }
+}
+
+fn Team.chase(self, client: TestClient, chase: Chase, model: Model) {
+  latest = model.rounds.size
+  match chase {
+    :name(reader) => client.send(Server.roster.name(@rule_id, latest, @id(reader)))
+    :excuse(reader) => client.send(Server.roster.excuse(@rule_id, latest, @id(reader)))
+    :remind => _ = client.send(Server.reminders.send(@rule_id, latest))
+    :set_due(due) => {
+      was = date_of(model.rounds[latest - 1].due_on)
+      change = Edit.of(was, date_of(due.days_ahead.map(days => model.day + days)))
+      _ = client.send(Server.due_dates.set(@rule_id, latest, change))
+    }
+  }
+}
+
+// `model` is as it was before the step.
+fn Team.take_step(self, step: Step, model: Model) {
+  latest = model.rounds.size
   match step {
     :answer(person, letters) => answer(@client(person), @rule_id, letters.text, round: latest)
     :mark(person) => {
@@ -278,12 +420,14 @@ fn Team.take_step(self, step: Step, latest: Int) {
       _ = @client(person).send(Server.answers.explain(at, Edit.of("", "")))
     }
     :close(person) => @client(person).send(Server.rounds.close(@rule_id, latest))
-    :reword(person, draft, cases) =>
-      @client(person).send(Server.rounds.reword(@rule_id, latest, proposal(draft, cases)))
+    :reword(person, draft, cases) => @client(person)
+      .send(Server.rounds.reword(@rule_id, latest, @proposal(draft, cases, model.readers)))
     :set_archived(person, is_archived) =>
       @client(person).send(Server.upkeep.set_archived(@rule_id, is_archived))
     :hand_over(person) => @admin.send(Server.upkeep.hand_over(@rule_id, @people[Int(person)].1))
     :set_role(person, role) => @admin.send(Server.people.set_role(@people[Int(person)].1, role))
+    :chase(person, chase) => @chase(@client(person), chase, model)
+    :next_day => move_clock(24h)
     :hold_round(_, _, _, _) => {}
     :crash => {
       kill()
@@ -293,6 +437,7 @@ fn Team.take_step(self, step: Step, latest: Int) {
 }
 
 fn Team.client(self, person: Person) -> TestClient { copy @people[Int(person)].0 }
+fn Team.id(self, person: Person) -> Text { copy @people[Int(person)].1 }
 
 fn Team.expect_to_see(self, model: Model) {
   statuses = model.rounds.map(round => round.status())
@@ -305,13 +450,17 @@ fn Team.expect_to_see(self, model: Model) {
     task => task.step == if model.is_open() { :close_for_leaver } else { :hand_over }
   )
   for person in Person.all {
+    expect @since.outgoing_calls("MAIL {person.name}@example.com").size
+      == model.mailed.count(it => it == person)
     client = @client(person)
     if model.roles[Int(person)] is :waiting {
       expect client.send(Server.rule_page.show(@rule_id, none)) fails e and e.kind is :forbidden
       continue
     }
 
-    expect client.send(Server.rulebook.overview()).rules[0].status == statuses.last()
+    overview = client.send(Server.rulebook.overview())
+    expect overview.rules[0].status == statuses.last()
+    expect overview.tasks.first()?.step == model.task(person)
     for i, round in model.rounds {
       page = client.send(Server.rule_page.show(@rule_id, i + 1))
       expect page.statuses == statuses and page.is_archived == model.is_archived
@@ -319,6 +468,14 @@ fn Team.expect_to_see(self, model: Model) {
       expect page.readers.size == round.sheets.size
       for reader, sheet in round.sheets {
         expect page.readers.any(it => it.name == reader.name and it.role == sheet.role)
+      }
+
+      expect page.round.due == date_of(round.due_on)
+      expect page.named.size == round.named.size + round.excused.size
+      for reader in round.named.keys() + round.excused.keys() {
+        expect page.named.first_where(it => it.name == reader.name) is some(shown)
+          and shown.answered == round.answered(reader)
+          and shown.is_excused == round.excused.has(reader)
       }
     }
   }
@@ -329,24 +486,27 @@ fn spelled_out(step: Step, analyst: Person) -> List<Step> {
   [:answer(:dev, by_dev), :answer(:tess, by_tess), :close(analyst), :reword(analyst, draft, cases)]
 }
 
-fn compare(steps: [Step]) {
+fn compare(steps: [Step], readers: Readers = :nobody) {
   play(() => {
     people = Person.all.map(person => invited(person.name, person.first_role))
-    rule = NewRule { ..sample_rule(), proposal: proposal(:original, :first) }
-    rule_id = people[0].0.send(Server.rounds.post(rule))
-    team = Team { admin: signed_in("admin"), rule_id, people }
-    var model = Model {}
+    var team = Team { admin: signed_in("admin"), rule_id: "", people, since: checkpoint() }
+    rule = NewRule { ..sample_rule(), proposal: team.proposal(:original, :first, readers) }
+    team.rule_id = team.client(:ann).send(Server.rounds.post(rule))
+    var model = Model { readers }
+    model.open(:original, :first, :ann)
+    wait(1s)  // for the mail to go
     for whole_step in steps {
       for step in spelled_out(whole_step, model.analyst) {
-        latest = model.rounds.size
+        before = copy model
         if model.take_step(step) {
-          team.take_step(step, latest)
+          team.take_step(step, before)
+          if model.mailed != before.mailed { wait(1s) }
         } else if step is :reword(person, draft, cases) and model.may_reword(person) {
-          expect team.take_step(step, latest) fails e
+          expect team.take_step(step, before) fails e
             and e.kind is :invalid
             and e.message == model.objection(draft, cases)
         } else {
-          expect team.take_step(step, latest) fails e and e.kind is :forbidden | :invalid
+          expect team.take_step(step, before) fails e and e.kind is :forbidden | :invalid
         }
       }
 
@@ -359,6 +519,38 @@ test "the server allows, refuses and shows just what a plain model does" (steps:
     with scenarios {
   set_time_limit(3m)
   compare(steps)
+}
+
+// Most steps by just anyone are refused, so here Ann follows each one by chasing her readers.
+type ChasedSteps = List<(Step, Chase)> where it.size <= 6
+
+test "the model agrees on named readers, due dates and mail" (steps: ChasedSteps, readers: Readers)
+    with scenarios {
+  set_time_limit(3m)
+  chased: List<Step> = steps.flat_map(((step, chase)) => [step, :chase(:ann, chase)])
+  compare(chased + [:answer(:dev, :abc), :answer(:tess, :abc), :close(:ann)], readers: readers)
+}
+
+test "the model agrees through excusals, reminders and a second round" with scenarios {
+  compare(
+    [
+      :chase(:ann, :set_due(:today)),
+      :answer(:dan, :begun),
+      :chase(:ann, :remind),
+      :chase(:ann, :excuse(:dan)),
+      :crash,
+      :chase(:ann, :remind),
+      :next_day,
+      :set_role(:amy, :tester),
+      :chase(:ann, :name(:amy)),
+      :chase(:ann, :remind),
+      :chase(:ann, :excuse(:amy)),
+      :hold_round(:abc, :abc, :original, :last_new),
+      :set_role(:tess, :developer),
+      :hold_round(:abc, :abc, :original, :all_new),
+    ],
+    readers: :all_three,
+  )
 }
 
 test "the model agrees through a handover, changes of role and a crash" with scenarios {
