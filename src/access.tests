@@ -8,6 +8,7 @@ import ./answers { CaseRef, WordRef }
 import ./main { play }
 import ./people { invited }
 import ./samples { answer, later_round, post_sample, reword, sample_rule }
+import ./reminders
 import ./roster
 import ./rounds
 import ./rule_page
@@ -130,6 +131,34 @@ test "nobody else can tell that a reader who has answered nothing has doubts" wi
         outsiders: [ann, tess],
         () => dev.post_call(Server.answers.explain(at, Edit.of("", "Is day 30 in?"))),
       )
+    },
+    except: ["POST /_calls/rounds/close"],
+  )
+}
+
+test "naming, excusing and reminding a reader don't tell what they've said" with scenarios {
+  set_time_limit(5m)
+  two_worlds.run(
+    play,
+    worlds => {
+      ((ann, _), (dev, dev_id), (tess, tess_id)) =
+        (invited("ann", :analyst), invited("dev", :developer), invited("tess"))
+      var rule = sample_rule()
+      rule.proposal.readers = [copy dev_id, tess_id]
+      at = CaseRef { rule_id: ann.send(Server.rounds.post(rule)), round: 1, case: 0 }
+      _ = worlds.secretly_either(
+        owner: dev,
+        outsiders: [ann, tess],
+        () => voice_doubts(dev, at),
+        () => dev.post_call(Server.answers.choose(at, :outcome(0))),
+      )
+      _ = ann.send(Server.reminders.send(at.rule_id, 1))
+      ann.send(Server.roster.excuse(at.rule_id, 1, dev_id))
+
+      // The test can't make up this call by itself.
+      other_id = post_sample(ann)
+      ann.send(Server.rounds.close(other_id, 1))
+      ann.send(Server.upkeep.set_archived(other_id, true))
     },
     except: ["POST /_calls/rounds/close"],
   )

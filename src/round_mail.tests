@@ -1,11 +1,13 @@
 import test_tabs { css }
 import server/scenarios {
-  Checkpoint, checkpoint, kill, last_as_reply, move_clock, set_peer, start, wait,
+  Checkpoint, becomes_true, checkpoint, kill, last_as_reply, listen_at, move_clock, set_peer, start,
+  start_build, stored_rows, wait, write_bytes,
 }
 import ../share/questions { Title }
 import ./main { play }
 import ./people
 import ./rounds
+import ./rulebook
 import ./team { finish, gather, march }
 
 const asked = "Please answer round 1 of “Late notice”"
@@ -102,6 +104,26 @@ test "naming someone twice mails them once, and naming an excused one mails them
   })
 }
 
+// These are just the rows that an older build saves, since it has no rosters and no due dates.
+test "rounds from before readers could be named go on as they were" with scenarios, test_tabs {
+  play(() => {
+    (team, since) = (gather(), checkpoint())
+    agreed = team.post([], title: "Agreed")
+    finish(agreed, [team.dev, team.tess])
+    _ = (team.close(agreed), team.post([]))
+    expect stored_rows("rosters").is_empty() and stored_rows("due_dates").is_empty()
+
+    start_build(1, [])
+    expect team.ann.client.send(Server.rulebook.overview()).rules.map(it => it.status)
+      == [:open, :understood]
+    for reader in [team.dev, team.dan, team.tess, team.tom] {
+      expect reader.prompts() == ["Answer 2 cases"]
+    }
+
+    expect mail_counts(since) == [0, 0, 0, 0]
+  })
+}
+
 // ## When mail can't be sent
 
 test "unsent mail outlasts a restart, but a closed round asks nobody" with scenarios {
@@ -140,6 +162,41 @@ test "unsent mail is dropped for a reader who has since been excused, or has lef
     set_peer("smtp", :ok)
     wait(2m)
     expect mail_counts(since) == [1, 0, 0, 0]
+  })
+}
+
+// The usual fake can only be slow once it has the whole mail, so this test plays the relay itself.
+test "a request that a slow relay has yet to take is dropped when its round closes" with scenarios {
+  play(() => {
+    (team, is_closed) = (gather(), each(false, true))
+    id = team.post([team.dev, team.tess])
+    wait(5s)
+    start(["SMTP=127.0.0.1:2525"])
+    listen_at("relay", 2525)
+    team.name(id, team.tom)
+    for line in ["220 relay", "250 relay"] { _ = say(line) }
+    expect say("250 ok").contains("tom@example.com") and say("250 ok").starts_with("DATA")
+    if is_closed { _ = team.close(id) }
+
+    // A relay discards a mail that lacks its last dot.
+    expect say("354 go on").ends_with("\r\n.\r\n") == not is_closed
+  })
+}
+
+fn say(line: Str) -> Text { write_bytes("relay", "{line}\r\n", 5s).bytes().utf8_lossy() }
+
+test "readers are told of a close even if the server crashes or its disk fails" with scenarios {
+  set_time_limit(3m)
+  play(() => {
+    team = gather()
+    id = team.post([team.dev, team.tess])
+    wait(5s)
+    (since, same_call) = (checkpoint(), team.ann.client.with_header("idempotency-key", "closing"))
+    _ = simulate(() => same_call.post_call(Server.rounds.close(id, 1)))
+    same_call.send(Server.rounds.close(id, 1))
+
+    // A crash just after the relay has taken a mail sends it again.
+    expect becomes_true(15m, () => ["dev", "tess"].all(name => subjects(since, name).has(closed)))
   })
 }
 
