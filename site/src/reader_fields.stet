@@ -8,7 +8,7 @@ import ./due_date { DueDateField }
 import ./named_readers { label_for }
 
 // `candidates` is none until it has come.
-pub view ReaderFields(edit proposal: Draft<Proposal>, candidates: List<Candidate>?) {
+pub view ReaderFields(edit proposal: Draft<Proposal>, candidates: [Candidate]?) {
   var typed = ""
   live chosen = (@proposal.readers.value() else []).map(id => option_for(id, candidates))
   live matches = candidates?.filter(it => text_search.contains(label_for(it), @typed))
@@ -33,7 +33,7 @@ pub view ReaderFields(edit proposal: Draft<Proposal>, candidates: List<Candidate
 }
 
 // A draft can outlast a reader's account, and she then has to be able to take them out of it.
-fn option_for(id: Str, candidates: List<Candidate>?) -> combobox.Option {
+fn option_for(id: Str, candidates: [Candidate]?) -> combobox.Option {
   known = candidates else return combobox.Option { value: id, label: "…" }
   label = known.first_where(it => it.id == id).map(label_for) else "Someone who can't be named"
   combobox.Option { value: id, label }
