@@ -9,6 +9,7 @@ import server/backend { Tx }
 import server/jobs
 import server/mail
 import server/members { Members }
+import server/private_rows
 import ../share/reading { ReaderRole }
 import ./access
 import ./mail_settings
@@ -54,6 +55,9 @@ pub fn send_saved() {
 }
 
 fn send(mailer: Mailer, site_url: Href, job: jobs.Job<Notice>) {
+  // So no mail can give away an answer or an intended outcome.
+  claim never uses private_rows.read_as
+
   details = look_up(job.value) else return
   address = smtp.Address.parse_international(details.address)
     else fail jobs.give_up(error.other("the reader's address isn't one that mail can go to"))

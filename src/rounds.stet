@@ -2,8 +2,10 @@
 // then reword the rule and open another.
 import calls
 import server/backend { Tx }
+import server/members { Members }
 import server/private_rows { Private }
 import ../share/questions { no_new_case_text }
+import ../share/reading { ReaderRole }
 import ../share/roles
 import ./access
 import ./due_dates
@@ -15,7 +17,9 @@ import ./state { Closing, Round, RoundKey, Rule, State }
 // Returns the new rule's id.
 export mutation post(edit db: State, edit tx: Tx, rule: NewRule) -> Text {
   claim if succeeds { asks(db, (copy result, 1), rule.proposal) }
-  claim if succeeds and (old db).is_sound() { names(db, (copy result, 1), rule.proposal) }
+  claim if succeeds and (old db).is_sound() {
+    names(db, old tx.members, (copy result, 1), rule.proposal.readers)
+  }
 
   access.check_may_post(access.actor(tx))
   id = tx.new_id()
@@ -56,7 +60,9 @@ export mutation close(edit db: State, edit tx: Tx, id: Text, number: Int) {
 // `after` is the round whose results she was looking at.
 export mutation reword(edit db: State, edit tx: Tx, id: Text, after: Int, proposal: Proposal) {
   claim if succeeds { asks(db, (copy id, after + 1), proposal) }
-  claim if succeeds and (old db).is_sound() { names(db, (copy id, after + 1), proposal) }
+  claim if succeeds and (old db).is_sound() {
+    names(db, old tx.members, (copy id, after + 1), proposal.readers)
+  }
 
   var rule = access.rule_to_change(db, access.actor(tx), id, :reword)
   if after != rule.latest_round {
@@ -84,12 +90,21 @@ spec fn asks(db: State, key: RoundKey, proposal: Proposal) -> Bool {
     and every i, proposed in proposal.cases { proposed.is_saved_as(round.cases[i], intents[i]) }
 }
 
-// Whether the round waits for just the readers whom she named.
-spec fn names(db: State, key: RoundKey, proposal: Proposal) -> Bool {
-  every id: Text { db.waits_for(key, id) == proposal.readers.has(id) }
+// Whether the round waits for just the readers whom she named, and she could name them.
+spec fn names(db: State, accounts: Members, key: RoundKey, ids: [Text]) -> Bool {
+  if ids.is_empty() { return db.rosters.row(key) is none }
+  (every id: Text { db.waits_for(key, id) == ids.has(id) })
+    and (every id in ids {
+      any role: ReaderRole { roster.can_read_as(accounts, id, role) }
+    })
+    and every role: ReaderRole {
+      any id in ids { roster.can_read_as(accounts, id, role) }
+    }
 }
 
 fn open_round(edit db: State, edit tx: Tx, key: RoundKey, proposal: Proposal) {
+  claim if succeeds { asks(db, key, proposal) }
+
   if db.round_that_misread(key.0, proposal.wording) is some(number) {
     fail calls.invalid(
       "This wording was misread in round {number}. Reword it before you ask again.",
