@@ -26,7 +26,7 @@ export mutation send(edit db: State, edit tx: Tx, id: Text, number: Int) -> Int 
     .filter(reader_id => access.reader_role(tx.members, reader_id) is not none)
   if late.is_empty() { return 0 }
   named.reminded_at = tx.now
-  roster.save(edit db, key, named)
+  db.rosters.put(key, named)
   round_mail.tell(edit tx, key, late, :reminded)
   late.size
 }

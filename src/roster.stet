@@ -79,7 +79,7 @@ export mutation name(edit db: State, edit tx: Tx, id: Text, number: Int, reader_
   naming = naming_of(tx.members, reader_id)
   if roster.readers.get(reader_id)?.is_excused == false { return }
   roster.readers[reader_id] = naming
-  save(edit db, key, roster)
+  db.rosters.put(key, roster)
   round_mail.tell(edit tx, key, [reader_id], :named)
 }
 
@@ -100,14 +100,12 @@ export mutation excuse(edit db: State, edit tx: Tx, id: Text, number: Int, reade
   var roster = saved(db, key)
   naming = roster.readers.get(reader_id) else fail calls.invalid("That reader hasn't been named.")
   roster.readers[reader_id] = Naming { role: naming.role, is_excused: true }
-  save(edit db, key, roster)
+  db.rosters.put(key, roster)
 }
 
 pub fn saved(db: State, key: RoundKey) -> Roster {
   db.rosters.get(key) else fail calls.invalid("This round opened with nobody named, and stays so.")
 }
-
-pub fn save(edit db: State, key: RoundKey, take roster: Roster) { db.rosters.put(key, roster) }
 
 fn naming_of(accounts: Members, id: Str) -> Naming {
   role = access.reader_role(accounts, id)
