@@ -33,7 +33,7 @@ The proofs are about the server. They trust Stet's store and its sign-in, and sa
 - That each role is refused what isn't for it, that the other allowed calls succeed, and the rules about archiving and whom a rule can be handed to. src/model.tests compares a rule's whole life with a plain model.
 - What else is waiting for each person and in what order, "Ready to close", "Overdue", "No analyst", accounts and their mail.
 - That unsent mail outlasts an outage, a crash and a restart.
-- Calls that race one another, lost replies, stale screens, crashes and failing disks. The gate tries about a dozen orders of each race, and `stet test FILE --for 1m` tries thousands.
+- Calls that race one another, lost replies, stale screens, crashes and failing disks. The gate tries about ten orders of each race, and `stet test FILE --for 1m` tries thousands.
 - Everything on the page, including that it draws what it's sent.
 
 "Understood" is proved of the last round's answers alone. A rule can still pass without being read alike, if a rewording, a new case or a changed outcome is only a token one, or an admin answers from accounts of her own. An analyst can excuse the very reader whom the rule most needed, though the results then say so. And nothing stops readers from comparing notes outside the app.

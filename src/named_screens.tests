@@ -173,3 +173,25 @@ test "a later round doesn't start with a reader who was excused" {
       == ["Dev (developer) ×", "Tess (tester) ×"]
   })
 }
+
+test "a half-written later round outlasts a reload, and a change in who can be named" {
+  play(() => {
+    team = gather()
+    id = team.post([team.dev, team.dan, team.tess])
+    _ = team.close(id)
+    tab = team.ann.client.open_tab("/rules/{id}/reword")
+    tab.type("Wording", "Mine.")
+    pick(tab, "tom")
+    wait(2s)
+    tab.reload()
+    expect tab.value("Wording") == "Mine." and tab.count(css(".chip")) == 4
+
+    team.admin.send(Server.people.set_disabled(team.dan.id, true))
+    wait(5s)
+    expect tab.value("Wording") == "Mine."
+    expect tab.texts(css(".chip"))[0] == "Someone who can't be named ×"
+    tab.reload()
+    tab.click("Continue here")
+    expect tab.value("Wording") == "Mine." and tab.count(css(".chip")) == 4
+  })
+}
