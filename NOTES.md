@@ -1,8 +1,7 @@
 # Notes
 
 ## Open questions
-- Should the editor for a later round start with the last round's excused readers too? The ticket has someone "named until they're excused", so for now it leaves them out.
-- An overdue round with nobody named tells its analyst to "Remind its readers", but "Remind" only mails named ones. Should it mail every developer and tester there? For now that round has no such button, and she reminds them by hand.
+- Should clearing every answer also free a reader's role? Rule 4 goes by their first answer, and the ticket on clearing doesn't change it. So for now a tester who brushes an outcome, clears it, becomes a developer and then finishes still counts as that round's tester.
 
 ## Rules that must always hold
 
@@ -21,7 +20,7 @@
 
 ### Answers
 3. Only developers and testers answer, each for themselves, and never in a round that they opened.
-4. A reader counts once in a round, in the role that they had when they gave their first answer in it. A note or a mark isn't an answer.
+4. A reader counts once in a round, in the role that they had when they gave their first answer in it, even if they've since cleared it. A note or a mark isn't an answer.
 5. No answer is added, changed or removed after its round has closed.
 
 ### Rounds
@@ -51,9 +50,15 @@
 21. No mail gives away an answer, an intended outcome, the verdict or someone else's address.
 22. No request to answer is sent once its round has closed.
 
+### Clearing an answer
+23. Clearing takes away that one answer, and changes no other answer, note or marked word.
+24. A cleared answer is never shown in the results, and never counts as right or wrong.
+
 ## Other rules that a user would notice
 - Every case also offers "The wording doesn't say". That's an answer, and it never matches the analyst's. She can't list it as an outcome of her own.
-- A choice is saved as soon as it's made, and can be changed until the round closes.
+- A choice is saved as soon as it's made, and can be changed or cleared until the round closes.
+- Each case that a reader has answered offers "Clear my answer", which is saved at once, asks nothing and mails nobody. Clearing a case that has no answer changes nothing, and isn't an error while the round is open.
+- Counts, "Waiting for you", "Ready to close", "Remind" and what a later round may intend all go by the answers that are left. With none left, a named reader shows at 0, and any other drops off the list of who has answered.
 - A reader whose role changes after their first answer still counts in the role that they had then. So a tester who answers one case, becomes a developer and finishes, is the round's tester.
 - While a round is open, the analyst sees who has answered how many cases, and nothing of what they chose.
 - Results show who chose what, by name. Two people may have the same name, and anyone can change theirs.
@@ -69,12 +74,12 @@
 - No rule is ever deleted. One with no open round can be archived, which takes it out of the counts, and it has to be restored before it's reworded.
 - A half-written round is kept on the analyst's device, and not on the server. It stays in the browser's storage after she signs out, with its intended outcomes, though no other account's page shows it. So analysts shouldn't share browsers.
 - Admins are trusted. Nothing stops one from inviting two addresses of her own, as a developer and a tester, and passing her own rule.
-- A round with named readers is waiting for those of them who haven't finished and aren't excused. One with nobody named is waiting for every developer and tester, and mails nobody.
+- A round with named readers is waiting for those of them who haven't finished and aren't excused. One with nobody named is waiting for every developer and tester, mails nobody, and has no "Remind".
 - The analyst is told "Ready to close" once someone of each role has finished, and so has every named reader who isn't excused. Before she closes a round, she's shown which of those haven't. The results list them, and separately the excused.
 - She may excuse anyone who's named, even the last of a role. Naming someone twice changes nothing, and naming an excused reader again mails them again.
-- Until a named reader's first answer, the rule's screen lists them in the role that they had when they were named.
+- While a named reader has no answers, the rule's screen lists them in the role that they had when they were named.
 - The editor for a later round starts with the last round's named readers who weren't excused and can still be named, and with no due date.
-- A reader's list has the earliest due date first, and undated rounds last. Once its day has ended, an open round says "Overdue" and is waiting for its analyst too. Late answers count.
+- A reader's list has the earliest due date first, and undated rounds last. Once its day has ended, an open round says "Overdue" and is waiting for its analyst too. Unless it's ready to close, she's told to remind its readers or close it, or if nobody is named, to move its date or close it. Late answers count.
 - Named readers are mailed on being named and at the close, and "Remind" mails those who haven't finished. A "Remind" that finds nobody to mail says so, and doesn't start the 24 hours. Moving a due date mails nobody.
 - A mail has the rule's title, the round's number, any due date and a link, as they are when it's sent. While mail is down or isn't set up, it's kept and tried again, for as long as it's still wanted. One can arrive twice if the server stops just as the relay takes it.
 - An admin can close any round, which then says who closed it, and can hand a rule to another analyst between rounds. If its analyst has left, the admins are told to close its round while that's open, and after that to hand it over.
