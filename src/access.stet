@@ -116,7 +116,7 @@ pub fn sheet_to_fill(db: State, actor: Viewer, key: RoundKey) -> Sheet {
   var sheet = own_sheet(db, actor, key) else Sheet { reading: Reading { role, choices: Map() } }
 
   // A note or a mark isn't an answer, so it doesn't settle which role they count in.
-  if sheet.reading.choices.is_empty() { sheet.reading.role = role }
+  if not sheet.has_ever_answered() { sheet.reading.role = role }
   sheet
 }
 

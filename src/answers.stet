@@ -22,10 +22,12 @@ spec fn open_sheet(db: State, tx: Tx, key: RoundKey) -> Sheet? {
   if round.analyst_id == tx.user_id or db.closings.row(key) is not none { return none }
   unanswered = Reading { role, choices: Map() }
   sheet = db.sheet_of(key, tx.user_id) else return Sheet { reading: unanswered }
-  if sheet.reading.choices.is_empty() { Sheet { ..sheet, reading: unanswered } } else { sheet }
+  if sheet.has_cleared or not sheet.reading.choices.is_empty() { return sheet }
+  Sheet { ..sheet, reading: unanswered }
 }
 
-export mutation choose(edit db: State, edit tx: Tx, at: CaseRef, choice: Choice) {
+// A choice of none clears the answer.
+export mutation choose(edit db: State, edit tx: Tx, at: CaseRef, choice: Choice?) {
   spec key = (copy at.rule_id, at.round)
 
   // Whether it's accepted has nothing to do with what's intended, or with what others have said.
@@ -33,7 +35,8 @@ export mutation choose(edit db: State, edit tx: Tx, at: CaseRef, choice: Choice)
     succeeds
       == (open_sheet(old db, old tx, key) is not none
         and (old db).rounds.row(key) is some(round)
-        and round.offers(at.case, choice))
+        and 0 <= at.case < round.cases.size
+        and if choice is some(chosen) { round.offers(at.case, chosen) })
   }
 
   // It's saved as it was made, and the rest of the sheet stays as it was.
@@ -44,7 +47,7 @@ export mutation choose(edit db: State, edit tx: Tx, at: CaseRef, choice: Choice)
       and now.marked_words == was.marked_words
       and every case: Int {
         now.reading.choices.get(case)
-          == if case == at.case { some(choice) } else { was.reading.choices.get(case) }
+          == if case == at.case { choice } else { was.reading.choices.get(case) }
       }
   }
 
@@ -52,11 +55,17 @@ export mutation choose(edit db: State, edit tx: Tx, at: CaseRef, choice: Choice)
 
   var sheet = access.sheet_to_fill(db, access.actor(tx), at.round_key())
   case = case_at(db, tx, at)
-  if choice is :outcome(position) and not (0 <= position < case.outcomes.size) {
+  if choice is some(:outcome(position)) and not (0 <= position < case.outcomes.size) {
     fail calls.invalid("That isn't one of this case's outcomes.")
   }
 
-  sheet.reading.choices[at.case] = choice
+  if choice is some(chosen) {
+    sheet.reading.choices[at.case] = chosen
+  } else {
+    _ = sheet.reading.choices.swap_remove(at.case) else return
+    sheet.has_cleared = true
+  }
+
   save(edit db, tx, at.round_key(), sheet)
 }
 

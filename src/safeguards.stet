@@ -68,16 +68,14 @@ pub fn sheets_are_their_readers(before: State, after: State, tx: Tx) -> Bool {
     round = before.rounds.get((id, number)) else return false
     role_now = roles.with_rank(tx.role).as_reader() else return false
     reader = private_rows.read_as(tx.user_id)
-    earlier = old_row?.read(reader)?.reading
-    answered_as = if earlier is some(was) and not was.choices.is_empty() {
-      was.role
+    sheet = row.read(reader) else return false
+    is_in_role = if old_row?.read(reader) is some(was) and was.has_ever_answered() {
+      sheet.has_ever_answered() and sheet.reading.role == was.reading.role
     } else {
-      role_now
+      sheet.reading.role == role_now
     }
 
-    reader_id == tx.user_id
-      and round.analyst_id != tx.user_id
-      and row.read(reader)?.reading.role == answered_as
+    reader_id == tx.user_id and round.analyst_id != tx.user_id and is_in_role
   })
 }
 

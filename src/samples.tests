@@ -52,6 +52,11 @@ pub fn answer(reader: TestClient, id: Str, letters: Str, round: Int = 1) {
   }
 }
 
+// Cases are counted from 0.
+pub fn clear(reader: TestClient, id: Str, case: Int, round: Int = 1) {
+  reader.send(Server.answers.choose(CaseRef { rule_id: id, round, case }, none))
+}
+
 const gaps: List<Text> = [" ", "  ", "\n", "\u{a0}", " \u{200b} ", "\u{202f}"]
 const unseen: List<Text> = ["", "\u{ad}", "\u{200b}", "\u{200e}", "\u{feff}", "\u{1f}", "\u{fe0f}"]
 const single_quotes: List<Text> = ["'", "‘", "’"]

@@ -47,7 +47,15 @@ pub data Closing { verdict: Verdict, closed_by: Text, closed_at: Moment }
 
 // All that one reader has said in one round. The notes go by the position of the case, and the
 // marked words by their positions in the wording.
-pub data Sheet { reading: Reading, notes: Map<Int, Note> = Map(), marked_words: Set<Int> = Set() }
+pub data Sheet {
+  reading: Reading,
+  notes: Map<Int, Note> = Map(),
+  marked_words: Set<Int> = Set(),
+  has_cleared: Bool = false,  // Nothing else is kept of an answer that was cleared.
+}
+
+// A reader's first answer settles which role they count in, even if they clear it.
+pub fn Sheet.has_ever_answered(self) -> Bool { @has_cleared or not @reading.choices.is_empty() }
 
 pub fn Sheet.note(self, case: Int) -> Note { @notes.get(case) else "" }
 

@@ -195,6 +195,24 @@ test "a reader's first answer is in the role that they have then, whatever they 
   expect not is_allowed("bo", :developer, db => answer(edit db, "bo", :tester, 0), from: doubted)
 }
 
+fn clear(edit db: State, role: ReaderRole, has_cleared: Bool = true) {
+  sheet = Sheet { reading: Reading { role, choices: Map() }, has_cleared }
+  db.sheets.put(("r", 1, "dev"), Private("dev", sheet))
+}
+
+test "only its reader clears an answer, until the round closes, and that doesn't free their role" {
+  expect is_allowed("dev", each(:developer, :tester), db => clear(edit db, :developer))
+  expect not is_allowed("dan", :developer, db => clear(edit db, :developer))
+  expect not is_allowed("dev", :developer, db => clear(edit db, :developer), from: closed_sample())
+  expect not is_allowed("dev", :tester, db => clear(edit db, :tester))
+  expect not is_allowed("dev", :developer, db => clear(edit db, :developer, has_cleared: false))
+
+  var cleared = sample()
+  clear(edit cleared, :developer)
+  expect is_allowed("dev", :tester, db => answer(edit db, "dev", :developer, 0), from: cleared)
+  expect not is_allowed("dev", :tester, db => answer(edit db, "dev", :tester, 0), from: cleared)
+}
+
 fn close(edit db: State, closed_by: Str, verdict: Verdict = :too_few_answers) {
   db.closings.put(("r", 1), Closing { verdict, closed_by, closed_at: Moment.epoch() })
 }

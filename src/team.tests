@@ -14,7 +14,7 @@ import ./proposals { NewRule }
 import ./roster
 import ./rounds
 import ./rule_page
-import ./samples { answer, sample_rule }
+import ./samples { answer, clear, sample_rule }
 
 pub data Person { client: TestClient, id: Text }
 
@@ -85,6 +85,8 @@ pub fn Team.close(self, id: Str) -> Status {
 }
 
 pub fn Person.answer(self, id: Str, letters: Str) { answer(@client, id, letters) }
+
+pub fn Person.clear(self, id: Str, case: Int) { clear(@client, id, case) }
 
 pub fn finish(id: Str, readers: [Person]) {
   for reader in readers { reader.answer(id, "ab") }
