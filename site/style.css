@@ -98,6 +98,7 @@ label.outcome:hover { background: var(--muted) }
 label.outcome:has(:checked) { border-color: var(--ring); border-style: solid; background: var(--selected); color: inherit }
 label.outcome:has(:checked) .letter { background: var(--primary); color: var(--primary-foreground) }
 .outcome.unsure { border-style: dashed; color: var(--muted-foreground) }
+.case .clear-answer { flex: none; min-height: 2.5rem; margin-block: -1.25rem }  /* So no outcome moves when it appears. */
 .tally { align-items: center }
 .tally progress { width: 8rem }
 .turnout { display: grid; grid-template-columns: 1fr 1fr; gap: 1.5rem; padding-inline: .25rem }

@@ -190,7 +190,7 @@ test "a reader who changes an answer isn't told that it's saved until it is" wit
 }
 
 type Mishap = none_at_all | offline | lost_request | lost_reply | late_request
-type Attempt { case: Int where 0 <= it < 3, mishap: Mishap, pause: u8 }
+type Attempt { case: Int where 0 <= it < 3, is_clearing: Bool, mishap: Mishap, pause: u8 }
 type Attempts = List<Attempt> where 1 <= it.size <= 4
 
 test "whenever the page says that all is saved, the server has what's ticked" (attempts: Attempts)
@@ -210,6 +210,7 @@ test "whenever the page says that all is saved, the server has what's ticked" (a
       })
 
       other = if tab.is_checked(label(attempt.case, 0)) { 1 } else { 0 }
+      if attempt.is_clearing { tab.click("Clear my answer to case {attempt.case + 1}") }
       tab.click(label(attempt.case, other))
       wait(200ms * Int(attempt.pause))
       if tab.has_text(css(".tally"), "are saved") { expect_saved_as_ticked(bo, id, tab) }

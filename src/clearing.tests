@@ -1,14 +1,17 @@
 // A reader takes an answer back.
 import tasks
-import server/scenarios { kill, start, stored_rows }
+import test_tabs { BrowserTab, css }
+import server/scenarios { becomes_true, checkpoint, kill, start, wait }
 import ./answers
 import ./answers { CaseRef }
 import ./main { play }
 import ./people
+import ./reminders
+import ./round_mail { mail_counts }
 import ./rounds
 import ./rule_page
 import ./samples { later_round }
-import ./team { finish, gather }
+import ./team { finish, gather, ready }
 
 with scenarios
 
@@ -93,5 +96,158 @@ test "of two clearings and a closing at once, the verdict goes by what was saved
         and shown.verdict == (if is_cleared { :understood } else { :misread })
         and shown.cases[0].finding.answered == if is_cleared { 2 } else { 3 }
     })
+  })
+}
+
+// ## Through the page
+
+fn ticked(tab: BrowserTab) -> Int { tab.count(css(".outcome input:checked")) }
+
+test "an outcome that was brushed and then cleared doesn't spoil the round" with test_tabs {
+  play(() => {
+    team = gather()
+    id = team.post([])
+    finish(id, [team.dev, team.tess])
+    tab = team.tom.client.open_tab("/rules/{id}")
+    expect tab.count(css(".clear-answer")) == 0
+    tab.click("1B: Reject")
+    expect tab.texts(css(".clear-answer")) == ["Clear my answer"]
+    expect tab.texts(css(".turnout .name")) == ["Dev", "Tess", "Tom"]
+
+    tab.click("Clear my answer to case 1")
+    expect ticked(tab) == 0 and tab.count(css(".clear-answer")) == 0
+    expect tab.is_focused(css(".case:first-of-type"))
+    expect tab.texts(css(".turnout .name")) == ["Dev", "Tess"]
+    expect team.tom.prompts() == ["Answer 2 cases"]
+
+    expect team.close(id) is :understood
+    results = team.ann.client.open_tab("/rules/{id}")
+    expect results.is_visible("4 of 4 answers matched the analyst's")
+    expect results.texts(css(".case .badge")) == ["Read as intended", "Read as intended"]
+    expect not results.has_text(css("main"), "Tom")
+  })
+}
+
+test "a named reader who clears an answer is waited for again, and can be reminded" with test_tabs {
+  play(() => {
+    (team, since) = (gather(), checkpoint())
+    id = team.post([team.dev, team.tess])
+    finish(id, [team.dev, team.tess])
+    expect team.ann.prompts() == [ready] and mail_counts(since) == [1, 0, 1, 0]
+
+    tab = team.dev.client.open_tab("/rules/{id}")
+    tab.click("Clear my answer to case 2")
+    expect mail_counts(since) == [1, 0, 1, 0]
+    expect tab.texts(css(".named .answered")) == ["1 of 2", "2 of 2"]
+    expect team.dev.prompts() == ["Finish: 1 of 2 answered"] and team.ann.prompts().is_empty()
+    expect team.ann.client.send(Server.reminders.send(id, 1)) == 1
+    expect mail_counts(since) == [2, 0, 1, 0]
+
+    if each(true, false) {
+      expect team.close(id) is :too_few_answers
+      expect becomes_true(5s, () => tab.is_visible("Dev didn't finish"))
+    } else {
+      tab.click("2B: Reject")
+      expect team.close(id) is :understood
+    }
+  })
+}
+
+test "a note and a mark outlast the answer that's cleared, and a restart" with test_tabs {
+  play(() => {
+    team = gather()
+    id = team.post([team.dev, team.tess])
+    finish(id, [team.tess])
+    tab = team.dev.client.open_tab("/rules/{id}")
+    tab.click("1?: The wording doesn't say")
+    tab.click("Add a note on case 1")
+    tab.type("Your note on case 1", "Is day 30 in?")
+    for button in ["Save note", "Mark unclear words", "within", "Clear my answer to case 1"] {
+      tab.click(button)
+    }
+
+    expect tab.texts(css(".named .answered")) == ["0 of 2", "2 of 2"]
+    kill()
+    start([])
+    tab.reload()
+    expect ticked(tab) == 0
+    expect tab.texts(css(".note")) == ["Is day 30 in?"] and tab.texts(css("mark")) == ["within"]
+
+    expect team.close(id) is :too_few_answers
+    tab.reload()
+    expect tab.texts(css("#case-1 .note")).has("Dev, developer: Is day 30 in?")
+    expect tab.texts(css(".doubts li")) == ["within Dev"]
+    expect tab.texts(css("#case-1 .badge")) == ["Read as intended"]
+  })
+}
+
+test "an excused reader can clear an answer, and the one that's left still counts" with test_tabs {
+  play(() => {
+    team = gather()
+    id = team.post([team.dev, team.dan, team.tess])
+    finish(id, [team.dev, team.tess])
+    team.dan.answer(id, "ba")
+    team.excuse(id, team.dan)
+    team.dan.client.open_tab("/rules/{id}").click("Clear my answer to case 1")
+    expect team.dan.prompts().is_empty() and team.ann.prompts() == [ready]
+
+    expect team.close(id) is :misread
+    tab = team.ann.client.open_tab("/rules/{id}")
+    expect tab.is_visible("4 of 5 answers matched the analyst's")
+    expect tab.texts(css(".case .badge")) == ["Read as intended", "Readers split"]
+    tab.visit("/rules/{id}/reword")
+    expect tab.texts(css(".chip")) == ["Dev (developer) ×", "Tess (tester) ×"]
+  })
+}
+
+test "a second tab follows a clearing, and can repeat it without an error" with test_tabs {
+  play(() => {
+    team = gather()
+    id = team.post([])
+    finish(id, [team.tess])
+    (first, second) =
+      (team.tess.client.open_tab("/rules/{id}"), team.tess.client.open_tab("/rules/{id}"))
+    is_behind = each(false, true)
+    if is_behind { second.set_network(:offline) }
+    first.click("Clear my answer to case 1")
+    if is_behind {
+      second.click("Clear my answer to case 1")
+      second.set_network(:ok)
+    }
+
+    expect becomes_true(20s, () => second.texts(css(".tally")) == ["1 of 2 answered"])
+    for tab in [first, second] {
+      expect ticked(tab) == 1 and tab.is_checked("2B: Reject")
+      expect tab.texts(css(".turnout small")) == ["1 of 2"]
+      expect tab.texts(css("[role=alert]")).all(text => text.is_empty())
+    }
+  })
+}
+
+test "an answer that's cleared at once stays cleared, whatever the network does" with test_tabs {
+  play(() => {
+    team = gather()
+    tab = team.tom.client.open_tab("/rules/{team.post([])}")
+    tab.set_network(each(:lost_request(1), :lost_reply(1), :late_request(5s), :repeat(5s)))
+    tab.click("1B: Reject")
+    tab.click("Clear my answer to case 1")
+    wait(45s)
+    tab.reload()
+    expect ticked(tab) == 0 and tab.texts(css(".tally")) == ["0 of 2 answered"]
+  })
+}
+
+test "a clearing shows at once, and goes back if it can't be saved" with test_tabs {
+  play(() => {
+    team = gather()
+    id = team.post([])
+    finish(id, [team.tom])
+    tab = team.tom.client.open_tab("/rules/{id}")
+    tab.set_network(:offline)
+    tab.click("Clear my answer to case 1")
+    expect not tab.is_checked("1A: Accept") and tab.texts(css(".tally")) == ["Saving your answers…"]
+    wait(1m)
+    expect tab.is_checked("1A: Accept") and tab.is_visible("Clear my answer to case 1")
+    expect tab.texts(css("[role=alert]")).any(text => text.contains("The server can't be reached"))
   })
 }

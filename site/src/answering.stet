@@ -32,12 +32,25 @@ pub view AnswerSheet(rule_id: Text, round: ShownRound, own: List<OwnAnswer>) {
 }
 
 view CaseQuestion(at: CaseRef, case: Case, own: OwnAnswer) {
-  // The choice shows while it's being saved, and goes back if that's refused.
-  live chosen = Server.answers.choose.pending_for(at)?.choice else own.choice
+  // A choice or a clearing shows while it's being saved, and goes back if that's refused.
+  live saving = Server.answers.choose.pending_for(at)
+  live chosen = if @saving is some(call) { call.choice } else { own.choice }
   live number = at.case + 1
 
-  <article class="card case">
-    <h3 class="eyebrow">"Case {@number}"</h3>
+  // The card takes the focus when its "Clear my answer" goes.
+  <article class="card case" tabindex="-1">
+    <header>
+      <h3 class="eyebrow">"Case {@number}"</h3>
+      if @chosen is not none {
+        <button
+          class="link clear-answer"
+          aria-label="Clear my answer to case {@number}"
+          on.click={Server.answers.choose(at, none)}
+        >
+          "Clear my answer"
+        </button>
+      }
+    </header>
     <p class="situation">{case.situation}</p>
     <fieldset class="outcomes" aria-label="Your answer to case {@number}">
       for i, choice in choices_in(case) key i {
