@@ -164,6 +164,35 @@ test "naming, excusing and reminding a reader don't tell what they've said" with
   )
 }
 
+// The test needs a secret that its owner can read back, so Dev also leaves that choice in a round
+// that stays open.
+test "nobody can tell what a cleared answer was, even once the round has closed" with scenarios {
+  set_time_limit(5m)
+  two_worlds.run(
+    play,
+    worlds => {
+      ((ann, _), (dev, _), (tess, _)) =
+        (invited("ann", :analyst), invited("dev", :developer), invited("tess"))
+      (id, open_id) = (post_sample(ann), post_sample(ann))
+      answer(tess, id, "abc")
+      _ = worlds.secretly_either(
+        owner: dev,
+        outsiders: [ann, tess],
+        () => answer_and_clear(dev, "a", kept_in: open_id, cleared_in: id),
+        () => answer_and_clear(dev, "b", kept_in: open_id, cleared_in: id),
+      )
+      ann.send(Server.rounds.close(id, 1))
+      expect tess.send(Server.rule_page.show(id, 1)).stage is :closed(_)
+    },
+    except: ["POST /_calls/rounds/close"],
+  )
+}
+
+fn answer_and_clear(reader: TestClient, letter: Str, kept_in: Str, cleared_in: Str) -> Reply {
+  for id in [kept_in, cleared_in] { answer(reader, id, letter) }
+  reader.post_call(Server.answers.choose(CaseRef { rule_id: cleared_in, round: 1, case: 0 }, none))
+}
+
 // Says all three of the things that a reader can.
 fn voice_doubts(reader: TestClient, at: CaseRef) -> Reply {
   _ = reader.send(Server.answers.explain(at, Edit.of("", "Is day 30 in?")))

@@ -19,7 +19,7 @@ import ./rounds
 import ./rule_page
 import ./rule_page { RulePage }
 import ./rulebook
-import ./samples { answer, sample_rule }
+import ./samples { answer, clear, sample_rule }
 import ./upkeep
 
 table Person | first_role: Role {
@@ -93,9 +93,12 @@ fn proposal(draft: Draft, cases: Cases) -> Proposal {
   written
 }
 
+type CaseNumber = Int where 0 <= it < 3
+
 // Steps by one person are often refused, so `hold_round` is there to get to later rounds.
 type Step =
   | answer(Person, Letters)
+  | clear(Person, CaseNumber)
   | mark(Person)
   | explain(Person)
   | close(Person)
@@ -300,6 +303,10 @@ fn Model.take_step(edit self, step: Step) -> Bool {
         if letter != '-' { sheet.letters[case] = letter }
       }
     }
+    :clear(person, case) => {
+      if @reader_role(person) is none { return false }
+      if edit @rounds[last].sheets.get(person) is some(sheet) { sheet.letters[case] = '-' }
+    }
     :mark(person) | :explain(person) => return @reader_role(person) is not none
     :close(person) => {
       if not @is_open() or not (@is_in_charge(person) or @roles[Int(person)] is :admin) {
@@ -411,6 +418,7 @@ fn Team.take_step(self, step: Step, model: Model) {
   latest = model.rounds.size
   match step {
     :answer(person, letters) => answer(@client(person), @rule_id, letters.text, round: latest)
+    :clear(person, case) => clear(@client(person), @rule_id, case, round: latest)
     :mark(person) => {
       at = WordRef { rule_id: @rule_id, round: latest, word: 0 }
       @client(person).send(Server.answers.mark(at, true))
@@ -465,9 +473,12 @@ fn Team.expect_to_see(self, model: Model) {
       page = client.send(Server.rule_page.show(@rule_id, i + 1))
       expect page.statuses == statuses and page.is_archived == model.is_archived
       expect describe(page) == model.view(person, round)
-      expect page.readers.size == round.sheets.size
+      expect page.readers.size == Person.all.count(reader => round.answered(reader) > 0)
       for reader, sheet in round.sheets {
-        expect page.readers.any(it => it.name == reader.name and it.role == sheet.role)
+        if round.answered(reader) == 0 { continue }
+        expect page.readers.first_where(it => it.name == reader.name) is some(shown)
+          and shown.role == sheet.role
+          and shown.answered == round.answered(reader)
       }
 
       expect page.round.due == date_of(round.due_on)
@@ -529,6 +540,28 @@ test "the model agrees on named readers, due dates and mail" (steps: ChasedSteps
   set_time_limit(3m)
   chased: List<Step> = steps.flat_map(((step, chase)) => [step, :chase(:ann, chase)])
   compare(chased + [:answer(:dev, :abc), :answer(:tess, :abc), :close(:ann)], readers: readers)
+}
+
+// A clearing by just anyone seldom finds an answer, so here each step is followed by one of Dev's.
+type ClearedSteps = List<(Step, CaseNumber)> where it.size <= 5
+
+test "the model agrees on cleared answers" (steps: ClearedSteps, first: Letters, readers: Readers)
+    with scenarios {
+  set_time_limit(3m)
+  var all: List<Step> = [:answer(:dev, first), :answer(:tess, :abc)]
+  for (step, case) in steps { all.extend([step, :clear(:dev, case)]) }
+  compare(all + [:chase(:ann, :remind), :answer(:dan, :abc), :close(:ann)], readers: readers)
+}
+
+test "the model agrees when a role changes between a clearing and an answer" with scenarios {
+  compare([
+    :answer(:tess, :unsure),
+    :clear(:tess, 1),
+    :set_role(:tess, :developer),
+    each(:mark(:tess), :explain(:tess), :clear(:tess, 1)),
+    :hold_round(:abc, :abc, :original, :last_new),
+    :answer(:tess, :abc),
+  ])
 }
 
 test "the model agrees through excusals, reminders and a second round" with scenarios {
