@@ -110,6 +110,29 @@ test "a round is overdue once its day has ended, until it's moved or closed" wit
   })
 }
 
+test "the analyst is told to remind an overdue round's readers only if some are named"
+    with test_tabs {
+  play(() => {
+    team = gather()
+    id = team.post([], title: "X", due: march(1))
+    _ = team.post([team.dev, team.tess], title: "Y", due: march(1))
+    expect team.ann.prompts().is_empty()
+
+    move_clock(24h)
+    (remind, move) =
+      ("Overdue. Remind its readers, or close it", "Overdue. Move its date, or close it")
+    tab = team.ann.client.open_tab("/")
+    expect tab.texts(css(".task :is(h3, .step)")) == ["Y", remind, "X", move]
+    tab.visit("/rules/{id}")
+    expect tab.is_visible("Change the date") and not tab.is_visible("Remind")
+
+    finish(id, [team.dev, team.tess])
+    expect team.ann.prompts() == [remind, ready]
+    team.tess.clear(id, 0)
+    expect team.ann.prompts() == [remind, move]
+  })
+}
+
 test "an overdue round waits for its own analyst, or for the admins if she has left"
     with test_tabs {
   play(() => {

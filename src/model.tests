@@ -277,7 +277,7 @@ fn Model.task(self, person: Person) -> rulebook.Step? {
   if @is_archived or not @is_in_charge(person) { return none }
   match round.status() {
     :open if round.has_enough() => :close
-    :open if round.due_on is not none => :chase
+    :open if round.due_on is not none => if round.is_for_everyone() { :move_date } else { :chase }
     :misread => :reword
     :too_few_answers => :ask_again
     else => none

@@ -27,8 +27,17 @@ pub ListedRule is fields.Fields
 
 pub data Tally { answered: Int, cases: Int }
 
-// `chase` is only waiting for her once the round is overdue, which the page tells by the date.
-pub type Step = answer(Tally) | close | chase | reword | ask_again | close_for_leaver | hand_over
+// `chase` and `move_date` are only waiting for her once the round is overdue, which the page tells
+// by the date. `move_date` is for a round that has no named readers to chase.
+pub type Step =
+  | answer(Tally)
+  | close
+  | chase
+  | move_date
+  | reword
+  | ask_again
+  | close_for_leaver
+  | hand_over
 
 pub data Task { key id: Text, rule: ListedRule, step: Step }
 
@@ -151,7 +160,8 @@ fn next_step(db: State, viewer: Viewer, key: RoundKey, rule: Rule, round: Round)
   if rule.is_archived or access.refusal(viewer, rule, :reword) is not none { return none }
   match status {
     :open if is_ready_to_close(db, viewer, key, round) => :close
-    :open => if db.due_dates.has(key) { :chase } else { none }
+    :open if not db.due_dates.has(key) => none
+    :open => if db.rosters.has(key) { :chase } else { :move_date }
     :misread => :reword
     :too_few_answers => :ask_again
     :understood => none

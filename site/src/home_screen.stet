@@ -16,7 +16,7 @@ view HomeScreen(edit archived: Bool = false) at "/" in Shell {
   live overview = await Server.rulebook.overview()
   live today = await Server.due_dates.today()
   live waiting =
-    @overview.tasks.filter(it => it.step is not :chase or is_overdue(it.rule.due, @today))
+    @overview.tasks.filter(it => it.step is not :chase | :move_date or is_overdue(it.rule.due, @today))
   live current = @overview.rules.filter(rule => not rule.is_archived)
   live archive = @overview.rules.filter(rule => rule.is_archived)
 
@@ -104,6 +104,7 @@ fn prompt(task: Task) -> Text {
     :answer(tally) => "Finish: {tally.answered} of {tally.cases} answered"
     :close => "Both roles have answered. Ready to close"
     :chase => "Overdue. Remind its readers, or close it"
+    :move_date => "Overdue. Move its date, or close it"
     :reword => "Misread in round {task.rule.round}. See where"
     :ask_again => "Too few answered round {task.rule.round}. Ask again"
     :close_for_leaver => "Its analyst has left. Close the round"
