@@ -152,6 +152,7 @@ test "the analyst sets, moves and removes a date, and the next round starts with
     with test_tabs {
   play(() => {
     tab = person("Ann", :analyst).client.open_tab("/new")
+    expect tab.is_visible("The wording and cases can't be edited once the round is open.")
     tab.click("Start from an example")
     tab.type("Due date", "2027-02-28")
     tab.click("Open round 1")

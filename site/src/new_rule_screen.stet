@@ -71,7 +71,7 @@ view NewRuleForm() {
         >
           "Discard"
         </button>
-        <small class="muted">"A round can't be edited once it's open."</small>
+        <small class="muted">"The wording and cases can't be edited once the round is open."</small>
       </footer>
     </div>
   </form>
