@@ -8,7 +8,7 @@ import ../share/roles
 import ../share/words
 import ./access
 import ./judging { Reading }
-import ./state { RoundKey, Sheet, State }
+import ./state { RoundKey, Sheet, State, vote_on }
 
 // A round never changes, so its number says just which wording and cases the reader was shown.
 pub data CaseRef { rule_id: Text, round: Int, case: Int }
@@ -42,7 +42,8 @@ export mutation choose(edit db: State, edit tx: Tx, at: CaseRef, choice: Choice?
   // It's saved as it was made, and the rest of the sheet stays as it was.
   claim if succeeds and (old db).is_sound() {
     open_sheet(old db, old tx, key) is some(was)
-      and db.sheet_of(key, tx.user_id) is some(now)
+      and open_sheet(db, tx, key) is some(now)
+      and now.reading.role == was.reading.role
       and now.notes == was.notes
       and now.marked_words == was.marked_words
       and every case: Int {
@@ -52,6 +53,18 @@ export mutation choose(edit db: State, edit tx: Tx, at: CaseRef, choice: Choice?
   }
 
   claim db.sheets.differs_only_at((old db).sheets, (key.0, key.1, tx.user_id))
+  claim identical(db, State { ..old db, sheets: db.sheets })
+
+  // Clearing a case that has no answer changes nothing.
+  spec earlier = (old db).sheet_of(key, old tx.user_id)?.reading.choices.get(at.case)
+  claim if choice is none and earlier is none { identical(db, old db) }
+
+  // The harm to avoid is an answer that was taken back, and still has a say in the results.
+  claim if succeeds and choice is none and (old db).is_sound() {
+    every stored in db.sheets_in(key) {
+      if stored.owner == tx.user_id { vote_on(stored, at.case) is none }
+    }
+  }
 
   var sheet = access.sheet_to_fill(db, access.actor(tx), at.round_key())
   case = case_at(db, tx, at)

@@ -15,8 +15,9 @@ view HomeScreen(edit archived: Bool = false) at "/" in Shell {
   live me = await Server.account.me()
   live overview = await Server.rulebook.overview()
   live today = await Server.due_dates.today()
-  live waiting =
-    @overview.tasks.filter(it => it.step is not :chase | :move_date or is_overdue(it.rule.due, @today))
+  live waiting = @overview.tasks.filter(
+    it => it.step is not :chase | :move_date or is_overdue(it.rule.due, @today)
+  )
   live current = @overview.rules.filter(rule => not rule.is_archived)
   live archive = @overview.rules.filter(rule => rule.is_archived)
 
