@@ -1,6 +1,6 @@
 # Do We Read It Alike
 
-A specification check for an insurer's software team. An analyst posts a rule with a few invented cases. Developers and testers each choose what the rule requires, and can add notes and mark the words that they found unclear. When she closes the round, everyone sees where readers split, and where a whole role agreed on something that she didn't intend. She rewords the rule and asks again, with at least one new case each time, until it's understood, and its cases can then be copied as acceptance tests.
+A specification check for an insurer's software team. An analyst posts a rule with a few invented cases. Developers and testers each choose what the rule requires, and can clear an answer, add notes and mark the words that they found unclear. When she closes the round, everyone sees where readers split, and where a whole role agreed on something that she didn't intend. She rewords the rule and asks again, with at least one new case each time, until it's understood, and its cases can then be copied as acceptance tests.
 
 She can name a round's readers, and give it a due date. Named readers are mailed, she can remind or excuse them, and the round isn't understood until all who aren't excused have finished.
 
@@ -21,6 +21,7 @@ The proofs are about the server. They trust Stet's store and its sign-in, and sa
 - **The findings.** A closed round's results have its own verdict and intended outcomes, and each case has all of that round's choices and notes for it, and no others. A case is called split exactly when two of its answers differ, and highlighted exactly when all of a role's agree on something that wasn't intended. Answers are compared by their position in the case. That no two of a case's choices look alike is only tested, as are the order of the names and adding up the marked words.
 - **Secrets.** Of an open round's secrets, a person is sent who has answered how many cases, their own sheet, and the intended outcomes if they opened it. Whatever else those secrets are, the list of rules and a rule's screen get the same reply or refusal (src/privacy.stet). So too for earlier results, while they're put away. No route can look inside a private row, except through the functions that src/main.stet lists. Whether a choice or a Close is accepted doesn't depend on a secret, and a Close that's refused hasn't looked at the verdict. That the other routes give nothing away is only tested, and how long a reply takes isn't checked at all.
 - **What's sent is what's saved.** A round is saved with the wording, cases, intended outcomes, readers and due date that were posted. A choice or a mark is saved as it was made. No choice, note or mark changes any other. That a note has the text that was typed is only tested. A choice, a Close and those two screens are refused only for a missing right, something that isn't there, or a round that has closed.
+- **Clearing an answer** takes away that one answer, and changes no other answer, note or marked word, nor the role that its reader counts in. The round is then left with no answer of theirs to that case, for its findings or its verdict to use. Clearing a case that has no answer changes no row. A clearing is refused only for a missing right, a case that isn't there, or a round that has closed. That it mails nobody is only tested.
 - **No route can** change an opened round or its intended outcomes, change an answer after its round has closed, answer for someone else or in one's own round, count a reader in any role but the one that they had at their first answer, open a round of someone else's rule or a second one at once, close a round twice or as anyone but the rule's analyst or an admin, or ask a misread wording again. Which wordings count as the same is only tested. These are also checked on every change.
 - **Later rounds.** No route can open a round unless it has a situation that none of its rule's rounds has asked. Nor can one open a round with a case that offers what a reader chose for that situation, in a closed round of the rule with the same wording, while another outcome is intended. The search for such a case finds the first, and its earliest round. Both rules are also checked on every change, and neither applies to rounds that an older build opened. Which texts count as the same is only tested, as are the refusals' words and order, and that a round which keeps these rules does open.
 - **Named readers and due dates.** No route can name or excuse a reader, or change a due date, after the round has closed or as anyone but the rule's analyst. Nor can one drop a named reader, name one in a round that opened with nobody named, or set a date that has passed. These are also checked on every change. Opening a round and naming another reader accept only developers and testers who can sign in, and a round that opens with names has both roles. Naming someone twice changes no row. Excusing someone stops the wait for them alone, and changes no answer. A reminder is refused for 24 hours after the last that was recorded. Whom it mails is only tested, as is the list of named readers on a rule's screen.
@@ -36,7 +37,7 @@ The proofs are about the server. They trust Stet's store and its sign-in, and sa
 - Calls that race one another, lost replies, stale screens, crashes and failing disks. The gate tries about ten orders of each race, and `stet test FILE --for 1m` tries thousands.
 - Everything on the page, including that it draws what it's sent.
 
-"Understood" is proved of the last round's answers alone. A rule can still pass without being read alike, if a rewording, a new case or a changed outcome is only a token one, or an admin answers from accounts of her own. An analyst can excuse the very reader whom the rule most needed, though the results then say so. And nothing stops readers from comparing notes outside the app.
+"Understood" is proved of the last round's answers alone. A rule can still pass without being read alike, if a rewording, a new case or a changed outcome is only a token one, or an admin answers from accounts of her own. An analyst can excuse the very reader whom the rule most needed, though the results then say so. A reader who isn't waited for can clear an answer that showed a real misreading, and the results don't say so. And nothing stops readers from comparing notes outside the app.
 
 ## Stet's parts that aren't used
 - extra/sortable, since the order of a few cases has no bearing on the result.
