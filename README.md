@@ -15,29 +15,44 @@ Sign in as the admin, and invite a developer and a tester on the People screen. 
 NOTES.md has the rules. In src/, start with state.stet (the data), access.stet (who may see and do what) and judging.stet (what the answers add up to). on_record.stet has the words that the claims use, and src/proofs/ has their lemmas. The page is in site/src/, and share/ has what both use.
 
 ## What's proved
-The proofs are about the server. They trust Stet's store and its sign-in, and say nothing of a call that panics.
+The proofs are about the server. They trust Stet's store and its sign-in, and say nothing of a call that panics. Two things apply throughout:
+- In a round's results, a reader counts as a developer or a tester by the role that they had at their first answer in it, even if they've since cleared it or changed roles.
+- Which wordings, situations and outcomes count as the same is only tested.
 
-- **Understanding.** The first screen is sent every rule once, with the wording and status of its last round. That status is "understood" exactly when the round has closed, a developer and a tester answered every case in it, so did every named reader who wasn't excused, and every answer in it matches the analyst's. A round closes as misread exactly when one of its answers doesn't match.
-- **The findings.** A closed round's results have its own verdict and intended outcomes, and each case has all of that round's choices and notes for it, and no others. A case is called split exactly when two of its answers differ, and highlighted exactly when all of a role's agree on something that wasn't intended. Answers are compared by their position in the case. That no two of a case's choices look alike is only tested, as are the order of the names and adding up the marked words.
-- **Secrets.** Of an open round's secrets, a person is sent who has answered how many cases, their own sheet, and the intended outcomes if they opened it. Whatever else those secrets are, the list of rules and a rule's screen get the same reply or refusal (src/privacy.stet). So too for earlier results, while they're put away. No route can look inside a private row, except through the functions that src/main.stet lists. Whether a choice or a Close is accepted doesn't depend on a secret, and a Close that's refused hasn't looked at the verdict. That the other routes give nothing away is only tested, and how long a reply takes isn't checked at all.
-- **What's sent is what's saved.** A round is saved with the wording, cases, intended outcomes, readers and due date that were posted. A choice or a mark is saved as it was made. No choice, note or mark changes any other. That a note has the text that was typed is only tested. A choice, a Close and those two screens are refused only for a missing right, something that isn't there, or a round that has closed.
-- **Clearing an answer** takes away that one answer, and changes no other answer, note or marked word, nor the role that its reader counts in. The round is then left with no answer of theirs to that case, for its findings or its verdict to use. Clearing a case that has no answer changes no row. A clearing is refused only for a missing right, a case that isn't there, or a round that has closed. That it mails nobody is only tested.
-- **No route can** change an opened round or its intended outcomes, change an answer after its round has closed, answer for someone else or in one's own round, count a reader in any role but the one that they had at their first answer, open a round of someone else's rule or a second one at once, close a round twice or as anyone but the rule's analyst or an admin, or ask a misread wording again. Which wordings count as the same is only tested. These are also checked on every change.
-- **Later rounds.** No route can open a round unless it has a situation that none of its rule's rounds has asked. Nor can one open a round with a case that offers what a reader chose for that situation, in a closed round of the rule with the same wording, while another outcome is intended. The search for such a case finds the first, and its earliest round. Both rules are also checked on every change, and neither applies to rounds that an older build opened. Which texts count as the same is only tested, as are the refusals' words and order, and that a round which keeps these rules does open.
-- **Named readers and due dates.** No route can name or excuse a reader, or change a due date, after the round has closed or as anyone but the rule's analyst. Nor can one drop a named reader, name one in a round that opened with nobody named, or set a date that has passed. These are also checked on every change. Opening a round and naming another reader accept only developers and testers who can sign in, and a round that opens with names has both roles. Naming someone twice changes no row. Excusing someone stops the wait for them alone, and changes no answer. A reminder is refused for 24 hours after the last that was recorded. Whom it mails is only tested, as is the list of named readers on a rule's screen.
-- **Mail to readers.** Given the rows and the accounts, a saved mail is still wanted exactly when its reader is named, isn't excused and can sign in as a developer or a tester, and it either tells of the close or its round is open. It's written from that reader's address, the rule's title and the due date, and has one recipient. The code that sends it can't look inside an answer or an intended outcome. Which mails are saved, their words, that they don't tell the verdict, and that just the wanted ones go, each to its reader, are only tested.
-- **When an analyst leaves.** Given the accounts, the admins' list of such rules has exactly those that are neither archived nor understood, and whose analyst is deleted, disabled or no longer an analyst or an admin. Each is to be closed if its round is open, and otherwise handed over. That it's given the current accounts, and that only admins get it, is only tested.
-- **The rows fit together** (src/soundness.stet). A rule's rounds run from 1 to its latest, every intended outcome and answer is one that its case offers, and a closed round is "understood" just if its answers say so. Most of the proofs above rest on this. It's proved of every route, and rows that another build saved are checked when the server starts.
+These are the rules.
+- **Understanding.** The list of rules has every rule once, with the wording and status of its last round. A rule is "understood" exactly when all of these are true of that round:
+  - It has closed.
+  - A developer and a tester answered every case, and so did every named reader who wasn't excused.
+  - Every answer matches the analyst's. A round closes as "misread" exactly when one doesn't.
+- **The findings.** A closed round's results have its verdict, its intended outcomes, and all of its answers and notes, each under its own case. A case is called split exactly when two of its answers differ. It's highlighted exactly when all the developers, or all the testers, who answered it agree on something that wasn't intended. The marked words in the results are only tested, as is the order of the names.
+- **Secrets.** While a round is open, a person is sent who has answered how many cases, their own answers, notes and marks, and the intended outcomes if they opened the round. Nothing else about its answers or intended outcomes affects what the list of rules or a rule's screen is sent (src/privacy.stet). The rule's earlier results are hidden in the same way from all but its analyst, apart from their verdicts. Nobody can learn a secret from whether an answer or "Close the round" is accepted. That the other requests give nothing away is only tested, and how long a reply takes isn't checked at all.
+- **What's sent is what's saved.** A round is saved with the wording, cases, intended outcomes, readers and due date that were posted. An answer or a mark is saved as it was made, and no answer, note or mark changes any other. That a note has the text that was typed is only tested.
+- **Clearing an answer** takes away that one answer, so that it has no say in the findings or the verdict. It changes no other answer, note or marked word. Clearing a case that has no answer changes nothing. That it mails nobody is only tested.
+- **Refusals.** Answering, clearing and closing are refused only if the person has no right to, if the round, case or outcome isn't there, or if the round has closed. Anyone who has a role can see the list of rules, and each round's screen.
+- **No request can** do any of these, and every change is checked for them as well:
+  - Change a round's wording, cases or intended outcomes.
+  - Answer for someone else, in one's own round, or after the round has closed.
+  - Change the role that a reader counts in.
+  - Open a round of someone else's rule, or while another of its rounds is open.
+  - Close a round twice, or as anyone but the rule's analyst or an admin.
+  - Name or excuse a reader, or change a due date, after the round has closed or as anyone but the rule's analyst.
+  - Drop a named reader, name one in a round that opened with nobody named, or set a date that has passed.
+- **Later rounds.** A wording that was misread is never asked again for that rule, though it can be posted as a new rule. Every round asks a situation that's new to its rule. And once a reader has chosen an outcome for a situation, no later round with the same wording offers that outcome there while intending another. Rounds that an older build opened may break the last two. The words and order of these refusals are only tested, as is that a round which keeps the rules does open.
+- **Named readers.** Only developers and testers who can sign in are named, and a round that opens with names has both roles. Naming someone who's already waited for changes nothing. Excusing someone stops the wait for them alone, and changes no answer. "Remind" is refused for 24 hours after the round's last recorded reminder. That each reminder is recorded and stays so is only tested, as are whom it mails and the list of named readers on a rule's screen.
+- **Mail to readers.** The test of whether a waiting mail should still go is proved. It passes exactly when the reader is named, isn't excused, and can sign in as a developer or a tester, and the mail isn't a request to answer a round that has closed. A mail has one recipient, and the code that sends it can't read an answer or an intended outcome. The rest is only tested: which mails are made, what they say, that they don't tell the verdict, and that just those which pass go, each to its own reader.
+- **When an analyst leaves.** The admins' list has exactly the rules that are neither archived nor understood, and whose analyst is deleted, disabled, or no longer an analyst or an admin. Each is marked to be closed if its round is open, and otherwise to be handed over. That the list goes by up-to-date accounts, and that only admins get it, is only tested.
+- **The saved data fits together** (src/soundness.stet). A rule's rounds run from 1 to its latest, every intended outcome and answer is one that its case offers, and a closed round is "understood" exactly when its answers say so. No request can break this, and data that another build saved is checked when the server starts. Most of the proofs above rest on it.
 
 ## What's only tested
 - That nobody's replies differ when a secret does, on every route but Close, in a first round, a later one and after a handover.
 - That each role is refused what isn't for it, that the other allowed calls succeed, and the rules about archiving and whom a rule can be handed to. src/model.tests compares a rule's whole life with a plain model.
 - What else is waiting for each person and in what order, "Ready to close", "Overdue", "No analyst", accounts and their mail.
+- That no two of a case's choices look alike. The proofs compare answers by their position in the case.
 - That unsent mail outlasts an outage, a crash and a restart.
 - Calls that race one another, lost replies, stale screens, crashes and failing disks. The gate tries about ten orders of each race, and `stet test FILE --for 1m` tries thousands.
 - Everything on the page, including that it draws what it's sent.
 
-"Understood" is proved of the last round's answers alone. A rule can still pass without being read alike, if a rewording, a new case or a changed outcome is only a token one, or an admin answers from accounts of her own. An analyst can excuse the very reader whom the rule most needed, though the results then say so. A reader who isn't waited for can clear an answer that showed a real misreading, and the results don't say so. And nothing stops readers from comparing notes outside the app.
+"Understood" is proved of the last round's answers alone. A rule can still pass without being read alike, if a rewording, a new case or a changed outcome is only a token one, or an admin answers from accounts of her own. An analyst can excuse the very reader whom the rule most needed, though the results then say so. A reader who isn't waited for can clear an answer that showed a real misreading, and the results don't say so. A tester who becomes a developer in mid-round can still count as its tester, so two developers can pass a rule. And nothing stops readers from comparing notes outside the app.
 
 ## Stet's parts that aren't used
 - extra/sortable, since the order of a few cases has no bearing on the result.
