@@ -37,3 +37,32 @@ I saw each of these. They're deliberate or could be, but they can hurt a user.
 - **A misreading can vanish.** Both readers misread case 2. Ann changes the wording's full stop to "!", asks one other case in place of both, and the rule is understood. She can also post the misread wording unchanged as a new rule. And a reader who isn't waited for can clear a wrong answer, which leaves no trace in the results.
 - **A reminder can reach someone who has finished,** if he finished while mail was down.
 - **A half-written round's intended outcomes stay in the browser's storage** after Ann signs out. Another account's page doesn't show them, but the browser's console does.
+
+## 2027-01-09, of 463ab52
+
+The code is as it was for the review above, so I looked where that one didn't, and didn't try its bugs again. I read the server and the page, and drove the built server over HTTP and from Chromium. The people are the same.
+
+- **Accounts:** joining, changing a password, inviting an address that's taken, a disabled invitee, two admins who remove each other at once, a role that changes under an open screen, and one browser shared by two people.
+- **The results as they're drawn:** 40 random rounds, with cleared answers and excused readers. Every verdict, table, split and highlight matched my own working. I also tried 110 named readers, 14 rounds, long names, and "Copy as tests" with text that looks like Gherkin.
+- **The other screens:** searching and filtering the rules, the archive, handing over, "Name another", and a title, a note or a due date that's edited in two tabs.
+- **Drafts and slow calls:** drafts of two rules and in two tabs, a draft whose round was opened elsewhere, double clicks, an answer that's changed while the first is held up, and a lost reply to "Open round 1".
+- **Running it:** an upgrade from the data of 2a9efda under an open page, going back to that build, a data file cut short, mail that's set up late, and plain HTTP under a local name. The upgrade kept every answer and verdict. Going back and the short file each stopped the start, and said why.
+
+I saw no leaked secret, no lost answer, no panic and no wrong verdict. There's one bug, on the page.
+
+### Bugs
+1. **One reader's long name hides everyone's answers in the results' table.**
+   - *Input:* a developer is called "Christopher Featherstonehaugh (Northern Mutual Ltd)", which is 51 of the 100 characters that a name may have. He, Dev, Dan and Tess answer two cases, and Ann closes the round. She opens the results on a phone that's 390 pixels wide.
+   - *Right:* she can see each reader's answers, if need be by scrolling the table sideways. NOTES.md says "Results show who chose what, by name."
+   - *Seen:* the names fill the table and stay over it as it scrolls, so none of its 10 letters can be seen at any position. The cases below it show only initials, where Dev and Dan are the same green "D". A name of 100 characters hides all 10 in a window that's 1,280 pixels wide too. Anyone can give themselves such a name, and an admin can't change it.
+
+### For the owner to decide
+I saw each of these, and none is in the list above. They're deliberate or could be, but they can hurt a user.
+- **The down arrow changes an answer.** Tess clicks the right outcome, and presses the down arrow to scroll on. The page stays where it is, and the next outcome is chosen and saved. Unless she notices, the round is misread and its wording is barred. That's how radio buttons work, but these save at once.
+- **A round can contradict itself.** Ann gives two cases the same situation and outcomes, and intends "Accept" in one and "Reject" in the other. The round opens. Readers who answer both alike have then misread it, and the wording is barred. The same slip across two rounds is refused.
+- **A reader can take another's name.** Dan misreads a case, and after the close renames himself "Dev". The closed results then have two rows of "Dev, Developer", one right and one wrong. "Readers" offers "Dev (developer)" twice, so Ann can't tell whom she's naming. NOTES.md allows it.
+- **One click loses what an analyst has written.** "Remove" on a case asks nothing, and neither Ctrl+Z nor a reload brings it back. The "Discard" beside "You typed this earlier" erases the whole draft with no question, though the one at the foot of the form asks first.
+- **Disabling an admin leaves his invitations working.** Bo invites his home address as an admin, and is disabled. He then opens the link, and is an admin again. NOTES.md says that admins are trusted. As it also says, one who invites herself as a developer and a tester can pass her own rule.
+- **Disabling an invitee ends her link for good.** After "Enable" she's still listed as "Invited", but her link is refused and "Forgot your password?" mails nothing. Nothing tells the admin to invite her again.
+- **On a phone, the editor shows about a dozen characters of each outcome.** Two that begin "Pay the claim" look the same, just where Ann marks the one that she intends, which can't be changed once the round is open.
+- **On a phone, a later round's tab is off the screen.** A rule in round 4 opens with the tabs of its first rounds showing, marked "Misread", and not the one that's selected and open.
