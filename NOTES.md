@@ -1,7 +1,7 @@
 # Notes
 
 ## Open questions
-- Should clearing every answer also free a reader's role? Rule 4 goes by their first answer, and the ticket on clearing doesn't change it. So for now a tester who brushes an outcome, clears it, becomes a developer and then finishes still counts as that round's tester.
+None.
 
 ## Rules that must always hold
 
@@ -20,7 +20,7 @@
 
 ### Answers
 3. Only developers and testers answer, each for themselves, and never in a round that they opened.
-4. A reader counts once in a round, in the role that they had when they gave their first answer in it, even if they've since cleared it. A note or a mark isn't an answer.
+4. A reader counts once in a round, in the role that they had when they gave their first answer in it, even if they've since cleared it, or every answer. A note or a mark isn't an answer.
 5. No answer is added, changed or removed after its round has closed.
 
 ### Rounds
