@@ -22,7 +22,7 @@ const july: Situation = "Lost on 1 July, reported on 9 July."
 const no_new_case =
   "Readers have seen the answer to every case. Add a new case, or change the details of one."
 
-fn case(situation: Situation, texts: List<Outcome>, intended: Int) -> ProposedCase {
+pub fn case(situation: Situation, texts: List<Outcome>, intended: Int) -> ProposedCase {
   outcomes = List.filled_by(texts.size, id => ProposedOutcome { id, text: texts[id] })
   ProposedCase { id: 0, situation, outcomes, intended }
 }
@@ -174,6 +174,19 @@ test "a misread wording is the first thing that the analyst is told of" {
     team.close(by_dev: "a", by_tess: "b")
     expect team.ask(within_30_days, [reject(march)])
       == "This wording was misread in round 1. Reword it before you ask again."
+  })
+}
+
+test "a contradiction is told after a badly filled-in case, and before an earlier answer" {
+  play(() => {
+    team = post(within_30_days, [accept(march)])
+    team.close(by_dev: "a", by_tess: "a")
+    var cases: List<ProposedCase> = [reject(march), accept(may), reject(may), accept(march)]
+    expect team.ask(within_30_days, cases)
+      == "Cases 1 and 4 have the same situation, but intend different outcomes."
+    cases[2] = case(may, ["Accept it", "Reject it", "Accept it"], 1)
+    expect team.ask(within_30_days, cases) == "Case 3 has the same outcome twice."
+    expect team.statuses() == [:understood]
   })
 }
 
