@@ -4,10 +4,11 @@ import server/scenarios { checkpoint }
 import ../share/questions { Outcome }
 import ./later_rounds { case }
 import ./main { play }
-import ./proposals { ProposedCase }
+import ./proposals { Proposal, ProposedCase }
 import ./round_mail { mail_counts }
 import ./rounds
 import ./rulebook
+import ./samples { retyped, sample_rule }
 import ./team { Team, gather, rule_for }
 
 fn contradict(first: Int, second: Int) -> Text {
@@ -70,4 +71,42 @@ test "a round that contradicts itself stays in the editor until it's mended"
     expect tab.texts(css(".intended .letter + span")) == ["Accept", "Reject", "accept"]
     expect mail_counts(since) == [1, 0, 1, 0]
   })
+}
+
+// ## Drawn rounds
+
+// There are few situations and outcomes, so that they often meet. A case offers what it intends,
+// and the outcome that follows that, in either order.
+type Pick = Int where 0 <= it < 4
+data Drawn { is_day_30: Bool, intended: Pick, is_swapped: Bool, changes: List<u8> }
+type DrawnCases = List<Drawn> where 1 <= it.size <= 12
+
+const outcome_texts: List<Text> = ["Accept it", "Don't pay", "Refer to André", "Waive it"]
+
+fn Drawn.offered(self) -> List<Int> {
+  both: List<Int> = [@intended, (@intended + 1) % 4]
+  if @is_swapped { both.reversed() } else { both }
+}
+
+fn Drawn.written(self) -> ProposedCase {
+  situation = if @is_day_30 { "It's day 30." } else { "It's day 31." }
+  outcomes: List<Outcome> = @offered().map(pick => retyped(outcome_texts[pick], @changes))
+  case(retyped(situation, @changes), outcomes, Int(@is_swapped))
+}
+
+test "the lowest pair that contradicts is found, however it's typed" (drawn: DrawnCases) {
+  var pairs = List<(Int, Int)>()
+  for i, one in drawn {
+    for j, other in drawn {
+      if one.is_day_30 == other.is_day_30
+          and one.offered().has(other.intended)
+          and one.intended != other.intended {
+        pairs.push((min(i, j), max(i, j)))
+      }
+    }
+  }
+
+  (cases, intents) =
+    Proposal { ..sample_rule().proposal, cases: drawn.map(it => it.written()) }.split()
+  expect first(cases, intents) == pairs.min()
 }

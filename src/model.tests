@@ -76,6 +76,8 @@ table Cases | situations: Str | outcomes: Str {
   mixed     | "spr"           | "yxz"
   replaced  | "pqu"           | "oyz"
   all_new   | "uvw"           | "xyz"
+  doubled   | "vVw"           | "xyz"
+  tripled   | "pPp"           | "xyz"
 }
 
 fn Cases.situation(self, case: Int) -> u8 { @situations.lower_ascii()[case] }
@@ -153,8 +155,8 @@ fn ModelRound.status(self) -> Status {
 
 // Returns every outcome that a reader chose for this situation.
 fn ModelRound.chosen_for(self, situation: u8) -> List<u8> {
-  case = @cases.situations.lower_ascii().find(situation) else return []
-  given = @sheets.values().map(sheet => sheet.letters[case])
+  asking = [0, 1, 2].filter(case => @cases.situation(case) == situation)
+  given = @sheets.values().flat_map(sheet => asking.map(case => sheet.letters[case]))
   given.filter(letter => letter is 'a'..='c').map(letter => @cases.outcome(letter))
 }
 
@@ -198,11 +200,19 @@ fn Model.reader_role(self, person: Person) -> ReaderRole? {
   }
 }
 
-// Returns what the analyst is told, if the earlier rounds rule this one out.
+// Returns what the analyst is told, if this round can't be asked.
 fn Model.objection(self, draft: Draft, cases: Cases) -> Text? {
   for i, round in @rounds {
     if round.draft.meaning == draft.meaning and round.status() is :misread {
       return "This wording was misread in round {i + 1}. Reword it before you ask again."
+    }
+  }
+
+  // Every case offers the same outcomes, so each offers what the others intend.
+  for (one, other) in [(0, 1), (0, 2), (1, 2)] {
+    if cases.situation(one) == cases.situation(other)
+        and draft.intended[one] != draft.intended[other] {
+      return "Cases {one + 1} and {other + 1} have the same situation, but intend different outcomes."
     }
   }
 

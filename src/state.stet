@@ -18,6 +18,7 @@ import ../share/likeness
 import ../share/questions { Case, Heading, Intent, Note, Wording, max_cases }
 import ../share/reading { Choice, ReaderRole, Status, Verdict }
 import ../share/roles { Role }
+import ./contradictions
 import ./judging
 import ./judging { Reading, Vote }
 import ./safeguards
@@ -157,7 +158,7 @@ pub State is saved_state.Stored {
     kept_rewording = tx.keeps_rule("a wording that was misread is never asked again", is_reworded)
     proved require kept_rewording
 
-    // These two aren't invariants, since older builds saved rounds that break them.
+    // These three aren't invariants, since older builds saved rounds that break them.
     asks_anew = rounds.all_changes(before.rounds, ((id, _), _, new_round) => {
       new_round is some(round) and before.has_new_case(id, round.cases)
     })
@@ -175,6 +176,16 @@ pub State is saved_state.Stored {
     kept_meaning =
       tx.keeps_rule("no round goes against what a reader chose under its wording", means_the_same)
     proved require kept_meaning
+
+    is_consistent = rounds.all_changes(before.rounds, (key, _, new_round) => {
+      round = new_round else return false
+      intents = unlock(intentions.get(key) else return false)
+      intents.size == round.cases.size and contradictions.first(round.cases, intents) is none
+    })
+
+    kept_consistency =
+      tx.keeps_rule("no two of a round's cases contradict each other", is_consistent)
+    proved require kept_consistency
 
     kept_rosters = tx.keeps_rule(
       "only a rule's analyst names, excuses and reminds its readers, until the round closes",

@@ -38,6 +38,10 @@ fn intending(analyst_id: Str, outcome: Int) -> Private<List<Intent>> {
   Private(analyst_id, intents)
 }
 
+fn intending_each(outcomes: [Int]) -> Private<List<Intent>> {
+  Private("ann", outcomes.map(outcome => Intent { outcome, reason: "" }))
+}
+
 // Returns whether the rules let this user make this edit.
 fn is_allowed(user_id: Str, role: Role, make_edit: fn(edit State), from: State = sample()) -> Bool {
   var after = copy from, tx = saved_state.fake_tx(user_id, Moment.epoch(), role.rank)
@@ -284,14 +288,20 @@ test "no round goes against what a reader chose under its wording" {
   (wording, intended) = (each("Pay it.", "PAY it.", "Pay it now."), each(0, 1))
   is_allowed_now = may_reword_and(db => {
     db.rounds.put(("r", 2), round_by("ann", wording, situations: ["New", "case 1"]))
-    intents: List<Intent> = [
-      Intent { outcome: 0, reason: "" },
-      Intent { outcome: intended, reason: "" },
-    ]
-    db.intentions.put(("r", 2), Private("ann", intents))
+    db.intentions.put(("r", 2), intending_each([0, intended]))
   })
 
   expect is_allowed_now == (intended == 0 or wording == "Pay it now.")
+}
+
+test "no two of a round's cases contradict each other" {
+  (situation, intended) = (each("New", "NEW ", "Newer"), each(0, 1))
+  is_allowed_now = may_reword_and(db => {
+    db.rounds.put(("r", 2), round_by("ann", "No.", situations: ["New", situation]))
+    db.intentions.put(("r", 2), intending_each([0, intended]))
+  })
+
+  expect is_allowed_now == (intended == 0 or situation == "Newer")
 }
 
 test "a rule can't go back to an earlier round" {
