@@ -54,6 +54,9 @@ None.
 23. Clearing takes away that one answer, and changes no other answer, note or marked word.
 24. A cleared answer is never shown in the results, and never counts as right or wrong.
 
+### Cases that contradict each other
+25. No round opens in which two cases have the same situation, and either one offers what the other intends while itself intending something else. A round that an older build opened goes on as it is, and keeps its verdict.
+
 ## Other rules that a user would notice
 - Every case also offers "The wording doesn't say". That's an answer, and it never matches the analyst's. She can't list it as an outcome of her own.
 - A choice is saved as soon as it's made, and can be changed or cleared until the round closes.
@@ -67,9 +70,10 @@ None.
 - Two wordings, situations or outcomes are the same if they differ only in capitals, invisible characters, the width of a gap, or the curl of a quotation mark: ‘ and ’ count as ', and “ and ” as ". Any other visible change makes a text different, even a full stop.
 - Adding or dropping a space isn't rewording either, even from "30days" to "30 days". So a misread wording is still refused if a fix only indents a clause, or capitalizes a defined term. It can be posted as a new rule.
 - The page's comparison of two wordings shows every edit but the curl of a quotation mark, and draws those marks straight.
+- A round may ask one situation twice, if both cases intend the same outcome, or neither offers what the other intends.
 - A case may be repeated beside a new one, and it still counts. The editor warns the analyst of each, and tells her when none is new. While a round is open, the rule's earlier results are put away from everyone but her.
 - The analyst may keep the wording and change what she intends for a case that nobody answered under it, or that no longer offers what they chose.
-- A round that breaks several rules is refused for a misread wording first, then for a case that's badly filled in, then for one that was answered differently, and then for having no new case. After those come someone who can't be named, a role that isn't named, and a due date that has passed. The refusal names the first case that was answered differently, and the earliest such round for it.
+- A round that breaks several rules is refused for a misread wording first, then for a case that's badly filled in, then for two that contradict each other, then for one that was answered differently, and then for having no new case. After those come someone who can't be named, a role that isn't named, and a due date that has passed. The refusal names the first case that was answered differently, and the earliest such round for it. Of several pairs that contradict, it names the one with the lowest first number, and then the lowest second.
 - Opening another round takes away "understood", which that round then has to earn.
 - No rule is ever deleted. One with no open round can be archived, which takes it out of the counts, and it has to be restored before it's reworded.
 - A half-written round is kept on the analyst's device, and not on the server. It stays in the browser's storage after she signs out, with its intended outcomes, though no other account's page shows it. So analysts shouldn't share browsers.

@@ -37,6 +37,7 @@ These are the rules.
   - Close a round twice, or as anyone but the rule's analyst or an admin.
   - Name or excuse a reader, or change a due date, after the round has closed or as anyone but the rule's analyst.
   - Drop a named reader, name one in a round that opened with nobody named, or set a date that has passed.
+- **Contradictions.** No round opens with two cases that have the same situation, if one offers what the other intends while itself intending something else. Every change is checked for that too, but rounds that an older build opened may have such cases. The refusal's words, the pair that it names and its place among the others are only tested, as is that a round with other repeats does open.
 - **Later rounds.** A wording that was misread is never asked again for that rule, though it can be posted as a new rule. Every round asks a situation that's new to its rule. And once a reader has chosen an outcome for a situation, no later round with the same wording offers that outcome there while intending another. Rounds that an older build opened may break the last two. The words and order of these refusals are only tested, as is that a round which keeps the rules does open.
 - **Named readers.** Only developers and testers who can sign in are named, and a round that opens with names has both roles. Naming someone who's already waited for changes nothing. Excusing someone stops the wait for them alone, and changes no answer. "Remind" is refused for 24 hours after the round's last recorded reminder. That each reminder is recorded and stays so is only tested, as are whom it mails and the list of named readers on a rule's screen.
 - **Mail to readers.** The test of whether a waiting mail should still go is proved. It passes exactly when the reader is named, isn't excused, and can sign in as a developer or a tester, and the mail isn't a request to answer a round that has closed. A mail has one recipient, and the code that sends it can't read an answer or an intended outcome. The rest is only tested: which mails are made, what they say, that they don't tell the verdict, and that just those which pass go, each to its own reader.

@@ -8,6 +8,7 @@ import ../share/questions { no_new_case_text }
 import ../share/reading { ReaderRole }
 import ../share/roles
 import ./access
+import ./contradictions
 import ./due_dates
 import ./proposals { NewRule, Proposal }
 import ./roster
@@ -113,6 +114,12 @@ fn open_round(edit db: State, edit tx: Tx, key: RoundKey, proposal: Proposal) {
   }
 
   (cases, intents) = proposal.split()
+  if contradictions.first(cases, intents) is some((one, other)) {
+    fail calls.invalid(
+      "Cases {one + 1} and {other + 1} have the same situation, but intend different outcomes."
+    )
+  }
+
   if db.first_reversal(key.0, proposal.wording, cases, intents) is some(found) {
     fail calls.invalid(
       "Case {found.case + 1} was answered differently under this wording in round {found.round}. Reword the rule if you now mean something else."

@@ -374,21 +374,37 @@ test "rounds that an older build opened are kept, and are judged as before" {
   db.rounds.put(("r", 2), Round { ..round_by("ann", "Pay it."), cases: repeated })
   expect db.passes_audit()
 
-  at = CaseRef { rule_id: "r", round: 2, case: 0 }
+  finish_and_close(edit db, 2, [0])
+  expect db.status(("r", 2)) is :understood and db.passes_audit()
+}
+
+test "a round that contradicts itself, which an older build opened, goes on and keeps its verdict" {
+  var db = State {}
+  open_round(edit db, "r", 1, "ann")
+  db.rounds.put(("r", 1), round_by("ann", "Pay it.", situations: ["Day 30", "Day 30"]))
+  db.intentions.put(("r", 1), intending_each([0, 1]))
+  expect db.passes_audit()
+
+  finish_and_close(edit db, 1, [0, 1])
+  expect db.status(("r", 1)) is :understood and db.passes_audit()
+}
+
+// Dev and Tess choose these outcomes, and Ann closes the round. The rules have to allow each step.
+fn finish_and_close(edit db: State, round: Int, outcomes: [Int]) {
   for (id, role) in [("dev", Role.developer), ("tess", Role.tester), ("ann", Role.analyst)] {
     before = copy db
     var tx = saved_state.fake_tx(id, Moment.epoch(), role.rank)
     if role is :analyst {
-      rounds.close(edit db, edit tx, "r", 2)
+      rounds.close(edit db, edit tx, "r", round)
     } else {
-      answers.choose(edit db, edit tx, at, :outcome(0))
+      for case, outcome in outcomes {
+        answers.choose(edit db, edit tx, CaseRef { rule_id: "r", round, case }, :outcome(outcome))
+      }
     }
 
     saved_state.run_rules(before, db, edit tx)
     expect tx.broken_rule is none
   }
-
-  expect db.status(("r", 2)) is :understood and db.passes_audit()
 }
 
 // ## Which wordings count as the same
