@@ -1,0 +1,68 @@
+// Which presses in the two editors open a round.
+import test_tabs { BrowserTab, css }
+import server/scenarios
+import ./main { play }
+import ./rulebook
+import ./team { Team, gather }
+
+with scenarios, test_tabs
+
+fn rounds_opened(team: Team) -> Int {
+  team.ann.client.send(Server.rulebook.overview()).rules.sum(rule => rule.round)
+}
+
+// Returns Ann's editor for round 1 or 2, filled in so that the round could open.
+fn filled_in_editor(team: Team, round: Int) -> BrowserTab {
+  if round == 1 {
+    tab = team.ann.client.open_tab("/new")
+    tab.click("Start from an example")
+    return tab
+  }
+
+  id = team.post([team.dev, team.tess])
+  _ = team.close(id)
+  tab = team.ann.client.open_tab("/rules/{id}/reword")
+  tab.type("Situation in case 1", "A flood is reported on day 32.")
+  tab
+}
+
+test "Enter in a field leaves the analyst in the editor, with all that she wrote" {
+  play(() => {
+    team = gather()
+    tab = filled_in_editor(team, 1)
+    wording = tab.value("Wording")
+    tab.type("Readers", "Tesa")
+    expect tab.is_visible("No matches")
+    tab.press("enter")
+    expect rounds_opened(team) == 0 and tab.value("Readers") == "Tesa"
+
+    for field in ["Title", "Area", "Outcome 1A", "Reason in case 1", "Due date", "Intend 1A"] {
+      tab.press_in(field, "enter")
+      expect rounds_opened(team) == 0
+    }
+
+    expect tab.value("Title") == "Late notice of a claim" and tab.value("Area") == "Claims"
+    expect tab.value("Outcome 1A") == "Accept it as on time" and tab.is_checked("Intend 1A")
+    tab.press_in("Wording", "enter")
+    expect tab.value("Wording").has('\n') and tab.value("Wording").replace("\n", "") == wording
+
+    for name in ["Dev (", "Tess"] {
+      tab.type("Readers", name)
+      tab.press("enter")
+    }
+
+    tab.press_in("Open round 1", "enter")
+    expect tab.texts(css(".named .name")) == ["Dev Developer", "Tess Tester"]
+  })
+}
+
+test "Enter on a name that isn't found doesn't open a later round" {
+  play(() => {
+    team = gather()
+    tab = filled_in_editor(team, 2)
+    tab.type("Readers", "Tesa")
+    tab.press("enter")
+    expect rounds_opened(team) == 1
+    expect tab.value("Situation in case 1") == "A flood is reported on day 32."
+  })
+}
