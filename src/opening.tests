@@ -1,6 +1,6 @@
 // Which presses in the two editors open a round.
 import test_tabs { BrowserTab, css }
-import server/scenarios
+import server/scenarios { wait }
 import ./main { play }
 import ./rulebook
 import ./team { Team, gather }
@@ -64,5 +64,48 @@ test "Enter on a name that isn't found doesn't open a later round" {
     tab.press("enter")
     expect rounds_opened(team) == 1
     expect tab.value("Situation in case 1") == "A flood is reported on day 32."
+  })
+}
+
+// This goes by Tab, so it reaches any field that's added later. It also finds another button that
+// would send the form, since Enter in a field presses that.
+test "Enter opens a round only on its button, wherever else the focus is in the editor" {
+  set_time_limit(2m)
+  play(() => {
+    (team, round) = (gather(), each(1, 2))
+    tab = filled_in_editor(team, round)
+    if each(false, true) {  // A draft that has come back has a button of its own.
+      wait(2s)
+      tab.reload()
+    }
+
+    tab.focus(if round == 1 { "Title" } else { "Wording" })
+    while not tab.is_focused("Open round {round}") {
+      if tab.count(css("button:focus")) == 0 {
+        for key in ["enter", "shift+enter", "ctrl+enter"] { tab.press(key) }
+        expect rounds_opened(team) == round - 1
+      }
+
+      tab.press("tab")
+    }
+
+    tab.press("enter")
+    expect rounds_opened(team) == round
+  })
+}
+
+test "a click, a double click, a tap or Space on the button opens the round, once" {
+  set_time_limit(2m)
+  play(() => {
+    (team, round) = (gather(), each(1, 2))
+    (tab, button) = (filled_in_editor(team, round), "Open round {round}")
+    match each(0..4) {
+      0 => tab.click(button)
+      1 => tab.double_click(button)
+      2 => tab.tap(button)
+      else => tab.press_in(button, "space")
+    }
+
+    expect rounds_opened(team) == round and tab.is_visible("Close the round")
   })
 }
