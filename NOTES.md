@@ -54,8 +54,9 @@ None.
 23. Clearing takes away that one answer, and changes no other answer, note or marked word.
 24. A cleared answer is never shown in the results, and never counts as right or wrong.
 
-### Cases that contradict each other
+### Opening a round
 25. No round opens in which two cases have the same situation, and either one offers what the other intends while itself intending something else. A round that an older build opened goes on as it is, and keeps its verdict.
+26. A round opens only when its analyst presses its "Open round" button: by a click, a tap, or Enter or Space while it has the focus. Enter in a field of either editor never opens it.
 
 ## Other rules that a user would notice
 - Every case also offers "The wording doesn't say". That's an answer, and it never matches the analyst's. She can't list it as an outcome of her own.

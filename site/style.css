@@ -150,6 +150,7 @@ textarea.wording { min-height: 11rem; padding: .75rem; border: 1px solid var(--i
 .outcome-field label:has(:checked) { color: var(--success) }
 .readers > div { display: grid; gap: .35rem }
 .add-case { width: 100%; min-height: 3rem; border: 1px dashed var(--input); background: none }
+form.spread[aria-busy] .primary { opacity: .6 }  /* The look only dims a submit button. */
 
 .last-time { display: grid; gap: .45rem; padding: .75rem; border-radius: var(--radius); background: var(--muted) }
 .last-time > * { margin: 0 }

@@ -59,7 +59,8 @@ view NewRuleForm() {
       <CaseList proposal={edit @draft.proposal}/>
       <ReaderFields proposal={edit @draft.proposal} candidates={@candidates}/>
       <footer class="row">
-        <button class="primary">"Open round 1"</button>
+        // Enter in a field would press a submit button, and opening can't be undone.
+        <button type="button" class="primary" on.click={form.submit()}>"Open round 1"</button>
         <button
           type="button"
           on.click={

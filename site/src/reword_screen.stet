@@ -117,7 +117,8 @@ view RewordForm(
       </CaseList>
       <ReaderFields proposal={edit @draft} candidates={candidates}/>
       <footer class="row">
-        <button class="primary">"Open round {@next}"</button>
+        // Enter in a field would press a submit button, and opening can't be undone.
+        <button type="button" class="primary" on.click={form.submit()}>"Open round {@next}"</button>
         <button
           type="button"
           on.click={
