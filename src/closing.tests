@@ -2,7 +2,9 @@
 import test_tabs { BrowserTab, css }
 import server/scenarios { wait }
 import ./main { play }
+import ./rounds
 import ./rule_page
+import ./samples { reword }
 import ./team { Team, finish, gather }
 
 with scenarios, test_tabs
@@ -51,6 +53,80 @@ test "the question follows a round with nobody named, and Cancel leaves it open"
     team.tess.clear(id, 1)
     expect question(tab) == warning("No tester has answered every case")
     tab.click("Cancel")
+    expect tab.count(css("dialog")) == 0
+    expect team.ann.client.send(Server.rule_page.show(id, none)).statuses == [:open]
+  })
+}
+
+type Who = Int where 0 <= it < 4
+type Change = finish(Who) | clear(Who) | name(Who) | excuse(Who)
+type Changes = List<Change> where it.size <= 6
+
+test "whatever changes, the question says what it would if it were asked afresh" (
+  changes: Changes,
+  is_anyone_named: Bool,
+) {
+  set_time_limit(3m)
+  play(() => {
+    team = gather()
+    readers = [copy team.dev, copy team.tess, copy team.dan, copy team.tom]
+    id = team.post(if is_anyone_named { readers[..2] } else { [] })
+    finish(id, readers[..2])
+    (tab, other_tab) = (ask_to_close(team, id), ask_to_close(team, id))
+    for change in changes {
+      other_tab.click("Cancel")
+      match change {
+        :finish(who) => readers[who].answer(id, "ab")
+        :clear(who) => readers[who].clear(id, 1)
+        :name(who) => if is_anyone_named { team.name(id, readers[who]) }
+        :excuse(who) => if is_anyone_named {
+          team.name(id, readers[who])
+          team.excuse(id, readers[who])
+        }
+      }
+
+      showing = question(tab)
+      other_tab.click("Close the round")
+      expect showing == question(other_tab)
+    }
+  })
+}
+
+test "the question about one round never closes the next" {
+  play(() => {
+    team = gather()
+    id = team.post([])
+    tab = ask_to_close(team, id)
+
+    // If it's offline meanwhile, the screen goes straight from one open round to another.
+    tab.set_network(each(:ok, :offline), optional: true)
+    team.admin.send(Server.rounds.close(id, 1))
+    wait(2s)
+    reword(team.ann.client, id, 1, "Report it soon.")
+    tab.set_network(:ok)
+    wait(1m)
+    expect tab.has_text(css("hgroup"), "Round 2")
+    if tab.count(css("dialog")) > 0 { tab.click("Close it") }
+    expect team.ann.client.send(Server.rule_page.show(id, none)).statuses
+      == [:too_few_answers, :open]
+  })
+}
+
+test "the question starts on Cancel, and Escape or Back declines it" {
+  play(() => {
+    team = gather()
+    id = team.post([])
+    tab = team.ann.client.open_tab("/")
+    tab.click(css("td .row-link"))
+    tab.click("Close the round")
+    expect tab.is_focused("Cancel")
+    if each(false, true) {
+      tab.back()
+    } else {
+      tab.press("escape")
+      expect tab.is_focused("Close the round")
+    }
+
     expect tab.count(css("dialog")) == 0
     expect team.ann.client.send(Server.rule_page.show(id, none)).statuses == [:open]
   })
