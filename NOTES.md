@@ -80,7 +80,7 @@ None.
 - A half-written round is kept on the analyst's device, and not on the server. It stays in the browser's storage after she signs out, with its intended outcomes, though no other account's page shows it. So analysts shouldn't share browsers.
 - Admins are trusted. Nothing stops one from inviting two addresses of her own, as a developer and a tester, and passing her own rule.
 - A round with named readers is waiting for those of them who haven't finished and aren't excused. One with nobody named is waiting for every developer and tester, mails nobody, and has no "Remind".
-- The analyst is told "Ready to close" once someone of each role has finished, and so has every named reader who isn't excused. Before she closes a round, she's shown which of those haven't. The results list them, and separately the excused.
+- The analyst is told "Ready to close" once someone of each role has finished, and so has every named reader who isn't excused. Before she closes a round, she's shown which of those haven't, and any role in which nobody has finished. That warning follows the screen behind it for as long as the question is showing, and never stops her from closing. The results list them, and separately the excused.
 - She may excuse anyone who's named, even the last of a role. Naming someone twice changes nothing, and naming an excused reader again mails them again.
 - While a named reader has no answers, the rule's screen lists them in the role that they had when they were named.
 - The editor for a later round starts with the last round's named readers who weren't excused and can still be named, and with no due date.

@@ -4,6 +4,8 @@ A specification check for an insurer's software team. An analyst posts a rule wi
 
 She can name a round's readers, and give it a due date. Named readers are mailed, she can remind or excuse them, and the round isn't understood until all who aren't excused have finished.
 
+"Close round 1?" warns her if too few have finished, and follows the answers while it's showing. Closing is never refused for that, so a change at the last moment can still be missed.
+
 The app can't tell whether a rewording or a new case is a real one. It overlooks capitals, spacing, invisible characters and curled quotation marks, but any other visible change makes a text different, even a full stop.
 
     ADMIN_EMAIL=you@example.com ADMIN_PASSWORD=… stet run --watch    # http://127.0.0.1:8081
@@ -59,6 +61,7 @@ These are the rules.
 - extra/sortable, since the order of a few cases has no bearing on the result.
 - extra/panes, since the page scrolls as one, and the wording goes above the cases on a phone.
 - combobox's SearchableSelect, for naming one more reader, since a team fits in a plain select. The editor has its MultiSelect.
+- dialog's `confirm`, for "Close round 1?", since its words can't change while it's showing. That question is an AlertDialog.
 - widgets/shortcuts, since radio buttons and tabs already have their keys.
 
 ## Putting it online

@@ -27,30 +27,47 @@ pub view RuleActions(page: RulePage) {
         </a>
       }
     } else if @is_latest and page.actions.has(:close) {
-      <CloseButton page={page}/>
+      // Another round may open while the question is showing, and it mustn't close that one.
+      <CloseButton key={page.round.number} page={page}/>
     }
     <RuleMenu page={page}/>
   </div>
 }
 
+// It draws its own question, since `dialog.confirm` can't follow the answers while it's showing.
 view CloseButton(page: RulePage) {
+  var is_asking = false
+
+  action close() {
+    skip if running
+
+    @is_asking = false
+    await Server.rounds.close(page.id, page.round.number)
+  }
+
   <button
     class="primary"
-    on.click={
-      // Another round may open while the question is showing, and this mustn't close that one.
-      (id, number) = (copy page.id, page.round.number)
-      if await dialog.confirm(
-        "Close round {number}?",
-        detail: consequences(page),
-        accept: "Close it",
-      ) {
-        await Server.rounds.close(id, number)
-      }
-    }
+    aria-busy={if close.running { true }}
+    on.click={@is_asking = not close.running}
   >
     <Icon name={icons.lock_open}/>
     "Close the round"
   </button>
+  if @is_asking {
+    <dialog.AlertDialog
+      class="confirm"
+      aria-labelledby="closing-title"
+      aria-describedby="closing-detail"
+      on.close={@is_asking = false}
+    >
+      <h2 id="closing-title">"Close round {page.round.number}?"</h2>
+      <p id="closing-detail" aria-live="polite">{consequences(page)}</p>
+      <footer>
+        <button on.click={@is_asking = false}>"Cancel"</button>
+        <button class="primary" on.click={close()}>"Close it"</button>
+      </footer>
+    </dialog.AlertDialog>
+  }
 }
 
 fn consequences(page: RulePage) -> Text {
