@@ -3,7 +3,7 @@ import test_tabs { BrowserTab, css }
 import server/scenarios { becomes_true, wait }
 import ./main { play }
 import ./people
-import ./team { finish, gather }
+import ./team { finish, gather, person }
 
 with scenarios, test_tabs
 
@@ -118,6 +118,28 @@ test "an analyst picks readers by name, is told that she needs both roles, and k
     expect tab.texts(css(".chip")) == ["Dan (developer) ×", "Tom (tester) ×"]
     tab.click("Open round 1")
     expect tab.texts(css(".named .name")) == ["Dan Developer", "Tom Tester"]
+  })
+}
+
+fn listed(tab: BrowserTab, typed: Str) -> List<Text> {
+  tab.type("Readers", typed)
+  tab.texts(css("[role=option]")).map(label => Text(label.cut_text(" (").0))
+}
+
+test "the reader whose name is typed is listed first, and Enter picks the first or the one moved to" {
+  play(() => {
+    team = gather()
+    _ = (person("Eve", :tester), person("Steve", :developer))
+    tab = team.ann.client.open_tab("/new")
+    expect listed(tab, "Dev") == ["Dev", "Dan", "Steve"]
+    expect listed(tab, "Tes") == ["Tess", "Eve", "Tom"]
+    expect listed(tab, "tester") == ["Eve", "Tess", "Tom"]
+    expect listed(tab, "eve") == ["Eve", "Steve", "Dan", "Dev"]
+    tab.press("enter")
+    tab.type("Readers", "Dev")
+    tab.press("down")
+    tab.press("enter")
+    expect tab.texts(css(".chip")) == ["Eve (tester) ×", "Dan (developer) ×"]
   })
 }
 

@@ -46,7 +46,7 @@ test "Enter in a field leaves the analyst in the editor, with all that she wrote
     tab.press_in("Wording", "enter")
     expect tab.value("Wording").has('\n') and tab.value("Wording").replace("\n", "") == wording
 
-    for name in ["Dev (", "Tess"] {
+    for name in ["Dev", "Tess"] {
       tab.type("Readers", name)
       tab.press("enter")
     }
