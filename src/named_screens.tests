@@ -1,6 +1,7 @@
 // Named readers, through the page.
 import test_tabs { BrowserTab, css }
 import server/scenarios { becomes_true, wait }
+import ../share/roles { Role }
 import ./main { play }
 import ./people
 import ./team { finish, gather, person }
@@ -140,6 +141,50 @@ test "the reader whose name is typed is listed first, and Enter picks the first 
     tab.press("down")
     tab.press("enter")
     expect tab.texts(css(".chip")) == ["Eve (tester) ×", "Dan (developer) ×"]
+  })
+}
+
+// These are in the order of the whole list. Each name is inside another, or inside a role.
+const lookalikes: List<(Text, Role)> = [
+  ("Adele", :developer),
+  ("Chester", :developer),
+  ("Del", :developer),
+  ("Lope", :developer),
+  ("Steve", :developer),
+  ("Ada", :tester),
+  ("EL", :tester),
+  ("Ester", :tester),
+  ("Eve", :tester),
+]
+
+test "any part of a name lists whole names, then names that have it, and then the rest" {
+  set_time_limit(3m)
+  play(() => {
+    for (name, role) in lookalikes { _ = person(name, role) }
+    tab = person("Ann", :analyst).client.open_tab("/new")
+    var parts = Set<Text>()
+    for (name, _) in lookalikes {
+      for at in 0..name.size {
+        parts.add(name[at..].lower_ascii())
+        parts.add(name[..=at].upper_ascii())
+      }
+    }
+
+    for typed in parts {
+      wanted = typed.lower_ascii()
+      var whole = List<Text>(), inside = List<Text>(), rest = List<Text>()
+      for (name, role) in lookalikes {
+        if name.lower_ascii() == wanted {
+          whole.push(name)
+        } else if name.lower_ascii().contains(wanted) {
+          inside.push(name)
+        } else if role.name.contains(wanted) {
+          rest.push(name)
+        }
+      }
+
+      expect (typed, listed(tab, typed)) == (typed, whole + inside + rest)
+    }
   })
 }
 
