@@ -83,6 +83,7 @@ None.
 - The analyst is told "Ready to close" once someone of each role has finished, and so has every named reader who isn't excused. Before she closes a round, she's shown which of those haven't, and any role in which nobody has finished. That warning follows the screen behind it for as long as the question is showing, and never stops her from closing. The results list them, and separately the excused.
 - She may excuse anyone who's named, even the last of a role. Naming someone twice changes nothing, and naming an excused reader again mails them again.
 - While a named reader has no answers, the rule's screen lists them in the role that they had when they were named.
+- "Readers" lists everyone whose name and role have what's typed, whatever its capitals or accents. First come those whose whole name it is, compared as situations are, so that accents count. Then come those whose name contains it, and then the rest. Each group has its developers and then its testers, by name. Enter picks the first, unless the analyst has moved to another.
 - The editor for a later round starts with the last round's named readers who weren't excused and can still be named, and with no due date.
 - A reader's list has the earliest due date first, and undated rounds last. Once its day has ended, an open round says "Overdue" and is waiting for its analyst too. Unless it's ready to close, she's told to remind its readers or close it, or if nobody is named, to move its date or close it. Late answers count.
 - Named readers are mailed on being named and at the close, and "Remind" mails those who haven't finished. A "Remind" that finds nobody to mail says so, and doesn't start the 24 hours. Moving a due date mails nobody.

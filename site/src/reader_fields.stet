@@ -2,6 +2,7 @@
 import editing { Draft }
 import text_search
 import widgets/combobox
+import ../../share/likeness
 import ../../src/proposals { Proposal }
 import ../../src/roster { Candidate }
 import ./due_date { DueDateField }
@@ -11,7 +12,9 @@ import ./named_readers { label_for }
 pub view ReaderFields(edit proposal: Draft<Proposal>, candidates: [Candidate]?) {
   var typed = ""
   live chosen = (@proposal.readers.value() else []).map(id => option_for(id, candidates))
-  live matches = candidates?.filter(it => text_search.contains(label_for(it), @typed))
+  live matches = candidates
+    ?.filter(it => text_search.contains(label_for(it), @typed))
+    .sorted_by(it => group_of(it.name, @typed))
 
   <div class="card stack readers">
     <div>
@@ -30,6 +33,12 @@ pub view ReaderFields(edit proposal: Draft<Proposal>, candidates: [Candidate]?) 
     </div>
     <DueDateField due={edit @proposal.due}/>
   </div>
+}
+
+// Enter picks the first, so a name goes before a role that happens to have the same letters.
+fn group_of(name: Str, typed: Str) -> Int {
+  if likeness.key(name) == likeness.key(typed) { return 0 }
+  if text_search.contains(name, typed) { 1 } else { 2 }
 }
 
 // A draft can outlast a reader's account, and she then has to be able to take them out of it.
