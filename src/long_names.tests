@@ -54,7 +54,8 @@ fn letters_seen(tab: BrowserTab) -> Int {
 }
 
 fn expect_every_answer(tab: BrowserTab, rows: Int) {
-  for width in [360, 390, 1_280] {
+  // The layout changes at 640 and 896.
+  for width in [360, 390, 640, 896, 1_280] {
     tab.resize(width, 800)
     expect (width, letters_seen(tab)) == (width, rows * 12)
 
@@ -83,5 +84,25 @@ test "a long name hides nobody's answers" {
     expect tab.texts(css(".answer-grid td:first-child"))
       == ["Intended", "{chris} Developer", "Dev Developer", "Tess Tester", "{wide} Tester"]
     expect_every_answer(tab, 5)
+  })
+}
+
+// Each is repeated up to the limit. They differ in how wide they are, and where a line may break.
+const name_parts: List<Text> = ["W", "Wm ", "W\u{a0}", "W\n", "@", "🚗", "國", "ش", "‱"]
+
+test "no kind of name hides an answer or widens the page, whoever has it" {
+  set_time_limit(4m)
+  play(() => {
+    (team, part) = (gather(), each(name_parts))
+    name: UserName = part.repeat(100 / part.char_count())
+    for person in [team.ann, team.dev, team.dan, team.tess] { rename(person, name) }
+
+    // The verdict names Dan, who is excused, Tess, who doesn't finish, and Ann, who closes it.
+    id = post_longest(team, [team.dev, team.dan, team.tess])
+    team.dev.answer(id, "a".repeat(12))
+    team.tess.answer(id, "b")
+    team.excuse(id, team.dan)
+    _ = team.close(id)
+    expect_every_answer(team.ann.client.open_tab("/rules/{id}"), 3)
   })
 }
