@@ -58,6 +58,9 @@ None.
 25. No round opens in which two cases have the same situation, and either one offers what the other intends while itself intending something else. A round that an older build opened goes on as it is, and keeps its verdict.
 26. A round opens only when its analyst presses its "Open round" button: by a click, a tap, or Enter or Space while it has the focus. Enter in a field of either editor never opens it.
 
+### The results' table
+27. No name hides an answer. From 360 pixels up, every answer can be scrolled into view beside its reader's whole name, and the page itself doesn't scroll sideways.
+
 ## Other rules that a user would notice
 - Every case also offers "The wording doesn't say". That's an answer, and it never matches the analyst's. She can't list it as an outcome of her own.
 - A choice is saved as soon as it's made, and can be changed or cleared until the round closes.
@@ -66,6 +69,7 @@ None.
 - A reader whose role changes after their first answer still counts in the role that they had then. So a tester who answers one case, becomes a developer and finishes, is the round's tester.
 - While a round is open, the analyst sees who has answered how many cases, and nothing of what they chose.
 - Results show who chose what, by name. Two people may have the same name, and anyone can change theirs.
+- A long name wraps in the results, where it takes about half of the table's width at most. In the bar at the top, a person's own is cut short.
 - One person can be "a whole role". A role is the developers, or the testers, who answered that case, and if there was only one, the highlight says so.
 - A round has 1 to 12 cases, and a case has 2 to 6 outcomes, no two of which are the same.
 - Two wordings, situations or outcomes are the same if they differ only in capitals, invisible characters, the width of a gap, or the curl of a quotation mark: ‘ and ’ count as ', and “ and ” as ". Any other visible change makes a text different, even a full stop.

@@ -53,7 +53,7 @@ These are the rules.
 - That no two of a case's choices look alike. The proofs compare answers by their position in the case.
 - That unsent mail outlasts an outage, a crash and a restart.
 - Calls that race one another, lost replies, stale screens, crashes and failing disks. The gate tries about ten orders of each race, and `stet test FILE --for 1m` tries thousands.
-- Everything on the page, including that it draws what it's sent.
+- Everything on the page, including that it draws what it's sent, that only its button opens a round, and that no name hides an answer. Those last two are tried in Chromium alone, with the fonts that the machine has.
 
 "Understood" is proved of the last round's answers alone. A rule can still pass without being read alike, if a rewording, a new case or a changed outcome is only a token one, or an admin answers from accounts of her own. An analyst can excuse the very reader whom the rule most needed, though the results then say so. A reader who isn't waited for can clear an answer that showed a real misreading, and the results don't say so. A tester who becomes a developer in mid-round can still count as its tester, so two developers can pass a rule. And nothing stops readers from comparing notes outside the app.
 

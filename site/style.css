@@ -12,7 +12,8 @@
 /* The frame */
 .alert { max-width: none }
 .empty { gap: .75rem }
-.me { line-height: 1.2; font-weight: 500 }
+.me { max-width: 15vw; overflow: hidden; line-height: 1.2; font-weight: 500; text-overflow: ellipsis; white-space: nowrap }
+hgroup, .verdict, .confirm { overflow-wrap: anywhere }  /* These have names, which may be one long word. */
 .me small { display: block; color: var(--muted-foreground); font-weight: 400 }
 .person { display: inline-flex; align-items: center; gap: .5rem }
 .short-form { max-width: 28rem }
@@ -124,7 +125,9 @@ label.outcome:has(:checked) .letter { background: var(--primary); color: var(--p
 .verdict li svg { flex: none; color: var(--success) }
 .verdict li.unmet { font-weight: 600 }
 .verdict li.unmet svg { color: var(--destructive) }
-.answer-grid { max-height: 30rem }
+/* The names stay over the table as it scrolls. So they get half of it at most, and the focus keeps clear of them. */
+.answer-grid { max-height: 30rem; container-type: inline-size; scroll-padding-inline-start: 70% }
+.answer-grid .name { width: max-content; max-width: 50cqi; overflow: clip; white-space: normal; overflow-wrap: anywhere }
 @media (width >= 40rem) { .answer-grid small { display: inline } }
 .answer-grid :is(th, td):not(:first-child) { padding-inline: .25rem; text-align: center }
 .answer-grid .letter { background: var(--success-soft); color: var(--success); text-decoration: none }

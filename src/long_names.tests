@@ -54,8 +54,8 @@ fn letters_seen(tab: BrowserTab) -> Int {
 }
 
 fn expect_every_answer(tab: BrowserTab, rows: Int) {
-  // The layout changes at 640 and 896.
-  for width in [360, 390, 640, 896, 1_280] {
+  // The layout changes at 640, 768 and 896.
+  for width in [360, 390, 640, 768, 896, 1_280] {
     tab.resize(width, 800)
     expect (width, letters_seen(tab)) == (width, rows * 12)
 
@@ -84,6 +84,15 @@ test "a long name hides nobody's answers" {
     expect tab.texts(css(".answer-grid td:first-child"))
       == ["Intended", "{chris} Developer", "Dev Developer", "Tess Tester", "{wide} Tester"]
     expect_every_answer(tab, 5)
+
+    // The keyboard brings each letter out from under the names too.
+    tab.resize(360, 800)
+    tab.focus(css(".answer-grid .model[href='#case-12']"))
+    for _ in 1..12 {
+      tab.press("shift+tab")
+      name = tab.bounding_boxes(css(".answer-grid td:first-child"))[0]
+      expect not tab.bounding_box(css(".letter:focus")).overlaps(name)
+    }
   })
 }
 

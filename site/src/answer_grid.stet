@@ -33,8 +33,7 @@ pub view AnswerGrid(cases: List<Case>, results: List<CaseResult>, readers: List<
       } else if row.id == intended_id {
         <b>{row.name}</b>
       } else {
-        "{row.name} "
-        <small class="muted">{row.role}</small>
+        <div class="name">"{row.name} "<small class="muted">{row.role}</small></div>
       }
     }
   </data_table.Table>
