@@ -6,7 +6,6 @@ import locale
 import time
 import widgets/dialog
 import ../../src/due_dates
-import ./layout { Field }
 
 // `today` is the server's, since the device's clock may be wrong and its day isn't UTC's.
 pub fn is_overdue(due: time.Date?, today: time.Date) -> Bool { due is some(day) and day < today }
