@@ -3,11 +3,12 @@ import time
 import server/access_test { Customer }
 import server/scenarios { Reply, TestClient, anonymous }
 import server/two_worlds
-import ./account { joined, signed_in }
 import ./answers { CaseRef, WordRef }
+import ./helpers {
+  answer, invited, joined, later_round, post_sample, reword, sample_rule, signed_in,
+}
 import ./main { play }
-import ./people { invited }
-import ./samples { answer, later_round, post_sample, reword, sample_rule }
+import ./people
 import ./reminders
 import ./roster
 import ./rounds

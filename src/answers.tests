@@ -1,14 +1,12 @@
 import tasks
 import test_tabs { BrowserTab, css }
 import server/scenarios { TestClient, becomes_true, kill, start, wait }
-import ./account { signed_in }
 import ./answers
+import ./helpers { answer, invited, post_sample, sample_rule, signed_in }
 import ./main { play }
 import ./people
-import ./people { invited }
-import ./rule_page
-import ./samples { answer, post_sample, sample_rule }
 import ./rounds
+import ./rule_page
 
 with scenarios
 

@@ -2,16 +2,13 @@
 import tasks
 import test_tabs { BrowserTab, css }
 import server/scenarios { becomes_true, checkpoint, kill, start, wait }
-import ./answers
 import ./answers { CaseRef }
+import ./helpers { finish, gather, later_round, mail_counts, ready }
 import ./main { play }
 import ./people
 import ./reminders
-import ./round_mail { mail_counts }
 import ./rounds
 import ./rule_page
-import ./samples { later_round }
-import ./team { finish, gather, ready }
 
 with scenarios
 

@@ -1,11 +1,10 @@
 // The question that an analyst is asked before she closes a round.
 import test_tabs { BrowserTab, css }
 import server/scenarios { wait }
+import ./helpers { Team, clear, finish, gather, reword }
 import ./main { play }
 import ./rounds
 import ./rule_page
-import ./samples { reword }
-import ./team { Team, finish, gather }
 
 with scenarios, test_tabs
 

@@ -2,14 +2,11 @@
 import test_tabs { css }
 import server/scenarios { checkpoint }
 import ../share/questions { Outcome }
-import ./later_rounds { case }
+import ./helpers { Team, case, gather, mail_counts, retyped, rule_for, sample_rule }
 import ./main { play }
 import ./proposals { Proposal, ProposedCase }
-import ./round_mail { mail_counts }
 import ./rounds
 import ./rulebook
-import ./samples { retyped, sample_rule }
-import ./team { Team, gather, rule_for }
 
 fn contradict(first: Int, second: Int) -> Text {
   "Cases {first} and {second} have the same situation, but intend different outcomes."

@@ -1,11 +1,11 @@
 import test_tabs { BrowserTab, css }
 import server/scenarios { becomes_true, checkpoint, kill, move_clock, start, wait }
 import ./due_dates
+import ./helpers { finish, gather, march, person, ready }
 import ./main { play }
 import ./people
 import ./rule_page
 import ./rulebook
-import ./team { finish, gather, march, person, ready }
 
 with scenarios
 

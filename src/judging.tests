@@ -1,3 +1,5 @@
+import ./helpers { choice_for }
+
 // A reading is written with a letter for each case: "a" is the first outcome, "?" is "the wording
 // doesn't say", and "-" is no answer.
 fn reading(role: ReaderRole, letters: Str) -> Reading {
@@ -7,10 +9,6 @@ fn reading(role: ReaderRole, letters: Str) -> Reading {
   }
 
   Reading { role, choices }
-}
-
-pub fn choice_for(letter: u8) -> Choice {
-  if letter == '?' { :cannot_tell } else { :outcome(Int(letter - 'a')) }
 }
 
 // The analyst intends "ba".

@@ -3,12 +3,11 @@ import test_tabs { css }
 import server/scenarios { TestClient }
 import ../share/questions { Heading, Outcome, Situation, Wording }
 import ../share/reading { Status }
+import ./helpers { answer, case, invited }
 import ./main { play }
-import ./people { invited }
-import ./proposals { NewRule, Proposal, ProposedCase, ProposedOutcome }
+import ./proposals { NewRule, Proposal, ProposedCase }
 import ./rounds
 import ./rule_page
-import ./samples { answer }
 
 with scenarios
 
@@ -21,11 +20,6 @@ const july: Situation = "Lost on 1 July, reported on 9 July."
 
 const no_new_case =
   "Readers have seen the answer to every case. Add a new case, or change the details of one."
-
-pub fn case(situation: Situation, texts: List<Outcome>, intended: Int) -> ProposedCase {
-  outcomes = List.filled_by(texts.size, id => ProposedOutcome { id, text: texts[id] })
-  ProposedCase { id: 0, situation, outcomes, intended }
-}
 
 fn accept(situation: Situation) -> ProposedCase { case(situation, ["Accept it", "Reject it"], 0) }
 fn reject(situation: Situation) -> ProposedCase { case(situation, ["Accept it", "Reject it"], 1) }

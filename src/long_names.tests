@@ -2,11 +2,10 @@
 import calls { Edit }
 import test_tabs { BoundingBox, BrowserTab, css }
 import server/scenarios
-import ./account
 import ./account { UserName }
+import ./helpers { Person, Team, gather, rule_for }
 import ./main { play }
 import ./rounds
-import ./team { Person, Team, gather, rule_for }
 
 with scenarios, test_tabs
 

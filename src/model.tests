@@ -5,21 +5,18 @@ import time
 import server/scenarios { Checkpoint, TestClient, checkpoint, kill, move_clock, start, wait }
 import ../share/reading { Choice, ReaderRole, Status }
 import ../share/roles { Role }
-import ./account { signed_in }
 import ./answers { CaseRef, WordRef }
 import ./due_dates
+import ./helpers { answer, clear, invited, reword, sample_rule, signed_in }
 import ./left_behind
 import ./main { play }
 import ./people
-import ./people { invited }
 import ./proposals { NewRule, Proposal, ProposedOutcome }
 import ./reminders
 import ./roster
 import ./rounds
-import ./rule_page
 import ./rule_page { RulePage }
 import ./rulebook
-import ./samples { answer, clear, sample_rule }
 import ./upkeep
 
 table Person | first_role: Role {

@@ -2,9 +2,9 @@
 import test_tabs { BrowserTab, css }
 import server/scenarios { becomes_true, wait }
 import ../share/roles { Role }
+import ./helpers { finish, gather, person }
 import ./main { play }
 import ./people
-import ./team { finish, gather, person }
 
 with scenarios, test_tabs
 

@@ -1,9 +1,9 @@
 // Which presses in the two editors open a round.
 import test_tabs { BrowserTab, css }
 import server/scenarios { wait }
+import ./helpers { Team, gather }
 import ./main { play }
 import ./rulebook
-import ./team { Team, gather }
 
 with scenarios, test_tabs
 

@@ -1,26 +1,10 @@
 import test_tabs { css }
-import server/scenarios { TestClient, anonymous, becomes_true, checkpoint }
-import ../share/roles { Role }
-import ./account { joined, mailed_code, signed_in }
+import server/scenarios { anonymous, becomes_true, checkpoint }
+import ./helpers { id_of, invited, joined, mailed_code, signed_in }
 import ./main { play }
 import ./people
 import ./reset
 import ./rulebook
-
-// Returns someone whom the admin has invited, and their account's id. "Ann Lee" gets the address
-// ann@example.com.
-pub fn invited(full_name: UserName, role: Role = :tester) -> (TestClient, Text) {
-  (admin, since) = (signed_in("admin"), checkpoint())
-  name = full_name.cut(' ').0.lower_ascii()
-  admin.send(Server.people.invite(full_name, "{name}@example.com", role))
-  anonymous().send(Server.reset.set_password(mailed_code(name, since), "a-password"))
-  (signed_in(name), id_of(admin, name))
-}
-
-fn id_of(staff: TestClient, name: Str) -> Text {
-  everyone = staff.send(Server.people.list())
-  copy (everyone.first_where(it => it.email == "{name}@example.com") else panic("not listed")).id
-}
 
 test "an admin invites another, demotes them, and disables them" with scenarios, test_tabs {
   play(() => {

@@ -1,5 +1,5 @@
 // The proofs go by an outcome's position, and so trust that no two of a case's choices look alike.
-import ./samples { retyped, sample_rule }
+import ./helpers { retyped, sample_rule }
 
 // Returns whether a case may offer these outcomes.
 fn may_offer(texts: [Str]) -> Bool {

@@ -1,11 +1,10 @@
 import tasks
 import test_tabs { css }
 import server/scenarios { checkpoint, kill, move_clock, start, wait }
+import ./helpers { Team, finish, gather, mail_counts, person, subjects }
 import ./main { play }
 import ./people
 import ./reminders
-import ./round_mail { mail_counts, subjects }
-import ./team { Team, finish, gather, person }
 
 with scenarios
 

@@ -1,14 +1,12 @@
 import calls { Edit }
 import tasks
 import test_tabs { css }
-import server/scenarios { TestClient, anonymous, becomes_true, wait }
-import ./account { signed_in }
+import server/scenarios { TestClient, anonymous, wait }
 import ./answers { CaseRef }
+import ./helpers { answer, hold_split_round, invited, later_round, post_sample, signed_in }
 import ./main { play }
-import ./people { invited }
 import ./rounds
 import ./rule_page
-import ./samples { answer, later_round, post_sample }
 
 with scenarios
 
@@ -165,21 +163,6 @@ test "a round is closed once, with its verdict, even if the server crashes or it
 }
 
 // ## Through the page
-
-// The analyst intends "abc". All read case 1 alike, the developers split on case 2, and in case 3
-// they all agree on the wrong outcome. Tom didn't finish.
-pub fn hold_split_round(ann: TestClient) -> Text {
-  id = post_sample(ann)
-  (dev, _) = invited("dev", :developer)
-  answer(dev, id, "abb")
-  answer(invited("dan", :developer).0, id, "aab")
-  answer(invited("di", :developer).0, id, "a?b")
-  answer(invited("tess").0, id, "abc")
-  answer(invited("tom").0, id, "a--")
-  at = CaseRef { rule_id: id, round: 1, case: 2 }
-  _ = dev.send(Server.answers.explain(at, Edit.of("", "Day 40 is late.")))
-  id
-}
 
 test "the results show where readers split, and what a whole role misread" with test_tabs {
   play(() => {

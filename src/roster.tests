@@ -1,13 +1,12 @@
 import tasks
 import test_tabs
 import server/scenarios
+import ./helpers { Person, finish, gather, later_round, person, ready, rule_for }
 import ./main { play }
 import ./people
 import ./roster
 import ./rounds
 import ./rulebook
-import ./samples { later_round }
-import ./team { Person, finish, gather, person, ready, rule_for }
 
 with scenarios
 

@@ -4,27 +4,14 @@ import server/scenarios {
   start_build, stored_rows, wait, write_bytes,
 }
 import ../share/questions { Title }
+import ./helpers { finish, gather, mail_counts, march, subjects }
 import ./main { play }
 import ./people
 import ./rounds
 import ./rulebook
-import ./team { finish, gather, march }
 
 const asked = "Please answer round 1 of “Late notice”"
 const closed = "Closed: round 1 of “Late notice”"
-
-pub fn subjects(since: Checkpoint, name: Str) -> List<Text> {
-  since.outgoing_calls("MAIL {name}@example.com")
-    .map(call => last_as_reply([call]).header("subject"))
-}
-
-// Lets the mail go, and returns how many Dev, Dan, Tess and Tom have had. Nobody else has any.
-pub fn mail_counts(since: Checkpoint) -> List<Int> {
-  wait(5s)
-  counts: List<Int> = ["dev", "dan", "tess", "tom"].map(name => subjects(since, name).size)
-  expect counts.sum() == since.outgoing_calls("MAIL").size
-  counts
-}
 
 fn last_text(since: Checkpoint, name: Str) -> Text {
   last_as_reply(since.outgoing_calls("MAIL {name}@example.com")).body.lines().join("\n")

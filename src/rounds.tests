@@ -1,12 +1,10 @@
 import test_tabs { css }
 import server/scenarios { kill, start, wait }
-import ./account { signed_in }
+import ./helpers { answer, invited, post_sample, sample_rule, signed_in }
 import ./main { play }
-import ./people { invited }
 import ./proposals { ProposedOutcome }
-import ./samples { answer, post_sample, sample_rule }
-import ./rulebook
 import ./rule_page
+import ./rulebook
 
 with scenarios
 

@@ -4,12 +4,12 @@ import tasks
 import test_tabs { css }
 import server/scenarios { TestClient, becomes_true, wait }
 import ../share/questions { Situation }
-import ./account { signed_in }
+import ./helpers {
+  answer, hold_split_round, invited, later_round, post_sample, retyped, reword, sample_rule,
+  signed_in,
+}
 import ./main { play }
-import ./people { invited }
-import ./results { hold_split_round }
 import ./rounds
-import ./samples { answer, later_round, post_sample, retyped, reword, sample_rule }
 
 with scenarios
 

@@ -2,12 +2,10 @@ import test_tabs { css, open_tab }
 import server/scenarios { TestClient, anonymous, becomes_true, wait }
 import ../share/questions { Title }
 import ../share/roles { Role }
-import ./account { sign_in_by_form, signed_in }
+import ./helpers { answer, invited, post_sample, reword, sign_in_by_form, signed_in }
 import ./main { play }
 import ./people
-import ./people { invited }
 import ./rounds
-import ./samples { answer, post_sample, reword }
 import ./upkeep
 
 test "a new server has no rules, and a sign-out clears every tab" with scenarios, test_tabs {

@@ -3,10 +3,9 @@
 
 import ../share/questions { Situation }
 import ../share/reading { ReaderRole }
-import ./answers
 import ./answers { CaseRef }
+import ./helpers { retyped }
 import ./rounds
-import ./samples { retyped }
 
 // Ann's rule "r" has one round, which is open. Dev has answered it.
 fn sample() -> State {

@@ -1,13 +1,11 @@
 import test_tabs { css }
 import server/scenarios
-import ./account { signed_in }
+import ./helpers { invited, post_sample, reword, signed_in }
 import ./main { play }
 import ./people
-import ./people { invited }
 import ./rounds
 import ./rule_page
 import ./rulebook
-import ./samples { answer, post_sample, reword }
 
 with scenarios
 
