@@ -1,10 +1,8 @@
 // The question that an analyst is asked before she closes a round.
 import test_tabs { BrowserTab, css }
 import server/scenarios { wait }
-import ./helpers { Team, clear, finish, gather, reword }
+import ./helpers { Team, clear, finish, gather, rule_for }
 import ./main { play }
-import ./rounds
-import ./rule_page
 
 with scenarios, test_tabs
 
@@ -16,7 +14,7 @@ fn warning(gaps: Str) -> Text {
 }
 
 fn ask_to_close(team: Team, id: Str) -> BrowserTab {
-  tab = team.ann.client.open_tab("/rules/{id}")
+  tab = team.ann.open_tab("/rules/{id}")
   tab.click("Close the round")
   tab
 }
@@ -30,7 +28,7 @@ fn question(tab: BrowserTab) -> Text {
 test "the question warns of an answer that's cleared while it's showing, until that's back" {
   play(() => {
     team = gather()
-    id = team.post([team.dev, team.tess])
+    id = team.ann.post(rule_for([team.dev, team.tess]))
     finish(id, [team.dev, team.tess])
     tab = ask_to_close(team, id)
     expect question(tab) == no_warning
@@ -46,14 +44,14 @@ test "the question warns of an answer that's cleared while it's showing, until t
 test "the question follows a round with nobody named, and Cancel leaves it open" {
   play(() => {
     team = gather()
-    id = team.post([])
+    id = team.ann.post(rule_for([]))
     finish(id, [team.dev, team.tess])
     tab = ask_to_close(team, id)
     team.tess.clear(id, 1)
     expect question(tab) == warning("No tester has answered every case")
     tab.click("Cancel")
     expect tab.count(css("dialog")) == 0
-    expect team.ann.client.send(Server.rule_page.show(id, none)).statuses == [:open]
+    expect team.ann.page(id).statuses == [:open]
   })
 }
 
@@ -69,7 +67,7 @@ test "whatever changes, the question says what it would if it were asked afresh"
   play(() => {
     team = gather()
     readers = [copy team.dev, copy team.tess, copy team.dan, copy team.tom]
-    id = team.post(if is_anyone_named { readers[..2] } else { [] })
+    id = team.ann.post(rule_for(if is_anyone_named { readers[..2] } else { [] }))
     finish(id, readers[..2])
     (tab, other_tab) = (ask_to_close(team, id), ask_to_close(team, id))
     for change in changes {
@@ -77,10 +75,10 @@ test "whatever changes, the question says what it would if it were asked afresh"
       match change {
         :finish(who) => readers[who].answer(id, "ab")
         :clear(who) => readers[who].clear(id, 1)
-        :name(who) => if is_anyone_named { team.name(id, readers[who]) }
+        :name(who) => if is_anyone_named { team.ann.name(id, readers[who]) }
         :excuse(who) => if is_anyone_named {
-          team.name(id, readers[who])
-          team.excuse(id, readers[who])
+          team.ann.name(id, readers[who])
+          team.ann.excuse(id, readers[who])
         }
       }
 
@@ -94,28 +92,27 @@ test "whatever changes, the question says what it would if it were asked afresh"
 test "the question about one round never closes the next" {
   play(() => {
     team = gather()
-    id = team.post([])
+    id = team.ann.post(rule_for([]))
     tab = ask_to_close(team, id)
 
     // If it's offline meanwhile, the screen goes straight from one open round to another.
     tab.set_network(each(:ok, :offline), optional: true)
-    team.admin.send(Server.rounds.close(id, 1))
+    team.admin.close(id)
     wait(2s)
-    reword(team.ann.client, id, 1, "Report it soon.")
+    team.ann.reword(id, 1, "Report it soon.")
     tab.set_network(:ok)
     wait(1m)
     expect tab.has_text(css("hgroup"), "Round 2")
     if tab.count(css("dialog")) > 0 { tab.click("Close it") }
-    expect team.ann.client.send(Server.rule_page.show(id, none)).statuses
-      == [:too_few_answers, :open]
+    expect team.ann.page(id).statuses == [:too_few_answers, :open]
   })
 }
 
 test "the question starts on Cancel, and Escape or Back declines it" {
   play(() => {
     team = gather()
-    id = team.post([])
-    tab = team.ann.client.open_tab("/")
+    id = team.ann.post(rule_for([]))
+    tab = team.ann.open_tab("/")
     tab.click(css("td .row-link"))
     tab.click("Close the round")
     expect tab.is_focused("Cancel")
@@ -127,6 +124,6 @@ test "the question starts on Cancel, and Escape or Back declines it" {
     }
 
     expect tab.count(css("dialog")) == 0
-    expect team.ann.client.send(Server.rule_page.show(id, none)).statuses == [:open]
+    expect team.ann.page(id).statuses == [:open]
   })
 }

@@ -5,8 +5,6 @@ import ../share/questions { Outcome }
 import ./helpers { Team, case, gather, mail_counts, retyped, rule_for, sample_rule }
 import ./main { play }
 import ./proposals { Proposal, ProposedCase }
-import ./rounds
-import ./rulebook
 
 fn contradict(first: Int, second: Int) -> Text {
   "Cases {first} and {second} have the same situation, but intend different outcomes."
@@ -16,7 +14,7 @@ fn contradict(first: Int, second: Int) -> Text {
 fn refusal(team: Team, cases: List<ProposedCase>) -> Text? {
   var rule = rule_for([])
   rule.proposal.cases = cases
-  _ = team.ann.client.send(Server.rounds.post(rule)) catch e { return e.message }
+  _ = team.ann.post(rule) catch e { return e.message }
   none
 }
 
@@ -39,7 +37,7 @@ test "a round that contradicts itself stays in the editor until it's mended"
     with scenarios, test_tabs {
   play(() => {
     team = gather()
-    (tab, since) = (team.ann.client.open_tab("/new"), checkpoint())
+    (tab, since) = (team.ann.open_tab("/new"), checkpoint())
     tab.type("Title", "Late notice")
     tab.type("Wording", "Report a loss within 30 days.")
     tab.type("Outcome 1A", "Accept")
@@ -59,7 +57,7 @@ test "a round that contradicts itself stays in the editor until it's mended"
 
     tab.click("Open round 1")
     expect tab.is_visible(contradict(1, 3))
-    expect team.ann.client.send(Server.rulebook.overview()).rules.is_empty()
+    expect team.ann.overview().rules.is_empty()
     expect mail_counts(since) == [0, 0, 0, 0]
     expect tab.value("Situation in case 3") == "IT’S  DAY 30." and tab.is_checked("Intend 3A")
 

@@ -1,11 +1,10 @@
+import calls { Edit }
 import test_tabs { BrowserTab, css }
+import time
 import server/scenarios { becomes_true, checkpoint, kill, move_clock, start, wait }
 import ./due_dates
-import ./helpers { finish, gather, march, person, ready }
+import ./helpers { finish, gather, march, ready, rule_for }
 import ./main { play }
-import ./people
-import ./rule_page
-import ./rulebook
 
 with scenarios
 
@@ -16,52 +15,54 @@ const has_passed = "The due date has passed."
 test "a round can be due today, but not yesterday" {
   play(() => {
     team = gather()
-    expect team.post([team.dev, team.tess], due: yesterday) fails e and e.message == has_passed
-    expect team.post([], due: yesterday) fails e and e.message == has_passed
-    expect team.post([team.dev], due: yesterday) fails e and e.message.starts_with("Name at least")
-    expect team.ann.client.send(Server.rulebook.overview()).rules.is_empty()
+    expect team.ann.post(rule_for([team.dev, team.tess], due: yesterday)) fails e
+      and e.message == has_passed
+    expect team.ann.post(rule_for([], due: yesterday)) fails e and e.message == has_passed
+    expect team.ann.post(rule_for([team.dev], due: yesterday)) fails e
+      and e.message.starts_with("Name at least")
+    expect team.ann.overview().rules.is_empty()
 
-    id = team.post([team.dev, team.tess], due: march(1))
-    expect team.tom.client.send(Server.rule_page.show(id, none)).round.due == march(1)
+    id = team.ann.post(rule_for([team.dev, team.tess], due: march(1)))
+    expect team.tom.page(id).round.due == march(1)
   })
 }
 
 test "only its analyst sets, moves or removes an open round's due date" {
   play(() => {
     team = gather()
-    id = team.post([])
-    for other in [person("Amy", :analyst).client, copy team.dev.client, copy team.admin] {
+    id = team.ann.post(rule_for([]))
+    for other in [team.admin.invite("Amy", :analyst), copy team.dev, copy team.admin] {
       expect other.send(Server.due_dates.set(id, 1, Edit.of(none, march(5)))) fails e
         and e.kind is :forbidden
     }
 
     for due in [march(5), time.Date.of(9999, 12, 31), none, march(1)] {
-      team.set_due(id, due)
-      expect team.dev.client.send(Server.rule_page.show(id, none)).round.due == due
+      team.ann.set_due(id, due)
+      expect team.dev.page(id).round.due == due
     }
 
-    expect team.set_due(id, yesterday) fails e and e.message == has_passed
-    expect team.ann.client.send(Server.due_dates.set(id, 1, Edit.of(march(5), march(6)))) fails e
+    expect team.ann.set_due(id, yesterday) fails e and e.message == has_passed
+    expect team.ann.send(Server.due_dates.set(id, 1, Edit.of(march(5), march(6)))) fails e
       and e.code == "changed_elsewhere"
 
     kill()
     start([])
-    _ = team.close(id)
-    expect team.set_due(id, each(none, march(9))) fails e
+    team.ann.close(id)
+    expect team.ann.set_due(id, each(none, march(9))) fails e
       and e.message == "This round has already been closed."
-    expect team.dev.client.send(Server.rule_page.show(id, none)).round.due == march(1)
+    expect team.dev.page(id).round.due == march(1)
   })
 }
 
 test "a reader's list has the earliest due date first, and undated rounds last" {
   play(() => {
     team = gather()
-    _ = team.post([team.dev, team.tess], title: "Old")
-    _ = team.post([team.dev, team.tess], title: "Soon", due: march(3))
-    _ = team.post([], title: "Next year", due: time.Date.of(2028, 1, 2))
-    _ = team.post([], title: "Later", due: march(20))
-    _ = team.post([], title: "New")
-    expect team.tess.client.send(Server.rulebook.overview()).tasks.map(it => copy it.rule.title)
+    _ = team.ann.post(rule_for([team.dev, team.tess], title: "Old"))
+    _ = team.ann.post(rule_for([team.dev, team.tess], title: "Soon", due: march(3)))
+    _ = team.ann.post(rule_for([], title: "Next year", due: time.Date.of(2028, 1, 2)))
+    _ = team.ann.post(rule_for([], title: "Later", due: march(20)))
+    _ = team.ann.post(rule_for([], title: "New"))
+    expect team.tess.overview().tasks.map(it => copy it.rule.title)
       == ["Soon", "Later", "Next year", "New", "Old"]
   })
 }
@@ -77,11 +78,11 @@ fn cards(tab: BrowserTab) -> List<Text> { tab.texts(css(".task h3, .task .due sp
 test "a round is overdue once its day has ended, until it's moved or closed" with test_tabs {
   play(() => {
     team = gather()
-    _ = team.post([team.dev, team.tess], title: "X")
-    _ = team.post([team.dev, team.tess], title: "Y", due: march(5))
-    id = team.post([team.dev, team.tess], title: "Z", due: march(3))
+    _ = team.ann.post(rule_for([team.dev, team.tess], title: "X"))
+    _ = team.ann.post(rule_for([team.dev, team.tess], title: "Y", due: march(5)))
+    id = team.ann.post(rule_for([team.dev, team.tess], title: "Z", due: march(3)))
     move_clock_to("2027-03-03T23:59:00Z")
-    (tess, ann) = (team.tess.client.open_tab("/"), team.ann.client.open_tab("/"))
+    (tess, ann) = (team.tess.open_tab("/"), team.ann.open_tab("/"))
     expect cards(tess) == ["Z", "Due Mar 3, 2027", "Y", "Due Mar 5, 2027", "X"]
     expect ann.is_visible("Nothing, for now.")
 
@@ -93,16 +94,16 @@ test "a round is overdue once its day has ended, until it's moved or closed" wit
       cards(tess) == ["Z", "Due Mar 3, 2027", "Overdue", "Y", "Due Mar 5, 2027", "X"]
     })
 
-    page = team.tom.client.open_tab("/rules/{id}")
+    page = team.tom.open_tab("/rules/{id}")
     expect page.texts(css(".deadline :is(span, button)")) == ["Due Mar 3, 2027", "Overdue"]
     if each(true, false) {
-      team.set_due(id, march(6))
+      team.ann.set_due(id, march(6))
       wait(3s)
       expect cards(tess) == ["Y", "Due Mar 5, 2027", "Z", "Due Mar 6, 2027", "X"]
       expect ann.is_visible("Nothing, for now.")
     } else {
       finish(id, [team.dev, team.tess])
-      expect team.ann.prompts() == [ready] and team.close(id) is :understood
+      expect team.ann.prompts() == [ready] and team.ann.close(id) is :understood
       wait(3s)
     }
 
@@ -114,14 +115,14 @@ test "the analyst is told to remind an overdue round's readers only if some are 
     with test_tabs {
   play(() => {
     team = gather()
-    id = team.post([], title: "X", due: march(1))
-    _ = team.post([team.dev, team.tess], title: "Y", due: march(1))
+    id = team.ann.post(rule_for([], title: "X", due: march(1)))
+    _ = team.ann.post(rule_for([team.dev, team.tess], title: "Y", due: march(1)))
     expect team.ann.prompts().is_empty()
 
     move_clock(24h)
     (remind, move) =
       ("Overdue. Remind its readers, or close it", "Overdue. Move its date, or close it")
-    tab = team.ann.client.open_tab("/")
+    tab = team.ann.open_tab("/")
     expect tab.texts(css(".task :is(h3, .step)")) == ["Y", remind, "X", move]
     tab.visit("/rules/{id}")
     expect tab.is_visible("Change the date") and not tab.is_visible("Remind")
@@ -137,13 +138,13 @@ test "an overdue round waits for its own analyst, or for the admins if she has l
     with test_tabs {
   play(() => {
     team = gather()
-    (_, closed) = (team.post([], due: march(1)), team.post([], title: "Thin", due: march(1)))
-    _ = team.close(closed)
+    _ = team.ann.post(rule_for([], due: march(1)))
+    team.ann.close(team.ann.post(rule_for([], title: "Thin", due: march(1))))
     move_clock(24h)
     overdue: List<Text> = ["Late notice", "Due Mar 1, 2027", "Overdue"]
-    expect cards(team.ann.client.open_tab("/")) == ["Thin"] + overdue
+    expect cards(team.ann.open_tab("/")) == ["Thin"] + overdue
     expect cards(team.admin.open_tab("/")).is_empty()
-    team.admin.send(Server.people.set_disabled(team.ann.id, true))
+    team.admin.set_disabled(team.ann, true)
     expect cards(team.admin.open_tab("/")) == ["Thin"] + overdue
   })
 }
@@ -151,7 +152,7 @@ test "an overdue round waits for its own analyst, or for the admins if she has l
 test "the analyst sets, moves and removes a date, and the next round starts with none"
     with test_tabs {
   play(() => {
-    tab = person("Ann", :analyst).client.open_tab("/new")
+    tab = gather().ann.open_tab("/new")
     expect tab.is_visible("The wording and cases can't be edited once the round is open.")
     tab.click("Start from an example")
     tab.type("Due date", "2027-02-28")

@@ -1,5 +1,5 @@
 // All the helpers that tests share, apart from `play`, which is in main.tests.
-import calls { Edit }
+import calls { Edit, ExportCall }
 import test_tabs { BrowserTab, css }
 import time
 import unicode
@@ -17,12 +17,12 @@ import ./proposals { NewRule, Proposal, ProposedCase, ProposedOutcome }
 import ./reset
 import ./roster
 import ./rounds
-import ./rule_page
+import ./rule_page { RulePage }
+import ./rulebook { Overview }
 
 // ## Accounts
 
-// `Server.FILE.NAME(…)` makes the call that the page would. A client's `send` sends it and returns
-// the result, or fails as it would on the page. `post_call` returns the whole reply.
+// Returns someone who has joined by themselves, and so has no role.
 pub fn joined(name: Str) -> TestClient {
   since = checkpoint()
   _ = post_join(name, none)
@@ -33,7 +33,6 @@ pub fn post_join(name: Str, code: Text?) -> Reply {
   anonymous().post_call(Server.account.join(name, "{name}@example.com", "a-password", code))
 }
 
-// The settings in `play` add an admin, who is `signed_in("admin")`.
 pub fn signed_in(name: Str) -> TestClient {
   signing_in = Server.account.sign_in("{name}@example.com", "a-password")
   as_user(name).with_login(anonymous().post_call(signing_in))
@@ -64,29 +63,33 @@ pub fn id_of(staff: TestClient, name: Str) -> Text {
 
 pub data Person { client: TestClient, id: Text }
 
-pub data Team {
-  admin: TestClient,
-  ann: Person,
-  dev: Person,
-  dan: Person,
-  tess: Person,
-  tom: Person,
-}
+pub data Team { admin: Person, ann: Person, dev: Person, dan: Person, tess: Person, tom: Person }
 
-pub fn person(name: Str, role: Role) -> Person {
-  (client, id) = invited(name, role)
-  Person { client, id }
-}
-
+// A race or a search gets fewer tries the longer its scene is, so those invite just whom they need.
 pub fn gather() -> Team {
+  admin = first_admin()
   Team {
-    admin: signed_in("admin"),
-    ann: person("Ann", :analyst),
-    dev: person("Dev", :developer),
-    dan: person("Dan", :developer),
-    tess: person("Tess", :tester),
-    tom: person("Tom", :tester),
+    ann: admin.invite("Ann", :analyst),
+    dev: admin.invite("Dev", :developer),
+    dan: admin.invite("Dan", :developer),
+    tess: admin.invite("Tess", :tester),
+    tom: admin.invite("Tom", :tester),
+    admin,
   }
+}
+
+// The settings in `play` add this admin.
+pub fn first_admin() -> Person {
+  client = signed_in("admin")
+  Person { id: id_of(client, "admin"), client }
+}
+
+// Returns the invitee, who has accepted and signed in. "Ann Lee" gets the address ann@example.com.
+pub fn Person.invite(self, full_name: UserName, role: Role) -> Person {
+  (name, since) = (full_name.cut(' ').0.lower_ascii(), checkpoint())
+  @send(Server.people.invite(full_name, "{name}@example.com", role))
+  anonymous().send(Server.reset.set_password(mailed_code(name, since), "a-password"))
+  Person { client: signed_in(name), id: id_of(@client, name) }
 }
 
 // ## Rules to post
@@ -128,17 +131,81 @@ pub fn later_round(number: Int) -> Proposal {
   proposal
 }
 
-// It has two cases, and "ab" answers both as the analyst intends.
-pub fn rule_for(readers: [Person], title: Title = "Late notice") -> NewRule {
-  var rule = sample_rule(title)
+// The sample's first two cases, with these readers named. "ab" answers both as the analyst intends.
+pub fn rule_for(
+  readers: [Person],
+  title: Title = "Late notice",
+  due: time.Date? = none,
+) -> NewRule {
+  var rule = sample_rule(title: title)
   rule.proposal.cases.truncate(2)
   rule.proposal.readers = readers.map(it => copy it.id)
+  rule.proposal.due = due
   rule
 }
 
+// A scene starts on 1 March 2027.
 pub fn march(day: Int) -> time.Date? { time.Date.of(2027, 3, day) }
 
 // ## What people do
+
+// `Server.FILE.NAME(…)` makes the call that the page would. This returns its result, or fails as it
+// would on the page.
+pub fn Person.send<T: Owned>(self, call: ExportCall<T>) -> T { @client.send(call) }
+
+// Returns the whole reply, even if it's a refusal.
+pub fn Person.post_call<T: Owned>(self, call: ExportCall<T>) -> Reply { @client.post_call(call) }
+
+// Returns the rule's id.
+pub fn Person.post(self, rule: NewRule) -> Text { @send(Server.rounds.post(rule)) }
+
+// Returns the round's verdict.
+pub fn Person.close(self, id: Str, round: Int = 1) -> ignorable Status {
+  @send(Server.rounds.close(id, round))
+  @page(id).statuses[round - 1]
+}
+
+// Opens the round that follows `after`.
+pub fn Person.reword(self, id: Str, after: Int, wording: Wording) {
+  @send(Server.rounds.reword(id, after, Proposal { ..later_round(after + 1), wording }))
+}
+
+// There's a letter for each case: "a" is the first outcome, "?" is "the wording doesn't say", and
+// "-" is no answer.
+pub fn Person.answer(self, id: Str, letters: Str, round: Int = 1) {
+  for case, letter in letters.bytes {
+    if letter == '-' { continue }
+    @send(Server.answers.choose(CaseRef { rule_id: id, round, case }, choice_for(letter)))
+  }
+}
+
+// Each reader answers both cases of a `rule_for` as the analyst intends.
+pub fn finish(id: Str, readers: [Person]) {
+  for reader in readers { reader.answer(id, "ab") }
+}
+
+// Cases are counted from 0.
+pub fn Person.clear(self, id: Str, case: Int, round: Int = 1) {
+  @send(Server.answers.choose(CaseRef { rule_id: id, round, case }, none))
+}
+
+pub fn Person.name(self, id: Str, reader: Person) { @send(Server.roster.name(id, 1, reader.id)) }
+
+pub fn Person.excuse(self, id: Str, reader: Person) {
+  @send(Server.roster.excuse(id, 1, reader.id))
+}
+
+pub fn Person.set_due(self, id: Str, due: time.Date?) {
+  _ = @send(Server.due_dates.set(id, 1, Edit.of(@page(id, round: 1).round.due, due)))
+}
+
+pub fn Person.set_role(self, other: Person, role: Role) {
+  @send(Server.people.set_role(other.id, role))
+}
+
+pub fn Person.set_disabled(self, other: Person, is_disabled: Bool) {
+  @send(Server.people.set_disabled(other.id, is_disabled))
+}
 
 // Returns the rule's id.
 pub fn post_sample(analyst: TestClient, title: Title = "Late notice") -> Text {
@@ -168,50 +235,6 @@ pub fn clear(reader: TestClient, id: Str, case: Int, round: Int = 1) {
   reader.send(Server.answers.choose(CaseRef { rule_id: id, round, case }, none))
 }
 
-// Returns the id of the rule, which is Ann's.
-pub fn Team.post(
-  self,
-  readers: [Person],
-  title: Title = "Late notice",
-  due: time.Date? = none,
-) -> Text {
-  var rule = rule_for(readers, title: title)
-  rule.proposal.due = due
-  @ann.client.send(Server.rounds.post(rule))
-}
-
-pub fn Team.set_due(self, id: Str, due: time.Date?) {
-  was = @ann.client.send(Server.rule_page.show(id, 1)).round.due
-  _ = @ann.client.send(Server.due_dates.set(id, 1, Edit.of(was, due)))
-}
-
-pub fn Team.name(self, id: Str, reader: Person) {
-  @ann.client.send(Server.roster.name(id, 1, reader.id))
-}
-
-pub fn Team.excuse(self, id: Str, reader: Person) {
-  @ann.client.send(Server.roster.excuse(id, 1, reader.id))
-}
-
-// Closes Ann's first round, and returns its verdict.
-pub fn Team.close(self, id: Str) -> Status {
-  @ann.client.send(Server.rounds.close(id, 1))
-  @ann.client.send(Server.rule_page.show(id, none)).statuses[0]
-}
-
-pub fn Person.answer(self, id: Str, letters: Str) { answer(@client, id, letters) }
-
-pub fn Person.clear(self, id: Str, case: Int) { clear(@client, id, case) }
-
-pub fn finish(id: Str, readers: [Person]) {
-  for reader in readers { reader.answer(id, "ab") }
-}
-
-// Returns what each card under "Waiting for you" asks of them.
-pub fn Person.prompts(self) -> List<Text> { @client.open_tab("/").texts(css(".task .step")) }
-
-pub const ready = "Both roles have answered. Ready to close"
-
 // The analyst intends "abc". All read case 1 alike, the developers split on case 2, and in case 3
 // they all agree on the wrong outcome. Tom didn't finish.
 pub fn hold_split_round(ann: TestClient) -> Text {
@@ -226,6 +249,22 @@ pub fn hold_split_round(ann: TestClient) -> Text {
   _ = dev.send(Server.answers.explain(at, Edit.of("", "Day 40 is late.")))
   id
 }
+
+// ## What people see
+
+pub fn Person.open_tab(self, address: Str) -> BrowserTab { @client.open_tab(address) }
+
+pub fn Person.overview(self) -> Overview { @send(Server.rulebook.overview()) }
+
+// It's of the latest round, unless `round` asks for another.
+pub fn Person.page(self, id: Str, round: Int? = none) -> RulePage {
+  @send(Server.rule_page.show(id, round))
+}
+
+// Returns what each card under "Waiting for you" asks of them.
+pub fn Person.prompts(self) -> List<Text> { @open_tab("/").texts(css(".task .step")) }
+
+pub const ready = "Both roles have answered. Ready to close"
 
 // ## Mail
 

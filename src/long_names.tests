@@ -5,20 +5,19 @@ import server/scenarios
 import ./account { UserName }
 import ./helpers { Person, Team, gather, rule_for }
 import ./main { play }
-import ./rounds
 
 with scenarios, test_tabs
 
 fn rename(person: Person, name: UserName) {
-  was = person.client.send(Server.account.me()).name
-  _ = person.client.send(Server.account.rename(Edit.of(was, name)))
+  was = person.send(Server.account.me()).name
+  _ = person.send(Server.account.rename(Edit.of(was, name)))
 }
 
 // Returns the id of a rule that has 12 cases, and waits for these readers.
 fn post_longest(team: Team, named: [Person]) -> Text {
   var rule = rule_for(named)
   rule.proposal.cases = List.filled(12, rule.proposal.cases[0])
-  team.ann.client.send(Server.rounds.post(rule))
+  team.ann.post(rule)
 }
 
 // The browser lays things out in fractions of a pixel.
@@ -78,8 +77,8 @@ test "a long name hides nobody's answers" {
     rename(team.tom, wide)
     id = post_longest(team, [])
     for reader in [team.dev, team.dan, team.tess, team.tom] { reader.answer(id, "a".repeat(12)) }
-    _ = team.close(id)
-    tab = team.ann.client.open_tab("/rules/{id}")
+    team.ann.close(id)
+    tab = team.ann.open_tab("/rules/{id}")
     expect tab.texts(css(".answer-grid td:first-child"))
       == ["Intended", "{chris} Developer", "Dev Developer", "Tess Tester", "{wide} Tester"]
     expect_every_answer(tab, 5)
@@ -109,8 +108,8 @@ test "no kind of name hides an answer or widens the page, whoever has it" {
     id = post_longest(team, [team.dev, team.dan, team.tess])
     team.dev.answer(id, "a".repeat(12))
     team.tess.answer(id, "b")
-    team.excuse(id, team.dan)
-    _ = team.close(id)
-    expect_every_answer(team.ann.client.open_tab("/rules/{id}"), 3)
+    team.ann.excuse(id, team.dan)
+    team.ann.close(id)
+    expect_every_answer(team.ann.open_tab("/rules/{id}"), 3)
   })
 }

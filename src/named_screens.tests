@@ -2,9 +2,8 @@
 import test_tabs { BrowserTab, css }
 import server/scenarios { becomes_true, wait }
 import ../share/roles { Role }
-import ./helpers { finish, gather, person }
+import ./helpers { finish, first_admin, gather, rule_for }
 import ./main { play }
-import ./people
 
 with scenarios, test_tabs
 
@@ -15,8 +14,8 @@ fn rows(tab: BrowserTab, list: Str) -> List<Text> {
 test "everyone sees who's named, and the analyst is told who hasn't finished" {
   play(() => {
     team = gather()
-    id = team.post([team.tess, team.dev, team.dan])
-    watcher = team.tom.client.open_tab("/rules/{id}")
+    id = team.ann.post(rule_for([team.tess, team.dev, team.dan]))
+    watcher = team.tom.open_tab("/rules/{id}")
     expect rows(watcher, "named")
       == ["Dan Developer", "0 of 2", "Dev Developer", "0 of 2", "Tess Tester", "0 of 2"]
     expect watcher.count(css(".roster button")) == 0
@@ -24,7 +23,7 @@ test "everyone sees who's named, and the analyst is told who hasn't finished" {
 
     finish(id, [team.dev, team.tess])
     team.tom.answer(id, "a-")
-    tab = team.ann.client.open_tab("/rules/{id}")
+    tab = team.ann.open_tab("/rules/{id}")
     expect tab.texts(css(".named .answered")) == ["0 of 2", "2 of 2", "2 of 2"]
     expect rows(tab, "others") == ["Tom Tester", "1 of 2"]
     tab.click("Close the round")
@@ -42,9 +41,9 @@ test "everyone sees who's named, and the analyst is told who hasn't finished" {
 test "the analyst excuses a reader, names another, and the results keep the excused apart" {
   play(() => {
     team = gather()
-    id = team.post([team.dev, team.dan, team.tess])
+    id = team.ann.post(rule_for([team.dev, team.dan, team.tess]))
     team.dan.answer(id, "a-")
-    tab = team.ann.client.open_tab("/rules/{id}")
+    tab = team.ann.open_tab("/rules/{id}")
     for button in ["Excuse Dan", "Excuse Tess", "Name again: Tess", "Name another"] {
       wait(1s)
       tab.click(button)
@@ -67,11 +66,11 @@ test "the analyst excuses a reader, names another, and the results keep the excu
 test "the analyst's screens are the same whether an excused reader was right or wrong" {
   play(() => {
     (team, by_dan) = (gather(), each("a-", "b-"))
-    id = team.post([team.dev, team.dan, team.tess])
+    id = team.ann.post(rule_for([team.dev, team.dan, team.tess]))
     finish(id, [team.dev, team.tess])
     team.dan.answer(id, by_dan)
-    team.admin.send(Server.people.set_disabled(team.dan.id, true))
-    tab = team.ann.client.open_tab("/rules/{id}")
+    team.admin.set_disabled(team.dan, true)
+    tab = team.ann.open_tab("/rules/{id}")
     tab.click("Excuse Dan")
     expect tab.texts(css(".named .answered")) == ["1 of 2", "2 of 2", "2 of 2"]
     tab.click("Close the round")
@@ -86,9 +85,9 @@ test "the analyst's screens are the same whether an excused reader was right or 
 test "a named reader is listed in the role that they count in, once they've answered" {
   play(() => {
     team = gather()
-    id = team.post([team.dev, team.tess, team.tom])
-    team.admin.send(Server.people.set_role(team.tom.id, :developer))
-    tab = team.ann.client.open_tab("/rules/{id}")
+    id = team.ann.post(rule_for([team.dev, team.tess, team.tom]))
+    team.admin.set_role(team.tom, :developer)
+    tab = team.ann.open_tab("/rules/{id}")
     expect tab.texts(css(".named .name")) == ["Dev Developer", "Tess Tester", "Tom Tester"]
     team.tom.answer(id, "a-")
     expect becomes_true(5s, () => {
@@ -106,7 +105,7 @@ fn pick(tab: BrowserTab, typed: Str) {
 
 test "an analyst picks readers by name, is told that she needs both roles, and keeps her draft" {
   play(() => {
-    tab = gather().ann.client.open_tab("/new")
+    tab = gather().ann.open_tab("/new")
     tab.click("Start from an example")
     tab.type("Readers", "tester")
     expect tab.texts(css("[role=option]")) == ["Tess (tester)", "Tom (tester)"]
@@ -130,8 +129,8 @@ fn listed(tab: BrowserTab, typed: Str) -> List<Text> {
 test "the reader whose name is typed is listed first, and Enter picks the first or the one moved to" {
   play(() => {
     team = gather()
-    _ = (person("Eve", :tester), person("Steve", :developer))
-    tab = team.ann.client.open_tab("/new")
+    _ = (team.admin.invite("Eve", :tester), team.admin.invite("Steve", :developer))
+    tab = team.ann.open_tab("/new")
     expect listed(tab, "Dev") == ["Dev", "Dan", "Steve"]
     expect listed(tab, "Tes") == ["Tess", "Eve", "Tom"]
     expect listed(tab, "tester") == ["Eve", "Tess", "Tom"]
@@ -160,8 +159,9 @@ const lookalikes: List<(Text, Role)> = [
 test "any part of a name lists whole names, then names that have it, and then the rest" {
   set_time_limit(3m)
   play(() => {
-    for (name, role) in lookalikes { _ = person(name, role) }
-    tab = person("Ann", :analyst).client.open_tab("/new")
+    admin = first_admin()
+    for (name, role) in lookalikes { _ = admin.invite(name, role) }
+    tab = admin.invite("Ann", :analyst).open_tab("/new")
     var parts = Set<Text>()
     for (name, _) in lookalikes {
       for at in 0..name.size {
@@ -191,10 +191,10 @@ test "any part of a name lists whole names, then names that have it, and then th
 test "a reader who's disabled while she writes is refused, and can be taken out" {
   play(() => {
     team = gather()
-    tab = team.ann.client.open_tab("/new")
+    tab = team.ann.open_tab("/new")
     tab.click("Start from an example")
     for typed in ["dan", "tess", "tom"] { pick(tab, typed) }
-    team.admin.send(Server.people.set_disabled(team.tom.id, true))
+    team.admin.set_disabled(team.tom, true)
     wait(5s)
     tab.click("Open round 1")
     expect tab.is_visible("Only a developer or a tester who can sign in can be named.")
@@ -206,7 +206,7 @@ test "a reader who's disabled while she writes is refused, and can be taken out"
 
 test "the example isn't offered once it would replace her readers" {
   play(() => {
-    tab = gather().ann.client.open_tab("/new")
+    tab = gather().ann.open_tab("/new")
     pick(tab, "dan")
     expect not tab.is_visible("Start from an example")
   })
@@ -215,13 +215,13 @@ test "the example isn't offered once it would replace her readers" {
 test "a later round starts with the last one's named readers who can still be named" {
   play(() => {
     team = gather()
-    id = team.post([team.dev, team.dan, team.tess])
+    id = team.ann.post(rule_for([team.dev, team.dan, team.tess]))
     team.tom.answer(id, "a-")
-    _ = team.close(id)
-    tab = team.ann.client.open_tab("/rules/{id}/reword")
+    team.ann.close(id)
+    tab = team.ann.open_tab("/rules/{id}/reword")
     expect tab.texts(css(".chip")) == ["Dan (developer) ×", "Dev (developer) ×", "Tess (tester) ×"]
 
-    team.admin.send(Server.people.set_role(team.dan.id, :analyst))
+    team.admin.set_role(team.dan, :analyst)
     tab.reload()
     expect tab.texts(css(".chip")) == ["Dev (developer) ×", "Tess (tester) ×"]
     tab.type("Situation in case 1", "A flood is reported on day 32.")
@@ -233,10 +233,10 @@ test "a later round starts with the last one's named readers who can still be na
 test "a later round doesn't start with a reader who was excused" {
   play(() => {
     team = gather()
-    id = team.post([team.dev, team.dan, team.tess])
-    team.excuse(id, team.dan)
-    _ = team.close(id)
-    expect team.ann.client.open_tab("/rules/{id}/reword").texts(css(".chip"))
+    id = team.ann.post(rule_for([team.dev, team.dan, team.tess]))
+    team.ann.excuse(id, team.dan)
+    team.ann.close(id)
+    expect team.ann.open_tab("/rules/{id}/reword").texts(css(".chip"))
       == ["Dev (developer) ×", "Tess (tester) ×"]
   })
 }
@@ -244,16 +244,16 @@ test "a later round doesn't start with a reader who was excused" {
 test "a half-written later round outlasts a reload, and a change in who can be named" {
   play(() => {
     team = gather()
-    id = team.post([team.dev, team.dan, team.tess])
-    _ = team.close(id)
-    tab = team.ann.client.open_tab("/rules/{id}/reword")
+    id = team.ann.post(rule_for([team.dev, team.dan, team.tess]))
+    team.ann.close(id)
+    tab = team.ann.open_tab("/rules/{id}/reword")
     tab.type("Wording", "Mine.")
     pick(tab, "tom")
     wait(2s)
     tab.reload()
     expect tab.value("Wording") == "Mine." and tab.count(css(".chip")) == 4
 
-    team.admin.send(Server.people.set_disabled(team.dan.id, true))
+    team.admin.set_disabled(team.dan, true)
     wait(5s)
     expect tab.value("Wording") == "Mine."
     expect tab.texts(css(".chip"))[0] == "Someone who can't be named ×"

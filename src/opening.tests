@@ -1,27 +1,24 @@
 // Which presses in the two editors open a round.
 import test_tabs { BrowserTab, css }
 import server/scenarios { wait }
-import ./helpers { Team, gather }
+import ./helpers { Team, gather, rule_for }
 import ./main { play }
-import ./rulebook
 
 with scenarios, test_tabs
 
-fn rounds_opened(team: Team) -> Int {
-  team.ann.client.send(Server.rulebook.overview()).rules.sum(rule => rule.round)
-}
+fn rounds_opened(team: Team) -> Int { team.ann.overview().rules.sum(rule => rule.round) }
 
 // Returns Ann's editor for round 1 or 2, filled in so that the round could open.
 fn filled_in_editor(team: Team, round: Int) -> BrowserTab {
   if round == 1 {
-    tab = team.ann.client.open_tab("/new")
+    tab = team.ann.open_tab("/new")
     tab.click("Start from an example")
     return tab
   }
 
-  id = team.post([team.dev, team.tess])
-  _ = team.close(id)
-  tab = team.ann.client.open_tab("/rules/{id}/reword")
+  id = team.ann.post(rule_for([team.dev, team.tess]))
+  team.ann.close(id)
+  tab = team.ann.open_tab("/rules/{id}/reword")
   tab.type("Situation in case 1", "A flood is reported on day 32.")
   tab
 }

@@ -1,12 +1,11 @@
 import tasks
 import test_tabs
 import server/scenarios
-import ./helpers { Person, finish, gather, later_round, person, ready, rule_for }
+import ./helpers { Person, finish, gather, later_round, ready, rule_for }
 import ./main { play }
 import ./people
 import ./roster
 import ./rounds
-import ./rulebook
 
 with scenarios
 
@@ -15,50 +14,52 @@ const one_role = "Name at least one developer and one tester."
 
 test "only developers and testers who can sign in are offered, or can be named" {
   play(() => {
-    (team, amy) = (gather(), person("Amy", :analyst))
-    team.admin.send(Server.people.set_disabled(team.tom.id, true))
+    team = gather()
+    amy = team.admin.invite("Amy", :analyst)
+    team.admin.set_disabled(team.tom, true)
     team.admin.send(Server.people.invite("Ivy", "ivy@example.com", :tester))
     ivy = team.admin.send(Server.people.list()).first_where(it => it.is_invited)
       else panic("not listed")
 
-    offered = team.ann.client.send(Server.roster.candidates())
+    offered = team.ann.send(Server.roster.candidates())
     expect offered.map(it => "{it.name} {it.role.name}")
       == ["Dan developer", "Dev developer", "Tess tester"]
-    expect not team.ann.client.post_call(Server.roster.candidates()).contains("@")
-    expect team.dev.client.send(Server.roster.candidates()) fails e and e.kind is :forbidden
+    expect not team.ann.post_call(Server.roster.candidates()).contains("@")
+    expect team.dev.send(Server.roster.candidates()) fails e and e.kind is :forbidden
 
     for id in [copy amy.id, copy team.ann.id, copy team.tom.id, copy ivy.id, "nobody"] {
-      expect team.post([team.dev, team.tess, Person { ..amy, id }]) fails e and e.message == unfit
+      expect team.ann.post(rule_for([team.dev, team.tess, Person { ..amy, id }])) fails e
+        and e.message == unfit
     }
 
-    expect team.ann.client.send(Server.rulebook.overview()).rules.is_empty()
+    expect team.ann.overview().rules.is_empty()
   })
 }
 
 test "an analyst who names anyone has to name both roles" {
   play(() => {
     team = gather()
-    expect team.post([team.dev, team.dan]) fails e and e.message == one_role
-    expect team.post([team.tess, team.tess]) fails e and e.message == one_role
-    expect team.ann.client.send(Server.rulebook.overview()).rules.is_empty()
-    _ = (team.post([]), team.post([team.dev, team.tess, team.dev]))
+    expect team.ann.post(rule_for([team.dev, team.dan])) fails e and e.message == one_role
+    expect team.ann.post(rule_for([team.tess, team.tess])) fails e and e.message == one_role
+    expect team.ann.overview().rules.is_empty()
+    _ = (team.ann.post(rule_for([])), team.ann.post(rule_for([team.dev, team.tess, team.dev])))
   })
 }
 
 test "the readers are looked at once nothing else is wrong with a round" {
   play(() => {
     team = gather()
-    id = team.post([])
-    team.ann.client.send(Server.rounds.close(id, 1))
+    id = team.ann.post(rule_for([]))
+    team.ann.close(id)
     again = rule_for([team.dev, team.ann]).proposal
-    expect team.ann.client.send(Server.rounds.reword(id, 1, again)) fails e
+    expect team.ann.send(Server.rounds.reword(id, 1, again)) fails e
       and e.message.starts_with("Readers have seen the answer to every case.")
 
     var next = later_round(2)
     next.readers = again.readers
-    expect team.ann.client.send(Server.rounds.reword(id, 1, next)) fails e and e.message == unfit
+    expect team.ann.send(Server.rounds.reword(id, 1, next)) fails e and e.message == unfit
     next.readers = [team.dev.id]
-    expect team.ann.client.send(Server.rounds.reword(id, 1, next)) fails e and e.message == one_role
+    expect team.ann.send(Server.rounds.reword(id, 1, next)) fails e and e.message == one_role
   })
 }
 
@@ -67,14 +68,14 @@ test "the readers are looked at once nothing else is wrong with a round" {
 test "a round waits for its named readers alone, and needs them all" with test_tabs {
   play(() => {
     team = gather()
-    id = team.post([team.dev, team.dan, team.tess])
+    id = team.ann.post(rule_for([team.dev, team.dan, team.tess]))
     for reader in [team.dev, team.dan, team.tess] { expect reader.prompts() == ["Answer 2 cases"] }
     expect team.tom.prompts().is_empty()
 
     finish(id, [team.dev, team.tess])
     team.tom.answer(id, "a-")
     for idle in [team.ann, team.dev, team.tess, team.tom] { expect idle.prompts().is_empty() }
-    expect team.close(id) is :too_few_answers
+    expect team.ann.close(id) is :too_few_answers
   })
 }
 
@@ -82,24 +83,24 @@ test "another reader can't stand in for a named one, but a wrong answer of their
     with test_tabs {
   play(() => {
     (team, by_tom) = (gather(), each("--", "b-"))
-    id = team.post([team.dev, team.tess])
+    id = team.ann.post(rule_for([team.dev, team.tess]))
     finish(id, [team.dan, team.tess])
     team.dev.answer(id, "a-")
     team.tom.answer(id, by_tom)
     expect team.ann.prompts().is_empty() and team.dev.prompts() == ["Finish: 1 of 2 answered"]
     finish(id, [team.dev])
     expect team.ann.prompts() == [ready]
-    expect team.close(id) == if by_tom == "--" { :understood } else { :misread }
+    expect team.ann.close(id) == if by_tom == "--" { :understood } else { :misread }
   })
 }
 
 test "named readers who have all become testers still need a developer" with test_tabs {
   play(() => {
     team = gather()
-    id = team.post([team.dev, team.tess])
-    team.admin.send(Server.people.set_role(team.dev.id, :tester))
+    id = team.ann.post(rule_for([team.dev, team.tess]))
+    team.admin.set_role(team.dev, :tester)
     finish(id, [team.dev, team.tess])
-    expect team.ann.prompts().is_empty() and team.close(id) is :too_few_answers
+    expect team.ann.prompts().is_empty() and team.ann.close(id) is :too_few_answers
   })
 }
 
@@ -109,19 +110,19 @@ test "a reader who has left is waited for until he's excused, and his answer sti
     with test_tabs {
   play(() => {
     (team, by_dan) = (gather(), each("a-", "b-"))
-    id = team.post([team.dev, team.dan, team.tess])
+    id = team.ann.post(rule_for([team.dev, team.dan, team.tess]))
     finish(id, [team.dev, team.tess])
     team.dan.answer(id, by_dan)
-    team.admin.send(Server.people.set_disabled(team.dan.id, true))
+    team.admin.set_disabled(team.dan, true)
     expect team.ann.prompts().is_empty()
-    team.excuse(id, team.dan)
+    team.ann.excuse(id, team.dan)
     expect team.ann.prompts() == [ready]
-    expect team.name(id, team.dan) fails e and e.message == unfit
-    expect team.close(id) == if by_dan == "a-" { :understood } else { :misread }
+    expect team.ann.name(id, team.dan) fails e and e.message == unfit
+    expect team.ann.close(id) == if by_dan == "a-" { :understood } else { :misread }
 
     too_late = "This round has already been closed."
-    expect team.name(id, team.tom) fails e and e.message == too_late
-    expect team.excuse(id, team.dev) fails e and e.message == too_late
+    expect team.ann.name(id, team.tom) fails e and e.message == too_late
+    expect team.ann.excuse(id, team.dev) fails e and e.message == too_late
   })
 }
 
@@ -129,44 +130,44 @@ test "an excused reader isn't waited for, but her role is, and she may still ans
     with test_tabs {
   play(() => {
     (team, by_tess) = (gather(), each("--", "ab"))
-    id = team.post([team.dev, team.tess])
+    id = team.ann.post(rule_for([team.dev, team.tess]))
     finish(id, [team.dev])
-    team.excuse(id, team.tess)
+    team.ann.excuse(id, team.tess)
     expect team.tess.prompts().is_empty() and team.ann.prompts().is_empty()
     team.tess.answer(id, by_tess)
-    expect team.close(id) == if by_tess == "ab" { :understood } else { :too_few_answers }
+    expect team.ann.close(id) == if by_tess == "ab" { :understood } else { :too_few_answers }
   })
 }
 
 test "another reader can take an excused one's place, until she's named again" with test_tabs {
   play(() => {
     (team, (is_named_again, by_tess)) = (gather(), each((false, "--"), (true, "--"), (true, "ab")))
-    id = team.post([team.dev, team.tess])
-    team.excuse(id, team.tess)
-    for _ in 0..2 { team.name(id, team.tom) }
+    id = team.ann.post(rule_for([team.dev, team.tess]))
+    team.ann.excuse(id, team.tess)
+    for _ in 0..2 { team.ann.name(id, team.tom) }
     expect team.tom.prompts() == ["Answer 2 cases"]
     finish(id, [team.dev, team.tom])
-    if is_named_again { team.name(id, team.tess) }
+    if is_named_again { team.ann.name(id, team.tess) }
     team.tess.answer(id, by_tess)
     is_missing = is_named_again and by_tess == "--"
     expect team.tess.prompts().size == Int(is_missing)
-    expect team.close(id) == if is_missing { :too_few_answers } else { :understood }
+    expect team.ann.close(id) == if is_missing { :too_few_answers } else { :understood }
   })
 }
 
 test "only the rule's analyst names or excuses, and only in a round that opened with names" {
   play(() => {
     team = gather()
-    id = team.post([team.dev, team.tess])
-    for other in [person("Amy", :analyst).client, copy team.dev.client, copy team.admin] {
-      expect other.send(Server.roster.name(id, 1, team.tom.id)) fails e and e.kind is :forbidden
-      expect other.send(Server.roster.excuse(id, 1, team.dev.id)) fails e and e.kind is :forbidden
+    id = team.ann.post(rule_for([team.dev, team.tess]))
+    for other in [team.admin.invite("Amy", :analyst), copy team.dev, copy team.admin] {
+      expect other.name(id, team.tom) fails e and e.kind is :forbidden
+      expect other.excuse(id, team.dev) fails e and e.kind is :forbidden
     }
 
-    expect team.excuse(id, team.tom) fails e and e.message == "That reader hasn't been named."
-    expect team.ann.client.send(Server.roster.name(id, 2, team.tom.id)) fails e
+    expect team.ann.excuse(id, team.tom) fails e and e.message == "That reader hasn't been named."
+    expect team.ann.send(Server.roster.name(id, 2, team.tom.id)) fails e
       and e.message == "There's no such round."
-    expect team.name(team.post([]), team.dev) fails e
+    expect team.ann.name(team.ann.post(rule_for([])), team.dev) fails e
       and e.message == "This round opened with nobody named, and stays so."
   })
 }
@@ -175,20 +176,20 @@ test "a naming and an excusal that race the closing are either counted or refuse
   set_time_limit(2m)
   play(() => {
     team = gather()
-    id = team.post([team.dev, team.dan, team.tess])
+    id = team.ann.post(rule_for([team.dev, team.dan, team.tess]))
     finish(id, [team.dev, team.tess])
     simulate(only: [], () => {
       is_saved = tasks.map_index(3, i => {
         reply = match i {
-          0 => team.ann.client.post_call(Server.roster.excuse(id, 1, team.dan.id))
+          0 => team.ann.post_call(Server.roster.excuse(id, 1, team.dan.id))
           1 => team.admin.post_call(Server.rounds.close(id, 1))
-          else => team.ann.client.post_call(Server.roster.name(id, 1, team.tom.id))
+          else => team.ann.post_call(Server.roster.name(id, 1, team.tom.id))
         }
 
         reply.status() == 200
       })
 
-      expect team.admin.send(Server.rulebook.overview()).rules[0].status
+      expect team.admin.overview().rules[0].status
         == if is_saved[0] and not is_saved[2] { :understood } else { :too_few_answers }
     })
   })

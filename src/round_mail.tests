@@ -1,14 +1,13 @@
 import test_tabs { css }
+import time
 import server/scenarios {
   Checkpoint, becomes_true, checkpoint, kill, last_as_reply, listen_at, move_clock, set_peer, start,
   start_build, stored_rows, wait, write_bytes,
 }
 import ../share/questions { Title }
-import ./helpers { finish, gather, mail_counts, march, subjects }
+import ./helpers { finish, gather, mail_counts, march, rule_for, subjects }
 import ./main { play }
-import ./people
 import ./rounds
-import ./rulebook
 
 const asked = "Please answer round 1 of “Late notice”"
 const closed = "Closed: round 1 of “Late notice”"
@@ -20,16 +19,16 @@ fn last_text(since: Checkpoint, name: Str) -> Text {
 test "named readers are mailed a link on being named, and at the close" with scenarios, test_tabs {
   play(() => {
     (team, since) = (gather(), checkpoint())
-    id = team.post([team.dev, team.dan, team.tess, team.dev])
+    id = team.ann.post(rule_for([team.dev, team.dan, team.tess, team.dev]))
     expect mail_counts(since) == [1, 1, 1, 0]
     link = "https://app.example/rules/{id}"
     expect last_text(since, "dan")
       == "You've been named as a reader in round 1 of “Late notice”.\n\n{link}"
-    expect team.dan.client.open_tab("/rules/{id}").texts(css("h1")) == ["Late notice"]
+    expect team.dan.open_tab("/rules/{id}").texts(css("h1")) == ["Late notice"]
 
     finish(id, [team.dev, team.tess, team.tom])
-    team.set_due(id, march(5))
-    team.admin.send(Server.rounds.close(id, 1))
+    team.ann.set_due(id, march(5))
+    team.admin.close(id)
     expect mail_counts(since) == [2, 2, 2, 0] and subjects(since, "dan") == [asked, closed]
     expect last_text(since, "dan")
       == "You were a named reader in round 1 of “Late notice”, which has closed. It was due on 2027-03-05 (UTC).\n\n{link}"
@@ -39,14 +38,14 @@ test "named readers are mailed a link on being named, and at the close" with sce
 test "no mail depends on the answers, or has someone else's address" with scenarios {
   play(() => {
     (team, since) = (gather(), checkpoint())
-    id = team.post([team.dev, team.tess], due: march(5))
+    id = team.ann.post(rule_for([team.dev, team.tess], due: march(5)))
     wait(5s)
     link = "https://app.example/rules/{id}"
     expect last_text(since, "dev")
       == "You've been named as a reader in round 1 of “Late notice”. It is due on 2027-03-05 (UTC).\n\n{link}"
     finish(id, [team.dev])
     team.tess.answer(id, each("ab", "bb", "a-"))
-    _ = team.close(id)
+    team.ann.close(id)
     expect mail_counts(since) == [2, 0, 2, 0] and subjects(since, "dev") == [asked, closed]
     expect last_text(since, "dev")
       == "You were a named reader in round 1 of “Late notice”, which has closed. It was due on 2027-03-05 (UTC).\n\n{link}"
@@ -63,11 +62,11 @@ test "no mail depends on the answers, or has someone else's address" with scenar
 test "a refused round, and one with nobody named, mail nobody" with scenarios {
   play(() => {
     (team, since) = (gather(), checkpoint())
-    expect team.post([team.dev, team.dan]) fails e and e.kind is :invalid
-    expect team.post([team.dev, team.tess, team.ann]) fails e and e.kind is :invalid
-    expect team.post([team.dev, team.tess], due: time.Date.of(2027, 2, 28)) fails e
+    expect team.ann.post(rule_for([team.dev, team.dan])) fails e and e.kind is :invalid
+    expect team.ann.post(rule_for([team.dev, team.tess, team.ann])) fails e and e.kind is :invalid
+    expect team.ann.post(rule_for([team.dev, team.tess], due: time.Date.of(2027, 2, 28))) fails e
       and e.kind is :invalid
-    _ = team.close(team.post([], due: march(5)))
+    team.ann.close(team.ann.post(rule_for([], due: march(5))))
     expect mail_counts(since) == [0, 0, 0, 0]
   })
 }
@@ -76,17 +75,17 @@ test "naming someone twice mails them once, and naming an excused one mails them
     with scenarios {
   play(() => {
     (team, since) = (gather(), checkpoint())
-    id = team.post([team.dev, team.dan, team.tess])
+    id = team.ann.post(rule_for([team.dev, team.dan, team.tess]))
     expect mail_counts(since) == [1, 1, 1, 0]
-    for reader in [team.dan, team.tess] { team.excuse(id, reader) }
-    for _ in 0..2 { team.name(id, team.tom) }
+    for reader in [team.dan, team.tess] { team.ann.excuse(id, reader) }
+    for _ in 0..2 { team.ann.name(id, team.tom) }
     expect mail_counts(since) == [1, 1, 1, 1]
-    team.name(id, team.tess)
+    team.ann.name(id, team.tess)
     expect mail_counts(since) == [1, 1, 2, 1]
 
     // Dan is excused, and Tom can no longer sign in.
-    team.admin.send(Server.people.set_disabled(team.tom.id, true))
-    _ = team.close(id)
+    team.admin.set_disabled(team.tom, true)
+    team.ann.close(id)
     expect mail_counts(since) == [2, 1, 3, 1]
   })
 }
@@ -95,14 +94,14 @@ test "naming someone twice mails them once, and naming an excused one mails them
 test "rounds from before readers could be named go on as they were" with scenarios, test_tabs {
   play(() => {
     (team, since) = (gather(), checkpoint())
-    agreed = team.post([], title: "Agreed")
+    agreed = team.ann.post(rule_for([], title: "Agreed"))
     finish(agreed, [team.dev, team.tess])
-    _ = (team.close(agreed), team.post([]))
+    team.ann.close(agreed)
+    _ = team.ann.post(rule_for([]))
     expect stored_rows("rosters").is_empty() and stored_rows("due_dates").is_empty()
 
     start_build(1, [])
-    expect team.ann.client.send(Server.rulebook.overview()).rules.map(it => it.status)
-      == [:open, :understood]
+    expect team.ann.overview().rules.map(it => it.status) == [:open, :understood]
     for reader in [team.dev, team.dan, team.tess, team.tom] {
       expect reader.prompts() == ["Answer 2 cases"]
     }
@@ -119,8 +118,8 @@ test "unsent mail outlasts a restart, but a closed round asks nobody" with scena
     (team, since) = (gather(), checkpoint())
     is_set_up = each(true, false)
     if is_set_up { set_peer("smtp", :down) } else { start(["MAIL_FROM="]) }
-    _ = team.post([team.dev, team.tess], title: "First")
-    _ = team.close(team.post([team.dev, team.tess], title: "Second"))
+    _ = team.ann.post(rule_for([team.dev, team.tess], title: "First"))
+    team.ann.close(team.ann.post(rule_for([team.dev, team.tess], title: "Second")))
     wait(1m)
     move_clock(240h)
     wait(15m)
@@ -142,10 +141,10 @@ test "unsent mail is dropped for a reader who has since been excused, or has lef
   play(() => {
     (team, since) = (gather(), checkpoint())
     set_peer("smtp", :down)
-    id = team.post([team.dev, team.dan, team.tess, team.tom])
-    team.excuse(id, team.dan)
-    team.admin.send(Server.people.set_disabled(team.tess.id, true))
-    team.admin.send(Server.people.set_role(team.tom.id, :analyst))
+    id = team.ann.post(rule_for([team.dev, team.dan, team.tess, team.tom]))
+    team.ann.excuse(id, team.dan)
+    team.admin.set_disabled(team.tess, true)
+    team.admin.set_role(team.tom, :analyst)
     set_peer("smtp", :ok)
     wait(2m)
     expect mail_counts(since) == [1, 0, 0, 0]
@@ -156,14 +155,14 @@ test "unsent mail is dropped for a reader who has since been excused, or has lef
 test "a request that a slow relay has yet to take is dropped when its round closes" with scenarios {
   play(() => {
     (team, is_closed) = (gather(), each(false, true))
-    id = team.post([team.dev, team.tess])
+    id = team.ann.post(rule_for([team.dev, team.tess]))
     wait(5s)
     start(["SMTP=127.0.0.1:2525"])
     listen_at("relay", 2525)
-    team.name(id, team.tom)
+    team.ann.name(id, team.tom)
     for line in ["220 relay", "250 relay"] { _ = say(line) }
     expect say("250 ok").contains("tom@example.com") and say("250 ok").starts_with("DATA")
-    if is_closed { _ = team.close(id) }
+    if is_closed { team.ann.close(id) }
 
     // A relay discards a mail that lacks its last dot.
     expect say("354 go on").ends_with("\r\n.\r\n") == not is_closed
@@ -176,7 +175,7 @@ test "readers are told of a close even if the server crashes or its disk fails" 
   set_time_limit(3m)
   play(() => {
     team = gather()
-    id = team.post([team.dev, team.tess])
+    id = team.ann.post(rule_for([team.dev, team.tess]))
     wait(5s)
     (since, same_call) = (checkpoint(), team.ann.client.with_header("idempotency-key", "closing"))
     _ = simulate(() => same_call.post_call(Server.rounds.close(id, 1)))
