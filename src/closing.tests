@@ -51,7 +51,7 @@ test "the question follows a round with nobody named, and Cancel leaves it open"
     expect question(tab) == warning("No tester has answered every case")
     tab.click("Cancel")
     expect tab.count(css("dialog")) == 0
-    expect team.ann.page(id).statuses == [:open]
+    expect team.ann.statuses(id) == [:open]
   })
 }
 
@@ -104,7 +104,7 @@ test "the question about one round never closes the next" {
     wait(1m)
     expect tab.has_text(css("hgroup"), "Round 2")
     if tab.count(css("dialog")) > 0 { tab.click("Close it") }
-    expect team.ann.page(id).statuses == [:too_few_answers, :open]
+    expect team.ann.statuses(id) == [:too_few_answers, :open]
   })
 }
 
@@ -124,6 +124,6 @@ test "the question starts on Cancel, and Escape or Back declines it" {
     }
 
     expect tab.count(css("dialog")) == 0
-    expect team.ann.page(id).statuses == [:open]
+    expect team.ann.statuses(id) == [:open]
   })
 }

@@ -10,11 +10,12 @@ import ../share/questions { Heading, Note, Outcome, Situation, Title, Wording }
 import ../share/reading { Choice, Status }
 import ../share/roles { Role }
 import ./account { UserName }
-import ./answers { CaseRef }
+import ./answers { CaseRef, WordRef }
 import ./due_dates
 import ./people
 import ./proposals { NewRule, Proposal, ProposedCase, ProposedOutcome }
 import ./reset
+import ./results { Results }
 import ./roster
 import ./rounds
 import ./rule_page { RulePage }
@@ -162,7 +163,7 @@ pub fn Person.post(self, rule: NewRule) -> Text { @send(Server.rounds.post(rule)
 // Returns the round's verdict.
 pub fn Person.close(self, id: Str, round: Int = 1) -> ignorable Status {
   @send(Server.rounds.close(id, round))
-  @page(id).statuses[round - 1]
+  @statuses(id)[round - 1]
 }
 
 // Opens the round that follows `after`.
@@ -187,6 +188,11 @@ pub fn finish(id: Str, readers: [Person]) {
 // Cases are counted from 0.
 pub fn Person.clear(self, id: Str, case: Int, round: Int = 1) {
   @send(Server.answers.choose(CaseRef { rule_id: id, round, case }, none))
+}
+
+// Marks the word at this position in round 1's wording.
+pub fn Person.mark(self, id: Str, word: Int) {
+  @send(Server.answers.mark(WordRef { rule_id: id, round: 1, word }, true))
 }
 
 pub fn Person.name(self, id: Str, reader: Person) { @send(Server.roster.name(id, 1, reader.id)) }
@@ -237,16 +243,15 @@ pub fn clear(reader: TestClient, id: Str, case: Int, round: Int = 1) {
 
 // The analyst intends "abc". All read case 1 alike, the developers split on case 2, and in case 3
 // they all agree on the wrong outcome. Tom didn't finish.
-pub fn hold_split_round(ann: TestClient) -> Text {
-  id = post_sample(ann)
-  (dev, _) = invited("dev", :developer)
-  answer(dev, id, "abb")
-  answer(invited("dan", :developer).0, id, "aab")
-  answer(invited("di", :developer).0, id, "a?b")
-  answer(invited("tess").0, id, "abc")
-  answer(invited("tom").0, id, "a--")
+pub fn hold_split_round(team: Team) -> Text {
+  id = team.ann.post(sample_rule())
+  team.dev.answer(id, "abb")
+  team.dan.answer(id, "aab")
+  team.admin.invite("Di", :developer).answer(id, "a?b")
+  team.tess.answer(id, "abc")
+  team.tom.answer(id, "a--")
   at = CaseRef { rule_id: id, round: 1, case: 2 }
-  _ = dev.send(Server.answers.explain(at, Edit.of("", "Day 40 is late.")))
+  _ = team.dev.send(Server.answers.explain(at, Edit.of("", "Day 40 is late.")))
   id
 }
 
@@ -259,6 +264,13 @@ pub fn Person.overview(self) -> Overview { @send(Server.rulebook.overview()) }
 // It's of the latest round, unless `round` asks for another.
 pub fn Person.page(self, id: Str, round: Int? = none) -> RulePage {
   @send(Server.rule_page.show(id, round))
+}
+
+pub fn Person.statuses(self, id: Str) -> List<Status> { @page(id).statuses }
+
+pub fn Person.results(self, id: Str, round: Int? = none) -> Results {
+  :closed(shown) = @page(id, round: round).stage else panic("it's open")
+  shown
 }
 
 // Returns what each card under "Waiting for you" asks of them.

@@ -2,68 +2,62 @@
 import random
 import tasks
 import test_tabs { css }
-import server/scenarios { TestClient, becomes_true, wait }
+import server/scenarios { becomes_true, wait }
 import ../share/questions { Situation }
-import ./helpers {
-  answer, hold_split_round, invited, later_round, post_sample, retyped, reword, sample_rule,
-  signed_in,
-}
+import ./helpers { first_admin, gather, hold_split_round, later_round, retyped, sample_rule }
 import ./main { play }
 import ./rounds
+import ./rule_page
 
 with scenarios
 
-fn statuses(viewer: TestClient, id: Str) -> List<Status> {
-  viewer.send(Server.rule_page.show(id, none)).statuses
-}
-
 test "answers to an earlier wording don't count for the current one" {
   play(() => {
-    ((ann, _), (dev, _)) = (invited("ann", :analyst), invited("dev", :developer))
-    (tess, _) = invited("tess")
-    id = post_sample(ann)
-    answer(dev, id, "abc")
-    answer(tess, id, "abc")
-    expect statuses(dev, id) == [:open]
-    ann.send(Server.rounds.close(id, 1))
-    expect statuses(dev, id) == [:understood]
+    team = gather()
+    id = team.ann.post(sample_rule())
+    team.dev.answer(id, "abc")
+    team.tess.answer(id, "abc")
+    expect team.dev.statuses(id) == [:open]
+    team.ann.close(id)
+    expect team.dev.statuses(id) == [:understood]
 
-    reword(ann, id, 1, "Report it in 30 days.")
-    expect statuses(dev, id) == [:understood, :open]
-    expect answer(tess, id, "abc", round: 1) fails e and e.message.contains("has closed")
-    answer(dev, id, "abc", round: 2)
-    ann.send(Server.rounds.close(id, 2))
-    expect statuses(dev, id) == [:understood, :too_few_answers]
+    team.ann.reword(id, 1, "Report it in 30 days.")
+    expect team.dev.statuses(id) == [:understood, :open]
+    expect team.tess.answer(id, "abc", round: 1) fails e and e.message.contains("has closed")
+    team.dev.answer(id, "abc", round: 2)
+    team.ann.close(id, round: 2)
+    expect team.dev.statuses(id) == [:understood, :too_few_answers]
   })
 }
 
 test "a wording that was misread can't be asked again, even two rounds later" {
   play(() => {
-    (ann, _) = invited("ann", :analyst)
-    id = post_sample(ann)
-    answer(invited("tess").0, id, "b")
-    ann.send(Server.rounds.close(id, 1))
+    team = gather()
+    id = team.ann.post(sample_rule())
+    team.tess.answer(id, "b")
+    team.ann.close(id)
     refusal = "This wording was misread in round 1. Reword it before you ask again."
-    expect reword(ann, id, 1, " REPORT a loss\nwithin  30 days.") fails e and e.message == refusal
-    reword(ann, id, 1, "Report it in 30 days.")
-    ann.send(Server.rounds.close(id, 2))
-    expect reword(ann, id, 2, "Report a loss within 30 days.") fails e and e.message == refusal
+    expect team.ann.reword(id, 1, " REPORT a loss\nwithin  30 days.") fails e
+      and e.message == refusal
+    team.ann.reword(id, 1, "Report it in 30 days.")
+    team.ann.close(id, round: 2)
+    expect team.ann.reword(id, 2, "Report a loss within 30 days.") fails e and e.message == refusal
 
     // Nobody answered round 2, so its wording can be tried again.
-    reword(ann, id, 2, "Report it in 30 days.")
-    expect statuses(ann, id) == [:misread, :too_few_answers, :open]
-    expect ann.send(Server.rule_page.show(id, 3)).earlier_wording == "Report it in 30 days."
+    team.ann.reword(id, 2, "Report it in 30 days.")
+    expect team.ann.statuses(id) == [:misread, :too_few_answers, :open]
+    expect team.ann.page(id, round: 3).earlier_wording == "Report it in 30 days."
   })
 }
 
 test "only the rule's analyst rewords it, once its round has closed" {
   play(() => {
-    (ann, _) = invited("ann", :analyst)
-    id = post_sample(ann)
-    expect reword(ann, id, 1, "New.") fails e and e.message == "Close the open round first."
-    ann.send(Server.rounds.close(id, 1))
-    for other in [signed_in("admin"), invited("amy", :analyst).0, invited("tess").0] {
-      expect reword(other, id, 1, "New.") fails e
+    team = gather()
+    id = team.ann.post(sample_rule())
+    expect team.ann.reword(id, 1, "New.") fails e and e.message == "Close the open round first."
+    team.ann.close(id)
+    for other in [copy team.admin, team.admin.invite("Amy", :analyst), copy team.tess] {
+      expect other.reword(id, 1, "New.") fails e
         and e.message == "Only this rule's analyst can reword it."
     }
   })
@@ -71,28 +65,28 @@ test "only the rule's analyst rewords it, once its round has closed" {
 
 test "of two rewordings at once, one opens a round, which a stale Close leaves open" {
   play(() => {
-    (ann, _) = invited("ann", :analyst)
-    id = post_sample(ann)
-    ann.send(Server.rounds.close(id, 1))
+    team = gather()
+    id = team.ann.post(sample_rule())
+    team.ann.close(id)
     rewording = Server.rounds.reword(id, 1, later_round(2))
-    replies = tasks.map_index(2, _ => ann.post_call(rewording))
+    replies = tasks.map_index(2, _ => team.ann.post_call(rewording))
     expect replies.count(reply => reply.contains("Another round has been opened meanwhile.")) == 1
-    expect ann.send(Server.rounds.close(id, 1)) fails e
-      and e.message.contains("already been closed")
-    expect statuses(ann, id) == [:too_few_answers, :open]
+    expect team.ann.close(id) fails e and e.message.contains("already been closed")
+    expect team.ann.statuses(id) == [:too_few_answers, :open]
   })
 }
 
 test "earlier results are put away from readers for as long as a later round is open" {
   play(() => {
-    ((ann, _), (tess, _)) = (invited("ann", :analyst), invited("tess"))
-    id = post_sample(ann)
+    team = gather()
+    id = team.ann.post(sample_rule())
     first_round = Server.rule_page.show(id, 1)
-    ann.send(Server.rounds.close(id, 1))
-    reword(ann, id, 1, "New.")
-    expect tess.send(first_round).stage is :put_away and ann.send(first_round).stage is :closed(_)
-    ann.send(Server.rounds.close(id, 2))
-    expect tess.send(first_round).stage is :closed(_)
+    team.ann.close(id)
+    team.ann.reword(id, 1, "New.")
+    expect team.tess.send(first_round).stage is :put_away
+      and team.ann.send(first_round).stage is :closed(_)
+    team.ann.close(id, round: 2)
+    expect team.tess.send(first_round).stage is :closed(_)
   })
 }
 
@@ -100,10 +94,10 @@ test "earlier results are put away from readers for as long as a later round is 
 
 test "the analyst rewords a misread rule, and it's understood in round 2" with test_tabs {
   play(() => {
-    (ann, _) = invited("ann", :analyst)
-    id = hold_split_round(ann)
-    ann.send(Server.rounds.close(id, 1))
-    tab = ann.open_tab("/rules/{id}")
+    team = gather()
+    id = hold_split_round(team)
+    team.ann.close(id)
+    tab = team.ann.open_tab("/rules/{id}")
     tab.click("Reword the rule")
     expect tab.is_checked("Intend 1A")
       and tab.is_checked("Intend 2B")
@@ -123,8 +117,8 @@ test "the analyst rewords a misread rule, and it's understood in round 2" with t
     expect tab.texts(css(".situation"))
       == ["A flood is reported on day 32.", "A leak is found on day 40."]
 
-    answer(signed_in("dev"), id, "bc", round: 2)
-    answer(signed_in("tom"), id, "bc", round: 2)
+    team.dev.answer(id, "bc", round: 2)
+    team.tom.answer(id, "bc", round: 2)
     wait(2s)
     tab.click("Close the round")
     tab.click("Close it")
@@ -138,10 +132,10 @@ test "the analyst rewords a misread rule, and it's understood in round 2" with t
 
 test "the warning about a repeated case stays if she only adds a space to it" with test_tabs {
   play(() => {
-    (ann, _) = invited("ann", :analyst)
-    id = post_sample(ann)
-    ann.send(Server.rounds.close(id, 1))
-    tab = ann.open_tab("/rules/{id}/reword")
+    team = gather()
+    id = team.ann.post(sample_rule())
+    team.ann.close(id)
+    tab = team.ann.open_tab("/rules/{id}/reword")
     tab.type("Situation in case 1", "A theft is reported on day 30. ")
     expect tab.count(css(".repeated")) == 3
   })
@@ -153,16 +147,16 @@ const situations: List<Situation> = ["It's from round 1.", `From "round 2".`, "N
 test "just the cases that any earlier round asked get a warning" with test_tabs {
   set_time_limit(2m)
   play(() => {
-    ann = signed_in("admin")
+    admin = first_admin()
     var rule = sample_rule()
     rule.proposal.cases[0].situation = situations[0]
-    id = ann.send(Server.rounds.post(rule))
-    ann.send(Server.rounds.close(id, 1))
+    id = admin.post(rule)
+    admin.close(id)
     rule.proposal.cases[0].situation = situations[1]
-    ann.send(Server.rounds.reword(id, 1, rule.proposal))
-    ann.send(Server.rounds.close(id, 2))
+    admin.send(Server.rounds.reword(id, 1, rule.proposal))
+    admin.close(id, round: 2)
 
-    tab = ann.open_tab("/rules/{id}/reword")
+    tab = admin.open_tab("/rules/{id}/reword")
     tab.click("Add a case")
     var rng = random.new(1)
     for row in 1..=4 {
@@ -179,14 +173,14 @@ test "just the cases that any earlier round asked get a warning" with test_tabs 
 
 test "a reader's screen moves on to the next round, with a blank sheet" with test_tabs {
   play(() => {
-    ((ann, _), (tess, _)) = (invited("ann", :analyst), invited("tess"))
-    id = post_sample(ann)
-    answer(tess, id, "abb")
-    tab = tess.open_tab("/rules/{id}")
-    ann.send(Server.rounds.close(id, 1))
+    team = gather()
+    id = team.ann.post(sample_rule())
+    team.tess.answer(id, "abb")
+    tab = team.tess.open_tab("/rules/{id}")
+    team.ann.close(id)
     expect becomes_true(5s, () => tab.is_visible("This wording wasn't read as intended"))
     expect not tab.is_visible("Reword the rule")
-    reword(ann, id, 1, "Report a loss within 30 working days.")
+    team.ann.reword(id, 1, "Report a loss within 30 working days.")
     expect becomes_true(5s, () => tab.is_visible("0 of 3 answered"))
     tab.click("What changed since round 1")
     expect tab.has_text(css(".changes ins"), "working")
@@ -199,8 +193,8 @@ test "a reader's screen moves on to the next round, with a blank sheet" with tes
 
 test "a link to a rule or a round that isn't there says so" with test_tabs {
   play(() => {
-    (ann, _) = invited("ann", :analyst)
-    tab = ann.open_tab("/rules/{post_sample(ann)}?round={each(0, 2)}")
+    team = gather()
+    tab = team.ann.open_tab("/rules/{team.ann.post(sample_rule())}?round={each(0, 2)}")
     expect tab.is_visible("There's no such round.")
     tab.visit("/rules/nothing")
     expect tab.is_visible("There's no such rule.")
