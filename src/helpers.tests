@@ -106,6 +106,10 @@ pub fn case(
   ProposedCase { id: 0, situation, outcomes, intended, reason }
 }
 
+pub fn rule_asking(wording: Wording, cases: List<ProposedCase>) -> NewRule {
+  NewRule { heading: Heading { title: "Notice" }, proposal: Proposal { wording, cases } }
+}
+
 // The analyst intends A, B and C, in that order.
 pub fn sample_rule(title: Title = "Late notice") -> NewRule {
   cases: List<ProposedCase> = [
@@ -241,6 +245,8 @@ pub fn clear(reader: TestClient, id: Str, case: Int, round: Int = 1) {
   reader.send(Server.answers.choose(CaseRef { rule_id: id, round, case }, none))
 }
 
+// ## Whole rounds
+
 // The analyst intends "abc". All read case 1 alike, the developers split on case 2, and in case 3
 // they all agree on the wrong outcome. Tom didn't finish.
 pub fn hold_split_round(team: Team) -> Text {
@@ -253,6 +259,33 @@ pub fn hold_split_round(team: Team) -> Text {
   at = CaseRef { rule_id: id, round: 1, case: 2 }
   _ = team.dev.send(Server.answers.explain(at, Edit.of("", "Day 40 is late.")))
   id
+}
+
+// Ann posts the sample, a minute after the rule before, and Dev and Tess answer it like this.
+pub fn hold_round(
+  team: Team,
+  title: Title,
+  by_dev: Str,
+  by_tess: Str,
+  is_closed: Bool = false,
+) -> Text {
+  wait(1m)
+  id = team.ann.post(sample_rule(title: title))
+  team.dev.answer(id, by_dev)
+  team.tess.answer(id, by_tess)
+  if is_closed { team.ann.close(id) }
+  id
+}
+
+// Gives Ann a rule in each state that one can be in.
+pub fn fill_rulebook(team: Team) {
+  _ = hold_round(team, "Agreed", "abc", "abc", is_closed: true)
+  _ = hold_round(team, "Wrong", "abc", "abb", is_closed: true)
+  _ = hold_round(team, "Thin", "abc", "", is_closed: true)
+  _ = hold_round(team, "Ready", "abc", "bbb")
+  _ = hold_round(team, "Begun", "a-c", "abc")
+  reworded = hold_round(team, "Reworded", "abc", "abc", is_closed: true)
+  team.ann.reword(reworded, 1, "Use working days.")
 }
 
 // ## What people see
@@ -275,6 +308,9 @@ pub fn Person.results(self, id: Str, round: Int? = none) -> Results {
 
 // Returns what each card under "Waiting for you" asks of them.
 pub fn Person.prompts(self) -> List<Text> { @open_tab("/").texts(css(".task .step")) }
+
+// Returns each of those cards' titles, followed by what it asks.
+pub fn Person.tasks(self) -> List<Text> { @open_tab("/").texts(css(".task h3, .task .step")) }
 
 pub const ready = "Both roles have answered. Ready to close"
 

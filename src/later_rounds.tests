@@ -1,22 +1,20 @@
 // What a rule's earlier rounds let its analyst ask next.
 import test_tabs { css }
-import server/scenarios { TestClient }
-import ../share/questions { Heading, Outcome, Situation, Wording }
-import ../share/reading { Status }
-import ./helpers { answer, case, invited }
+import server/scenarios
+import ../share/questions { Outcome, Situation, Wording }
+import ./helpers { Team, case, gather, rule_asking }
 import ./main { play }
-import ./proposals { NewRule, Proposal, ProposedCase }
+import ./proposals { Proposal, ProposedCase }
 import ./rounds
-import ./rule_page
 
 with scenarios
 
 const within_30_days: Wording = "The insured's claim must be reported within 30 days."
 const by_day_30: Wording = "The insured's claim must be reported by the 30th day after the loss."
 
-const march: Situation = "Lost on 1 March, reported on 31 March."
-const may: Situation = "Lost on 1 May, reported on 2 June."
-const july: Situation = "Lost on 1 July, reported on 9 July."
+const in_march: Situation = "Lost on 1 March, reported on 31 March."
+const in_may: Situation = "Lost on 1 May, reported on 2 June."
+const in_july: Situation = "Lost on 1 July, reported on 9 July."
 
 const no_new_case =
   "Readers have seen the answer to every case. Add a new case, or change the details of one."
@@ -24,30 +22,18 @@ const no_new_case =
 fn accept(situation: Situation) -> ProposedCase { case(situation, ["Accept it", "Reject it"], 0) }
 fn reject(situation: Situation) -> ProposedCase { case(situation, ["Accept it", "Reject it"], 1) }
 
-// Ann's rule, and its two readers.
-data Team { ann: TestClient, dev: TestClient, tess: TestClient, id: Text }
-
-fn post(wording: Wording, cases: List<ProposedCase>) -> Team {
-  (ann, _) = invited("ann", :analyst)
-  rule = NewRule { heading: Heading { title: "Notice" }, proposal: Proposal { wording, cases } }
-  id = ann.send(Server.rounds.post(rule))
-  Team { ann, dev: invited("dev", :developer).0, tess: invited("tess").0, id }
+// Ann closes the open round, once Dev and Tess have answered it like this.
+fn close_after(team: Team, id: Str, by_dev: Str = "", by_tess: Str = "") {
+  round = team.ann.statuses(id).size
+  team.dev.answer(id, by_dev, round: round)
+  team.tess.answer(id, by_tess, round: round)
+  team.ann.close(id, round: round)
 }
 
-fn Team.statuses(self) -> List<Status> { @ann.send(Server.rule_page.show(@id, none)).statuses }
-
-// Closes the open round, once the readers have answered it like this.
-fn Team.close(self, by_dev: Str = "", by_tess: Str = "") {
-  round = @statuses().size
-  answer(@dev, @id, by_dev, round: round)
-  answer(@tess, @id, by_tess, round: round)
-  @ann.send(Server.rounds.close(@id, round))
-}
-
-// Returns why the next round was refused, or none if it opened.
-fn Team.ask(self, wording: Wording, cases: List<ProposedCase>) -> Text? {
-  rewording = Server.rounds.reword(@id, @statuses().size, Proposal { wording, cases })
-  @ann.send(rewording) catch e { return e.message }
+// Returns why Ann's next round was refused, or none if it opened.
+fn ask(team: Team, id: Str, wording: Wording, cases: List<ProposedCase>) -> Text? {
+  rewording = Server.rounds.reword(id, team.ann.statuses(id).size, Proposal { wording, cases })
+  team.ann.send(rewording) catch e { return e.message }
   none
 }
 
@@ -55,55 +41,60 @@ fn Team.ask(self, wording: Wording, cases: List<ProposedCase>) -> Text? {
 
 test "a rule can't pass on cases whose answers have all been shown" {
   play(() => {
-    team = post(within_30_days, [accept(march)])
-    team.close(by_dev: "b")
-    expect team.ask(by_day_30, [accept(march)]) == no_new_case
-    expect team.ask(by_day_30, [accept("LOST ON 1 MARCH,  REPORTED ON 31 MARCH.")]) == no_new_case
-    expect team.statuses() == [:misread]
-    expect team.ask(by_day_30, [accept(march), reject(may)]) is none
-    team.close(by_dev: "ab", by_tess: "ab")
-    expect team.statuses() == [:misread, :understood]
+    team = gather()
+    id = team.ann.post(rule_asking(within_30_days, [accept(in_march)]))
+    close_after(team, id, by_dev: "b")
+    expect ask(team, id, by_day_30, [accept(in_march)]) == no_new_case
+    expect ask(team, id, by_day_30, [accept("LOST ON 1 MARCH,  REPORTED ON 31 MARCH.")])
+      == no_new_case
+    expect team.ann.statuses(id) == [:misread]
+    expect ask(team, id, by_day_30, [accept(in_march), reject(in_may)]) is none
+    close_after(team, id, by_dev: "ab", by_tess: "ab")
+    expect team.ann.statuses(id) == [:misread, :understood]
   })
 }
 
 test "a case isn't new if any round asked it, even one that nobody answered" {
   play(() => {
-    team = post(within_30_days, [accept(march)])
-    team.close()
-    expect team.ask(within_30_days, [reject(may)]) is none
-    team.close()
-    expect team.ask(within_30_days, [reject(may), accept(march)]) == no_new_case
-    expect team.ask(within_30_days, [reject(march), accept(july)]) is none
+    team = gather()
+    id = team.ann.post(rule_asking(within_30_days, [accept(in_march)]))
+    close_after(team, id)
+    expect ask(team, id, within_30_days, [reject(in_may)]) is none
+    close_after(team, id)
+    expect ask(team, id, within_30_days, [reject(in_may), accept(in_march)]) == no_new_case
+    expect ask(team, id, within_30_days, [reject(in_march), accept(in_july)]) is none
   })
 }
 
 test "a repeated case still counts beside a new one" {
   play(() => {
-    team = post(within_30_days, [accept(march)])
-    team.close()
-    expect team.ask(within_30_days, [accept(march), reject(may)]) is none
-    team.close(by_dev: "bb", by_tess: "ab")
-    expect team.statuses() == [:too_few_answers, :misread]
+    team = gather()
+    id = team.ann.post(rule_asking(within_30_days, [accept(in_march)]))
+    close_after(team, id)
+    expect ask(team, id, within_30_days, [accept(in_march), reject(in_may)]) is none
+    close_after(team, id, by_dev: "bb", by_tess: "ab")
+    expect team.ann.statuses(id) == [:too_few_answers, :misread]
   })
 }
 
 test "the editor says that a new case is needed, for as long as there's none" with test_tabs {
   play(() => {
-    team = post(within_30_days, [accept(march), reject(may)])
-    team.close()
-    tab = team.ann.open_tab("/rules/{team.id}/reword")
+    team = gather()
+    id = team.ann.post(rule_asking(within_30_days, [accept(in_march), reject(in_may)]))
+    close_after(team, id)
+    tab = team.ann.open_tab("/rules/{id}/reword")
     expect tab.is_visible(no_new_case)
     tab.click("Add a case")
     expect tab.is_visible(no_new_case)
-    tab.type("Situation in case 3", july)
+    tab.type("Situation in case 3", in_july)
     expect not tab.is_visible(no_new_case) and tab.count(css(".repeated")) == 2
     tab.click("Remove case 3")
     tab.click("Open round 2")
-    expect tab.is_visible(no_new_case) and team.statuses() == [:too_few_answers]
+    expect tab.is_visible(no_new_case) and team.ann.statuses(id) == [:too_few_answers]
 
-    tab.type("Situation in case 1", july)
+    tab.type("Situation in case 1", in_july)
     tab.click("Open round 2")
-    expect tab.texts(css(".situation")) == [july, may]
+    expect tab.texts(css(".situation")) == [in_july, in_may]
   })
 }
 
@@ -115,72 +106,85 @@ fn answered_differently(case: Int, round: Int) -> Text {
 
 test "a wording can't come back meaning the opposite of what a reader chose" {
   play(() => {
-    team = post(within_30_days, [accept(march)])
-    team.close(by_dev: "a")
-    expect team.ask(by_day_30, [reject(may)]) is none
-    team.close()
-    cases: List<ProposedCase> = [accept(july), reject(march)]
-    expect team.ask(within_30_days, cases) == answered_differently(2, 1)
-    expect team.ask(by_day_30, cases) is none
+    team = gather()
+    id = team.ann.post(rule_asking(within_30_days, [accept(in_march)]))
+    close_after(team, id, by_dev: "a")
+    expect ask(team, id, by_day_30, [reject(in_may)]) is none
+    close_after(team, id)
+    cases: List<ProposedCase> = [accept(in_july), reject(in_march)]
+    expect ask(team, id, within_30_days, cases) == answered_differently(2, 1)
+    expect ask(team, id, by_day_30, cases) is none
   })
 }
 
 test "an understood rule keeps its meaning, whatever order its outcomes come in" {
   play(() => {
-    team = post(within_30_days, [accept(march)])
-    team.close(by_dev: "a", by_tess: "a")
-    expect team.ask(within_30_days, [reject(march)]) == answered_differently(1, 1)
-    expect team.statuses() == [:understood]
+    team = gather()
+    id = team.ann.post(rule_asking(within_30_days, [accept(in_march)]))
+    close_after(team, id, by_dev: "a", by_tess: "a")
+    expect ask(team, id, within_30_days, [reject(in_march)]) == answered_differently(1, 1)
+    expect team.ann.statuses(id) == [:understood]
     swapped: List<Outcome> = ["Reject it", "Accept it"]
-    expect team.ask(within_30_days, [case(march, swapped, 0), reject(may)])
+    expect ask(team, id, within_30_days, [case(in_march, swapped, 0), reject(in_may)])
       == answered_differently(1, 1)
-    expect team.ask(within_30_days, [case(march, swapped, 1), reject(may)]) is none
+    expect ask(team, id, within_30_days, [case(in_march, swapped, 1), reject(in_may)]) is none
   })
 }
 
 test "the refusal names the first such case, and the earliest round for that case" {
   play(() => {
-    team = post(within_30_days, [accept(march), reject(may)])
-    team.close(by_dev: "a-")
-    for other in [july, "Lost at sea."] {
-      expect team.ask(within_30_days, [reject(may), accept(other)]) is none
-      team.close(by_tess: "b-")
+    team = gather()
+    id = team.ann.post(rule_asking(within_30_days, [accept(in_march), reject(in_may)]))
+    close_after(team, id, by_dev: "a-")
+    for other in [in_july, "Lost at sea."] {
+      expect ask(team, id, within_30_days, [reject(in_may), accept(other)]) is none
+      close_after(team, id, by_tess: "b-")
     }
 
     // Nobody answered the July case.
-    expect team.ask(within_30_days, [reject(july), accept(may), reject(march)])
+    expect ask(team, id, within_30_days, [reject(in_july), accept(in_may), reject(in_march)])
       == answered_differently(2, 2)
   })
 }
 
 test "an analyst may intend something else if what was chosen is no longer offered" {
   play(() => {
-    team = post(within_30_days, [accept(march)])
-    team.close(by_dev: "a")
-    expect team.ask(within_30_days, [case(march, ["Pay half", "Reject it"], 1), reject(may)])
-      is none
+    team = gather()
+    id = team.ann.post(rule_asking(within_30_days, [accept(in_march)]))
+    close_after(team, id, by_dev: "a")
+    expect ask(team, id, within_30_days, [
+      case(in_march, ["Pay half", "Reject it"], 1),
+      reject(in_may),
+    ]) is none
   })
 }
 
 test "a misread wording is the first thing that the analyst is told of" {
   play(() => {
-    team = post(within_30_days, [accept(march)])
-    team.close(by_dev: "a", by_tess: "b")
-    expect team.ask(within_30_days, [reject(march)])
+    team = gather()
+    id = team.ann.post(rule_asking(within_30_days, [accept(in_march)]))
+    close_after(team, id, by_dev: "a", by_tess: "b")
+    expect ask(team, id, within_30_days, [reject(in_march)])
       == "This wording was misread in round 1. Reword it before you ask again."
   })
 }
 
 test "a contradiction is told after a badly filled-in case, and before an earlier answer" {
   play(() => {
-    team = post(within_30_days, [accept(march)])
-    team.close(by_dev: "a", by_tess: "a")
-    var cases: List<ProposedCase> = [reject(march), accept(may), reject(may), accept(march)]
-    expect team.ask(within_30_days, cases)
+    team = gather()
+    id = team.ann.post(rule_asking(within_30_days, [accept(in_march)]))
+    close_after(team, id, by_dev: "a", by_tess: "a")
+    var cases: List<ProposedCase> = [
+      reject(in_march),
+      accept(in_may),
+      reject(in_may),
+      accept(in_march),
+    ]
+    expect ask(team, id, within_30_days, cases)
       == "Cases 1 and 4 have the same situation, but intend different outcomes."
-    cases[2] = case(may, ["Accept it", "Reject it", "Accept it"], 1)
-    expect team.ask(within_30_days, cases) == "Case 3 has the same outcome twice."
-    expect team.statuses() == [:understood]
+    cases[2] = case(in_may, ["Accept it", "Reject it", "Accept it"], 1)
+    expect ask(team, id, within_30_days, cases) == "Case 3 has the same outcome twice."
+    expect team.ann.statuses(id) == [:understood]
   })
 }
 
@@ -190,42 +194,48 @@ const curled: Wording = "The insured’s claim must be reported within 30 days."
 
 test "a misread wording is the same one once its apostrophe is curled" {
   play(() => {
-    team = post(within_30_days, [accept(march)])
-    team.close(by_dev: "b")
-    expect team.ask(curled, [reject(may)])
+    team = gather()
+    id = team.ann.post(rule_asking(within_30_days, [accept(in_march)]))
+    close_after(team, id, by_dev: "b")
+    expect ask(team, id, curled, [reject(in_may)])
       == "This wording was misread in round 1. Reword it before you ask again."
   })
 }
 
 test "a case can't offer one outcome with a straight apostrophe and a curled one" {
   play(() => {
-    expect post(within_30_days, [case(march, ["Don't pay", "Don’t pay"], 0)]) fails e
+    expect gather().ann
+        .post(rule_asking(within_30_days, [case(in_march, ["Don't pay", "Don’t pay"], 0)])) fails e
       and e.message == "Case 1 has the same outcome twice."
   })
 }
 
 test "curling makes neither a new case nor another outcome" {
   play(() => {
-    team = post(within_30_days, [case(`It's marked "late".`, ["Don't pay", "Pay"], 0)])
-    team.close(by_dev: "a")
+    team = gather()
+    id = team.ann.post(rule_asking(within_30_days, [
+      case(`It's marked "late".`, ["Don't pay", "Pay"], 0),
+    ]))
+    close_after(team, id, by_dev: "a")
     again = case("It’s marked “late”.", ["Don’t pay", "Pay"], 0)
-    expect team.ask(by_day_30, [copy again]) == no_new_case
-    expect team.ask(curled, [ProposedCase { ..again, intended: 1 }, reject(may)])
+    expect ask(team, id, by_day_30, [copy again]) == no_new_case
+    expect ask(team, id, curled, [ProposedCase { ..again, intended: 1 }, reject(in_may)])
       == answered_differently(1, 1)
-    expect team.ask(curled, [again, reject(may)]) is none
+    expect ask(team, id, curled, [again, reject(in_may)]) is none
   })
 }
 
 test "a curled apostrophe isn't shown as a change of wording" with test_tabs {
   play(() => {
-    team = post(within_30_days, [accept(march)])
-    team.close()
-    tab = team.ann.open_tab("/rules/{team.id}/reword")
+    team = gather()
+    id = team.ann.post(rule_asking(within_30_days, [accept(in_march)]))
+    close_after(team, id)
+    tab = team.ann.open_tab("/rules/{id}/reword")
     tab.type("Wording", "The insured’s claim must be reported within 31 days.")
     expect tab.texts(css(".changes ins")) == ["31"]
     tab.type("Wording", curled)
     expect not tab.is_visible("Changes since round 1")
-    tab.type("Situation in case 1", may)
+    tab.type("Situation in case 1", in_may)
     tab.click("Open round 2")
     expect tab.texts(css(".wording")) == [curled]
     expect not tab.is_visible("What changed since round 1")

@@ -1,99 +1,101 @@
 import test_tabs { css }
 import server/scenarios { kill, start, wait }
-import ./helpers { answer, invited, post_sample, sample_rule, signed_in }
+import ./helpers { Person, gather, sample_rule }
 import ./main { play }
 import ./proposals { ProposedOutcome }
-import ./rule_page
-import ./rulebook
 
 with scenarios
 
 test "a rule is posted once, even if it's sent again after the server is killed" {
   play(() => {
-    (ann, _) = invited("ann", :analyst)
-    same_call = ann.with_header("idempotency-key", "k1")
-    id = post_sample(same_call)
+    team = gather()
+    same_call = Person { ..team.ann, client: team.ann.client.with_header("idempotency-key", "k1") }
+    id = same_call.post(sample_rule())
     kill()
     start([])
-    expect post_sample(same_call) == id
-    expect ann.send(Server.rulebook.overview()).rules.size == 1
+    expect same_call.post(sample_rule()) == id
+    expect team.ann.overview().rules.size == 1
   })
 }
 
 test "only the analyst is sent her intended outcomes, which go by position and not by id" {
   play(() => {
-    (ann, _) = invited("ann", :analyst)
+    team = gather()
     var rule = sample_rule()
     rule.proposal.cases[0].outcomes.reverse()
-    id = ann.send(Server.rounds.post(rule))
-    expect ann.send(Server.rule_page.show(id, none)).stage is :watching(some(intents))
+    id = team.ann.post(rule)
+    expect team.ann.page(id).stage is :watching(some(intents))
       and intents.map(it => it.outcome) == [1, 1, 2]
-    expect signed_in("admin").send(Server.rule_page.show(id, none)).stage is :watching(none)
+    expect team.admin.page(id).stage is :watching(none)
   })
 }
 
 test "a developer or a tester can't post a rule" {
   play(() => {
-    (reader, _) = invited("bo", each(:developer, :tester))
-    expect post_sample(reader) fails e and e.message == "Only an analyst can post a rule."
+    team = gather()
+    reader = each(team.dev, team.tess)
+    expect reader.post(sample_rule()) fails e and e.message == "Only an analyst can post a rule."
   })
 }
 
 test "a round that can't be answered is refused with the reason, and nothing is saved" {
   play(() => {
-    (ann, _) = invited("ann", :analyst)
-    expect refusal(ann, it => it.cases.clear()) == "A round needs from 1 to 12 cases."
-    expect refusal(ann, it => { it.cases = List.filled(13, it.cases[0]) })
+    team = gather()
+    expect refusal(team.ann, it => it.cases.clear()) == "A round needs from 1 to 12 cases."
+    expect refusal(team.ann, it => { it.cases = List.filled(13, it.cases[0]) })
       == "A round needs from 1 to 12 cases."
-    expect refusal(ann, it => it.cases[0].outcomes.truncate(1))
+    expect refusal(team.ann, it => it.cases[0].outcomes.truncate(1))
       == "Case 1 needs from 2 to 6 outcomes."
-    expect refusal(ann, it => it.cases[1].outcomes.push(ProposedOutcome { id: 9, text: " accept" }))
-      == "Case 2 has the same outcome twice."
+    expect refusal(team.ann, it => it.cases[1].outcomes.push(ProposedOutcome {
+      id: 9,
+      text: " accept",
+    })) == "Case 2 has the same outcome twice."
+
     for gap in ["  ", "\u{a0}"] {
-      expect refusal(ann, it => {
+      expect refusal(team.ann, it => {
         (it.cases[1].outcomes[0].text, it.cases[1].outcomes[1].text) = ("Pay half", "Pay{gap}half")
       }) == "Case 2 has the same outcome twice."
     }
 
     for intended in [none, some(7)] {
-      expect refusal(ann, it => { it.cases[2].intended = intended })
+      expect refusal(team.ann, it => { it.cases[2].intended = intended })
         == "Choose the outcome that you intend in case 3."
     }
 
-    expect ann.send(Server.rulebook.overview()).rules.is_empty()
+    expect team.ann.overview().rules.is_empty()
   })
 }
 
 test "a case can't offer two choices that a reader couldn't tell apart" {
   play(() => {
-    (ann, _) = invited("ann", :analyst)
-    expect refusal(ann, it => { it.cases[0].outcomes[1].text = "The wording doesn’t say." })
+    team = gather()
+    expect refusal(team.ann, it => { it.cases[0].outcomes[1].text = "The wording doesn’t say." })
       == "Every case already offers “The wording doesn't say”, so take it out of case 1."
-    expect refusal(ann, it => { it.cases[0].outcomes[1].text = "Ac\u{ad}cept" })
+    expect refusal(team.ann, it => { it.cases[0].outcomes[1].text = "Ac\u{ad}cept" })
       == "Case 1 has the same outcome twice."
   })
 }
 
 test "the largest round that the form allows can be posted, answered and closed" {
   play(() => {
+    team = gather()
     var rule = sample_rule()
     edit case = rule.proposal.cases[0]
     (case.situation, case.reason) = ("🚗".repeat(1_000), "🚗".repeat(500))
     case.outcomes = List.filled_by(6, id => ProposedOutcome { id, text: "{id}{"🚗".repeat(199)}" })
     rule.proposal = Proposal { wording: "🚗".repeat(3_000), cases: List.filled(12, case) }
-    (ann, _) = invited("ann", :analyst)
-    id = ann.send(Server.rounds.post(rule))
-    answer(invited("dev", :developer).0, id, "aaaaaaaaaaaa")
-    answer(invited("tess").0, id, "aaaaaaaaaaaf")
-    ann.send(Server.rounds.close(id, 1))
-    expect ann.send(Server.rule_page.show(id, none)).statuses == [:misread]
+    id = team.ann.post(rule)
+    team.dev.answer(id, "aaaaaaaaaaaa")
+    team.tess.answer(id, "aaaaaaaaaaaf")
+    team.ann.close(id)
+    expect team.ann.page(id).statuses == [:misread]
   })
 }
 
-fn refusal(analyst: scenarios.TestClient, spoil: fn(edit Proposal)) -> Text {
+fn refusal(analyst: Person, spoil: fn(edit Proposal)) -> Text {
   var rule = sample_rule()
   spoil(edit rule.proposal)
-  _ = analyst.send(Server.rounds.post(rule)) catch e { return e.message }
+  _ = analyst.post(rule) catch e { return e.message }
   "It was posted."
 }
 
@@ -101,7 +103,7 @@ fn refusal(analyst: scenarios.TestClient, spoil: fn(edit Proposal)) -> Text {
 
 test "an analyst writes a rule, is told what she left out, and opens its round" with test_tabs {
   play(() => {
-    tab = invited("ann", :analyst).0.open_tab("/")
+    tab = gather().ann.open_tab("/")
     tab.click("Post a rule")
     tab.type("Title", "Excess")
     tab.type("Wording", "We pay what's over 100.")
@@ -127,7 +129,7 @@ test "an analyst writes a rule, is told what she left out, and opens its round" 
 
 test "a half-written rule is still there after a reload" with test_tabs {
   play(() => {
-    tab = invited("ann", :analyst).0.open_tab("/new")
+    tab = gather().ann.open_tab("/new")
     tab.click("Start from an example")
     tab.type("Outcome 3C", "Ask Bo")
     wait(2s)
@@ -142,7 +144,7 @@ test "a half-written rule is still there after a reload" with test_tabs {
 
 test "the example isn't offered once it would replace something" with test_tabs {
   play(() => {
-    tab = invited("ann", :analyst).0.open_tab("/new")
+    tab = gather().ann.open_tab("/new")
     expect tab.is_visible("Start from an example")
     field =
       each("Title", "Area", "Wording", "Situation in case 1", "Outcome 1B", "Reason in case 1")
@@ -156,9 +158,9 @@ test "the example isn't offered once it would replace something" with test_tabs 
 
 test "an area that's in use is suggested, and one that's too long is refused" with test_tabs {
   play(() => {
-    (ann, _) = invited("ann", :analyst)
-    _ = (post_sample(ann), post_sample(ann))
-    tab = ann.open_tab("/new")
+    team = gather()
+    _ = (team.ann.post(sample_rule()), team.ann.post(sample_rule()))
+    tab = team.ann.open_tab("/new")
     tab.click("Start from an example")
     tab.type("Area", "x".repeat(41))
     tab.click("Open round 1")
@@ -167,13 +169,13 @@ test "an area that's in use is suggested, and one that's too long is refused" wi
     expect tab.texts(css("[role=option]")) == ["Claims"]
     tab.click(css("[role=option]"))
     tab.click("Open round 1")
-    expect tab.has_text(css("hgroup"), "Claims · ann")
+    expect tab.has_text(css("hgroup"), "Claims · Ann")
   })
 }
 
 test "a draft is discarded only once the analyst has confirmed that" with test_tabs {
   play(() => {
-    tab = invited("ann", :analyst).0.open_tab("/new")
+    tab = gather().ann.open_tab("/new")
     tab.type("Title", "Excess")
     tab.click("Discard")
     tab.click("Cancel")
@@ -187,7 +189,7 @@ test "a draft is discarded only once the analyst has confirmed that" with test_t
 
 test "a reader isn't offered the form" with test_tabs {
   play(() => {
-    tab = invited("bo", :developer).0.open_tab("/")
+    tab = gather().dev.open_tab("/")
     expect not tab.is_visible("Post a rule")
     tab.visit("/new")
     expect tab.is_visible("Only an analyst can post a rule.")

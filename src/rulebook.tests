@@ -1,16 +1,15 @@
 import test_tabs { css, open_tab }
-import server/scenarios { TestClient, anonymous, becomes_true, wait }
-import ../share/questions { Title }
+import server/scenarios { anonymous, becomes_true, wait }
 import ../share/roles { Role }
-import ./helpers { answer, invited, post_sample, reword, sign_in_by_form, signed_in }
+import ./helpers { fill_rulebook, gather, hold_round, sample_rule, sign_in_by_form }
 import ./main { play }
 import ./people
-import ./rounds
+import ./rulebook
 import ./upkeep
 
 test "a new server has no rules, and a sign-out clears every tab" with scenarios, test_tabs {
   play(() => {
-    (_, tab) = (invited("ann"), open_tab("/"))
+    (_, tab) = (gather(), open_tab("/"))
     sign_in_by_form(tab, "ann", "a-password")
     expect tab.is_visible("No rules have been posted yet.")
     open_tab("/").click("Sign out")
@@ -19,41 +18,11 @@ test "a new server has no rules, and a sign-out clears every tab" with scenarios
   })
 }
 
-// Posts a rule that Dev and Tess answer like this, a minute after the one before.
-fn ask(
-  team: [TestClient],
-  title: Title,
-  by_dev: Str,
-  by_tess: Str,
-  is_closed: Bool = false,
-) -> Text {
-  wait(1m)
-  id = post_sample(team[0], title: title)
-  answer(team[1], id, by_dev)
-  answer(team[2], id, by_tess)
-  if is_closed { team[0].send(Server.rounds.close(id, 1)) }
-  id
-}
-
-// Returns Ann, Dev and Tess.
-fn busy_team() -> List<TestClient> {
-  team: List<TestClient> = [
-    invited("ann", :analyst).0,
-    invited("dev", :developer).0,
-    invited("tess").0,
-  ]
-  _ = ask(team, "Agreed", "abc", "abc", is_closed: true)
-  _ = ask(team, "Wrong", "abc", "abb", is_closed: true)
-  _ = ask(team, "Thin", "abc", "", is_closed: true)
-  _ = ask(team, "Ready", "abc", "bbb")
-  _ = ask(team, "Begun", "a-c", "abc")
-  reword(team[0], ask(team, "Reworded", "abc", "abc", is_closed: true), 1, "Use working days.")
-  team
-}
-
 test "the first screen counts and lists the rules by their latest round" with scenarios, test_tabs {
   play(() => {
-    tab = busy_team()[2].open_tab("/")
+    team = gather()
+    fill_rulebook(team)
+    tab = team.tess.open_tab("/")
     expect tab.texts(css(".stats dt")) == ["Open", "Misread", "Too few answers", "Understood"]
     expect tab.texts(css(".stats dd")) == ["3", "1", "1", "1"]
     expect tab.texts(css("td .row-link"))
@@ -68,18 +37,17 @@ test "the first screen counts and lists the rules by their latest round" with sc
 
 test "a rule is listed as understood only while its latest round is" with scenarios {
   play(() => {
-    ((ann, _), (dev, _)) = (invited("ann", :analyst), invited("dev", :developer))
-    (tess, _) = invited("tess")
-    id = post_sample(ann)
+    team = gather()
+    id = team.ann.post(sample_rule())
     var seen = List<Status>()
     for earlier, testers_answers in ["abc", "abb", "abc", "ab-"] {
       round = earlier + 1
-      if round > 1 { reword(ann, id, earlier, "Wording {round}.") }
-      answer(dev, id, "abc", round: round)
-      answer(tess, id, testers_answers, round: round)
-      expect dev.send(Server.rulebook.overview()).rules[0].status is :open
-      ann.send(Server.rounds.close(id, round))
-      seen.push(dev.send(Server.rulebook.overview()).rules[0].status)
+      if round > 1 { team.ann.reword(id, earlier, "Wording {round}.") }
+      team.dev.answer(id, "abc", round: round)
+      team.tess.answer(id, testers_answers, round: round)
+      expect team.dev.overview().rules[0].status is :open
+      team.ann.close(id, round: round)
+      seen.push(team.dev.overview().rules[0].status)
     }
 
     expect seen == [:understood, :misread, :understood, :too_few_answers]
@@ -88,20 +56,21 @@ test "a rule is listed as understood only while its latest round is" with scenar
 
 test "a rule moves to the top of the list when its round closes" with scenarios, test_tabs {
   play(() => {
-    (ann, _) = invited("ann", :analyst)
-    first = post_sample(ann, title: "First")
+    team = gather()
+    first = team.ann.post(sample_rule(title: "First"))
     wait(1m)
-    _ = post_sample(ann, title: "Second")
+    _ = team.ann.post(sample_rule(title: "Second"))
     wait(1m)
-    ann.send(Server.rounds.close(first, 1))
-    expect ann.open_tab("/").texts(css("td .row-link")) == ["First", "Second"]
+    team.ann.close(first)
+    expect team.ann.open_tab("/").texts(css("td .row-link")) == ["First", "Second"]
   })
 }
 
 test "each person is shown just what's waiting for them" with scenarios, test_tabs {
   play(() => {
-    team = busy_team()
-    expect tasks_of(team[0]) == [
+    team = gather()
+    fill_rulebook(team)
+    expect team.ann.tasks() == [
       "Ready",
       "Both roles have answered. Ready to close",
       "Thin",
@@ -109,14 +78,10 @@ test "each person is shown just what's waiting for them" with scenarios, test_ta
       "Wrong",
       "Misread in round 1. See where",
     ]
-    expect tasks_of(team[1]) == ["Reworded", "Answer 3 cases", "Begun", "Finish: 2 of 3 answered"]
-    expect tasks_of(team[2]) == ["Reworded", "Answer 3 cases"]
-    expect tasks_of(invited("amy", :admin).0).is_empty()
+    expect team.dev.tasks() == ["Reworded", "Answer 3 cases", "Begun", "Finish: 2 of 3 answered"]
+    expect team.tess.tasks() == ["Reworded", "Answer 3 cases"]
+    expect team.admin.invite("Amy", :admin).tasks().is_empty()
   })
-}
-
-fn tasks_of(person: TestClient) -> List<Text> {
-  person.open_tab("/").texts(css(".task h3, .task .step"))
 }
 
 // ## When an analyst leaves
@@ -127,56 +92,58 @@ const hand_it_over = "Its analyst has left. Hand it over"
 test "an analyst's unfinished rules wait for the admins while she's gone"
     with scenarios, test_tabs {
   play(() => {
-    (admin, (ann, ann_id)) = (signed_in("admin"), invited("ann", :analyst))
-    team: List<TestClient> = [ann, invited("dev", :developer).0, invited("tess").0]
-    _ = ask(team, "Open", "", "")
-    _ = ask(team, "Wrong", "b", "", is_closed: true)
-    _ = ask(team, "Agreed", "abc", "abc", is_closed: true)
-    team[0].send(Server.upkeep.set_archived(ask(team, "Shelved", "b", "", is_closed: true), true))
+    team = gather()
+    _ = hold_round(team, "Open", "", "")
+    _ = hold_round(team, "Wrong", "b", "", is_closed: true)
+    _ = hold_round(team, "Agreed", "abc", "abc", is_closed: true)
+    shelved = hold_round(team, "Shelved", "b", "", is_closed: true)
+    team.ann.send(Server.upkeep.set_archived(shelved, true))
 
     both: List<Text> = ["Wrong", hand_it_over, "Open", close_it]
-    admin.send(Server.people.set_disabled(ann_id, true))
-    expect tasks_of(admin) == both and tasks_of(invited("bo", :admin).0) == both
-    expect tasks_of(invited("amy", :analyst).0).is_empty()
-    admin.send(Server.people.set_disabled(ann_id, false))
-    expect tasks_of(admin).is_empty()
-    admin.send(Server.people.set_role(ann_id, :tester))
-    expect tasks_of(admin) == both
+    team.admin.set_disabled(team.ann, true)
+    expect team.admin.tasks() == both and team.admin.invite("Bo", :admin).tasks() == both
+    expect team.admin.invite("Amy", :analyst).tasks().is_empty()
+    team.admin.set_disabled(team.ann, false)
+    expect team.admin.tasks().is_empty()
+    team.admin.set_role(team.ann, :tester)
+    expect team.admin.tasks() == both
   })
 }
 
 test "a rule whose analyst was deleted says so, and waits for an admin" with scenarios, test_tabs {
   play(() => {
-    (admin, (ann, ann_id)) = (signed_in("admin"), invited("ann", :analyst))
-    id = post_sample(ann)
-    answer(invited("dev", :developer).0, id, "b")
-    ann.send(Server.rounds.close(id, 1))
-    admin.send(Server.people.invite("Ivy", "ivy@example.com", :analyst))
-    ivy = admin.send(Server.people.list()).first_where(it => it.is_invited) else panic("not listed")
-    admin.send(Server.upkeep.hand_over(id, ivy.id))
-    expect tasks_of(admin).is_empty()
+    team = gather()
+    id = team.ann.post(sample_rule())
+    team.dev.answer(id, "b")
+    team.ann.close(id)
+    team.admin.send(Server.people.invite("Ivy", "ivy@example.com", :analyst))
+    ivy = team.admin.send(Server.people.list()).first_where(it => it.is_invited)
+      else panic("not listed")
+    team.admin.send(Server.upkeep.hand_over(id, ivy.id))
+    expect team.admin.tasks().is_empty()
 
-    admin.send(Server.people.withdraw(ivy.id))
-    expect admin.open_tab("/").is_visible(css("td", text: "No analyst"))
-    expect admin.open_tab("/rules/{id}").has_text(css("hgroup"), "Claims · No analyst · Round 1")
-    expect tasks_of(admin) == ["Late notice", hand_it_over]
+    team.admin.send(Server.people.withdraw(ivy.id))
+    expect team.admin.open_tab("/").is_visible(css("td", text: "No analyst"))
+    expect team.admin.open_tab("/rules/{id}")
+      .has_text(css("hgroup"), "Claims · No analyst · Round 1")
+    expect team.admin.tasks() == ["Late notice", hand_it_over]
 
-    admin.send(Server.upkeep.hand_over(id, ann_id))
-    expect tasks_of(admin).is_empty()
-    expect tasks_of(ann) == ["Late notice", "Misread in round 1. See where"]
+    team.admin.send(Server.upkeep.hand_over(id, team.ann.id))
+    expect team.admin.tasks().is_empty()
+    expect team.ann.tasks() == ["Late notice", "Misread in round 1. See where"]
   })
 }
 
 test "an admin's open screen follows a rule that's left behind" with scenarios, test_tabs {
   play(() => {
-    (admin, (ann, ann_id)) = (signed_in("admin"), invited("ann", :analyst))
-    id = post_sample(ann)
-    tab = invited("bo", :admin).0.open_tab("/")
+    team = gather()
+    id = team.ann.post(sample_rule())
+    tab = team.admin.invite("Bo", :admin).open_tab("/")
     expect tab.is_visible("Nothing, for now.")
-    admin.send(Server.people.set_disabled(ann_id, true))
+    team.admin.set_disabled(team.ann, true)
     expect becomes_true(5s, () => tab.texts(css(".task .step")) == [close_it])
     expect not tab.is_visible("Nothing, for now.")
-    admin.send(Server.rounds.close(id, 1))
+    team.admin.close(id)
     expect becomes_true(5s, () => tab.texts(css(".task .step")) == [hand_it_over])
   })
 }
@@ -186,10 +153,10 @@ test "a rule in any status waits for an admin just when its analyst can't see to
     with scenarios, test_tabs {
   set_time_limit(2m)
   play(() => {
-    (team, admin) = (busy_team(), signed_in("admin"))
-    team[0].send(Server.upkeep.set_archived(ask(team, "Shelved", "", "", is_closed: true), true))
-    ann = admin.send(Server.people.list()).first_where(it => it.name == "ann")
-      else panic("not listed")
+    team = gather()
+    fill_rulebook(team)
+    shelved = hold_round(team, "Shelved", "", "", is_closed: true)
+    team.ann.send(Server.upkeep.set_archived(shelved, true))
     unfinished: List<Text> = [
       "Reworded",
       close_it,
@@ -202,11 +169,11 @@ test "a rule in any status waits for an admin just when its analyst can't see to
       "Wrong",
       hand_it_over,
     ]
-    tab = admin.open_tab("/")
+    tab = team.admin.open_tab("/")
     for role in Role.all {
-      admin.send(Server.people.set_role(ann.id, role))
+      team.admin.set_role(team.ann, role)
       for is_disabled in [true, false] {
-        admin.send(Server.people.set_disabled(ann.id, is_disabled))
+        team.admin.set_disabled(team.ann, is_disabled)
         tab.reload()
         has_left = is_disabled or role is not :analyst | :admin
         expect tab.texts(css(".task h3, .task .step")) == if has_left { unfinished } else { [] }
