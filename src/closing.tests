@@ -1,7 +1,7 @@
 // The question that an analyst is asked before she closes a round.
 import test_tabs { BrowserTab, css }
 import server/scenarios { wait }
-import ./helpers { Team, clear, finish, gather, rule_for }
+import ./helpers { Team, finish, gather, rule_for }
 import ./main { play }
 
 with scenarios, test_tabs

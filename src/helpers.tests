@@ -45,16 +45,6 @@ pub fn sign_in_by_form(tab: BrowserTab, name: Str, password: Str) {
   tab.click("Sign in")
 }
 
-// Returns someone whom the admin has invited, and their account's id. "Ann Lee" gets the address
-// ann@example.com.
-pub fn invited(full_name: UserName, role: Role = :tester) -> (TestClient, Text) {
-  (admin, since) = (signed_in("admin"), checkpoint())
-  name = full_name.cut(' ').0.lower_ascii()
-  admin.send(Server.people.invite(full_name, "{name}@example.com", role))
-  anonymous().send(Server.reset.set_password(mailed_code(name, since), "a-password"))
-  (signed_in(name), id_of(admin, name))
-}
-
 pub fn id_of(staff: TestClient, name: Str) -> Text {
   everyone = staff.send(Server.people.list())
   copy (everyone.first_where(it => it.email == "{name}@example.com") else panic("not listed")).id
@@ -184,6 +174,10 @@ pub fn Person.answer(self, id: Str, letters: Str, round: Int = 1) {
   }
 }
 
+pub fn choice_for(letter: u8) -> Choice {
+  if letter == '?' { :cannot_tell } else { :outcome(Int(letter - 'a')) }
+}
+
 // Each reader answers both cases of a `rule_for` as the analyst intends.
 pub fn finish(id: Str, readers: [Person]) {
   for reader in readers { reader.answer(id, "ab") }
@@ -215,34 +209,6 @@ pub fn Person.set_role(self, other: Person, role: Role) {
 
 pub fn Person.set_disabled(self, other: Person, is_disabled: Bool) {
   @send(Server.people.set_disabled(other.id, is_disabled))
-}
-
-// Returns the rule's id.
-pub fn post_sample(analyst: TestClient, title: Title = "Late notice") -> Text {
-  analyst.send(Server.rounds.post(sample_rule(title)))
-}
-
-// Opens the round that follows `after`.
-pub fn reword(analyst: TestClient, id: Str, after: Int, wording: Wording) {
-  analyst.send(Server.rounds.reword(id, after, Proposal { ..later_round(after + 1), wording }))
-}
-
-// There's a letter for each case: "a" is the first outcome, "?" is "the wording doesn't say", and
-// "-" is no answer.
-pub fn answer(reader: TestClient, id: Str, letters: Str, round: Int = 1) {
-  for case, letter in letters.bytes {
-    if letter == '-' { continue }
-    reader.send(Server.answers.choose(CaseRef { rule_id: id, round, case }, choice_for(letter)))
-  }
-}
-
-pub fn choice_for(letter: u8) -> Choice {
-  if letter == '?' { :cannot_tell } else { :outcome(Int(letter - 'a')) }
-}
-
-// Cases are counted from 0.
-pub fn clear(reader: TestClient, id: Str, case: Int, round: Int = 1) {
-  reader.send(Server.answers.choose(CaseRef { rule_id: id, round, case }, none))
 }
 
 // ## Whole rounds

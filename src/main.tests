@@ -1,6 +1,6 @@
 // Scenes run the real main on a simulated network, disk and clock.
 import server/scenarios
-import ./helpers { invited }  // so that stet eval has it
+import ./helpers { gather }  // so that stet eval has it
 
 // Starts the server, with a first admin and a mail relay, and runs a scene.
 pub fn play(scene: fn()) {

@@ -2,15 +2,14 @@
 // NOTES.md and shares no code with the server.
 import calls { Edit }
 import time
-import server/scenarios { Checkpoint, TestClient, checkpoint, kill, move_clock, start, wait }
+import server/scenarios { Checkpoint, checkpoint, kill, move_clock, start, wait }
 import ../share/reading { Choice, ReaderRole, Status }
 import ../share/roles { Role }
 import ./answers { CaseRef, WordRef }
 import ./due_dates
-import ./helpers { answer, clear, invited, reword, sample_rule, signed_in }
+import ./helpers { Person, first_admin, sample_rule }
 import ./left_behind
 import ./main { play }
-import ./people
 import ./proposals { NewRule, Proposal, ProposedOutcome }
 import ./reminders
 import ./roster
@@ -19,18 +18,18 @@ import ./rule_page { RulePage }
 import ./rulebook
 import ./upkeep
 
-table Person | first_role: Role {
-  ann        | :analyst
-  amy        | :admin
-  dev        | :developer
-  tess       | :tester
-  dan        | :developer
+table Who | first_role: Role {
+  ann     | :analyst
+  amy     | :admin
+  dev     | :developer
+  tess    | :tester
+  dan     | :developer
 }
 
 // Whom the analyst names whenever she opens a round.
 type Readers = nobody | pair | all_three
 
-table Readers.people(self) -> List<Person> {
+table Readers.people(self) -> List<Who> {
   :nobody    => []
   :pair      => [:dev, :tess]
   :all_three => [:dev, :tess, :dan]
@@ -43,12 +42,12 @@ table Due   | days_ahead: Int? {
   tomorrow  | 1
 }
 
-type Chase = name(Person) | excuse(Person) | remind | set_due(Due)
+type Chase = name(Who) | excuse(Who) | remind | set_due(Due)
 
 // Day 0 is the one on which a scene starts.
 fn date_of(day: Int?) -> time.Date? { time.Date.of(2027, 3, 1)?.plus_days(try day) }
 
-// As in samples.tests, there's a letter for each case.
+// As in `Person.answer`, there's a letter for each case.
 table Letters | text: Str {
   abc         | "abc"
   bbc         | "bbc"
@@ -96,17 +95,17 @@ type CaseNumber = Int where 0 <= it < 3
 
 // Steps by one person are often refused, so `hold_round` is there to get to later rounds.
 type Step =
-  | answer(Person, Letters)
-  | clear(Person, CaseNumber)
-  | mark(Person)
-  | explain(Person)
-  | close(Person)
-  | reword(Person, Draft, Cases)
-  | set_archived(Person, Bool)
-  | hand_over(Person)
-  | set_role(Person, Role)
+  | answer(Who, Letters)
+  | clear(Who, CaseNumber)
+  | mark(Who)
+  | explain(Who)
+  | close(Who)
+  | reword(Who, Draft, Cases)
+  | set_archived(Who, Bool)
+  | hand_over(Who)
+  | set_role(Who, Role)
   | hold_round(Letters, Letters, Draft, Cases)
-  | chase(Person, Chase)
+  | chase(Who, Chase)
   | next_day
   | crash
 
@@ -117,18 +116,18 @@ data ModelSheet { role: ReaderRole, letters: List<u8> }
 data ModelRound {
   draft: Draft,
   cases: Cases,
-  opened_by: Person,
-  sheets: Map<Person, ModelSheet> = Map(),
+  opened_by: Who,
+  sheets: Map<Who, ModelSheet> = Map(),
   is_open: Bool = true,
-  named: Set<Person> = Set(),
-  excused: Set<Person> = Set(),
+  named: Set<Who> = Set(),
+  excused: Set<Who> = Set(),
   due_on: Int? = none,
   reminded_on: Int? = none,
 }
 
 fn ModelRound.is_for_everyone(self) -> Bool { @named.size + @excused.size == 0 }
 
-fn ModelRound.answered(self, person: Person) -> Int {
+fn ModelRound.answered(self, person: Who) -> Int {
   @sheets.get(person)?.letters.count(letter => letter != '-') else 0
 }
 
@@ -158,37 +157,37 @@ fn ModelRound.chosen_for(self, situation: u8) -> List<u8> {
 }
 
 data Model {
-  roles: List<Role> = Person.all.map(it => it.first_role),
-  analyst: Person = :ann,
+  roles: List<Role> = Who.all.map(it => it.first_role),
+  analyst: Who = :ann,
   is_archived: Bool = false,
   rounds: List<ModelRound> = [],
   readers: Readers,
   day: Int = 0,
-  mailed: List<Person> = [],
+  mailed: List<Who> = [],
 }
 
-fn Model.can_read(self, person: Person) -> Bool { @roles[Int(person)] is :developer | :tester }
+fn Model.can_read(self, person: Who) -> Bool { @roles[Int(person)] is :developer | :tester }
 
 // Returns whether anyone was mailed.
-fn Model.mail(edit self, people: [Person]) -> ignorable Bool {
+fn Model.mail(edit self, people: [Who]) -> ignorable Bool {
   reached = people.filter(person => @can_read(person))
   @mailed.extend(reached)
   not reached.is_empty()
 }
 
-fn Model.open(edit self, draft: Draft, cases: Cases, opened_by: Person) {
+fn Model.open(edit self, draft: Draft, cases: Cases, opened_by: Who) {
   @rounds.push(ModelRound { draft, cases, opened_by, named: Set.of(@readers.people()) })
   @mail(@readers.people())
 }
 
 fn Model.is_open(self) -> Bool { @rounds[@rounds.size - 1].is_open }
 
-fn Model.is_in_charge(self, person: Person) -> Bool {
+fn Model.is_in_charge(self, person: Who) -> Bool {
   person == @analyst and @roles[Int(person)] is :analyst | :admin
 }
 
 // Returns none if they can't take part in the latest round.
-fn Model.reader_role(self, person: Person) -> ReaderRole? {
+fn Model.reader_role(self, person: Who) -> ReaderRole? {
   if not @is_open() or @rounds[@rounds.size - 1].opened_by == person { return none }
   match @roles[Int(person)] {
     :developer => :developer
@@ -273,7 +272,7 @@ fn Model.chase(edit self, chase: Chase) -> Bool {
 }
 
 // What the person should be sent to do about the rule.
-fn Model.task(self, person: Person) -> rulebook.Step? {
+fn Model.task(self, person: Who) -> rulebook.Step? {
   round = @rounds[@rounds.size - 1]
   if @reader_role(person) is not none {
     answered = round.answered(person)
@@ -291,7 +290,7 @@ fn Model.task(self, person: Person) -> rulebook.Step? {
   }
 }
 
-fn Model.may_reword(self, person: Person) -> Bool {
+fn Model.may_reword(self, person: Who) -> Bool {
   not @is_open() and not @is_archived and @is_in_charge(person)
 }
 
@@ -345,7 +344,7 @@ fn Model.take_step(edit self, step: Step) -> Bool {
 }
 
 // What the person should be sent of a round, as `describe` writes it.
-fn Model.view(self, person: Person, round: ModelRound) -> Text {
+fn Model.view(self, person: Who, round: ModelRound) -> Text {
   if round.is_open {
     if round.opened_by == person { return "intending {round.draft.intended}" }
     if @roles[Int(person)] is :analyst | :admin { return "watching" }
@@ -400,48 +399,52 @@ fn letter_for(choice: Choice?) -> u8 {
   }
 }
 
-data Team { admin: TestClient, people: List<(TestClient, Text)>, rule_id: Text, since: Checkpoint }
+// The same rule on the real server. `people` has an account for each `Who`.
+data Actual { admin: Person, people: List<Person>, rule_id: Text, since: Checkpoint }
 
-fn Team.proposal(self, draft: Draft, cases: Cases, readers: Readers) -> Proposal {
-  Proposal { ..proposal(draft, cases), readers: readers.people().map(person => @id(person)) }
+fn Actual.proposal(self, draft: Draft, cases: Cases, readers: Readers) -> Proposal {
+  Proposal {
+    ..proposal(draft, cases),
+    readers: readers.people().map(person => @account(person).id),
+  }
 }
 
-fn Team.chase(self, client: TestClient, chase: Chase, model: Model) {
+fn Actual.chase(self, caller: Person, chase: Chase, model: Model) {
   latest = model.rounds.size
   match chase {
-    :name(reader) => client.send(Server.roster.name(@rule_id, latest, @id(reader)))
-    :excuse(reader) => client.send(Server.roster.excuse(@rule_id, latest, @id(reader)))
-    :remind => _ = client.send(Server.reminders.send(@rule_id, latest))
+    :name(reader) => caller.send(Server.roster.name(@rule_id, latest, @account(reader).id))
+    :excuse(reader) => caller.send(Server.roster.excuse(@rule_id, latest, @account(reader).id))
+    :remind => _ = caller.send(Server.reminders.send(@rule_id, latest))
     :set_due(due) => {
       was = date_of(model.rounds[latest - 1].due_on)
       change = Edit.of(was, date_of(due.days_ahead.map(days => model.day + days)))
-      _ = client.send(Server.due_dates.set(@rule_id, latest, change))
+      _ = caller.send(Server.due_dates.set(@rule_id, latest, change))
     }
   }
 }
 
 // `model` is as it was before the step.
-fn Team.take_step(self, step: Step, model: Model) {
+fn Actual.take_step(self, step: Step, model: Model) {
   latest = model.rounds.size
   match step {
-    :answer(person, letters) => answer(@client(person), @rule_id, letters.text, round: latest)
-    :clear(person, case) => clear(@client(person), @rule_id, case, round: latest)
+    :answer(person, letters) => @account(person).answer(@rule_id, letters.text, round: latest)
+    :clear(person, case) => @account(person).clear(@rule_id, case, round: latest)
     :mark(person) => {
       at = WordRef { rule_id: @rule_id, round: latest, word: 0 }
-      @client(person).send(Server.answers.mark(at, true))
+      @account(person).send(Server.answers.mark(at, true))
     }
     :explain(person) => {
       at = CaseRef { rule_id: @rule_id, round: latest, case: 0 }
-      _ = @client(person).send(Server.answers.explain(at, Edit.of("", "")))
+      _ = @account(person).send(Server.answers.explain(at, Edit.of("", "")))
     }
-    :close(person) => @client(person).send(Server.rounds.close(@rule_id, latest))
-    :reword(person, draft, cases) => @client(person)
+    :close(person) => @account(person).send(Server.rounds.close(@rule_id, latest))
+    :reword(person, draft, cases) => @account(person)
       .send(Server.rounds.reword(@rule_id, latest, @proposal(draft, cases, model.readers)))
     :set_archived(person, is_archived) =>
-      @client(person).send(Server.upkeep.set_archived(@rule_id, is_archived))
-    :hand_over(person) => @admin.send(Server.upkeep.hand_over(@rule_id, @people[Int(person)].1))
-    :set_role(person, role) => @admin.send(Server.people.set_role(@people[Int(person)].1, role))
-    :chase(person, chase) => @chase(@client(person), chase, model)
+      @account(person).send(Server.upkeep.set_archived(@rule_id, is_archived))
+    :hand_over(person) => @admin.send(Server.upkeep.hand_over(@rule_id, @account(person).id))
+    :set_role(person, role) => @admin.set_role(@account(person), role)
+    :chase(person, chase) => @chase(@account(person), chase, model)
     :next_day => move_clock(24h)
     :hold_round(_, _, _, _) => {}
     :crash => {
@@ -451,10 +454,9 @@ fn Team.take_step(self, step: Step, model: Model) {
   }
 }
 
-fn Team.client(self, person: Person) -> TestClient { copy @people[Int(person)].0 }
-fn Team.id(self, person: Person) -> Text { copy @people[Int(person)].1 }
+fn Actual.account(self, person: Who) -> Person { copy @people[Int(person)] }
 
-fn Team.expect_to_see(self, model: Model) {
+fn Actual.expect_to_see(self, model: Model) {
   statuses = model.rounds.map(round => round.status())
   is_left_behind = not model.is_archived
     and statuses.last() != some(:understood)
@@ -464,23 +466,23 @@ fn Team.expect_to_see(self, model: Model) {
   expect inherited.all(
     task => task.step == if model.is_open() { :close_for_leaver } else { :hand_over }
   )
-  for person in Person.all {
+  for person in Who.all {
     expect @since.outgoing_calls("MAIL {person.name}@example.com").size
       == model.mailed.count(it => it == person)
-    client = @client(person)
+    caller = @account(person)
     if model.roles[Int(person)] is :waiting {
-      expect client.send(Server.rule_page.show(@rule_id, none)) fails e and e.kind is :forbidden
+      expect caller.page(@rule_id) fails e and e.kind is :forbidden
       continue
     }
 
-    overview = client.send(Server.rulebook.overview())
+    overview = caller.overview()
     expect overview.rules[0].status == statuses.last()
     expect overview.tasks.first()?.step == model.task(person)
     for i, round in model.rounds {
-      page = client.send(Server.rule_page.show(@rule_id, i + 1))
+      page = caller.page(@rule_id, round: i + 1)
       expect page.statuses == statuses and page.is_archived == model.is_archived
       expect describe(page) == model.view(person, round)
-      expect page.readers.size == Person.all.count(reader => round.answered(reader) > 0)
+      expect page.readers.size == Who.all.count(reader => round.answered(reader) > 0)
       for reader, sheet in round.sheets {
         if round.answered(reader) == 0 { continue }
         expect page.readers.first_where(it => it.name == reader.name) is some(shown)
@@ -499,17 +501,18 @@ fn Team.expect_to_see(self, model: Model) {
   }
 }
 
-fn spelled_out(step: Step, analyst: Person) -> List<Step> {
+fn spelled_out(step: Step, analyst: Who) -> List<Step> {
   :hold_round(by_dev, by_tess, draft, cases) = step else return [step]
   [:answer(:dev, by_dev), :answer(:tess, by_tess), :close(analyst), :reword(analyst, draft, cases)]
 }
 
 fn compare(steps: [Step], readers: Readers = :nobody) {
   play(() => {
-    people = Person.all.map(person => invited(person.name, person.first_role))
-    var team = Team { admin: signed_in("admin"), rule_id: "", people, since: checkpoint() }
-    rule = NewRule { ..sample_rule(), proposal: team.proposal(:original, :first, readers) }
-    team.rule_id = team.client(:ann).send(Server.rounds.post(rule))
+    admin = first_admin()
+    people = Who.all.map(person => admin.invite(person.name, person.first_role))
+    var actual = Actual { admin, rule_id: "", people, since: checkpoint() }
+    rule = NewRule { ..sample_rule(), proposal: actual.proposal(:original, :first, readers) }
+    actual.rule_id = actual.account(:ann).post(rule)
     var model = Model { readers }
     model.open(:original, :first, :ann)
     wait(1s)  // for the mail to go
@@ -517,18 +520,18 @@ fn compare(steps: [Step], readers: Readers = :nobody) {
       for step in spelled_out(whole_step, model.analyst) {
         before = copy model
         if model.take_step(step) {
-          team.take_step(step, before)
+          actual.take_step(step, before)
           if model.mailed != before.mailed { wait(1s) }
         } else if step is :reword(person, draft, cases) and model.may_reword(person) {
-          expect team.take_step(step, before) fails e
+          expect actual.take_step(step, before) fails e
             and e.kind is :invalid
             and e.message == model.objection(draft, cases)
         } else {
-          expect team.take_step(step, before) fails e and e.kind is :forbidden | :invalid
+          expect actual.take_step(step, before) fails e and e.kind is :forbidden | :invalid
         }
       }
 
-      team.expect_to_see(model)
+      actual.expect_to_see(model)
     }
   })
 }

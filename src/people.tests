@@ -1,6 +1,6 @@
 import test_tabs { css }
 import server/scenarios { anonymous, becomes_true, checkpoint }
-import ./helpers { id_of, invited, joined, mailed_code, signed_in }
+import ./helpers { first_admin, gather, id_of, joined, mailed_code, signed_in }
 import ./main { play }
 import ./people
 import ./reset
@@ -40,21 +40,23 @@ test "someone who joins sees no rules until an admin gives them a role" with sce
 
 test "only an admin can invite someone, give a role or disable an account" with scenarios {
   play(() => {
-    ((ann, ann_id), (_, bo_id)) = (invited("ann", each(:analyst, :developer)), invited("bo"))
+    team = gather()
+    other = each(team.ann, team.dev)
     inviting = Server.people.invite("cy", "cy@example.com", :tester)
-    expect ann.send(inviting) fails e and e.kind is :forbidden
-    for id in [ann_id, bo_id] {
-      expect ann.send(Server.people.set_role(id, :admin)) fails e and e.kind is :forbidden
-      expect ann.send(Server.people.set_disabled(id, true)) fails e and e.kind is :forbidden
+    expect other.send(inviting) fails e and e.kind is :forbidden
+    for person in [copy other, copy team.tess] {
+      expect other.set_role(person, :admin) fails e and e.kind is :forbidden
+      expect other.set_disabled(person, true) fails e and e.kind is :forbidden
     }
   })
 }
 
 test "an admin can disable another, even the first, but not themselves" with scenarios {
   play(() => {
-    ((ann, ann_id), first) = (invited("ann", :admin), signed_in("admin"))
-    ann.send(Server.people.set_disabled(id_of(ann, "admin"), true))
+    first = first_admin()
+    ann = first.invite("Ann", :admin)
+    ann.set_disabled(first, true)
     expect first.send(Server.people.list()) fails e and e.kind is :signed_out
-    expect ann.send(Server.people.set_disabled(ann_id, true)) fails e and e.kind is :forbidden
+    expect ann.set_disabled(ann, true) fails e and e.kind is :forbidden
   })
 }
