@@ -280,6 +280,11 @@ pub fn Person.tasks(self) -> List<Text> { @open_tab("/").texts(css(".task h3, .t
 
 pub const ready = "Both roles have answered. Ready to close"
 
+// Returns what's in the rows of a rule's "named" readers, or of its "others".
+pub fn reader_rows(tab: BrowserTab, list: Str) -> List<Text> {
+  tab.texts(css(".{list} :is(.name, .badge, .answered)"))
+}
+
 // ## Mail
 
 // Returns the code in the newest mail to them, which starts with that or with a link that ends in

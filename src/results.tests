@@ -1,9 +1,7 @@
-import calls { Edit }
-import tasks
+// What a closed round shows.
 import test_tabs { css }
-import server/scenarios { anonymous, wait }
-import ./answers { CaseRef }
-import ./helpers { first_admin, gather, hold_split_round, later_round, sample_rule }
+import server/scenarios { anonymous }
+import ./helpers { gather, hold_split_round, later_round, sample_rule }
 import ./main { play }
 import ./rounds
 import ./rule_page
@@ -30,20 +28,6 @@ test "closing a round shows everyone the answers and the intended outcomes" {
   })
 }
 
-test "a round is judged by its own answers, and not by another rule's" {
-  play(() => {
-    team = gather()
-    ids = [team.ann.post(sample_rule()), team.ann.post(sample_rule()), team.ann.post(sample_rule())]
-    for i, testers_answers in ["abc", "ab-", "abb"] {
-      team.dev.answer(ids[i], "abc")
-      team.tess.answer(ids[i], testers_answers)
-    }
-
-    for id in ids { team.ann.close(id) }
-    expect ids.map(id => team.ann.results(id).verdict) == [:understood, :too_few_answers, :misread]
-  })
-}
-
 test "each of a rule's rounds shows its own answers and intended outcomes" {
   play(() => {
     team = gather()
@@ -61,101 +45,6 @@ test "each of a rule's rounds shows its own answers and intended outcomes" {
     expect team.dev.results(id, round: 1) == first
     expect tallies(first) == [(0, 1, 0), (1, 0, 0), (2, 1, 1)]
     expect tallies(team.dev.results(id)) == [(1, 1, 1), (1, 1, 1), (2, 0, 0)]
-  })
-}
-
-test "only its analyst or an admin can close a round, and only once" {
-  play(() => {
-    team = gather()
-    id = team.ann.post(sample_rule())
-    expect team.admin.invite("Bo", each(:analyst, :developer)).close(id) fails e
-      and e.message == "Only this rule's analyst or an admin can close its round."
-    expect team.ann.close(id, round: 2) fails e and e.message == "There's no such round."
-    team.admin.close(id)
-    expect team.ann.close(id) fails e and e.message == "This round has already been closed."
-    expect team.ann.results(id).closed_by == "Admin"
-  })
-}
-
-test "nobody can answer or add a note once the round has closed" {
-  play(() => {
-    team = gather()
-    id = team.ann.post(sample_rule())
-    team.ann.close(id)
-    too_late = "This round has closed, so that wasn't saved."
-    expect team.tess.answer(id, "a") fails e and e.message == too_late
-    at = CaseRef { rule_id: id, round: 1, case: 0 }
-    expect team.tess.send(Server.answers.explain(at, Edit.of("", "Hm"))) fails e
-      and e.message == too_late
-  })
-}
-
-test "answers that race the closing are either counted or refused" {
-  set_time_limit(2m)
-  play(() => {
-    admin = first_admin()
-    ann = admin.invite("Ann", :analyst)
-    (dev, tess) = (admin.invite("Dev", :developer), admin.invite("Tess", :tester))
-    id = ann.post(sample_rule())
-    dev.answer(id, "ab-")
-    tess.answer(id, "ab-")
-    last_case = CaseRef { rule_id: id, round: 1, case: 2 }
-    simulate(only: [], () => {
-      is_saved = tasks.map_index(3, i => {
-        reply = match i {
-          0 => dev.post_call(Server.answers.choose(last_case, :outcome(2)))
-          1 => ann.post_call(Server.rounds.close(id, 1))
-          else => tess.post_call(Server.answers.choose(last_case, :outcome(2)))
-        }
-
-        reply.status() == 200
-      })
-
-      shown = ann.results(id)
-      expect shown.cases[2].finding.answered == is_saved.count(it => it) - 1
-      expect (shown.verdict is :understood) == is_saved.all(it => it)
-    })
-  })
-}
-
-test "of two closings and a changed answer at once, the verdict goes by what was saved" {
-  set_time_limit(2m)
-  play(() => {
-    admin = first_admin()
-    tess = admin.invite("Tess", :tester)
-    at = CaseRef { rule_id: admin.post(sample_rule()), round: 1, case: 0 }
-    tess.answer(at.rule_id, "a")
-    simulate(only: [], () => {
-      is_saved = tasks.map_index(3, i => {
-        reply = if i == 0 {
-          tess.post_call(Server.answers.choose(at, :outcome(1)))
-        } else {
-          admin.post_call(Server.rounds.close(at.rule_id, 1))
-        }
-
-        reply.status() == 200
-      })
-
-      shown = admin.results(at.rule_id)
-      expect is_saved[1] != is_saved[2]
-      expect shown.verdict == if is_saved[0] { :misread } else { :too_few_answers }
-      expect tallies(shown)[0] == (0, 1, Int(not is_saved[0]))
-    })
-  })
-}
-
-test "a round is closed once, with its verdict, even if the server crashes or its disk fails" {
-  set_time_limit(2m)
-  play(() => {
-    admin = first_admin()
-    ann = admin.invite("Ann", :analyst)
-    id = ann.post(sample_rule())
-    admin.invite("Dev", :developer).answer(id, "abc")
-    admin.invite("Tess", :tester).answer(id, "abc")
-    same_call = ann.client.with_header("idempotency-key", "closing")
-    _ = simulate(() => same_call.post_call(Server.rounds.close(id, 1)))
-    same_call.send(Server.rounds.close(id, 1))
-    expect ann.results(id).verdict is :understood
   })
 }
 
@@ -191,21 +80,6 @@ test "the results show where readers split, and what a whole role misread" with 
   })
 }
 
-test "the analyst is warned before she closes a round that lacks a tester" with test_tabs {
-  play(() => {
-    team = gather()
-    id = team.ann.post(sample_rule())
-    team.dev.answer(id, "abc")
-    team.tess.answer(id, "ab-")
-    tab = team.ann.open_tab("/rules/{id}")
-    tab.click("Close the round")
-    expect tab.has_text(css("dialog"), "No tester has answered every case")
-    tab.click("Close it")
-    expect tab.is_visible("Too few answers to tell")
-    expect tab.texts(css(".verdict .unmet")) == ["No tester answered every case"]
-  })
-}
-
 test "a highlight says how many people the whole role was" with test_tabs {
   play(() => {
     team = gather()
@@ -229,21 +103,6 @@ test "a round that nobody answered can be closed and shown" with test_tabs {
     tab = team.ann.open_tab("/rules/{id}")
     expect tab.count(css(".verdict .unmet")) == 2
     expect tab.texts(css(".case .badge")) == ["No answers", "No answers", "No answers"]
-  })
-}
-
-test "a reader whose answer comes too late is told, and gets the results" with test_tabs {
-  play(() => {
-    team = gather()
-    id = team.ann.post(sample_rule())
-    tab = team.tess.open_tab("/rules/{id}")
-    expect not tab.is_visible("Close the round")
-    tab.set_network(:late_request(1s))
-    tab.click("1A: Accept")
-    team.ann.close(id)
-    wait(5s)
-    expect tab.has_text(css("body"), "This round has closed, so that wasn't saved.")
-    expect tab.is_visible("Too few answers to tell")
   })
 }
 

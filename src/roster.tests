@@ -1,7 +1,8 @@
+// Naming and excusing a round's readers, and whom it then waits for.
 import tasks
-import test_tabs
-import server/scenarios
-import ./helpers { Person, finish, gather, later_round, ready, rule_for }
+import test_tabs { css }
+import server/scenarios { becomes_true, checkpoint, start_build, stored_rows, wait }
+import ./helpers { Person, finish, gather, later_round, mail_counts, reader_rows, ready, rule_for }
 import ./main { play }
 import ./people
 import ./roster
@@ -104,6 +105,26 @@ test "named readers who have all become testers still need a developer" with tes
   })
 }
 
+// These are just the rows that an older build saves, since it has no rosters and no due dates.
+test "rounds from before readers could be named go on as they were" with test_tabs {
+  play(() => {
+    (team, since) = (gather(), checkpoint())
+    agreed = team.ann.post(rule_for([], title: "Agreed"))
+    finish(agreed, [team.dev, team.tess])
+    team.ann.close(agreed)
+    _ = team.ann.post(rule_for([]))
+    expect stored_rows("rosters").is_empty() and stored_rows("due_dates").is_empty()
+
+    start_build(1, [])
+    expect team.ann.overview().rules.map(it => it.status) == [:open, :understood]
+    for reader in [team.dev, team.dan, team.tess, team.tom] {
+      expect reader.prompts() == ["Answer 2 cases"]
+    }
+
+    expect mail_counts(since) == [0, 0, 0, 0]
+  })
+}
+
 // ## Changes
 
 test "a reader who has left is waited for until he's excused, and his answer still counts"
@@ -191,6 +212,60 @@ test "a naming and an excusal that race the closing are either counted or refuse
 
       expect team.admin.overview().rules[0].status
         == if is_saved[0] and not is_saved[2] { :understood } else { :too_few_answers }
+    })
+  })
+}
+
+// ## Through the page
+
+test "everyone sees who's named and how far they've got, and the others apart" with test_tabs {
+  play(() => {
+    team = gather()
+    id = team.ann.post(rule_for([team.tess, team.dev, team.dan]))
+    watcher = team.tom.open_tab("/rules/{id}")
+    expect reader_rows(watcher, "named")
+      == ["Dan Developer", "0 of 2", "Dev Developer", "0 of 2", "Tess Tester", "0 of 2"]
+    expect watcher.count(css(".roster button")) == 0
+    expect team.admin.open_tab("/rules/{id}").count(css(".roster button")) == 0
+
+    finish(id, [team.dev, team.tess])
+    team.tom.answer(id, "a-")
+    tab = team.ann.open_tab("/rules/{id}")
+    expect tab.texts(css(".named .answered")) == ["0 of 2", "2 of 2", "2 of 2"]
+    expect reader_rows(tab, "others") == ["Tom Tester", "1 of 2"]
+  })
+}
+
+test "the analyst excuses a reader, names one again, and names another" with test_tabs {
+  play(() => {
+    team = gather()
+    id = team.ann.post(rule_for([team.dev, team.dan, team.tess]))
+    team.dan.answer(id, "a-")
+    tab = team.ann.open_tab("/rules/{id}")
+    for button in ["Excuse Dan", "Excuse Tess", "Name again: Tess", "Name another"] {
+      wait(1s)
+      tab.click(button)
+    }
+
+    expect tab.texts(css("dialog option")) == ["Choose someone", "Tom (tester)"]
+    tab.type("Reader", "Tom (tester)")
+    tab.click("Name them")
+    expect reader_rows(tab, "named")[..3] == ["Dan Developer", "Excused", "1 of 2"]
+    expect tab.count(css(".named li")) == 4 and tab.count(css(".named .badge")) == 1
+  })
+}
+
+test "a named reader is listed in the role that they count in, once they've answered"
+    with test_tabs {
+  play(() => {
+    team = gather()
+    id = team.ann.post(rule_for([team.dev, team.tess, team.tom]))
+    team.admin.set_role(team.tom, :developer)
+    tab = team.ann.open_tab("/rules/{id}")
+    expect tab.texts(css(".named .name")) == ["Dev Developer", "Tess Tester", "Tom Tester"]
+    team.tom.answer(id, "a-")
+    expect becomes_true(5s, () => {
+      tab.texts(css(".named .name")) == ["Dev Developer", "Tom Developer", "Tess Tester"]
     })
   })
 }

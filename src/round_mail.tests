@@ -2,7 +2,7 @@ import test_tabs { css }
 import time
 import server/scenarios {
   Checkpoint, becomes_true, checkpoint, kill, last_as_reply, listen_at, move_clock, set_peer, start,
-  start_build, stored_rows, wait, write_bytes,
+  wait, write_bytes,
 }
 import ../share/questions { Title }
 import ./helpers { finish, gather, mail_counts, march, rule_for, subjects }
@@ -87,26 +87,6 @@ test "naming someone twice mails them once, and naming an excused one mails them
     team.admin.set_disabled(team.tom, true)
     team.ann.close(id)
     expect mail_counts(since) == [2, 1, 3, 1]
-  })
-}
-
-// These are just the rows that an older build saves, since it has no rosters and no due dates.
-test "rounds from before readers could be named go on as they were" with scenarios, test_tabs {
-  play(() => {
-    (team, since) = (gather(), checkpoint())
-    agreed = team.ann.post(rule_for([], title: "Agreed"))
-    finish(agreed, [team.dev, team.tess])
-    team.ann.close(agreed)
-    _ = team.ann.post(rule_for([]))
-    expect stored_rows("rosters").is_empty() and stored_rows("due_dates").is_empty()
-
-    start_build(1, [])
-    expect team.ann.overview().rules.map(it => it.status) == [:open, :understood]
-    for reader in [team.dev, team.dan, team.tess, team.tom] {
-      expect reader.prompts() == ["Answer 2 cases"]
-    }
-
-    expect mail_counts(since) == [0, 0, 0, 0]
   })
 }
 
