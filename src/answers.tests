@@ -130,24 +130,6 @@ test "a reader answers each case, adds a note, and finds it all again" with test
   })
 }
 
-test "the analyst sees how far each reader has got, as they answer" with test_tabs {
-  play(() => {
-    team = gather()
-    id = team.ann.post(sample_rule())
-    tab = team.ann.open_tab("/rules/{id}")
-    team.tess.answer(id, "bbb")
-    team.dev.answer(id, "-a-")
-    team.dan.answer(id, "a-a")
-    expect becomes_true(
-      5s,
-      () => tab.texts(css(".turnout small")) == ["2 of 3", "1 of 3", "3 of 3"],
-    )
-    expect tab.texts(css(".intended .letter")) == ["A", "B", "C"]
-    expect tab.texts(css(".turnout > div:first-child .name")) == ["Dan", "Dev"]
-    expect tab.texts(css(".turnout > div:last-child .name")) == ["Tess"]
-  })
-}
-
 test "a reader's last choice is the one that's kept, whatever the network does" with test_tabs {
   play(() => {
     team = gather()

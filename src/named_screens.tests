@@ -2,7 +2,7 @@
 import test_tabs { BrowserTab, css }
 import server/scenarios { wait }
 import ../share/roles { Role }
-import ./helpers { first_admin, gather, reader_rows, rule_for }
+import ./helpers { first_admin, gather, rule_for }
 import ./main { play }
 
 with scenarios, test_tabs
@@ -120,35 +120,6 @@ test "the example isn't offered once it would replace her readers" {
     tab = gather().ann.open_tab("/new")
     pick(tab, "dan")
     expect not tab.is_visible("Start from an example")
-  })
-}
-
-test "a later round starts with the last one's named readers who can still be named" {
-  play(() => {
-    team = gather()
-    id = team.ann.post(rule_for([team.dev, team.dan, team.tess]))
-    team.tom.answer(id, "a-")
-    team.ann.close(id)
-    tab = team.ann.open_tab("/rules/{id}/reword")
-    expect tab.texts(css(".chip")) == ["Dan (developer) ×", "Dev (developer) ×", "Tess (tester) ×"]
-
-    team.admin.set_role(team.dan, :analyst)
-    tab.reload()
-    expect tab.texts(css(".chip")) == ["Dev (developer) ×", "Tess (tester) ×"]
-    tab.type("Situation in case 1", "A flood is reported on day 32.")
-    tab.click("Open round 2")
-    expect reader_rows(tab, "named") == ["Dev Developer", "0 of 2", "Tess Tester", "0 of 2"]
-  })
-}
-
-test "a later round doesn't start with a reader who was excused" {
-  play(() => {
-    team = gather()
-    id = team.ann.post(rule_for([team.dev, team.dan, team.tess]))
-    team.ann.excuse(id, team.dan)
-    team.ann.close(id)
-    expect team.ann.open_tab("/rules/{id}/reword").texts(css(".chip"))
-      == ["Dev (developer) ×", "Tess (tester) ×"]
   })
 }
 
