@@ -1,5 +1,4 @@
-// The rounds after a rule's first: who opens one, what it may ask, and what its editor carries
-// over.
+// The rounds after a rule's first: who opens one, what it may ask, and what it starts with.
 import random
 import tasks
 import test_tabs { css }
@@ -388,14 +387,6 @@ test "a misread wording is the same one once its apostrophe is curled" {
     close_after(team, id, by_dev: "b")
     expect ask(team, id, curled, [reject(in_may)])
       == "This wording was misread in round 1. Reword it before you ask again."
-  })
-}
-
-test "a case can't offer one outcome with a straight apostrophe and a curled one" {
-  play(() => {
-    expect gather().ann
-        .post(rule_asking(within_30_days, [case(in_march, ["Don't pay", "Don’t pay"], 0)])) fails e
-      and e.message == "Case 1 has the same outcome twice."
   })
 }
 

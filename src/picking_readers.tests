@@ -1,4 +1,4 @@
-// Named readers, through the page.
+// The "Readers" field of the two editors.
 import test_tabs { BrowserTab, css }
 import server/scenarios { wait }
 import ../share/roles { Role }
@@ -6,8 +6,6 @@ import ./helpers { first_admin, gather, rule_for }
 import ./main { play }
 
 with scenarios, test_tabs
-
-// ## The editor
 
 fn pick(tab: BrowserTab, typed: Str) {
   tab.type("Readers", typed)

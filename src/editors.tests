@@ -1,10 +1,110 @@
-// Which presses in the two editors open a round.
+// The two editors, for a rule's first round and for a later one. picking_readers.tests has their
+// "Readers" field.
 import test_tabs { BrowserTab, css }
 import server/scenarios { wait }
-import ./helpers { Team, gather, rule_for }
+import ./helpers { Team, gather, rule_for, sample_rule }
 import ./main { play }
 
 with scenarios, test_tabs
+
+// ## Writing a round
+
+test "an analyst writes a rule, is told what she left out, and opens its round" {
+  play(() => {
+    tab = gather().ann.open_tab("/")
+    tab.click("Post a rule")
+    tab.type("Title", "Excess")
+    tab.type("Wording", "We pay what's over 100.")
+    tab.type("Situation in case 1", "A claim for 100.")
+    tab.type("Outcome 1A", "Pay")
+    tab.type("Outcome 1B", "Refuse")
+    tab.click("Intend 1B")
+    tab.click("Add a case")
+    expect tab.value("Outcome 2B") == "Refuse"
+    tab.type("Situation in case 2", "A claim for 101.")
+    tab.click("Add an outcome to case 2")
+    tab.type("Outcome 2C", "Pay 1")
+    tab.click("Open round 1")
+    expect tab.is_visible("Choose the outcome that you intend in case 2.")
+
+    tab.click("Intend 2C")
+    tab.click("Remove outcome 2A")
+    tab.click("Open round 1")
+    expect tab.texts(css(".situation")) == ["A claim for 100.", "A claim for 101."]
+    expect tab.texts(css(".intended .letter + span")) == ["Refuse", "Pay 1"]
+  })
+}
+
+test "a half-written rule is still there after a reload" {
+  play(() => {
+    tab = gather().ann.open_tab("/new")
+    tab.click("Start from an example")
+    tab.type("Outcome 3C", "Ask Bo")
+    wait(2s)
+    tab.reload()
+    expect tab.value("Outcome 3C") == "Ask Bo" and tab.is_checked("Intend 3C")
+    tab.click("Open round 1")
+    expect tab.count(css(".case")) == 3
+    tab.visit("/new")
+    expect tab.value("Title") == ""
+  })
+}
+
+test "the example isn't offered once it would replace something" {
+  play(() => {
+    tab = gather().ann.open_tab("/new")
+    expect tab.is_visible("Start from an example")
+    field =
+      each("Title", "Area", "Wording", "Situation in case 1", "Outcome 1B", "Reason in case 1")
+    tab.type(field, "Mine")
+    expect not tab.is_visible("Start from an example")
+    wait(2s)
+    tab.reload()
+    expect tab.value(field) == "Mine" and not tab.is_visible("Start from an example")
+  })
+}
+
+test "an area that's in use is suggested, and one that's too long is refused" {
+  play(() => {
+    team = gather()
+    _ = (team.ann.post(sample_rule()), team.ann.post(sample_rule()))
+    tab = team.ann.open_tab("/new")
+    tab.click("Start from an example")
+    tab.type("Area", "x".repeat(41))
+    tab.click("Open round 1")
+    expect tab.is_visible("Keep the area to 40 characters.")
+    tab.type("Area", "cla")
+    expect tab.texts(css("[role=option]")) == ["Claims"]
+    tab.click(css("[role=option]"))
+    tab.click("Open round 1")
+    expect tab.has_text(css("hgroup"), "Claims · Ann")
+  })
+}
+
+test "a draft is discarded only once the analyst has confirmed that" {
+  play(() => {
+    tab = gather().ann.open_tab("/new")
+    tab.type("Title", "Excess")
+    tab.click("Discard")
+    tab.click("Cancel")
+    expect tab.value("Title") == "Excess"
+    tab.click("Discard")
+    tab.click("Discard it")
+    tab.click("Post a rule")
+    expect tab.value("Title") == "" and tab.is_visible("Start from an example")
+  })
+}
+
+test "a reader isn't offered the form" {
+  play(() => {
+    tab = gather().dev.open_tab("/")
+    expect not tab.is_visible("Post a rule")
+    tab.visit("/new")
+    expect tab.is_visible("Only an analyst can post a rule.")
+  })
+}
+
+// ## Which presses open it
 
 fn rounds_opened(team: Team) -> Int { team.ann.overview().rules.sum(rule => rule.round) }
 
