@@ -208,6 +208,31 @@ test "the question and the results keep the excused apart from those who haven't
   })
 }
 
+test "an excused reader's finish counts for his role, though others of it are still waited for"
+    with test_tabs {
+  play(() => {
+    team = gather()
+    id = team.ann.post(rule_for([team.dev, team.dan, team.tess, team.tom]))
+    finish(id, [team.dan, team.tess])
+    team.tom.answer(id, "a-")
+    team.ann.excuse(id, team.dan)
+    expect team.ann.prompts().is_empty()
+
+    tab = team.admin.open_tab("/rules/{id}")
+    tab.click("Close the round")
+    expect question(tab) == warning("Dev and Tom haven't finished")
+    tab.click("Close it")
+    expect tab.texts(css(".verdict :is(h2, li, .excused)")) == [
+      "Too few answers to tell",
+      "1 developer answered every case",
+      "1 tester answered every case",
+      "Dev and Tom didn't finish",
+      "5 of 5 answers matched the analyst's",
+      "Excused: Dan",
+    ]
+  })
+}
+
 test "the analyst's screens are the same whether an excused reader was right or wrong"
     with test_tabs {
   play(() => {

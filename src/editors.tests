@@ -7,6 +7,21 @@ import ./main { play }
 
 with scenarios, test_tabs
 
+// Returns Ann's editor for round 1 or 2, filled in so that the round could open.
+fn filled_in_editor(team: Team, round: Int) -> BrowserTab {
+  if round == 1 {
+    tab = team.ann.open_tab("/new")
+    tab.click("Start from an example")
+    return tab
+  }
+
+  id = team.ann.post(rule_for([team.dev, team.tess]))
+  team.ann.close(id)
+  tab = team.ann.open_tab("/rules/{id}/reword")
+  tab.type("Situation in case 1", "A flood is reported on day 32.")
+  tab
+}
+
 // ## Writing a round
 
 test "an analyst writes a rule, is told what she left out, and opens its round" {
@@ -95,6 +110,37 @@ test "a draft is discarded only once the analyst has confirmed that" {
   })
 }
 
+test "discarding a later round goes back to its rule, and the next try starts afresh" {
+  play(() => {
+    team = gather()
+    id = team.ann.post(rule_for([]))
+    team.ann.close(id)
+    tab = team.ann.open_tab("/rules/{id}")
+    tab.click("Ask again")
+    tab.type("Wording", "Mine.")
+    tab.click("Discard")
+    expect tab.is_visible("Discard what you've written?")
+    tab.click("Cancel")
+    expect tab.value("Wording") == "Mine."
+    tab.click("Discard")
+    tab.click("Discard it")
+    expect tab.address() == "/rules/{id}"
+    tab.click("Ask again")
+    expect tab.value("Wording") == "Report a loss within 30 days."
+  })
+}
+
+test "only the first editor says that a round can't be edited, and each says when it's open" {
+  play(() => {
+    round = each(1, 2)
+    tab = filled_in_editor(gather(), round)
+    expect tab.is_visible("The wording and cases can't be edited once the round is open.")
+      == (round == 1)
+    tab.click("Open round {round}")
+    expect tab.is_visible(if round == 1 { "Round 1 is open." } else { "The new round is open." })
+  })
+}
+
 test "a reader isn't offered the form" {
   play(() => {
     tab = gather().dev.open_tab("/")
@@ -107,21 +153,6 @@ test "a reader isn't offered the form" {
 // ## Which presses open it
 
 fn rounds_opened(team: Team) -> Int { team.ann.overview().rules.sum(rule => rule.round) }
-
-// Returns Ann's editor for round 1 or 2, filled in so that the round could open.
-fn filled_in_editor(team: Team, round: Int) -> BrowserTab {
-  if round == 1 {
-    tab = team.ann.open_tab("/new")
-    tab.click("Start from an example")
-    return tab
-  }
-
-  id = team.ann.post(rule_for([team.dev, team.tess]))
-  team.ann.close(id)
-  tab = team.ann.open_tab("/rules/{id}/reword")
-  tab.type("Situation in case 1", "A flood is reported on day 32.")
-  tab
-}
 
 test "Enter in a field leaves the analyst in the editor, with all that she wrote" {
   play(() => {

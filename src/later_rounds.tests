@@ -2,6 +2,7 @@
 import random
 import tasks
 import test_tabs { css }
+import time
 import server/scenarios { becomes_true, wait }
 import ../share/questions { Outcome, Situation, Wording }
 import ./helpers {
@@ -37,10 +38,14 @@ fn close_after(team: Team, id: Str, by_dev: Str = "", by_tess: Str = "") {
 }
 
 // Returns why Ann's next round was refused, or none if it opened.
-fn ask(team: Team, id: Str, wording: Wording, cases: List<ProposedCase>) -> Text? {
-  rewording = Server.rounds.reword(id, team.ann.statuses(id).size, Proposal { wording, cases })
+fn propose(team: Team, id: Str, proposal: Proposal) -> Text? {
+  rewording = Server.rounds.reword(id, team.ann.statuses(id).size, proposal)
   team.ann.send(rewording) catch e { return e.message }
   none
+}
+
+fn ask(team: Team, id: Str, wording: Wording, cases: List<ProposedCase>) -> Text? {
+  propose(team, id, Proposal { wording, cases })
 }
 
 // ## One round after another
@@ -181,16 +186,6 @@ test "a wording that was misread can't be asked again, even two rounds later" {
     team.ann.reword(id, 2, "Report it in 30 days.")
     expect team.ann.statuses(id) == [:misread, :too_few_answers, :open]
     expect team.ann.page(id, round: 3).earlier_wording == "Report it in 30 days."
-  })
-}
-
-test "a misread wording is the first thing that the analyst is told of" {
-  play(() => {
-    team = gather()
-    id = team.ann.post(rule_asking(within_30_days, [accept(in_march)]))
-    close_after(team, id, by_dev: "a", by_tess: "b")
-    expect ask(team, id, within_30_days, [reject(in_march)])
-      == "This wording was misread in round 1. Reword it before you ask again."
   })
 }
 
@@ -357,6 +352,18 @@ test "an analyst may intend something else if what was chosen is no longer offer
   })
 }
 
+// ## Several faults at once
+
+test "a misread wording is the first thing that the analyst is told of" {
+  play(() => {
+    team = gather()
+    id = team.ann.post(rule_asking(within_30_days, [accept(in_march)]))
+    close_after(team, id, by_dev: "a", by_tess: "b")
+    expect ask(team, id, within_30_days, [reject(in_march)])
+      == "This wording was misread in round 1. Reword it before you ask again."
+  })
+}
+
 test "a contradiction is told after a badly filled-in case, and before an earlier answer" {
   play(() => {
     team = gather()
@@ -373,6 +380,37 @@ test "a contradiction is told after a badly filled-in case, and before an earlie
     cases[2] = case(in_may, ["Accept it", "Reject it", "Accept it"], 1)
     expect ask(team, id, within_30_days, cases) == "Case 3 has the same outcome twice."
     expect team.ann.statuses(id) == [:understood]
+  })
+}
+
+test "an analyst who mends one thing at a time is told of each of the rest in turn" {
+  play(() => {
+    team = gather()
+    (wording, day_30) = ("Report a loss within 30 days.", "It's day 30.")
+    id = team.ann.post(rule_asking(wording, [accept(day_30), reject("It's day 31.")]))
+    close_after(team, id, by_dev: "a-")
+    team.admin.set_disabled(team.dan, true)
+    var next = Proposal {
+      wording,
+      cases: [reject(day_30), accept(day_30)],
+      readers: [team.dev.id, team.dan.id],
+      due: time.Date.of(2027, 2, 28),
+    }
+
+    expect propose(team, id, next)
+      == "Cases 1 and 2 have the same situation, but intend different outcomes."
+    next.cases.truncate(1)
+    expect propose(team, id, next) == answered_differently(1, 1)
+    next.cases[0] = accept(day_30)
+    expect propose(team, id, next) == no_new_case
+    next.cases.push(reject("It's day 32."))
+    expect propose(team, id, next) == "Only a developer or a tester who can sign in can be named."
+    next.readers.truncate(1)
+    expect propose(team, id, next) == "Name at least one developer and one tester."
+    next.readers.push(team.tess.id)
+    expect propose(team, id, next) == "The due date has passed."
+    next.due = none
+    expect propose(team, id, next) is none
   })
 }
 

@@ -269,3 +269,50 @@ test "a named reader is listed in the role that they count in, once they've answ
     })
   })
 }
+
+test "a named reader with no answers left is listed in the role that they were named in"
+    with test_tabs {
+  play(() => {
+    team = gather()
+    id = team.ann.post(rule_for([team.dev, team.tess, team.tom]))
+    as_developer: List<Text> = [
+      "Dev Developer", "0 of 2", "Tom Developer", "1 of 2", "Tess Tester", "0 of 2",
+    ]
+    team.admin.set_role(team.tom, :developer)
+    team.tom.answer(id, "a-")
+    tab = team.ann.open_tab("/rules/{id}")
+    expect reader_rows(tab, "named") == as_developer
+
+    team.tom.clear(id, 0)
+    wait(2s)
+    expect reader_rows(tab, "named")
+      == ["Dev Developer", "0 of 2", "Tess Tester", "0 of 2", "Tom Tester", "0 of 2"]
+
+    team.admin.set_role(team.tom, :tester)
+    team.tom.answer(id, "a-")
+    wait(2s)
+    expect reader_rows(tab, "named") == as_developer
+  })
+}
+
+test "another reader is listed apart while they have an answer, until they're named"
+    with test_tabs {
+  play(() => {
+    team = gather()
+    id = team.ann.post(rule_for([team.dev, team.tess]))
+    team.dan.answer(id, "a-")
+    tab = team.ann.open_tab("/rules/{id}")
+    expect tab.is_visible("Other readers")
+      and reader_rows(tab, "others") == ["Dan Developer", "1 of 2"]
+
+    team.dan.clear(id, 0)
+    wait(2s)
+    expect not tab.is_visible("Other readers")
+
+    team.dan.answer(id, "a-")
+    team.ann.name(id, team.dan)
+    wait(2s)
+    expect reader_rows(tab, "named")[..2] == ["Dan Developer", "1 of 2"]
+    expect not tab.is_visible("Other readers")
+  })
+}
