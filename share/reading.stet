@@ -5,6 +5,9 @@ pub table ReaderRole | title: Str  | plural: Str {
   tester             | "Tester"    | "Testers"
 }
 
+// Every list of readers is sorted by this: the developers and then the testers, each by name.
+pub fn listing_order(role: ReaderRole, name: Str) -> (Int, Text) { (Int(role), name.lower_ascii()) }
+
 // What a reader thinks that the rule requires in one case. An outcome goes by its position.
 pub type Choice = outcome(Int) | cannot_tell
 

@@ -3,7 +3,7 @@ part proofs/results
 
 import server/private_rows { Private }
 import ../share/questions { Intent }
-import ../share/reading { Choice, Finding, ReaderRole, Verdict }
+import ../share/reading { Choice, Finding, ReaderRole, Verdict, listing_order }
 import ../share/words
 import ./access
 import ./access { Viewer }
@@ -74,7 +74,7 @@ pub fn of_round(db: State, viewer: Viewer, key: RoundKey) -> Results? {
     sheet,
   })
 
-  in_order = sheets.sorted_by(it => (Int(it.sheet.reading.role), it.name.lower_ascii()))
+  in_order = sheets.sorted_by(it => listing_order(it.sheet.reading.role, it.name))
   intents = revealed.intents
   cases = List.filled_by(intents.size, case => CaseResult {
     intent: intents[case],

@@ -3,7 +3,7 @@ import calls
 import server/backend { Request, Tx, User }
 import server/members { Members }
 import server/saved_state
-import ../share/reading { ReaderRole }
+import ../share/reading { ReaderRole, listing_order }
 import ../share/roles
 import ./access
 import ./access { Progress }
@@ -13,7 +13,7 @@ import ./state { database, Naming, Roster, RoundKey, State }
 
 pub data Candidate { key id: Text, name: Text, role: ReaderRole }
 
-// Lists those who can be named: the developers and then the testers, each by name.
+// Lists those who can be named.
 export query candidates(user: User, request: Request) -> List<Candidate> {
   access.check_may_name(access.viewer(user))
 
@@ -29,7 +29,7 @@ fn candidates_in(db: State, accounts: Members) -> List<Candidate> {
     role: try access.reader_role(accounts, member.id),
   })
 
-  found.sorted_by(it => (Int(it.role), it.name.lower_ascii()))
+  found.sorted_by(it => listing_order(it.role, it.name))
 }
 
 // Whether this account is a developer's or a tester's, as `role` says, and can be signed in to.
@@ -77,7 +77,7 @@ export mutation name(edit db: State, edit tx: Tx, id: Text, number: Int, reader_
   _ = access.round_to_chase(db, access.actor(tx), key)
   var roster = saved(db, key)
   naming = naming_of(tx.members, reader_id)
-  if roster.readers.get(reader_id)?.is_excused == false { return }
+  if roster.awaits(reader_id) { return }
   roster.readers[reader_id] = naming
   db.rosters.put(key, roster)
   round_mail.tell(edit tx, key, [reader_id], :named)
@@ -118,7 +118,7 @@ pub fn is_asked(db: State, key: RoundKey, reader_id: Str) -> Bool {
   claim result == (db.rosters.row(key) is none or db.waits_for(key, reader_id))
 
   roster = db.rosters.get(key) else return true
-  roster.readers.get(reader_id)?.is_excused == false
+  roster.awaits(reader_id)
 }
 
 // Returns the ids of the named readers who aren't excused, and haven't answered every case.

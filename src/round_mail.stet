@@ -93,7 +93,7 @@ fn details_of(db: State, accounts: Members, notice: Notice) -> Details? {
   }
 
   key: RoundKey = (copy notice.rule_id, notice.round)
-  if (try (try db.rosters.get(key)).readers.get(notice.reader_id)).is_excused { return none }
+  if not (try db.rosters.get(key)).awaits(notice.reader_id) { return none }
   if access.reader_role(accounts, notice.reader_id) is none { return none }
   if notice.occasion is not :closed and db.closings.has(key) { return none }
   Details {

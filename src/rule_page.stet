@@ -4,7 +4,7 @@ part proofs/rule_page
 import time
 import server/backend { User }
 import ../share/questions { Case, Heading, Intent, Note, Wording }
-import ../share/reading { Choice, ReaderRole, Status }
+import ../share/reading { Choice, ReaderRole, Status, listing_order }
 import ../share/roles
 import ./access
 import ./access { Progress, RuleAction, Viewer }
@@ -131,7 +131,6 @@ export query show(user: User, db: State, id: Text, number: Int?) -> RulePage {
   }
 }
 
-// Lists the developers and then the testers, each by name.
 fn readers(db: State, viewer: Viewer, key: RoundKey) -> List<Reader> {
   claim is_permutation(result.map(as_progress), access.turnout(db, key))
 
@@ -144,7 +143,7 @@ fn readers(db: State, viewer: Viewer, key: RoundKey) -> List<Reader> {
 
   spec unsorted = named
   prove unsorted.map(as_progress) == access.turnout(db, key)
-  in_order = named.sorted_by(reader => (Int(reader.role), reader.name.lower_ascii()))
+  in_order = named.sorted_by(reader => listing_order(reader.role, reader.name))
   proof permutation_map(in_order, unsorted, as_progress)
   in_order
 }
@@ -157,7 +156,7 @@ fn named_readers(db: State, key: RoundKey, turnout: [Reader]) -> List<NamedReade
     NamedReader { id, name: account.name_of(db, id), role, answered, is_excused: naming.is_excused }
   })
 
-  named.sorted_by(reader => (Int(reader.role), reader.name.lower_ascii()))
+  named.sorted_by(reader => listing_order(reader.role, reader.name))
 }
 
 fn stage(db: State, viewer: Viewer, key: RoundKey, round: Round) -> Stage {

@@ -67,7 +67,7 @@ pub fn State.awaited_readers(self, key: RoundKey) -> List<Text> {
   claim every id: Text { result.has(id) == @waits_for(key, id) }
 
   roster = @rosters.get(key) else return []
-  roster.readers.keys().filter(id => roster.readers.get(id)?.is_excused == false)
+  roster.readers.keys().filter(id => roster.awaits(id))
 }
 
 fn State.is_anyone_missing(self, key: RoundKey, case_count: Size) -> Bool {

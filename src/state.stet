@@ -43,6 +43,9 @@ pub data Naming { role: ReaderRole, is_excused: Bool = false }
 // A round's named readers, by id. A round that opens with nobody named never has one of these.
 pub data Roster { readers: Map<Text, Naming>, reminded_at: Moment? = none }
 
+// Whether this reader is named, and hasn't been excused.
+pub fn Roster.awaits(self, reader_id: Str) -> Bool { @readers.get(reader_id)?.is_excused == false }
+
 // A round is open until it has one of these.
 pub data Closing { verdict: Verdict, closed_by: Text, closed_at: Moment }
 
