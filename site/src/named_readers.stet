@@ -1,13 +1,12 @@
 // Who is named in a round, how far they've got, and what its analyst can do about that.
-import avatar { Avatar }
 import icons { Icon }
 import widgets/dialog
 import widgets/toasts
-import ../../share/reading { ReaderRole }
 import ../../src/reminders
 import ../../src/roster
-import ../../src/roster { Candidate }
 import ../../src/rule_page { NamedReader, RulePage }
+import ./phrasing { label_for }
+import ./reader_lists { ReaderRow }
 
 pub view NamedReaders(page: RulePage) {
   live others = page.readers.filter(reader => not page.named.any(it => it.id == reader.id))
@@ -58,17 +57,6 @@ pub view NamedReaders(page: RulePage) {
 }
 
 pub fn may_chase(page: RulePage) -> Bool { page.actions.has(:chase) and page.stage is :watching(_) }
-
-view ReaderRow(name: Text, role: ReaderRole, answered: Int, case_count: Int, children: view()) {
-  <li>
-    <Avatar name={name} aria-hidden="true"/>
-    <span class="name">"{name} "<small class="muted">{role.title}</small></span>
-    children()
-    <small class="answered {if answered == case_count { "success" } else { "muted" }}">
-      "{answered} of {case_count}"
-    </small>
-  </li>
-}
 
 view ExcuseButton(id: Text, number: Int, reader: NamedReader) {
   if reader.is_excused {
@@ -135,14 +123,7 @@ view NameDialog(page: RulePage, on.close) {
   </dialog.Dialog>
 }
 
-pub fn label_for(person: Candidate) -> Text { "{person.name} ({person.role.name})" }
-
 // Returns the names of those who aren't excused, and haven't answered every case.
 pub fn unfinished(named: [NamedReader], case_count: Int) -> List<Text> {
   named.filter(it => not it.is_excused and it.answered < case_count).map(it => copy it.name)
-}
-
-pub fn in_words(names: [Text]) -> Text {
-  if names.size < 2 { return names.join("") }
-  "{names[..names.size - 1].join(", ")} and {names[names.size - 1]}"
 }

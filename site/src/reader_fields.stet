@@ -6,7 +6,7 @@ import ../../share/likeness
 import ../../src/proposals { Proposal }
 import ../../src/roster { Candidate }
 import ./due_date { DueDateField }
-import ./named_readers { label_for }
+import ./phrasing { label_for }
 
 // `candidates` is none until it has come.
 pub view ReaderFields(edit proposal: Draft<Proposal>, candidates: [Candidate]?) {

@@ -5,7 +5,8 @@ import ../../share/reading { ReaderRole }
 import ../../src/rounds
 import ../../src/rule_page { RulePage }
 import ./gherkin { CopyScenarios }
-import ./named_readers { in_words, unfinished }
+import ./named_readers { unfinished }
+import ./phrasing { in_words }
 import ./rule_menu { RuleMenu }
 
 pub view RuleActions(page: RulePage) {

@@ -13,9 +13,10 @@ import ./answering { AnswerSheet }
 import ./case_results { CaseResults }
 import ./due_date { DueDate, DueDateButton, is_overdue }
 import ./named_readers { NamedReaders, may_chase }
+import ./reader_lists { ReadersByRole }
 import ./rule_actions { RuleActions }
 import ./shell { Shell }
-import ./turnout { Turnout }
+import ./status_badge { StatusBadge }
 import ./verdict_banner { VerdictBanner }
 import ./watching { WatchedCases }
 import ./wording { WordingCard }
@@ -47,7 +48,7 @@ view RuleScreen(id: Text, round: Int? = none) at "/rules/{id}" in Shell {
       <WordingCard page={@page}/>
       if @page.stage is not :closed(_) {
         if @page.named.is_empty() {
-          <Turnout readers={@page.readers} case_count={@page.round.cases.size}/>
+          <ReadersByRole readers={@page.readers} case_count={@page.round.cases.size}/>
         } else {
           <NamedReaders page={@page}/>
         }
@@ -92,8 +93,6 @@ view RoundTabs(id: Text, statuses: List<Status>, selected: Int) {
     }
   </tabs.Tabs>
 }
-
-pub view StatusBadge(status: Status) { <span class="badge {status.tone}">{status.label}</span> }
 
 view Cases(page: RulePage) {
   match page.stage {

@@ -4,7 +4,7 @@ import extra/data_table { DataTable, FilterOption }
 import widgets/relative_time { RelativeTime }
 import ../../share/reading { Status }
 import ../../src/rulebook { ListedRule }
-import ./rule_screen { StatusBadge }
+import ./status_badge { StatusBadge }
 
 pub view RuleTable(rules: List<ListedRule>) {
   live statuses = Status.all.map(status => FilterOption { value: status.name, label: status.label })

@@ -6,7 +6,8 @@ import ../../share/reading { ReaderRole, Verdict }
 import ../../src/results { Results }
 import ../../src/rule_page { NamedReader, Reader }
 import ./case_results { describe }
-import ./named_readers { in_words, unfinished }
+import ./named_readers { unfinished }
+import ./phrasing { in_words }
 
 table headline(verdict: Verdict) -> Str {
   :understood      => "Everyone read it alike"
