@@ -9,6 +9,7 @@ import ../share/questions { Intent }
 import ../share/reading { ReaderRole }
 import ../share/roles
 import ../share/roles { Role }
+import ../share/turnout { Progress }
 import ./judging { Reading }
 import ./state { Closing, Round, RoundKey, Rule, Sheet, State, unlock }
 
@@ -140,9 +141,6 @@ pub fn own_sheet(db: State, viewer: Viewer, key: RoundKey) -> Sheet? {
   stored = try db.sheets.get((copy key.0, key.1, copy viewer.id))
   stored.read(private_rows.read_as(viewer.id))
 }
-
-// How many cases someone has answered. That's all that others may know while the round is open.
-pub data Progress { reader_id: Text, role: ReaderRole, answered: Int }
 
 // Leaves out anyone who has answered nothing, or it would show that they'd written a note.
 pub spec fn turnout(db: State, key: RoundKey) -> [Progress] {

@@ -1,6 +1,7 @@
 // The analyst's "Remind" button.
 import calls
 import server/backend { Tx }
+import ../share/turnout { Turnout }
 import ./access
 import ./roster
 import ./round_mail
@@ -22,7 +23,8 @@ export mutation send(edit db: State, edit tx: Tx, id: Text, number: Int) -> Int 
     fail calls.invalid("Readers were reminded less than a day ago.")
   }
 
-  late = roster.unfinished(db, key, access.progress(db, actor, key), round.cases.size)
+  turnout = Turnout { readers: access.progress(db, actor, key), case_count: round.cases.size }
+  late = turnout.unfinished(db.awaited_readers(key))
     .filter(reader_id => access.reader_role(tx.members, reader_id) is not none)
   if late.is_empty() { return 0 }
   named.reminded_at = tx.now

@@ -6,7 +6,6 @@ import server/saved_state
 import ../share/reading { ReaderRole, listing_order }
 import ../share/roles
 import ./access
-import ./access { Progress }
 import ./account
 import ./round_mail
 import ./state { database, Naming, Roster, RoundKey, State }
@@ -119,16 +118,4 @@ pub fn is_asked(db: State, key: RoundKey, reader_id: Str) -> Bool {
 
   roster = db.rosters.get(key) else return true
   roster.awaits(reader_id)
-}
-
-// Returns the ids of the named readers who aren't excused, and haven't answered every case.
-pub fn unfinished(db: State, key: RoundKey, progress: [Progress], case_count: Int) -> List<Text> {
-  claim every id: Text {
-    result.has(id)
-      == (db.waits_for(key, id)
-        and not any it in progress { it.reader_id == id and it.answered == case_count })
-  }
-
-  finished = Set.of(progress.filter(it => it.answered == case_count).map(it => copy it.reader_id))
-  db.awaited_readers(key).filter(id => not finished.has(id))
 }

@@ -6,8 +6,9 @@ import server/backend { User }
 import ../share/questions { Case, Heading, Intent, Note, Wording }
 import ../share/reading { Choice, ReaderRole, Status, listing_order }
 import ../share/roles
+import ../share/turnout { Progress }
 import ./access
-import ./access { Progress, RuleAction, Viewer }
+import ./access { RuleAction, Viewer }
 import ./account
 import ./privacy
 import ./results

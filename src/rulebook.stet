@@ -2,8 +2,9 @@
 import fields
 import time
 import server/backend { User }
-import ../share/reading { ReaderRole, Status }
+import ../share/reading { Status }
 import ../share/roles
+import ../share/turnout { Turnout }
 import ./access
 import ./access { Viewer }
 import ./account
@@ -169,7 +170,6 @@ fn next_step(db: State, viewer: Viewer, key: RoundKey, rule: Rule, round: Round)
 }
 
 fn is_ready_to_close(db: State, viewer: Viewer, key: RoundKey, round: Round) -> Bool {
-  readers = access.progress(db, viewer, key)
-  ReaderRole.all.all(role => readers.any(it => it.role == role and it.answered == round.cases.size))
-    and roster.unfinished(db, key, readers, round.cases.size).is_empty()
+  turnout = Turnout { readers: access.progress(db, viewer, key), case_count: round.cases.size }
+  turnout.missing_roles().is_empty() and turnout.unfinished(db.awaited_readers(key)).is_empty()
 }

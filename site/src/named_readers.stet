@@ -122,8 +122,3 @@ view NameDialog(page: RulePage, on.close) {
     </form>
   </dialog.Dialog>
 }
-
-// Returns the names of those who aren't excused, and haven't answered every case.
-pub fn unfinished(named: [NamedReader], case_count: Int) -> List<Text> {
-  named.filter(it => not it.is_excused and it.answered < case_count).map(it => copy it.name)
-}

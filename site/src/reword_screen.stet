@@ -11,10 +11,11 @@ import ../../src/roster
 import ../../src/roster { Candidate }
 import ../../src/rounds
 import ../../src/rule_page
-import ../../src/rule_page { NamedReader, RulePage, ShownRound }
+import ../../src/rule_page { RulePage, ShownRound }
 import ../../src/rulebook
 import ./case_results { FindingBadges, ReadersNotes, describe }
 import ./marking { DoubtList }
+import ./page_turnout { awaited_ids }
 import ./proposal_fields { CaseList, WordingField, confirm_discard }
 import ./reader_fields { ReaderFields }
 import ./shell { Shell }
@@ -52,14 +53,14 @@ view Editor(page: RulePage, results: Results, asked: List<Text>) {
       last={page.round}
       results={results}
       asked={asked}
-      readers={still_named(page.named, candidates)}
+      readers={still_named(page, candidates)}
       candidates={candidates}
     />
   }
 }
 
-fn still_named(named: [NamedReader], candidates: [Candidate]) -> List<Text> {
-  kept = Set.of(named.filter(it => not it.is_excused).map(it => copy it.id))
+fn still_named(page: RulePage, candidates: [Candidate]) -> List<Text> {
+  kept = Set.of(awaited_ids(page))
   candidates.map(it => copy it.id).filter(id => kept.has(id))
 }
 

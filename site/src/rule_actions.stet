@@ -1,11 +1,10 @@
 // The buttons at the top of a rule's screen.
 import icons { Icon }
 import widgets/dialog
-import ../../share/reading { ReaderRole }
 import ../../src/rounds
 import ../../src/rule_page { RulePage }
 import ./gherkin { CopyScenarios }
-import ./named_readers { unfinished }
+import ./page_turnout { turnout_of, unfinished_names }
 import ./phrasing { in_words }
 import ./rule_menu { RuleMenu }
 
@@ -74,12 +73,8 @@ view CloseButton(page: RulePage) {
 fn consequences(page: RulePage) -> Text {
   reveal_all =
     "Everyone will see the answers and the intended outcomes, and nobody can answer after that."
-  missing = ReaderRole.all.filter(role => {
-    not page.readers.any(it => it.role == role and it.answered == page.round.cases.size)
-  })
-
+  (late, missing) = (unfinished_names(page), turnout_of(page).missing_roles())
   var gaps = List<Text>()
-  late = unfinished(page.named, page.round.cases.size)
   if not late.is_empty() {
     gaps.push("{in_words(late)} {if late.size == 1 { "hasn't" } else { "haven't" }} finished")
   }

@@ -99,12 +99,7 @@ view Cases(page: RulePage) {
     :answering(own) => <AnswerSheet rule_id={page.id} round={page.round} own={own.answers}/>
     :watching(intents) => <WatchedCases cases={page.round.cases} intents={intents}/>
     :closed(results) => {
-      <VerdictBanner
-        cases={page.round.cases}
-        results={results}
-        readers={page.readers}
-        named={page.named}
-      />
+      <VerdictBanner page={page} results={results}/>
       if not page.readers.is_empty() {
         <AnswerGrid cases={page.round.cases} results={results.cases} readers={page.readers}/>
       }

@@ -4,9 +4,9 @@ import widgets/relative_time { RelativeTime }
 import ../../share/questions { Case }
 import ../../share/reading { ReaderRole, Verdict }
 import ../../src/results { Results }
-import ../../src/rule_page { NamedReader, Reader }
+import ../../src/rule_page { RulePage }
 import ./case_results { describe }
-import ./named_readers { unfinished }
+import ./page_turnout { turnout_of, unfinished_names }
 import ./phrasing { in_words }
 
 table headline(verdict: Verdict) -> Str {
@@ -15,22 +15,18 @@ table headline(verdict: Verdict) -> Str {
   :too_few_answers => "Too few answers to tell"
 }
 
-pub view VerdictBanner(
-  cases: List<Case>,
-  results: Results,
-  readers: List<Reader>,
-  named: List<NamedReader>,
-) {
+pub view VerdictBanner(page: RulePage, results: Results) {
   live answered = results.cases.sum(case => case.finding.answered)
   live matching = results.cases.sum(case => case.finding.matching)
-  live late = unfinished(named, results.cases.size)
-  live excused = named.filter(it => it.is_excused).map(it => copy it.name)
+  live turnout = turnout_of(page)
+  live late = unfinished_names(page)
+  live excused = page.named.filter(it => it.is_excused).map(it => copy it.name)
 
   <div class="card verdict" data-verdict={results.verdict.name}>
     <h2>{headline(results.verdict)}</h2>
     <ul>
       for role in ReaderRole.all key role {
-        finished = readers.count(it => it.role == role and it.answered == results.cases.size)
+        finished = @turnout.finishers(role)
         <Condition is_met={finished > 0}>
           if finished == 0 {
             "No {role.name}"
@@ -40,7 +36,7 @@ pub view VerdictBanner(
           " answered every case"
         </Condition>
       }
-      if not named.is_empty() {
+      if not page.named.is_empty() {
         <Condition is_met={@late.is_empty()}>
           if not @late.is_empty() {
             "{in_words(@late)} didn't finish"
@@ -58,7 +54,7 @@ pub view VerdictBanner(
       }
     </ul>
     if not @excused.is_empty() { <p class="excused">"Excused: {in_words(@excused)}"</p> }
-    <Highlights cases={cases} results={results}/>
+    <Highlights cases={page.round.cases} results={results}/>
     <small class="muted">
       "Closed by {results.closed_by} · "
       <RelativeTime at={results.closed_at} is_past={true}/>
