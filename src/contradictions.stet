@@ -1,6 +1,8 @@
-// Whether a round's cases agree with one another.
+// Whether a round's cases agree with one another. `rounds.open_round` lists all that a new round
+// has to pass.
 import ../share/likeness
 import ../share/questions { Case, Intent }
+import ./meaning { Meaning, meaning_of }
 
 // Returns the positions of the first two cases that contradict each other.
 pub fn first(cases: [Case], intents: [Intent]) -> (Int, Int)? {
@@ -16,13 +18,13 @@ pub fn first(cases: [Case], intents: [Intent]) -> (Int, Int)? {
   meanings = List.filled_by(cases.size, i => meaning_of(cases[i], intents[i]))
   for one in 0..cases.size {
     invariant every done in 0..one {
-      every other in done + 1..cases.size { not meanings[done].contradicts(meanings[other]) }
+      every other in done + 1..cases.size { not contradict(meanings[done], meanings[other]) }
     }
 
     for other in one + 1..cases.size {
-      invariant every done in one + 1..other { not meanings[one].contradicts(meanings[done]) }
+      invariant every done in one + 1..other { not contradict(meanings[one], meanings[done]) }
 
-      if meanings[one].contradicts(meanings[other]) { return (one, other) }
+      if contradict(meanings[one], meanings[other]) { return (one, other) }
     }
   }
 
@@ -39,22 +41,10 @@ spec fn traps(case: Case, intent: Intent, repeat: Case, repeat_intent: Intent) -
   }
 }
 
-// A case as `likeness.key`s. If nothing is intended, `State.invariants` refuses the round.
-data Meaning { situation: Text, offered: List<Text>, intended: Text? }
-
-fn meaning_of(case: Case, intent: Intent) -> Meaning {
-  offered = case.outcomes.map(outcome => likeness.key(outcome))
-  Meaning {
-    situation: likeness.key(case.situation),
-    intended: offered.get(intent.outcome),
-    offered,
-  }
-}
-
-fn Meaning.contradicts(self, other: Meaning) -> Bool {
-  own = @intended else return false
+fn contradict(one: Meaning, other: Meaning) -> Bool {
+  own = one.intended else return false
   theirs = other.intended else return false
-  @situation == other.situation
+  one.situation == other.situation
     and own != theirs
-    and (@offered.has(theirs) or other.offered.has(own))
+    and (one.offered.has(theirs) or other.offered.has(own))
 }

@@ -6,7 +6,7 @@ import ./helpers { Team, case, gather, mail_counts, retyped, rule_for, sample_ru
 import ./main { play }
 import ./proposals { Proposal, ProposedCase }
 
-fn contradict(first: Int, second: Int) -> Text {
+fn contradiction(first: Int, second: Int) -> Text {
   "Cases {first} and {second} have the same situation, but intend different outcomes."
 }
 
@@ -26,8 +26,8 @@ test "two cases contradict each other if either offers what the other intends" w
   play(() => {
     (team, accept) = (gather(), day_30(["Accept", "Reject"], 0))
     reject = day_30(["Reject", "Refer"], 0)
-    expect refusal(team, [copy accept, copy reject]) == contradict(1, 2)
-    expect refusal(team, [reject, copy accept]) == contradict(1, 2)
+    expect refusal(team, [copy accept, copy reject]) == contradiction(1, 2)
+    expect refusal(team, [reject, copy accept]) == contradiction(1, 2)
     expect refusal(team, [copy accept, day_30(["Reject", "Refer"], 1)]) is none
     expect refusal(team, [accept, day_30(["Charge the excess", "Waive the excess"], 0)]) is none
   })
@@ -56,7 +56,7 @@ test "a round that contradicts itself stays in the editor until it's mended"
     }
 
     tab.click("Open round 1")
-    expect tab.is_visible(contradict(1, 3))
+    expect tab.is_visible(contradiction(1, 3))
     expect team.ann.overview().rules.is_empty()
     expect mail_counts(since) == [0, 0, 0, 0]
     expect tab.value("Situation in case 3") == "IT’S  DAY 30." and tab.is_checked("Intend 3A")

@@ -1,5 +1,33 @@
-// What a rule's earlier rounds mean for the cases of its next.
+// What a rule's earlier rounds rule out in its next. `rounds.open_round` lists all that a new round
+// has to pass.
 part of state
+
+// ## A wording that was misread
+
+// Returns the number of a round of this rule in which this wording was misread, if there is one.
+pub fn State.round_that_misread(self, id: Str, wording: Str) -> Int? {
+  claim (result is none) == every number: Int {
+    if @rounds.row((id, number)) is some(round) and @closings.row((id, number)) is some(closing) {
+      closing.verdict is not :misread or wording_key(round.wording) != wording_key(wording)
+    }
+  }
+
+  for row in @rounds.all().under(id) {
+    invariant every number: Int {
+      if @rounds.row((id, number)) is some(round) and not _rest.rows_left().has((id, number)) {
+        @closings.row((id, number))?.verdict != some(:misread)
+          or wording_key(round.wording) != wording_key(wording)
+      }
+    }
+
+    is_same = wording_key(row.value().wording) == wording_key(wording)
+    if is_same and @status(row.key()) is :misread { return row.key().1 }
+  }
+
+  none
+}
+
+// ## A new case
 
 // Returns the `likeness.key` of every situation that any of a rule's rounds has asked.
 pub fn State.asked_situations(self, id: Str) -> Set<Text> {
@@ -35,6 +63,8 @@ pub fn State.has_new_case(self, id: Str, cases: [Case]) -> Bool {
   asked = @asked_situations(id)
   cases.any(case => not asked.has(likeness.key(case.situation)))
 }
+
+// ## What readers chose before
 
 // A case, by its position, and the number of the round in which it was answered differently.
 pub data Reversal { case: Int, round: Int }
@@ -96,12 +126,12 @@ fn earliest_against(precedents: [Precedent], case: Case, intent: Intent) -> Int?
 
   claim if result is some(round) { has_against(precedents, round, case, intent) }
 
-  situation = likeness.key(case.situation)
-  offered = case.outcomes.map(outcome => likeness.key(outcome))
-  intended = try offered.get(intent.outcome)  // If it's none, `State.invariants` refuses the round.
-  against = precedents.filter(
-    it => it.situation == situation and offered.has(it.outcome) and it.outcome != intended
-  )
+  meant = meaning_of(case, intent)
+  intended = try meant.intended
+  against = precedents.filter(it => {
+    it.situation == meant.situation and meant.offered.has(it.outcome) and it.outcome != intended
+  })
+
   against.min_by(it => it.round)?.round
 }
 

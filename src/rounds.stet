@@ -103,6 +103,7 @@ spec fn names(db: State, accounts: Members, key: RoundKey, ids: [Text]) -> Bool 
     }
 }
 
+// This has all that a new round has to pass, in the order that the analyst is told of it.
 fn open_round(edit db: State, edit tx: Tx, key: RoundKey, proposal: Proposal) {
   claim if succeeds { asks(db, key, proposal) }
 

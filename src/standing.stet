@@ -37,32 +37,6 @@ pub fn State.check_between_rounds(self, id: Str, rule: Rule) {
   }
 }
 
-// Returns the number of a round of this rule in which this wording was misread, if there is one.
-pub fn State.round_that_misread(self, id: Str, wording: Str) -> Int? {
-  claim (result is none) == every number: Int {
-    if @rounds.row((id, number)) is some(round) and @closings.row((id, number)) is some(closing) {
-      closing.verdict is not :misread or wording_key(round.wording) != wording_key(wording)
-    }
-  }
-
-  for row in @rounds.all().under(id) {
-    invariant every number: Int {
-      if @rounds.row((id, number)) is some(round) and not _rest.rows_left().has((id, number)) {
-        @closings.row((id, number))?.verdict != some(:misread)
-          or wording_key(round.wording) != wording_key(wording)
-      }
-    }
-
-    is_same = wording_key(row.value().wording) == wording_key(wording)
-    if is_same and @status(row.key()) is :misread { return row.key().1 }
-  }
-
-  none
-}
-
-// Adding or dropping a space isn't rewording either.
-fn wording_key(wording: Str) -> Text { likeness.key(unicode.words(wording).join("")) }
-
 pub fn State.awaited_readers(self, key: RoundKey) -> List<Text> {
   claim every id: Text { result.has(id) == @waits_for(key, id) }
 

@@ -8,19 +8,20 @@ part standing
 
 import calls
 import time
-import unicode
 import server/members
 import server/private_rows
 import server/private_rows { Private }
 import server/saved_state
 import server/store
 import ../share/likeness
+import ../share/likeness { wording_key }
 import ../share/questions { Case, Heading, Intent, Note, Wording, max_cases }
 import ../share/reading { Choice, ReaderRole, Status, Verdict }
 import ../share/roles { Role }
 import ./contradictions
 import ./judging
 import ./judging { Reading, Vote }
+import ./meaning { meaning_of }
 import ./safeguards
 
 // A form shows the message that follows each `where`.
