@@ -1,9 +1,20 @@
-// The longer tests in `State.rules`. Each compares the State before a change with the one after it.
+// The test of each rule in `State.rules`, in the same order. Each compares the State before a
+// change with the one after it.
 import time
 import server/private_rows
 import server/saved_state { Tx }
+import ../share/questions { Intent }
 import ../share/roles
-import ./state { RoundKey, Rule, State }
+import ../share/roles { Role }
+import ./contradictions
+import ./state { Round, RoundKey, Rule, State, unlock }
+
+// ## People and rules
+
+pub fn names_are_their_owners(before: State, after: State, tx: Tx) -> Bool {
+  after.names.all_changes(before.names, (member_id, _, _) => member_id == tx.user_id)
+    or tx.role >= Role.admin.rank
+}
 
 pub fn rules_are_their_analysts(before: State, after: State, tx: Tx) -> Bool {
   role = roles.with_rank(tx.role)
@@ -16,6 +27,8 @@ pub fn rules_are_their_analysts(before: State, after: State, tx: Tx) -> Bool {
     (is_own and role.writes_rules()) or (is_handed_over and role is :admin)
   })
 }
+
+// ## Opening a round
 
 // A round arrives with its intended outcomes, as its rule's next, and a rule has no other way to
 // move on.
@@ -34,6 +47,48 @@ pub fn rounds_open_in_turn(before: State, after: State, tx: Tx) -> Bool {
       or (after.rounds.has((id, latest)) and not before.rounds.has((id, latest)))
   })
 }
+
+pub fn questions_are_fixed(before: State, after: State) -> Bool {
+  after.rounds.all_old_rows(before.rounds, _ => false)
+    and after.intentions.all_old_rows(before.intentions, _ => false)
+}
+
+pub fn misread_wordings_stay_out(before: State, after: State) -> Bool {
+  after.rounds.all_changes(before.rounds, ((id, _), _, new_round) => {
+    new_round is some(round) and before.round_that_misread(id, round.wording) is none
+  })
+}
+
+// This and the next two aren't invariants, since older builds saved rounds that break them.
+pub fn cases_are_consistent(before: State, after: State) -> Bool {
+  after.rounds.all_changes(before.rounds, (key, _, new_round) => {
+    new_round is some(round)
+      and intents_for(after, key, round) is some(intents)
+      and contradictions.first(round.cases, intents) is none
+  })
+}
+
+pub fn wordings_keep_their_meaning(before: State, after: State) -> Bool {
+  after.rounds.all_changes(before.rounds, (key, _, new_round) => {
+    new_round is some(round)
+      and intents_for(after, key, round) is some(intents)
+      and before.first_reversal(key.0, round.wording, round.cases, intents) is none
+  })
+}
+
+pub fn rounds_ask_anew(before: State, after: State) -> Bool {
+  after.rounds.all_changes(before.rounds, ((id, _), _, new_round) => {
+    new_round is some(round) and before.has_new_case(id, round.cases)
+  })
+}
+
+// Returns none unless there's one for each of the round's cases.
+fn intents_for(db: State, key: RoundKey, round: Round) -> List<Intent>? {
+  intents = unlock(try db.intentions.get(key))
+  if intents.size == round.cases.size { intents } else { none }
+}
+
+// ## While it's open
 
 // A roster arrives with its round or not at all, and nobody is ever taken off it.
 pub fn rosters_are_their_analysts(before: State, after: State, tx: Tx) -> Bool {
@@ -79,6 +134,14 @@ pub fn sheets_are_their_readers(before: State, after: State, tx: Tx) -> Bool {
   })
 }
 
+pub fn answers_are_in_time(before: State, after: State) -> Bool {
+  after.sheets.all_changes(before.sheets, ((id, number, _), _, _) => {
+    not before.closings.has((id, number))
+  })
+}
+
+// ## Closing it
+
 pub fn closings_are_allowed(before: State, after: State, tx: Tx) -> Bool {
   role = roles.with_rank(tx.role)
   after.closings.all_changes(before.closings, ((id, number), old_closing, closing) => {
@@ -87,5 +150,11 @@ pub fn closings_are_allowed(before: State, after: State, tx: Tx) -> Bool {
       and closing?.closed_by == tx.user_id
       and before.rounds.has((id, number))
       and (role is :admin or (role is :analyst and is_own))
+  })
+}
+
+pub fn verdicts_are_earned(before: State, after: State) -> Bool {
+  after.closings.all_changes(before.closings, (key, _, closing) => {
+    closing?.verdict == after.verdict_on(key)
   })
 }

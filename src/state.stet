@@ -18,7 +18,6 @@ import ../share/likeness { wording_key }
 import ../share/questions { Case, Heading, Intent, Note, Wording, max_cases }
 import ../share/reading { Choice, ReaderRole, Status, Verdict }
 import ../share/roles { Role }
-import ./contradictions
 import ./judging
 import ./judging { Reading, Vote }
 import ./meaning { meaning_of }
@@ -127,13 +126,30 @@ pub State is saved_state.Stored {
   // This runs after every change, whichever mutation, job or sign-up made it. If a rule is broken,
   // nothing is saved. Each `proved require` shows that no route can get that far.
   fn rules(before: State, after: State, edit tx: saved_state.Tx) {
-    State { names, rulebook: _, rounds, closings, rosters: _, due_dates: _, intentions, sheets } =
-      after
+    // main.stet lets these rules read private rows, and only these parts of them do.
+    claim never uses private_rows.read_as except [
+      safeguards.intents_for,
+      safeguards.sheets_are_their_readers,
+      State.first_reversal,
+      State.verdict_on,
+    ]
 
-    only_own_name = names.all_changes(before.names, (member_id, _, _) => member_id == tx.user_id)
+    // A new table doesn't compile until it's listed here, so that its rules aren't forgotten.
+    State {
+      names: _,
+      rulebook: _,
+      rounds: _,
+      closings: _,
+      rosters: _,
+      due_dates: _,
+      intentions: _,
+      sheets: _,
+    } = after
+
+    // ## People and rules
     kept_names = tx.keeps_rule(
       "only an admin can set someone else's name",
-      only_own_name or tx.role >= Role.admin.rank,
+      safeguards.names_are_their_owners(before, after, tx),
     )
     proved require kept_names
 
@@ -143,54 +159,44 @@ pub State is saved_state.Stored {
     )
     proved require kept_analysts
 
+    // ## Opening a round
     kept_turns = tx.keeps_rule(
       "only a rule's analyst opens its rounds, one at a time",
       safeguards.rounds_open_in_turn(before, after, tx),
     )
     proved require kept_turns
 
-    is_fixed = rounds.all_old_rows(before.rounds, _ => false)
-      and intentions.all_old_rows(before.intentions, _ => false)
-    kept_questions =
-      tx.keeps_rule("a round's wording, cases and intended outcomes never change", is_fixed)
+    kept_questions = tx.keeps_rule(
+      "a round's wording, cases and intended outcomes never change",
+      safeguards.questions_are_fixed(before, after),
+    )
     proved require kept_questions
 
-    is_reworded = rounds.all_changes(before.rounds, ((id, _), _, new_round) => {
-      new_round is some(round) and before.round_that_misread(id, round.wording) is none
-    })
-
-    kept_rewording = tx.keeps_rule("a wording that was misread is never asked again", is_reworded)
+    kept_rewording = tx.keeps_rule(
+      "a wording that was misread is never asked again",
+      safeguards.misread_wordings_stay_out(before, after),
+    )
     proved require kept_rewording
 
-    // These three aren't invariants, since older builds saved rounds that break them.
-    asks_anew = rounds.all_changes(before.rounds, ((id, _), _, new_round) => {
-      new_round is some(round) and before.has_new_case(id, round.cases)
-    })
-
-    kept_new_cases = tx.keeps_rule("a round asks a situation that its rule hasn't", asks_anew)
-    proved require kept_new_cases
-
-    means_the_same = rounds.all_changes(before.rounds, (key, _, new_round) => {
-      round = new_round else return false
-      intents = unlock(intentions.get(key) else return false)
-      intents.size == round.cases.size
-        and before.first_reversal(key.0, round.wording, round.cases, intents) is none
-    })
-
-    kept_meaning =
-      tx.keeps_rule("no round goes against what a reader chose under its wording", means_the_same)
-    proved require kept_meaning
-
-    is_consistent = rounds.all_changes(before.rounds, (key, _, new_round) => {
-      round = new_round else return false
-      intents = unlock(intentions.get(key) else return false)
-      intents.size == round.cases.size and contradictions.first(round.cases, intents) is none
-    })
-
-    kept_consistency =
-      tx.keeps_rule("no two of a round's cases contradict each other", is_consistent)
+    kept_consistency = tx.keeps_rule(
+      "no two of a round's cases contradict each other",
+      safeguards.cases_are_consistent(before, after),
+    )
     proved require kept_consistency
 
+    kept_meaning = tx.keeps_rule(
+      "no round goes against what a reader chose under its wording",
+      safeguards.wordings_keep_their_meaning(before, after),
+    )
+    proved require kept_meaning
+
+    kept_new_cases = tx.keeps_rule(
+      "a round asks a situation that its rule hasn't",
+      safeguards.rounds_ask_anew(before, after),
+    )
+    proved require kept_new_cases
+
+    // ## While it's open
     kept_rosters = tx.keeps_rule(
       "only a rule's analyst names, excuses and reminds its readers, until the round closes",
       safeguards.rosters_are_their_analysts(before, after, tx),
@@ -209,24 +215,23 @@ pub State is saved_state.Stored {
     )
     proved require kept_readers
 
-    is_in_time = sheets.all_changes(before.sheets, ((id, number, _), _, _) => {
-      not before.closings.has((id, number))
-    })
-
-    kept_answers = tx.keeps_rule("no answer changes after its round has closed", is_in_time)
+    kept_answers = tx.keeps_rule(
+      "no answer changes after its round has closed",
+      safeguards.answers_are_in_time(before, after),
+    )
     proved require kept_answers
 
+    // ## Closing it
     kept_closings = tx.keeps_rule(
       "a round is closed once, and only by its rule's analyst or an admin",
       safeguards.closings_are_allowed(before, after, tx),
     )
     proved require kept_closings
 
-    is_earned = closings.all_changes(before.closings, (key, _, closing) => {
-      closing?.verdict == after.verdict_on(key)
-    })
-
-    kept_verdicts = tx.keeps_rule("a round gets the verdict that its answers earn", is_earned)
+    kept_verdicts = tx.keeps_rule(
+      "a round gets the verdict that its answers earn",
+      safeguards.verdicts_are_earned(before, after),
+    )
     proved require kept_verdicts
   }
 
