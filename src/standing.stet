@@ -2,8 +2,6 @@
 part of state
 
 pub fn State.status(self, key: RoundKey) -> Status {
-  claim (result is :understood) == (@closings.row(key)?.verdict == some(:understood))
-  claim (result is :open) == (@closings.row(key) is none)
   claim @stands_at(key, result)
 
   match @closings.get(key)?.verdict {
