@@ -10,8 +10,8 @@ import ../../src/roster
 import ../../src/rounds
 import ./example { example_rule }
 import ./heading_fields { HeadingFields }
-import ./proposal_fields { CaseList, WordingField, add_case, confirm_discard }
-import ./reader_fields { ReaderFields }
+import ./proposal_fields { WordingField, add_case }
+import ./round_editor { RoundEditor }
 import ./shell { Shell }
 
 view NewRuleScreen() at "/new" in Shell {
@@ -55,25 +55,15 @@ view NewRuleForm() {
       <WordingField proposal={edit @draft.proposal}/>
       <drafts.Autosave name="new rule"/>
     </div>
-    <div class="stack">
-      <CaseList proposal={edit @draft.proposal}/>
-      <ReaderFields proposal={edit @draft.proposal} candidates={@candidates}/>
-      <footer class="row">
-        // Enter in a field would press a submit button, and opening can't be undone.
-        <button type="button" class="primary" on.click={form.submit()}>"Open round 1"</button>
-        <button
-          type="button"
-          on.click={
-            if await confirm_discard() {
-              form.reset()
-              router.push("/")
-            }
-          }
-        >
-          "Discard"
-        </button>
+    <RoundEditor
+      number={1}
+      proposal={edit @draft.proposal}
+      candidates={@candidates}
+      on.discard={router.push("/")}
+    >
+      view hint() {
         <small class="muted">"The wording and cases can't be edited once the round is open."</small>
-      </footer>
-    </div>
+      }
+    </RoundEditor>
   </form>
 }

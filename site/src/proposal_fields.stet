@@ -1,7 +1,6 @@
 // The fields in which an analyst writes a round.
 import editing { Draft }
 import icons { Icon }
-import widgets/dialog
 import ../../share/questions { max_cases, max_outcomes, min_outcomes }
 import ../../src/proposals { Proposal, ProposedCase }
 import ./layout { Field }
@@ -34,10 +33,6 @@ pub view CaseList(edit proposal: Draft<Proposal>, history: view(Int, Text)) {
       "Add a case"
     </button>
   }
-}
-
-pub fn confirm_discard() -> Bool {
-  await dialog.confirm("Discard what you've written?", accept: "Discard it", is_destructive: true)
 }
 
 fn new_row_id() -> Int { Random.below(1 << 50) }

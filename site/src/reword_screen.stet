@@ -16,8 +16,8 @@ import ../../src/rulebook
 import ./case_results { FindingBadges, ReadersNotes, describe }
 import ./marking { DoubtList }
 import ./page_turnout { awaited_ids }
-import ./proposal_fields { CaseList, WordingField, confirm_discard }
-import ./reader_fields { ReaderFields }
+import ./proposal_fields { WordingField }
+import ./round_editor { RoundEditor }
 import ./shell { Shell }
 import ./wording { WordingChanges, has_changes }
 
@@ -100,39 +100,28 @@ view RewordForm(
       }
       <drafts.Autosave name="round {@next}"/>
     </div>
-    <div class="stack">
-      if not @has_new_case {
-        <p class="alert warning" role="status">{no_new_case_text}</p>
-      }
-      <CaseList proposal={edit @draft}>
-        view history(case_id, situation) {
-          if last.cases.get(case_id) is some(case) {
-            <LastTime case={case} result={results.cases[case_id]}/>
-          }
-          if asked.has(likeness.key(situation)) {
-            <p class="muted repeated">
-              "Readers have seen this case's answer. Change its details, so that they read and don't recall."
-            </p>
-          }
+    <RoundEditor
+      number={@next}
+      proposal={edit @draft}
+      candidates={candidates}
+      on.discard={router.push("/rules/{id}")}
+    >
+      view warning() {
+        if not @has_new_case {
+          <p class="alert warning" role="status">{no_new_case_text}</p>
         }
-      </CaseList>
-      <ReaderFields proposal={edit @draft} candidates={candidates}/>
-      <footer class="row">
-        // Enter in a field would press a submit button, and opening can't be undone.
-        <button type="button" class="primary" on.click={form.submit()}>"Open round {@next}"</button>
-        <button
-          type="button"
-          on.click={
-            if await confirm_discard() {
-              form.reset()
-              router.push("/rules/{id}")
-            }
-          }
-        >
-          "Discard"
-        </button>
-      </footer>
-    </div>
+      }
+      view history(case_id, situation) {
+        if last.cases.get(case_id) is some(case) {
+          <LastTime case={case} result={results.cases[case_id]}/>
+        }
+        if asked.has(likeness.key(situation)) {
+          <p class="muted repeated">
+            "Readers have seen this case's answer. Change its details, so that they read and don't recall."
+          </p>
+        }
+      }
+    </RoundEditor>
   </form>
 }
 
