@@ -50,6 +50,29 @@ test "an analyst writes a rule, is told what she left out, and opens its round" 
   })
 }
 
+test "rows that are added beside a later round's own are told apart from them" {
+  play(() => {
+    tab = filled_in_editor(gather(), 2)
+    for button in ["Add an outcome to case 1", "Remove case 2", "Add a case"] {
+      wait(1s)
+      tab.click(button)
+    }
+
+    expect tab.count(css(".last-time")) == 1
+      and tab.count(css("[aria-label='Case 2'] .last-time")) == 0
+    tab.type("Outcome 1C", "Refer")
+    tab.type("Situation in case 2", "A storm is reported on day 33.")
+    tab.type("Outcome 2C", "Pay half")
+    for intended in ["Intend 1C", "Intend 2B"] { tab.click(intended) }
+    wait(2s)
+    tab.reload()
+    tab.click("Open round 2")
+    expect tab.texts(css(".outcome .letter + span"))
+      == ["Accept", "Reject", "Refer", "Accept", "Reject", "Pay half"]
+    expect tab.texts(css(".intended .letter")) == ["C", "B"]
+  })
+}
+
 test "a half-written rule is still there after a reload" {
   play(() => {
     tab = gather().ann.open_tab("/new")

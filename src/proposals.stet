@@ -9,7 +9,7 @@ import ../share/questions {
 }
 import ../share/reading { cannot_tell_text }
 
-// The ids only tell the form's rows apart, and aren't saved.
+// The ids only tell the form's rows apart, and aren't saved. site/src/row_ids.stet gives them out.
 pub data ProposedOutcome { key id: Int, text: Outcome }
 
 // `intended` is the id of one of the outcomes.

@@ -5,6 +5,7 @@ import ../../share/questions { max_cases, max_outcomes, min_outcomes }
 import ../../src/proposals { Proposal, ProposedCase }
 import ./layout { Field }
 import ./lettering { Letter, letter }
+import ./row_ids
 
 pub view WordingField(edit proposal: Draft<Proposal>) {
   <div>
@@ -28,17 +29,14 @@ pub view CaseList(edit proposal: Draft<Proposal>, history: view(Int, Text)) {
     </CaseFields>
   }
   if @proposal.cases.size < max_cases {
-    <button type="button" class="add-case" on.click={add_case(edit @proposal, new_row_id())}>
+    <button type="button" class="add-case" on.click={add_case(edit @proposal, row_ids.fresh())}>
       <Icon name={icons.plus}/>
       "Add a case"
     </button>
   }
 }
 
-fn new_row_id() -> Int { Random.below(1 << 50) }
-
-// A rule's cases usually have the same outcomes, so a new one starts with the last one's. Its rows
-// are numbered on from `id`.
+// A rule's cases usually have the same outcomes, so a new one starts with the last one's.
 pub fn add_case(edit proposal: Draft<Proposal>, id: Int) {
   texts: List<Text> =
     proposal.cases.last()?.outcomes.map(outcome => copy outcome.text.text()) else ["", ""]
@@ -46,7 +44,7 @@ pub fn add_case(edit proposal: Draft<Proposal>, id: Int) {
   case.id.set(id)
   for i, text in texts {
     edit outcome = case.outcomes.add()
-    outcome.id.set(id + i)
+    outcome.id.set(row_ids.of_outcome(id, i))
     editing.enter(edit outcome.text, text)
   }
 }
@@ -124,7 +122,7 @@ view OutcomeFields(number: Int, edit case: Draft<ProposedCase>) {
       type="button"
       class="link"
       aria-label="Add an outcome to case {number}"
-      on.click={@case.outcomes.add().id.set(new_row_id())}
+      on.click={@case.outcomes.add().id.set(row_ids.fresh())}
     >
       "Add an outcome"
     </button>

@@ -4,8 +4,8 @@ import editing { Draft }
 import router
 import widgets/toasts
 import ../../share/likeness
-import ../../share/questions { Case, Intent, max_outcomes, no_new_case_text }
-import ../../src/proposals { Proposal, ProposedCase, ProposedOutcome }
+import ../../share/questions { Case, no_new_case_text }
+import ../../src/proposals { Proposal }
 import ../../src/results { CaseResult, Results }
 import ../../src/roster
 import ../../src/roster { Candidate }
@@ -18,6 +18,7 @@ import ./marking { DoubtList }
 import ./page_turnout { awaited_ids }
 import ./proposal_fields { WordingField }
 import ./round_editor { RoundEditor }
+import ./row_ids
 import ./shell { Shell }
 import ./wording { WordingChanges, has_changes }
 
@@ -137,20 +138,6 @@ view LastTime(case: Case, result: CaseResult) {
 
 // A case that's carried over has its old position as its id, which is how its findings are found.
 fn as_proposal(round: ShownRound, results: [CaseResult], readers: [Text]) -> Proposal {
-  cases = List.filled_by(round.cases.size, i => carry_over(i, round.cases[i], results[i].intent))
+  cases = List.filled_by(round.cases.size, i => row_ids.as_row(i, round.cases[i], results[i].intent))
   Proposal { wording: round.wording, cases, readers }
-}
-
-fn carry_over(id: Int, case: Case, intent: Intent) -> ProposedCase {
-  first_id = id * max_outcomes
-  ProposedCase {
-    id,
-    situation: case.situation,
-    outcomes: List.filled_by(case.outcomes.size, i => ProposedOutcome {
-      id: first_id + i,
-      text: case.outcomes[i],
-    }),
-    intended: first_id + intent.outcome,
-    reason: intent.reason,
-  }
 }
