@@ -71,7 +71,7 @@ Two situations or outcomes are the same if they differ only in capitals, invisib
 - A rule's screen shows how many cases each reader has answered. A named reader with no answers shows at 0, in the role that they had when they were named, and any other isn't listed.
 - A round with named readers is waiting for those of them who haven't finished and aren't excused. One with nobody named is waiting for every developer and tester, mails nobody, and has no "Remind".
 - A reader's list has the earliest due date first, and undated rounds last. Once its day has ended, an open round still takes answers, says "Overdue", and is waiting for its analyst too. Unless it's ready to close, she's told to remind its readers or close it, or if nobody is named, to move its date or close it.
-- Named readers are mailed on being named and at the close, and "Remind" mails those who haven't finished. Nothing else mails them. Naming someone twice changes nothing, and naming an excused reader again mails them again.
+- Named readers are mailed on being named and at the close, and "Remind" mails those who haven't finished. Excusing someone or changing a due date mails nobody. Naming someone twice changes nothing, and naming an excused reader again mails them again.
 - A mail has the rule's title, the round's number, any due date and a link, as they are when it's sent. While mail is down or isn't set up, it's kept and tried again, for as long as it's still wanted. One can arrive twice if the server stops just as the relay takes it.
 
 ### Closing a round
@@ -83,5 +83,3 @@ Two situations or outcomes are the same if they differ only in capitals, invisib
 - No rule is ever deleted. One with no open round can be archived, which takes it out of the counts, and it has to be restored before it's reworded.
 - A rule is handed over only between rounds. An invitee can be handed one, and hasn't left. If the invitation is deleted, the rule shows "No analyst".
 - Two people may have the same name, and anyone can change theirs. In the bar at the top, a long one is cut short.
-- Admins are trusted. Nothing stops one from inviting two addresses of her own, as a developer and a tester, and passing her own rule.
-- A new build doesn't start if the saved rows contradict one another, as when a round is "understood" and its answers say otherwise. Its log says "the rows fit together" was broken.
