@@ -31,5 +31,9 @@ pub fn example_rule() -> NewRule {
 // The example replaces the rows that the form started with, so its own have fresh ids.
 fn case(situation: Situation, intended: Int = 0, reason: Note = "") -> ProposedCase {
   outcomes: List<Outcome> = ["Accept it as on time", "Reject it as late", "Send it to a handler"]
-  row_ids.as_row(row_ids.fresh(), Case { situation, outcomes }, Intent { outcome: intended, reason })
+  row_ids.as_row(
+    row_ids.fresh(),
+    Case { situation, outcomes },
+    Intent { outcome: intended, reason },
+  )
 }

@@ -138,6 +138,7 @@ view LastTime(case: Case, result: CaseResult) {
 
 // A case that's carried over has its old position as its id, which is how its findings are found.
 fn as_proposal(round: ShownRound, results: [CaseResult], readers: [Text]) -> Proposal {
-  cases = List.filled_by(round.cases.size, i => row_ids.as_row(i, round.cases[i], results[i].intent))
+  cases =
+    List.filled_by(round.cases.size, i => row_ids.as_row(i, round.cases[i], results[i].intent))
   Proposal { wording: round.wording, cases, readers }
 }
